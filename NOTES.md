@@ -1,0 +1,46 @@
+# Notes
+
+## Open questions
+- **Who is asked when a topic has no experts yet?** Everyone is then equally qualified, so people are asked in turn. Nobody can declare themselves an expert, since the brief ranks by accepted answers alone.
+- **What if someone lowers their limit below what they hold?** They keep those questions, and are handed no more until they're under it. The brief limits what's *handed* to someone.
+- **Should the asker see who passed?** For now they see each name, and nobody else does.
+- **May an asker keep sending a question on?** Yes, as often as they like. Only the helpers' limits hold it back.
+
+## Rules that always hold
+1. A question never goes to the person who asked it.
+2. A question never comes back to someone who passed on it, or to anyone else who has had it.
+3. Nobody is handed more open questions than their limit, even when two people ask at once.
+4. A question goes to the available people who have the most accepted answers on its topic. Between equals, it goes to the one who was asked less recently.
+5. Nobody is handed a question on a topic that they've switched off, or while their account is disabled.
+6. A question that's solved or withdrawn is in nobody's inbox, and stays as it is.
+7. Only the asker can reword a question or accept an answer, and the answer has to be someone else's.
+8. Nobody can ask, answer, comment or pass in someone else's name.
+9. Only curators and admins can change the topics.
+10. Only the asker sees whom a question went to, who passed, and the notes that they left.
+
+Who may see and do what:
+
+| Who | Sees | Does |
+|-|-|-|
+| A visitor | The sign-in form | Joins, signs in, resets a password |
+| A member | Topics and their experts, open and solved questions, answers, comments, and their own inbox | Asks, answers any open question but their own, comments, passes, sets their limit, switches topics off |
+| The asker | Also how far their question has spread | Rewords it, sends it to the next few, accepts an answer, withdraws it |
+| A curator | Also withdrawn questions | Adds, edits and archives topics, and withdraws anyone's open question |
+| An admin | Also everyone's email address | What a curator does, and invites people, gives roles and disables accounts |
+
+## Other rules
+- "A few" is three. Each group that a question goes to is a *circle*, which is smaller if fewer people are available.
+- Earlier circles keep a question when it goes to the next.
+- "Asked less recently" counts questions on every topic. Among people who have never been asked, the oldest account goes first.
+- A limit is from 0 to 20, and starts at 3. At 0 a person is handed nothing. The admin who comes from the settings starts at 0.
+- Answering a question or passing on it takes it out of the inbox, which makes room.
+- A question goes to the next circle by itself when the last person who holds it passes. It also does after 24 hours with no answer, but only as far as a third circle.
+- An answer stops a question from spreading by itself, until the asker sends it on.
+- If nobody is available, a question waits, and goes out as soon as someone is. The oldest goes first.
+- Someone who passed can still answer from the board.
+- Each person has one answer to a question, which they can edit while the question is open.
+- An answer isn't accepted if it has been edited since the asker read it.
+- Comments go under an answer, can't be edited, and can still be added once the question is solved.
+- A question's topic can't be changed. A withdrawn question leaves the board.
+- An archived topic takes no new questions, and its open ones carry on. No two topics have the same name, whatever their capitals.
+- Disabling someone empties their inbox, and those questions move on as if they had passed.
