@@ -21,7 +21,7 @@ pub view Layout(children: view()) {
 
 // The frame for someone who has signed in.
 pub view Shell(children: view()) in Layout {
-  live name = await Server.account.my_name()
+  live me = await Server.account.me()
 
   task live { await Server.follow_changes() }
 
@@ -30,11 +30,14 @@ pub view Shell(children: view()) in Layout {
       <a class="brand" href="/"><Icon name={icons.radar}/>"Ripple"</a>
       <nav>
         <NavLink section="topics"><Icon name={icons.tags}/>"Topics"</NavLink>
+        if @me.is_admin {
+          <NavLink section="people"><Icon name={icons.users}/>"People"</NavLink>
+        }
       </nav>
       <div class="row whoami">
         <a href="/account" aria-label="Your account">
-          <Avatar name={@name}/>
-          <span class="wide-only">{@name}</span>
+          <Avatar name={@me.name}/>
+          <span class="wide-only">{@me.name}</span>
         </a>
         <button class="ghost small" on.click={Server.sign_out("/")}>"Sign out"</button>
       </div>
