@@ -5,6 +5,7 @@ import server/saved_state
 import server/store
 import ./roles { Role }
 import ./rows/topic { Topic, TopicIndexes }
+import ./rules
 
 // A form shows the message that follows each `where`.
 pub type UserName = Text
@@ -37,15 +38,20 @@ pub State is saved_state.Stored {
   staff_role = Role.admin.rank()  // The lowest rank for an export that takes `Staff`.
 
   // This runs after every change, whichever mutation, job or sign-up made it. If a rule is broken,
-  // nothing is saved. To add a rule, copy one of these, and test it in state.tests.
+  // nothing is saved. Each `proved require` has `stet prove` show that no change can break one.
   fn rules(before: State, after: State, edit tx: saved_state.Tx) {
-    // A new table won't compile until it's listed here. Give it a rule, or write `name: _`.
-    State { names, topics: _ } = after
+    // A new table won't compile until it's listed here, as a reminder to give it a rule.
+    State { names: _, topics: _ } = after
 
-    only_own_name = names.all_changes(before.names, (member_id, _, _) => member_id == tx.user_id)
     tx.guard_rule(
       "only an admin can set someone else's name",
-      only_own_name or tx.role >= Role.admin.rank(),
+      rules.names_are_own(before, after, tx),
     )
+
+    curated = tx.keeps_rule(
+      "only curators change topics, and none is removed",
+      rules.topics_are_curated(before, after, tx),
+    )
+    proved require curated
   }
 }

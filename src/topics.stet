@@ -1,6 +1,9 @@
 // The topics that questions are asked under.
-import server/backend { User }
-import ./rows/topic { Label }
+import calls { Edit }
+import unicode
+import server/backend { Tx, User }
+import ./access
+import ./rows/topic { Label, Topic }
 import ./state { State }
 
 pub data ListedTopic { key id: Text, label: Label, is_archived: Bool }
@@ -12,4 +15,33 @@ export query list(_: User, db: State) -> List<ListedTopic> {
     label: row.value().label,
     is_archived: row.value().is_archived,
   })
+}
+
+export mutation add(user: User, edit db: State, edit tx: Tx, label: Label) -> Text {
+  access.check_may_curate(user)
+  id = tx.new_id()
+  check_name_is_free(db, id, label.name)
+  db.topics.insert(id, Topic { label })
+  id
+}
+
+export mutation relabel(user: User, edit db: State, id: Text, change: Edit<Label>) -> Label {
+  access.check_may_curate(user)
+  saved = access.topic(db, id)
+  label = change.over(saved.label)
+  check_name_is_free(db, id, label.name)
+  db.topics.put(id, Topic { ..saved, label })
+  label
+}
+
+export mutation set_archived(user: User, edit db: State, id: Text, is_archived: Bool) {
+  access.check_may_curate(user)
+  db.topics.put(id, Topic { ..access.topic(db, id), is_archived })
+}
+
+fn check_name_is_free(db: State, id: Str, name: Str) {
+  if db.topics.find(it => it.name, unicode.name_key(name)) is some((other_id, other))
+      and other_id != id {
+    fail calls.invalid("There's already a topic called {other.label.name}.", field: "name")
+  }
 }

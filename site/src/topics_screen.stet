@@ -1,14 +1,58 @@
-// The list of topics.
-import ../../src/topics
+// A card for each topic. Curators look after the topics here.
+import icons { Icon }
+import widgets/menus
+import ../../src/account
+import ../../src/topics { ListedTopic }
 import ./layout { Shell }
+import ./topic_dialog { TopicDialog }
 
 view TopicsScreen() at "/topics" in Shell {
   live listed = await Server.topics.list()
+  live me = await Server.account.me()
+  var is_adding = false
 
   <title>"Topics"</title>
-  <h1>"Topics"</h1>
+  <header>
+    <hgroup>
+      <h1>"Topics"</h1><p>"Who knows what, going by the answers that were accepted."</p>
+    </hgroup>
+    if @me.is_curator {
+      <button on.click={@is_adding = true}><Icon name={icons.plus}/>"New topic"</button>
+    }
+  </header>
   if @listed.is_empty() { <p class="empty">"There are no topics yet."</p> }
-  for topic in @listed { <h2>{topic.label.name}</h2> }
+  <div class="topics">
+    for topic in @listed.sorted_by(it => it.is_archived) {
+      <TopicCard topic={topic} is_curator={@me.is_curator}/>
+    }
+  </div>
+  if @is_adding { <TopicDialog on.close={@is_adding = false}/> }
+}
+
+view TopicCard(topic: ListedTopic, is_curator: Bool) {
+  <article class="card topic" class.archived={topic.is_archived}>
+    <div class="row">
+      <h2>{topic.label.name}</h2>
+      if topic.is_archived { <span class="badge">"Archived"</span> }
+      if is_curator { <CuratorMenu topic={topic}/> }
+    </div>
+    <p class="muted">{topic.label.about}</p>
+  </article>
+}
+
+view CuratorMenu(topic: ListedTopic) {
+  var is_editing = false
+
+  <menus.Menu class="ghost icon small end" aria-label="Change {topic.label.name}">
+    view label() { <Icon name={icons.ellipsis}/> }
+    <menus.MenuItem on.click={@is_editing = true}>"Edit"</menus.MenuItem>
+    <menus.MenuItem on.click={await Server.topics.set_archived(topic.id, not topic.is_archived)}>
+      if topic.is_archived { "Restore" } else { "Archive" }
+    </menus.MenuItem>
+  </menus.Menu>
+  if @is_editing {
+    <TopicDialog topic={topic} on.close={@is_editing = false}/>
+  }
 }
 
 view HomeScreen() at "/" in Shell { <h1>"Welcome"</h1> }
