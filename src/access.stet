@@ -3,11 +3,16 @@
 import calls
 import server/backend { User }
 import ./roles { Role }
+import ./rows/helper { Helper }
 import ./rows/topic { Topic }
 import ./state { State }
 
 pub fn is_curator(user: User) -> Bool { user.role >= Role.curator.rank() }
 pub fn is_admin(user: User) -> Bool { user.role >= Role.admin.rank() }
+
+pub fn own_helper(db: State, user: User) -> Helper {
+  db.helpers.get(user.id) else panic("everyone who can sign in is a helper")
+}
 
 // ## Topics
 

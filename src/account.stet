@@ -4,6 +4,7 @@ import server/backend { Password, Session, User }
 import ../share/joining { anyone_may_join }
 import ./access
 import ./account_mail
+import ./rows/helper { Helper }
 import ./state { database, State }
 
 pub type UserName = state.UserName
@@ -37,6 +38,7 @@ export mutation join(
   account_mail.check_can_send()
   backend.sign_up_with_code(edit session, email, password, code, database, (draft, user) => {
     draft.state.names.insert(user.id, name)
+    draft.state.helpers.insert(user.id, Helper {})
   })
 }
 

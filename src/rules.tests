@@ -1,12 +1,17 @@
 // These tests break each rule on purpose. The mutations never do, so nothing else would notice if a
 // rule were weakened or removed.
 import server/saved_state
+import ./rows/helper { Choices, Helper }
 import ./rows/topic { Label, Topic }
 
 const payroll = Topic { label: Label { name: "Payroll", about: "" } }
 
 fn starting_state() -> State {
   var db = State {}
+  for id in ["ann", "bo", "cy", "di"] {
+    db.helpers.insert(id, Helper { choices: Choices { limit: 1 } })
+  }
+
   db.topics.insert("payroll", payroll)
   db
 }
@@ -33,4 +38,10 @@ test "only curators change topics, and none is removed" {
   expect broken_by("ann", :curator, db => db.topics.put("payroll", archived)) is none
   expect broken_by("ann", db => db.topics.put("payroll", archived)) == rule
   expect broken_by("ann", :admin, db => db.topics.remove("payroll")) == rule
+}
+
+test "only a helper changes their own limit and topics" {
+  expect broken_by("bo", db => db.helpers.put("bo", Helper {})) is none
+  expect broken_by("ann", :admin, db => db.helpers.put("bo", Helper {}))
+    == "only a helper changes their own limit and topics"
 }

@@ -4,6 +4,7 @@ import server/members
 import server/saved_state
 import server/store
 import ./roles { Role }
+import ./rows/helper { Helper }
 import ./rows/topic { Topic, TopicIndexes }
 import ./rules
 
@@ -14,6 +15,7 @@ pub type UserName = Text
 pub type State {
   // By user id. Show these to others, and not email addresses.
   pub names: store.Table<Text, UserName> = store.Table(),
+  pub helpers: store.Table<Text, Helper> = store.Table(),                              // by user id
   pub topics: store.Table<Text, Topic, store.InMemory, TopicIndexes> = store.Table(),  // by id
 }
 
@@ -41,12 +43,18 @@ pub State is saved_state.Stored {
   // nothing is saved. Each `proved require` has `stet prove` show that no change can break one.
   fn rules(before: State, after: State, edit tx: saved_state.Tx) {
     // A new table won't compile until it's listed here, as a reminder to give it a rule.
-    State { names: _, topics: _ } = after
+    State { names: _, helpers: _, topics: _ } = after
 
     tx.guard_rule(
       "only an admin can set someone else's name",
       rules.names_are_own(before, after, tx),
     )
+
+    chosen = tx.keeps_rule(
+      "only a helper changes their own limit and topics",
+      rules.choices_are_own(before, after, tx),
+    )
+    proved require chosen
 
     curated = tx.keeps_rule(
       "only curators change topics, and none is removed",

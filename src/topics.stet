@@ -6,14 +6,16 @@ import ./access
 import ./rows/topic { Label, Topic }
 import ./state { State }
 
-pub data ListedTopic { key id: Text, label: Label, is_archived: Bool }
+pub data ListedTopic { key id: Text, label: Label, is_archived: Bool, is_muted: Bool }
 
 // Gives the topics in the order of their names.
-export query list(_: User, db: State) -> List<ListedTopic> {
+export query list(user: User, db: State) -> List<ListedTopic> {
+  muted = access.own_helper(db, user).choices.muted_topics
   db.topics.all_by(it => it.name).map(row => ListedTopic {
     id: row.key(),
     label: row.value().label,
     is_archived: row.value().is_archived,
+    is_muted: muted.has(row.key()),
   })
 }
 

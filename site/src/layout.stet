@@ -29,6 +29,7 @@ pub view Shell(children: view()) in Layout {
     <header>
       <a class="brand" href="/"><Icon name={icons.radar}/>"Ripple"</a>
       <nav>
+        <NavLink section=""><Icon name={icons.inbox}/>"Inbox"</NavLink>
         <NavLink section="topics"><Icon name={icons.tags}/>"Topics"</NavLink>
         if @me.is_admin {
           <NavLink section="people"><Icon name={icons.users}/>"People"</NavLink>

@@ -2,6 +2,7 @@
 import icons { Icon }
 import widgets/menus
 import ../../src/account
+import ../../src/preferences
 import ../../src/topics { ListedTopic }
 import ./layout { Shell }
 import ./topic_dialog { TopicDialog }
@@ -37,7 +38,21 @@ view TopicCard(topic: ListedTopic, is_curator: Bool) {
       if is_curator { <CuratorMenu topic={topic}/> }
     </div>
     <p class="muted">{topic.label.about}</p>
+    <MuteSwitch topic={topic}/>
   </article>
+}
+
+view MuteSwitch(topic: ListedTopic) {
+  <label class="mute">
+    <input
+      type="checkbox"
+      role="switch"
+      aria-label="Ask me about {topic.label.name}"
+      checked={not topic.is_muted}
+      on.change={await Server.preferences.set_muted(topic.id, not checked)}
+    />
+    "Ask me"
+  </label>
 }
 
 view CuratorMenu(topic: ListedTopic) {
@@ -54,5 +69,3 @@ view CuratorMenu(topic: ListedTopic) {
     <TopicDialog topic={topic} on.close={@is_editing = false}/>
   }
 }
-
-view HomeScreen() at "/" in Shell { <h1>"Welcome"</h1> }

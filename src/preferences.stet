@@ -1,0 +1,22 @@
+// What each person chooses about the questions that come to them.
+import server/backend { User }
+import ../share/limits { Limit }
+import ./access
+import ./rows/helper { Choices }
+import ./state { State }
+
+export query mine(user: User, db: State) -> Choices { access.own_helper(db, user).choices }
+
+export mutation set_limit(user: User, edit db: State, limit: Limit) {
+  var me = access.own_helper(db, user)
+  me.choices.limit = limit
+  db.helpers.put(user.id, me)
+}
+
+export mutation set_muted(user: User, edit db: State, topic_id: Text, is_muted: Bool) {
+  _ = access.topic(db, topic_id)
+  var me = access.own_helper(db, user)
+  me.choices.muted_topics.retain(id => id != topic_id)
+  if is_muted { me.choices.muted_topics.push(topic_id) }
+  db.helpers.put(user.id, me)
+}
