@@ -12,3 +12,11 @@
 fieldset[name=code] { display: contents }
 
 .whoami > a { display: flex; align-items: center; gap: .5rem; color: inherit; text-decoration: none; font-weight: 500 }
+
+/* A main column with a narrower one beside it, which goes underneath on a small screen. */
+.with-aside { display: grid; gap: 2rem; grid-template-columns: minmax(0, 1fr); align-items: start }
+@media (min-width: 68rem) { .with-aside { grid-template-columns: minmax(0, 1fr) 21rem } }
+
+textarea.roomy { min-height: 8rem }
+.byline a { color: inherit; font-weight: 600; text-decoration: none }
+.byline a:hover { text-decoration: underline }

@@ -4,6 +4,7 @@ import calls
 import server/backend { User }
 import ./roles { Role }
 import ./rows/helper { Helper }
+import ./rows/question { Question, Status }
 import ./rows/topic { Topic }
 import ./state { State }
 
@@ -25,4 +26,51 @@ pub fn check_may_curate(user: User) {
   if not is_curator(user) {
     fail calls.forbidden("Only a curator can change the topics.")
   }
+}
+
+// ## Questions
+
+pub type Action = read | reword | withdraw
+
+// How a user stands to one question. A curator who asked it is its asker.
+type Standing = asker | curator | colleague
+
+// The first row that matches wins.
+table refusal_for(action: Action, standing: Standing, status: Status) -> Str? {
+  :read     | :asker or :curator | _          => none
+  _         | _                  | :withdrawn => "This question has been withdrawn."
+  :read     | _                  | _          => none
+  _         | _                  | :solved(_) => "This question has already been solved."
+  _         | :asker             | :open      => none
+  :withdraw | :curator           | :open      => none
+  _         | _                  | :open      => "Only the person who asked can do that."
+}
+
+// Returns why `user` may not do `action` to this question, or none if they may.
+fn refusal(user: User, question: Question, action: Action) -> Str? {
+  standing: Standing = if question.asker_id == user.id {
+    :asker
+  } else if is_curator(user) {
+    :curator
+  } else {
+    :colleague
+  }
+
+  refusal_for(action, standing, question.status)
+}
+
+pub fn may(user: User, question: Question, action: Action) -> Bool {
+  // Only its asker and curators can see a withdrawn question.
+  claim if result and question.status is :withdrawn {
+    question.asker_id == user.id or user.role >= Role.curator.rank()
+  }
+
+  refusal(user, question, action) is none
+}
+
+// Returns the question if `user` may do `action` to it. Otherwise the page shows why they may not.
+pub fn question(db: State, user: User, id: Str, action: Action) -> Question {
+  saved = db.questions.get(id) else fail calls.not_found("There's no such question.")
+  if refusal(user, saved, action) is some(reason) { fail calls.forbidden(reason) }
+  saved
 }

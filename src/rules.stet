@@ -20,3 +20,20 @@ pub fn topics_are_curated(before: State, after: State, tx: Tx) -> Bool {
     topic is not none and tx.role >= Role.curator.rank()
   })
 }
+
+pub fn questions_are_own(before: State, after: State, tx: Tx) -> Bool {
+  after.questions.all_changes(before.questions, (_, old_row, new_row) => {
+    now = new_row else return false
+    is_asker = now.asker_id == tx.user_id
+    was = old_row else return is_asker
+    is_moderated = now.status is :withdrawn and tx.role >= Role.curator.rank()
+    now.asker_id == was.asker_id
+      and now.topic_id == was.topic_id
+      and (now.wording == was.wording or is_asker)
+      and (now.status == was.status or is_asker or is_moderated)
+  })
+}
+
+pub fn closing_is_final(before: State, after: State) -> Bool {
+  after.questions.all_old_rows(before.questions, question => question.status is :open)
+}

@@ -2,9 +2,17 @@
 // rule were weakened or removed.
 import server/saved_state
 import ./rows/helper { Choices, Helper }
+import ./rows/question { Question, Wording }
 import ./rows/topic { Label, Topic }
 
 const payroll = Topic { label: Label { name: "Payroll", about: "" } }
+
+const anns = Question {
+  asker_id: "ann",
+  topic_id: "payroll",
+  wording: Wording { title: "When is payday?", details: "" },
+  asked_at: Moment.epoch(),
+}
 
 fn starting_state() -> State {
   var db = State {}
@@ -13,6 +21,8 @@ fn starting_state() -> State {
   }
 
   db.topics.insert("payroll", payroll)
+  db.questions.insert("q1", anns)
+  db.questions.insert("closed", Question { ..anns, status: :withdrawn })
   db
 }
 
@@ -44,4 +54,28 @@ test "only a helper changes their own limit and topics" {
   expect broken_by("bo", db => db.helpers.put("bo", Helper {})) is none
   expect broken_by("ann", :admin, db => db.helpers.put("bo", Helper {}))
     == "only a helper changes their own limit and topics"
+}
+
+test "a question is its asker's to word and to settle" {
+  rule = "a question is its asker's to word and to settle"
+  reworded = Question { ..anns, wording: Wording { title: "Why?", details: "" } }
+  withdrawn = Question { ..anns, status: :withdrawn }
+  expect broken_by("ann", db => db.questions.put("q1", each(reworded, withdrawn))) is none
+  expect broken_by("bo", :curator, db => db.questions.put("q1", withdrawn)) is none
+
+  expect broken_by("bo", db => db.questions.put("new", anns)) == rule
+  expect broken_by("bo", db => db.questions.put("q1", withdrawn)) == rule
+  expect broken_by("bo", :admin, db => db.questions.put("q1", reworded)) == rule
+  expect broken_by("bo", :admin, db => db.questions.put("q1", Question {
+    ..anns,
+    status: :solved("cy"),
+  })) == rule
+
+  expect broken_by("bo", db => db.questions.put("q1", Question { ..anns, asker_id: "bo" })) == rule
+  expect broken_by("ann", db => db.questions.remove("q1")) == rule
+}
+
+test "a closed question stays as it is" {
+  expect broken_by("ann", db => db.questions.put("closed", anns))
+    == "a closed question stays as it is"
 }

@@ -5,6 +5,7 @@ import server/saved_state
 import server/store
 import ./roles { Role }
 import ./rows/helper { Helper }
+import ./rows/question { Question, QuestionIndexes }
 import ./rows/topic { Topic, TopicIndexes }
 import ./rules
 
@@ -15,8 +16,9 @@ pub type UserName = Text
 pub type State {
   // By user id. Show these to others, and not email addresses.
   pub names: store.Table<Text, UserName> = store.Table(),
-  pub helpers: store.Table<Text, Helper> = store.Table(),                              // by user id
-  pub topics: store.Table<Text, Topic, store.InMemory, TopicIndexes> = store.Table(),  // by id
+  pub helpers: store.Table<Text, Helper> = store.Table(),  // by user id
+  pub topics: store.Table<Text, Topic, store.InMemory, TopicIndexes> = store.Table(),
+  pub questions: store.Table<Text, Question, store.InMemory, QuestionIndexes> = store.Table(),
 }
 
 pub State is store.Tables
@@ -43,7 +45,7 @@ pub State is saved_state.Stored {
   // nothing is saved. Each `proved require` has `stet prove` show that no change can break one.
   fn rules(before: State, after: State, edit tx: saved_state.Tx) {
     // A new table won't compile until it's listed here, as a reminder to give it a rule.
-    State { names: _, helpers: _, topics: _ } = after
+    State { names: _, helpers: _, topics: _, questions: _ } = after
 
     tx.guard_rule(
       "only an admin can set someone else's name",
@@ -61,5 +63,15 @@ pub State is saved_state.Stored {
       rules.topics_are_curated(before, after, tx),
     )
     proved require curated
+
+    owned = tx.keeps_rule(
+      "a question is its asker's to word and to settle",
+      rules.questions_are_own(before, after, tx),
+    )
+    proved require owned
+
+    settled =
+      tx.keeps_rule("a closed question stays as it is", rules.closing_is_final(before, after))
+    proved require settled
   }
 }

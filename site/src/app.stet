@@ -4,8 +4,10 @@ import calls { CallError }
 import site
 import ./layout { Layout }
 import ./account_screen
+import ./ask_screen
 import ./inbox_screen
 import ./people_screen
+import ./question_screen
 import ./reset_screens
 import ./sign_in { SignInForm }
 import ./topics_screen

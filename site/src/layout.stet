@@ -30,6 +30,7 @@ pub view Shell(children: view()) in Layout {
       <a class="brand" href="/"><Icon name={icons.radar}/>"Ripple"</a>
       <nav>
         <NavLink section=""><Icon name={icons.inbox}/>"Inbox"</NavLink>
+        <NavLink section="ask"><Icon name={icons.circle_plus}/>"Ask"</NavLink>
         <NavLink section="topics"><Icon name={icons.tags}/>"Topics"</NavLink>
         if @me.is_admin {
           <NavLink section="people"><Icon name={icons.users}/>"People"</NavLink>

@@ -1,0 +1,19 @@
+// The pieces with which the screens describe a question.
+import widgets/relative_time { RelativeTime }
+import ../../src/summaries { Stage, Summary }
+
+pub view StageBadge(stage: Stage) {
+  match stage {
+    :open => <span class="badge primary">"Open"</span>
+    :solved => <span class="badge success">"Solved"</span>
+    :withdrawn => <span class="badge">"Withdrawn"</span>
+  }
+}
+
+pub view Byline(summary: Summary) {
+  <small class="byline muted">
+    <a href="/topics/{summary.topic_id}">{summary.topic}</a>
+    " · {summary.asker} · "
+    <RelativeTime at={summary.asked_at} is_past={true}/>
+  </small>
+}

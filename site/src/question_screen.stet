@@ -1,0 +1,76 @@
+// One question's own page.
+import editing { Draft }
+import widgets/dialog
+import ../../src/questions { ShownQuestion }
+import ./layout { Shell }
+import ./question_parts { Byline, StageBadge }
+
+view QuestionScreen(id: Text) at "/questions/{id}" in Shell {
+  live question = await Server.questions.get(id)
+
+  <title>{@question.summary.title}</title>
+  <div class="with-aside">
+    <div class="stack thread">
+      <QuestionText question={@question}/>
+    </div>
+  </div>
+}
+
+view QuestionText(question: ShownQuestion) {
+  var is_editing = false
+
+  fn withdraw() {
+    detail = "It leaves the board and everyone's inbox. This can't be undone."
+    if await dialog.confirm(
+      "Withdraw this question?",
+      detail,
+      accept: "Withdraw it",
+      is_destructive: true,
+    ) {
+      await Server.questions.withdraw(question.summary.id)
+    }
+  }
+
+  if @is_editing {
+    <QuestionEditor question={question} on.close={@is_editing = false}/>
+  } else {
+    <article class="stack question">
+      <h1>{question.wording.title}</h1>
+      <div class="row">
+        <StageBadge stage={question.summary.stage}/><Byline summary={question.summary}/>
+      </div>
+      <p>{question.wording.details}</p>
+      <div class="row">
+        if question.allowed.has(:reword) {
+          <button class="small" on.click={@is_editing = true}>"Edit question"</button>
+        }
+        if question.allowed.has(:withdraw) {
+          <button class="small ghost" on.click={await withdraw()}>"Withdraw"</button>
+        }
+      </div>
+    </article>
+  }
+}
+
+view QuestionEditor(question: ShownQuestion, on.close) {
+  var draft = Draft.of(question.wording)
+
+  <form
+    class="card"
+    edits={edit @draft}
+    key={question.summary.id}
+    on.submit={
+      await Server.questions.reword(question.summary.id, form)
+      await on.close()
+    }
+  >
+    <div><label>"Your question" <input value={edit @draft.title} required autofocus/></label></div>
+    <div>
+      <label>"Details" <textarea class="roomy" value={edit @draft.details}></textarea></label>
+    </div>
+    <footer>
+      <button type="button" on.click={on.close()}>"Cancel"</button>
+      <button class="primary">"Save"</button>
+    </footer>
+  </form>
+}

@@ -1,0 +1,47 @@
+// Asking a question, and what its asker does with it afterward.
+import calls { Edit }
+import server/backend { Tx, User }
+import ./access { Action }
+import ./rows/question { Question, Wording }
+import ./state { State }
+import ./summaries { Summary }
+
+// `allowed` is what the user may do now, so that the page offers only that.
+pub data ShownQuestion { summary: Summary, wording: Wording, allowed: List<Action> }
+
+export query get(user: User, db: State, id: Text) -> ShownQuestion {
+  question = access.question(db, user, id, :read)
+  ShownQuestion {
+    summary: summaries.of(db, id, question),
+    wording: question.wording,
+    allowed: Action.all.filter(action => access.may(user, question, action)),
+  }
+}
+
+export mutation ask(
+  user: User,
+  edit db: State,
+  edit tx: Tx,
+  topic_id: Text,
+  wording: Wording,
+) -> Text {
+  if access.topic(db, topic_id).is_archived {
+    fail calls.invalid("That topic has been archived. Choose another.", field: "topic_id")
+  }
+
+  id = tx.new_id()
+  db.questions.insert(id, Question { asker_id: user.id, topic_id, wording, asked_at: tx.now })
+  id
+}
+
+export mutation reword(user: User, edit db: State, id: Text, change: Edit<Wording>) -> Wording {
+  question = access.question(db, user, id, :reword)
+  wording = change.over(question.wording)
+  db.questions.put(id, Question { ..question, wording })
+  wording
+}
+
+export mutation withdraw(user: User, edit db: State, id: Text) {
+  question = access.question(db, user, id, :withdraw)
+  db.questions.put(id, Question { ..question, status: :withdrawn })
+}

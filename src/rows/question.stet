@@ -1,0 +1,26 @@
+// A question, as it's saved.
+import server/store
+
+pub type Title = Text
+  where not it.is_blank() and it.char_count() <= 160, "Ask your question in up to 160 characters."
+
+pub type Details = Text where it.char_count() <= 10_000, "Keep this to 10,000 characters."
+
+pub data Wording { title: Title, details: Details }
+
+// A solved question names the helper whose answer was accepted.
+pub type Status = open | solved(helper_id: Text) | withdrawn
+
+pub data Question {
+  asker_id: Text,
+  topic_id: Text,
+  wording: Wording,
+  asked_at: Moment,
+  status: Status = :open,
+}
+
+pub data QuestionIndexes { asker: store.Index<Text> }
+
+pub QuestionIndexes is store.Indexes<Text, Question> {
+  fn add_keys(edit self, _id: Text, question: Question) { @asker.add(question.asker_id) }
+}
