@@ -4,6 +4,7 @@ import server/members
 import server/saved_state
 import server/store
 import ./roles { Role }
+import ./rows/handoff { Handoff, HandoffIndexes }
 import ./rows/helper { Helper }
 import ./rows/question { Question, QuestionIndexes }
 import ./rows/topic { Topic, TopicIndexes }
@@ -13,15 +14,29 @@ import ./rules
 pub type UserName = Text
   where not it.is_blank() and it.char_count() <= 100, "Enter a name of up to 100 characters."
 
+// Each row's type is in rows/, and access.stet says who may see it.
 pub type State {
   // By user id. Show these to others, and not email addresses.
   pub names: store.Table<Text, UserName> = store.Table(),
   pub helpers: store.Table<Text, Helper> = store.Table(),  // by user id
   pub topics: store.Table<Text, Topic, store.InMemory, TopicIndexes> = store.Table(),
   pub questions: store.Table<Text, Question, store.InMemory, QuestionIndexes> = store.Table(),
+
+  // The rest are by question id and helper id.
+  pub handoffs: store.Table<(Text, Text), Handoff, store.InMemory, HandoffIndexes> = store.Table(),
 }
 
 pub State is store.Tables
+
+// How many questions are in a helper's inbox.
+pub fn State.held_count(self, helper_id: Str) -> Int {
+  @handoffs.count_by(it => it.holder, helper_id)
+}
+
+// How many of a helper's answers on a topic have been accepted.
+pub fn State.accepted_count(self, topic_id: Str, helper_id: Str) -> Int {
+  @questions.count_by(it => it.solver, (topic_id, helper_id))
+}
 
 pub const database = saved_state.Database<State>.new()
 
@@ -45,7 +60,7 @@ pub State is saved_state.Stored {
   // nothing is saved. Each `proved require` has `stet prove` show that no change can break one.
   fn rules(before: State, after: State, edit tx: saved_state.Tx) {
     // A new table won't compile until it's listed here, as a reminder to give it a rule.
-    State { names: _, helpers: _, topics: _, questions: _ } = after
+    State { names: _, helpers: _, topics: _, questions: _, handoffs: _ } = after
 
     tx.guard_rule(
       "only an admin can set someone else's name",

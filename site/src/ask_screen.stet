@@ -29,6 +29,7 @@ view AskForm(offered: List<ListedTopic>, topic_id: Str) {
   <form
     class="card"
     on.submit={
+      // allow(unchecked-edit): The topic is only a suggestion, and nothing saved is replaced.
       id = await Server.questions.ask(form)
       router.push("/questions/{id}")
     }

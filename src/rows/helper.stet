@@ -4,4 +4,11 @@ import ../../share/limits { Limit }
 // What a helper decides for themselves.
 pub data Choices { limit: Limit = 3, muted_topics: List<Text> = [] }
 
-pub data Helper { choices: Choices = Choices {}, is_disabled: Bool = false }
+pub data Helper {
+  choices: Choices = Choices {},
+  is_disabled: Bool = false,
+
+  // Handoffs are numbered from 1, and this is the number of their latest. Unlike a time, it has no
+  // ties, and doesn't depend on the clock.
+  last_turn: Int = 0,
+}

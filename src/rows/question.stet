@@ -19,8 +19,14 @@ pub data Question {
   status: Status = :open,
 }
 
-pub data QuestionIndexes { asker: store.Index<Text> }
+pub data QuestionIndexes {
+  asker: store.Index<Text>,
+  solver: store.Index<(Text, Text)>,  // by topic id and helper id
+}
 
 pub QuestionIndexes is store.Indexes<Text, Question> {
-  fn add_keys(edit self, _id: Text, question: Question) { @asker.add(question.asker_id) }
+  fn add_keys(edit self, _id: Text, question: Question) {
+    @asker.add(question.asker_id)
+    if question.status is :solved(helper_id) { @solver.add((question.topic_id, helper_id)) }
+  }
 }

@@ -1,0 +1,52 @@
+// Who should be asked next.
+import ./rows/question { Question }
+import ./state { State }
+
+pub fn best_helper(db: State, question_id: Str, question: Question) -> Text? {
+  claim if result is some(chosen) { is_a_fair_choice(db, question_id, question, chosen) }
+
+  // A question is never left waiting while somebody could take it.
+  claim if result is none {
+    every id: Text { not could_take(db, question_id, question, id) }
+  }
+
+  available = db.helpers.all().keys().filter(id => is_available(db, question_id, question, id))
+  available.min_by(id => (-db.accepted_count(question.topic_id, id), last_turn(db, id)))
+}
+
+pub fn is_available(db: State, question_id: Str, question: Question, id: Str) -> Bool {
+  person = db.helpers.get(id) else return false
+  id != question.asker_id
+    and not person.is_disabled
+    and not person.choices.muted_topics.has(question.topic_id)
+    and not db.handoffs.has((question_id, id))
+    and db.held_count(id) < person.choices.limit
+}
+
+fn last_turn(db: State, id: Str) -> Int { db.helpers.get(id)?.last_turn else 0 }
+
+// ## What the claims mean. These share no code with the above.
+
+// They could take the question, and nobody else who could has a better right to it.
+pub spec fn is_a_fair_choice(db: State, question_id: Str, question: Question, chosen: Str) -> Bool {
+  could_take(db, question_id, question, chosen) and every other: Text {
+    if could_take(db, question_id, question, other) {
+      not comes_before(db, question.topic_id, other, chosen)
+    }
+  }
+}
+
+spec fn could_take(db: State, question_id: Str, question: Question, id: Str) -> Bool {
+  person = db.helpers.row(id) else return false
+  is_full = db.handoffs.count_by(it => it.holder, id) >= person.choices.limit
+  has_had_it = db.handoffs.row((question_id, id)) is not none
+  is_unwilling = person.is_disabled or person.choices.muted_topics.has(question.topic_id)
+  not (id == question.asker_id or is_full or has_had_it or is_unwilling)
+}
+
+spec fn comes_before(db: State, topic_id: Str, one: Str, other: Str) -> Bool {
+  ones = db.questions.count_by(it => it.solver, (topic_id, one))
+  others = db.questions.count_by(it => it.solver, (topic_id, other))
+  if ones != others { return ones > others }
+  db.helpers.row(one) is some(a) and db.helpers.row(other) is some(b) and a.last_turn < b.last_turn
+}

@@ -1,0 +1,20 @@
+// The record that a question was handed to a helper. Its key is the question's id and the helper's,
+// and it's never removed, so nobody can be handed the same question twice.
+import server/store
+
+pub type Outcome =
+  | holding  // It's in their inbox, and counts toward their limit.
+  | answered
+  | passed
+  | released  // The question was closed, or their account disabled, before they did either.
+
+// The first people that a question goes to are its circle 1.
+pub data Handoff { circle: Int, handed_at: Moment, outcome: Outcome = :holding }
+
+pub data HandoffIndexes { holder: store.Index<Text> }
+
+pub HandoffIndexes is store.Indexes<(Text, Text), Handoff> {
+  fn add_keys(edit self, key: (Text, Text), handoff: Handoff) {
+    if handoff.outcome is :holding { @holder.add(key.1) }
+  }
+}
