@@ -1,5 +1,8 @@
 // The numbers that both the server and the page go by.
 
+// How many people a question goes to at a time.
+pub const circle_size = 3
+
 pub const highest_limit = 20
 
 // How many open questions someone will hold.

@@ -74,3 +74,9 @@ pub fn question(db: State, user: User, id: Str, action: Action) -> Question {
   if refusal(user, saved, action) is some(reason) { fail calls.forbidden(reason) }
   saved
 }
+
+// Returns the questions in the user's own inbox, with their ids.
+pub fn held_questions(db: State, user: User) -> List<(Text, Question)> {
+  keys = db.handoffs.all_with_key(it => it.holder, user.id).keys()
+  db.questions.get_all(keys.map(key => key.0))
+}

@@ -1,6 +1,9 @@
 // The steps that many scenes share.
 import server/scenarios { TestClient }
-import ./account { signed_in }
+import ../share/limits { Limit }
+import ./account { joined, signed_in }
+import ./inbox
+import ./preferences
 import ./questions
 import ./rows/question { Wording }
 import ./rows/topic { Label }
@@ -12,4 +15,34 @@ pub fn new_topic(name: Str) -> Text {
 
 pub fn asks(asker: TestClient, topic_id: Str, title: Str = "Who books trains?") -> Text {
   asker.send(Server.questions.ask(topic_id, Wording { title, details: "" }))
+}
+
+// Some colleagues who have joined, and the id of a topic called Travel.
+pub data Company { people: Map<Text, TestClient>, travel: Text }
+
+// The names have spaces between them, and join in that order.
+pub fn Company.new(names: Str) -> Company {
+  var people = Map<Text, TestClient>()
+  for name in names.words() { people[name] = joined(name) }
+  Company { people, travel: new_topic("Travel") }
+}
+
+pub fn Company.of(self, name: Str) -> TestClient { @people.get(name) else panic("not a colleague") }
+
+pub fn Company.ask(self, name: Str, title: Str = "Who books trains?") -> Text {
+  asks(@of(name), @travel, title)
+}
+
+pub fn Company.set_limit(self, name: Str, limit: Limit) {
+  @of(name).send(Server.preferences.set_limit(limit))
+}
+
+// Returns the ids of the questions that someone holds.
+pub fn Company.inbox(self, name: Str) -> List<Text> {
+  @of(name).send(Server.inbox.mine()).questions.map(held => held.summary.id)
+}
+
+// Returns the names of those who have a question in their inbox.
+pub fn Company.holders(self, id: Str) -> Text {
+  @people.keys().filter(name => @inbox(name).has(id)).join(" ")
 }

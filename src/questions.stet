@@ -2,6 +2,7 @@
 import calls { Edit }
 import server/backend { Tx, User }
 import ./access { Action }
+import ./routing
 import ./rows/question { Question, Wording }
 import ./state { State }
 import ./summaries { Summary }
@@ -31,6 +32,7 @@ export mutation ask(
 
   id = tx.new_id()
   db.questions.insert(id, Question { asker_id: user.id, topic_id, wording, asked_at: tx.now })
+  routing.send_to_next_circle(edit db, edit tx, id)
   id
 }
 
@@ -43,5 +45,5 @@ export mutation reword(user: User, edit db: State, id: Text, change: Edit<Wordin
 
 export mutation withdraw(user: User, edit db: State, id: Text) {
   question = access.question(db, user, id, :withdraw)
-  db.questions.put(id, Question { ..question, status: :withdrawn })
+  routing.close(edit db, id, question, :withdrawn)
 }

@@ -37,3 +37,44 @@ pub fn questions_are_own(before: State, after: State, tx: Tx) -> Bool {
 pub fn closing_is_final(before: State, after: State) -> Bool {
   after.questions.all_old_rows(before.questions, question => question.status is :open)
 }
+
+// ## Handing out questions
+
+// Only a new handoff is tested, since someone may lower their limit below what they already hold.
+pub fn limits_are_kept(before: State, after: State) -> Bool {
+  after.handoffs.all_changes(before.handoffs, ((_, helper_id), was, _) => {
+    if was is not none { return true }
+    person = after.helpers.get(helper_id) else return false
+    after.handoffs.count_by(it => it.holder, helper_id) <= person.choices.limit
+  })
+}
+
+pub fn helpers_are_suitable(before: State, after: State) -> Bool {
+  after.handoffs.all_changes(before.handoffs, ((question_id, helper_id), was, _) => {
+    if was is not none { return true }
+    question = after.questions.get(question_id) else return false
+    person = after.helpers.get(helper_id) else return false
+    helper_id != question.asker_id
+      and not person.is_disabled
+      and not person.choices.muted_topics.has(question.topic_id)
+  })
+}
+
+// If a handoff could be removed, its question could be handed over afresh.
+pub fn nothing_returns(before: State, after: State) -> Bool {
+  after.handoffs.all_changes(before.handoffs, (_, old_row, new_row) => {
+    now = new_row else return false
+    was = old_row else return true
+    was.outcome is :holding or now.outcome is not :holding
+  })
+}
+
+pub fn closing_clears_inboxes(before: State, after: State) -> Bool {
+  none_is_left = after.questions.all_changes(before.questions, (id, _, now) => {
+    now?.status == :open or after.handoffs.count_by(it => it.held_question, id) == 0
+  })
+
+  none_is_left and after.handoffs.all_changes(before.handoffs, ((question_id, _), was, _) => {
+    was is not none or after.questions.get(question_id)?.status == :open
+  })
+}

@@ -1,6 +1,7 @@
 // These tests break each rule on purpose. The mutations never do, so nothing else would notice if a
 // rule were weakened or removed.
 import server/saved_state
+import ./rows/handoff { Handoff }
 import ./rows/helper { Choices, Helper }
 import ./rows/question { Question, Wording }
 import ./rows/topic { Label, Topic }
@@ -14,6 +15,10 @@ const anns = Question {
   asked_at: Moment.epoch(),
 }
 
+const held = Handoff { circle: 1, handed_at: Moment.epoch() }
+const passed = Handoff { ..held, outcome: :passed }
+
+// Everyone's limit is 1. Bo holds q2, which Cy has passed on. Nobody has had q1.
 fn starting_state() -> State {
   var db = State {}
   for id in ["ann", "bo", "cy", "di"] {
@@ -23,6 +28,11 @@ fn starting_state() -> State {
   db.topics.insert("payroll", payroll)
   db.questions.insert("q1", anns)
   db.questions.insert("closed", Question { ..anns, status: :withdrawn })
+  db.questions.insert("q2", anns)
+  db.handoffs.insert(("q2", "bo"), held)
+  db.handoffs.insert(("q2", "cy"), passed)
+  db.helpers.insert("gone", Helper { is_disabled: true })
+  db.helpers.insert("muted", Helper { choices: Choices { muted_topics: ["payroll"] } })
   db
 }
 
@@ -78,4 +88,29 @@ test "a question is its asker's to word and to settle" {
 test "a closed question stays as it is" {
   expect broken_by("ann", db => db.questions.put("closed", anns))
     == "a closed question stays as it is"
+}
+
+test "nobody is handed more than their limit" {
+  expect broken_by("ann", db => db.handoffs.put(("q1", each("cy", "di")), held)) is none
+  expect broken_by("ann", db => db.handoffs.put(("q1", "bo"), held))
+    == "nobody is handed more than their limit"
+}
+
+test "a question only goes to a willing helper, and never to its asker" {
+  expect broken_by("ann", db => db.handoffs.put(("q1", each("ann", "gone", "muted")), held))
+    == "a question only goes to a willing helper, and never to its asker"
+}
+
+test "a question never returns to an inbox that it has left" {
+  rule = "a question never returns to an inbox that it has left"
+  expect broken_by("bo", db => db.handoffs.put(("q2", "bo"), passed)) is none
+  expect broken_by("cy", db => db.handoffs.put(("q2", "cy"), held)) == rule
+  expect broken_by("cy", db => db.handoffs.remove(("q2", "cy"))) == rule
+}
+
+test "a closed question is in nobody's inbox" {
+  rule = "a closed question is in nobody's inbox"
+  expect broken_by("ann", db => db.questions.put("q2", Question { ..anns, status: :withdrawn }))
+    == rule
+  expect broken_by("ann", db => db.handoffs.put(("closed", "di"), held)) == rule
 }

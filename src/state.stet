@@ -88,5 +88,27 @@ pub State is saved_state.Stored {
     settled =
       tx.keeps_rule("a closed question stays as it is", rules.closing_is_final(before, after))
     proved require settled
+
+    limited =
+      tx.keeps_rule("nobody is handed more than their limit", rules.limits_are_kept(before, after))
+    proved require limited
+
+    spared = tx.keeps_rule(
+      "a question only goes to a willing helper, and never to its asker",
+      rules.helpers_are_suitable(before, after),
+    )
+    proved require spared
+
+    gone = tx.keeps_rule(
+      "a question never returns to an inbox that it has left",
+      rules.nothing_returns(before, after),
+    )
+    proved require gone
+
+    cleared = tx.keeps_rule(
+      "a closed question is in nobody's inbox",
+      rules.closing_clears_inboxes(before, after),
+    )
+    proved require cleared
   }
 }

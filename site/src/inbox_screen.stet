@@ -1,14 +1,58 @@
 // The first screen: the questions that a person has been handed, and their limit.
-import ../../src/preferences
+import icons { Icon }
+import ../../src/inbox { HeldQuestion, Inbox }
 import ./layout { Shell }
 import ./limit_stepper { LimitStepper }
+import ./question_parts { Byline }
 
 view InboxScreen() at "/" in Shell {
-  live choices = await Server.preferences.mine()
+  live mine = await Server.inbox.mine()
 
   <title>"Inbox"</title>
   <header>
-    <h1>"Inbox"</h1>
-    <LimitStepper limit={@choices.limit}/>
+    <hgroup><h1>"Inbox"</h1><p class="load">{describe_load(@mine)}</p></hgroup>
+    <LimitStepper limit={@mine.limit}/>
   </header>
+  <div class="with-aside">
+    <div class="stack">
+      if @mine.questions.is_empty() {
+        <div class="empty"><Icon name={icons.inbox}/><p>"Nobody is waiting on you."</p></div>
+      }
+      for held in @mine.questions key held.summary.id { <HeldCard held={held}/> }
+    </div>
+  </div>
+}
+
+fn describe_load(mine: Inbox) -> Text {
+  room = mine.limit - mine.questions.size
+  if mine.limit == 0 {
+    return "Your limit is 0, so no new questions will come to you."
+  }
+
+  if room <= 0 {
+    return "You're full, so no more will come until you make room."
+  }
+
+  "You have room for {room.with_noun("more question", "more questions")}."
+}
+
+view HeldCard(held: HeldQuestion) {
+  live summary = held.summary
+
+  <article class="card stack held">
+    <div>
+      <h2><a href="/questions/{@summary.id}">{@summary.title}</a></h2>
+      <Byline summary={@summary}/>
+    </div>
+    if not held.details.is_blank() { <p class="excerpt">{held.details}</p> }
+    <div class="row">
+      <small class="muted end reason">
+        if held.accepted_count == 0 {
+          "It was your turn"
+        } else {
+          "You have {held.accepted_count.with_noun("accepted answer", "accepted answers")} on this topic"
+        }
+      </small>
+    </div>
+  </article>
 }

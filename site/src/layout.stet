@@ -5,6 +5,7 @@ import router
 import widgets/dialog
 import widgets/toasts
 import ../../src/account
+import ../../src/inbox
 import ./sign_in { SignInAgain }
 
 // Goes around every screen.
@@ -22,6 +23,8 @@ pub view Layout(children: view()) {
 // The frame for someone who has signed in.
 pub view Shell(children: view()) in Layout {
   live me = await Server.account.me()
+  live mine = await Server.inbox.mine()
+  live held = @mine.questions.size
 
   task live { await Server.follow_changes() }
 
@@ -29,7 +32,11 @@ pub view Shell(children: view()) in Layout {
     <header>
       <a class="brand" href="/"><Icon name={icons.radar}/>"Ripple"</a>
       <nav>
-        <NavLink section=""><Icon name={icons.inbox}/>"Inbox"</NavLink>
+        <NavLink section="">
+          <Icon name={icons.inbox}/>
+          "Inbox"
+          if @held > 0 { <span class="badge primary end">"{@held}"</span> }
+        </NavLink>
         <NavLink section="ask"><Icon name={icons.circle_plus}/>"Ask"</NavLink>
         <NavLink section="topics"><Icon name={icons.tags}/>"Topics"</NavLink>
         if @me.is_admin {

@@ -11,10 +11,13 @@ pub type Outcome =
 // The first people that a question goes to are its circle 1.
 pub data Handoff { circle: Int, handed_at: Moment, outcome: Outcome = :holding }
 
-pub data HandoffIndexes { holder: store.Index<Text> }
+// These have only the handoffs that are still in an inbox.
+pub data HandoffIndexes { held_question: store.Index<Text>, holder: store.Index<Text> }
 
 pub HandoffIndexes is store.Indexes<(Text, Text), Handoff> {
   fn add_keys(edit self, key: (Text, Text), handoff: Handoff) {
-    if handoff.outcome is :holding { @holder.add(key.1) }
+    if handoff.outcome is not :holding { return }
+    @held_question.add(key.0)
+    @holder.add(key.1)
   }
 }

@@ -17,6 +17,7 @@ pub data Question {
   wording: Wording,
   asked_at: Moment,
   status: Status = :open,
+  circles: Int = 0,  // how many groups of helpers it has gone to
 }
 
 pub data QuestionIndexes {
