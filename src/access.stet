@@ -30,7 +30,7 @@ pub fn check_may_curate(user: User) {
 
 // ## Questions
 
-pub type Action = read | reword | withdraw
+pub type Action = read | answer | reword | withdraw
 
 // How a user stands to one question. A curator who asked it is its asker.
 type Standing = asker | curator | colleague
@@ -41,6 +41,8 @@ table refusal_for(action: Action, standing: Standing, status: Status) -> Str? {
   _         | _                  | :withdrawn => "This question has been withdrawn."
   :read     | _                  | _          => none
   _         | _                  | :solved(_) => "This question has already been solved."
+  :answer   | :asker             | :open      => "You can't answer your own question."
+  :answer   | _                  | :open      => none
   _         | :asker             | :open      => none
   :withdraw | :curator           | :open      => none
   _         | _                  | :open      => "Only the person who asked can do that."
@@ -79,4 +81,14 @@ pub fn question(db: State, user: User, id: Str, action: Action) -> Question {
 pub fn held_questions(db: State, user: User) -> List<(Text, Question)> {
   keys = db.handoffs.all_with_key(it => it.holder, user.id).keys()
   db.questions.get_all(keys.map(key => key.0))
+}
+
+pub fn holds(db: State, user: User, id: Str) -> Bool {
+  db.handoffs.get((id, user.id))?.outcome == :holding
+}
+
+pub fn held_question(db: State, user: User, id: Str) -> Question {
+  saved = question(db, user, id, :answer)
+  if not holds(db, user, id) { fail calls.forbidden("This question isn't in your inbox.") }
+  saved
 }

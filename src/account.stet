@@ -4,7 +4,7 @@ import server/backend { Password, Session, User }
 import ../share/joining { anyone_may_join }
 import ./access
 import ./account_mail
-import ./rows/helper { Helper }
+import ./routing
 import ./state { database, State }
 
 pub type UserName = state.UserName
@@ -38,7 +38,7 @@ export mutation join(
   account_mail.check_can_send()
   backend.sign_up_with_code(edit session, email, password, code, database, (draft, user) => {
     draft.state.names.insert(user.id, name)
-    draft.state.helpers.insert(user.id, Helper {})
+    routing.add_helper(edit draft.state, edit draft.tx, user.id)
   })
 }
 

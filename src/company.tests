@@ -37,6 +37,10 @@ pub fn Company.set_limit(self, name: Str, limit: Limit) {
   @of(name).send(Server.preferences.set_limit(limit))
 }
 
+pub fn Company.pass(self, names: Str, id: Str) {
+  for name in names.words() { @of(name).send(Server.inbox.pass(id)) }
+}
+
 // Returns the ids of the questions that someone holds.
 pub fn Company.inbox(self, name: Str) -> List<Text> {
   @of(name).send(Server.inbox.mine()).questions.map(held => held.summary.id)

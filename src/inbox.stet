@@ -1,7 +1,8 @@
 // The questions that a helper is holding.
-import server/backend { User }
+import server/backend { Tx, User }
 import ../share/limits { Limit }
 import ./access
+import ./routing
 import ./state { State }
 import ./summaries { Summary }
 
@@ -19,4 +20,9 @@ export query mine(user: User, db: State) -> Inbox {
   })
 
   Inbox { limit: access.own_helper(db, user).choices.limit, questions }
+}
+
+export mutation pass(user: User, edit db: State, edit tx: Tx, id: Text) {
+  _ = access.held_question(db, user, id)
+  routing.let_go(edit db, edit tx, id, user.id, :passed)
 }

@@ -12,6 +12,7 @@ import ./account { UserName }
 import ./account_mail
 import ./roles
 import ./roles { Role }
+import ./routing
 import ./rows/helper { Choices, Helper }
 import ./state { database, State }
 
@@ -98,5 +99,5 @@ export mutation set_disabled(
     members.enable(edit tx, id, members.as_staff(staff), database)
   }
 
-  _ = db.helpers.update(id, person => { person.is_disabled = is_disabled })
+  routing.set_disabled(edit db, edit tx, id, is_disabled)
 }

@@ -1,22 +1,25 @@
 // What each person chooses about the questions that come to them.
-import server/backend { User }
+import server/backend { Tx, User }
 import ../share/limits { Limit }
 import ./access
+import ./routing
 import ./rows/helper { Choices }
 import ./state { State }
 
 export query mine(user: User, db: State) -> Choices { access.own_helper(db, user).choices }
 
-export mutation set_limit(user: User, edit db: State, limit: Limit) {
+export mutation set_limit(user: User, edit db: State, edit tx: Tx, limit: Limit) {
   var me = access.own_helper(db, user)
   me.choices.limit = limit
   db.helpers.put(user.id, me)
+  routing.send_waiting_questions(edit db, edit tx, [user.id])
 }
 
-export mutation set_muted(user: User, edit db: State, topic_id: Text, is_muted: Bool) {
+export mutation set_muted(user: User, edit db: State, edit tx: Tx, topic_id: Text, is_muted: Bool) {
   _ = access.topic(db, topic_id)
   var me = access.own_helper(db, user)
   me.choices.muted_topics.retain(id => id != topic_id)
   if is_muted { me.choices.muted_topics.push(topic_id) }
   db.helpers.put(user.id, me)
+  routing.send_waiting_questions(edit db, edit tx, [user.id])
 }

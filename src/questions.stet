@@ -43,7 +43,7 @@ export mutation reword(user: User, edit db: State, id: Text, change: Edit<Wordin
   wording
 }
 
-export mutation withdraw(user: User, edit db: State, id: Text) {
+export mutation withdraw(user: User, edit db: State, edit tx: Tx, id: Text) {
   question = access.question(db, user, id, :withdraw)
-  routing.close(edit db, id, question, :withdrawn)
+  routing.close(edit db, edit tx, id, question, :withdrawn)
 }

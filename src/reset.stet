@@ -2,7 +2,7 @@
 import server/backend { Password, Session }
 import server/backend_password_reset
 import ./account_mail
-import ./rows/helper { Helper }
+import ./routing
 import ./state { database }
 
 // This succeeds whether or not the address has an account, so it can't be used to look for members.
@@ -16,6 +16,6 @@ export mutation set_password(edit session: Session, code: Text, password: Passwo
   backend_password_reset.finish(session, code, password, database, (draft, member) => {
     // Someone who was invited becomes a helper only now, so that no question waits on a person who
     // may never come.
-    if not draft.state.helpers.has(member.id) { draft.state.helpers.insert(member.id, Helper {}) }
+    routing.add_helper(edit draft.state, edit draft.tx, member.id)
   })
 }

@@ -3,20 +3,23 @@
 import server/saved_state { Tx }
 import ../share/limits { circle_size }
 import ./choosing
-import ./rows/handoff { Handoff }
+import ./rows/handoff { Handoff, Outcome }
+import ./rows/helper { Helper }
 import ./rows/question { Question, Status }
 import ./state { State }
 
-// Hands an open question to the best few who haven't had it.
+// Hands an open question to the best few who haven't had it. If there's nobody, it waits.
 pub fn send_to_next_circle(edit db: State, edit tx: Tx, id: Str) {
   var question = db.questions.get(id) else return
   if question.status is not :open { return }
 
   handoff = Handoff { circle: question.circles + 1, handed_at: tx.now }
+  question.pace = :waiting
   for _ in 0..circle_size {
     helper_id = choosing.best_helper(db, id, question) else break
     hand_over(edit db, id, question, helper_id, handoff)
     question.circles = handoff.circle
+    question.pace = :spreading
   }
 
   db.questions.put(id, question)
@@ -30,11 +33,50 @@ fn hand_over(edit db: State, id: Str, question: Question, helper_id: Str, handof
   _ = db.helpers.update(helper_id, person => { person.last_turn = turn })
 }
 
+// Call this whenever these helpers may have become available. Nobody else can take a question that
+// has been waiting, so the rest of the company is only ranked if one of them can.
+pub fn send_waiting_questions(edit db: State, edit tx: Tx, helper_ids: [Text]) {
+  for (id, question) in db.questions.all_by(it => it.waiting_since).to_list() {
+    if helper_ids.any(helper_id => choosing.is_available(db, id, question, helper_id)) {
+      send_to_next_circle(edit db, edit tx, id)
+    }
+  }
+}
+
+// Takes a question out of one inbox, and sends it on if that leaves it with nobody.
+pub fn let_go(edit db: State, edit tx: Tx, id: Str, helper_id: Str, outcome: Outcome) {
+  proved require outcome is not :holding
+
+  _ = db.handoffs.update((id, helper_id), handoff => { handoff.outcome = outcome })
+  is_with_nobody = db.handoffs.count_by(it => it.held_question, id) == 0
+  if is_with_nobody and db.questions.get(id)?.pace is some(:spreading) {
+    send_to_next_circle(edit db, edit tx, id)
+  }
+
+  send_waiting_questions(edit db, edit tx, [helper_id])
+}
+
 // Marks a question as solved or withdrawn, and takes it out of every inbox.
-pub fn close(edit db: State, id: Str, question: Question, status: Status) {
-  for key in db.handoffs.all_with_key(it => it.held_question, id).keys() {
+pub fn close(edit db: State, edit tx: Tx, id: Str, question: Question, status: Status) {
+  held = db.handoffs.all_with_key(it => it.held_question, id).keys()
+  for key in held {
     _ = db.handoffs.update(key, handoff => { handoff.outcome = :released })
   }
 
   db.questions.put(id, Question { ..question, status })
+  send_waiting_questions(edit db, edit tx, held.map(key => key.1))
+}
+
+pub fn add_helper(edit db: State, edit tx: Tx, helper_id: Str) {
+  if db.helpers.has(helper_id) { return }
+  db.helpers.insert(helper_id, Helper {})
+  send_waiting_questions(edit db, edit tx, [helper_id])
+}
+
+pub fn set_disabled(edit db: State, edit tx: Tx, helper_id: Str, is_disabled: Bool) {
+  _ = db.helpers.update(helper_id, person => { person.is_disabled = is_disabled })
+  if not is_disabled { return send_waiting_questions(edit db, edit tx, [helper_id]) }
+  for (id, _) in db.handoffs.all_with_key(it => it.holder, helper_id).keys() {
+    let_go(edit db, edit tx, id, helper_id, :released)
+  }
 }

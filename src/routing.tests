@@ -1,11 +1,15 @@
 // Where questions go. In these scenes, people who have never been asked come in the order in which
 // they joined, which is that of the alphabet.
 import tasks
-import server/scenarios { kill, start }
+import server/scenarios { anonymous, checkpoint, kill, start }
+import ./account { joined, mailed_code, signed_in }
 import ./company { Company }
+import ./inbox
 import ./main { play }
+import ./people { id_of }
 import ./preferences
 import ./questions
+import ./reset
 import ./rows/question { Wording }
 
 test "with no experts yet, questions go to three people at a time, in turn" with scenarios {
@@ -75,5 +79,105 @@ test "a question goes out once if it's sent again after a restart, and turns car
     expect company.asks(same_call, firm.travel) == id
     expect firm.holders(id) == "bo cy di" and firm.inbox("ed").is_empty()
     expect firm.holders(firm.ask("ann")) == "bo cy ed"
+  })
+}
+
+// ## Passing
+
+test "a question moves on when its last holder passes, and never comes back" with scenarios {
+  play(() => {
+    firm = Company("ann bo cy di ed")
+    id = firm.ask("ann")
+    firm.pass("bo cy", id)
+    expect firm.holders(id) == "di"
+    firm.pass("di", id)
+    expect firm.holders(id) == "ed"
+    firm.pass("ed", id)
+    firm.set_limit("bo", 20)
+    expect firm.holders(id) == ""
+  })
+}
+
+test "only someone who holds a question can pass on it" with scenarios {
+  play(() => {
+    firm = Company("ann bo cy di ed")
+    id = firm.ask("ann")
+    firm.pass("bo", id)
+    for name in ["bo", "ed"] {
+      expect firm.pass(name, id) fails e and e.message == "This question isn't in your inbox."
+    }
+
+    expect firm.pass("ann", id) fails e and e.kind is :forbidden
+  })
+}
+
+test "a question moves on just once when its whole circle passes at the same time" with scenarios {
+  play(() => {
+    (firm, circle) = (Company("ann bo cy di ed fay gus hal"), ["bo", "cy", "di"])
+    id = firm.ask("ann")
+    simulate(only: [], () => {
+      _ = tasks.map_index(circle.size, i => firm.of(circle[i]).post_call(Server.inbox.pass(id)))
+    })
+
+    expect firm.holders(id) == "ed fay gus"
+  })
+}
+
+// ## Waiting
+
+test "questions wait while everyone is full, and go out oldest first as room is made"
+    with scenarios {
+  play(() => {
+    firm = Company("ann bo")
+    firm.set_limit("bo", 1)
+    ids = List.filled_by(5, _ => firm.ask("ann"))
+    expect firm.inbox("bo") == [ids[0]]
+    firm.pass("bo", ids[0])
+    expect firm.inbox("bo") == [ids[1]]
+    firm.of("ann").send(Server.questions.withdraw(ids[1]))
+    expect firm.inbox("bo") == [ids[2]]
+    firm.set_limit("bo", 2)
+    expect firm.inbox("bo") == [ids[2], ids[3]]
+  })
+}
+
+test "a waiting question goes to someone who joins, or switches its topic on" with scenarios {
+  play(() => {
+    firm = Company("ann bo")
+    firm.of("bo").send(Server.preferences.set_muted(firm.travel, true))
+    id = firm.ask("ann")
+    firm.of("bo").send(Server.preferences.set_muted(firm.travel, false))
+    expect firm.holders(id) == "bo"
+    firm.pass("bo", id)
+    expect joined("cy").send(Server.inbox.mine()).questions.size == 1
+  })
+}
+
+test "someone who has been invited is handed nothing until they accept" with scenarios {
+  play(() => {
+    (firm, since) = (Company("ann bo"), checkpoint())
+    signed_in("admin").send(Server.people.invite("cy", "cy@example.com", :member))
+    firm.set_limit("bo", 1)
+    _ = [firm.ask("ann", "With Bo?"), firm.ask("ann", "Waiting?")]
+
+    anonymous().send(Server.reset.set_password(mailed_code("cy", since), "a-password"))
+    held = signed_in("cy").send(Server.inbox.mine()).questions
+    expect held.map(it => it.summary.title) == ["Waiting?"]
+  })
+}
+
+test "a disabled helper's questions move on, and they get more once they're enabled"
+    with scenarios {
+  play(() => {
+    (firm, admin) = (Company("ann bo cy"), signed_in("admin"))
+    firm.set_limit("cy", 0)
+    first = firm.ask("ann")
+    firm.set_limit("cy", 1)
+    admin.send(Server.people.set_disabled(id_of(admin, "bo"), true))
+    expect firm.inbox("cy") == [first]
+
+    second = firm.ask("ann")
+    admin.send(Server.people.set_disabled(id_of(admin, "bo"), false))
+    expect signed_in("bo").send(Server.inbox.mine()).questions.map(it => it.summary.id) == [second]
   })
 }

@@ -46,6 +46,13 @@ view HeldCard(held: HeldQuestion) {
     </div>
     if not held.details.is_blank() { <p class="excerpt">{held.details}</p> }
     <div class="row">
+      <button
+        class="small"
+        aria-label="Pass on {@summary.title}"
+        on.click={await Server.inbox.pass(@summary.id)}
+      >
+        "Pass"
+      </button>
       <small class="muted end reason">
         if held.accepted_count == 0 {
           "It was your turn"

@@ -11,6 +11,11 @@ pub data Wording { title: Title, details: Details }
 // A solved question names the helper whose answer was accepted.
 pub type Status = open | solved(helper_id: Text) | withdrawn
 
+// What sends an open question to its next circle, besides its asker.
+pub type Pace =
+  | spreading  // It goes on once nobody holds it.
+  | waiting    // Nobody was available, so it goes on as soon as somebody is.
+
 pub data Question {
   asker_id: Text,
   topic_id: Text,
@@ -18,16 +23,20 @@ pub data Question {
   asked_at: Moment,
   status: Status = :open,
   circles: Int = 0,  // how many groups of helpers it has gone to
+  pace: Pace = :waiting,
 }
 
 pub data QuestionIndexes {
   asker: store.Index<Text>,
   solver: store.Index<(Text, Text)>,  // by topic id and helper id
+  waiting_since: store.Index<Moment>,
 }
 
 pub QuestionIndexes is store.Indexes<Text, Question> {
   fn add_keys(edit self, _id: Text, question: Question) {
     @asker.add(question.asker_id)
     if question.status is :solved(helper_id) { @solver.add((question.topic_id, helper_id)) }
+    if question.status is not :open { return }
+    if question.pace is :waiting { @waiting_since.add(question.asked_at) }
   }
 }
