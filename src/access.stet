@@ -30,7 +30,7 @@ pub fn check_may_curate(user: User) {
 
 // ## Questions
 
-pub type Action = read | answer | reword | withdraw
+pub type Action = read | answer | reword | accept | withdraw
 
 // How a user stands to one question. A curator who asked it is its asker.
 type Standing = asker | curator | colleague

@@ -1,7 +1,9 @@
 // The steps that many scenes share.
+import calls { Seen }
 import server/scenarios { TestClient }
 import ../share/limits { Limit }
 import ./account { joined, signed_in }
+import ./answers { Offer }
 import ./inbox
 import ./preferences
 import ./questions
@@ -39,6 +41,27 @@ pub fn Company.set_limit(self, name: Str, limit: Limit) {
 
 pub fn Company.pass(self, names: Str, id: Str) {
   for name in names.words() { @of(name).send(Server.inbox.pass(id)) }
+}
+
+pub fn Company.answer(self, name: Str, id: Str, text: Str = "Ask Pat.") {
+  @of(name).send(Server.answers.add(id, text))
+}
+
+pub fn Company.seen_answer(self, id: Str, author: Str) -> Seen<Offer> {
+  listed = @of(author).send(Server.answers.list(id))
+  Seen.of((listed.first_where(it => it.is_mine) else panic("they haven't answered")).offer)
+}
+
+pub fn Company.accept(self, asker: Str, id: Str, author: Str) {
+  @of(asker).send(Server.answers.accept(id, @seen_answer(id, author)))
+}
+
+// Gives `author` an accepted answer on Travel, and returns the question's id.
+pub fn Company.solved_by(self, author: Str, asker: Str, title: Str = "Who books trains?") -> Text {
+  id = @ask(asker, title)
+  @answer(author, id)
+  @accept(asker, id, author)
+  id
 }
 
 // Returns the ids of the questions that someone holds.

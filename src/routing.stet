@@ -56,6 +56,11 @@ pub fn let_go(edit db: State, edit tx: Tx, id: Str, helper_id: Str, outcome: Out
   send_waiting_questions(edit db, edit tx, [helper_id])
 }
 
+pub fn note_answer(edit db: State, edit tx: Tx, id: Str, question: Question, author_id: Str) {
+  db.questions.put(id, Question { ..question, pace: :resting })
+  let_go(edit db, edit tx, id, author_id, :answered)
+}
+
 // Marks a question as solved or withdrawn, and takes it out of every inbox.
 pub fn close(edit db: State, edit tx: Tx, id: Str, question: Question, status: Status) {
   held = db.handoffs.all_with_key(it => it.held_question, id).keys()

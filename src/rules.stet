@@ -38,6 +38,20 @@ pub fn closing_is_final(before: State, after: State) -> Bool {
   after.questions.all_old_rows(before.questions, question => question.status is :open)
 }
 
+pub fn answers_are_own(before: State, after: State, tx: Tx) -> Bool {
+  after.answers.all_changes(before.answers, ((question_id, author_id), _, _) => {
+    question = before.questions.get(question_id) else return false
+    author_id == tx.user_id and author_id != question.asker_id and question.status is :open
+  })
+}
+
+pub fn credit_is_earned(before: State, after: State) -> Bool {
+  after.questions.all_changes(before.questions, (id, _, now) => {
+    some(:solved(helper_id)) = now?.status else return true
+    after.answers.has((id, helper_id))
+  })
+}
+
 // ## Handing out questions
 
 // Only a new handoff is tested, since someone may lower their limit below what they already hold.

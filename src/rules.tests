@@ -1,6 +1,7 @@
 // These tests break each rule on purpose. The mutations never do, so nothing else would notice if a
 // rule were weakened or removed.
 import server/saved_state
+import ./rows/answer { Answer }
 import ./rows/handoff { Handoff }
 import ./rows/helper { Choices, Helper }
 import ./rows/question { Question, Wording }
@@ -88,6 +89,20 @@ test "a question is its asker's to word and to settle" {
 test "a closed question stays as it is" {
   expect broken_by("ann", db => db.questions.put("closed", anns))
     == "a closed question stays as it is"
+}
+
+test "an answer is its author's own, to someone else's open question" {
+  answer = Answer { text: "Friday.", written_at: Moment.epoch() }
+  expect broken_by("bo", db => db.answers.put(("q1", "bo"), answer)) is none
+
+  (user_id, id, author_id) = each(("cy", "q1", "bo"), ("ann", "q1", "ann"), ("bo", "closed", "bo"))
+  expect broken_by(user_id, db => db.answers.put((id, author_id), answer))
+    == "an answer is its author's own, to someone else's open question"
+}
+
+test "only someone who answered gets the credit" {
+  expect broken_by("ann", db => db.questions.put("q1", Question { ..anns, status: :solved("ann") }))
+    == "only someone who answered gets the credit"
 }
 
 test "nobody is handed more than their limit" {

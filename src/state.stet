@@ -4,6 +4,7 @@ import server/members
 import server/saved_state
 import server/store
 import ./roles { Role }
+import ./rows/answer { Answer }
 import ./rows/handoff { Handoff, HandoffIndexes }
 import ./rows/helper { Helper }
 import ./rows/question { Question, QuestionIndexes }
@@ -24,6 +25,7 @@ pub type State {
 
   // The rest are by question id and helper id.
   pub handoffs: store.Table<(Text, Text), Handoff, store.InMemory, HandoffIndexes> = store.Table(),
+  pub answers: store.Table<(Text, Text), Answer> = store.Table(),
 }
 
 pub State is store.Tables
@@ -60,7 +62,7 @@ pub State is saved_state.Stored {
   // nothing is saved. Each `proved require` has `stet prove` show that no change can break one.
   fn rules(before: State, after: State, edit tx: saved_state.Tx) {
     // A new table won't compile until it's listed here, as a reminder to give it a rule.
-    State { names: _, helpers: _, topics: _, questions: _, handoffs: _ } = after
+    State { names: _, helpers: _, topics: _, questions: _, handoffs: _, answers: _ } = after
 
     tx.guard_rule(
       "only an admin can set someone else's name",
@@ -88,6 +90,18 @@ pub State is saved_state.Stored {
     settled =
       tx.keeps_rule("a closed question stays as it is", rules.closing_is_final(before, after))
     proved require settled
+
+    signed = tx.keeps_rule(
+      "an answer is its author's own, to someone else's open question",
+      rules.answers_are_own(before, after, tx),
+    )
+    proved require signed
+
+    earned = tx.keeps_rule(
+      "only someone who answered gets the credit",
+      rules.credit_is_earned(before, after),
+    )
+    proved require earned
 
     limited =
       tx.keeps_rule("nobody is handed more than their limit", rules.limits_are_kept(before, after))

@@ -3,7 +3,7 @@ import icons { Icon }
 import ../../src/inbox { HeldQuestion, Inbox }
 import ./layout { Shell }
 import ./limit_stepper { LimitStepper }
-import ./question_parts { Byline }
+import ./question_parts { Byline, accepted_answers }
 
 view InboxScreen() at "/" in Shell {
   live mine = await Server.inbox.mine()
@@ -46,6 +46,13 @@ view HeldCard(held: HeldQuestion) {
     </div>
     if not held.details.is_blank() { <p class="excerpt">{held.details}</p> }
     <div class="row">
+      <a
+        class="button small primary"
+        aria-label="Answer {@summary.title}"
+        href="/questions/{@summary.id}"
+      >
+        "Answer"
+      </a>
       <button
         class="small"
         aria-label="Pass on {@summary.title}"
@@ -57,7 +64,7 @@ view HeldCard(held: HeldQuestion) {
         if held.accepted_count == 0 {
           "It was your turn"
         } else {
-          "You have {held.accepted_count.with_noun("accepted answer", "accepted answers")} on this topic"
+          "You have {accepted_answers(held.accepted_count)} on this topic"
         }
       </small>
     </div>

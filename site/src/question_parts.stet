@@ -2,6 +2,10 @@
 import widgets/relative_time { RelativeTime }
 import ../../src/summaries { Stage, Summary }
 
+pub fn accepted_answers(count: Int) -> Text {
+  count.with_noun("accepted answer", "accepted answers")
+}
+
 pub view StageBadge(stage: Stage) {
   match stage {
     :open => <span class="badge primary">"Open"</span>

@@ -1,17 +1,35 @@
 // One question's own page.
 import editing { Draft }
 import widgets/dialog
+import ../../src/answers
 import ../../src/questions { ShownQuestion }
+import ./answer_views { AnswerCard, AnswerForm }
 import ./layout { Shell }
 import ./question_parts { Byline, StageBadge }
 
 view QuestionScreen(id: Text) at "/questions/{id}" in Shell {
   live question = await Server.questions.get(id)
+  live given = await Server.answers.list(id)
 
   <title>{@question.summary.title}</title>
   <div class="with-aside">
     <div class="stack thread">
       <QuestionText question={@question}/>
+      <div class="stack">
+        <h2>
+          if @given.is_empty() {
+            "No answers yet"
+          } else {
+            {@given.size.with_noun("answer", "answers")}
+          }
+        </h2>
+        for answer in @given key answer.offer.author_id {
+          <AnswerCard question={@question} answer={answer}/>
+        }
+      </div>
+      if @question.allowed.has(:answer) and not @given.any(it => it.is_mine) {
+        <AnswerForm id={id}/>
+      }
     </div>
   </div>
 }

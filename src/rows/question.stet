@@ -15,6 +15,7 @@ pub type Status = open | solved(helper_id: Text) | withdrawn
 pub type Pace =
   | spreading  // It goes on once nobody holds it.
   | waiting    // Nobody was available, so it goes on as soon as somebody is.
+  | resting    // It has had an answer since it last went out, so the asker decides.
 
 pub data Question {
   asker_id: Text,

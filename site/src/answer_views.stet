@@ -1,0 +1,92 @@
+// An answer under its question, and the forms that write and edit one.
+import avatar { Avatar }
+import calls
+import editing { Draft }
+import icons { Icon }
+import widgets/dialog
+import widgets/relative_time { RelativeTime }
+import ../../src/answers { ShownAnswer }
+import ../../src/questions { ShownQuestion }
+import ./question_parts { accepted_answers }
+
+pub view AnswerCard(question: ShownQuestion, answer: ShownAnswer) {
+  var is_editing = false
+
+  <article class="card stack answer" class.accepted={answer.is_accepted}>
+    <div class="row">
+      <Avatar name={answer.author}/>
+      <div class="author">
+        <strong>{answer.author}</strong>
+        <small class="muted">
+          if answer.accepted_count > 0 {
+            "{accepted_answers(answer.accepted_count)} on {question.summary.topic} · "
+          }
+          <RelativeTime at={answer.written_at} is_past={true}/>
+          if answer.is_edited { " · edited" }
+        </small>
+      </div>
+      if answer.is_accepted {
+        <span class="badge success"><Icon name={icons.check}/>"Accepted"</span>
+      }
+      if question.allowed.has(:accept) { <AcceptButton question={question} answer={answer}/> }
+      if answer.is_mine and question.allowed.has(:answer) and not @is_editing {
+        <button class="small" on.click={@is_editing = true}>"Edit answer"</button>
+      }
+    </div>
+    if @is_editing {
+      <AnswerEditor id={question.summary.id} answer={answer} on.close={@is_editing = false}/>
+    } else {
+      <p>{answer.offer.text}</p>
+    }
+  </article>
+}
+
+view AcceptButton(question: ShownQuestion, answer: ShownAnswer) {
+  live decision = calls.deciding_on(answer.offer)
+
+  <button
+    class="small primary"
+    aria-label="Accept {answer.author}'s answer"
+    on.click={
+      detail = "This closes the question, and counts toward what {answer.author} knows about {question.summary.topic}."
+      if await dialog.confirm("Accept this answer?", detail, accept: "Accept it") {
+        await Server.answers.accept(question.summary.id, @decision.seen)
+      }
+    }
+  >
+    <Icon name={icons.check}/>"Accept"
+  </button>
+}
+
+view AnswerEditor(id: Str, answer: ShownAnswer, on.close) {
+  var draft = Draft.of(answer.offer.text)
+
+  <form
+    edits={edit @draft}
+    key={id}
+    on.submit={
+      await Server.answers.revise(id, form)
+      await on.close()
+    }
+  >
+    <div>
+      <textarea class="roomy" aria-label="Your answer" value={edit @draft} autofocus></textarea>
+    </div>
+    <footer>
+      <button type="button" on.click={on.close()}>"Cancel"</button>
+      <button class="primary">"Save"</button>
+    </footer>
+  </form>
+}
+
+pub view AnswerForm(id: Str) {
+  <form
+    on.submit={
+      await Server.answers.add(id, form)
+      form.reset()
+    }
+  >
+    <div><label>"Your answer" <textarea class="roomy" name="text" required></textarea></label></div>
+    <footer><button class="primary">"Post answer"</button></footer>
+  </form>
+}

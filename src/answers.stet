@@ -1,0 +1,74 @@
+// Writing answers, and accepting one.
+import calls { Edit, Seen }
+import server/backend { Tx, User }
+import ./access
+import ./account
+import ./routing
+import ./rows/answer { Answer, AnswerText }
+import ./state { State }
+
+// What the asker reads before accepting. If it has changed by then, they're asked to look again.
+pub data Offer { author_id: Text, text: AnswerText }
+
+pub data ShownAnswer {
+  offer: Offer,
+  author: Text,
+  accepted_count: Int,  // the author's, on this topic
+  written_at: Moment,
+  is_edited: Bool,
+  is_accepted: Bool,
+  is_mine: Bool,
+}
+
+// Gives the accepted answer first, and then the rest from the oldest.
+export query list(user: User, db: State, id: Text) -> List<ShownAnswer> {
+  question = access.question(db, user, id, :read)
+  shown = db.answers.all().under(id).to_list().map((((_, author_id), saved)) => ShownAnswer {
+    offer: Offer { author_id, text: saved.text },
+    author: account.name_of(db, author_id),
+    accepted_count: db.accepted_count(question.topic_id, author_id),
+    written_at: saved.written_at,
+    is_edited: saved.is_edited,
+    is_accepted: question.status == :solved(author_id),
+    is_mine: author_id == user.id,
+  })
+
+  shown.sorted_by(it => (not it.is_accepted, it.written_at))
+}
+
+export mutation add(user: User, edit db: State, edit tx: Tx, id: Text, text: AnswerText) {
+  question = access.question(db, user, id, :answer)
+  if db.answers.has((id, user.id)) {
+    fail calls.invalid("You've already answered this. You can edit that answer instead.")
+  }
+
+  db.answers.insert((id, user.id), Answer { text, written_at: tx.now })
+  routing.note_answer(edit db, edit tx, id, question, user.id)
+}
+
+export mutation revise(
+  user: User,
+  edit db: State,
+  id: Text,
+  change: Edit<AnswerText>,
+) -> AnswerText {
+  _ = access.question(db, user, id, :answer)
+  saved = find(db, id, user.id)
+  text = change.over(saved.text)
+  if text != saved.text {
+    db.answers.put((id, user.id), Answer { ..saved, text, is_edited: true })
+  }
+
+  text
+}
+
+export mutation accept(user: User, edit db: State, edit tx: Tx, id: Text, seen: Seen<Offer>) {
+  question = access.question(db, user, id, :accept)
+  author_id = seen.value.author_id
+  seen.check_unchanged(Offer { author_id, text: find(db, id, author_id).text })
+  routing.close(edit db, edit tx, id, question, :solved(author_id))
+}
+
+fn find(db: State, id: Str, author_id: Str) -> Answer {
+  db.answers.get((id, author_id)) else fail calls.not_found("There's no such answer.")
+}

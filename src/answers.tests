@@ -1,0 +1,116 @@
+import tasks
+import test_tabs { css, wait }
+import server/scenarios
+import ./account { signed_in }
+import ./company { Company, asks, new_topic }
+import ./main { play }
+
+test "a helper answers from their inbox, and the asker accepts" with scenarios, test_tabs {
+  play(() => {
+    firm = Company("ann bo cy di")
+    id = firm.ask("ann", "Trains?")
+    (anns, bos) = (firm.of("ann").open_tab("/questions/{id}"), firm.of("bo").open_tab("/"))
+    firm.answer("cy", id)
+    bos.click("Answer Trains?")
+    bos.type("Your answer", "Ask Pat.")
+    bos.click("Post answer")
+    bos.click("Edit answer")
+    bos.type("Your answer", "Ask Sam.")
+    bos.click("Save")
+    expect firm.holders(id) == "di" and not bos.is_visible("Post answer")
+
+    anns.reload()
+    expect anns.texts(css(".author strong")) == ["cy", "bo"]
+    anns.click("Accept bo's answer")
+    anns.click("Accept it")
+    expect anns.texts(css(".author strong")) == ["bo", "cy"] and anns.is_visible("Solved")
+    for text in ["1 accepted answer on Travel", "edited", "Accepted", "Ask Sam."] {
+      expect anns.has_text(css(".accepted"), text)
+    }
+
+    wait(5s)
+    expect firm.holders(id) == "" and not bos.is_visible("Edit answer")
+  })
+}
+
+test "an accepted answer puts its author first on that topic, and on no other"
+    with scenarios, test_tabs {
+  play(() => {
+    firm = Company("ann bo cy di ed fay gus")
+    first = firm.ask("ann")
+    for name in ["cy", "di"] { firm.answer(name, first) }
+    firm.accept("ann", first, "di")
+
+    expect firm.holders(firm.ask("ann")) == "di ed fay"
+    expect firm.holders(asks(firm.of("ann"), new_topic("Payroll"))) == "bo cy gus"
+    expect firm.holders(firm.ask("di")) == "ann ed fay"
+    expect firm.of("di").open_tab("/").texts(css(".reason"))
+      == ["You have 1 accepted answer on this topic"]
+    expect firm.of("cy").open_tab("/").texts(css(".reason")) == ["It was your turn"]
+  })
+}
+
+test "anyone but the asker can answer once, even after passing" with scenarios {
+  play(() => {
+    firm = Company("ann bo cy di ed")
+    id = firm.ask("ann")
+    firm.pass("bo", id)
+    for name in ["bo", "ed"] { firm.answer(name, id) }
+    expect firm.holders(id) == "cy di"
+    expect firm.answer("ed", id) fails e and e.message.starts_with("You've already answered")
+    expect firm.answer("ann", id) fails e and e.message == "You can't answer your own question."
+  })
+}
+
+test "an answer makes room, and stops its question from spreading" with scenarios {
+  play(() => {
+    firm = Company("ann bo cy")
+    firm.set_limit("bo", 1)
+    firm.set_limit("cy", 0)
+    (first, second) = (firm.ask("ann"), firm.ask("ann"))
+    firm.answer("bo", first)
+    firm.set_limit("cy", 3)
+    expect firm.holders(first) == "" and firm.holders(second) == "bo"
+  })
+}
+
+test "only the asker accepts an answer, and only as they read it" with scenarios {
+  play(() => {
+    firm = Company("ann bo")
+    id = firm.ask("ann")
+    firm.answer("bo", id, "Ask Pat.")
+    accepting = Server.answers.accept(id, firm.seen_answer(id, "bo"))
+    for other in [firm.of("bo"), signed_in("admin")] {
+      expect other.send(accepting) fails e and e.message == "Only the person who asked can do that."
+    }
+
+    _ = firm.of("bo").send(Server.answers.revise(id, Edit.of("Ask Pat.", "No idea.")))
+    expect firm.of("ann").send(accepting) fails e and e.message.contains("changed since you saw it")
+  })
+}
+
+test "a solved question takes no more answers or edits" with scenarios {
+  play(() => {
+    firm = Company("ann bo cy")
+    id = firm.solved_by("bo", asker: "ann")
+    refusal = "This question has already been solved."
+    expect firm.answer("cy", id) fails e and e.message == refusal
+    revising = Server.answers.revise(id, Edit.of("Ask Pat.", "No idea."))
+    expect firm.of("bo").send(revising) fails e and e.message == refusal
+  })
+}
+
+test "just one answer counts if two are accepted at once" with scenarios {
+  play(() => {
+    (firm, names) = (Company("ann bo cy"), ["bo", "cy"])
+    id = firm.ask("ann")
+    for name in names { firm.answer(name, id) }
+    accepting = names.map(name => Server.answers.accept(id, firm.seen_answer(id, name)))
+    simulate(only: [], () => {
+      replies = tasks.map_index(2, i => firm.of("ann").post_call(accepting[i]))
+      expect replies.map(reply => Int(reply.status())).sorted() == [200, 403]
+    })
+
+    expect firm.of("ann").send(Server.answers.list(id)).map(it => it.accepted_count) == [1, 0]
+  })
+}

@@ -1,0 +1,7 @@
+// An answer, as it's saved. Its key is the question's id and its author's.
+
+pub type AnswerText = Text
+  where not it.is_blank() and it.char_count() <= 10_000,
+    "Write an answer of up to 10,000 characters."
+
+pub data Answer { text: AnswerText, written_at: Moment, is_edited: Bool = false }
