@@ -3,6 +3,7 @@
 import calls
 import server/backend { User }
 import ./roles { Role }
+import ./rows/handoff { Handoff }
 import ./rows/helper { Helper }
 import ./rows/question { Question, Status }
 import ./rows/topic { Topic }
@@ -30,7 +31,7 @@ pub fn check_may_curate(user: User) {
 
 // ## Questions
 
-pub type Action = read | answer | reword | accept | withdraw
+pub type Action = read | answer | reword | widen | accept | withdraw
 
 // How a user stands to one question. A curator who asked it is its asker.
 type Standing = asker | curator | colleague
@@ -75,6 +76,16 @@ pub fn question(db: State, user: User, id: Str, action: Action) -> Question {
   saved = db.questions.get(id) else fail calls.not_found("There's no such question.")
   if refusal(user, saved, action) is some(reason) { fail calls.forbidden(reason) }
   saved
+}
+
+// ## Handoffs
+
+// Returns everyone that a question has gone to, by their ids, or none unless the user asked it.
+pub fn handoffs(db: State, user: User, id: Str) -> List<(Text, Handoff)>? {
+  claim (result is not none) == (db.questions.row(id) is some(asked) and asked.asker_id == user.id)
+
+  if db.questions.get(id)?.asker_id != user.id { return none }
+  db.handoffs.all().under(id).map(row => (row.key().1, row.value()))
 }
 
 // Returns the questions in the user's own inbox, with their ids.

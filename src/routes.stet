@@ -9,6 +9,7 @@ import ./people
 import ./preferences
 import ./questions
 import ./reset
+import ./spread
 import ./state { database }
 import ./topics
 
@@ -28,6 +29,7 @@ pub fn add(edit router: backend.Router) {
   preferences.add_routes(edit router)
   questions.add_routes(edit router)
   reset.add_routes(edit router)
+  spread.add_routes(edit router)
   topics.add_routes(edit router)
   backend.add_sign_out(edit router, database)
   router.background(() => account_mail.send_codes(database))

@@ -3,13 +3,16 @@ import editing { Draft }
 import widgets/dialog
 import ../../src/answers
 import ../../src/questions { ShownQuestion }
+import ../../src/spread
 import ./answer_views { AnswerCard, AnswerForm }
 import ./layout { Shell }
 import ./question_parts { Byline, StageBadge }
+import ./spread_panel { SpreadPanel }
 
 view QuestionScreen(id: Text) at "/questions/{id}" in Shell {
   live question = await Server.questions.get(id)
   live given = await Server.answers.list(id)
+  live reach = await Server.spread.of(id)
 
   <title>{@question.summary.title}</title>
   <div class="with-aside">
@@ -31,6 +34,9 @@ view QuestionScreen(id: Text) at "/questions/{id}" in Shell {
         <AnswerForm id={id}/>
       }
     </div>
+    if @reach is some(reach) {
+      <SpreadPanel id={id} reach={reach} may_widen={@question.allowed.has(:widen)}/>
+    }
   </div>
 }
 

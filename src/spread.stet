@@ -1,0 +1,38 @@
+// How far a question has spread, which only its asker sees, and sending it further.
+import calls { Seen }
+import server/backend { Tx, User }
+import ./access
+import ./account
+import ./routing
+import ./rows/handoff { Outcome }
+import ./rows/question { Pace }
+import ./state { State }
+
+// Someone whom the question has reached.
+pub data Reached { key id: Text, name: Text, outcome: Outcome }
+
+pub data Circle { key number: Int, sent_at: Moment, people: List<Reached> = [] }
+pub data Spread { circles: List<Circle>, pace: Pace }
+
+export query of(user: User, db: State, id: Text) -> Spread? {
+  question = access.question(db, user, id, :read)
+  var circles = Map<Int, Circle>()
+  for (helper_id, handoff) in try access.handoffs(db, user, id) {
+    number = handoff.circle
+    edit circle = circles.get_or_insert(number, Circle { number, sent_at: handoff.handed_at })
+    circle.people.push(Reached {
+      id: helper_id,
+      name: account.name_of(db, helper_id),
+      outcome: handoff.outcome,
+    })
+  }
+
+  Spread { circles: circles.values().sorted_by(it => it.number), pace: question.pace }
+}
+
+// `circles` is how many the asker saw. If another has gone out since, they may not want one more.
+export mutation widen(user: User, edit db: State, edit tx: Tx, id: Text, circles: Seen<Int>) {
+  question = access.question(db, user, id, :widen)
+  circles.check_unchanged(question.circles, "This has just gone to more people. Have a look first.")
+  routing.send_to_next_circle(edit db, edit tx, id)
+}
