@@ -1,6 +1,7 @@
 // The server's routes.
 import server/backend
 import server/http
+import server/jobs
 import ./account
 import ./account_mail
 import ./answers
@@ -9,6 +10,7 @@ import ./people
 import ./preferences
 import ./questions
 import ./reset
+import ./routing
 import ./spread
 import ./state { database }
 import ./topics
@@ -34,6 +36,13 @@ pub fn add(edit router: backend.Router) {
   backend.add_sign_out(edit router, database)
   router.background(() => account_mail.send_codes(database))
   router.background(() => account_mail.send_links(database))
+  router.background(
+    () => jobs.when_due(
+      database,
+      db => db.questions.times(it => it.widens),
+      routing.send_to_next_circle,
+    )
+  )
 }
 
 // Says who sent each request.

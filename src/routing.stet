@@ -8,18 +8,24 @@ import ./rows/helper { Helper }
 import ./rows/question { Question, Status }
 import ./state { State }
 
+// A question with no answer goes further after this long. That stops at the third circle, so that a
+// forgotten question doesn't end up in everyone's inbox.
+const patience = 24h
+const last_timed_circle = 3
+
 // Hands an open question to the best few who haven't had it. If there's nobody, it waits.
 pub fn send_to_next_circle(edit db: State, edit tx: Tx, id: Str) {
   var question = db.questions.get(id) else return
   if question.status is not :open { return }
 
   handoff = Handoff { circle: question.circles + 1, handed_at: tx.now }
+  widens_at = if handoff.circle < last_timed_circle { some(tx.now + patience) } else { none }
   question.pace = :waiting
   for _ in 0..circle_size {
     helper_id = choosing.best_helper(db, id, question) else break
     hand_over(edit db, id, question, helper_id, handoff)
     question.circles = handoff.circle
-    question.pace = :spreading
+    question.pace = :spreading(widens_at)
   }
 
   db.questions.put(id, question)
@@ -49,7 +55,7 @@ pub fn let_go(edit db: State, edit tx: Tx, id: Str, helper_id: Str, outcome: Out
 
   _ = db.handoffs.update((id, helper_id), handoff => { handoff.outcome = outcome })
   is_with_nobody = db.handoffs.count_by(it => it.held_question, id) == 0
-  if is_with_nobody and db.questions.get(id)?.pace is some(:spreading) {
+  if is_with_nobody and db.questions.get(id)?.pace is some(:spreading(_)) {
     send_to_next_circle(edit db, edit tx, id)
   }
 

@@ -1,7 +1,7 @@
 // Where questions go. In these scenes, people who have never been asked come in the order in which
 // they joined, which is that of the alphabet.
 import tasks
-import server/scenarios { anonymous, checkpoint, kill, start }
+import server/scenarios { anonymous, checkpoint, kill, start, wait }
 import ./account { joined, mailed_code, signed_in }
 import ./company { Company }
 import ./inbox
@@ -120,6 +120,45 @@ test "a question moves on just once when its whole circle passes at the same tim
     })
 
     expect firm.holders(id) == "ed fay gus"
+  })
+}
+
+// ## Time
+
+test "an unanswered question widens once a day, as far as its third circle" with scenarios {
+  play(() => {
+    firm = Company("ann bo cy di ed fay gus hal ida jo kit")
+    id = firm.ask("ann")
+    wait(23h + 59m)
+    expect firm.holders(id) == "bo cy di"
+    wait(2m)
+    expect firm.holders(id) == "bo cy di ed fay gus"
+    wait(72h)
+    expect firm.holders(id) == "bo cy di ed fay gus hal ida jo"
+  })
+}
+
+test "a question that's answered or withdrawn doesn't widen with time" with scenarios {
+  play(() => {
+    firm = Company("ann bo cy di ed")
+    (answered, withdrawn) = (firm.ask("ann"), firm.ask("ann"))
+    firm.answer("bo", answered)
+    firm.of("ann").send(Server.questions.withdraw(withdrawn))
+    wait(25h)
+    expect firm.holders(answered) == "cy di" and firm.holders(withdrawn) == ""
+  })
+}
+
+test "after the server has been down for days, a question widens by just one circle"
+    with scenarios {
+  play(() => {
+    firm = Company("ann bo cy di ed fay gus hal")
+    id = firm.ask("ann")
+    kill()
+    wait(80h)
+    start([])
+    wait(1m)
+    expect firm.holders(id) == "bo cy di ed fay gus"
   })
 }
 

@@ -16,6 +16,7 @@ test "the asker follows their question from circle to circle" with scenarios, te
 
     tab.click("Send to the next few")
     expect tab.is_visible("Reached 5 colleagues") and firm.holders(id) == "cy ed fay"
+    expect tab.attribute(css(".pace time"), "datetime")?.first_bytes(16) == "2027-03-02T09:00"
     expect tab.texts(css(".circle h3, .circle li")) == [
       "Circle 1", "bo Passed", "cy Has it", "di Answered", "Circle 2", "ed Has it", "fay Has it",
     ]

@@ -31,7 +31,12 @@ pub view SpreadPanel(id: Str, reach: Spread, may_widen: Bool) {
 
 view NextStep(pace: Pace) {
   match pace {
-    :spreading => "It will go further by itself if everyone passes."
+    :spreading(some(widens_at)) => {
+      "With no answer, it will go further by itself "
+      <RelativeTime at={widens_at}/>
+      ", or sooner if everyone passes."
+    }
+    :spreading(none) => "It will go further by itself if everyone passes."
     :waiting => "Nobody else is available now. It will go out as soon as someone is."
     :resting => "It has an answer, so it will only go further if you send it."
   }

@@ -13,9 +13,9 @@ pub type Status = open | solved(helper_id: Text) | withdrawn
 
 // What sends an open question to its next circle, besides its asker.
 pub type Pace =
-  | spreading  // It goes on once nobody holds it.
-  | waiting    // Nobody was available, so it goes on as soon as somebody is.
-  | resting    // It has had an answer since it last went out, so the asker decides.
+  | spreading(widens_at: Moment?)  // It goes on once nobody holds it, or else at that time.
+  | waiting                        // Nobody was available, so it goes on as soon as somebody is.
+  | resting                        // It has had an answer since it last went out.
 
 pub data Question {
   asker_id: Text,
@@ -31,6 +31,7 @@ pub data QuestionIndexes {
   asker: store.Index<Text>,
   solver: store.Index<(Text, Text)>,  // by topic id and helper id
   waiting_since: store.Index<Moment>,
+  widens: store.Due,
 }
 
 pub QuestionIndexes is store.Indexes<Text, Question> {
@@ -39,5 +40,6 @@ pub QuestionIndexes is store.Indexes<Text, Question> {
     if question.status is :solved(helper_id) { @solver.add((question.topic_id, helper_id)) }
     if question.status is not :open { return }
     if question.pace is :waiting { @waiting_since.add(question.asked_at) }
+    if question.pace is :spreading(widens_at) { @widens.add(widens_at) }
   }
 }
