@@ -2,8 +2,9 @@
 // test the user themselves.
 import calls
 import server/backend { User }
+import server/private_rows { Private }
 import ./roles { Role }
-import ./rows/handoff { Handoff }
+import ./rows/handoff { Handoff, PassNote }
 import ./rows/helper { Helper }
 import ./rows/question { Question, Status }
 import ./rows/topic { Topic }
@@ -86,6 +87,13 @@ pub fn handoffs(db: State, user: User, id: Str) -> List<(Text, Handoff)>? {
 
   if db.questions.get(id)?.asker_id != user.id { return none }
   db.handoffs.all().under(id).map(row => (row.key().1, row.value()))
+}
+
+// Returns none if the note was left for someone else.
+pub fn pass_note(user: User, stored: Private<PassNote>) -> Text? {
+  claim if result is not none { stored.owner == user.id }
+
+  Text(try stored.read(private_rows.read_as(user.id)))
 }
 
 // Returns the questions in the user's own inbox, with their ids.

@@ -40,7 +40,7 @@ pub fn Company.set_limit(self, name: Str, limit: Limit) {
 }
 
 pub fn Company.pass(self, names: Str, id: Str) {
-  for name in names.words() { @of(name).send(Server.inbox.pass(id)) }
+  for name in names.words() { @of(name).send(Server.inbox.pass(id, "")) }
 }
 
 pub fn Company.answer(self, name: Str, id: Str, text: Str = "Ask Pat.") {

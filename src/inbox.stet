@@ -1,8 +1,10 @@
 // The questions that a helper is holding.
 import server/backend { Tx, User }
+import server/private_rows { Private }
 import ../share/limits { Limit }
 import ./access
 import ./routing
+import ./rows/handoff { PassNote }
 import ./state { State }
 import ./summaries { Summary }
 
@@ -22,7 +24,11 @@ export query mine(user: User, db: State) -> Inbox {
   Inbox { limit: access.own_helper(db, user).choices.limit, questions }
 }
 
-export mutation pass(user: User, edit db: State, edit tx: Tx, id: Text) {
-  _ = access.held_question(db, user, id)
+export mutation pass(user: User, edit db: State, edit tx: Tx, id: Text, note: PassNote) {
+  question = access.held_question(db, user, id)
+  if not note.is_blank() {
+    db.pass_notes.put((id, user.id), Private(question.asker_id, note))
+  }
+
   routing.let_go(edit db, edit tx, id, user.id, :passed)
 }

@@ -19,3 +19,33 @@ test "an open inbox fills as colleagues ask, oldest first" with scenarios, test_
     expect tab.texts(css(".load")) == ["You're full, so no more will come until you make room."]
   })
 }
+
+test "helpers pass from the inbox or with a note, which the asker reads" with scenarios, test_tabs {
+  play(() => {
+    firm = Company("ann bo cy")
+    id = firm.ask("ann", "Trains?")
+    (bos, cys) = (firm.of("bo").open_tab("/"), firm.of("cy").open_tab("/questions/{id}"))
+    bos.click("Pass on Trains?")
+    cys.type("A note for ann", "Try Pat.")
+    cys.click("Pass")
+    for tab in [bos, cys] { expect tab.is_visible("Nobody is waiting on you.") }
+
+    anns = firm.of("ann").open_tab("/questions/{id}")
+    expect anns.texts(css(".circle .status")) == ["Passed", "Passed"]
+    expect anns.texts(css(".circle q")) == ["Try Pat."] and not anns.is_visible("Pass")
+  })
+}
+
+test "a pass that arrives after the question was solved says so" with scenarios, test_tabs {
+  play(() => {
+    firm = Company("ann bo cy")
+    id = firm.ask("ann", "Trains?")
+    firm.answer("cy", id)
+    tab = firm.of("bo").open_tab("/")
+    tab.set_network(:late_request(5s))
+    tab.click("Pass on Trains?")
+    firm.accept("ann", id, "cy")
+    wait(6s)
+    expect tab.has_text(css("body"), "This question has already been solved.")
+  })
+}

@@ -8,7 +8,12 @@ import ./state { State }
 import ./summaries { Summary }
 
 // `allowed` is what the user may do now, so that the page offers only that.
-pub data ShownQuestion { summary: Summary, wording: Wording, allowed: List<Action> }
+pub data ShownQuestion {
+  summary: Summary,
+  wording: Wording,
+  allowed: List<Action>,
+  is_in_my_inbox: Bool,
+}
 
 export query get(user: User, db: State, id: Text) -> ShownQuestion {
   question = access.question(db, user, id, :read)
@@ -16,6 +21,7 @@ export query get(user: User, db: State, id: Text) -> ShownQuestion {
     summary: summaries.of(db, id, question),
     wording: question.wording,
     allowed: Action.all.filter(action => access.may(user, question, action)),
+    is_in_my_inbox: access.holds(db, user, id),
   }
 }
 

@@ -116,7 +116,7 @@ test "a question moves on just once when its whole circle passes at the same tim
     (firm, circle) = (Company("ann bo cy di ed fay gus hal"), ["bo", "cy", "di"])
     id = firm.ask("ann")
     simulate(only: [], () => {
-      _ = tasks.map_index(circle.size, i => firm.of(circle[i]).post_call(Server.inbox.pass(id)))
+      _ = tasks.map_index(circle.size, i => firm.of(circle[i]).post_call(Server.inbox.pass(id, "")))
     })
 
     expect firm.holders(id) == "ed fay gus"

@@ -83,6 +83,19 @@ pub fn nothing_returns(before: State, after: State) -> Bool {
   })
 }
 
+pub fn passes_are_own(before: State, after: State, tx: Tx) -> Bool {
+  notes_are_own = after.pass_notes.all_changes(
+    before.pass_notes,
+    ((question_id, helper_id), _, note) => {
+      helper_id == tx.user_id and note?.owner == before.questions.get(question_id)?.asker_id
+    },
+  )
+
+  notes_are_own and after.handoffs.all_changes(before.handoffs, ((_, helper_id), _, now) => {
+    helper_id == tx.user_id or now?.outcome != :passed
+  })
+}
+
 pub fn closing_clears_inboxes(before: State, after: State) -> Bool {
   none_is_left = after.questions.all_changes(before.questions, (id, _, now) => {
     now?.status == :open or after.handoffs.count_by(it => it.held_question, id) == 0

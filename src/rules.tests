@@ -1,5 +1,6 @@
 // These tests break each rule on purpose. The mutations never do, so nothing else would notice if a
 // rule were weakened or removed.
+import server/private_rows { Private }
 import server/saved_state
 import ./rows/answer { Answer }
 import ./rows/handoff { Handoff }
@@ -121,6 +122,14 @@ test "a question never returns to an inbox that it has left" {
   expect broken_by("bo", db => db.handoffs.put(("q2", "bo"), passed)) is none
   expect broken_by("cy", db => db.handoffs.put(("q2", "cy"), held)) == rule
   expect broken_by("cy", db => db.handoffs.remove(("q2", "cy"))) == rule
+}
+
+test "a pass is the helper's own, and its note is for the asker" {
+  rule = "a pass is the helper's own, and its note is for the asker"
+  expect broken_by("bo", db => db.pass_notes.put(("q2", "bo"), Private("ann", "Try Di."))) is none
+  expect broken_by("bo", db => db.pass_notes.put(("q2", "bo"), Private("cy", "Try Di."))) == rule
+  expect broken_by("cy", db => db.pass_notes.put(("q2", "bo"), Private("ann", "Try Di."))) == rule
+  expect broken_by("ann", db => db.handoffs.put(("q2", "bo"), passed)) == rule
 }
 
 test "a closed question is in nobody's inbox" {

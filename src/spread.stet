@@ -9,7 +9,7 @@ import ./rows/question { Pace }
 import ./state { State }
 
 // Someone whom the question has reached.
-pub data Reached { key id: Text, name: Text, outcome: Outcome }
+pub data Reached { key id: Text, name: Text, outcome: Outcome, note: Text? }
 
 pub data Circle { key number: Int, sent_at: Moment, people: List<Reached> = [] }
 pub data Spread { circles: List<Circle>, pace: Pace }
@@ -24,10 +24,15 @@ export query of(user: User, db: State, id: Text) -> Spread? {
       id: helper_id,
       name: account.name_of(db, helper_id),
       outcome: handoff.outcome,
+      note: note_from(db, user, id, helper_id),
     })
   }
 
   Spread { circles: circles.values().sorted_by(it => it.number), pace: question.pace }
+}
+
+fn note_from(db: State, user: User, id: Str, helper_id: Str) -> Text? {
+  access.pass_note(user, try db.pass_notes.get((id, helper_id)))
 }
 
 // `circles` is how many the asker saw. If another has gone out since, they may not want one more.

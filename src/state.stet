@@ -1,11 +1,12 @@
 // What the server saves, and the rules that it follows. Rows are held in memory, and each change is
 // synced to a log on disk before the reply is sent.
 import server/members
+import server/private_rows { Private }
 import server/saved_state
 import server/store
 import ./roles { Role }
 import ./rows/answer { Answer }
-import ./rows/handoff { Handoff, HandoffIndexes }
+import ./rows/handoff { Handoff, HandoffIndexes, PassNote }
 import ./rows/helper { Helper }
 import ./rows/question { Question, QuestionIndexes }
 import ./rows/topic { Topic, TopicIndexes }
@@ -25,6 +26,7 @@ pub type State {
 
   // The rest are by question id and helper id.
   pub handoffs: store.Table<(Text, Text), Handoff, store.InMemory, HandoffIndexes> = store.Table(),
+  pub pass_notes: store.Table<(Text, Text), Private<PassNote>> = store.Table(),  // the asker's
   pub answers: store.Table<(Text, Text), Answer> = store.Table(),
 }
 
@@ -62,7 +64,15 @@ pub State is saved_state.Stored {
   // nothing is saved. Each `proved require` has `stet prove` show that no change can break one.
   fn rules(before: State, after: State, edit tx: saved_state.Tx) {
     // A new table won't compile until it's listed here, as a reminder to give it a rule.
-    State { names: _, helpers: _, topics: _, questions: _, handoffs: _, answers: _ } = after
+    State {
+      names: _,
+      helpers: _,
+      topics: _,
+      questions: _,
+      handoffs: _,
+      pass_notes: _,
+      answers: _,
+    } = after
 
     tx.guard_rule(
       "only an admin can set someone else's name",
@@ -118,6 +128,12 @@ pub State is saved_state.Stored {
       rules.nothing_returns(before, after),
     )
     proved require gone
+
+    passed = tx.keeps_rule(
+      "a pass is the helper's own, and its note is for the asker",
+      rules.passes_are_own(before, after, tx),
+    )
+    proved require passed
 
     cleared = tx.keeps_rule(
       "a closed question is in nobody's inbox",

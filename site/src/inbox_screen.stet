@@ -56,7 +56,7 @@ view HeldCard(held: HeldQuestion) {
       <button
         class="small"
         aria-label="Pass on {@summary.title}"
-        on.click={await Server.inbox.pass(@summary.id)}
+        on.click={await Server.inbox.pass(@summary.id, "")}
       >
         "Pass"
       </button>

@@ -5,6 +5,7 @@ import ../../src/answers
 import ../../src/questions { ShownQuestion }
 import ../../src/spread
 import ./answer_views { AnswerCard, AnswerForm }
+import ./handed_panel { HandedPanel }
 import ./layout { Shell }
 import ./question_parts { Byline, StageBadge }
 import ./spread_panel { SpreadPanel }
@@ -34,6 +35,7 @@ view QuestionScreen(id: Text) at "/questions/{id}" in Shell {
         <AnswerForm id={id}/>
       }
     </div>
+    if @question.is_in_my_inbox { <HandedPanel summary={@question.summary}/> }
     if @reach is some(reach) {
       <SpreadPanel id={id} reach={reach} may_widen={@question.allowed.has(:widen)}/>
     }

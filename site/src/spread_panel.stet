@@ -50,7 +50,11 @@ view CircleList(circle: Circle) {
     </div>
     <ul>
       for person in circle.people {
-        <li><span>"{person.name} "</span><OutcomeStatus outcome={person.outcome}/></li>
+        <li>
+          <span>"{person.name} "</span>
+          <OutcomeStatus outcome={person.outcome}/>
+          if person.note is some(note) { <q class="muted">{note}</q> }
+        </li>
       }
     </ul>
   </div>

@@ -11,6 +11,9 @@ pub type Outcome =
 // The first people that a question goes to are its circle 1.
 pub data Handoff { circle: Int, handed_at: Moment, outcome: Outcome = :holding }
 
+// What a helper may tell the asker when they pass.
+pub type PassNote = Text where it.char_count() <= 200, "Keep the note to 200 characters."
+
 // These have only the handoffs that are still in an inbox.
 pub data HandoffIndexes { held_question: store.Index<Text>, holder: store.Index<Text> }
 
