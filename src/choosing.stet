@@ -38,7 +38,7 @@ pub spec fn is_a_fair_choice(db: State, question_id: Str, question: Question, ch
 
 spec fn could_take(db: State, question_id: Str, question: Question, id: Str) -> Bool {
   person = db.helpers.row(id) else return false
-  is_full = db.handoffs.count_by(it => it.holder, id) >= person.choices.limit
+  is_full = db.handoffs.rows_with(it => it.holder, id).size() >= person.choices.limit
   has_had_it = db.handoffs.row((question_id, id)) is not none
   is_unwilling = person.is_disabled or person.choices.muted_topics.has(question.topic_id)
   not (id == question.asker_id or is_full or has_had_it or is_unwilling)

@@ -3,6 +3,7 @@
 import server/saved_state { Tx }
 import ../share/limits { circle_size }
 import ./choosing
+import ./routing_spec { only_hands_out, only_releases }
 import ./rows/handoff { Handoff, Outcome }
 import ./rows/helper { Helper }
 import ./rows/question { Question, Status }
@@ -15,24 +16,30 @@ const last_timed_circle = 3
 
 // Hands an open question to the best few who haven't had it. If there's nobody, it waits.
 pub fn send_to_next_circle(edit db: State, edit tx: Tx, id: Str) {
-  var question = db.questions.get(id) else return
+  claim only_hands_out(old db, db)
+
+  question = db.questions.get(id) else return
   if question.status is not :open { return }
 
   handoff = Handoff { circle: question.circles + 1, handed_at: tx.now }
   widens_at = if handoff.circle < last_timed_circle { some(tx.now + patience) } else { none }
-  question.pace = :waiting
+  var sent = Question { ..question, pace: :waiting }
   for _ in 0..circle_size {
+    invariant only_hands_out(old db, db) and identical(db.questions, old db.questions)
+
     helper_id = choosing.best_helper(db, id, question) else break
     hand_over(edit db, id, question, helper_id, handoff)
-    question.circles = handoff.circle
-    question.pace = :spreading(widens_at)
+    sent = Question { ..question, circles: handoff.circle, pace: :spreading(widens_at) }
   }
 
-  db.questions.put(id, question)
+  db.questions.put(id, sent)
 }
 
 fn hand_over(edit db: State, id: Str, question: Question, helper_id: Str, handoff: Handoff) {
   proved require choosing.is_a_fair_choice(db, id, question, helper_id)
+  proved require db.questions.row(id) == question and question.status is :open
+  proved require handoff.outcome is :holding
+  claim only_hands_out(old db, db) and identical(db.questions, old db.questions)
 
   db.handoffs.insert((id, helper_id), handoff)
   turn = db.handoffs.size()
@@ -42,10 +49,38 @@ fn hand_over(edit db: State, id: Str, question: Question, helper_id: Str, handof
 // Call this whenever these helpers may have become available. Nobody else can take a question that
 // has been waiting, so the rest of the company is only ranked if one of them can.
 pub fn send_waiting_questions(edit db: State, edit tx: Tx, helper_ids: [Text]) {
+  claim only_hands_out(old db, db)
+
   for (id, question) in db.questions.all_by(it => it.waiting_since).to_list() {
+    invariant only_hands_out(old db, db)
+
     if helper_ids.any(helper_id => choosing.is_available(db, id, question, helper_id)) {
       send_to_next_circle(edit db, edit tx, id)
     }
+  }
+}
+
+fn send_on_if_unheld(edit db: State, edit tx: Tx, ids: [Text]) {
+  claim only_hands_out(old db, db)
+
+  for id in ids {
+    invariant only_hands_out(old db, db)
+
+    if db.holder_count(id) == 0 and db.questions.get(id)?.pace is some(:spreading(_)) {
+      send_to_next_circle(edit db, edit tx, id)
+    }
+  }
+}
+
+fn release(edit db: State, keys: [(Text, Text)]) {
+  claim only_releases(old db, db)
+  claim every key in keys { db.handoffs.row(key)?.outcome != :holding }
+
+  for done, key in keys {
+    invariant only_releases(old db, db)
+    invariant every earlier in keys[..done] { db.handoffs.row(earlier)?.outcome != :holding }
+
+    _ = db.handoffs.update(key, handoff => { handoff.outcome = :released })
   }
 }
 
@@ -54,11 +89,7 @@ pub fn let_go(edit db: State, edit tx: Tx, id: Str, helper_id: Str, outcome: Out
   proved require outcome is not :holding
 
   _ = db.handoffs.update((id, helper_id), handoff => { handoff.outcome = outcome })
-  is_with_nobody = db.handoffs.count_by(it => it.held_question, id) == 0
-  if is_with_nobody and db.questions.get(id)?.pace is some(:spreading(_)) {
-    send_to_next_circle(edit db, edit tx, id)
-  }
-
+  send_on_if_unheld(edit db, edit tx, [id])
   send_waiting_questions(edit db, edit tx, [helper_id])
 }
 
@@ -69,11 +100,11 @@ pub fn note_answer(edit db: State, edit tx: Tx, id: Str, question: Question, aut
 
 // Marks a question as solved or withdrawn, and takes it out of every inbox.
 pub fn close(edit db: State, edit tx: Tx, id: Str, question: Question, status: Status) {
-  held = db.handoffs.all_with_key(it => it.held_question, id).keys()
-  for key in held {
-    _ = db.handoffs.update(key, handoff => { handoff.outcome = :released })
-  }
+  proved require status is not :open
 
+  held = db.handoffs.all_with_key(it => it.held_question, id).keys()
+  release(edit db, held)
+  proof routing_spec.has_no_holders(db, id)
   db.questions.put(id, Question { ..question, status })
   send_waiting_questions(edit db, edit tx, held.map(key => key.1))
 }
@@ -87,7 +118,7 @@ pub fn add_helper(edit db: State, edit tx: Tx, helper_id: Str) {
 pub fn set_disabled(edit db: State, edit tx: Tx, helper_id: Str, is_disabled: Bool) {
   _ = db.helpers.update(helper_id, person => { person.is_disabled = is_disabled })
   if not is_disabled { return send_waiting_questions(edit db, edit tx, [helper_id]) }
-  for (id, _) in db.handoffs.all_with_key(it => it.holder, helper_id).keys() {
-    let_go(edit db, edit tx, id, helper_id, :released)
-  }
+  held = db.handoffs.all_with_key(it => it.holder, helper_id).keys()
+  release(edit db, held)
+  send_on_if_unheld(edit db, edit tx, held.map(key => key.0))
 }

@@ -37,6 +37,11 @@ pub fn State.held_count(self, helper_id: Str) -> Int {
   @handoffs.count_by(it => it.holder, helper_id)
 }
 
+// How many inboxes a question is in.
+pub fn State.holder_count(self, question_id: Str) -> Int {
+  @handoffs.count_by(it => it.held_question, question_id)
+}
+
 // How many of a helper's answers on a topic have been accepted.
 pub fn State.accepted_count(self, topic_id: Str, helper_id: Str) -> Int {
   @questions.count_by(it => it.solver, (topic_id, helper_id))

@@ -1,0 +1,88 @@
+// What routing may do to the saved data. Routing claims this, and the proofs of the rules rest on
+// it.
+import ./rows/question { Question }
+import ./state { State }
+
+// All that has happened is that open questions were handed to people who could take them.
+pub spec fn only_hands_out(before: State, after: State) -> Bool {
+  identical(after.topics, before.topics)
+    and identical(after.answers, before.answers)
+    and identical(after.pass_notes, before.pass_notes)
+    and helpers_only_take_turns(before, after)
+    and questions_only_spread(before, after)
+    and handoffs_are_only_added(before, after)
+}
+
+// All that has happened is that questions were taken out of inboxes.
+pub spec fn only_releases(before: State, after: State) -> Bool {
+  identical(after, State { ..before, handoffs: after.handoffs }) and every key: (Text, Text) {
+    after.handoffs.row(key) == before.handoffs.row(key)
+      or (before.handoffs.row(key) is not none and after.handoffs.row(key)?.outcome == :released)
+  }
+}
+
+spec fn helpers_only_take_turns(before: State, after: State) -> Bool {
+  every id: Text {
+    after.helpers.row(id)?.choices == before.helpers.row(id)?.choices
+      and after.helpers.row(id)?.is_disabled == before.helpers.row(id)?.is_disabled
+      and (held_by(after, id) == held_by(before, id) or is_within_limit(after, id))
+  }
+}
+
+spec fn questions_only_spread(before: State, after: State) -> Bool {
+  every id: Text {
+    if before.questions.row(id) is some(was) and was.status is :open {
+      after.questions.row(id) is some(now)
+        and now == Question { ..was, circles: now.circles, pace: now.pace }
+    } else {
+      after.questions.row(id) == before.questions.row(id)
+        and holders_of(after, id) == holders_of(before, id)
+    }
+  }
+}
+
+spec fn handoffs_are_only_added(before: State, after: State) -> Bool {
+  every key: (Text, Text) {
+    after.handoffs.row(key) == before.handoffs.row(key)
+      or (before.handoffs.row(key) is none
+        and after.handoffs.row(key)?.outcome == :holding
+        and is_suitable(before, key.0, key.1)
+        and is_within_limit(after, key.1))
+  }
+}
+
+spec fn is_within_limit(db: State, helper_id: Str) -> Bool {
+  db.helpers.row(helper_id) is some(person) and held_by(db, helper_id) <= person.choices.limit
+}
+
+spec fn is_suitable(db: State, question_id: Str, helper_id: Str) -> Bool {
+  question = db.questions.row(question_id) else return false
+  person = db.helpers.row(helper_id) else return false
+  question.status is :open
+    and helper_id != question.asker_id
+    and not person.is_disabled
+    and not person.choices.muted_topics.has(question.topic_id)
+}
+
+spec fn held_by(db: State, helper_id: Str) -> Int {
+  db.handoffs.rows_with(it => it.holder, helper_id).size()
+}
+
+spec fn holders_of(db: State, question_id: Str) -> Int {
+  db.handoffs.rows_with(it => it.held_question, question_id).size()
+}
+
+pub proof fn has_no_holders(db: State, question_id: Str) {
+  require every helper_id: Text {
+    db.handoffs.row((question_id, helper_id))?.outcome != :holding
+  }
+
+  claim holders_of(db, question_id) == 0
+
+  rows = db.handoffs.rows_with(it => it.held_question, question_id)
+  if rows.size() > 0 {
+    key = rows.keys()[0]
+    prove rows.has(key)
+    prove db.handoffs.row(key)?.outcome == :holding and key.0 == question_id
+  }
+}
