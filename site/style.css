@@ -20,5 +20,3 @@ aside h2 { font-size: 1.1rem }
 aside hgroup p { font-size: .875rem }
 
 textarea.roomy { min-height: 8rem }
-.byline a { color: inherit; font-weight: 600; text-decoration: none }
-.byline a:hover { text-decoration: underline }

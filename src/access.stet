@@ -50,9 +50,11 @@ table refusal_for(action: Action, standing: Standing, status: Status) -> Str? {
   _         | _                  | :open      => "Only the person who asked can do that."
 }
 
+pub fn is_asker(user: User, question: Question) -> Bool { question.asker_id == user.id }
+
 // Returns why `user` may not do `action` to this question, or none if they may.
 fn refusal(user: User, question: Question, action: Action) -> Str? {
-  standing: Standing = if question.asker_id == user.id {
+  standing: Standing = if is_asker(user, question) {
     :asker
   } else if is_curator(user) {
     :curator

@@ -5,6 +5,7 @@ import server/jobs
 import ./account
 import ./account_mail
 import ./answers
+import ./board
 import ./inbox
 import ./people
 import ./preferences
@@ -26,6 +27,7 @@ pub fn config() -> http.Config {
 pub fn add(edit router: backend.Router) {
   account.add_routes(edit router)
   answers.add_routes(edit router)
+  board.add_routes(edit router)
   inbox.add_routes(edit router)
   people.add_routes(edit router)
   preferences.add_routes(edit router)

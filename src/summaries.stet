@@ -14,6 +14,7 @@ pub data Summary {
   asker: Text,
   asked_at: Moment,
   stage: Stage,
+  answer_count: Int,
 }
 
 pub fn of(db: State, id: Str, question: Question) -> Summary {
@@ -25,6 +26,7 @@ pub fn of(db: State, id: Str, question: Question) -> Summary {
     asker: account.name_of(db, question.asker_id),
     asked_at: question.asked_at,
     stage: stage_of(question.status),
+    answer_count: db.answers.count_under(id),
   }
 }
 

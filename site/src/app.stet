@@ -5,6 +5,7 @@ import site
 import ./layout { Layout }
 import ./account_screen
 import ./ask_screen
+import ./board_screen
 import ./inbox_screen
 import ./people_screen
 import ./question_screen

@@ -3,7 +3,7 @@ import icons { Icon }
 import ../../src/inbox { HeldQuestion, Inbox }
 import ./layout { Shell }
 import ./limit_stepper { LimitStepper }
-import ./question_parts { Byline, accepted_answers }
+import ./question_parts { Byline, QuestionLink, accepted_answers }
 
 view InboxScreen() at "/" in Shell {
   live mine = await Server.inbox.mine()
@@ -41,7 +41,7 @@ view HeldCard(held: HeldQuestion) {
 
   <article class="card stack held">
     <div>
-      <h2><a href="/questions/{@summary.id}">{@summary.title}</a></h2>
+      <h2><QuestionLink summary={@summary}/></h2>
       <Byline summary={@summary}/>
     </div>
     if not held.details.is_blank() { <p class="excerpt">{held.details}</p> }

@@ -38,6 +38,7 @@ pub view Shell(children: view()) in Layout {
           if @held > 0 { <span class="badge primary end">"{@held}"</span> }
         </NavLink>
         <NavLink section="ask"><Icon name={icons.circle_plus}/>"Ask"</NavLink>
+        <NavLink section="questions"><Icon name={icons.messages_square}/>"Questions"</NavLink>
         <NavLink section="topics"><Icon name={icons.tags}/>"Topics"</NavLink>
         if @me.is_admin {
           <NavLink section="people"><Icon name={icons.users}/>"People"</NavLink>

@@ -21,3 +21,21 @@ pub view Byline(summary: Summary) {
     <RelativeTime at={summary.asked_at} is_past={true}/>
   </small>
 }
+
+pub view QuestionLink(summary: Summary) {
+  <a class="question-link" href="/questions/{summary.id}">{summary.title}</a>
+}
+
+pub view QuestionList(questions: List<Summary>) {
+  <ul class="list">
+    for summary in questions {
+      <li>
+        <div><QuestionLink summary={summary}/><Byline summary={summary}/></div>
+        <small class="muted answer-count wide-only">
+          {summary.answer_count.with_noun("answer", "answers")}
+        </small>
+        <StageBadge stage={summary.stage}/>
+      </li>
+    }
+  </ul>
+}

@@ -1,0 +1,65 @@
+import test_tabs { BrowserTab, css }
+import server/scenarios
+import ./company { Company, asks, new_topic }
+import ./main { play }
+import ./questions
+
+fn titles(tab: BrowserTab) -> List<Text> { tab.texts(css(".question-link")) }
+
+test "the board lists the newest first, by shelf and by topic" with scenarios, test_tabs {
+  play(() => {
+    firm = Company("ann bo cy")
+    expect firm.of("ann").open_tab("/questions").is_visible("There are no questions here.")
+
+    _ = firm.solved_by("bo", asker: "ann", title: "Trains?")
+    payday = asks(firm.of("bo"), new_topic("Payroll"), "Payday?")
+    for name in ["ann", "cy"] {
+      firm.answer(name, payday)
+      firm.of(name).send(Server.questions.withdraw(firm.ask(name, "Oops by {name}?")))
+    }
+
+    tab = firm.of("ann").open_tab("/questions")
+    expect titles(tab) == ["Payday?", "Trains?"]
+    expect tab.texts(css(".answer-count, li .badge")) == ["2 answers", "Open", "1 answer", "Solved"]
+    for (shelf, expected) in [
+      ("Open", "Payday?"),
+      ("Solved", "Trains?"),
+      ("Mine", "Oops by ann? Trains?"),
+    ] {
+      tab.click(css("[role=tab]", text: shelf))
+      expect titles(tab).join(" ") == expected
+    }
+
+    tab.click("All")
+    tab.type("Topic", "Travel")
+    expect titles(tab) == ["Trains?"]
+  })
+}
+
+test "a search needs every word, in a question or its answers, in any case"
+    with scenarios, test_tabs {
+  play(() => {
+    firm = Company("ann bo")
+    firm.answer("bo", firm.ask("ann", "Hotels in Zürich?"), "The Adler.")
+    _ = firm.ask("ann", "Hotels in Rome?")
+    tab = firm.of("bo").open_tab("/questions")
+    for (typed, count) in [("hotel", 2), ("ZURICH adler", 1), ("rome adler", 0), (" ", 2)] {
+      tab.type("Search", typed)
+      expect titles(tab).size == count
+    }
+  })
+}
+
+test "the second page starts where the first ends, and a search starts over"
+    with scenarios, test_tabs {
+  play(() => {
+    firm = Company("ann")
+    for number in 1..=27 { _ = firm.ask("ann", "Q{number}") }
+    tab = firm.of("ann").open_tab("/questions")
+    expect titles(tab).size == 25 and titles(tab)[24] == "Q3"
+    tab.click("Older questions")
+    expect titles(tab) == ["Q2", "Q1"] and not tab.is_visible("Older questions")
+    tab.type("Search", "q27")
+    expect titles(tab) == ["Q27"]
+  })
+}
