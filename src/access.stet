@@ -81,6 +81,10 @@ pub fn question(db: State, user: User, id: Str, action: Action) -> Question {
   saved
 }
 
+pub fn own_open_questions(db: State, user: User) -> List<(Text, Question)> {
+  db.questions.all_with_key(it => it.open_by_asker, user.id).reversed().to_list()
+}
+
 // ## Handoffs
 
 // Returns everyone that a question has gone to, by their ids, or none unless the user asked it.

@@ -49,3 +49,23 @@ test "a pass that arrives after the question was solved says so" with scenarios,
     expect tab.has_text(css("body"), "This question has already been solved.")
   })
 }
+
+test "beside the inbox are one's own open questions, and how each is doing"
+    with scenarios, test_tabs {
+  play(() => {
+    firm = Company("ann bo cy di")
+    _ = [firm.solved_by("bo", asker: "ann"), firm.ask("bo", "Not Ann's?")]
+    trains = firm.ask("ann", "Trains?")
+    firm.answer("bo", trains)
+    for name in ["bo", "cy", "di"] { firm.set_limit(name, 0) }
+    _ = firm.ask("ann", "Hotels?")
+
+    expect firm.of("ann").open_tab("/").texts(css(".asked li a, .asked small, .asked .badge")) == [
+      "Hotels?",
+      "Waiting for someone to have room",
+      "Trains?",
+      "Reached 3, and still with 2",
+      "1 answer",
+    ]
+  })
+}

@@ -7,6 +7,7 @@ import ./routing
 import ./rows/handoff { Outcome }
 import ./rows/question { Pace }
 import ./state { State }
+import ./summaries { Summary }
 
 // Someone whom the question has reached.
 pub data Reached { key id: Text, name: Text, outcome: Outcome, note: Text? }
@@ -33,6 +34,17 @@ export query of(user: User, db: State, id: Text) -> Spread? {
 
 fn note_from(db: State, user: User, id: Str, helper_id: Str) -> Text? {
   access.pass_note(user, try db.pass_notes.get((id, helper_id)))
+}
+
+pub data Progress { summary: Summary, reached: Int, holders: Int }
+
+// Gives the user's own open questions, from the newest.
+export query of_mine(user: User, db: State) -> List<Progress> {
+  access.own_open_questions(db, user).map(((id, question)) => Progress {
+    summary: summaries.of(db, id, question),
+    reached: db.handoffs.count_under(id),
+    holders: db.holder_count(id),
+  })
 }
 
 // `circles` is how many the asker saw. If another has gone out since, they may not want one more.

@@ -1,12 +1,15 @@
 // The first screen: the questions that a person has been handed, and their limit.
 import icons { Icon }
 import ../../src/inbox { HeldQuestion, Inbox }
+import ../../src/spread
+import ./asked_panel { AskedPanel }
 import ./layout { Shell }
 import ./limit_stepper { LimitStepper }
 import ./question_parts { Byline, QuestionLink, accepted_answers }
 
 view InboxScreen() at "/" in Shell {
   live mine = await Server.inbox.mine()
+  live asked = await Server.spread.of_mine()
 
   <title>"Inbox"</title>
   <header>
@@ -20,6 +23,7 @@ view InboxScreen() at "/" in Shell {
       }
       for held in @mine.questions key held.summary.id { <HeldCard held={held}/> }
     </div>
+    <AskedPanel asked={@asked}/>
   </div>
 }
 

@@ -28,17 +28,17 @@ pub data Question {
 }
 
 pub data QuestionIndexes {
-  asker: store.Index<Text>,
   solver: store.Index<(Text, Text)>,  // by topic id and helper id
+  open_by_asker: store.Index<Text>,
   waiting_since: store.Index<Moment>,
   widens: store.Due,
 }
 
 pub QuestionIndexes is store.Indexes<Text, Question> {
   fn add_keys(edit self, _id: Text, question: Question) {
-    @asker.add(question.asker_id)
     if question.status is :solved(helper_id) { @solver.add((question.topic_id, helper_id)) }
     if question.status is not :open { return }
+    @open_by_asker.add(question.asker_id)
     if question.pace is :waiting { @waiting_since.add(question.asked_at) }
     if question.pace is :spreading(widens_at) { @widens.add(widens_at) }
   }
