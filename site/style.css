@@ -20,3 +20,5 @@ aside h2 { font-size: 1.1rem }
 aside hgroup p { font-size: .875rem }
 
 textarea.roomy { min-height: 8rem }
+.person { display: flex; align-items: center; gap: .5rem; min-width: 0 }
+.person > :last-child { overflow: hidden; text-overflow: ellipsis; white-space: nowrap }

@@ -2,21 +2,45 @@
 import calls { Edit }
 import unicode
 import server/backend { Tx, User }
+import ../share/limits { circle_size }
 import ./access
+import ./experts { Expert }
 import ./rows/topic { Label, Topic }
 import ./state { State }
 
-pub data ListedTopic { key id: Text, label: Label, is_archived: Bool, is_muted: Bool }
+pub data ListedTopic {
+  key id: Text,
+  label: Label,
+  is_archived: Bool,
+  is_muted: Bool,
+  top_experts: List<Expert>,
+}
+
+pub data ShownTopic { label: Label, is_archived: Bool, experts: List<Expert> }
 
 // Gives the topics in the order of their names.
 export query list(user: User, db: State) -> List<ListedTopic> {
   muted = access.own_helper(db, user).choices.muted_topics
-  db.topics.all_by(it => it.name).map(row => ListedTopic {
-    id: row.key(),
-    label: row.value().label,
-    is_archived: row.value().is_archived,
-    is_muted: muted.has(row.key()),
+  db.topics.all_by(it => it.name).to_list().map(((id, saved)) => {
+    var top_experts = experts.on_topic(db, id)
+    top_experts.truncate(circle_size)
+    ListedTopic {
+      id,
+      label: saved.label,
+      is_archived: saved.is_archived,
+      is_muted: muted.has(id),
+      top_experts,
+    }
   })
+}
+
+export query get(_: User, db: State, id: Text) -> ShownTopic {
+  saved = access.topic(db, id)
+  ShownTopic {
+    label: saved.label,
+    is_archived: saved.is_archived,
+    experts: experts.on_topic(db, id),
+  }
 }
 
 export mutation add(user: User, edit db: State, edit tx: Tx, label: Label) -> Text {

@@ -11,6 +11,7 @@ import ./people_screen
 import ./question_screen
 import ./reset_screens
 import ./sign_in { SignInForm }
+import ./topic_screen
 import ./topics_screen
 
 // The page's settings, which an ordinary app leaves as they are.

@@ -1,7 +1,9 @@
 // A card for each topic. Curators look after the topics here.
+import avatar { Avatar }
 import icons { Icon }
 import widgets/menus
 import ../../src/account
+import ../../src/experts { Expert }
 import ../../src/preferences
 import ../../src/topics { ListedTopic }
 import ./layout { Shell }
@@ -33,13 +35,36 @@ view TopicsScreen() at "/topics" in Shell {
 view TopicCard(topic: ListedTopic, is_curator: Bool) {
   <article class="card topic" class.archived={topic.is_archived}>
     <div class="row">
-      <h2>{topic.label.name}</h2>
+      <h2><a href="/topics/{topic.id}">{topic.label.name}</a></h2>
       if topic.is_archived { <span class="badge">"Archived"</span> }
       if is_curator { <CuratorMenu topic={topic}/> }
     </div>
     <p class="muted">{topic.label.about}</p>
+    <TopExperts listed={topic.top_experts}/>
     <MuteSwitch topic={topic}/>
   </article>
+}
+
+view TopExperts(listed: List<Expert>) {
+  if listed.first() is some(leader) {
+    <ul class="experts" aria-label="Most accepted answers">
+      for expert in listed {
+        <li>
+          <span class="person">
+            <Avatar name={expert.name}/><span class="expert-name">{expert.name}</span>
+          </span>
+          <progress
+            aria-hidden="true"
+            max={leader.accepted_count}
+            value={expert.accepted_count}
+          ></progress>
+          <span class="number">"{expert.accepted_count}"</span>
+        </li>
+      }
+    </ul>
+  } else {
+    <p class="muted"><i>"No accepted answers yet"</i></p>
+  }
 }
 
 view MuteSwitch(topic: ListedTopic) {
