@@ -32,22 +32,22 @@ pub fn check_may_curate(user: User) {
 
 // ## Questions
 
-pub type Action = read | answer | reword | widen | accept | withdraw
+pub type Action = read | comment | answer | reword | widen | accept | withdraw
 
 // How a user stands to one question. A curator who asked it is its asker.
 type Standing = asker | curator | colleague
 
 // The first row that matches wins.
 table refusal_for(action: Action, standing: Standing, status: Status) -> Str? {
-  :read     | :asker or :curator | _          => none
-  _         | _                  | :withdrawn => "This question has been withdrawn."
-  :read     | _                  | _          => none
-  _         | _                  | :solved(_) => "This question has already been solved."
-  :answer   | :asker             | :open      => "You can't answer your own question."
-  :answer   | _                  | :open      => none
-  _         | :asker             | :open      => none
-  :withdraw | :curator           | :open      => none
-  _         | _                  | :open      => "Only the person who asked can do that."
+  :read             | :asker or :curator | _          => none
+  _                 | _                  | :withdrawn => "This question has been withdrawn."
+  :read or :comment | _                  | _          => none
+  _                 | _                  | :solved(_) => "This question has already been solved."
+  :answer           | :asker             | :open      => "You can't answer your own question."
+  :answer           | _                  | :open      => none
+  _                 | :asker             | :open      => none
+  :withdraw         | :curator           | :open      => none
+  _                 | _                  | :open      => "Only the person who asked can do that."
 }
 
 pub fn is_asker(user: User, question: Question) -> Bool { question.asker_id == user.id }

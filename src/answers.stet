@@ -1,14 +1,16 @@
-// Writing answers, and accepting one.
+// Writing answers, commenting on them, and accepting one.
 import calls { Edit, Seen }
 import server/backend { Tx, User }
 import ./access
 import ./account
 import ./routing
-import ./rows/answer { Answer, AnswerText }
+import ./rows/answer { Answer, AnswerText, Comment, CommentText }
 import ./state { State }
 
 // What the asker reads before accepting. If it has changed by then, they're asked to look again.
 pub data Offer { author_id: Text, text: AnswerText }
+
+pub data ShownComment { key id: Text, author: Text, text: Text, written_at: Moment }
 
 pub data ShownAnswer {
   offer: Offer,
@@ -18,6 +20,7 @@ pub data ShownAnswer {
   is_edited: Bool,
   is_accepted: Bool,
   is_mine: Bool,
+  comments: List<ShownComment>,
 }
 
 // Gives the accepted answer first, and then the rest from the oldest.
@@ -31,9 +34,19 @@ export query list(user: User, db: State, id: Text) -> List<ShownAnswer> {
     is_edited: saved.is_edited,
     is_accepted: question.status == :solved(author_id),
     is_mine: author_id == user.id,
+    comments: comments_on(db, id, author_id),
   })
 
   shown.sorted_by(it => (not it.is_accepted, it.written_at))
+}
+
+fn comments_on(db: State, id: Str, author_id: Str) -> List<ShownComment> {
+  db.comments.all().under((id, author_id)).to_list().map(((key, saved)) => ShownComment {
+    id: key.2,
+    author: account.name_of(db, saved.author_id),
+    text: saved.text,
+    written_at: saved.written_at,
+  })
 }
 
 export mutation add(user: User, edit db: State, edit tx: Tx, id: Text, text: AnswerText) {
@@ -60,6 +73,23 @@ export mutation revise(
   }
 
   text
+}
+
+export mutation comment(
+  user: User,
+  edit db: State,
+  edit tx: Tx,
+  id: Text,
+  answer_by: Text,
+  text: CommentText,
+) {
+  _ = access.question(db, user, id, :comment)
+  _ = find(db, id, answer_by)
+  db.comments.insert((id, answer_by, tx.new_id()), Comment {
+    author_id: user.id,
+    text,
+    written_at: tx.now,
+  })
 }
 
 export mutation accept(user: User, edit db: State, edit tx: Tx, id: Text, seen: Seen<Offer>) {

@@ -4,6 +4,7 @@ import server/scenarios
 import ./account { signed_in }
 import ./company { Company, asks, new_topic }
 import ./main { play }
+import ./questions
 
 test "a helper answers from their inbox, and the asker accepts" with scenarios, test_tabs {
   play(() => {
@@ -112,5 +113,42 @@ test "just one answer counts if two are accepted at once" with scenarios {
     })
 
     expect firm.of("ann").send(Server.answers.list(id)).map(it => it.accepted_count) == [1, 0]
+  })
+}
+
+// ## Comments
+
+test "comments stay under their own answer, in order, even once it's solved"
+    with scenarios, test_tabs {
+  play(() => {
+    firm = Company("ann bo cy")
+    id = firm.ask("ann")
+    for name in ["cy", "bo"] { firm.answer(name, id) }
+    firm.accept("ann", id, "bo")
+    for (name, text) in [("ann", "Which Pat?"), ("bo", "In Finance.")] {
+      tab = firm.of(name).open_tab("/questions/{id}")
+      tab.click("Comment on bo's answer")
+      tab.type("Your comment", text)
+      tab.click("Send")
+    }
+
+    cys = firm.of("cy").open_tab("/questions/{id}")
+    expect cys.count(css(".comment")) == 2
+    expect cys.texts(css(".accepted .comment > :not(small)"))
+      == ["ann", "Which Pat?", "bo", "In Finance."]
+  })
+}
+
+test "a comment needs an answer, and a question that hasn't been withdrawn" with scenarios {
+  play(() => {
+    firm = Company("ann bo")
+    (ann, id) = (firm.of("ann"), firm.ask("ann"))
+    expect ann.send(Server.answers.comment(id, "nobody", "Hello?")) fails e
+      and e.message == "There's no such answer."
+
+    firm.answer("bo", id)
+    commenting = Server.answers.comment(id, firm.seen_answer(id, "bo").value.author_id, "Hello?")
+    ann.send(Server.questions.withdraw(id))
+    expect ann.send(commenting) fails e and e.message == "This question has been withdrawn."
   })
 }

@@ -7,6 +7,7 @@ import ./state { State }
 pub spec fn only_hands_out(before: State, after: State) -> Bool {
   identical(after.topics, before.topics)
     and identical(after.answers, before.answers)
+    and identical(after.comments, before.comments)
     and identical(after.pass_notes, before.pass_notes)
     and helpers_only_take_turns(before, after)
     and questions_only_spread(before, after)

@@ -45,6 +45,13 @@ pub fn answers_are_own(before: State, after: State, tx: Tx) -> Bool {
   })
 }
 
+pub fn comments_are_own(before: State, after: State, tx: Tx) -> Bool {
+  after.comments.all_changes(
+    before.comments,
+    (_, was, now) => was is none and now?.author_id == tx.user_id,
+  )
+}
+
 pub fn credit_is_earned(before: State, after: State) -> Bool {
   after.questions.all_changes(before.questions, (id, _, now) => {
     some(:solved(helper_id)) = now?.status else return true

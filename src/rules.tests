@@ -2,7 +2,7 @@
 // rule were weakened or removed.
 import server/private_rows { Private }
 import server/saved_state
-import ./rows/answer { Answer }
+import ./rows/answer { Answer, Comment }
 import ./rows/handoff { Handoff }
 import ./rows/helper { Choices, Helper }
 import ./rows/question { Question, Wording }
@@ -17,6 +17,7 @@ const anns = Question {
   asked_at: Moment.epoch(),
 }
 
+const thanks = Comment { author_id: "ann", text: "Thanks.", written_at: Moment.epoch() }
 const held = Handoff { circle: 1, handed_at: Moment.epoch() }
 const passed = Handoff { ..held, outcome: :passed }
 
@@ -33,6 +34,7 @@ fn starting_state() -> State {
   db.questions.insert("q2", anns)
   db.handoffs.insert(("q2", "bo"), held)
   db.handoffs.insert(("q2", "cy"), passed)
+  db.comments.insert(("q2", "di", "1"), thanks)
   db.helpers.insert("gone", Helper { is_disabled: true })
   db.helpers.insert("muted", Helper { choices: Choices { muted_topics: ["payroll"] } })
   db
@@ -99,6 +101,16 @@ test "an answer is its author's own, to someone else's open question" {
   (user_id, id, author_id) = each(("cy", "q1", "bo"), ("ann", "q1", "ann"), ("bo", "closed", "bo"))
   expect broken_by(user_id, db => db.answers.put((id, author_id), answer))
     == "an answer is its author's own, to someone else's open question"
+}
+
+test "a comment is its author's own, and never changes" {
+  rule = "a comment is its author's own, and never changes"
+  expect broken_by("ann", db => db.comments.put(("q2", "di", "2"), thanks)) is none
+  expect broken_by("bo", db => db.comments.put(("q2", "di", "2"), thanks)) == rule
+  expect broken_by("ann", db => db.comments.put(("q2", "di", "1"), Comment {
+    ..thanks,
+    text: "No.",
+  })) == rule
 }
 
 test "only someone who answered gets the credit" {

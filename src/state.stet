@@ -5,7 +5,7 @@ import server/private_rows { Private }
 import server/saved_state
 import server/store
 import ./roles { Role }
-import ./rows/answer { Answer }
+import ./rows/answer { Answer, Comment }
 import ./rows/handoff { Handoff, HandoffIndexes, PassNote }
 import ./rows/helper { Helper }
 import ./rows/question { Question, QuestionIndexes }
@@ -24,10 +24,11 @@ pub type State {
   pub topics: store.Table<Text, Topic, store.InMemory, TopicIndexes> = store.Table(),
   pub questions: store.Table<Text, Question, store.InMemory, QuestionIndexes> = store.Table(),
 
-  // The rest are by question id and helper id.
+  // These keys begin with a question's id and a helper's.
   pub handoffs: store.Table<(Text, Text), Handoff, store.InMemory, HandoffIndexes> = store.Table(),
   pub pass_notes: store.Table<(Text, Text), Private<PassNote>> = store.Table(),  // the asker's
   pub answers: store.Table<(Text, Text), Answer> = store.Table(),
+  pub comments: store.Table<(Text, Text, Text), Comment> = store.Table(),
 }
 
 pub State is store.Tables
@@ -77,6 +78,7 @@ pub State is saved_state.Stored {
       handoffs: _,
       pass_notes: _,
       answers: _,
+      comments: _,
     } = after
 
     tx.guard_rule(
@@ -111,6 +113,12 @@ pub State is saved_state.Stored {
       rules.answers_are_own(before, after, tx),
     )
     proved require signed
+
+    spoken = tx.keeps_rule(
+      "a comment is its author's own, and never changes",
+      rules.comments_are_own(before, after, tx),
+    )
+    proved require spoken
 
     earned = tx.keeps_rule(
       "only someone who answered gets the credit",

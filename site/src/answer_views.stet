@@ -7,6 +7,7 @@ import widgets/dialog
 import widgets/relative_time { RelativeTime }
 import ../../src/answers { ShownAnswer }
 import ../../src/questions { ShownQuestion }
+import ./comments { Comments }
 import ./question_parts { accepted_answers }
 
 pub view AnswerCard(question: ShownQuestion, answer: ShownAnswer) {
@@ -38,6 +39,11 @@ pub view AnswerCard(question: ShownQuestion, answer: ShownAnswer) {
     } else {
       <p>{answer.offer.text}</p>
     }
+    <Comments
+      id={question.summary.id}
+      answer={answer}
+      may_comment={question.allowed.has(:comment)}
+    />
   </article>
 }
 

@@ -1,0 +1,40 @@
+// The conversation under one answer.
+import widgets/relative_time { RelativeTime }
+import ../../src/answers { ShownAnswer }
+
+pub view Comments(id: Str, answer: ShownAnswer, may_comment: Bool) {
+  var is_writing = false
+
+  <div class="comments">
+    for comment in answer.comments {
+      <p class="comment">
+        <strong>"{comment.author} "</strong>
+        <span>{comment.text}</span>
+        <small class="muted">" · " <RelativeTime at={comment.written_at} is_past={true}/></small>
+      </p>
+    }
+    if may_comment and @is_writing {
+      <form
+        class="row"
+        on.submit={
+          await Server.answers.comment(id, answer.offer.author_id, form)
+          @is_writing = false
+        }
+      >
+        <div>
+          <input name="text" aria-label="Your comment" required autofocus autocomplete="off"/>
+        </div>
+        <button>"Send"</button>
+        <button type="button" class="ghost" on.click={@is_writing = false}>"Cancel"</button>
+      </form>
+    } else if may_comment {
+      <button
+        class="link small"
+        aria-label="Comment on {answer.author}'s answer"
+        on.click={@is_writing = true}
+      >
+        "Add a comment"
+      </button>
+    }
+  </div>
+}
