@@ -8,6 +8,7 @@ import widgets/relative_time { RelativeTime }
 import ../../src/answers { ShownAnswer }
 import ../../src/questions { ShownQuestion }
 import ./comments { Comments }
+import ./prose { Prose, writing_hint }
 import ./question_parts { accepted_answers }
 
 pub view AnswerCard(question: ShownQuestion, answer: ShownAnswer) {
@@ -37,7 +38,7 @@ pub view AnswerCard(question: ShownQuestion, answer: ShownAnswer) {
     if @is_editing {
       <AnswerEditor id={question.summary.id} answer={answer} on.close={@is_editing = false}/>
     } else {
-      <p>{answer.offer.text}</p>
+      <Prose text={answer.offer.text}/>
     }
     <Comments
       id={question.summary.id}
@@ -92,7 +93,13 @@ pub view AnswerForm(id: Str) {
       form.reset()
     }
   >
-    <div><label>"Your answer" <textarea class="roomy" name="text" required></textarea></label></div>
+    <div>
+      <label>
+        "Your answer"
+        <textarea class="roomy" name="text" required></textarea>
+      </label>
+      <small class="muted">{writing_hint}</small>
+    </div>
     <footer><button class="primary">"Post answer"</button></footer>
   </form>
 }

@@ -5,6 +5,7 @@ import widgets/combobox
 import ../../src/questions
 import ../../src/topics { ListedTopic }
 import ./layout { Shell }
+import ./prose { writing_hint }
 
 view AskScreen(topic: Text = "") at "/ask" in Shell {
   live listed = await Server.topics.list()
@@ -53,6 +54,7 @@ view AskForm(offered: List<ListedTopic>, topic_id: Str) {
         "Details"
         <textarea name="details" class="roomy" placeholder="What have you tried so far?"></textarea>
       </label>
+      <small class="muted">{writing_hint}</small>
     </div>
     <footer><button class="primary">"Send it out"</button></footer>
   </form>

@@ -1,6 +1,7 @@
 // The conversation under one answer.
 import widgets/relative_time { RelativeTime }
 import ../../src/answers { ShownAnswer }
+import ./prose { Linked }
 
 pub view Comments(id: Str, answer: ShownAnswer, may_comment: Bool) {
   var is_writing = false
@@ -9,7 +10,7 @@ pub view Comments(id: Str, answer: ShownAnswer, may_comment: Bool) {
     for comment in answer.comments {
       <p class="comment">
         <strong>"{comment.author} "</strong>
-        <span>{comment.text}</span>
+        <span><Linked text={comment.text}/></span>
         <small class="muted">" · " <RelativeTime at={comment.written_at} is_past={true}/></small>
       </p>
     }

@@ -7,6 +7,7 @@ import ../../src/spread
 import ./answer_views { AnswerCard, AnswerForm }
 import ./handed_panel { HandedPanel }
 import ./layout { Shell }
+import ./prose { Prose }
 import ./question_parts { Byline, StageBadge }
 import ./spread_panel { SpreadPanel }
 
@@ -65,7 +66,7 @@ view QuestionText(question: ShownQuestion) {
       <div class="row">
         <StageBadge stage={question.summary.stage}/><Byline summary={question.summary}/>
       </div>
-      <p>{question.wording.details}</p>
+      <Prose text={question.wording.details}/>
       <div class="row">
         if question.allowed.has(:reword) {
           <button class="small" on.click={@is_editing = true}>"Edit question"</button>

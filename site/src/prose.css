@@ -1,0 +1,1 @@
+.prose { white-space: pre-wrap; overflow-wrap: anywhere; line-height: 1.6 }

@@ -1,0 +1,28 @@
+expect blocks(" \n").is_empty()
+
+expect blocks("Run:\n```sh\n  make\n```\nThen wait.")
+  == [:words("Run:"), :code("sh", "  make"), :words("Then wait.")]
+
+expect blocks("```\nnever closed") == [:code("", "never closed")]
+expect blocks("```make``` works") == [:words("```make``` works")]
+expect blocks("```\nmake\n``` and wait") == [:code("", "make"), :words("and wait")]
+expect blocks("```make it so\nnow\n```") == [:code("", "make it so\nnow")]
+
+fn links(text: Str) -> List<Text> {
+  pieces(text).filter_map(piece => if piece is :link(address) { some("{address}") } else { none })
+}
+
+expect links("See (https://a.example/é?q=1). Or http://b.example, then.")
+  == ["https://a.example/é?q=1", "http://b.example"]
+
+expect links("httpd, javascript:alert(1) and https://").is_empty()
+
+test "finding links loses no text" (parts: List<Text>) {
+  text = parts.join(each("http", " https://a.example/", "https://a.example. "))
+  shown = pieces(text).map(piece => match piece {
+    :plain(words) => words
+    :link(address) => "{address}"
+  })
+
+  expect shown.join("") == text
+}
