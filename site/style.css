@@ -16,9 +16,9 @@ fieldset[name=code] { display: contents }
 /* A main column with a narrower one beside it, which goes underneath on a small screen. */
 .with-aside { display: grid; gap: 2rem; grid-template-columns: minmax(0, 1fr); align-items: start }
 @media (min-width: 68rem) { .with-aside { grid-template-columns: minmax(0, 1fr) 21rem } }
-aside h2 { font-size: 1.1rem }
 aside hgroup p { font-size: .875rem }
 
+article p { margin-block: 0 }
 textarea.roomy { min-height: 8rem }
 .person { display: flex; align-items: center; gap: .5rem; min-width: 0 }
 .person > :last-child { overflow: hidden; text-overflow: ellipsis; white-space: nowrap }

@@ -13,8 +13,7 @@ test "a topic's card shows its top three experts, and its page shows all"
     tab = firm.of("bo").open_tab("/topics")
     expect tab.texts(css(".expert-name, .experts .number")) == ["ed", "3", "cy", "2", "bo", "1"]
     expect tab.is_visible("No accepted answers yet")
-    cys_bar = css(".experts li:nth-child(2) progress")
-    expect tab.value(cys_bar) == "2" and tab.attribute(cys_bar, "max") == "3"
+    expect tab.attribute(css(".experts li:nth-child(2) .bar"), "style") == "width: 66%;"
 
     tab.click("Travel")
     expect tab.texts(css("td .person > :last-child, td .number"))

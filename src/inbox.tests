@@ -64,7 +64,7 @@ test "beside the inbox are one's own open questions, and how each is doing"
       "Hotels?",
       "Waiting for someone to have room",
       "Trains?",
-      "Reached 3, and still with 2",
+      "Reached 3 colleagues · in 2 inboxes",
       "1 answer",
     ]
   })

@@ -28,5 +28,5 @@ pub view AskedPanel(asked: List<Progress>) {
 
 fn describe_reach(progress: Progress) -> Text {
   if progress.reached == 0 { return "Waiting for someone to have room" }
-  "Reached {progress.reached}, and still with {progress.holders}"
+  "Reached {progress.reached.with_noun("colleague", "colleagues")} · in {progress.holders.with_noun("inbox", "inboxes")}"
 }

@@ -32,7 +32,7 @@ pub view SpreadPanel(id: Str, reach: Spread, may_widen: Bool) {
 view NextStep(pace: Pace) {
   match pace {
     :spreading(some(widens_at)) => {
-      "With no answer, it will go further by itself "
+      "Unless an answer comes, it will go further by itself "
       <RelativeTime at={widens_at}/>
       ", or sooner if everyone passes."
     }

@@ -8,3 +8,4 @@
 .experts { display: grid; gap: .4rem; margin: 0; padding: 0; list-style: none }
 .experts li { display: grid; grid-template-columns: minmax(0, 1fr) 4rem 2ch; align-items: center; gap: .6rem; margin: 0 }
 .experts .number { justify-self: end }
+.bar { height: .3rem; border-radius: 1rem; background: var(--primary) }

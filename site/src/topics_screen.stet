@@ -53,11 +53,10 @@ view TopExperts(listed: List<Expert>) {
           <span class="person">
             <Avatar name={expert.name}/><span class="expert-name">{expert.name}</span>
           </span>
-          <progress
-            aria-hidden="true"
-            max={leader.accepted_count}
-            value={expert.accepted_count}
-          ></progress>
+          <span
+            class="bar"
+            style.width="{100 * expert.accepted_count / leader.accepted_count}%"
+          ></span>
           <span class="number">"{expert.accepted_count}"</span>
         </li>
       }
