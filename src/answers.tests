@@ -101,6 +101,23 @@ test "a solved question takes no more answers or edits" with scenarios {
   })
 }
 
+test "someone who is still writing when it's solved is told so, and keeps their text"
+    with scenarios, test_tabs {
+  play(() => {
+    firm = Company("ann bo cy")
+    id = firm.ask("ann")
+    tab = firm.of("cy").open_tab("/questions/{id}")
+    tab.type("Your answer", "Ask Sam.")
+    firm.answer("bo", id)
+    firm.accept("ann", id, "bo")
+    wait(5s)
+    expect tab.is_visible("Solved")
+    tab.click("Post answer")
+    expect tab.is_visible("This question has already been solved.")
+    expect tab.value("Your answer") == "Ask Sam."
+  })
+}
+
 test "just one answer counts if two are accepted at once" with scenarios {
   play(() => {
     (firm, names) = (Company("ann bo cy"), ["bo", "cy"])

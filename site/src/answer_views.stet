@@ -86,18 +86,21 @@ view AnswerEditor(id: Str, answer: ShownAnswer, on.close) {
   </form>
 }
 
-pub view AnswerForm(id: Str) {
+// If the question closes while someone is writing, the form stays, so that they keep their text.
+pub view AnswerForm(id: Str, may_answer: Bool) {
+  var has_begun = false
+
+  if not may_answer and not @has_begun { return }
   <form
+    on.input={@has_begun = true}
     on.submit={
       await Server.answers.add(id, form)
       form.reset()
+      @has_begun = false
     }
   >
     <div>
-      <label>
-        "Your answer"
-        <textarea class="roomy" name="text" required></textarea>
-      </label>
+      <label>"Your answer" <textarea class="roomy" name="text" required></textarea></label>
       <small class="muted">{writing_hint}</small>
     </div>
     <footer><button class="primary">"Post answer"</button></footer>

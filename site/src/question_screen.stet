@@ -32,9 +32,10 @@ view QuestionScreen(id: Text) at "/questions/{id}" in Shell {
           <AnswerCard question={@question} answer={answer}/>
         }
       </div>
-      if @question.allowed.has(:answer) and not @given.any(it => it.is_mine) {
-        <AnswerForm id={id}/>
-      }
+      <AnswerForm
+        id={id}
+        may_answer={@question.allowed.has(:answer) and not @given.any(it => it.is_mine)}
+      />
     </div>
     if @question.is_in_my_inbox { <HandedPanel summary={@question.summary}/> }
     if @reach is some(reach) {
