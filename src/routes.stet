@@ -12,6 +12,7 @@ import ./preferences
 import ./questions
 import ./reset
 import ./routing
+import ./similar
 import ./spread
 import ./state { database }
 import ./topics
@@ -33,6 +34,7 @@ pub fn add(edit router: backend.Router) {
   preferences.add_routes(edit router)
   questions.add_routes(edit router)
   reset.add_routes(edit router)
+  similar.add_routes(edit router)
   spread.add_routes(edit router)
   topics.add_routes(edit router)
   backend.add_sign_out(edit router, database)

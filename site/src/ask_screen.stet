@@ -3,13 +3,29 @@ import router
 import text_search
 import widgets/combobox
 import ../../src/questions
+import ../../src/rows/question { Title }
+import ../../src/similar
+import ../../src/summaries { Summary }
 import ../../src/topics { ListedTopic }
 import ./layout { Shell }
 import ./prose { writing_hint }
+import ./question_parts { Byline, QuestionLink }
 
 view AskScreen(topic: Text = "") at "/ask" in Shell {
   live listed = await Server.topics.list()
   live offered = @listed.filter(it => not it.is_archived)
+  var suggested: List<Summary> = []
+
+  action suggest(typed: Text) {
+    restart if running
+
+    await sleep(300ms)
+    @suggested = if Title.of(typed) is some(title) {
+      await Server.similar.solved(title)
+    } else {
+      []
+    }
+  }
 
   <title>"Ask a question"</title>
   <hgroup>
@@ -19,11 +35,14 @@ view AskScreen(topic: Text = "") at "/ask" in Shell {
   if @offered.is_empty() {
     <p class="empty">"A curator has to add a topic before anyone can ask."</p>
   } else {
-    <AskForm offered={@offered} topic_id={topic}/>
+    <div class="with-aside">
+      <AskForm offered={@offered} topic_id={topic} on.title={suggest(value)}/>
+      if @suggested.is_empty() { <WhatHappens/> } else { <AlreadySolved suggested={@suggested}/> }
+    </div>
   }
 }
 
-view AskForm(offered: List<ListedTopic>, topic_id: Str) {
+view AskForm(offered: List<ListedTopic>, topic_id: Str, on.title: Text) {
   var typed_topic = ""
   live options = offered.map(it => combobox.Option { value: it.id, label: it.label.name })
 
@@ -48,7 +67,11 @@ view AskForm(offered: List<ListedTopic>, topic_id: Str) {
         />
       </label>
     </div>
-    <div><label>"Your question" <input name="title" required autocomplete="off"/></label></div>
+    <div>
+      <label>
+        "Your question" <input name="title" required autocomplete="off" on.input={on.title(value)}/>
+      </label>
+    </div>
     <div>
       <label>
         "Details"
@@ -58,4 +81,26 @@ view AskForm(offered: List<ListedTopic>, topic_id: Str) {
     </div>
     <footer><button class="primary">"Send it out"</button></footer>
   </form>
+}
+
+view WhatHappens() {
+  <aside class="stack">
+    <h2>"What happens next"</h2>
+    <ol class="muted">
+      <li>"It lands in the inboxes of a few people who have room for it."</li>
+      <li>"If they all pass, or a day goes by, it moves on to the next few."</li>
+      <li>"You accept the answer that helped, which teaches Ripple whom to ask next time."</li>
+    </ol>
+  </aside>
+}
+
+view AlreadySolved(suggested: List<Summary>) {
+  <aside class="stack">
+    <h2>"Has it been solved already?"</h2>
+    <ul class="list">
+      for summary in suggested {
+        <li><div><QuestionLink summary={summary}/><Byline summary={summary}/></div></li>
+      }
+    </ul>
+  </aside>
 }
