@@ -44,3 +44,4 @@ Who may see and do what:
 - A question's topic can't be changed. A withdrawn question leaves the board.
 - An archived topic takes no new questions, and its open ones carry on. No two topics have the same name, whatever their capitals.
 - Disabling someone empties their inbox, and those questions move on as if they had passed.
+- Unless they've turned emails off, people are mailed when they're handed a question, when theirs is answered, and when someone else comments on their answer or under their question. An email that's out of date before it's sent is dropped.

@@ -3,6 +3,7 @@ import calls { Edit, Seen }
 import server/backend { Tx, User }
 import ./access
 import ./account
+import ./notices
 import ./routing
 import ./rows/answer { Answer, AnswerText, Comment, CommentText }
 import ./state { State }
@@ -56,6 +57,7 @@ export mutation add(user: User, edit db: State, edit tx: Tx, id: Text, text: Ans
   }
 
   db.answers.insert((id, user.id), Answer { text, written_at: tx.now })
+  notices.add(edit tx, :answered, id, question.asker_id)
   routing.note_answer(edit db, edit tx, id, question, user.id)
 }
 
@@ -83,13 +85,17 @@ export mutation comment(
   answer_by: Text,
   text: CommentText,
 ) {
-  _ = access.question(db, user, id, :comment)
+  question = access.question(db, user, id, :comment)
   _ = find(db, id, answer_by)
   db.comments.insert((id, answer_by, tx.new_id()), Comment {
     author_id: user.id,
     text,
     written_at: tx.now,
   })
+
+  for reader_id in [answer_by, question.asker_id] {
+    if reader_id != user.id { notices.add(edit tx, :commented, id, reader_id) }
+  }
 }
 
 export mutation accept(user: User, edit db: State, edit tx: Tx, id: Text, seen: Seen<Offer>) {

@@ -23,3 +23,9 @@ export mutation set_muted(user: User, edit db: State, edit tx: Tx, topic_id: Tex
   db.helpers.put(user.id, me)
   routing.send_waiting_questions(edit db, edit tx, [user.id])
 }
+
+export mutation set_wants_mail(user: User, edit db: State, wants_mail: Bool) {
+  var me = access.own_helper(db, user)
+  me.choices.wants_mail = wants_mail
+  db.helpers.put(user.id, me)
+}

@@ -7,6 +7,7 @@ import ./account_mail
 import ./answers
 import ./board
 import ./inbox
+import ./notices
 import ./people
 import ./preferences
 import ./questions
@@ -40,6 +41,7 @@ pub fn add(edit router: backend.Router) {
   backend.add_sign_out(edit router, database)
   router.background(() => account_mail.send_codes(database))
   router.background(() => account_mail.send_links(database))
+  router.background(() => notices.send_all())
   router.background(
     () => jobs.when_due(
       database,

@@ -3,6 +3,7 @@
 import server/saved_state { Tx }
 import ../share/limits { circle_size }
 import ./choosing
+import ./notices
 import ./routing_spec { only_hands_out, only_releases }
 import ./rows/handoff { Handoff, Outcome }
 import ./rows/helper { Helper }
@@ -29,6 +30,7 @@ pub fn send_to_next_circle(edit db: State, edit tx: Tx, id: Str) {
 
     helper_id = choosing.best_helper(db, id, question) else break
     hand_over(edit db, id, question, helper_id, handoff)
+    notices.add(edit tx, :handed, id, helper_id)
     sent = Question { ..question, circles: handoff.circle, pace: :spreading(widens_at) }
   }
 

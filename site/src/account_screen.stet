@@ -1,12 +1,32 @@
 // A user's own account.
 import ../../src/account
+import ../../src/preferences
 import ./layout { Field, Shell }
 
 view AccountScreen() at "/account" in Shell {
-  var is_changed = false
+  live choices = await Server.preferences.mine()
 
   <title>"Your account"</title>
   <h1>"Your account"</h1>
+  <div class="stack settings">
+    <div class="card">
+      <label>
+        <input
+          type="checkbox"
+          role="switch"
+          checked={@choices.wants_mail}
+          on.change={await Server.preferences.set_wants_mail(checked)}
+        />
+        "Email me about questions, answers and comments"
+      </label>
+    </div>
+    <PasswordForm/>
+  </div>
+}
+
+view PasswordForm() {
+  var is_changed = false
+
   <form
     class="card"
     on.submit={

@@ -2,7 +2,7 @@
 import ../../share/limits { Limit }
 
 // What a helper decides for themselves.
-pub data Choices { limit: Limit = 3, muted_topics: List<Text> = [] }
+pub data Choices { limit: Limit = 3, muted_topics: List<Text> = [], wants_mail: Bool = true }
 
 pub data Helper {
   choices: Choices = Choices {},

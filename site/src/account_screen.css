@@ -1,0 +1,1 @@
+.settings { max-width: 34rem }

@@ -1,0 +1,66 @@
+import test_tabs
+import server/scenarios { Checkpoint, checkpoint, last_as_reply, wait }
+import ./answers
+import ./company { Company }
+import ./main { play }
+import ./rows/handoff { Handoff }
+import ./rows/helper { Helper }
+import ./rows/question { Question, Wording }
+
+// Returns how many emails Ann, Bo and Cy have each been sent.
+fn mail_counts(since: Checkpoint) -> List<Int> {
+  wait(10s)
+  ["ann", "bo", "cy"].map(name => Int(since.outgoing_calls("MAIL {name}@example.com").size))
+}
+
+test "helpers hear of a question, its asker of an answer, and both of a comment" with scenarios {
+  play(() => {
+    (firm, since) = (Company("ann bo cy"), checkpoint())
+    id = firm.ask("ann", "Trains?\nOr planes?")
+    expect mail_counts(since) == [0, 1, 1]
+    expect last_as_reply(since.outgoing_calls("MAIL bo@")).body.lines()[0]
+      == "https://app.example/questions/{id}"
+
+    firm.answer("bo", id)
+    expect mail_counts(since) == [1, 1, 1]
+
+    commenting = Server.answers.comment(id, firm.seen_answer(id, "bo").value.author_id, "Who?")
+    firm.of("ann").send(commenting)
+    expect mail_counts(since) == [1, 2, 1]
+    firm.of("cy").send(commenting)
+    expect mail_counts(since) == [2, 3, 1]
+  })
+}
+
+test "someone who turns emails off still gets the question" with scenarios, test_tabs {
+  play(() => {
+    (firm, since) = (Company("ann bo cy"), checkpoint())
+    firm.of("bo").open_tab("/account").click("Email me about questions, answers and comments")
+    expect firm.holders(firm.ask("ann")) == "bo cy"
+    expect mail_counts(since) == [0, 0, 1]
+  })
+}
+
+test "a notice is dropped if its reader has passed or left, or the question was withdrawn" {
+  var db = State {}
+  wording = Wording { title: "Trains?", details: "" }
+  db.questions.insert("q", Question {
+    asker_id: "ann",
+    topic_id: "t",
+    wording,
+    asked_at: Moment.epoch(),
+  })
+
+  db.helpers.insert("bo", Helper {})
+  db.handoffs.insert(("q", "bo"), Handoff { circle: 1, handed_at: Moment.epoch() })
+  notice = Notice { news: :handed, question_id: "q", reader_id: "bo" }
+  expect title_if_wanted(db, notice) == "Trains?"
+
+  _ = match each("passed", "left", "withdrawn") {
+    "passed" => db.handoffs.update(("q", "bo"), it => { it.outcome = :passed })
+    "left" => db.helpers.update("bo", it => { it.is_disabled = true })
+    else => db.questions.update("q", it => { it.status = :withdrawn })
+  }
+
+  expect title_if_wanted(db, notice) is none
+}
