@@ -1,14 +1,18 @@
 // A user's own account.
-import ../../src/account
+import editing { Draft }
+import widgets/toasts
+import ../../src/account { UserName }
 import ../../src/preferences
 import ./layout { Field, Shell }
 
 view AccountScreen() at "/account" in Shell {
+  live me = await Server.account.me()
   live choices = await Server.preferences.mine()
 
   <title>"Your account"</title>
   <h1>"Your account"</h1>
   <div class="stack settings">
+    <NameForm name={@me.name}/>
     <div class="card">
       <label>
         <input
@@ -22,6 +26,23 @@ view AccountScreen() at "/account" in Shell {
     </div>
     <PasswordForm/>
   </div>
+}
+
+view NameForm(name: UserName) {
+  var draft = Draft.of(name)
+
+  <form
+    class="card"
+    edits={edit @draft}
+    key={"name"}
+    on.submit={
+      await Server.account.rename(form)
+      toasts.show("Your name has been saved.", kind: :success)
+    }
+  >
+    <div><label>"Your name" <input value={edit @draft} required autocomplete="name"/></label></div>
+    <button>"Save name"</button>
+  </form>
 }
 
 view PasswordForm() {
@@ -50,7 +71,7 @@ view PasswordForm() {
       required
       autocomplete="new-password"
     />
-    <button class="primary">"Change password"</button>
+    <button>"Change password"</button>
     <p role="status">
       if @is_changed { "Your password has been changed." }
     </p>
