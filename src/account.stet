@@ -45,11 +45,20 @@ export mutation join(
   safe to repeat
 
   if not anyone_may_join { fail calls.forbidden("You need an invitation to join.") }
+  check_works_here(email)
   account_mail.check_can_send()
   backend.sign_up_with_code(edit session, email, password, code, database, (draft, user) => {
     draft.state.names.insert(user.id, name)
     routing.add_helper(edit draft.state, edit draft.tx, user.id)
   })
+}
+
+// If the setting COMPANY_DOMAIN is there, only an address at that domain can join uninvited.
+fn check_works_here(email: Str) {
+  domain = (Env.get("COMPANY_DOMAIN") else "").trim().lower_ascii()
+  if not domain.is_empty() and not email.trim().lower_ascii().ends_with("@{domain}") {
+    fail calls.invalid("Join with your address at {domain}.", field: "email")
+  }
 }
 
 export mutation sign_in(edit session: Session, email: Text, password: Password) by anyone {

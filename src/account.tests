@@ -90,3 +90,13 @@ test "someone changes the name that their colleagues see" with scenarios, test_t
     expect admin.send(Server.account.me()).name == "Ada Byron"
   })
 }
+
+test "only an address at the company's domain can join" with scenarios {
+  play(() => {
+    anonymous().send(Server.account.join("Ann", "Ann@Example.COM", "a-password", none))
+    for email in ["eve@notexample.com", "eve@example.com.example.org", "eve@mail.example.com"] {
+      expect anonymous().send(Server.account.join("Eve", email, "a-password", none)) fails e
+        and e.message == "Join with your address at example.com."
+    }
+  })
+}
