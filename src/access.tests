@@ -1,24 +1,71 @@
+import calls { Edit }
 import server/access_test { Customer }
+import server/request_search
 import server/scenarios { anonymous }
 import server/two_worlds
 import ./account { joined, signed_in }
+import ./answers
+import ./company { Company, asks, new_topic }
+import ./inbox
 import ./main { play }
 import ./people { invited }
+import ./preferences
+import ./questions
 
-// This fails if a user can see or change what's another's, or use what's only for admins. It finds
-// each export by itself. What the app is meant to share is listed here.
+// This fails if a user can see or change what's another's, or use what's only for curators or
+// admins. It finds each export by itself. What the app is meant to share is listed here.
 test "each route keeps users apart" with scenarios {
-  set_time_limit(5m)
+  set_time_limit(10m)
   access_test.run(play, set_up_users, [
     :shared("/_calls/account/join"),
     :shared("/_calls/reset/*"),
-    :shared("/_calls/topics/list"),
+    :shared("/_calls/topics/list /_calls/topics/get"),
+    :shared("/_calls/board/list /_calls/similar/solved /_calls/questions/get"),
+    :shared("/_calls/answers/list /_calls/answers/add /_calls/answers/comment"),
+    :shared_input("/_calls/questions/ask /_calls/preferences/set_muted", "topic_id"),
   ])
 }
 
-// The test above lets a `:shared` route send anything. This one plays a scene twice, changing only
-// a secret, and fails if any route then sends an outsider something different. Copy it for each
-// thing that your app hides, such as a private title or a bid.
+// This is called for each of two users, on one server. Each has a colleague who answers them.
+fn set_up_users(name: Str) -> Customer {
+  (user, colleague, signed_out) = (joined(name), joined("{name}-mate"), joined("old-{name}"))
+  (admin, (leaver, leaver_id)) = (signed_in("admin"), invited("left-{name}", :curator))
+  for person in [copy user, copy signed_out, copy leaver] {
+    person.send(Server.preferences.set_limit(0))
+  }
+
+  expect signed_out.post("/_calls/sign_out", "").status() == 204
+
+  topic_id = new_topic("About {name}")
+  ids = List.filled_by(2, _ => asks(user, topic_id, "Who is {name}?"))
+
+  // If the test has already given other people room, the question may have gone to them.
+  if colleague.send(Server.questions.get(ids[0])).is_in_my_inbox {
+    colleague.send(Server.inbox.pass(ids[0], "Not now, {name}."))
+  }
+
+  colleague.send(Server.answers.add(ids[0], "Who?"))
+  _ = colleague.send(Server.answers.revise(ids[0], Edit.of("Who?", "That's {name}.")))
+
+  // Nobody is left with room, since they would rightly be handed the other user's questions.
+  colleague.send(Server.preferences.set_limit(0))
+  user.send(Server.preferences.set_muted(topic_id, true))
+  Customer {
+    people: [user, colleague],
+    staff: [copy admin],
+    staff_only: [
+      "/_calls/people/*", "/_calls/topics/add", "/_calls/topics/relabel",
+      "/_calls/topics/set_archived",
+    ],
+    refused: [(signed_out, "/_calls/account/me")],
+    leavers: [(leaver, admin.new_call(Server.people.set_disabled(leaver_id, true)))],
+  }
+}
+
+// ## Secrets
+// Each of these plays a scene twice, changing only a secret, and fails if any route then sends an
+// outsider something different.
+
 test "only an admin can tell what a member's email address is" with scenarios {
   set_time_limit(5m)
   two_worlds.run(play, worlds => {
@@ -32,20 +79,35 @@ test "only an admin can tell what a member's email address is" with scenarios {
   })
 }
 
-// This is called for each of two users, on one server. If the test can't make an export work, it
-// prints a line to add here, and a release waits for that.
-fn set_up_users(name: Str) -> Customer {
-  (user, signed_out, admin) = (joined(name), joined("old-{name}"), signed_in("admin"))
-  expect signed_out.post("/_calls/sign_out", "").status() == 204
-  (leaver, leaver_id) = invited("left-{name}", :curator)
-  Customer {
-    people: [user],
-    staff: [copy admin],  // They may see every user's data.
-    staff_only: [
-      "/_calls/people/*", "/_calls/topics/add", "/_calls/topics/relabel",
-      "/_calls/topics/set_archived",
-    ],
-    refused: [(signed_out, "/_calls/account/me")],
-    leavers: [(leaver, admin.new_call(Server.people.set_disabled(leaver_id, true)))],
-  }
+test "only the asker can tell who passed, or what they wrote" with scenarios {
+  set_time_limit(5m)
+  two_worlds.run(play, worlds => {
+    firm = Company("ann bo cy di")
+    id = firm.ask("ann")
+    _ = worlds.secretly_either(
+      owner: firm.of("ann"),
+      outsiders: [firm.of("di"), signed_in("admin"), anonymous()],
+      () => firm.of("bo").post_call(Server.inbox.pass(id, "Try Pat.")),
+      () => firm.of("cy").post_call(Server.inbox.pass(id, "Too busy.")),
+    )
+  })
+}
+
+test "a colleague can't tell what a withdrawn question said" with scenarios {
+  set_time_limit(5m)
+  two_worlds.run(play, worlds => {
+    firm = Company("ann bo")
+    ann = firm.of("ann")
+    _ = worlds.secretly_either(
+      owner: ann,
+      outsiders: [firm.of("bo"), anonymous()],
+      () => ann.post_call(Server.questions.withdraw(firm.ask("ann", "Severance?"))),
+      () => ann.post_call(Server.questions.withdraw(firm.ask("ann", "Promotion?"))),
+    )
+  })
+}
+
+test "no request breaks a rule or causes a panic" (seed: request_search.Seed) with scenarios {
+  set_time_limit(10m)
+  request_search.run(play, seed, set_up_users, requests: 250)
 }

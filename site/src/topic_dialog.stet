@@ -3,7 +3,7 @@ import widgets/dialog
 import ../../src/topics { ListedTopic }
 
 // Edits a topic, or adds one if it's given none.
-pub view TopicDialog(topic: ListedTopic? = none, on.close) {
+pub view TopicDialog(topic: read ListedTopic? = none, on.close) {
   var draft = Draft.of(topic?.label)
 
   <dialog.Dialog aria-label="Topic" on.close={on.close()}>
