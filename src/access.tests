@@ -19,7 +19,7 @@ test "each route keeps users apart" with scenarios {
   access_test.run(play, set_up_users, [
     :shared("/_calls/account/join"),
     :shared("/_calls/reset/*"),
-    :shared("/_calls/topics/list /_calls/topics/get"),
+    :shared("/_calls/topics/list /_calls/topics/choices /_calls/topics/get"),
     :shared("/_calls/board/list /_calls/similar/solved /_calls/questions/get"),
     :shared("/_calls/answers/list /_calls/answers/add /_calls/answers/comment"),
     :shared_input("/_calls/questions/ask /_calls/preferences/set_muted", "topic_id"),

@@ -34,6 +34,15 @@ export query list(user: User, db: State) -> List<ListedTopic> {
   })
 }
 
+pub data TopicChoice { key id: Text, name: Text, is_archived: Bool }
+
+// Gives just enough to pick a topic, without counting every accepted answer as `list` does.
+export query choices(_: User, db: State) -> List<TopicChoice> {
+  db.topics.all_by(it => it.name).to_list().map(((id, saved)) => {
+    TopicChoice { id, name: saved.label.name, is_archived: saved.is_archived }
+  })
+}
+
 export query get(_: User, db: State, id: Text) -> ShownTopic {
   saved = access.topic(db, id)
   ShownTopic {

@@ -6,13 +6,13 @@ import ../../src/questions
 import ../../src/rows/question { Title }
 import ../../src/similar
 import ../../src/summaries { Summary }
-import ../../src/topics { ListedTopic }
+import ../../src/topics { TopicChoice }
 import ./layout { Shell }
 import ./prose { writing_hint }
 import ./question_parts { Byline, QuestionLink }
 
 view AskScreen(topic: Text = "") at "/ask" in Shell {
-  live listed = await Server.topics.list()
+  live listed = await Server.topics.choices()
   live offered = @listed.filter(it => not it.is_archived)
   var suggested: List<Summary> = []
 
@@ -42,9 +42,9 @@ view AskScreen(topic: Text = "") at "/ask" in Shell {
   }
 }
 
-view AskForm(offered: List<ListedTopic>, topic_id: Str, on.title: Text) {
+view AskForm(offered: List<TopicChoice>, topic_id: Str, on.title: Text) {
   var typed_topic = ""
-  live options = offered.map(it => combobox.Option { value: it.id, label: it.label.name })
+  live options = offered.map(it => combobox.Option { value: it.id, label: it.name })
 
   <form
     class="card"

@@ -14,7 +14,7 @@ view BoardScreen(
 ) at "/questions" in Shell {
   live page =
     await Server.board.list(Filter { shelf: @shelf, topic_id: @topic, search: @search }, @before)
-  live listed = await Server.topics.list()
+  live listed = await Server.topics.choices()
 
   <title>"Questions"</title>
   <header>
@@ -32,7 +32,7 @@ view BoardScreen(
     />
     <select aria-label="Topic" value={edit @topic}>
       <option value="">"All topics"</option>
-      for choice in @listed { <option value={choice.id}>{choice.label.name}</option> }
+      for choice in @listed { <option value={choice.id}>{choice.name}</option> }
     </select>
   </div>
   <tabs.Tabs
