@@ -39,7 +39,7 @@ Who may see and do what:
 - If nobody is available, a question waits, and goes out as soon as someone is. The oldest goes first.
 - Someone who passed can still answer from the board.
 - Each person has one answer to a question, which they can edit while the question is open.
-- An answer isn't accepted if it has been edited since the asker read it.
+- An answer isn't accepted if it has been edited since the asker read it, and a question isn't withdrawn if it has been reworded or answered since it was read.
 - Comments go under an answer, can't be edited, and can still be added once the question is solved.
 - A question's topic can't be changed. A withdrawn question leaves the board.
 - An archived topic takes no new questions, and its open ones carry on. No two topics have the same name, whatever their capitals.

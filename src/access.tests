@@ -5,7 +5,7 @@ import server/scenarios { anonymous }
 import server/two_worlds
 import ./account { joined, signed_in }
 import ./answers
-import ./company { Company, asks, new_topic }
+import ./company { Company, asks, new_topic, seen_question }
 import ./inbox
 import ./main { play }
 import ./people { invited }
@@ -101,8 +101,8 @@ test "a colleague can't tell what a withdrawn question said" with scenarios {
     _ = worlds.secretly_either(
       owner: ann,
       outsiders: [firm.of("bo"), anonymous()],
-      () => ann.post_call(Server.questions.withdraw(firm.ask("ann", "Severance?"))),
-      () => ann.post_call(Server.questions.withdraw(firm.ask("ann", "Promotion?"))),
+      () => ann.post_call(Server.questions.withdraw(seen_question(firm.ask("ann", "Severance?")))),
+      () => ann.post_call(Server.questions.withdraw(seen_question(firm.ask("ann", "Promotion?")))),
     )
   })
 }

@@ -2,7 +2,7 @@ import tasks
 import test_tabs { css, wait }
 import server/scenarios
 import ./account { signed_in }
-import ./company { Company, asks, new_topic }
+import ./company { Company, asks, new_topic, seen_question }
 import ./main { play }
 import ./questions
 
@@ -177,7 +177,7 @@ test "a comment needs an answer, and a question that hasn't been withdrawn" with
 
     firm.answer("bo", id)
     commenting = Server.answers.comment(id, firm.seen_answer(id, "bo").value.author_id, "Hello?")
-    ann.send(Server.questions.withdraw(id))
+    ann.send(Server.questions.withdraw(seen_question(id)))
     expect ann.send(commenting) fails e and e.message == "This question has been withdrawn."
   })
 }

@@ -6,7 +6,7 @@ import ./account { joined, signed_in }
 import ./answers { Offer }
 import ./inbox
 import ./preferences
-import ./questions
+import ./questions { Gist }
 import ./rows/question { Wording }
 import ./rows/topic { Label }
 import ./topics
@@ -17,6 +17,12 @@ pub fn new_topic(name: Str) -> Text {
 
 pub fn asks(asker: TestClient, topic_id: Str, title: Str = "Who books trains?") -> Text {
   asker.send(Server.questions.ask(topic_id, Wording { title, details: "" }))
+}
+
+// Returns a question as it is now, for withdrawing it.
+pub fn seen_question(id: Str) -> Seen<Gist> {
+  shown = signed_in("admin").send(Server.questions.get(id))
+  Seen.of(Gist { id, wording: shown.wording, answer_count: shown.summary.answer_count })
 }
 
 // Some colleagues who have joined, and the id of a topic called Travel.

@@ -2,7 +2,7 @@
 // NOTES.md, and compares everyone's inbox after each step.
 import calls { Seen }
 import server/scenarios
-import ./company { Company, asks, new_topic }
+import ./company { Company, asks, new_topic, seen_question }
 import ./main { play }
 import ./questions
 import ./spread
@@ -120,7 +120,7 @@ fn Model.step(edit self, firm: Company, topic_ids: [Text], step: Step) {
     }
     :withdraw(choice) => {
       at = @pick(choice) else return
-      firm.of(names[@asked[at].asker]).send(Server.questions.withdraw(@asked[at].id))
+      firm.of(names[@asked[at].asker]).send(Server.questions.withdraw(seen_question(@asked[at].id)))
       @close(at)
     }
   }

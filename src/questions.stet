@@ -1,11 +1,15 @@
 // Asking a question, and what its asker does with it afterward.
-import calls { Edit }
+import calls { Edit, Seen }
 import server/backend { Tx, User }
 import ./access { Action }
 import ./routing
 import ./rows/question { Question, Wording }
 import ./state { State }
 import ./summaries { Summary }
+
+// What someone has read when they withdraw a question. If it has been reworded or answered since,
+// they're asked to look again.
+pub data Gist { id: Text, wording: Wording, answer_count: Int }
 
 // `allowed` is what the user may do now, so that the page offers only that.
 pub data ShownQuestion {
@@ -49,7 +53,10 @@ export mutation reword(user: User, edit db: State, id: Text, change: Edit<Wordin
   wording
 }
 
-export mutation withdraw(user: User, edit db: State, edit tx: Tx, id: Text) {
+export mutation withdraw(user: User, edit db: State, edit tx: Tx, seen: Seen<Gist>) {
+  id = seen.value.id
   question = access.question(db, user, id, :withdraw)
+  answer_count = db.answers.count_under(id)
+  seen.check_unchanged(Gist { id, wording: question.wording, answer_count })
   routing.close(edit db, edit tx, id, question, :withdrawn)
 }

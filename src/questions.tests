@@ -1,7 +1,7 @@
 import test_tabs { css }
 import server/scenarios { anonymous, wait }
 import ./account { joined, signed_in }
-import ./company { asks, new_topic }
+import ./company { Company, asks, new_topic, seen_question }
 import ./main { play }
 import ./people { invited }
 import ./topics
@@ -55,7 +55,7 @@ test "a colleague can read a question but not change it, and a visitor can't rea
 
     change = Edit.of(shown.wording, Wording { title: "Mine now", details: "" })
     expect bo.send(Server.questions.reword(id, change)) fails e and e.kind is :forbidden
-    expect bo.send(Server.questions.withdraw(id)) fails e and e.kind is :forbidden
+    expect bo.send(Server.questions.withdraw(seen_question(id))) fails e and e.kind is :forbidden
     expect anonymous().send(Server.questions.get(id)) fails e and e.kind is :signed_out
   })
 }
@@ -65,12 +65,23 @@ test "a curator can withdraw a question, and then only curators and its asker se
   play(() => {
     (ann, bo, (cara, _)) = (joined("ann"), joined("bo"), invited("cara", :curator))
     id = asks(ann, new_topic("Travel"))
-    cara.send(Server.questions.withdraw(id))
+    cara.send(Server.questions.withdraw(seen_question(id)))
     for reader in [ann, cara] {
       expect reader.send(Server.questions.get(id)).summary.stage is :withdrawn
     }
 
     expect bo.send(Server.questions.get(id)) fails e
       and e.message == "This question has been withdrawn."
+  })
+}
+
+test "a question isn't withdrawn if an answer has come since the asker looked" with scenarios {
+  play(() => {
+    firm = Company("ann bo")
+    id = firm.ask("ann")
+    withdrawing = Server.questions.withdraw(seen_question(id))
+    firm.answer("bo", id)
+    expect firm.of("ann").send(withdrawing) fails e
+      and e.message.contains("changed since you saw it")
   })
 }

@@ -3,7 +3,7 @@
 import tasks
 import server/scenarios { anonymous, checkpoint, kill, start, wait }
 import ./account { joined, mailed_code, signed_in }
-import ./company { Company }
+import ./company { Company, seen_question }
 import ./inbox
 import ./main { play }
 import ./people { id_of }
@@ -46,7 +46,7 @@ test "a withdrawn question leaves every inbox" with scenarios {
   play(() => {
     firm = Company("ann bo cy")
     (id, other) = (firm.ask("ann"), firm.ask("ann"))
-    firm.of("ann").send(Server.questions.withdraw(id))
+    firm.of("ann").send(Server.questions.withdraw(seen_question(id)))
     expect firm.holders(id) == "" and firm.holders(other) == "bo cy"
   })
 }
@@ -143,7 +143,7 @@ test "a question that's answered or withdrawn doesn't widen with time" with scen
     firm = Company("ann bo cy di ed")
     (answered, withdrawn) = (firm.ask("ann"), firm.ask("ann"))
     firm.answer("bo", answered)
-    firm.of("ann").send(Server.questions.withdraw(withdrawn))
+    firm.of("ann").send(Server.questions.withdraw(seen_question(withdrawn)))
     wait(25h)
     expect firm.holders(answered) == "cy di" and firm.holders(withdrawn) == ""
   })
@@ -173,7 +173,7 @@ test "questions wait while everyone is full, and go out oldest first as room is 
     expect firm.inbox("bo") == [ids[0]]
     firm.pass("bo", ids[0])
     expect firm.inbox("bo") == [ids[1]]
-    firm.of("ann").send(Server.questions.withdraw(ids[1]))
+    firm.of("ann").send(Server.questions.withdraw(seen_question(ids[1])))
     expect firm.inbox("bo") == [ids[2]]
     firm.set_limit("bo", 2)
     expect firm.inbox("bo") == [ids[2], ids[3]]

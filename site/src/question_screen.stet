@@ -1,8 +1,9 @@
 // One question's own page.
+import calls
 import editing { Draft }
 import widgets/dialog
 import ../../src/answers
-import ../../src/questions { ShownQuestion }
+import ../../src/questions { Gist, ShownQuestion }
 import ../../src/spread
 import ./answer_views { AnswerCard, AnswerForm }
 import ./handed_panel { HandedPanel }
@@ -45,6 +46,12 @@ view QuestionScreen(id: Text) at "/questions/{id}" in Shell {
 }
 
 view QuestionText(question: ShownQuestion) {
+  live decision = calls.deciding_on(Gist {
+    id: question.summary.id,
+    wording: question.wording,
+    answer_count: question.summary.answer_count,
+  })
+
   var is_editing = false
 
   fn withdraw() {
@@ -55,7 +62,7 @@ view QuestionText(question: ShownQuestion) {
       accept: "Withdraw it",
       is_destructive: true,
     ) {
-      await Server.questions.withdraw(question.summary.id)
+      await Server.questions.withdraw(@decision.seen)
     }
   }
 
