@@ -4,6 +4,13 @@
 @palette { color: #2456c9 }
 
 .sign-in { width: 100%; max-width: 24rem; margin-inline: auto }
+.sign-in button { width: 100% }
+main > .sign-in { margin-block-start: 10vh; background: var(--card) }
+body:has(main > .sign-in) {
+  --ripple: color-mix(in srgb, var(--primary) 9%, transparent);
+  min-height: 100dvh;
+  background: repeating-radial-gradient(circle at 50% 40%, transparent 0, var(--ripple) 9rem), var(--background);
+}
 .signed-out { visibility: hidden }
 .sign-in-again { width: 26rem; border: 0; background: none; box-shadow: none }
 .sign-in-again[open] { display: grid; gap: 1rem }

@@ -9,6 +9,8 @@ import ./topics
 test "a member asks a question, rewords it and withdraws it" with scenarios, test_tabs {
   play(() => {
     (_, _, tab) = (new_topic("Payroll"), new_topic("Travel"), joined("ann").open_tab("/ask"))
+    tab.click("Topic")
+    expect tab.texts(css("[role=option]")) == ["Payroll", "Travel"]
     tab.type("Topic", "tra")
     tab.click("Travel")
     tab.type("Your question", " ")

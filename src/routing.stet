@@ -44,7 +44,7 @@ fn hand_over(edit db: State, id: Str, question: Question, helper_id: Str, handof
   claim only_hands_out(old db, db) and identical(db.questions, old db.questions)
 
   db.handoffs.insert((id, helper_id), handoff)
-  turn = db.handoffs.size()
+  turn = db.handoffs.size()  // No handoff is ever removed, so this only goes up.
   _ = db.helpers.update(helper_id, person => { person.last_turn = turn })
 }
 

@@ -56,7 +56,7 @@ pub const store_options: saved_state.Options = saved_state.Options {
     token_transport: :cookie,
     names: :confirmed_emails,
     // So that an admin who leaves can be removed by another. Any admin can then demote or disable
-    // the rest, so say that in your README.
+    // the rest.
     top_role: Role.admin.rank(),
   },
 }
@@ -86,72 +86,72 @@ pub State is saved_state.Stored {
       rules.names_are_own(before, after, tx),
     )
 
-    chosen = tx.keeps_rule(
+    kept_choices = tx.keeps_rule(
       "only a helper changes their own limit and topics",
       rules.choices_are_own(before, after, tx),
     )
-    proved require chosen
+    proved require kept_choices
 
-    curated = tx.keeps_rule(
+    kept_topics = tx.keeps_rule(
       "only curators change topics, and none is removed",
       rules.topics_are_curated(before, after, tx),
     )
-    proved require curated
+    proved require kept_topics
 
-    owned = tx.keeps_rule(
+    kept_questions = tx.keeps_rule(
       "a question is its asker's to word and to settle",
       rules.questions_are_own(before, after, tx),
     )
-    proved require owned
+    proved require kept_questions
 
-    settled =
+    kept_closed =
       tx.keeps_rule("a closed question stays as it is", rules.closing_is_final(before, after))
-    proved require settled
+    proved require kept_closed
 
-    signed = tx.keeps_rule(
+    kept_answers = tx.keeps_rule(
       "an answer is its author's own, to someone else's open question",
       rules.answers_are_own(before, after, tx),
     )
-    proved require signed
+    proved require kept_answers
 
-    spoken = tx.keeps_rule(
+    kept_comments = tx.keeps_rule(
       "a comment is its author's own, and never changes",
       rules.comments_are_own(before, after, tx),
     )
-    proved require spoken
+    proved require kept_comments
 
-    earned = tx.keeps_rule(
+    kept_credit = tx.keeps_rule(
       "only someone who answered gets the credit",
       rules.credit_is_earned(before, after),
     )
-    proved require earned
+    proved require kept_credit
 
-    limited =
+    kept_limits =
       tx.keeps_rule("nobody is handed more than their limit", rules.limits_are_kept(before, after))
-    proved require limited
+    proved require kept_limits
 
-    spared = tx.keeps_rule(
+    kept_suitable = tx.keeps_rule(
       "a question only goes to a willing helper, and never to its asker",
       rules.helpers_are_suitable(before, after),
     )
-    proved require spared
+    proved require kept_suitable
 
-    gone = tx.keeps_rule(
+    kept_no_returns = tx.keeps_rule(
       "a question never returns to an inbox that it has left",
       rules.nothing_returns(before, after),
     )
-    proved require gone
+    proved require kept_no_returns
 
-    passed = tx.keeps_rule(
+    kept_passes = tx.keeps_rule(
       "a pass is the helper's own, and its note is for the asker",
       rules.passes_are_own(before, after, tx),
     )
-    proved require passed
+    proved require kept_passes
 
-    cleared = tx.keeps_rule(
+    kept_inboxes_clear = tx.keeps_rule(
       "a closed question is in nobody's inbox",
       rules.closing_clears_inboxes(before, after),
     )
-    proved require cleared
+    proved require kept_inboxes_clear
   }
 }

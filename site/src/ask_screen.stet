@@ -28,10 +28,12 @@ view AskScreen(topic: Text = "") at "/ask" in Shell {
   }
 
   <title>"Ask a question"</title>
-  <hgroup>
-    <h1>"Ask a question"</h1>
-    <p>"It goes to the few colleagues who have the most accepted answers on its topic."</p>
-  </hgroup>
+  <header>
+    <hgroup>
+      <h1>"Ask a question"</h1>
+      <p>"It goes to the few colleagues who have the most accepted answers on its topic."</p>
+    </hgroup>
+  </header>
   if @offered.is_empty() {
     <p class="empty">"A curator has to add a topic before anyone can ask."</p>
   } else {
@@ -60,6 +62,8 @@ view AskForm(offered: List<TopicChoice>, topic_id: Str, on.title: Text) {
         <combobox.SearchableSelect
           name="topic_id"
           required
+          placeholder="Choose a topic, or type to search"
+          style.width="100%"
           options={@options.filter(it => text_search.contains(it.label, @typed_topic))}
           initial={@options.first_where(it => it.value == topic_id)}
           not_an_option="Choose one of the topics."

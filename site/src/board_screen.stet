@@ -24,12 +24,7 @@ view BoardScreen(
     <a class="button primary wide-only" href="/ask">"Ask a question"</a>
   </header>
   <div class="filters" role="search" on.input={@before = none}>
-    <input
-      type="search"
-      aria-label="Search"
-      placeholder="Search questions and answers"
-      value={edit @search}
-    />
+    <input type="search" aria-label="Search" placeholder="Search" value={edit @search}/>
     <select aria-label="Topic" value={edit @topic}>
       <option value="">"All topics"</option>
       for choice in @listed { <option value={choice.id}>{choice.name}</option> }
