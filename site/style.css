@@ -25,7 +25,7 @@ fieldset[name=code] { display: contents }
 @media (min-width: 68rem) { .with-aside { grid-template-columns: minmax(0, 1fr) 21rem } }
 aside hgroup p { font-size: .875rem }
 
-article p { margin-block: 0 }
+article > *, article p { margin-block: 0 }
 textarea.roomy { min-height: 8rem }
 .person { display: flex; align-items: center; gap: .5rem; min-width: 0 }
 .person > :last-child { overflow: hidden; text-overflow: ellipsis; white-space: nowrap }

@@ -7,7 +7,7 @@ const fence = "```"
 type Block = words(Text) | code(language: Text, source: Text)
 type Piece = plain(Text) | link(Href)
 
-pub const writing_hint = "Links work as they are. Put code between two lines of {fence}."
+pub const writing_hint = "To show code, put {fence} on a line before and after it."
 
 pub view Prose(text: Str) {
   for i, block in blocks(text) key i {
