@@ -37,6 +37,7 @@ fn set_up_users(name: Str) -> Customer {
   expect signed_out.post("/_calls/sign_out", "").status() == 204
 
   topic_id = new_topic("About {name}")
+  user.send(Server.questions.withdraw(seen_question(asks(user, topic_id, "Oops, {name}?"))))
   ids = List.filled_by(2, _ => asks(user, topic_id, "Who is {name}?"))
 
   // If the test has already given other people room, the question may have gone to them.

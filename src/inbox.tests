@@ -17,6 +17,10 @@ test "an open inbox fills as colleagues ask, oldest first" with scenarios, test_
 
     tab.click("Lower my limit")
     expect tab.texts(css(".load")) == ["You're full, so no more will come until you make room."]
+
+    for _ in 0..2 { tab.click("Lower my limit") }
+    expect tab.texts(css(".load")) == ["Your limit is 0, so no new questions will come to you."]
+    expect tab.count(css(".held")) == 2
   })
 }
 
