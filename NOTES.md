@@ -4,6 +4,7 @@
 - **Who is asked when a topic has no experts yet?** Everyone is then equally qualified, so people are asked in turn. Nobody can declare themselves an expert, since the brief ranks by accepted answers alone.
 - **What if someone lowers their limit below what they hold?** They keep those questions, and are handed no more until they're under it. The brief limits what's *handed* to someone.
 - **Should the asker see who passed?** For now they see each name, and nobody else does.
+- **Who counts as an employee?** Anyone who can join. Whoever runs the server should limit that, as README.md says.
 - **May an asker keep sending a question on?** Yes, as often as they like. Only the helpers' limits hold it back.
 
 ## Rules that always hold
@@ -12,9 +13,9 @@
 3. Nobody is handed more open questions than their limit, even when two people ask at once.
 4. A question goes to the available people who have the most accepted answers on its topic. Between equals, it goes to the one who was asked less recently.
 5. Nobody is handed a question on a topic that they've switched off, or while their account is disabled.
-6. A question that's solved or withdrawn is in nobody's inbox, and stays as it is.
+6. A question that's solved or withdrawn is in nobody's inbox, and its wording and answers stay as they are.
 7. Only the asker can reword a question or accept an answer, and the answer has to be someone else's.
-8. Nobody can ask, answer, comment or pass in someone else's name.
+8. Nobody can ask, answer, comment or pass from someone else's account.
 9. Only curators and admins can change the topics.
 10. Only the asker sees whom a question went to, who passed, and the notes that they left.
 
@@ -43,5 +44,7 @@ Who may see and do what:
 - Comments go under an answer, can't be edited, and can still be added once the question is solved.
 - A question's topic can't be changed. A withdrawn question leaves the board.
 - An archived topic takes no new questions, and its open ones carry on. No two topics have the same name, whatever their capitals.
-- Disabling someone empties their inbox, and those questions move on as if they had passed.
+- Disabling someone empties their inbox, and those questions move on as if they had passed. The questions that they asked stay open until a curator withdraws them, and they stay in the lists of experts.
 - Unless they've turned emails off, people are mailed when they're handed a question, when theirs is answered, and when someone else comments on their answer or under their question. An email that's out of date before it's sent is dropped.
+- A search finds the questions that have every word of it, in their own text or their answers. It uses only the first 200 bytes that were typed.
+- People choose their own names and can change them. Two may have the same name.
