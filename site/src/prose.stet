@@ -71,7 +71,7 @@ fn pieces(text: Str) -> List<Piece> {
   found + [:plain(rest)]
 }
 
-const spaces = ascii_set(" \t\n")
+const spaces = ascii_set_where(byte => byte <= ' ')
 const closing_marks = ascii_set(".,;:!?)>\"'")
 
 // An address runs up to a space, but leaves out the punctuation of the sentence around it.

@@ -15,6 +15,7 @@ fn links(text: Str) -> List<Text> {
 expect links("See (https://a.example/é?q=1). Or http://b.example, then.")
   == ["https://a.example/é?q=1", "http://b.example"]
 
+expect pieces("https://a.example/\r").last() == :plain("\r")
 expect links("httpd, javascript:alert(1) and https://").is_empty()
 
 test "finding links loses no text" (parts: List<Text>) {
