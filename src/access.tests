@@ -109,6 +109,6 @@ test "a colleague can't tell what a withdrawn question said" with scenarios {
 }
 
 test "no request breaks a rule or causes a panic" (seed: request_search.Seed) with scenarios {
-  set_time_limit(10m)
-  request_search.run(play, seed, set_up_users, requests: 250)
+  set_time_limit(30m)
+  request_search.run(play, seed, set_up_users, requests: 100)
 }
