@@ -36,7 +36,6 @@ The proofs take Stet's store on trust, including that it makes one change at a t
 
 ## What's only tested
 - When a question goes out: that it goes to three at a time, moves on after passes or a day, and waits for room. src/model.tests compares every inbox with a plain model, and src/routing.tests covers time, races and restarts.
-- That the indexes by which the proofs count inboxes and accepted answers have the right rows.
 - That people who are disabled, or only invited, are handed nothing.
 - That no route shows others who passed, a withdrawn question or an email address (src/access.tests).
 - Accounts, emails, search, and everything on the screens.

@@ -87,19 +87,3 @@ pub proof fn has_no_holders(db: State, question_id: Str) {
     prove db.handoffs.row(key)?.outcome == :holding and key.0 == question_id
   }
 }
-
-// The code and the claims both count by these two indexes, so only this would notice a slip in one.
-pub proof fn indexes_have_the_right_rows(
-  db: State,
-  id: Str,
-  topic_id: Str,
-  helper_id: Str,
-  other_id: Str,
-) {
-  tested claim db.handoffs.rows_with(it => it.holder, helper_id).has((id, other_id))
-    == (other_id == helper_id and db.handoffs.row((id, other_id))?.outcome == :holding)
-  tested claim db.questions.rows_with(it => it.solver, (topic_id, helper_id)).has(id)
-    == (db.questions.row(id) is some(asked)
-      and asked.topic_id == topic_id
-      and asked.status == :solved(helper_id))
-}

@@ -19,6 +19,11 @@ pub data HandoffIndexes { held_question: store.Index<Text>, holder: store.Index<
 
 pub HandoffIndexes is store.Indexes<(Text, Text), Handoff> {
   fn add_keys(edit self, key: (Text, Text), handoff: Handoff) {
+    // The code and the rules both count an inbox by this index, so only this would notice a slip.
+    claim every id: Text {
+      @holder.has(id) == ((old @holder).has(id) or (id == key.1 and handoff.outcome is :holding))
+    }
+
     if handoff.outcome is not :holding { return }
     @held_question.add(key.0)
     @holder.add(key.1)

@@ -36,6 +36,14 @@ pub data QuestionIndexes {
 
 pub QuestionIndexes is store.Indexes<Text, Question> {
   fn add_keys(edit self, _id: Text, question: Question) {
+    // The choice of a helper and its claims both count by this index, so only this would notice a
+    // slip.
+    claim every key: (Text, Text) {
+      @solver.has(key)
+        == ((old @solver).has(key)
+          or (question.topic_id == key.0 and question.status == :solved(key.1)))
+    }
+
     if question.status is :solved(helper_id) { @solver.add((question.topic_id, helper_id)) }
     if question.status is not :open { return }
     @open_by_asker.add(question.asker_id)
