@@ -9,6 +9,7 @@ import ./preferences
 import ./questions { Gist }
 import ./rows/question { Wording }
 import ./rows/topic { Label }
+import ./spread { Spread }
 import ./topics
 
 pub fn new_topic(name: Str) -> Text {
@@ -47,6 +48,19 @@ pub fn Company.set_limit(self, name: Str, limit: Limit) {
 
 pub fn Company.pass(self, names: Str, id: Str) {
   for name in names.words() { @of(name).send(Server.inbox.pass(id, "")) }
+}
+
+pub fn Company.spread_of(self, asker: Str, id: Str) -> Spread {
+  @of(asker).send(Server.spread.of(id)) else panic("they didn't ask it")
+}
+
+// Returns the names in each of a question's circles.
+pub fn Company.circles(self, asker: Str, id: Str) -> List<Text> {
+  @spread_of(asker, id).circles.map(circle => circle.people.map(it => it.name).join(" "))
+}
+
+pub fn Company.send_on(self, asker: Str, id: Str) {
+  @of(asker).send(Server.spread.widen(id, Seen.of(Int(@circles(asker, id).size))))
 }
 
 pub fn Company.answer(self, name: Str, id: Str, text: Str = "Ask Pat.") {

@@ -1,8 +1,11 @@
 // Where questions go. In these scenes, people who have never been asked come in the order in which
 // they joined, which is that of the alphabet.
+import calls { Seen }
 import tasks
+import test_tabs { css }
 import server/scenarios { anonymous, checkpoint, kill, start, wait }
 import ./account { joined, mailed_code, signed_in }
+import ./answers
 import ./company { Company, seen_question }
 import ./inbox
 import ./main { play }
@@ -11,6 +14,7 @@ import ./preferences
 import ./questions
 import ./reset
 import ./rows/question { Wording }
+import ./spread
 
 test "with no experts yet, questions go to three people at a time, in turn" with scenarios {
   play(() => {
@@ -218,5 +222,117 @@ test "a disabled helper's questions move on, and they get more once they're enab
     second = firm.ask("ann")
     admin.send(Server.people.set_disabled(id_of(admin, "bo"), false))
     expect signed_in("bo").send(Server.inbox.mine()).questions.map(it => it.summary.id) == [second]
+  })
+}
+
+// ## People who have already answered
+
+test "a question that's sent on skips someone who answered it, and they keep their turn"
+    with scenarios, test_tabs {
+  play(() => {
+    (firm, since) = (Company("ann bo cy di ed flo gus hal"), checkpoint())
+    id = firm.ask("ann")
+    firm.answer("ed", id)
+    tab = firm.of("ann").open_tab("/questions/{id}")
+    tab.click("Send to the next few")
+    expect tab.texts(css(".circle h3, .circle li")) == [
+      "Circle 1", "bo Has it", "cy Has it", "di Has it",
+      "Circle 2", "flo Has it", "gus Has it", "hal Has it",
+    ]
+
+    expect tab.is_visible("Reached 6 colleagues") and firm.inbox("ed").is_empty()
+    wait(10s)
+    expect since.outgoing_calls("MAIL ed@example.com").is_empty()
+    expect since.outgoing_calls("MAIL hal@example.com").size == 1
+
+    expect firm.holders(firm.ask("ann")) == "bo cy ed"
+  })
+}
+
+test "a question waits if the only person left has answered it" with scenarios {
+  play(() => {
+    firm = Company("ann bo cy di ed")
+    id = firm.ask("ann")
+    firm.answer("ed", id)
+    firm.send_on("ann", id)
+    expect firm.circles("ann", id) == ["bo cy di"] and firm.spread_of("ann", id).pace is :waiting
+    firm.set_limit("ed", 5)
+    expect firm.circles("ann", id) == ["bo cy di"] and firm.spread_of("ann", id).pace is :waiting
+    _ = joined("flo")
+    expect firm.circles("ann", id) == ["bo cy di", "flo"]
+  })
+}
+
+test "the only expert is skipped once they've answered, even when everyone else passes"
+    with scenarios {
+  play(() => {
+    firm = Company("ann bo cy di ed flo gus hal")
+    _ = firm.solved_by("ed", asker: "ann")
+    firm.set_limit("ed", 0)
+    id = firm.ask("ann")
+    firm.answer("ed", id)
+    firm.set_limit("ed", 3)
+    firm.send_on("ann", id)
+    expect firm.circles("ann", id) == ["flo gus hal", "bo cy di"]
+    firm.pass("flo gus hal bo cy di", id)
+    expect firm.spread_of("ann", id).pace is :waiting and firm.inbox("ed").is_empty()
+  })
+}
+
+test "a question that widens after a day skips someone who answered it" with scenarios {
+  play(() => {
+    firm = Company("ann bo cy di ed flo gus hal ivy")
+    id = firm.ask("ann")
+    firm.answer("ed", id)
+    firm.send_on("ann", id)
+    wait(24h + 1m)
+    expect firm.circles("ann", id) == ["bo cy di", "flo gus hal", "ivy"]
+  })
+}
+
+test "a question whose last holder is disabled skips someone who answered it" with scenarios {
+  play(() => {
+    (firm, admin) = (Company("ann bo cy di ed flo gus hal ivy"), signed_in("admin"))
+    id = firm.ask("ann")
+    firm.answer("ed", id)
+    firm.set_limit("ed", 0)
+    firm.send_on("ann", id)
+    firm.set_limit("ed", 3)
+    firm.pass("bo cy di flo gus", id)
+    admin.send(Server.people.set_disabled(id_of(admin, "hal"), true))
+    expect firm.circles("ann", id) == ["bo cy di", "flo gus hal", "ivy"]
+  })
+}
+
+test "someone who answers just as a question is sent on isn't left holding it" with scenarios {
+  play(() => {
+    firm = Company("ann bo cy di ed flo gus hal")
+    id = firm.ask("ann")
+    simulate(only: [], () => {
+      replies = tasks.map_index(2, i => if i == 0 {
+        firm.of("ed").post_call(Server.answers.add(id, "Ask Pat."))
+      } else {
+        firm.of("ann").post_call(Server.spread.widen(id, Seen.of(1)))
+      })
+
+      expect replies.all(reply => reply.status() == 200)
+    })
+
+    // The question only rests if the answer came second, and by then Ed had been handed it.
+    was_sent_first = firm.spread_of("ann", id).pace is :resting
+    expect firm.circles("ann", id)[1] == if was_sent_first { "ed flo gus" } else { "flo gus hal" }
+    expect firm.inbox("ed").is_empty()
+  })
+}
+
+test "someone who has only commented can still be handed the question" with scenarios {
+  play(() => {
+    firm = Company("ann bo cy di ed flo gus hal")
+    id = firm.ask("ann")
+    firm.answer("bo", id)
+    bo_id = firm.seen_answer(id, "bo").value.author_id
+    firm.of("ed").send(Server.answers.comment(id, bo_id, "Which Pat?"))
+    firm.send_on("ann", id)
+    expect firm.circles("ann", id) == ["bo cy di", "ed flo gus"]
   })
 }
