@@ -40,8 +40,9 @@ spec fn could_take(db: State, question_id: Str, question: Question, id: Str) -> 
   person = db.helpers.row(id) else return false
   is_full = db.handoffs.rows_with(it => it.holder, id).size() >= person.choices.limit
   has_had_it = db.handoffs.row((question_id, id)) is not none
+  has_answered = db.answers.row((question_id, id)) is not none
   is_unwilling = person.is_disabled or person.choices.muted_topics.has(question.topic_id)
-  not (id == question.asker_id or is_full or has_had_it or is_unwilling)
+  not (id == question.asker_id or is_full or has_had_it or has_answered or is_unwilling)
 }
 
 spec fn comes_before(db: State, topic_id: Str, one: Str, other: Str) -> Bool {

@@ -49,6 +49,7 @@ fn Model.send(edit self, at: Int) {
   var chosen = @line.filter(person => {
     person != question.asker
       and not question.reached.has(person)
+      and not question.authors.has(person)
       and @inbox(person).size < @limits[person]
   })
 

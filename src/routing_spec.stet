@@ -61,6 +61,7 @@ spec fn is_suitable(db: State, question_id: Str, helper_id: Str) -> Bool {
   person = db.helpers.row(helper_id) else return false
   question.status is :open
     and helper_id != question.asker_id
+    and db.answers.row((question_id, helper_id)) is none
     and not person.is_disabled
     and not person.choices.muted_topics.has(question.topic_id)
 }

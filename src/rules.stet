@@ -81,6 +81,14 @@ pub fn helpers_are_suitable(before: State, after: State) -> Bool {
   })
 }
 
+// Only a new handoff is tested, since a helper answers what they were handed, and saved data may
+// have someone who still holds a question that they've answered.
+pub fn answerers_are_skipped(before: State, after: State) -> Bool {
+  after.handoffs.all_changes(before.handoffs, (key, was, _) => {
+    was is not none or not after.answers.has(key)
+  })
+}
+
 // If a handoff could be removed, its question could be handed over afresh.
 pub fn nothing_returns(before: State, after: State) -> Bool {
   after.handoffs.all_changes(before.handoffs, (_, old_row, new_row) => {

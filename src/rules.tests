@@ -17,14 +17,16 @@ const anns = Question {
   asked_at: Moment.epoch(),
 }
 
+const friday = Answer { text: "Friday.", written_at: Moment.epoch() }
 const thanks = Comment { author_id: "ann", text: "Thanks.", written_at: Moment.epoch() }
 const held = Handoff { circle: 1, handed_at: Moment.epoch() }
 const passed = Handoff { ..held, outcome: :passed }
 
 // Everyone's limit is 1. Bo holds q2, which Cy has passed on. Nobody has had q1.
+// Ed and Flo have both answered q3, and Flo still holds it.
 fn starting_state() -> State {
   var db = State {}
-  for id in ["ann", "bo", "cy", "di"] {
+  for id in ["ann", "bo", "cy", "di", "ed", "flo"] {
     db.helpers.insert(id, Helper { choices: Choices { limit: 1 } })
   }
 
@@ -35,6 +37,9 @@ fn starting_state() -> State {
   db.handoffs.insert(("q2", "bo"), held)
   db.handoffs.insert(("q2", "cy"), passed)
   db.comments.insert(("q2", "di", "1"), thanks)
+  db.questions.insert("q3", anns)
+  for id in ["ed", "flo"] { db.answers.insert(("q3", id), friday) }
+  db.handoffs.insert(("q3", "flo"), held)
   db.helpers.insert("gone", Helper { is_disabled: true })
   db.helpers.insert("muted", Helper { choices: Choices { muted_topics: ["payroll"] } })
   db
@@ -95,11 +100,10 @@ test "a closed question stays as it is" {
 }
 
 test "an answer is its author's own, to someone else's open question" {
-  answer = Answer { text: "Friday.", written_at: Moment.epoch() }
-  expect broken_by("bo", db => db.answers.put(("q1", "bo"), answer)) is none
+  expect broken_by("bo", db => db.answers.put(("q1", "bo"), friday)) is none
 
   (user_id, id, author_id) = each(("cy", "q1", "bo"), ("ann", "q1", "ann"), ("bo", "closed", "bo"))
-  expect broken_by(user_id, db => db.answers.put((id, author_id), answer))
+  expect broken_by(user_id, db => db.answers.put((id, author_id), friday))
     == "an answer is its author's own, to someone else's open question"
 }
 
@@ -127,6 +131,24 @@ test "nobody is handed more than their limit" {
 test "a question only goes to a willing helper, and never to its asker" {
   expect broken_by("ann", db => db.handoffs.put(("q1", each("ann", "gone", "muted")), held))
     == "a question only goes to a willing helper, and never to its asker"
+}
+
+test "a question is never handed to someone who has answered it" {
+  rule = "a question is never handed to someone who has answered it"
+  expect broken_by("ann", db => db.handoffs.put(each(("q3", "di"), ("q1", "ed")), held)) is none
+  expect broken_by("ann", db => db.handoffs.put(("q3", "ed"), held)) == rule
+  expect broken_by("di", db => {
+    db.answers.put(("q3", "di"), friday)
+    db.handoffs.put(("q3", "di"), held)
+  }) == rule
+}
+
+test "someone who already holds a question that they answered can edit, pass or be released" {
+  edited = Answer { ..friday, text: "Monday.", is_edited: true }
+  released = Handoff { ..held, outcome: :released }
+  expect broken_by("flo", db => db.answers.put(("q3", "flo"), edited)) is none
+  expect broken_by("flo", db => db.handoffs.put(("q3", "flo"), passed)) is none
+  expect broken_by("ann", db => db.handoffs.put(("q3", "flo"), released)) is none
 }
 
 test "a question never returns to an inbox that it has left" {

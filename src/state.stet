@@ -136,6 +136,12 @@ pub State is saved_state.Stored {
     )
     proved require kept_suitable
 
+    kept_answerers_skipped = tx.keeps_rule(
+      "a question is never handed to someone who has answered it",
+      rules.answerers_are_skipped(before, after),
+    )
+    proved require kept_answerers_skipped
+
     kept_no_returns = tx.keeps_rule(
       "a question never returns to an inbox that it has left",
       rules.nothing_returns(before, after),
