@@ -9,7 +9,7 @@
 
 ## Rules that always hold
 1. A question never goes to the person who asked it.
-2. A question never comes back to someone who passed on it, or to anyone else who has had it.
+2. A question never comes back to someone who passed on it, or to anyone else who has had it. Nor is it ever handed to someone who has already answered it.
 3. Nobody is handed more open questions than their limit, even when two people ask at once.
 4. A question goes to the available people who have the most accepted answers on its topic. Between equals, it goes to the one who was asked less recently.
 5. Nobody is handed a question on a topic that they've switched off, or while their account is disabled.
@@ -39,6 +39,9 @@ Who may see and do what:
 - An answer stops a question from spreading by itself, until the asker sends it on.
 - If nobody is available, a question waits, and goes out as soon as someone is. The oldest goes first.
 - Someone who passed can still answer from the board.
+- Answering from the board doesn't count as being asked. It costs no turn, and puts nobody in a circle or in the number reached.
+- Someone who has answered a question isn't available for it, however it goes out, so the next best person takes that place. Someone who has only commented is still available.
+- Anyone whom saved data shows holding a question that they've answered keeps it until they pass or it closes.
 - Each person has one answer to a question, which they can edit while the question is open.
 - An answer isn't accepted if it has been edited since the asker read it, and a question isn't withdrawn if it has been reworded or answered since it was read.
 - Comments go under an answer, can't be edited, and can still be added once the question is solved.

@@ -21,6 +21,7 @@ Admins name curators on the People screen. Any admin can demote or disable anoth
 ## What's proved
 No mutation or job can break these rules. They're in src/rules.stet, and are also checked on every save.
 - A question never goes to its asker, or to someone who has switched its topic off.
+- A question is never handed to someone who has already answered it.
 - A question never returns to someone who passed on it, or to any other inbox that it has left.
 - Whoever is handed a question is then within their limit.
 - A solved or withdrawn question is in nobody's inbox, and its wording and answers don't change.
@@ -36,6 +37,7 @@ The proofs take Stet's store on trust, including that it makes one change at a t
 
 ## What's only tested
 - When a question goes out: that it goes to three at a time, moves on after passes or a day, and waits for room. src/model.tests compares every inbox with a plain model, and src/routing.tests covers time, races and restarts.
+- That answering from the board costs no turn, and puts nobody in a circle.
 - That people who are disabled, or only invited, are handed nothing.
 - That no route shows others who passed, a withdrawn question or an email address (src/access.tests).
 - Accounts, emails, search, and everything on the screens.

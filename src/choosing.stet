@@ -20,6 +20,7 @@ pub fn is_available(db: State, question_id: Str, question: Question, id: Str) ->
     and not person.is_disabled
     and not person.choices.muted_topics.has(question.topic_id)
     and not db.handoffs.has((question_id, id))
+    and not db.answers.has((question_id, id))
     and db.held_count(id) < person.choices.limit
 }
 

@@ -15,7 +15,7 @@ import ./state { State }
 const patience = 24h
 const last_timed_circle = 3
 
-// Hands an open question to the best few who haven't had it. If there's nobody, it waits.
+// Hands an open question to the best few who are available. If there's nobody, it waits.
 pub fn send_to_next_circle(edit db: State, edit tx: Tx, id: Str) {
   claim only_hands_out(old db, db)
 
