@@ -1,11 +1,7 @@
 # Notes
 
 ## Open questions
-- **Who is asked when a topic has no experts yet?** Everyone is then equally qualified, so people are asked in turn. Nobody can declare themselves an expert, since the brief ranks by accepted answers alone.
-- **What if someone lowers their limit below what they hold?** They keep those questions, and are handed no more until they're under it. The brief limits what's *handed* to someone.
-- **Should the asker see who passed?** For now they see each name, and nobody else does.
-- **Who counts as an employee?** Anyone who can join. Whoever runs the server should limit that, as README.md says.
-- **May an asker keep sending a question on?** Yes, as often as they like. Only the helpers' limits hold it back.
+None.
 
 ## Rules that always hold
 1. A question never goes to the person who asked it.
@@ -17,7 +13,7 @@
 7. Only the asker can reword a question or accept an answer, and the answer has to be someone else's.
 8. Nobody can ask, answer, comment or pass from someone else's account.
 9. Only curators and admins can change the topics.
-10. Only the asker sees whom a question went to, who passed, and the notes that they left.
+10. The asker sees by name whom a question went to and who passed, with the notes that they left. Nobody else does.
 
 Who may see and do what:
 
@@ -30,10 +26,14 @@ Who may see and do what:
 | An admin | Also everyone's email address | What a curator does, and invites people, gives roles and disables accounts |
 
 ## Other rules
+- Anyone who can join counts as an employee. Whoever runs the server should limit that, as README.md says.
 - "A few" is three. Each group that a question goes to is a *circle*, which is smaller if fewer people are available.
 - Earlier circles keep a question when it goes to the next.
+- An asker may send a question on as often as they like. Only the helpers' limits hold it back.
+- When a topic has no experts yet, everyone is equally qualified, so people are asked in turn. Only accepted answers make an expert, and nobody can declare themselves one.
 - "Asked less recently" counts questions on every topic. Among people who have never been asked, the oldest account goes first.
 - A limit is from 0 to 20, and starts at 3. At 0 a person is handed nothing. The admin who comes from the settings starts at 0.
+- Someone who lowers their limit below what they hold keeps those questions, and is handed no more until they're under it.
 - Answering a question or passing on it takes it out of the inbox, which makes room.
 - A question goes to the next circle by itself when the last person who holds it passes. It also does after 24 hours with no answer, but only as far as a third circle.
 - An answer stops a question from spreading by itself, until the asker sends it on.

@@ -2,7 +2,7 @@
 
 A company question board that learns who knows what. You ask under a topic, and your question lands in the inboxes of the three available colleagues who have the most accepted answers there. They answer or pass, and each sets how many open questions they'll hold. You watch it spread in widening circles, and either accept an answer or send it to the next few.
 
-SPEC.md is the brief, and NOTES.md has the rules and the open questions.
+SPEC.md is the brief, and NOTES.md has the rules.
 
 ## Starting it
 It's written in Stet. Its tests and `stet run --watch` need Node 22.15 or later.
