@@ -75,11 +75,11 @@ fn send_on_if_unheld(edit db: State, edit tx: Tx, ids: [Text]) {
 }
 
 fn release(edit db: State, keys: [(Text, Text)]) {
-  claim only_releases(old db, db)
+  claim only_releases(old db, db, keys)
   claim every key in keys { db.handoffs.row(key)?.outcome != :holding }
 
   for done, key in keys {
-    invariant only_releases(old db, db)
+    invariant only_releases(old db, db, keys)
     invariant every earlier in keys[..done] { db.handoffs.row(earlier)?.outcome != :holding }
 
     _ = db.handoffs.update(key, handoff => { handoff.outcome = :released })

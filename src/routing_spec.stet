@@ -14,11 +14,11 @@ pub spec fn only_hands_out(before: State, after: State) -> Bool {
     and handoffs_are_only_added(before, after)
 }
 
-// All that has happened is that questions were taken out of inboxes.
-pub spec fn only_releases(before: State, after: State) -> Bool {
+// All that has happened is that some of these handoffs were taken out of inboxes.
+pub spec fn only_releases(before: State, after: State, keys: [(Text, Text)]) -> Bool {
   identical(after, State { ..before, handoffs: after.handoffs }) and every key: (Text, Text) {
     after.handoffs.row(key) == before.handoffs.row(key)
-      or (before.handoffs.row(key) is not none and after.handoffs.row(key)?.outcome == :released)
+      or (keys.has(key) and before.handoffs.row(key) is not none and after.handoffs.row(key)?.outcome == :released)
   }
 }
 

@@ -98,6 +98,25 @@ pub fn nothing_returns(before: State, after: State) -> Bool {
   })
 }
 
+// A handoff begins as held, and each other outcome needs its cause.
+pub fn holders_keep_questions(before: State, after: State, tx: Tx) -> Bool {
+  after.handoffs.all_changes(before.handoffs, (key, was, new_row) => {
+    now = new_row else return false
+    if was?.outcome == now.outcome { return true }
+    (question_id, helper_id) = key
+    was_held = was?.outcome == :holding
+    match now.outcome {
+      :holding => was is none
+      :answered => was is not none and after.answers.has(key) and not before.answers.has(key)
+      :passed => was_held and helper_id == tx.user_id
+      :released => {
+        is_closed = after.questions.get(question_id)?.status != :open
+        was_held and (is_closed or after.helpers.get(helper_id)?.is_disabled != false)
+      }
+    }
+  })
+}
+
 pub fn passes_are_own(before: State, after: State, tx: Tx) -> Bool {
   notes_are_own = after.pass_notes.all_changes(
     before.pass_notes,
@@ -118,5 +137,18 @@ pub fn closing_clears_inboxes(before: State, after: State) -> Bool {
 
   none_is_left and after.handoffs.all_changes(before.handoffs, ((question_id, _), was, _) => {
     was is not none or after.questions.get(question_id)?.status == :open
+  })
+}
+
+// ## What's true of all the rows, whichever release saved them
+
+// This can be broken from either side, by marking a handoff or by removing an answer.
+pub fn answered_has_an_answer(before: State, after: State) -> Bool {
+  is_backed = after.handoffs.all_changes(before.handoffs, (key, was, now) => {
+    now?.outcome != :answered or was?.outcome == :answered or after.answers.has(key)
+  })
+
+  is_backed and after.answers.all_changes(before.answers, (key, _, now) => {
+    now is not none or after.handoffs.get(key)?.outcome != :answered
   })
 }

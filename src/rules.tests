@@ -21,9 +21,11 @@ const friday = Answer { text: "Friday.", written_at: Moment.epoch() }
 const thanks = Comment { author_id: "ann", text: "Thanks.", written_at: Moment.epoch() }
 const held = Handoff { circle: 1, handed_at: Moment.epoch() }
 const passed = Handoff { ..held, outcome: :passed }
+const answered = Handoff { ..held, outcome: :answered }
+const released = Handoff { ..held, outcome: :released }
 
 // Everyone's limit is 1. Bo holds q2, which Cy has passed on. Nobody has had q1.
-// Ed and Flo have both answered q3, and Flo still holds it.
+// Cy, Ed and Flo have answered q3. Cy was handed it first, and Flo still holds it.
 fn starting_state() -> State {
   var db = State {}
   for id in ["ann", "bo", "cy", "di", "ed", "flo"] {
@@ -38,7 +40,8 @@ fn starting_state() -> State {
   db.handoffs.insert(("q2", "cy"), passed)
   db.comments.insert(("q2", "di", "1"), thanks)
   db.questions.insert("q3", anns)
-  for id in ["ed", "flo"] { db.answers.insert(("q3", id), friday) }
+  for id in ["cy", "ed", "flo"] { db.answers.insert(("q3", id), friday) }
+  db.handoffs.insert(("q3", "cy"), answered)
   db.handoffs.insert(("q3", "flo"), held)
   db.helpers.insert("gone", Helper { is_disabled: true })
   db.helpers.insert("muted", Helper { choices: Choices { muted_topics: ["payroll"] } })
@@ -145,10 +148,12 @@ test "a question is never handed to someone who has answered it" {
 
 test "someone who already holds a question that they answered can edit, pass or be released" {
   edited = Answer { ..friday, text: "Monday.", is_edited: true }
-  released = Handoff { ..held, outcome: :released }
   expect broken_by("flo", db => db.answers.put(("q3", "flo"), edited)) is none
   expect broken_by("flo", db => db.handoffs.put(("q3", "flo"), passed)) is none
-  expect broken_by("ann", db => db.handoffs.put(("q3", "flo"), released)) is none
+  expect broken_by("ann", db => {
+    db.questions.put("q3", Question { ..anns, status: :withdrawn })
+    db.handoffs.put(("q3", "flo"), released)
+  }) is none
 }
 
 test "a question never returns to an inbox that it has left" {
@@ -171,4 +176,55 @@ test "a closed question is in nobody's inbox" {
   expect broken_by("ann", db => db.questions.put("q2", Question { ..anns, status: :withdrawn }))
     == rule
   expect broken_by("ann", db => db.handoffs.put(("closed", "di"), held)) == rule
+}
+
+const holders_rule: Str =
+  "a holder keeps a question until they answer or pass, it closes, or they're disabled"
+
+test "a question is only taken from its holder if it closes, or they're disabled" {
+  expect broken_by("ann", db => {
+    db.questions.put("q2", Question { ..anns, status: :withdrawn })
+    db.handoffs.put(("q2", "bo"), released)
+  }) is none
+
+  expect broken_by("ann", :admin, db => {
+    _ = db.helpers.update("bo", bo => { bo.is_disabled = true })
+    db.handoffs.put(("q2", "bo"), released)
+  }) is none
+
+  expect broken_by(each("ann", "bo", ""), :admin, db => db.handoffs.put(("q2", "bo"), released))
+    == holders_rule
+}
+
+test "a handoff is only marked as answered along with its helper's answer" {
+  helper_id = each("bo", "cy")
+  expect broken_by(helper_id, db => {
+    db.answers.put(("q2", helper_id), friday)
+    db.handoffs.put(("q2", helper_id), answered)
+  }) is none
+
+  expect broken_by(helper_id, db => db.handoffs.put(("q2", helper_id), answered)) == holders_rule
+  expect broken_by("flo", db => db.handoffs.put(("q3", "flo"), answered)) == holders_rule
+}
+
+test "only someone who holds a question can pass on it or be released from it" {
+  expect broken_by("di", db => db.handoffs.put(("q1", "di"), passed)) == holders_rule
+  expect broken_by("cy", db => db.handoffs.put(("q3", "cy"), passed)) == holders_rule
+  expect broken_by("ann", db => {
+    db.questions.put("q2", Question { ..anns, status: :withdrawn })
+    for id in ["bo", "cy"] { db.handoffs.put(("q2", id), released) }
+  }) == holders_rule
+}
+
+test "someone who is shown as having answered has an answer" {
+  expect broken_by("cy", db => db.answers.remove(("q3", "cy")))
+    == "someone who is shown as having answered has an answer"
+
+  // A start tests the saved rows against an empty State.
+  empty = State {}
+  var saved = copy empty
+  saved.handoffs.insert(("q1", "bo"), answered)
+  expect not answered_has_an_answer(empty, saved)
+  saved.answers.insert(("q1", "bo"), friday)
+  expect answered_has_an_answer(empty, saved)
 }

@@ -154,10 +154,26 @@ pub State is saved_state.Stored {
     )
     proved require kept_passes
 
+    kept_holders = tx.keeps_rule(
+      "a holder keeps a question until they answer or pass, it closes, or they're disabled",
+      rules.holders_keep_questions(before, after, tx),
+    )
+    proved require kept_holders
+
     kept_inboxes_clear = tx.keeps_rule(
       "a closed question is in nobody's inbox",
       rules.closing_clears_inboxes(before, after),
     )
     proved require kept_inboxes_clear
+  }
+
+  // This runs after every change too. A new release also runs it on all the saved rows, and doesn't
+  // start if they break it.
+  fn invariants(before: State, after: State, edit checks: saved_state.Checks) {
+    kept_answered = checks.keeps_rule(
+      "someone who is shown as having answered has an answer",
+      rules.answered_has_an_answer(before, after),
+    )
+    proved require kept_answered
   }
 }
