@@ -15,6 +15,14 @@ pub fn choices_are_own(before: State, after: State, tx: Tx) -> Bool {
   })
 }
 
+// Disabling empties an inbox, and removing a helper would leave one that nobody can empty.
+pub fn only_admins_disable(before: State, after: State, tx: Tx) -> Bool {
+  after.helpers.all_changes(before.helpers, (_, was, new_row) => {
+    now = new_row else return false
+    now.is_disabled == (was?.is_disabled else false) or tx.role >= Role.admin.rank()
+  })
+}
+
 pub fn topics_are_curated(before: State, after: State, tx: Tx) -> Bool {
   after.topics.all_changes(before.topics, (_, _, topic) => {
     topic is not none and tx.role >= Role.curator.rank()
@@ -137,6 +145,13 @@ pub fn closing_clears_inboxes(before: State, after: State) -> Bool {
 
   none_is_left and after.handoffs.all_changes(before.handoffs, ((question_id, _), was, _) => {
     was is not none or after.questions.get(question_id)?.status == :open
+  })
+}
+
+pub fn disabling_clears_the_inbox(before: State, after: State) -> Bool {
+  after.helpers.all_changes(before.helpers, (id, was, now) => {
+    is_newly_disabled = now?.is_disabled == true and was?.is_disabled != true
+    not is_newly_disabled or after.handoffs.count_by(it => it.holder, id) == 0
   })
 }
 

@@ -57,6 +57,10 @@ fn broken_by(user_id: Str, role: Role = :member, make_edit: fn(edit State)) -> T
   tx.broken_rule.map(rule => "{rule.text()}")
 }
 
+fn set_disabled(edit db: State, id: Str, is_disabled: Bool) {
+  _ = db.helpers.update(id, person => { person.is_disabled = is_disabled })
+}
+
 test "only an admin can set someone else's name" {
   expect broken_by("ann", db => db.names.put("ann", "Ann")) is none
   expect broken_by("bo", :admin, db => db.names.put("ann", "Ann")) is none
@@ -188,7 +192,7 @@ test "a question is only taken from its holder if it closes, or they're disabled
   }) is none
 
   expect broken_by("ann", :admin, db => {
-    _ = db.helpers.update("bo", bo => { bo.is_disabled = true })
+    set_disabled(edit db, "bo", true)
     db.handoffs.put(("q2", "bo"), released)
   }) is none
 
@@ -227,4 +231,17 @@ test "someone who is shown as having answered has an answer" {
   expect not answered_has_an_answer(empty, saved)
   saved.answers.insert(("q1", "bo"), friday)
   expect answered_has_an_answer(empty, saved)
+}
+
+test "only an admin disables or enables a helper, and none is removed" {
+  rule = "only an admin disables or enables a helper, and none is removed"
+  (id, is_disabled) = each(("di", true), ("gone", false))
+  expect broken_by("ann", :admin, db => set_disabled(edit db, id, is_disabled)) is none
+  expect broken_by(each("ann", id), :curator, db => set_disabled(edit db, id, is_disabled)) == rule
+  expect broken_by(id, :admin, db => db.helpers.remove(id)) == rule
+}
+
+test "disabling someone empties their inbox" {
+  expect broken_by("ann", :admin, db => set_disabled(edit db, "bo", true))
+    == "disabling someone empties their inbox"
 }

@@ -92,6 +92,12 @@ pub State is saved_state.Stored {
     )
     proved require kept_choices
 
+    kept_disabling = tx.keeps_rule(
+      "only an admin disables or enables a helper, and none is removed",
+      rules.only_admins_disable(before, after, tx),
+    )
+    proved require kept_disabling
+
     kept_topics = tx.keeps_rule(
       "only curators change topics, and none is removed",
       rules.topics_are_curated(before, after, tx),
@@ -165,6 +171,12 @@ pub State is saved_state.Stored {
       rules.closing_clears_inboxes(before, after),
     )
     proved require kept_inboxes_clear
+
+    kept_leavers_clear = tx.keeps_rule(
+      "disabling someone empties their inbox",
+      rules.disabling_clears_the_inbox(before, after),
+    )
+    proved require kept_leavers_clear
   }
 
   // This runs after every change too. A new release also runs it on all the saved rows, and doesn't

@@ -19,9 +19,14 @@ pub data HandoffIndexes { held_question: store.Index<Text>, holder: store.Index<
 
 pub HandoffIndexes is store.Indexes<(Text, Text), Handoff> {
   fn add_keys(edit self, key: (Text, Text), handoff: Handoff) {
-    // The code and the rules both count an inbox by this index, so only this would notice a slip.
+    // The code and the rules both count by these indexes, so only these claims would notice a slip.
     claim every id: Text {
       @holder.has(id) == ((old @holder).has(id) or (id == key.1 and handoff.outcome is :holding))
+    }
+
+    claim every id: Text {
+      @held_question.has(id)
+        == ((old @held_question).has(id) or (id == key.0 and handoff.outcome is :holding))
     }
 
     if handoff.outcome is not :holding { return }
