@@ -43,6 +43,9 @@ fn hand_over(edit db: State, id: Str, question: Question, helper_id: Str, handof
   proved require handoff.outcome is :holding
   claim only_hands_out(old db, db) and identical(db.questions, old db.questions)
 
+  // They go behind everyone, even those who were handed a question earlier in this change.
+  claim if (old db).turns_are_past() { routing_spec.is_last_in_line(db, helper_id) }
+
   db.handoffs.insert((id, helper_id), handoff)
   turn = db.handoffs.size()  // No handoff is ever removed, so this only goes up.
   _ = db.helpers.update(helper_id, person => { person.last_turn = turn })
@@ -123,4 +126,5 @@ pub fn set_disabled(edit db: State, edit tx: Tx, helper_id: Str, is_disabled: Bo
   held = db.handoffs.all_with_key(it => it.holder, helper_id).keys()
   release(edit db, held)
   send_on_if_unheld(edit db, edit tx, held.map(key => key.0))
+  proof if db.helpers.row(helper_id) is not none { routing_spec.holds_nothing(db, helper_id) }
 }

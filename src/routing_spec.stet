@@ -12,13 +12,24 @@ pub spec fn only_hands_out(before: State, after: State) -> Bool {
     and helpers_only_take_turns(before, after)
     and questions_only_spread(before, after)
     and handoffs_are_only_added(before, after)
+    and turns_follow_handoffs(before, after)
 }
 
 // All that has happened is that some of these handoffs were taken out of inboxes.
 pub spec fn only_releases(before: State, after: State, keys: [(Text, Text)]) -> Bool {
+  if after.handoffs.count_in(:all) != before.handoffs.count_in(:all) { return false }
   identical(after, State { ..before, handoffs: after.handoffs }) and every key: (Text, Text) {
     after.handoffs.row(key) == before.handoffs.row(key)
-      or (keys.has(key) and before.handoffs.row(key) is not none and after.handoffs.row(key)?.outcome == :released)
+      or (keys.has(key)
+        and before.handoffs.row(key) is not none
+        and after.handoffs.row(key)?.outcome == :released)
+  }
+}
+
+pub spec fn is_last_in_line(db: State, helper_id: Str) -> Bool {
+  last = db.helpers.row(helper_id) else return false
+  every id: Text {
+    if id != helper_id and db.helpers.row(id) is some(other) { other.last_turn < last.last_turn }
   }
 }
 
@@ -50,6 +61,25 @@ spec fn handoffs_are_only_added(before: State, after: State) -> Bool {
         and is_suitable(before, key.0, key.1)
         and is_within_limit(after, key.1))
   }
+}
+
+spec fn turns_follow_handoffs(before: State, after: State) -> Bool {
+  (earlier, latest) = (before.handoffs.count_in(:all), after.handoffs.count_in(:all))
+  earlier <= latest and every id: Text {
+    if was_handed_something(before, after, id) {
+      after.helpers.row(id) is some(person) and earlier < person.last_turn <= latest
+    } else {
+      after.helpers.row(id)?.last_turn == before.helpers.row(id)?.last_turn
+    }
+  }
+}
+
+pub spec fn was_handed_something(before: State, after: State, helper_id: Str) -> Bool {
+  any question_id: Text { is_new(before, after, (question_id, helper_id)) }
+}
+
+spec fn is_new(before: State, after: State, key: (Text, Text)) -> Bool {
+  before.handoffs.row(key) is none and after.handoffs.row(key)?.outcome == :holding
 }
 
 spec fn is_within_limit(db: State, helper_id: Str) -> Bool {
@@ -86,5 +116,20 @@ pub proof fn has_no_holders(db: State, question_id: Str) {
     key = rows.keys()[0]
     prove rows.has(key)
     prove db.handoffs.row(key)?.outcome == :holding and key.0 == question_id
+  }
+}
+
+pub proof fn holds_nothing(db: State, helper_id: Str) {
+  require every question_id: Text {
+    db.handoffs.row((question_id, helper_id))?.outcome != :holding
+  }
+
+  claim held_by(db, helper_id) == 0
+
+  rows = db.handoffs.rows_with(it => it.holder, helper_id)
+  if rows.size() > 0 {
+    key = rows.keys()[0]
+    prove rows.has(key)
+    prove db.handoffs.row(key)?.outcome == :holding and key.1 == helper_id
   }
 }

@@ -2,6 +2,7 @@
 // these is given the State as it was before and after, and `State.rules` names and enforces them.
 import server/saved_state { Tx }
 import ./roles { Role }
+import ./routing_spec
 import ./state { State }
 
 pub fn names_are_own(before: State, after: State, tx: Tx) -> Bool {
@@ -155,6 +156,29 @@ pub fn disabling_clears_the_inbox(before: State, after: State) -> Bool {
   })
 }
 
+// ## Taking turns
+
+// No earlier turn is above the count of handoffs, so this puts them behind everyone who was
+// waiting.
+pub fn being_asked_takes_a_turn(before: State, after: State) -> Bool {
+  after.handoffs.all_changes(before.handoffs, ((_, helper_id), was, _) => {
+    was is not none or (after.helpers.get(helper_id)?.last_turn else 0) > before.handoffs.size()
+  })
+}
+
+pub fn nothing_else_moves_a_turn(before: State, after: State) -> Bool {
+  after.helpers.all_changes(before.helpers, (id, was, now) => {
+    now?.last_turn == (was?.last_turn else 0) or holds_something_new(before, after, id)
+  })
+}
+
+fn holds_something_new(before: State, after: State, helper_id: Str) -> Bool {
+  claim if routing_spec.was_handed_something(before, after, helper_id) { result }
+
+  held = after.handoffs.all_with_key(it => it.holder, helper_id).keys()
+  held.any(key => not before.handoffs.has(key))
+}
+
 // ## What's true of all the rows, whichever release saved them
 
 // This can be broken from either side, by marking a handoff or by removing an answer.
@@ -166,4 +190,10 @@ pub fn answered_has_an_answer(before: State, after: State) -> Bool {
   is_backed and after.answers.all_changes(before.answers, (key, _, now) => {
     now is not none or after.handoffs.get(key)?.outcome != :answered
   })
+}
+
+pub fn no_turn_is_in_the_future(before: State, after: State) -> Bool {
+  latest = after.handoffs.size()
+  latest >= before.handoffs.size()
+    and after.helpers.all_new_values(before.helpers, it => it.last_turn, turn => turn <= latest)
 }

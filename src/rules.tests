@@ -43,6 +43,7 @@ fn starting_state() -> State {
   for id in ["cy", "ed", "flo"] { db.answers.insert(("q3", id), friday) }
   db.handoffs.insert(("q3", "cy"), answered)
   db.handoffs.insert(("q3", "flo"), held)
+  set_turn(edit db, "bo", 4)  // His was the latest of the four handoffs.
   db.helpers.insert("gone", Helper { is_disabled: true })
   db.helpers.insert("muted", Helper { choices: Choices { muted_topics: ["payroll"] } })
   db
@@ -55,6 +56,15 @@ fn broken_by(user_id: Str, role: Role = :member, make_edit: fn(edit State)) -> T
   make_edit(edit after)
   saved_state.run_rules(before, after, edit tx)
   tx.broken_rule.map(rule => "{rule.text()}")
+}
+
+fn set_turn(edit db: State, id: Str, turn: Int) {
+  _ = db.helpers.update(id, person => { person.last_turn = turn })
+}
+
+fn hand(edit db: State, key: (Text, Text)) {
+  db.handoffs.put(key, held)
+  set_turn(edit db, key.1, db.handoffs.size())
 }
 
 fn set_disabled(edit db: State, id: Str, is_disabled: Bool) {
@@ -77,8 +87,8 @@ test "only curators change topics, and none is removed" {
 }
 
 test "only a helper changes their own limit and topics" {
-  expect broken_by("bo", db => db.helpers.put("bo", Helper {})) is none
-  expect broken_by("ann", :admin, db => db.helpers.put("bo", Helper {}))
+  expect broken_by("di", db => db.helpers.put("di", Helper {})) is none
+  expect broken_by("ann", :admin, db => db.helpers.put("di", Helper {}))
     == "only a helper changes their own limit and topics"
 }
 
@@ -130,7 +140,7 @@ test "only someone who answered gets the credit" {
 }
 
 test "nobody is handed more than their limit" {
-  expect broken_by("ann", db => db.handoffs.put(("q1", each("cy", "di")), held)) is none
+  expect broken_by("ann", db => hand(edit db, ("q1", each("cy", "di")))) is none
   expect broken_by("ann", db => db.handoffs.put(("q1", "bo"), held))
     == "nobody is handed more than their limit"
 }
@@ -142,7 +152,7 @@ test "a question only goes to a willing helper, and never to its asker" {
 
 test "a question is never handed to someone who has answered it" {
   rule = "a question is never handed to someone who has answered it"
-  expect broken_by("ann", db => db.handoffs.put(each(("q3", "di"), ("q1", "ed")), held)) is none
+  expect broken_by("ann", db => hand(edit db, each(("q3", "di"), ("q1", "ed")))) is none
   expect broken_by("ann", db => db.handoffs.put(("q3", "ed"), held)) == rule
   expect broken_by("di", db => {
     db.answers.put(("q3", "di"), friday)
@@ -244,4 +254,31 @@ test "only an admin disables or enables a helper, and none is removed" {
 test "disabling someone empties their inbox" {
   expect broken_by("ann", :admin, db => set_disabled(edit db, "bo", true))
     == "disabling someone empties their inbox"
+}
+
+// ## Taking turns
+
+test "whoever is handed a question goes to the back of the line" {
+  expect broken_by("ann", db => {
+    db.handoffs.put(("q1", "di"), held)
+    set_turn(edit db, "di", each(0, 4))
+  }) == "whoever is handed a question goes to the back of the line"
+}
+
+test "only being handed a question moves someone in the line" {
+  rule = "only being handed a question moves someone in the line"
+  expect broken_by("bo", db => set_turn(edit db, "bo", 0)) == rule
+  expect broken_by("new", db => db.helpers.put("new", Helper {})) is none
+  expect broken_by("new", db => db.helpers.put("new", Helper { last_turn: each(-1, 4) })) == rule
+  expect broken_by("ann", db => {
+    hand(edit db, ("q1", "di"))
+    set_turn(edit db, each("bo", "ed"), 5)
+  }) == rule
+}
+
+test "nobody's turn is later than the latest handoff" {
+  expect broken_by("ann", db => {
+    db.handoffs.put(("q1", "di"), held)
+    set_turn(edit db, "di", 6)
+  }) == "nobody's turn is later than the latest handoff"
 }

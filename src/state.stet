@@ -48,6 +48,15 @@ pub fn State.accepted_count(self, topic_id: Str, helper_id: Str) -> Int {
   @questions.count_by(it => it.solver, (topic_id, helper_id))
 }
 
+// The next handoff's number is then higher than anyone's turn.
+pub spec fn State.turns_are_past(self) -> Bool {
+  every id: Text {
+    if @helpers.row(id) is some(person) { person.last_turn <= @handoffs.count_in(:all) }
+  }
+}
+
+pub proof fn a_new_server_has_no_turns() { claim State {}.turns_are_past() }
+
 pub const database = saved_state.Database<State>.new()
 
 // Users sign in with an email address that they've shown is theirs. Their session is in a cookie.
@@ -177,6 +186,18 @@ pub State is saved_state.Stored {
       rules.disabling_clears_the_inbox(before, after),
     )
     proved require kept_leavers_clear
+
+    kept_turn_taken = tx.keeps_rule(
+      "whoever is handed a question goes to the back of the line",
+      rules.being_asked_takes_a_turn(before, after),
+    )
+    proved require kept_turn_taken
+
+    kept_line = tx.keeps_rule(
+      "only being handed a question moves someone in the line",
+      rules.nothing_else_moves_a_turn(before, after),
+    )
+    proved require kept_line
   }
 
   // This runs after every change too. A new release also runs it on all the saved rows, and doesn't
@@ -187,5 +208,12 @@ pub State is saved_state.Stored {
       rules.answered_has_an_answer(before, after),
     )
     proved require kept_answered
+
+    kept_turns = checks.keeps_rule(
+      "nobody's turn is later than the latest handoff",
+      rules.no_turn_is_in_the_future(before, after),
+    )
+    proved require kept_turns
+    proved require if before.turns_are_past() and checks.have_passed() { after.turns_are_past() }
   }
 }
