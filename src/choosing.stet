@@ -37,7 +37,7 @@ pub spec fn is_a_fair_choice(db: State, question_id: Str, question: Question, ch
   }
 }
 
-spec fn could_take(db: State, question_id: Str, question: Question, id: Str) -> Bool {
+pub spec fn could_take(db: State, question_id: Str, question: Question, id: Str) -> Bool {
   person = db.helpers.row(id) else return false
   is_full = db.handoffs.rows_with(it => it.holder, id).size() >= person.choices.limit
   has_had_it = db.handoffs.row((question_id, id)) is not none
@@ -47,8 +47,12 @@ spec fn could_take(db: State, question_id: Str, question: Question, id: Str) -> 
 }
 
 spec fn comes_before(db: State, topic_id: Str, one: Str, other: Str) -> Bool {
-  ones = db.questions.count_by(it => it.solver, (topic_id, one))
-  others = db.questions.count_by(it => it.solver, (topic_id, other))
+  (ones, others) = (accepted_answers(db, topic_id, one), accepted_answers(db, topic_id, other))
   if ones != others { return ones > others }
   db.helpers.row(one) is some(a) and db.helpers.row(other) is some(b) and a.last_turn < b.last_turn
+}
+
+pub spec fn accepted_answers(db: State, topic_id: Str, id: Str) -> Int {
+  solved = db.questions.rows_with(it => it.solver, (topic_id, id))
+  min(solved.size(), 1 << 50)  // The store counts no higher.
 }

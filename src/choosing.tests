@@ -2,7 +2,7 @@ import ./rows/handoff { Handoff }
 import ./rows/helper { Choices, Helper }
 import ./rows/question { Wording }
 
-const anns = Question {
+pub const anns = Question {
   asker_id: "ann",
   topic_id: "travel",
   wording: Wording { title: "Who books trains?", details: "" },
@@ -11,7 +11,7 @@ const anns = Question {
 
 // On travel, Ann has three accepted answers, Di two, and Bo and Cy one each. Cy was asked longer
 // ago than Bo. Ed has never been asked, and knows only about payroll.
-fn company() -> State {
+pub fn company() -> State {
   var db = State {}
   for (id, topic_id, accepted, turn) in [
     ("ann", "travel", 3, 1), ("bo", "travel", 1, 7), ("cy", "travel", 1, 4), ("di", "travel", 2, 9),

@@ -3,6 +3,7 @@
 import server/saved_state { Tx }
 import ../share/limits { circle_size }
 import ./choosing
+import ./fairness { hands_out_fairly }
 import ./notices
 import ./routing_spec { only_hands_out, only_releases }
 import ./rows/handoff { Handoff, Outcome }
@@ -17,7 +18,7 @@ const last_timed_circle = 3
 
 // Hands an open question to the best few who are available. If there's nobody, it waits.
 pub fn send_to_next_circle(edit db: State, edit tx: Tx, id: Str) {
-  claim only_hands_out(old db, db)
+  claim only_hands_out(old db, db) and hands_out_fairly(old db, db)
 
   question = db.questions.get(id) else return
   if question.status is not :open { return }
@@ -26,7 +27,9 @@ pub fn send_to_next_circle(edit db: State, edit tx: Tx, id: Str) {
   widens_at = if handoff.circle < last_timed_circle { some(tx.now + patience) } else { none }
   var sent = Question { ..question, pace: :waiting }
   for _ in 0..circle_size {
-    invariant only_hands_out(old db, db) and identical(db.questions, old db.questions)
+    invariant only_hands_out(old db, db) and hands_out_fairly(old db, db)
+    invariant identical(db.questions, old db.questions)
+    invariant sent.status is :open and sent.topic_id == question.topic_id
 
     helper_id = choosing.best_helper(db, id, question) else break
     hand_over(edit db, id, question, helper_id, handoff)
@@ -34,14 +37,17 @@ pub fn send_to_next_circle(edit db: State, edit tx: Tx, id: Str) {
     sent = Question { ..question, circles: handoff.circle, pace: :spreading(widens_at) }
   }
 
+  spec handed = db
   db.questions.put(id, sent)
+  proof fairness.stays_fair(old db, handed, db)
 }
 
 fn hand_over(edit db: State, id: Str, question: Question, helper_id: Str, handoff: Handoff) {
   proved require choosing.is_a_fair_choice(db, id, question, helper_id)
   proved require db.questions.row(id) == question and question.status is :open
   proved require handoff.outcome is :holding
-  claim only_hands_out(old db, db) and identical(db.questions, old db.questions)
+  claim only_hands_out(old db, db) and hands_out_fairly(old db, db)
+  claim identical(db.questions, old db.questions)
 
   // They go behind everyone, even those who were handed a question earlier in this change.
   claim if (old db).turns_are_past() { routing_spec.is_last_in_line(db, helper_id) }
@@ -54,10 +60,10 @@ fn hand_over(edit db: State, id: Str, question: Question, helper_id: Str, handof
 // Call this whenever these helpers may have become available. Nobody else can take a question that
 // has been waiting, so the rest of the company is only ranked if one of them can.
 pub fn send_waiting_questions(edit db: State, edit tx: Tx, helper_ids: [Text]) {
-  claim only_hands_out(old db, db)
+  claim only_hands_out(old db, db) and hands_out_fairly(old db, db)
 
   for (id, question) in db.questions.all_by(it => it.waiting_since).to_list() {
-    invariant only_hands_out(old db, db)
+    invariant only_hands_out(old db, db) and hands_out_fairly(old db, db)
 
     if helper_ids.any(helper_id => choosing.is_available(db, id, question, helper_id)) {
       send_to_next_circle(edit db, edit tx, id)
@@ -66,10 +72,10 @@ pub fn send_waiting_questions(edit db: State, edit tx: Tx, helper_ids: [Text]) {
 }
 
 fn send_on_if_unheld(edit db: State, edit tx: Tx, ids: [Text]) {
-  claim only_hands_out(old db, db)
+  claim only_hands_out(old db, db) and hands_out_fairly(old db, db)
 
   for id in ids {
-    invariant only_hands_out(old db, db)
+    invariant only_hands_out(old db, db) and hands_out_fairly(old db, db)
 
     if db.holder_count(id) == 0 and db.questions.get(id)?.pace is some(:spreading(_)) {
       send_to_next_circle(edit db, edit tx, id)

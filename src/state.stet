@@ -4,6 +4,7 @@ import server/members
 import server/private_rows { Private }
 import server/saved_state
 import server/store
+import ./fairness
 import ./roles { Role }
 import ./rows/answer { Answer, Comment }
 import ./rows/handoff { Handoff, HandoffIndexes, PassNote }
@@ -198,6 +199,14 @@ pub State is saved_state.Stored {
       rules.nothing_else_moves_a_turn(before, after),
     )
     proved require kept_line
+
+    // `invariants` shows that the turns are always past, and only a test may skip a proof.
+    if not tx.skips_proof {
+      // This has a name because, inside the `require`, its indexes would have to be proved to
+      // return.
+      spec is_fair = fairness.nobody_is_passed_over(before, after)
+      proved require if before.turns_are_past() { is_fair }
+    }
   }
 
   // This runs after every change too. A new release also runs it on all the saved rows, and doesn't
