@@ -35,7 +35,7 @@ spec fn nobody_moves_up(before: State, after: State) -> Bool {
   }
 }
 
-spec fn could_take(db: State, id: Str, helper_id: Str) -> Bool {
+pub spec fn could_take(db: State, id: Str, helper_id: Str) -> Bool {
   opaque
 
   db.questions.row(id) is some(question) and choosing.could_take(db, id, question, helper_id)

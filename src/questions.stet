@@ -3,6 +3,7 @@ import calls { Edit, Seen }
 import server/backend { Tx, User }
 import ./access { Action }
 import ./routing
+import ./routing_spec
 import ./rows/question { Question, Wording }
 import ./state { State }
 import ./summaries { Summary }
@@ -36,6 +37,9 @@ export mutation ask(
   topic_id: Text,
   wording: Wording,
 ) -> Text {
+  claim succeeds == ((old db).topics.row(topic_id)?.is_archived == false)
+  claim if succeeds { routing_spec.reaches_the_next_few(old db, db, result) }
+
   if access.topic(db, topic_id).is_archived {
     fail calls.invalid("That topic has been archived. Choose another.", field: "topic_id")
   }

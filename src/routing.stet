@@ -5,7 +5,7 @@ import ../share/limits { circle_size }
 import ./choosing
 import ./fairness { hands_out_fairly }
 import ./notices
-import ./routing_spec { only_hands_out, only_releases }
+import ./routing_spec { only_hands_out, only_releases, reaches_the_next_few }
 import ./rows/handoff { Handoff, Outcome }
 import ./rows/helper { Helper }
 import ./rows/question { Question, Status }
@@ -19,6 +19,7 @@ const last_timed_circle = 3
 // Hands an open question to the best few who are available. If there's nobody, it waits.
 pub fn send_to_next_circle(edit db: State, edit tx: Tx, id: Str) {
   claim only_hands_out(old db, db) and hands_out_fairly(old db, db)
+  claim if (old db).questions.row(id)?.status == :open { reaches_the_next_few(old db, db, id) }
 
   question = db.questions.get(id) else return
   if question.status is not :open { return }
@@ -26,9 +27,10 @@ pub fn send_to_next_circle(edit db: State, edit tx: Tx, id: Str) {
   handoff = Handoff { circle: question.circles + 1, handed_at: tx.now }
   widens_at = if handoff.circle < last_timed_circle { some(tx.now + patience) } else { none }
   var sent = Question { ..question, pace: :waiting }
-  for _ in 0..circle_size {
+  for added in 0..circle_size {
     invariant only_hands_out(old db, db) and hands_out_fairly(old db, db)
     invariant identical(db.questions, old db.questions)
+    invariant db.handoffs.count_in(:under(id)) == (old db).handoffs.count_in(:under(id)) + added
     invariant sent.status is :open and sent.topic_id == question.topic_id
 
     helper_id = choosing.best_helper(db, id, question) else break

@@ -1,5 +1,6 @@
 // What routing may do to the saved data. Routing claims this, and the proofs of the rules rest on
 // it.
+import ./fairness
 import ./rows/question { Question }
 import ./state { State }
 
@@ -24,6 +25,14 @@ pub spec fn only_releases(before: State, after: State, keys: [(Text, Text)]) -> 
         and before.handoffs.row(key) is not none
         and after.handoffs.row(key)?.outcome == :released)
   }
+}
+
+// The question has gone to three more people, or else to everyone who could take it. A server that
+// handed out nothing would keep all the other rules.
+pub spec fn reaches_the_next_few(before: State, after: State, id: Str) -> Bool {
+  added = after.handoffs.count_in(:under(id)) - before.handoffs.count_in(:under(id))
+  added == 3
+    or (added < 3 and every helper_id: Text { not fairness.could_take(after, id, helper_id) })
 }
 
 pub spec fn is_last_in_line(db: State, helper_id: Str) -> Bool {

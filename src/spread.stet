@@ -4,6 +4,7 @@ import server/backend { Tx, User }
 import ./access
 import ./account
 import ./routing
+import ./routing_spec
 import ./rows/handoff { Outcome }
 import ./rows/question { Pace }
 import ./state { State }
@@ -49,6 +50,8 @@ export query of_mine(user: User, db: State) -> List<Progress> {
 
 // `circles` is how many the asker saw. If another has gone out since, they may not want one more.
 export mutation widen(user: User, edit db: State, edit tx: Tx, id: Text, circles: Seen<Int>) {
+  claim if succeeds { routing_spec.reaches_the_next_few(old db, db, id) }
+
   question = access.question(db, user, id, :widen)
   circles.check_unchanged(question.circles, "This has just gone to more people. Have a look first.")
   routing.send_to_next_circle(edit db, edit tx, id)
