@@ -82,6 +82,8 @@ pub fn question(db: State, user: User, id: Str, action: Action) -> Question {
 }
 
 pub fn own_open_questions(db: State, user: User) -> List<(Text, Question)> {
+  claim every asked in result { db.questions.row(asked.0)?.asker_id == user.id }
+
   db.questions.all_with_key(it => it.open_by_asker, user.id).reversed().to_list()
 }
 
@@ -90,6 +92,9 @@ pub fn own_open_questions(db: State, user: User) -> List<(Text, Question)> {
 // Returns everyone that a question has gone to, by their ids, or none unless the user asked it.
 pub fn handoffs(db: State, user: User, id: Str) -> List<(Text, Handoff)>? {
   claim (result is not none) == (db.questions.row(id) is some(asked) and asked.asker_id == user.id)
+  claim if result is some(rows) {
+    every row in rows { db.handoffs.row((id, row.0)) == row.1 }
+  }
 
   if db.questions.get(id)?.asker_id != user.id { return none }
   db.handoffs.all().under(id).map(row => (row.key().1, row.value()))
@@ -104,6 +109,8 @@ pub fn pass_note(user: User, stored: Private<PassNote>) -> Text? {
 
 // Returns the questions in the user's own inbox, with their ids.
 pub fn held_questions(db: State, user: User) -> List<(Text, Question)> {
+  claim every held in result { db.handoffs.row((held.0, user.id))?.outcome == :holding }
+
   keys = db.handoffs.all_with_key(it => it.holder, user.id).keys()
   db.questions.get_all(keys.map(key => key.0))
 }

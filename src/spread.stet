@@ -17,9 +17,15 @@ pub data Circle { key number: Int, sent_at: Moment, people: List<Reached> = [] }
 pub data Spread { circles: List<Circle>, pace: Pace }
 
 export query of(user: User, db: State, id: Text) -> Spread? {
+  claim if succeeds and result is some(shown) {
+    every circle in shown.circles { is_as_saved(db, id, circle) }
+  }
+
   question = access.question(db, user, id, :read)
   var circles = Map<Int, Circle>()
   for (helper_id, handoff) in try access.handoffs(db, user, id) {
+    invariant every _, so_far in circles { is_as_saved(db, id, so_far) }
+
     number = handoff.circle
     edit circle = circles.get_or_insert(number, Circle { number, sent_at: handoff.handed_at })
     circle.people.push(Reached {
@@ -31,6 +37,10 @@ export query of(user: User, db: State, id: Text) -> Spread? {
   }
 
   Spread { circles: circles.values().sorted_by(it => it.number), pace: question.pace }
+}
+
+spec fn is_as_saved(db: State, id: Str, circle: Circle) -> Bool {
+  every person in circle.people { db.handoffs.row((id, person.id))?.outcome == person.outcome }
 }
 
 fn note_from(db: State, user: User, id: Str, helper_id: Str) -> Text? {
