@@ -71,7 +71,22 @@ pub fn may(user: User, question: Question, action: Action) -> Bool {
     question.asker_id == user.id or user.role >= Role.curator.rank()
   }
 
+  claim result == is_entitled(user, question, action)
+
   refusal(user, question, action) is none
+}
+
+// The table in NOTES.md, which `refusal_for` has to agree with.
+spec fn is_entitled(user: User, question: Question, action: Action) -> Bool {
+  is_theirs = question.asker_id == user.id
+  may_moderate = is_theirs or user.role >= Role.curator.rank()
+  match action {
+    :read => question.status is not :withdrawn or may_moderate
+    :comment => question.status is not :withdrawn
+    :answer => question.status is :open and not is_theirs
+    :reword | :widen | :accept => question.status is :open and is_theirs
+    :withdraw => question.status is :open and may_moderate
+  }
 }
 
 // Returns the question if `user` may do `action` to it. Otherwise the page shows why they may not.
@@ -110,6 +125,11 @@ pub fn pass_note(user: User, stored: Private<PassNote>) -> Text? {
 // Returns the questions in the user's own inbox, with their ids.
 pub fn held_questions(db: State, user: User) -> List<(Text, Question)> {
   claim every held in result { db.handoffs.row((held.0, user.id))?.outcome == :holding }
+  claim every id: Text {
+    if db.handoffs.row((id, user.id))?.outcome == :holding and db.questions.row(id) is not none {
+      any held in result { held.0 == id }
+    }
+  }
 
   keys = db.handoffs.all_with_key(it => it.holder, user.id).keys()
   db.questions.get_all(keys.map(key => key.0))

@@ -51,6 +51,11 @@ fn comments_on(db: State, id: Str, author_id: Str) -> List<ShownComment> {
 }
 
 export mutation add(user: User, edit db: State, edit tx: Tx, id: Text, text: AnswerText) {
+  claim if succeeds {
+    db.answers.row((id, user.id))?.text == text
+      and db.handoffs.row((id, user.id))?.outcome != :holding
+  }
+
   question = access.question(db, user, id, :answer)
   if db.answers.has((id, user.id)) {
     fail calls.invalid("You've already answered this. You can edit that answer instead.")

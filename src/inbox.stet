@@ -25,10 +25,20 @@ export query mine(user: User, db: State) -> Inbox {
 }
 
 export mutation pass(user: User, edit db: State, edit tx: Tx, id: Text, note: PassNote) {
+  claim succeeds == is_theirs_to_pass(old db, id, user.id)
+  claim if succeeds { db.handoffs.row((id, user.id))?.outcome == :passed }
+
   question = access.held_question(db, user, id)
   if not note.is_blank() {
     db.pass_notes.put((id, user.id), Private(question.asker_id, note))
   }
 
   routing.let_go(edit db, edit tx, id, user.id, :passed)
+}
+
+// The rules keep closed questions, and a person's own, out of their inbox.
+spec fn is_theirs_to_pass(db: State, id: Str, helper_id: Str) -> Bool {
+  question = db.questions.row(id) else return false
+  is_held = db.handoffs.row((id, helper_id))?.outcome == :holding
+  is_held and question.status is :open and question.asker_id != helper_id
 }

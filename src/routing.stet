@@ -102,6 +102,13 @@ pub fn let_go(edit db: State, edit tx: Tx, id: Str, helper_id: Str, outcome: Out
   proved require outcome is not :holding
 
   _ = db.handoffs.update((id, helper_id), handoff => { handoff.outcome = outcome })
+  fill_the_gap(edit db, edit tx, id, helper_id)
+}
+
+// The question may now be with nobody, and the helper has room for another.
+fn fill_the_gap(edit db: State, edit tx: Tx, id: Str, helper_id: Str) {
+  claim only_hands_out(old db, db) and hands_out_fairly(old db, db)
+
   send_on_if_unheld(edit db, edit tx, [id])
   send_waiting_questions(edit db, edit tx, [helper_id])
 }
