@@ -11,6 +11,8 @@ import ./main { play }
 import ./people { invited }
 import ./preferences
 import ./questions
+import ./rows/question { Wording }
+import ./spread
 
 // This fails if a user can see or change what's another's, or use what's only for curators or
 // admins. It finds each export by itself. What the app is meant to share is listed here.
@@ -48,8 +50,15 @@ fn set_up_users(name: Str) -> Customer {
   colleague.send(Server.answers.add(ids[0], "Who?"))
   _ = colleague.send(Server.answers.revise(ids[0], Edit.of("Who?", "That's {name}.")))
 
+  // The test copies this, and so reads a spread that has something in it.
+  _ = user.send(Server.spread.of(ids[0]))
+
+  // This leaves a question in the user's own inbox.
+  user.send(Server.preferences.set_limit(1))
+  _ = asks(colleague, topic_id, "Where is {name}?")
+
   // Nobody is left with room, since they would rightly be handed the other user's questions.
-  colleague.send(Server.preferences.set_limit(0))
+  for person in [copy user, copy colleague] { person.send(Server.preferences.set_limit(0)) }
   user.send(Server.preferences.set_muted(topic_id, true))
   Customer {
     people: [user, colleague],
@@ -83,13 +92,33 @@ test "only an admin can tell what a member's email address is" with scenarios {
 test "only the asker can tell who passed, or what they wrote" with scenarios {
   set_time_limit(5m)
   two_worlds.run(play, worlds => {
-    firm = Company("ann bo cy di")
+    (firm, (curator, _)) = (Company("ann bo cy di"), invited("ed", :curator))
     id = firm.ask("ann")
     _ = worlds.secretly_either(
       owner: firm.of("ann"),
-      outsiders: [firm.of("di"), signed_in("admin"), anonymous()],
+      outsiders: [firm.of("di"), curator, signed_in("admin"), anonymous()],
       () => firm.of("bo").post_call(Server.inbox.pass(id, "Try Pat.")),
       () => firm.of("cy").post_call(Server.inbox.pass(id, "Too busy.")),
+    )
+  })
+}
+
+test "only the asker can tell whom a question went to" with scenarios {
+  set_time_limit(5m)
+  two_worlds.run(play, worlds => {
+    (firm, (curator, _)) = (Company("ann bo cy di"), invited("ed", :curator))
+    asking = Server.questions.ask(firm.travel, Wording { title: "Trains?", details: "" })
+    _ = worlds.secretly_either(
+      owner: firm.of("ann"),
+      outsiders: [firm.of("di"), curator, signed_in("admin"), anonymous()],
+      () => {
+        firm.set_limit("bo", 0)
+        firm.of("ann").post_call(asking)
+      },
+      () => {
+        firm.set_limit("cy", 0)
+        firm.of("ann").post_call(asking)
+      },
     )
   })
 }
@@ -97,11 +126,11 @@ test "only the asker can tell who passed, or what they wrote" with scenarios {
 test "a colleague can't tell what a withdrawn question said" with scenarios {
   set_time_limit(5m)
   two_worlds.run(play, worlds => {
-    firm = Company("ann bo")
+    (firm, (cy, _)) = (Company("ann bo"), invited("cy"))
     ann = firm.of("ann")
     _ = worlds.secretly_either(
       owner: ann,
-      outsiders: [firm.of("bo"), anonymous()],
+      outsiders: [firm.of("bo"), cy, anonymous()],
       () => ann.post_call(Server.questions.withdraw(seen_question(firm.ask("ann", "Severance?")))),
       () => ann.post_call(Server.questions.withdraw(seen_question(firm.ask("ann", "Promotion?")))),
     )
