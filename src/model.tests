@@ -1,75 +1,157 @@
 // Plays generated days at a small company, on the real server and on a plain model of the rules in
-// NOTES.md, and compares everyone's inbox after each step.
+// NOTES.md. After each step it compares everyone's inbox, and how far each question has spread.
 import calls { Seen }
-import server/scenarios
+import server/scenarios { day, kill, move_clock, start, wait }
+import ./account { joined, signed_in }
 import ./company { Company, asks, new_topic, seen_question }
 import ./main { play }
+import ./people { id_of, invited }
+import ./preferences
 import ./questions
-import ./spread
+import ./rows/handoff { Outcome }
+import ./spread { Spread }
 
-const names: [Str] = ["ann", "bo", "cy", "di", "ed", "fay"]
+// The first five are there from the start, and the rest may join later.
+const names: [Str] = ["ann", "bo", "cy", "di", "ed", "fay", "gus", "hal"]
+const founder_count = 5
 
-type Person = Int where 0 <= it < 6
 type TopicNumber = Int where 0 <= it < 2
 type SmallLimit = Int where 0 <= it <= 3
 
-// A u8 picks one of the open questions.
+// Each u8 picks one of the people or the open questions that there are by then.
 type Step =
-  | ask(Person, TopicNumber)
-  | set_limit(Person, SmallLimit)
-  | pass(u8)
-  | answer(u8, Person)
-  | solve(u8, Person)
-  | widen(u8)
-  | withdraw(u8)
+  | ask(person: u8, topic: TopicNumber)
+  | set_limit(person: u8, limit: SmallLimit)
+  | switch_topic(person: u8, topic: TopicNumber)
+  | pass(question: u8)
+  | answer(question: u8, person: u8)
+  | solve(question: u8, person: u8)
+  | widen(question: u8)
+  | withdraw(question: u8)
+  | join(is_invited: Bool)
+  | disable(person: u8)
+  | enable(person: u8)
+  | let_hours_pass(is_over_a_day: Bool)
+  | restart
+
+data Colleague { limit: Int = 3, is_muted: [Bool; 2] = [false; 2], is_disabled: Bool = false }
 
 data Asked {
   id: Text,
   asker: Int,
   topic: Int,
-  circles: Int = 0,
-  reached: List<Int> = [],
+  circles: List<List<Int>> = [],
   holders: List<Int> = [],
+  passers: List<Int> = [],
   authors: List<Int> = [],
   solver: Int? = none,
   is_open: Bool = true,
   is_waiting: Bool = false,
   has_new_answer: Bool = false,
+  widens_at: Duration? = none,
 }
 
-// `line` has everyone, from the one who was asked longest ago.
-data Model { asked: List<Asked> = [], limits: List<Int>, line: List<Int> = [0, 1, 2, 3, 4, 5] }
+data Model {
+  people: List<Colleague> = List.filled(founder_count, Colleague {}),
+  line: List<Int> = numbers_below(founder_count),  // from the one who was asked longest ago
+  asked: List<Asked> = [],
+  now: Duration = 0s,
+}
+
+fn numbers_below(count: Size) -> List<Int> { List.filled_by(count, at => Int(at)) }
+
+// ## The rules
 
 fn Model.inbox(self, person: Int) -> List<Text> {
   @asked.filter(it => it.holders.has(person)).map(it => it.id)
+}
+
+fn Model.open_questions(self) -> List<Int> {
+  numbers_below(@asked.size).filter(at => @asked[at].is_open)
+}
+
+fn Model.was_ever_asked(self, person: Int) -> Bool {
+  @asked.any(question => question.circles.any(circle => circle.has(person)))
 }
 
 fn Model.send(edit self, at: Int) {
   var question = copy @asked[at]
   var chosen = @line.filter(person => {
     person != question.asker
-      and not question.reached.has(person)
+      and not question.circles.any(circle => circle.has(person))
       and not question.authors.has(person)
-      and @inbox(person).size < @limits[person]
+      and not @people[person].is_muted[question.topic]
+      and not @people[person].is_disabled
+      and @inbox(person).size < @people[person].limit
   })
 
   chosen.sort_by(person => -@asked.count(it => it.topic == question.topic and it.solver == person))
   chosen.truncate(3)
   @line = @line.filter(person => not chosen.has(person)) + chosen
-  question.reached += chosen
   question.holders += chosen
-  question.circles += min(1, chosen.size)
   (question.is_waiting, question.has_new_answer) = (chosen.is_empty(), false)
+  question.widens_at = none
+  if not chosen.is_empty() {
+    question.circles.push(chosen.sorted())
+    if question.circles.size < 3 { question.widens_at = @now + 24h }
+  }
+
   @asked[at] = question
 }
 
-fn Model.pick(self, choice: u8) -> Int? {
-  open = List.filled_by(@asked.size, at => Int(at)).filter(at => @asked[at].is_open)
-  if open.is_empty() { none } else { open[choice % open.size] }
+fn Model.send_waiting(edit self) {
+  for at in @open_questions() {
+    if @asked[at].is_waiting { @send(at) }
+  }
+}
+
+fn Model.take_from(edit self, person: Int, at: Int) {
+  @asked[at].holders.retain(holder => holder != person)
+  if @asked[at].holders.is_empty() and not @asked[at].has_new_answer { @send(at) }
 }
 
 fn Model.close(edit self, at: Int) {
-  @asked[at] = Asked { ..@asked[at], holders: [], is_open: false, is_waiting: false }
+  @asked[at] = Asked { ..@asked[at], holders: [], is_open: false }
+}
+
+// Returns when the next question widens by itself, and which that is.
+fn Model.next_due(self) -> (Duration, Int)? {
+  @open_questions().filter_map(at => @asked[at].widens_at.map(time => (time, at))).min()
+}
+
+// ## Taking steps on both the server and the model
+
+fn pick(choices: [Int], choice: u8) -> Int? {
+  if choices.is_empty() { none } else { choices[choice % choices.size] }
+}
+
+fn Model.enabled(self) -> List<Int> {
+  numbers_below(@people.size).filter(person => not @people[person].is_disabled)
+}
+
+// The open questions whose askers can still sign in.
+fn Model.attended(self) -> List<Int> {
+  @open_questions().filter(at => @enabled().has(@asked[at].asker))
+}
+
+fn Model.set_clock(edit self, time: Duration) {
+  move_clock(time - @now)
+  @now = time
+}
+
+// The server's clock also runs while it works. Steps are minutes apart so that those few seconds
+// never decide which question is due first.
+fn Model.pause(edit self) { @let_time_pass(2m) }
+
+fn Model.let_time_pass(edit self, time: Duration) {
+  until = @now + time
+  while @next_due() is some((due, at)) and due <= until {
+    @set_clock(due)
+    wait(3s)  // for the server to notice
+    @send(at)
+  }
+
+  @set_clock(until)
 }
 
 fn Model.answer(edit self, firm: Company, at: Int, person: Int) {
@@ -78,76 +160,148 @@ fn Model.answer(edit self, firm: Company, at: Int, person: Int) {
   firm.answer(names[person], question.id)
   question.authors.push(person)
   question.holders.retain(holder => holder != person)
-  (question.is_waiting, question.has_new_answer) = (false, true)
+  (question.is_waiting, question.has_new_answer, question.widens_at) = (false, true, none)
   @send_waiting()
 }
 
-fn Model.send_waiting(edit self) {
-  for at in 0..@asked.size {
-    if @asked[at].is_waiting { @send(at) }
-  }
-}
-
-// Takes a step on both the server and the model, unless it makes no sense just now.
-fn Model.step(edit self, firm: Company, topic_ids: [Text], step: Step) {
+// A step that makes no sense just now is skipped.
+fn Model.step(edit self, edit firm: Company, topic_ids: [Text], step: Step) {
+  @pause()
   match step {
-    :ask(asker, topic) => {
+    :ask(who, topic) => {
+      asker = pick(@enabled(), who) else return
       @asked.push(Asked { id: asks(firm.of(names[asker]), topic_ids[topic]), asker, topic })
       @send(@asked.size - 1)
     }
-    :set_limit(person, limit) => {
+    :set_limit(who, limit) => {
+      person = pick(@enabled(), who) else return
       firm.set_limit(names[person], limit)
-      @limits[person] = limit
+      @people[person].limit = limit
     }
-    :pass(choice) => {
-      at = @pick(choice) else return
-      firm.pass(names[@asked[at].holders.pop() else return], @asked[at].id)
-      if @asked[at].holders.is_empty() and not @asked[at].has_new_answer { @send(at) }
+    :switch_topic(who, topic) => {
+      person = pick(@enabled(), who) else return
+      is_muted = not @people[person].is_muted[topic]
+      firm.of(names[person]).send(Server.preferences.set_muted(topic_ids[topic], is_muted))
+      @people[person].is_muted[topic] = is_muted
     }
-    :answer(choice, person) => @answer(firm, @pick(choice) else return, person)
-    :solve(choice, person) => {
-      at = @pick(choice) else return
-      if person == @asked[at].asker { return }
+    :pass(which) => {
+      at = pick(@open_questions(), which) else return
+      person = @asked[at].holders.last() else return
+      firm.pass(names[person], @asked[at].id)
+      @asked[at].passers.push(person)
+      @take_from(person, at)
+    }
+    :answer(which, who) => {
+      at = pick(@open_questions(), which) else return
+      @answer(firm, at, pick(@enabled(), who) else return)
+    }
+    :solve(which, who) => {
+      at = pick(@attended(), which) else return
+      person = pick(@enabled().filter(it => it != @asked[at].asker), who) else return
       @answer(firm, at, person)
+      @pause()
       firm.accept(names[@asked[at].asker], @asked[at].id, names[person])
       @asked[at].solver = person
       @close(at)
     }
-    :widen(choice) => {
-      at = @pick(choice) else return
+    :widen(which) => {
+      at = pick(@attended(), which) else return
       Asked { id, asker, circles, .. } = @asked[at]
-      firm.of(names[asker]).send(Server.spread.widen(id, Seen.of(circles)))
+      firm.of(names[asker]).send(Server.spread.widen(id, Seen.of(Int(circles.size))))
       @send(at)
     }
-    :withdraw(choice) => {
-      at = @pick(choice) else return
-      firm.of(names[@asked[at].asker]).send(Server.questions.withdraw(seen_question(@asked[at].id)))
+    :withdraw(which) => {
+      at = pick(@open_questions(), which) else return
+      Asked { id, asker, .. } = @asked[at]
+      withdrawer = if @people[asker].is_disabled { "admin" } else { names[asker] }
+      firm.of(withdrawer).send(Server.questions.withdraw(seen_question(id)))
       @close(at)
+    }
+    :join(is_invited) => {
+      name = names.get(@people.size) else return
+      firm.people[name] = if is_invited { invited(name).0 } else { joined(name) }
+      @line.insert(@line.count(person => not @was_ever_asked(person)), @people.size)
+      @people.push(Colleague {})
+    }
+    :disable(who) => {
+      person = pick(@enabled(), who) else return
+      @set_disabled(firm, person, true)
+      for at in @open_questions() {
+        if @asked[at].holders.has(person) { @take_from(person, at) }
+      }
+    }
+    :enable(who) => {
+      person = pick(@line.filter(it => @people[it].is_disabled), who) else return
+      @set_disabled(firm, person, false)
+      firm.people[names[person]] = signed_in(names[person])
+    }
+    :let_hours_pass(is_over_a_day) => {
+      @let_time_pass(if is_over_a_day { 30h } else { 10h })
+      if @now > day * 28 { @sign_in_again(edit firm) }  // A session lasts for 30 days.
+    }
+    :restart => {
+      kill()
+      start([])
     }
   }
 
   @send_waiting()
 }
 
-// Each round begins with a question, so that there are enough of them to fill the inboxes.
-data Round { asker: Person, topic: TopicNumber, steps: [Step; 3] }
+fn Model.set_disabled(edit self, firm: Company, person: Int, is_disabled: Bool) {
+  admin = firm.of("admin")
+  admin.send(Server.people.set_disabled(id_of(admin, names[person]), is_disabled))
+  @people[person].is_disabled = is_disabled
+}
 
-test "every inbox is what a plain model says it should be" (
-  limits: [SmallLimit; 6],
+fn Model.sign_in_again(self, edit firm: Company) {
+  firm.people["admin"] = signed_in("admin")
+  for person in @enabled() { firm.people[names[person]] = signed_in(names[person]) }
+}
+
+// ## Comparing them
+
+fn Asked.outcome(self, person: Int) -> Outcome {
+  if @holders.has(person) { return :holding }
+  if @authors.has(person) { return :answered }
+  if @passers.has(person) { :passed } else { :released }
+}
+
+fn Asked.compare(self, shown: Spread) {
+  expect shown.circles.map(circle => circle.people.map(it => (it.name, it.outcome)))
+    == @circles.map(circle => circle.map(person => (Text(names[person]), @outcome(person))))
+  expect (shown.pace is :waiting) == @is_waiting
+  expect (shown.pace is :resting) == @has_new_answer
+  expect (shown.pace is :spreading(some(_))) == (@widens_at is not none)
+}
+
+fn Model.compare(self, firm: Company) {
+  for person in @enabled() { expect firm.inbox(names[person]) == @inbox(person) }
+  for at in @attended() {
+    question = @asked[at]
+    question.compare(firm.spread_of(names[question.asker], question.id))
+  }
+}
+
+// Each round begins with a question, so that there are enough of them to fill the inboxes.
+data Round { asker: u8, topic: TopicNumber, steps: [Step; 5] }
+
+test "every inbox and spread is what a plain model says it should be" (
+  limits: [SmallLimit; founder_count],
   rounds: [Round; 8],
 ) with scenarios {
-  set_time_limit(5m)
+  set_time_limit(15m)
   play(() => {
-    firm = Company(names.join(" "))
+    var firm = Company(names[..founder_count].join(" ")), model = Model {}
+    firm.people["admin"] = signed_in("admin")
     topic_ids = [copy firm.travel, new_topic("Payroll")]
-    var model = Model { limits: List.filled(6, 3) }
-    for person in 0..6 {
-      model.step(firm, topic_ids, :set_limit(person, limits[person]))
+    for person, limit in limits {
+      model.step(edit firm, topic_ids, :set_limit(u8(person), limit))
     }
 
     for step in rounds.flat_map(round => [Step.ask(round.asker, round.topic)] + round.steps[..]) {
-      model.step(firm, topic_ids, step)
-      for person, name in names { expect firm.inbox(name) == model.inbox(person) }
+      model.step(edit firm, topic_ids, step)
+      model.compare(firm)
     }
   })
 }
