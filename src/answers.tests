@@ -1,3 +1,4 @@
+import sim
 import tasks
 import test_tabs { css, wait }
 import server/scenarios
@@ -118,7 +119,7 @@ test "someone who is still writing when it's solved is told so, and keeps their 
   })
 }
 
-test "just one answer counts if two are accepted at once" with scenarios {
+test "just one answer counts if two are accepted at once" (_: sim.Seed) with scenarios {
   play(() => {
     (firm, names) = (Company("ann bo cy"), ["bo", "cy"])
     id = firm.ask("ann")

@@ -1,9 +1,12 @@
 // Where questions go. In these scenes, people who have never been asked come in the order in which
 // they joined, which is that of the alphabet.
+//
+// A race takes a seed, so that it gets some 200 runs. Without one, a scene this long gets about 10.
 import calls { Seen }
+import sim
 import tasks
 import test_tabs { css }
-import server/scenarios { anonymous, checkpoint, kill, start, wait }
+import server/scenarios { anonymous, checkpoint, kill, move_clock, start, wait }
 import ./account { joined, mailed_code, signed_in }
 import ./answers
 import ./company { Company, seen_question }
@@ -55,7 +58,8 @@ test "a withdrawn question leaves every inbox" with scenarios {
   })
 }
 
-test "nobody is handed more than their limit when several people ask at once" with scenarios {
+test "nobody is handed more than their limit when several people ask at once" (_: sim.Seed)
+    with scenarios {
   play(() => {
     (firm, askers) = (Company("ann bo cy di ed"), ["ann", "bo", "cy"])
     for name in askers { firm.set_limit(name, 0) }
@@ -115,12 +119,15 @@ test "only someone who holds a question can pass on it" with scenarios {
   })
 }
 
-test "a question moves on just once when its whole circle passes at the same time" with scenarios {
+test "a question moves on just once when its whole circle passes at the same time" (_: sim.Seed)
+    with scenarios {
   play(() => {
     (firm, circle) = (Company("ann bo cy di ed fay gus hal"), ["bo", "cy", "di"])
     id = firm.ask("ann")
+    passing = Server.inbox.pass(id, "")
     simulate(only: [], () => {
-      _ = tasks.map_index(circle.size, i => firm.of(circle[i]).post_call(Server.inbox.pass(id, "")))
+      replies = tasks.map_index(circle.size, i => firm.of(circle[i]).post_call(passing))
+      expect replies.all(reply => reply.status() == 200)
     })
 
     expect firm.holders(id) == "ed fay gus"
@@ -166,6 +173,25 @@ test "after the server has been down for days, a question widens by just one cir
   })
 }
 
+test "a question widens once if it's sent on just as its day runs out" (seed: sim.Seed)
+    with scenarios {
+  play(() => {
+    firm = Company("ann bo cy di ed fay gus hal")
+    id = firm.ask("ann")
+    :spreading(some(due)) = firm.spread_of("ann", id).pace else panic("it has only just gone out")
+    move_clock(24h - 5s)
+    wait(Duration.from_ms(due.ms() - checkpoint().at - 20))
+    reply = simulate(only: [], () => {
+      wait(1ms * Int(seed % 40))
+      firm.of("ann").post_call(Server.spread.widen(id, Seen.of(1)))
+    })
+
+    wait(5s)
+    expect reply.status() == 200 or reply.contains("This has just gone to more people.")
+    expect firm.circles("ann", id) == ["bo cy di", "ed fay gus"]
+  })
+}
+
 // ## Waiting
 
 test "questions wait while everyone is full, and go out oldest first as room is made"
@@ -181,6 +207,26 @@ test "questions wait while everyone is full, and go out oldest first as room is 
     expect firm.inbox("bo") == [ids[2]]
     firm.set_limit("bo", 2)
     expect firm.inbox("bo") == [ids[2], ids[3]]
+  })
+}
+
+test "a place that's freed twice at once goes to the oldest question alone" (_: sim.Seed)
+    with scenarios {
+  play(() => {
+    firm = Company("ann bo")
+    firm.set_limit("bo", 1)
+    (held, waiting) = (firm.ask("ann"), firm.ask("ann"))
+    requests = [
+      firm.of("bo").new_call(Server.inbox.pass(held, "")),
+      firm.of("ann").new_call(Server.questions.withdraw(seen_question(held))),
+      firm.of("ann")
+        .new_call(Server.questions.ask(firm.travel, Wording { title: "Why?", details: "" })),
+    ]
+
+    replies = simulate(only: [], () => tasks.map_index(requests.size, i => requests[i].send()))
+    expect replies[0].status() == 200 or replies[0].contains("This question has been withdrawn.")
+    expect replies[1..].all(reply => reply.status() == 200)
+    expect firm.inbox("bo") == [waiting]
   })
 }
 
@@ -222,6 +268,19 @@ test "a disabled helper's questions move on, and they get more once they're enab
     second = firm.ask("ann")
     admin.send(Server.people.set_disabled(id_of(admin, "bo"), false))
     expect signed_in("bo").send(Server.inbox.mine()).questions.map(it => it.summary.id) == [second]
+  })
+}
+
+test "a question isn't left with someone who is disabled just as it's asked" (_: sim.Seed)
+    with scenarios {
+  play(() => {
+    (firm, admin) = (Company("ann bo"), signed_in("admin"))
+    disabling = Server.people.set_disabled(id_of(admin, "bo"), true)
+    (id, _) =
+      simulate(only: [], () => tasks.all(() => firm.ask("ann"), () => admin.send(disabling)))
+    shown = firm.spread_of("ann", id)
+    expect shown.pace is :waiting
+    expect shown.circles.all(circle => circle.people.all(it => it.outcome is :released))
   })
 }
 
@@ -304,7 +363,8 @@ test "a question whose last holder is disabled skips someone who answered it" wi
   })
 }
 
-test "someone who answers just as a question is sent on isn't left holding it" with scenarios {
+test "someone who answers just as a question is sent on isn't left holding it" (_: sim.Seed)
+    with scenarios {
   play(() => {
     firm = Company("ann bo cy di ed flo gus hal")
     id = firm.ask("ann")
