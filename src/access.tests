@@ -1,7 +1,7 @@
 import calls { Edit }
 import server/access_test { Customer }
 import server/request_search
-import server/scenarios { anonymous }
+import server/scenarios { anonymous, checkpoint, wait }
 import server/two_worlds
 import ./account { joined, signed_in }
 import ./answers
@@ -134,6 +134,21 @@ test "a colleague can't tell what a withdrawn question said" with scenarios {
       () => ann.post_call(Server.questions.withdraw(seen_question(firm.ask("ann", "Severance?")))),
       () => ann.post_call(Server.questions.withdraw(seen_question(firm.ask("ann", "Promotion?")))),
     )
+  })
+}
+
+// Those compare only replies, so this looks at the mail and the log.
+test "a pass is mailed to nobody, and its note isn't logged" with scenarios {
+  play(() => {
+    firm = Company("ann bo cy di ed")
+    id = firm.ask("ann", "Who books ferries?")
+    wait(10s)
+    since = checkpoint()
+    for name in ["bo", "cy", "di"] { firm.of(name).send(Server.inbox.pass(id, "I get seasick.")) }
+    wait(10s)
+    expect since.places_reached("I get seasick.").is_empty()
+    expect since.places_reached("Who books ferries?") == [:mail("ed@example.com")]
+    expect since.outgoing_calls("MAIL").size == 1
   })
 }
 
