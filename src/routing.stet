@@ -89,10 +89,7 @@ fn release(edit db: State, keys: [(Text, Text)]) {
   claim only_releases(old db, db, keys)
   claim every key in keys { db.handoffs.row(key)?.outcome != :holding }
 
-  for done, key in keys {
-    invariant only_releases(old db, db, keys)
-    invariant every earlier in keys[..done] { db.handoffs.row(earlier)?.outcome != :holding }
-
+  for key in keys {
     _ = db.handoffs.update(key, handoff => { handoff.outcome = :released })
   }
 }

@@ -123,7 +123,6 @@ pub proof fn has_no_holders(db: State, question_id: Str) {
   rows = db.handoffs.rows_with(it => it.held_question, question_id)
   if rows.size() > 0 {
     key = rows.keys()[0]
-    prove rows.has(key)
     prove db.handoffs.row(key)?.outcome == :holding and key.0 == question_id
   }
 }
@@ -138,7 +137,6 @@ pub proof fn holds_nothing(db: State, helper_id: Str) {
   rows = db.handoffs.rows_with(it => it.holder, helper_id)
   if rows.size() > 0 {
     key = rows.keys()[0]
-    prove rows.has(key)
     prove db.handoffs.row(key)?.outcome == :holding and key.1 == helper_id
   }
 }
