@@ -14,6 +14,9 @@ None.
 8. Nobody can ask, answer, comment or pass from someone else's account.
 9. Only curators and admins can change the topics.
 10. The asker sees by name whom a question went to and who passed, with the notes that they left. Nobody else does.
+11. A holder keeps a question until they answer or pass, it closes, or an admin disables them.
+12. Someone who is shown as having answered a question has an answer to it.
+13. Being handed a question counts as being asked, and nothing else does.
 
 Who may see and do what:
 

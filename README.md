@@ -19,27 +19,47 @@ Admins name curators on the People screen. Any admin can demote or disable anoth
     stet release        # writes a release of the server, with the page in it, to out/
 
 ## What's proved
-No mutation or job can break these rules. They're in src/rules.stet, and are also checked on every save.
-- A question never goes to its asker, or to someone who has switched its topic off.
+No mutation or job can break these rules, even one that's added later. They're in src/rules.stet, and are also checked on every save.
+- A question never goes to its asker, to someone who has switched its topic off, or to someone who is marked as disabled.
 - A question is never handed to someone who has already answered it.
 - A question never returns to someone who passed on it, or to any other inbox that it has left.
 - Whoever is handed a question is then within their limit.
+- Whoever is handed a question goes to the back of the line, and nothing else moves anyone in it.
+- A holder keeps a question until they answer or pass, it closes, or they're disabled.
+- Someone who is recorded as having answered a question has an answer to it.
+- Only an admin marks someone as disabled or enabled, and disabling them empties their inbox.
 - A solved or withdrawn question is in nobody's inbox, and its wording and answers don't change.
 - Only the asker rewords a question or accepts an answer, and the credit goes to someone who answered it. Nobody answers their own question.
 - Nobody asks, answers, comments or passes from another's account, or changes another's limit.
 - Only curators and admins change the topics.
 
-These are proved too:
-- Of the people who could take a question, the one who is picked has the most accepted answers on its topic, and between equals the oldest recorded turn. A pick finds nobody only if nobody could take it (src/choosing.stet). Recording each turn is only tested.
+**Who is chosen**
+- After any change, nobody who could still take a question had a better right to it than someone who was just handed it. A better right is more accepted answers on its topic or, between equals, having been asked less recently (src/fairness.stet). This one isn't checked on a save.
+- That rule can't judge someone who filled up later in the same change. For src/routing.stet, it's also proved that each single pick is the best at that moment (src/choosing.stet).
+
+**That things do happen**
+- A question is accepted under any topic that isn't archived. When it's asked or sent on, it goes to three more people, or else to everyone who could take it.
+- A holder's pass is accepted. Passing or answering takes the question out of their inbox.
+- The actions that a user is offered on a question are just those that NOTES.md gives them, and the mutations go by the same table (src/access.stet).
+
+**Who sees what**
+- No query's reply or refusal depends on who else has had a question or passed on it, unless the user asked that question (src/privacy.stet). A query that's added later isn't covered until it's listed there. Nor is the admins' list of people, or the order of someone's own inbox.
+- Everyone in an asker's spread was handed that question, and is shown with what they did.
 - A note that's left with a pass can only be opened for the asker.
 
-The proofs take Stet's store on trust, including that it makes one change at a time. That's what carries them over to two people who ask at once.
+**Where all the proofs stop.** They take Stet's store on trust, including that it makes one change at a time. That's what carries them over to two people who ask at once. They trust its sign-in to say who is calling, and src/roles.stet for each role's rank. They say nothing of a call that panics, which saves nothing, or of the page. The rules are about changes, so they don't vouch for rows that an earlier release saved.
+
+## What's checked as it runs
+- That only an admin sets someone else's name is checked on every save, and isn't proved.
+- A new release checks all the saved rows, and doesn't start if an "answered" has no answer, or someone's turn is later than the latest handoff.
 
 ## What's only tested
-- When a question goes out: that it goes to three at a time, moves on after passes or a day, and waits for room. src/model.tests compares every inbox with a plain model, and src/routing.tests covers time, races and restarts.
-- That answering from the board costs no turn, and puts nobody in a circle.
-- That people who are disabled, or only invited, are handed nothing.
-- That no route shows others who passed, a withdrawn question or an email address (src/access.tests).
+- When a question goes out by itself: after passes, a disabling or a day, or once someone has room. src/model.tests compares every inbox and open question's spread with a plain model, over days in which people also join, switch topics off and are disabled, and the server restarts.
+- That among people who have never been asked, the oldest account goes first.
+- That the asker is shown everyone whom their question has reached, each in the right circle.
+- That someone whose account is disabled is marked so, and that someone who is only invited is handed nothing.
+- That no mutation's reply tells others whom a question went to or who passed, and that no mail tells who passed. That no route shows them a withdrawn question or an email address (src/access.tests).
+- Seven races, which `--thorough` runs some 200 times each in varying orders (src/routing.tests and src/answers.tests).
 - Accounts, emails, search, and everything on the screens.
 
 ## Finding your way
