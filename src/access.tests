@@ -8,7 +8,7 @@ import ./answers
 import ./company { Company, asks, new_topic, seen_question }
 import ./inbox
 import ./main { play }
-import ./people { invited }
+import ./people { id_of, invited }
 import ./preferences
 import ./questions
 import ./rows/question { Wording }
@@ -37,6 +37,8 @@ fn set_up_users(name: Str) -> Customer {
   }
 
   expect signed_out.post("/_calls/sign_out", "").status() == 204
+  admin.send(Server.people.invite("no-{name}", "no-{name}@example.com", :member))
+  admin.send(Server.people.withdraw(id_of(admin, "no-{name}")))
 
   topic_id = new_topic("About {name}")
   user.send(Server.questions.withdraw(seen_question(asks(user, topic_id, "Oops, {name}?"))))
