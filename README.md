@@ -40,11 +40,11 @@ No mutation or job can break these rules, even one that's added later. They're i
 **That things do happen**
 - A question is accepted under any topic that isn't archived. When it's asked or sent on, it goes to three more people, or else to everyone who could take it.
 - A holder's pass is accepted. Passing or answering takes the question out of their inbox.
-- The actions that a user is offered on a question are just those that NOTES.md gives them, and the mutations go by the same table (src/access.stet).
+- The table of who may do what to a question allows just what NOTES.md does (src/access.stet). That each route consults it is only tested.
 
 **Who sees what**
 - No query's reply or refusal depends on who else has had a question or passed on it, unless the user asked that question (src/privacy.stet). A query that's added later isn't covered until it's listed there. Nor is the admins' list of people, or the order of someone's own inbox.
-- Everyone in an asker's spread was handed that question, and is shown with what they did.
+- Of the spread of a user's own question, it's proved only that everyone in it was handed that question, and is shown with what they did.
 - A note that's left with a pass can only be opened for the asker.
 
 **Where all the proofs stop.** They take Stet's store on trust, including that it makes one change at a time. That's what carries them over to two people who ask at once. They trust its sign-in to say who is calling, and src/roles.stet for each role's rank. They say nothing of a call that panics, which saves nothing, or of the page. The rules are about changes, so they don't vouch for rows that an earlier release saved.
