@@ -37,8 +37,6 @@ fn set_up_users(name: Str) -> Customer {
   }
 
   expect signed_out.post("/_calls/sign_out", "").status() == 204
-  admin.send(Server.people.invite("no-{name}", "no-{name}@example.com", :member))
-  admin.send(Server.people.withdraw(id_of(admin, "no-{name}")))
 
   topic_id = new_topic("About {name}")
   user.send(Server.questions.withdraw(seen_question(asks(user, topic_id, "Oops, {name}?"))))
@@ -62,6 +60,10 @@ fn set_up_users(name: Str) -> Customer {
   // Nobody is left with room, since they would rightly be handed the other user's questions.
   for person in [copy user, copy colleague] { person.send(Server.preferences.set_limit(0)) }
   user.send(Server.preferences.set_muted(topic_id, true))
+
+  // This works only once, so it comes last, where the test can have the others try it first.
+  admin.send(Server.people.invite("no-{name}", "no-{name}@example.com", :member))
+  admin.send(Server.people.withdraw(id_of(admin, "no-{name}")))
   Customer {
     people: [user, colleague],
     staff: [copy admin],
