@@ -1,0 +1,102 @@
+#!/usr/bin/env node
+// One member posts the largest input that's accepted, thousands of times, and the board has to keep
+// working. This runs the built server, since a scene has no limit on a request's memory.
+import assert from "node:assert/strict";
+import { spawn } from "node:child_process";
+import { randomUUID } from "node:crypto";
+import { mkdtempSync, rmSync } from "node:fs";
+import { setTimeout as sleep } from "node:timers/promises";
+
+const { PROGRAM, PORT, URL } = process.env;
+const password = "a-long-password";
+const data = mkdtempSync("data-");
+const settings = { ADMIN_EMAIL: "admin@example.com", ADMIN_PASSWORD: password, SMTP: "log" };
+const server = spawn(PROGRAM, [], { env: { PORT, DATA: data, ...settings }, timeout: 300_000 });
+
+let log = "";
+for (const output of [server.stdout, server.stderr]) output.on("data", (text) => (log += text));
+
+async function logged(pattern, from = 0) {
+  for (let tries = 0; tries < 600; tries++) {
+    const found = log.slice(from).match(pattern);
+    if (found) return found;
+    await sleep(100);
+  }
+  assert.fail(`the server never logged ${pattern}:\n${log.slice(-2000)}`);
+}
+
+// Returns a function that calls an export as one person, and throws if the call is refused.
+function newClient() {
+  let cookie = "";
+  return async (name, args = {}) => {
+    const reply = await fetch(`${URL}/_calls/${name}`, {
+      method: "POST",
+      headers: { "content-type": "application/json", "idempotency-key": randomUUID(), origin: URL, cookie },
+      body: JSON.stringify(args),
+    });
+    cookie = reply.headers.getSetCookie().map((line) => line.split(";")[0]).join("; ") || cookie;
+    const text = await reply.text();
+    assert.equal(reply.status, 200, `${name} got ${reply.status}: ${text.slice(0, 200)}`);
+    return JSON.parse(text);
+  };
+}
+
+async function joined(name) {
+  const [client, from] = [newClient(), log.length];
+  const account = { name, email: `${name}@example.com`, password };
+  await client("account/join", { ...account, code: null });
+  const [, code] = await logged(/mail: +(\w{4}-\w{4}-\w{4})/, from);
+  await client("account/join", { ...account, code });
+  return client;
+}
+
+async function flood(count, post) {
+  for (let sent = 0; sent < count; sent += 20) await Promise.all(Array.from({ length: 20 }, post));
+}
+
+const widest = (length) => "😀".repeat(length);
+
+// These questions take 280 MB, and a request may use 256 MiB.
+async function floodWithQuestions({ admin, ann, bo, eve, topic_id }) {
+  const ask = (client, wording) => client("questions/ask", { topic_id, wording });
+  const heldBy = async (client) => (await client("inbox/mine")).questions.map((held) => held.summary.id);
+  const trains = await ask(ann, { title: "Trains?", details: "" });
+  const planes = await ask(ann, { title: "Planes?", details: "" });
+  const wording = { title: widest(160), details: widest(10_000) };
+  const oldest = [];
+  for (let i = 0; i < 4; i++) oldest.push(await ask(eve, wording));
+  await flood(7_000, () => ask(eve, wording));
+
+  // Bo took the first of Eve's at once, and Ann the first three. Each free place gets the next.
+  await bo("inbox/pass", { id: planes, note: "" });
+  assert.deepEqual(await heldBy(bo), [trains, oldest[0], oldest[3]]);
+  await bo("answers/add", { id: trains, text: "Ask Pat." });
+  const [{ offer }] = await ann("answers/list", { id: trains });
+  await ann("answers/accept", { id: trains, seen: offer });
+  await admin("questions/withdraw", { seen: { id: oldest[0], wording, answer_count: 0 } });
+  await bo("preferences/set_limit", { limit: 5 });
+  assert.equal((await heldBy(bo)).length, 5);
+
+  // With the topic off, he has room and can take none of them, so every one is looked at.
+  await bo("preferences/set_muted", { topic_id, is_muted: true });
+  await bo("preferences/set_limit", { limit: 20 });
+  assert.equal((await heldBy(bo)).length, 5);
+
+  assert.equal((await heldBy(await joined("cy"))).length, 3);
+  assert.equal((await eve("spread/of_mine")).length, 7_003);
+  const filter = { shelf: "every_question", topic_id: "", search: "pat" };
+  assert.equal((await bo("board/list", { filter, before: null })).questions.length, 1);
+}
+
+try {
+  await logged(/listening on/);
+  const admin = newClient();
+  await admin("account/sign_in", { email: settings.ADMIN_EMAIL, password });
+  const topic_id = await admin("topics/add", { label: { name: "Travel", about: "" } });
+  const firm = { admin, topic_id, ann: await joined("ann"), bo: await joined("bo"), eve: await joined("eve") };
+  await floodWithQuestions(firm);
+} finally {
+  const hasEnded = new Promise((resolve) => server.on("close", resolve));
+  if (server.kill()) await hasEnded;
+  rmSync(data, { recursive: true });
+}
