@@ -12,14 +12,21 @@ import server/earlier_pages
 import server/http
 import server/private_rows
 import server/saved_state
+import server/store
 import ./access
+import ./answers
 import ./people
 import ./privacy
 import ./routes
 import ./state { database }
+import ./topics
 
 // Only this function can look inside a note that a helper left when they passed.
 claim never uses private_rows.read_as except [access.pass_note]
+
+// This loads all of a walk's rows at once, and a request that runs out of memory is refused. So
+// only list a function whose rows no one member can pile up. Elsewhere, read a row at a time.
+claim never uses store.Iter.to_list except [answers.list, topics.list, topics.choices]
 
 fn main() {
   system.private_file_modes()  // so that this machine's other users can't read what it saves
