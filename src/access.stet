@@ -96,10 +96,11 @@ pub fn question(db: State, user: User, id: Str, action: Action) -> Question {
   saved
 }
 
-pub fn own_open_questions(db: State, user: User) -> List<(Text, Question)> {
-  claim every asked in result { db.questions.row(asked.0)?.asker_id == user.id }
+// Returns the ids of the user's open questions, from the newest.
+pub fn own_open_questions(db: State, user: User) -> List<Text> {
+  claim every id in result { db.questions.row(id)?.asker_id == user.id }
 
-  db.questions.all_with_key(it => it.open_by_asker, user.id).reversed().to_list()
+  db.questions.all_with_key(it => it.open_by_asker, user.id).reversed().keys()
 }
 
 // ## Handoffs

@@ -24,6 +24,15 @@ pub fn is_available(db: State, question_id: Str, question: Question, id: Str) ->
     and db.held_count(id) < person.choices.limit
 }
 
+pub fn has_room(db: State, id: Str) -> Bool {
+  // Routing stops looking when this is false, so it mustn't be for anyone who could be asked.
+  claim every question_id: Text {
+    every question: Question { result or not could_take(db, question_id, question, id) }
+  }
+
+  db.helpers.get(id) is some(person) and db.held_count(id) < person.choices.limit
+}
+
 fn last_turn(db: State, id: Str) -> Int { db.helpers.get(id)?.last_turn else 0 }
 
 // ## What the claims mean. These share no code with the above.

@@ -84,7 +84,7 @@ pub fn progress_counts_only_what_i_asked(db: State, other: State, user: User) ->
 
   asked = access.own_open_questions(db, user)
   mine = agrees(db, other, it => {
-    asked.map(((id, _)) => (it.handoffs.count_under(id), it.holder_count(id)))
+    asked.map(id => (it.handoffs.count_under(id), it.holder_count(id)))
   })
 
   shown = agrees(db, other, it => spread.of_mine(user, it))

@@ -64,12 +64,16 @@ fn hand_over(edit db: State, id: Str, question: Question, helper_id: Str, handof
 pub fn send_waiting_questions(edit db: State, edit tx: Tx, helper_ids: [Text]) {
   claim only_hands_out(old db, db) and hands_out_fairly(old db, db)
 
-  for (id, question) in db.questions.all_by(it => it.waiting_since).to_list() {
+  // There may be any number waiting, so this reads one at a time, and only while there's room.
+  for id in db.questions.all_by(it => it.waiting_since).keys() {
     invariant only_hands_out(old db, db) and hands_out_fairly(old db, db)
 
-    if helper_ids.any(helper_id => choosing.is_available(db, id, question, helper_id)) {
-      send_to_next_circle(edit db, edit tx, id)
-    }
+    if not helper_ids.any(helper_id => choosing.has_room(db, helper_id)) { break }
+    has_taker = db.questions.read(id, question => {
+      helper_ids.any(helper_id => choosing.is_available(db, id, question, helper_id))
+    })
+
+    if has_taker == true { send_to_next_circle(edit db, edit tx, id) }
   }
 }
 

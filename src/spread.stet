@@ -51,8 +51,8 @@ pub data Progress { summary: Summary, reached: Int, holders: Int }
 
 // Gives the user's own open questions, from the newest.
 export query of_mine(user: User, db: State) -> List<Progress> {
-  access.own_open_questions(db, user).map(((id, question)) => Progress {
-    summary: summaries.of(db, id, question),
+  access.own_open_questions(db, user).map(id => Progress {
+    summary: summaries.of(db, id, access.question(db, user, id, :read)),
     reached: db.handoffs.count_under(id),
     holders: db.holder_count(id),
   })
