@@ -88,12 +88,28 @@ async function floodWithQuestions({ admin, ann, bo, eve, topic_id }) {
   assert.equal((await bo("board/list", { filter, before: null })).questions.length, 1);
 }
 
+// A comment is never removed, and a solved question can't be withdrawn, so this couldn't be undone.
+async function floodWithComments({ ann, bo, eve, topic_id }) {
+  const id = await ann("questions/ask", { topic_id, wording: { title: "Ferries?", details: "" } });
+  await bo("answers/add", { id, text: "Ask Sam." });
+  const [{ offer }] = await ann("answers/list", { id });
+  await ann("answers/accept", { id, seen: offer });
+  const comment = (client, text) => client("answers/comment", { id, answer_by: offer.author_id, text });
+  const refusal = await flood(40_000, () => comment(eve, widest(1_000))).catch((error) => error);
+
+  await comment(ann, "Thanks.");
+  const [answer] = await ann("answers/list", { id });
+  assert.ok(answer.comments.some((shown) => shown.text === "Thanks."));
+  assert.match(String(refusal), /got 400: .*as many comments as/);
+}
+
 try {
   await logged(/listening on/);
   const admin = newClient();
   await admin("account/sign_in", { email: settings.ADMIN_EMAIL, password });
   const topic_id = await admin("topics/add", { label: { name: "Travel", about: "" } });
   const firm = { admin, topic_id, ann: await joined("ann"), bo: await joined("bo"), eve: await joined("eve") };
+  await floodWithComments(firm);
   await floodWithQuestions(firm);
 } finally {
   const hasEnded = new Promise((resolve) => server.on("close", resolve));
