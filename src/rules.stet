@@ -3,6 +3,7 @@
 import server/saved_state { Tx }
 import ./roles { Role }
 import ./routing_spec
+import ./rows/answer { comments_per_person }
 import ./state { State }
 
 pub fn names_are_own(before: State, after: State, tx: Tx) -> Bool {
@@ -59,6 +60,14 @@ pub fn comments_are_own(before: State, after: State, tx: Tx) -> Bool {
     before.comments,
     (_, was, now) => was is none and now?.author_id == tx.user_id,
   )
+}
+
+// With one answer each as well, nobody can make a question's page too large to open.
+pub fn comments_are_few(before: State, after: State) -> Bool {
+  after.comments.all_changes(before.comments, ((question_id, _, _), _, new_row) => {
+    now = new_row else return true
+    after.comments.count_by(it => it.author, (question_id, now.author_id)) <= comments_per_person
+  })
 }
 
 pub fn credit_is_earned(before: State, after: State) -> Bool {

@@ -67,6 +67,10 @@ fn hand(edit db: State, key: (Text, Text)) {
   set_turn(edit db, key.1, db.handoffs.size())
 }
 
+fn add_comments(edit db: State, id: Str, count: Int) {
+  for number in 0..count { db.comments.insert((id, "cy", "{number}"), thanks) }
+}
+
 fn set_disabled(edit db: State, id: Str, is_disabled: Bool) {
   _ = db.helpers.update(id, person => { person.is_disabled = is_disabled })
 }
@@ -132,6 +136,14 @@ test "a comment is its author's own, and never changes" {
     ..thanks,
     text: "No.",
   })) == rule
+}
+
+test "nobody leaves more than their share of comments on a question" {
+  // Ann already has one on q2, under another answer.
+  (id, room) = each(("q2", 99), ("q3", 100))
+  expect broken_by("ann", db => add_comments(edit db, id, room)) is none
+  expect broken_by("ann", db => add_comments(edit db, id, room + 1))
+    == "nobody leaves more than their share of comments on a question"
 }
 
 test "only someone who answered gets the credit" {

@@ -6,7 +6,7 @@ import server/saved_state
 import server/store
 import ./fairness
 import ./roles { Role }
-import ./rows/answer { Answer, Comment }
+import ./rows/answer { Answer, Comment, CommentIndexes }
 import ./rows/handoff { Handoff, HandoffIndexes, PassNote }
 import ./rows/helper { Helper }
 import ./rows/question { Question, QuestionIndexes }
@@ -29,7 +29,7 @@ pub type State {
   pub handoffs: store.Table<(Text, Text), Handoff, store.InMemory, HandoffIndexes> = store.Table(),
   pub pass_notes: store.Table<(Text, Text), Private<PassNote>> = store.Table(),  // the asker's
   pub answers: store.Table<(Text, Text), Answer> = store.Table(),
-  pub comments: store.Table<(Text, Text, Text), Comment> = store.Table(),
+  pub comments: store.Table<(Text, Text, Text), Comment, store.InMemory, CommentIndexes> = store.Table(),
 }
 
 pub State is store.Tables
@@ -135,6 +135,12 @@ pub State is saved_state.Stored {
       rules.comments_are_own(before, after, tx),
     )
     proved require kept_comments
+
+    kept_few_comments = tx.keeps_rule(
+      "nobody leaves more than their share of comments on a question",
+      rules.comments_are_few(before, after),
+    )
+    proved require kept_few_comments
 
     kept_credit = tx.keeps_rule(
       "only someone who answered gets the credit",
