@@ -47,7 +47,7 @@ Who may see and do what:
 - Anyone whom saved data shows holding a question that they've answered keeps it until they pass or it closes.
 - Each person has one answer to a question, which they can edit while the question is open.
 - An answer isn't accepted if it has been edited since the asker read it, and a question isn't withdrawn if it has been reworded or answered since it was read.
-- Comments go under an answer, can't be edited, and can still be added once the question is solved.
+- Comments go under an answer, can't be edited, and can still be added once the question is solved. Each person may leave 100 on a question.
 - A question's topic can't be changed. A withdrawn question leaves the board.
 - An archived topic takes no new questions, and its open ones carry on. No two topics have the same name, whatever their capitals.
 - Disabling someone empties their inbox, and those questions move on as if they had passed. The questions that they asked stay open until a curator withdraws them, and they stay in the lists of experts.

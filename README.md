@@ -31,6 +31,7 @@ No mutation or job can break these rules, even one that's added later. They're i
 - A solved or withdrawn question is in nobody's inbox, and its wording and answers don't change.
 - Only the asker rewords a question or accepts an answer, and the credit goes to someone who answered it. Nobody answers their own question.
 - Nobody asks, answers, comments or passes from another's account, or changes another's limit.
+- Nobody leaves more than 100 comments on a question.
 - Only curators and admins change the topics.
 
 **Who is chosen**

@@ -5,7 +5,7 @@ import ./access
 import ./account
 import ./notices
 import ./routing
-import ./rows/answer { Answer, AnswerText, Comment, CommentText }
+import ./rows/answer { Answer, AnswerText, Comment, CommentText, comments_per_person }
 import ./state { State }
 
 // What the asker reads before accepting. If it has changed by then, they're asked to look again.
@@ -92,6 +92,10 @@ export mutation comment(
 ) {
   question = access.question(db, user, id, :comment)
   _ = find(db, id, answer_by)
+  if db.comments.count_by(it => it.author, (id, user.id)) >= comments_per_person {
+    fail calls.invalid("You've left as many comments as one person can on this question.")
+  }
+
   db.comments.insert((id, answer_by, tx.new_id()), Comment {
     author_id: user.id,
     text,

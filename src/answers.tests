@@ -182,3 +182,22 @@ test "a comment needs an answer, and a question that hasn't been withdrawn" with
     expect ann.send(commenting) fails e and e.message == "This question has been withdrawn."
   })
 }
+
+test "a person may leave 100 comments on a question, which holds nobody else back" with scenarios {
+  play(() => {
+    firm = Company("ann bo cy")
+    (ann, id, other) = (firm.of("ann"), firm.ask("ann"), firm.solved_by("bo", asker: "ann"))
+    for name in ["bo", "cy"] { firm.answer(name, id) }
+    authors = ["bo", "cy"].map(name => firm.seen_answer(id, name).value.author_id)
+    for number in 0..100 {
+      ann.send(Server.answers.comment(id, authors[number % 2], "And?"))
+    }
+
+    expect ann.send(Server.answers.comment(id, authors[0], "And?")) fails e
+      and e.message == "You've left as many comments as one person can on this question."
+
+    firm.of("bo").send(Server.answers.comment(id, authors[0], "That's all."))
+    ann.send(Server.answers.comment(other, authors[0], "Thanks."))
+    expect ann.send(Server.answers.list(id)).map(it => Int(it.comments.size)) == [51, 50]
+  })
+}
