@@ -6,6 +6,7 @@ import calls { Seen }
 import sim
 import tasks
 import test_tabs { css }
+import server/saved_state
 import server/scenarios { anonymous, checkpoint, kill, move_clock, start, wait }
 import ./account { joined, mailed_code, signed_in }
 import ./answers
@@ -16,6 +17,7 @@ import ./people { id_of }
 import ./preferences
 import ./questions
 import ./reset
+import ./rows/helper { Choices }
 import ./rows/question { Wording }
 import ./spread
 
@@ -282,6 +284,36 @@ test "a question isn't left with someone who is disabled just as it's asked" (_:
     expect shown.pace is :waiting
     expect shown.circles.all(circle => circle.people.all(it => it.outcome is :released))
   })
+}
+
+// Everyone is full with the question "wide", and as many questions as people are waiting.
+fn crowded_company(size: Int) -> State {
+  var db = State {}
+  for number in 0..size {
+    db.helpers.insert("{number}", Helper { choices: Choices { limit: 1 } })
+    db.handoffs.insert(("wide", "{number}"), Handoff { circle: 1, handed_at: Moment.epoch() })
+    db.questions.insert("{number}", anns_question)
+  }
+
+  db
+}
+
+const anns_question = Question {
+  asker_id: "ann",
+  topic_id: "travel",
+  wording: Wording { title: "Trains?", details: "" },
+  asked_at: Moment.epoch(),
+}
+
+// A request may compute for ten seconds, and every other writer waits for it.
+test "a question that 1,000 people hold closes within a second, however many are waiting" {
+  holders = tasks.isolated(limits: tasks.Limits { cpu: :total(1s) }, () => {
+    var db = crowded_company(1_000), tx = saved_state.fake_tx("ann", Moment.epoch())
+    close(edit db, edit tx, "wide", anns_question, :withdrawn)
+    db.holder_count("wide")
+  })
+
+  expect holders == 0
 }
 
 // ## People who have already answered
