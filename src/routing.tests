@@ -286,6 +286,32 @@ test "a question isn't left with someone who is disabled just as it's asked" (_:
   })
 }
 
+test "every place that a widely held question frees is filled, oldest first, even after a crash"
+    with scenarios {
+  set_time_limit(5m)
+  play(() => {
+    helpers = List.filled_by(126, number => "p{number}")
+    firm = Company("ann {helpers.join(" ")}")
+    for name in helpers { firm.set_limit(name, 1) }
+    wide = firm.ask("ann")
+    for circles in 1..42 {
+      firm.of("ann").send(Server.spread.widen(wide, Seen.of(circles)))
+    }
+
+    waiting = List.filled_by(43, _ => firm.ask("ann"))
+
+    firm.of("ann").send(Server.questions.withdraw(seen_question(wide)))
+    if each(false, true) {
+      kill()
+      start([])
+    }
+
+    wait(5s)
+    expect waiting.map(id => firm.circles("ann", id).join(" / "))
+      == helpers.chunks(3).map(circle => circle.join(" ")) + [""]
+  })
+}
+
 // Everyone is full with the question "wide", and as many questions as people are waiting.
 fn crowded_company(size: Int) -> State {
   var db = State {}

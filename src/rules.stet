@@ -1,6 +1,7 @@
 // What every change to the saved data has to satisfy, whichever mutation or job makes it. Each of
 // these is given the State as it was before and after, and `State.rules` names and enforces them.
 import server/saved_state { Tx }
+import ../share/limits { circle_size, highest_limit }
 import ./roles { Role }
 import ./routing_spec
 import ./rows/answer { comments_per_person }
@@ -86,6 +87,12 @@ pub fn limits_are_kept(before: State, after: State) -> Bool {
     person = after.helpers.get(helper_id) else return false
     after.handoffs.count_by(it => it.holder, helper_id) <= person.choices.limit
   })
+}
+
+// Each handoff ranks the whole company, while every other writer waits. This is enough to send one
+// question on, and to fill or empty the largest inbox.
+pub fn little_is_handed_out(before: State, after: State) -> Bool {
+  after.handoffs.size() - before.handoffs.size() <= circle_size * (1 + highest_limit)
 }
 
 pub fn helpers_are_suitable(before: State, after: State) -> Bool {

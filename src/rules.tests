@@ -67,6 +67,13 @@ fn hand(edit db: State, key: (Text, Text)) {
   set_turn(edit db, key.1, db.handoffs.size())
 }
 
+fn hand_to_newcomers(edit db: State, id: Str, count: Int) {
+  for number in 0..count {
+    db.helpers.insert("{number}", Helper {})
+    hand(edit db, (id, "{number}"))
+  }
+}
+
 fn add_comments(edit db: State, id: Str, count: Int) {
   for number in 0..count { db.comments.insert((id, "cy", "{number}"), thanks) }
 }
@@ -155,6 +162,12 @@ test "nobody is handed more than their limit" {
   expect broken_by("ann", db => hand(edit db, ("q1", each("cy", "di")))) is none
   expect broken_by("ann", db => db.handoffs.put(("q1", "bo"), held))
     == "nobody is handed more than their limit"
+}
+
+test "no change hands out so much that it holds everyone up" {
+  expect broken_by("ann", db => hand_to_newcomers(edit db, "q1", 63)) is none
+  expect broken_by("ann", db => hand_to_newcomers(edit db, "q1", 64))
+    == "no change hands out so much that it holds everyone up"
 }
 
 test "a question only goes to a willing helper, and never to its asker" {

@@ -152,6 +152,12 @@ pub State is saved_state.Stored {
       tx.keeps_rule("nobody is handed more than their limit", rules.limits_are_kept(before, after))
     proved require kept_limits
 
+    kept_short = tx.keeps_rule(
+      "no change hands out so much that it holds everyone up",
+      rules.little_is_handed_out(before, after),
+    )
+    proved require kept_short
+
     kept_suitable = tx.keeps_rule(
       "a question only goes to a willing helper, and never to its asker",
       rules.helpers_are_suitable(before, after),
