@@ -40,7 +40,7 @@ Who may see and do what:
 - Answering a question or passing on it takes it out of the inbox, which makes room.
 - A question goes to the next circle by itself when the last person who holds it passes. It also does after 24 hours with no answer, but only as far as a third circle.
 - An answer stops a question from spreading by itself, until the asker sends it on.
-- If nobody is available, a question waits, and goes out as soon as someone is. The oldest goes first.
+- If nobody is available, a question waits, and goes out as soon as someone is. The oldest goes first. If room opens for more than 20 at once, the rest follow within seconds, and a new question may take one of those places first.
 - Someone who passed can still answer from the board.
 - Answering from the board doesn't count as being asked. It costs no turn, and puts nobody in a circle or in the number reached.
 - Someone who has answered a question isn't available for it, however it goes out, so the next best person takes that place. Someone who has only commented is still available.

@@ -24,6 +24,7 @@ No mutation or job can break these rules, even one that's added later. They're i
 - A question is never handed to someone who has already answered it.
 - A question never returns to someone who passed on it, or to any other inbox that it has left.
 - Whoever is handed a question is then within their limit.
+- No single change puts questions in more than 63 inbox places. That everything left over goes out afterward is only tested.
 - Whoever is handed a question goes to the back of the line, and nothing else moves anyone in it.
 - A holder keeps a question until they answer or pass, it closes, or they're disabled.
 - Someone who is recorded as having answered a question has an answer to it.

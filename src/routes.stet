@@ -42,6 +42,7 @@ pub fn add(edit router: backend.Router) {
   router.background(() => account_mail.send_codes(database))
   router.background(() => account_mail.send_links(database))
   router.background(() => notices.send_all())
+  router.background(() => routing.fill_leftover_places())
   router.background(
     () => jobs.when_due(
       database,

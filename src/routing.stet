@@ -1,24 +1,30 @@
 // How questions get into inboxes and out of them. Each of these runs inside one change to the
 // store, and changes happen one at a time, so two askers can't both take a helper's last place.
+import json { Json }
+import server/jobs
 import server/saved_state { Tx }
-import ../share/limits { circle_size }
+import ../share/limits { circle_size, highest_limit }
 import ./choosing
 import ./fairness { hands_out_fairly }
 import ./notices
-import ./routing_spec { only_hands_out, only_releases, reaches_the_next_few }
+import ./routing_spec { handed_out, only_hands_out, only_releases, reaches_the_next_few }
 import ./rows/handoff { Handoff, Outcome }
 import ./rows/helper { Helper }
 import ./rows/question { Question, Status }
-import ./state { State }
+import ./state { State, database }
 
 // A question with no answer goes further after this long. That stops at the third circle, so that a
 // forgotten question doesn't end up in everyone's inbox.
 const patience = 24h
 const last_timed_circle = 3
 
+// How many waiting questions one change sends out, which is enough to fill any one inbox.
+const circles_at_once = highest_limit
+
 // Hands an open question to the best few who are available. If there's nobody, it waits.
 pub fn send_to_next_circle(edit db: State, edit tx: Tx, id: Str) {
   claim only_hands_out(old db, db) and hands_out_fairly(old db, db)
+  claim handed_out(old db, db) <= circle_size
   claim if (old db).questions.row(id)?.status == :open { reaches_the_next_few(old db, db, id) }
 
   question = db.questions.get(id) else return
@@ -31,6 +37,7 @@ pub fn send_to_next_circle(edit db: State, edit tx: Tx, id: Str) {
     invariant only_hands_out(old db, db) and hands_out_fairly(old db, db)
     invariant identical(db.questions, old db.questions)
     invariant db.handoffs.count_in(:under(id)) == (old db).handoffs.count_in(:under(id)) + added
+    invariant handed_out(old db, db) == added
     invariant sent.status is :open and sent.topic_id == question.topic_id
 
     helper_id = choosing.best_helper(db, id, question) else break
@@ -49,7 +56,7 @@ fn hand_over(edit db: State, id: Str, question: Question, helper_id: Str, handof
   proved require db.questions.row(id) == question and question.status is :open
   proved require handoff.outcome is :holding
   claim only_hands_out(old db, db) and hands_out_fairly(old db, db)
-  claim identical(db.questions, old db.questions)
+  claim identical(db.questions, old db.questions) and handed_out(old db, db) == 1
 
   // They go behind everyone, even those who were handed a question earlier in this change.
   claim if (old db).turns_are_past() { routing_spec.is_last_in_line(db, helper_id) }
@@ -63,25 +70,57 @@ fn hand_over(edit db: State, id: Str, question: Question, helper_id: Str, handof
 // has been waiting, so the rest of the company is only ranked if one of them can.
 pub fn send_waiting_questions(edit db: State, edit tx: Tx, helper_ids: [Text]) {
   claim only_hands_out(old db, db) and hands_out_fairly(old db, db)
+  claim handed_out(old db, db) <= circle_size * circles_at_once
 
   // There may be any number waiting, so this reads one at a time, and only while there's room.
+  var with_room = helper_ids.filter(helper_id => choosing.has_room(db, helper_id)), sent = 0
   for id in db.questions.all_by(it => it.waiting_since).keys() {
     invariant only_hands_out(old db, db) and hands_out_fairly(old db, db)
+    invariant sent <= circles_at_once and handed_out(old db, db) <= circle_size * sent
 
-    if not helper_ids.any(helper_id => choosing.has_room(db, helper_id)) { break }
+    if with_room.is_empty() { break }
     has_taker = db.questions.read(id, question => {
-      helper_ids.any(helper_id => choosing.is_available(db, id, question, helper_id))
+      with_room.any(helper_id => choosing.is_available(db, id, question, helper_id))
     })
 
-    if has_taker == true { send_to_next_circle(edit db, edit tx, id) }
+    if has_taker != true { continue }
+    if sent == circles_at_once { return Leftovers {}.add(edit tx, "", Leftover { with_room }) }
+    send_to_next_circle(edit db, edit tx, id)
+    sent += 1
+    with_room.retain(helper_id => choosing.has_room(db, helper_id))
   }
+}
+
+// The helpers whom one change didn't get round to. A job carries on with them a moment later.
+data Leftover { with_room: List<Text> }
+
+Leftover is Json { is_saved = true }
+
+data Leftovers {}
+
+Leftovers is jobs.Queue {
+  name = "leftovers"
+  Value = Leftover
+}
+
+// Runs those jobs until the server stops. They call no service, so all their work is in saving.
+pub fn fill_leftover_places() {
+  Leftovers {}.run(database, :one_peer, _ => (), fill_places, options: jobs.Options {
+    give_up: :not_ever,
+  })
+}
+
+fn fill_places(edit db: State, edit tx: Tx, leftover: Leftover, _: ()) {
+  send_waiting_questions(edit db, edit tx, leftover.with_room)
 }
 
 fn send_on_if_unheld(edit db: State, edit tx: Tx, ids: [Text]) {
   claim only_hands_out(old db, db) and hands_out_fairly(old db, db)
+  claim handed_out(old db, db) <= circle_size * ids.size
 
-  for id in ids {
+  for done, id in ids {
     invariant only_hands_out(old db, db) and hands_out_fairly(old db, db)
+    invariant handed_out(old db, db) <= circle_size * done
 
     if db.holder_count(id) == 0 and db.questions.get(id)?.pace is some(:spreading(_)) {
       send_to_next_circle(edit db, edit tx, id)
@@ -109,6 +148,7 @@ pub fn let_go(edit db: State, edit tx: Tx, id: Str, helper_id: Str, outcome: Out
 // The question may now be with nobody, and the helper has room for another.
 fn fill_the_gap(edit db: State, edit tx: Tx, id: Str, helper_id: Str) {
   claim only_hands_out(old db, db) and hands_out_fairly(old db, db)
+  claim handed_out(old db, db) <= circle_size * (1 + circles_at_once)
 
   send_on_if_unheld(edit db, edit tx, [id])
   send_waiting_questions(edit db, edit tx, [helper_id])
@@ -140,6 +180,7 @@ pub fn set_disabled(edit db: State, edit tx: Tx, helper_id: Str, is_disabled: Bo
   _ = db.helpers.update(helper_id, person => { person.is_disabled = is_disabled })
   if not is_disabled { return send_waiting_questions(edit db, edit tx, [helper_id]) }
   held = db.handoffs.all_with_key(it => it.holder, helper_id).keys()
+  if held.size > highest_limit { panic("nobody is handed more than the highest limit") }
   release(edit db, held)
   send_on_if_unheld(edit db, edit tx, held.map(key => key.0))
   proof if db.helpers.row(helper_id) is not none { routing_spec.holds_nothing(db, helper_id) }

@@ -35,6 +35,11 @@ pub spec fn reaches_the_next_few(before: State, after: State, id: Str) -> Bool {
     or (added < 3 and every helper_id: Text { not fairness.could_take(after, id, helper_id) })
 }
 
+// How many handoffs were added.
+pub spec fn handed_out(before: State, after: State) -> Int {
+  after.handoffs.count_in(:all) - before.handoffs.count_in(:all)
+}
+
 pub spec fn is_last_in_line(db: State, helper_id: Str) -> Bool {
   last = db.helpers.row(helper_id) else return false
   every id: Text {

@@ -29,7 +29,8 @@ pub type State {
   pub handoffs: store.Table<(Text, Text), Handoff, store.InMemory, HandoffIndexes> = store.Table(),
   pub pass_notes: store.Table<(Text, Text), Private<PassNote>> = store.Table(),  // the asker's
   pub answers: store.Table<(Text, Text), Answer> = store.Table(),
-  pub comments: store.Table<(Text, Text, Text), Comment, store.InMemory, CommentIndexes> = store.Table(),
+  pub comments: store.Table<(Text, Text, Text), Comment, store.InMemory, CommentIndexes> =
+    store.Table(),
 }
 
 pub State is store.Tables

@@ -22,7 +22,8 @@ pub CommentIndexes is store.Indexes<(Text, Text, Text), Comment> {
   fn add_keys(edit self, key: (Text, Text, Text), comment: Comment) {
     // The code and the rule both count by this index, so only this would notice a slip.
     claim every pair: (Text, Text) {
-      @author.has(pair) == ((old @author).has(pair) or (pair.0 == key.0 and pair.1 == comment.author_id))
+      @author.has(pair)
+        == ((old @author).has(pair) or (pair.0 == key.0 and pair.1 == comment.author_id))
     }
 
     @author.add((key.0, comment.author_id))
