@@ -15,6 +15,12 @@ fn links(text: Str) -> List<Text> {
 expect links("See (https://a.example/é?q=1). Or http://b.example, then.")
   == ["https://a.example/é?q=1", "http://b.example"]
 
+expect links("See https://en.wikipedia.org/wiki/Stet_(proofreading).")
+  == ["https://en.wikipedia.org/wiki/Stet_(proofreading)"]
+
+expect links("Try [https://a.example/x], “https://b.example/y” or https://c.example/z\u{a0}now")
+  == ["https://a.example/x", "https://b.example/y", "https://c.example/z"]
+
 expect pieces("https://a.example/\r").last() == :plain("\r")
 expect links("httpd, javascript:alert(1) and https://").is_empty()
 
