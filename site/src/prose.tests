@@ -33,3 +33,34 @@ test "finding links loses no text" (parts: List<Text>) {
 
   expect shown.join("") == text
 }
+
+// Any of these can end an address.
+table Segment | text: Str {
+  plain       | "/rail"
+  accented    | "/Zürich"
+  round       | "/Stet_(mark)"
+  nested      | "/f(g(x))"
+  square      | "?ids[]"
+  query       | "?q=1.5,2"
+  apostrophe  | "/it’s"
+}
+
+test "a link is just the address, whatever the sentence puts round it" (segments: List<Segment>) {
+  address = "https://a.example/x{segments.map(it => it.text).join("")}"
+  (open, close) = each(
+    ("", ""),
+    ("(", ")"),
+    ("[", "]"),
+    ("[a](", ")"),
+    ("<", ">"),
+    ("\"", "\""),
+    ("'", "'"),
+    ("“", "”"),
+    ("‘", "’"),
+    ("«", "»"),
+    ("(“", "”)"),
+  )
+
+  after = each("", ".", "?!", "…", "。", ", and", "\nand", "\u{a0}and", "\u{202f}!", "\u{3000}次")
+  expect links("See {open}{address}{close}{after}") == [address]
+}
