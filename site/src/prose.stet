@@ -71,12 +71,23 @@ fn pieces(text: Str) -> List<Piece> {
   found + [:plain(rest)]
 }
 
-const spaces = ascii_set_where(byte => byte <= ' ')
-const closing_marks = ascii_set(".,;:!?)>\"'")
+const closing_marks = ".,;:!?>\"'”’»…。"
 
-// An address runs up to a space, but leaves out the punctuation of the sentence around it.
+// An address runs up to a space, but leaves out the punctuation of the sentence around it. It keeps
+// a closing bracket only if it has the opening one too.
 fn leading_address(text: Str) -> Str {
-  var end = text.find_in(spaces) else text.size
-  while end > 0 and closing_marks.has(text[end - 1]) { end -= 1 }
+  var at = 0, end = 0, open_brackets = 0
+  for letter in text.chars {
+    if letter <= ' ' or "{letter}".is_blank() { break }
+    at += letter.utf8_size()
+    if letter is '(' | '[' { open_brackets += 1 }
+    if letter is ')' | ']' {
+      if open_brackets == 0 { continue }
+      open_brackets -= 1
+    }
+
+    if not closing_marks.contains("{letter}") { end = at }
+  }
+
   text.first_bytes(end)
 }
