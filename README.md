@@ -45,7 +45,7 @@ No mutation or job can break these rules, even one that's added later. They're i
 - The table of who may do what to a question allows just what NOTES.md does (src/access.stet). That each route consults it is only tested.
 
 **Who sees what**
-- No query's reply or refusal depends on who else has had a question or passed on it, unless the user asked that question (src/privacy.stet). A query that's added later isn't covered until it's listed there. Nor is the admins' list of people, or the order of someone's own inbox.
+- No query's reply or refusal depends on who else has had a question or passed on it, unless the user asked that question (src/privacy.stet). That covers the notes and everyone's turn too. A query that's added later isn't covered until it's listed there. Nor is the admins' list of people, the order of someone's own inbox, or how many circles a question has reached and whether it's waiting.
 - Of the spread of a user's own question, it's proved only that everyone in it was handed that question, and is shown with what they did.
 - A note that's left with a pass can only be opened for the asker.
 
@@ -60,7 +60,7 @@ No mutation or job can break these rules, even one that's added later. They're i
 - That among people who have never been asked, the oldest account goes first.
 - That the asker is shown everyone whom their question has reached, each in the right circle.
 - That someone whose account is disabled is marked so, and that someone who is only invited is handed nothing.
-- That no mutation's reply tells others whom a question went to or who passed, and that no mail tells who passed. That no route shows them a withdrawn question or an email address (src/access.tests).
+- That no mutation's reply tells others whom a question went to or who passed, and that no mail tells who passed. That no route shows them whether it was sent on, a withdrawn question or an email address (src/access.tests).
 - Seven races, which `--thorough` runs some 200 times each in varying orders (src/routing.tests and src/answers.tests).
 - Accounts, emails, search, and everything on the screens.
 

@@ -1,4 +1,4 @@
-import calls { Edit }
+import calls { Edit, Seen }
 import server/access_test { Customer }
 import server/request_search
 import server/scenarios { anonymous, checkpoint, wait }
@@ -123,6 +123,22 @@ test "only the asker can tell whom a question went to" with scenarios {
         firm.set_limit("cy", 0)
         firm.of("ann").post_call(asking)
       },
+    )
+  })
+}
+
+test "only the asker can tell whether a question was sent on" with scenarios {
+  set_time_limit(5m)
+  two_worlds.run(play, worlds => {
+    (firm, (curator, _)) = (Company("ann bo cy di ed"), invited("fay", :curator))
+    curator.send(Server.preferences.set_limit(0))
+    (ann, id) = (firm.of("ann"), firm.ask("ann"))
+    firm.answer("bo", id)
+    _ = worlds.secretly_either(
+      owner: ann,
+      outsiders: [firm.of("di"), curator, signed_in("admin"), anonymous()],
+      () => ann.post_call(Server.spread.widen(id, Seen.of(1))),
+      () => ann.post_call(Server.preferences.set_limit(3)),
     )
   })
 }

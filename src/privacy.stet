@@ -1,6 +1,6 @@
 // Proves that only the asker can tell who has had a question, and who passed. Each function runs a
-// query twice, the second time on any other handoffs at all, and compares the replies or refusals.
-// Nothing calls them. A new query isn't covered until it's added here.
+// query twice, the second time on any other handoffs, notes and turns at all, and compares the
+// replies or refusals. Nothing calls them. A new query isn't covered until it's added here.
 import server/backend { User }
 import ./access
 import ./account
@@ -31,14 +31,14 @@ pub fn shows_no_handoffs(db: State, other: State, user: User, query: PlainQuery)
   claim result
 
   match query {
-    :me => agrees(db, other, it => account.me(user, it))
-    :answers(id) => agrees(db, other, it => answers.list(user, it, id))
-    :board(filter, before) => agrees(db, other, it => board.list(user, it, filter, before))
-    :preferences => agrees(db, other, it => preferences.mine(user, it))
-    :similar(title) => agrees(db, other, it => similar.solved(user, it, title))
-    :topics => agrees(db, other, it => topics.list(user, it))
-    :topic_choices => agrees(db, other, it => topics.choices(user, it))
-    :topic(id) => agrees(db, other, it => topics.get(user, it, id))
+    :me => agrees(db, other, user, it => account.me(user, it))
+    :answers(id) => agrees(db, other, user, it => answers.list(user, it, id))
+    :board(filter, before) => agrees(db, other, user, it => board.list(user, it, filter, before))
+    :preferences => agrees(db, other, user, it => preferences.mine(user, it))
+    :similar(title) => agrees(db, other, user, it => similar.solved(user, it, title))
+    :topics => agrees(db, other, user, it => topics.list(user, it))
+    :topic_choices => agrees(db, other, user, it => topics.choices(user, it))
+    :topic(id) => agrees(db, other, user, it => topics.get(user, it, id))
   }
 }
 
@@ -51,7 +51,7 @@ pub fn a_question_shows_only_my_handoff(
   claim result
 
   if db.handoffs.get((id, user.id)) != other.handoffs.get((id, user.id)) { return proof_only(true) }
-  agrees(db, other, it => questions.get(user, it, id))
+  agrees(db, other, user, it => questions.get(user, it, id))
 }
 
 // `held_questions` claims to give only what the user holds.
@@ -59,8 +59,8 @@ pub fn an_inbox_shows_only_what_i_hold(db: State, other: State, user: User) -> P
     fails nothing {
   claim result
 
-  mine = agrees(db, other, it => access.held_questions(it, user))
-  shown = agrees(db, other, it => inbox.mine(user, it))
+  mine = agrees(db, other, user, it => access.held_questions(it, user))
+  shown = agrees(db, other, user, it => inbox.mine(user, it))
   proof_only(if mine { shown })
 }
 
@@ -74,7 +74,7 @@ pub fn a_spread_shows_only_what_i_asked(
   claim result
 
   if db.questions.get(id)?.asker_id == user.id { return proof_only(true) }
-  agrees(db, other, it => spread.of(user, it, id))
+  agrees(db, other, user, it => spread.of(user, it, id))
 }
 
 // `own_open_questions` claims to give only what the user asked.
@@ -83,23 +83,36 @@ pub fn progress_counts_only_what_i_asked(db: State, other: State, user: User) ->
   claim result
 
   asked = access.own_open_questions(db, user)
-  mine = agrees(db, other, it => {
+  mine = agrees(db, other, user, it => {
     asked.map(id => (it.handoffs.count_under(id), it.holder_count(id)))
   })
 
-  shown = agrees(db, other, it => spread.of_mine(user, it))
+  shown = agrees(db, other, user, it => spread.of_mine(user, it))
   proof_only(if mine { shown })
 }
 
 // Whether `query` ends the same way when `db` is given the handoffs of `other`.
-fn agrees<T, E>(db: State, other: State, query: fn(State) -> T fails E) -> ProofOnly<Bool> {
+fn agrees<T, E>(
+  db: State,
+  other: State,
+  user: User,
+  query: fn(State) -> T fails E,
+) -> ProofOnly<Bool> {
+  // The helpers come with them, and a user may see their own choices.
+  if db.helpers.get(user.id)?.choices != other.helpers.get(user.id)?.choices {
+    return proof_only(true)
+  }
+
   (first, second) = (ending(db, query), ending(with_handoffs_of(other, db), query))
   proof_only(identical(first, second))
 }
 
+// A note shows that its writer passed, and a turn shows that its helper was just asked.
 fn with_handoffs_of(other: State, db: State) -> State {
   var changed = copy db
   changed.handoffs = copy other.handoffs
+  changed.pass_notes = copy other.pass_notes
+  changed.helpers = copy other.helpers
   changed
 }
 
