@@ -42,7 +42,8 @@ No mutation or job can break these rules, even one that's added later. They're i
 **That things do happen**
 - A question is accepted under any topic that isn't archived. When it's asked or sent on, it goes to three more people, or else to everyone who could take it.
 - A holder's pass is accepted. Passing or answering takes the question out of their inbox.
-- The table of who may do what to a question allows just what NOTES.md does (src/access.stet). That each route consults it is only tested.
+- Accepting credits the author whom the asker chose, for the answer as they read it.
+- The table of who may do what to a question allows just what NOTES.md does (src/access.stet), and so does the check that the routes call. That each route calls it is only tested.
 
 **Who sees what**
 - No query's reply or refusal depends on who else has had a question or passed on it, unless the user asked that question (src/privacy.stet). That covers the notes and everyone's turn too. A query that's added later isn't covered until it's listed there. Nor is the admins' list of people, the order of someone's own inbox, or how many circles a question has reached and whether it's waiting.

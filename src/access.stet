@@ -91,6 +91,9 @@ spec fn is_entitled(user: User, question: Question, action: Action) -> Bool {
 
 // Returns the question if `user` may do `action` to it. Otherwise the page shows why they may not.
 pub fn question(db: State, user: User, id: Str, action: Action) -> Question {
+  claim succeeds == (db.questions.row(id) is some(asked) and is_entitled(user, asked, action))
+  claim if succeeds { db.questions.row(id) == result }
+
   saved = db.questions.get(id) else fail calls.not_found("There's no such question.")
   if refusal(user, saved, action) is some(reason) { fail calls.forbidden(reason) }
   saved

@@ -108,6 +108,12 @@ export mutation comment(
 }
 
 export mutation accept(user: User, edit db: State, edit tx: Tx, id: Text, seen: Seen<Offer>) {
+  // The credit goes to the one whom the asker chose, for the words that they read.
+  claim if succeeds {
+    db.questions.row(id)?.status == :solved(seen.value.author_id)
+      and db.answers.row((id, seen.value.author_id))?.text == seen.value.text
+  }
+
   question = access.question(db, user, id, :accept)
   author_id = seen.value.author_id
   seen.check_unchanged(Offer { author_id, text: find(db, id, author_id).text })

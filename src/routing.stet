@@ -162,6 +162,7 @@ pub fn note_answer(edit db: State, edit tx: Tx, id: Str, question: Question, aut
 // Marks a question as solved or withdrawn, and takes it out of every inbox.
 pub fn close(edit db: State, edit tx: Tx, id: Str, question: Question, status: Status) {
   proved require status is not :open
+  claim routing_spec.turns_follow_handoffs(old db, db)
 
   held = db.handoffs.all_with_key(it => it.held_question, id).keys()
   release(edit db, held)

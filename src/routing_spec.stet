@@ -77,7 +77,7 @@ spec fn handoffs_are_only_added(before: State, after: State) -> Bool {
   }
 }
 
-spec fn turns_follow_handoffs(before: State, after: State) -> Bool {
+pub spec fn turns_follow_handoffs(before: State, after: State) -> Bool {
   (earlier, latest) = (before.handoffs.count_in(:all), after.handoffs.count_in(:all))
   earlier <= latest and every id: Text {
     if was_handed_something(before, after, id) {
