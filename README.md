@@ -27,6 +27,7 @@ No mutation or job can break these rules, even one that's added later. They're i
 - No single change puts questions in more than 63 inbox places. That everything left over goes out afterward is only tested.
 - Whoever is handed a question goes to the back of the line, and nothing else moves anyone in it.
 - A holder keeps a question until they answer or pass, it closes, or they're disabled.
+- A question keeps the time that it was asked, and only a new answer marks it as no longer spreading.
 - Someone who is recorded as having answered a question has an answer to it.
 - Only an admin marks someone as disabled or enabled, and disabling them empties their inbox.
 - A solved or withdrawn question is in nobody's inbox, and its wording and answers don't change.

@@ -39,6 +39,7 @@ pub fn send_to_next_circle(edit db: State, edit tx: Tx, id: Str) {
     invariant db.handoffs.count_in(:under(id)) == (old db).handoffs.count_in(:under(id)) + added
     invariant handed_out(old db, db) == added
     invariant sent.status is :open and sent.topic_id == question.topic_id
+    invariant sent.pace is not :resting
 
     helper_id = choosing.best_helper(db, id, question) else break
     hand_over(edit db, id, question, helper_id, handoff)

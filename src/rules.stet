@@ -142,6 +142,17 @@ pub fn holders_keep_questions(before: State, after: State, tx: Tx) -> Bool {
   })
 }
 
+// Nothing sends a resting question on but its asker, and those that wait go by when they were
+// asked.
+pub fn questions_keep_moving(before: State, after: State, tx: Tx) -> Bool {
+  after.questions.all_changes(before.questions, (id, was, new_row) => {
+    now = new_row else return true
+    has_stopped = now.pace is :resting and was?.pace != :resting
+    is_answered = after.answers.has((id, tx.user_id)) and not before.answers.has((id, tx.user_id))
+    now.asked_at == (was?.asked_at else tx.now) and (is_answered or not has_stopped)
+  })
+}
+
 pub fn passes_are_own(before: State, after: State, tx: Tx) -> Bool {
   notes_are_own = after.pass_notes.all_changes(
     before.pass_notes,

@@ -210,6 +210,19 @@ test "a pass is the helper's own, and its note is for the asker" {
   expect broken_by("ann", db => db.handoffs.put(("q2", "bo"), passed)) == rule
 }
 
+test "a question keeps its place in the queue, and only a new answer puts it to rest" {
+  rule = "a question keeps its place in the queue, and only a new answer puts it to rest"
+  resting = Question { ..anns, pace: :resting }
+  expect broken_by("di", db => {
+    db.answers.put(("q1", "di"), friday)
+    db.questions.put("q1", resting)
+  }) is none
+
+  expect broken_by(each("ann", "ed", ""), db => db.questions.put("q3", resting)) == rule
+  moved = Question { ..anns, asked_at: anns.asked_at + 1h }
+  expect broken_by("ann", db => db.questions.put(each("q1", "new"), moved)) == rule
+}
+
 test "a closed question is in nobody's inbox" {
   rule = "a closed question is in nobody's inbox"
   expect broken_by("ann", db => db.questions.put("q2", Question { ..anns, status: :withdrawn }))

@@ -189,6 +189,12 @@ pub State is saved_state.Stored {
     )
     proved require kept_holders
 
+    kept_moving = tx.keeps_rule(
+      "a question keeps its place in the queue, and only a new answer puts it to rest",
+      rules.questions_keep_moving(before, after, tx),
+    )
+    proved require kept_moving
+
     kept_inboxes_clear = tx.keeps_rule(
       "a closed question is in nobody's inbox",
       rules.closing_clears_inboxes(before, after),
