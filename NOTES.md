@@ -1,7 +1,12 @@
 # Notes
 
 ## Open questions
-None.
+- **Should there be a limit on how much one person asks?** There's none. A member with a script can fill every inbox in a company of 3,000 in about a minute, and everyone else's questions then wait behind theirs. Disabling them doesn't help, since a curator has to withdraw each question. They can also use up the server's memory, or slow everyone's searches, to three seconds with 20,000 of the longest questions. The alternative is a limit on a person's open questions and on how many they ask in a day, with a disabled person's questions withdrawn.
+- **Is 100 comments from one person on one question the right limit?** Without one, a member could make any question's page too large to open. The alternative is to show comments a page at a time, which wouldn't limit their emails.
+- **Is ann+2@ the same employee as ann@?** For now each address is its own person. So Ann can answer her question from a second account, accept that answer, and make that account an expert. The alternative is to refuse a + in an address that joins uninvited, which wouldn't stop other aliases.
+- **Should an admin's invitations end when they're disabled or demoted?** For now a link works for its week. So a departing admin who invited another address of theirs as an admin can come back, unless someone withdraws it on the People screen. The alternative is to withdraw their invitations for them.
+- **May the server's log show who passed?** It has the account's id and the question's id for each pass, though not the note. So whoever reads the log sees what rule 10 keeps from the app's users. The alternative is to log no ids of what was changed, which would also hide whom an admin disabled.
+- **Should a curator be able to take down an answer, a comment or a solved question?** For now nobody can, even if it has a password in it, except by withdrawing a question that's still open. The alternative is an exception to rule 6.
 
 ## Rules that always hold
 1. A question never goes to the person who asked it.
@@ -40,7 +45,7 @@ Who may see and do what:
 - Answering a question or passing on it takes it out of the inbox, which makes room.
 - A question goes to the next circle by itself when the last person who holds it passes. It also does after 24 hours with no answer, but only as far as a third circle.
 - An answer stops a question from spreading by itself, until the asker sends it on.
-- If nobody is available, a question waits, and goes out as soon as someone is. The oldest goes first. If room opens for more than 20 at once, the rest follow within seconds, and a new question may take one of those places first.
+- If nobody is available, a question waits, and goes out as soon as someone is. The oldest goes first. If room opens for more than 20 questions at once, the rest follow within seconds, and a new question may take one of those places first.
 - Someone who passed can still answer from the board.
 - Answering from the board doesn't count as being asked. It costs no turn, and puts nobody in a circle or in the number reached.
 - Someone who has answered a question isn't available for it, however it goes out, so the next best person takes that place. Someone who has only commented is still available.

@@ -14,7 +14,7 @@ Open the address that it prints, sign in as that admin, and add a topic. Colleag
 Admins name curators on the People screen. Any admin can demote or disable another.
 
     stet prove          # proves the claims
-    stet test           # runs the tests; add --scripts to open the built app in Chromium too
+    stet test           # runs the tests; add --scripts to flood the built app, and open it in Chromium
     stet accept         # records the saved types, after they change
     stet release        # writes a release of the server, with the page in it, to out/
 
@@ -24,7 +24,7 @@ No mutation or job can break these rules, even one that's added later. They're i
 - A question is never handed to someone who has already answered it.
 - A question never returns to someone who passed on it, or to any other inbox that it has left.
 - Whoever is handed a question is then within their limit.
-- No single change puts questions in more than 63 inbox places. That everything left over goes out afterward is only tested.
+- No single change puts questions in more than 63 inbox places. That what's left over goes out afterward is only tested.
 - Whoever is handed a question goes to the back of the line, and nothing else moves anyone in it.
 - A holder keeps a question until they answer or pass, it closes, or they're disabled.
 - A question keeps the time that it was asked, and only a new answer marks it as no longer spreading.
@@ -64,6 +64,7 @@ No mutation or job can break these rules, even one that's added later. They're i
 - That someone whose account is disabled is marked so, and that someone who is only invited is handed nothing.
 - That no mutation's reply tells others whom a question went to or who passed, and that no mail tells who passed. That no route shows them whether it was sent on, a withdrawn question or an email address (src/access.tests).
 - Seven races, which `--thorough` runs some 200 times each in varying orders (src/routing.tests and src/answers.tests).
+- That the board keeps working after one member has posted 7,000 of the longest questions, or all the comments that they can (test/floods.mjs).
 - Accounts, emails, search, and everything on the screens.
 
 ## Finding your way
@@ -80,6 +81,8 @@ The board is a list and not a data table, since it's a feed that has just one or
 
 ## Putting it online
 Stet's pages are experimental, and `stet doc KNOWN.pages` lists their known bugs.
+
+Each circle ranks the whole company while other saves wait. With 3,000 people, that measured about 15 ms, and the slowest change under a second. It grows in step with the company, and a change is refused after ten seconds, so measure it before you go past some 20,000 people.
 
 For a hosting service, run `stet release --verify --target x86_64-linux-gnu` and then `stet deploy docker`, which adds a Dockerfile and out/backup. Ship everything in out/, and give it these settings. `stet doc DEPLOY BACKUPS` has the rest.
 - HOST=0.0.0.0 serves other machines, and PORT is 8080 by default. HOSTS lists the names that people call it by, separated by commas, such as notes.example.com or a router's nas.lan or nas.fritz.box. The server refuses any other, apart from an address or a local name such as localhost.
