@@ -1,6 +1,6 @@
 import test_tabs { open_tab }
-import server/scenarios { TestClient, anonymous, checkpoint }
-import ./account { mailed_code, signed_in }
+import server/scenarios { TestClient, anonymous, checkpoint, wait }
+import ./account { joined, mailed_code, signed_in }
 import ./main { play }
 import ./people
 import ./reset
@@ -61,5 +61,61 @@ test "an admin can disable another, even the first, but not themselves" with sce
     ann.send(Server.people.set_disabled(id_of(ann, "admin"), true))
     expect first.send(Server.people.list()) fails e and e.kind is :signed_out
     expect ann.send(Server.people.set_disabled(ann_id, true)) fails e and e.kind is :forbidden
+  })
+}
+
+// ## Invitations whose sender has left
+
+// Returns the code in the link that's mailed.
+fn invites(sender: TestClient, name: Str, role: Role = :member) -> Text {
+  since = checkpoint()
+  sender.send(Server.people.invite(name, "{name}@example.com", role))
+  mailed_code(name, since)
+}
+
+// Tries to accept an invitation.
+fn link_works(code: Str) -> Bool {
+  anonymous().send(Server.reset.set_password(code, "a-password")) catch refusal {
+    expect refusal.code == "bad-link"
+    return false
+  }
+
+  true
+}
+
+test "an admin's unaccepted invitations are withdrawn when they're disabled or demoted"
+    with scenarios, test_tabs {
+  play(() => {
+    (admin, bo, cy) = (signed_in("admin"), joined("bo"), joined("cy"))
+    for name in ["bo", "cy"] {
+      admin.send(Server.people.set_role(id_of(admin, name), :admin))
+    }
+
+    (wes, xia) = (invites(bo, "wes", :admin), invites(bo, "xia"))
+    expect link_works(invites(bo, "yan"))
+    _ = invites(bo, "zoe")
+    zoe = invites(cy, "zoe")
+
+    office = admin.open_tab("/people")
+    (leave, come_back) = each(("Disable", "Enable"), ("Make curator", "Make admin"))
+    for choice in [leave, come_back] {
+      office.click("Change bo@example.com")
+      office.click(choice)
+      expect not link_works(wes) and not link_works(xia)
+      expect ["wes", "xia", "yan", "zoe"].filter(name => office.is_visible("{name}@example.com"))
+        == ["yan", "zoe"]
+
+      wait(11m)  // No second link would be sent any sooner.
+      since = checkpoint()
+      for name in ["wes", "xia", "cy"] {
+        anonymous().send(Server.reset.send_link("{name}@example.com"))
+      }
+
+      wait(20s)
+      expect since.outgoing_calls("MAIL").size == 1 and since.outgoing_calls("MAIL cy@").size == 1
+    }
+
+    expect signed_in("yan").send(Server.account.me()).name == "yan"
+    expect link_works(zoe)
   })
 }
