@@ -1,5 +1,5 @@
 import test_tabs { open_tab }
-import server/scenarios { TestClient, anonymous, checkpoint, wait }
+import server/scenarios { TestClient, anonymous, checkpoint, kill, start, wait }
 import ./account { joined, mailed_code, signed_in }
 import ./main { play }
 import ./people
@@ -117,5 +117,98 @@ test "an admin's unaccepted invitations are withdrawn when they're disabled or d
 
     expect signed_in("yan").send(Server.account.me()).name == "yan"
     expect link_works(zoe)
+  })
+}
+
+// Ann and Bo begin as admins, and the rest may be invited. The first admin changes their accounts.
+const cast: [Str] = ["ann", "bo", "cy", "di", "ed"]
+
+// Each u8 picks one of the accounts that there are by then.
+type Step = use_link(u8) | withdraw(u8) | set_role(u8, Role) | set_disabled(u8, Bool) | restart
+
+// `sender` is there until they accept.
+data Account { role: Role, is_disabled: Bool = false, sender: Text? = none }
+
+// The accounts that there should be, and the last link that each address was sent.
+data Roster { accounts: Map<Text, Account> = Map(), links: Map<Text, Text> = Map() }
+
+fn pick(names: [Text], choice: u8) -> Text { names[choice % names.size] }
+
+fn Roster.enabled_admins(self) -> List<Text> {
+  @accounts.keys().filter(name => @accounts.get(name) == Account { role: :admin }) + ["admin"]
+}
+
+fn Roster.invite(edit self, sender: Str, name: Str, role: Role) {
+  if @accounts.get(name) is some(account) and (account.sender is none or account.is_disabled) {
+    return
+  }
+
+  @links[name] = invites(signed_in(sender), name, role)
+  @accounts[name] = Account { role, sender }
+}
+
+fn Roster.use_link(edit self, name: Str) {
+  code = @links.swap_remove(name) else return
+  expect link_works(code) == @accounts.has(name)
+  if edit @accounts.get(name) is some(account) { account.sender = none }
+}
+
+fn Roster.step(edit self, admin: TestClient, step: Step) {
+  names = @accounts.keys()
+  match step {
+    :use_link(who) => @use_link(pick(names, who))
+    :withdraw(who) => {
+      name = pick(names, who)
+      if @accounts[name].sender is none { return }
+      admin.send(Server.people.withdraw(id_of(admin, name)))
+      _ = @accounts.swap_remove(name)
+    }
+    :set_role(who, role) => {
+      name = pick(names, who)
+      admin.send(Server.people.set_role(id_of(admin, name), role))
+      @accounts[name].role = role
+    }
+    :set_disabled(who, is_disabled) => {
+      name = pick(names, who)
+      admin.send(Server.people.set_disabled(id_of(admin, name), is_disabled))
+      @accounts[name].is_disabled = is_disabled
+      if is_disabled { _ = @links.swap_remove(name) }  // That ends their own link.
+    }
+    :restart => {
+      kill()
+      start([])
+    }
+  }
+
+  admins = @enabled_admins()
+  @accounts.retain((_, account) => account.sender is not some(sender) or admins.has(sender))
+}
+
+// Each round begins with an invitation, so that there are some to lose.
+data Round { sender: u8, invitee: u8, role: Role, steps: [Step; 3] }
+
+test "an invitation lasts for just as long as its last sender stays an enabled admin" (
+  rounds: [Round; 8],
+) with scenarios {
+  set_time_limit(5m)
+  play(() => {
+    var roster = Roster {}
+    admin = signed_in("admin")
+    for name in cast[..2] {
+      _ = invited(name, :admin)
+      roster.accounts[name] = Account { role: :admin }
+    }
+
+    for Round { sender, invitee, role, steps } in rounds {
+      roster.invite(pick(roster.enabled_admins(), sender), cast[2 + invitee % 3], role)
+      for step in steps {
+        roster.step(admin, step)
+        listed = admin.send(Server.people.list()).filter(it => it.may_change)
+        expect listed.map(it => (it.name, it.is_invited)).sorted()
+          == roster.accounts.map((name, it) => (name, it.sender is not none)).sorted()
+      }
+    }
+
+    for name in cast { roster.use_link(name) }
   })
 }
