@@ -11,7 +11,7 @@ It's written in Stet. Its tests and `stet run --watch` need Node 22.15 or later.
 
 Open the address that it prints, sign in as that admin, and add a topic. Colleagues join with a code that's mailed to them, and `stet run` prints the mail. The server starts with no settings too, but then nobody can add a topic.
 
-Admins name curators on the People screen. Any admin can demote or disable another.
+Admins name curators on the People screen. Any admin can demote or disable another, which withdraws that admin's unaccepted invitations. **An invitation that was saved before senders were recorded stays,** since nobody knows whose it is. Withdraw it on the People screen, or send it again to make it yours.
 
     stet prove          # proves the claims
     stet test           # runs the tests; add --scripts to flood the built app, and open it in Chromium
@@ -55,6 +55,7 @@ No mutation or job can break these rules, even one that's added later. They're i
 
 ## What's checked as it runs
 - That only an admin sets someone else's name is checked on every save, and isn't proved.
+- So is this: no change demotes or disables an admin and leaves an invitation that's recorded as theirs. That inviting makes that record, and that a withdrawn link is refused, are only tested (src/people.tests).
 - A new release checks all the saved rows, and doesn't start if an "answered" has no answer, or someone's turn is later than the latest handoff.
 
 ## What's only tested
@@ -63,7 +64,7 @@ No mutation or job can break these rules, even one that's added later. They're i
 - That the asker is shown everyone whom their question has reached, each in the right circle.
 - That someone whose account is disabled is marked so, and that someone who is only invited is handed nothing.
 - That no mutation's reply tells others whom a question went to or who passed, and that no mail tells who passed. That no route shows them whether it was sent on, a withdrawn question or an email address (src/access.tests).
-- Seven races, which `--thorough` runs some 200 times each in varying orders (src/routing.tests and src/answers.tests).
+- Races, which `--thorough` runs some 200 times each in varying orders.
 - That the board keeps working after one member has posted 7,000 of the longest questions, or all the comments that they can (test/floods.mjs).
 - Accounts, emails, search, and everything on the screens.
 

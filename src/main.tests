@@ -2,9 +2,12 @@
 import server/scenarios
 import ./account { joined }  // so that stet eval has it
 
-// Starts the server and runs a scene. Put any settings that the server needs here, as in "LIMIT=5".
-pub fn play(scene: fn()) {
-  settings: [Str] = [
+// Starts the server and runs a scene.
+pub fn play(scene: fn()) { scenarios.run(main, settings: settings_for_scenes(), scene) }
+
+// Put any settings that the server needs here, as in "LIMIT=5".
+pub fn settings_for_scenes() -> List<Text> {
+  [
     "ADMIN_EMAIL=admin@example.com",
     "ADMIN_PASSWORD=a-password",
     "COMPANY_DOMAIN=example.com",
@@ -12,6 +15,4 @@ pub fn play(scene: fn()) {
     "MAIL_FROM=app@example.com",
     "SITE_URL=https://app.example",
   ]
-
-  scenarios.run(main, settings: settings, scene)
 }

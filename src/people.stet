@@ -14,6 +14,7 @@ import ./roles
 import ./roles { Role }
 import ./routing
 import ./rows/helper { Choices, Helper }
+import ./rows/invitation { SentInvitation }
 import ./state { database, State }
 
 // If the role went to whoever joined first, a stranger could take over a new server. If no admin
@@ -72,17 +73,31 @@ Invitation is backend.Change {
     member = password_reset.invite(edit tx, @email, members.as_staff(staff), database)
     members.set_role(edit tx, member.id, @role.rank(), members.as_staff(staff), database)
     db.names.put(member.id, @name)
+    db.invitations.put(member.id, SentInvitation { sender_id: staff.id })
   }
 }
 
 // Removes someone who hasn't accepted, which ends their link and frees their address.
 export mutation withdraw(staff: Staff, edit db: State, edit tx: Tx, id: Text) {
-  members.withdraw_invitation(edit tx, id, members.as_staff(staff), database)
-  db.names.remove(id)
+  remove_invitee(staff, edit db, edit tx, id)
 }
 
-export mutation set_role(staff: Staff, edit _db: State, edit tx: Tx, id: Text, role: Role) {
+fn remove_invitee(staff: Staff, edit db: State, edit tx: Tx, id: Str) {
+  members.withdraw_invitation(edit tx, id, members.as_staff(staff), database)
+  db.names.remove(id)
+  db.invitations.remove(id)
+}
+
+// Otherwise an admin who leaves could come back by a link that they had sent to themselves.
+fn withdraw_all_sent_by(staff: Staff, edit db: State, edit tx: Tx, sender_id: Str) {
+  for id in db.invitations.all_with_key(it => it.sender, sender_id).keys() {
+    remove_invitee(staff, edit db, edit tx, id)
+  }
+}
+
+export mutation set_role(staff: Staff, edit db: State, edit tx: Tx, id: Text, role: Role) {
   members.set_role(edit tx, id, role.rank(), members.as_staff(staff), database)
+  if role is not :admin { withdraw_all_sent_by(staff, edit db, edit tx, id) }
 }
 
 // For someone who has left. They're signed out and can't sign in, and their rows stay.
@@ -95,6 +110,7 @@ export mutation set_disabled(
 ) {
   if is_disabled {
     members.disable(edit tx, id, members.as_staff(staff), database)
+    withdraw_all_sent_by(staff, edit db, edit tx, id)
   } else {
     members.enable(edit tx, id, members.as_staff(staff), database)
   }

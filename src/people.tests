@@ -1,5 +1,7 @@
+import sim
+import tasks
 import test_tabs { open_tab }
-import server/scenarios { TestClient, anonymous, checkpoint, kill, start, wait }
+import server/scenarios { TestClient, anonymous, checkpoint, kill, move_clock, start, wait }
 import ./account { joined, mailed_code, signed_in }
 import ./main { play }
 import ./people
@@ -74,7 +76,7 @@ fn invites(sender: TestClient, name: Str, role: Role = :member) -> Text {
 }
 
 // Tries to accept an invitation.
-fn link_works(code: Str) -> Bool {
+pub fn link_works(code: Str) -> Bool {
   anonymous().send(Server.reset.set_password(code, "a-password")) catch refusal {
     expect refusal.code == "bad-link"
     return false
@@ -105,7 +107,7 @@ test "an admin's unaccepted invitations are withdrawn when they're disabled or d
       expect ["wes", "xia", "yan", "zoe"].filter(name => office.is_visible("{name}@example.com"))
         == ["yan", "zoe"]
 
-      wait(11m)  // No second link would be sent any sooner.
+      move_clock(11m)  // No second link would be sent any sooner.
       since = checkpoint()
       for name in ["wes", "xia", "cy"] {
         anonymous().send(Server.reset.send_link("{name}@example.com"))
@@ -117,6 +119,21 @@ test "an admin's unaccepted invitations are withdrawn when they're disabled or d
 
     expect signed_in("yan").send(Server.account.me()).name == "yan"
     expect link_works(zoe)
+  })
+}
+
+test "nobody is left invited by an admin who is disabled just as they invite" (_: sim.Seed)
+    with scenarios {
+  play(() => {
+    (admin, (bo, bo_id)) = (signed_in("admin"), invited("bo", :admin))
+    requests = [
+      admin.new_call(Server.people.set_disabled(bo_id, true)),
+      bo.new_call(Server.people.invite("wes", "wes@example.com", :admin)),
+    ]
+
+    replies = simulate(only: [], () => tasks.map_index(requests.size, i => requests[i].send()))
+    expect replies[0].status() == 200
+    expect admin.send(Server.people.list()).map(it => it.name) == ["Admin", "bo"]
   })
 }
 

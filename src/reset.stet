@@ -14,6 +14,8 @@ export mutation send_link(edit session: Session, email: Text) by anyone {
 // A link works once. This signs the member out everywhere, and doesn't sign them in.
 export mutation set_password(edit session: Session, code: Text, password: Password) by anyone {
   backend_password_reset.finish(session, code, password, database, (draft, member) => {
+    draft.state.invitations.remove(member.id)
+
     // Someone who was invited becomes a helper only now, so that no question waits on a person who
     // may never come.
     routing.add_helper(edit draft.state, edit draft.tx, member.id)

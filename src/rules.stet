@@ -12,6 +12,24 @@ pub fn names_are_own(before: State, after: State, tx: Tx) -> Bool {
     or after.names.all_changes(before.names, (id, _, _) => id == tx.user_id)
 }
 
+// This can be broken by saving or forgetting an invitation, or by demoting or disabling its sender.
+pub fn invitations_have_senders(before: State, after: State, tx: Tx) -> Bool {
+  are_recorded = after.invitations.all_changes(before.invitations, (id, _, new_row) => {
+    now = new_row else return tx.members.get(id)?.invited != true
+    now.sender_id == tx.user_id and tx.role >= Role.admin.rank()
+  })
+
+  are_recorded
+    and tx.members.new_roles().all(it => it.role >= Role.admin.rank() or has_none_out(after, it.id))
+    and after.helpers.all_changes(before.helpers, (id, _, now) => {
+      now?.is_disabled != true or has_none_out(after, id)
+    })
+}
+
+fn has_none_out(db: State, sender_id: Str) -> Bool {
+  db.invitations.count_by(it => it.sender, sender_id) == 0
+}
+
 pub fn choices_are_own(before: State, after: State, tx: Tx) -> Bool {
   after.helpers.all_changes(before.helpers, (id, was, now) => {
     was is none or id == tx.user_id or was?.choices == now?.choices

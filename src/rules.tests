@@ -1,12 +1,15 @@
 // These tests break each rule on purpose. The mutations never do, so nothing else would notice if a
 // rule were weakened or removed.
+import server/members
 import server/private_rows { Private }
 import server/saved_state
 import ./rows/answer { Answer, Comment }
 import ./rows/handoff { Handoff }
 import ./rows/helper { Choices, Helper }
+import ./rows/invitation { SentInvitation }
 import ./rows/question { Question, Wording }
 import ./rows/topic { Label, Topic }
+import ./state { database }
 
 const payroll = Topic { label: Label { name: "Payroll", about: "" } }
 
@@ -87,6 +90,31 @@ test "only an admin can set someone else's name" {
   expect broken_by("bo", :admin, db => db.names.put("ann", "Ann")) is none
   expect broken_by("bo", each(:member, :curator), db => db.names.put("ann", "Ann"))
     == "only an admin can set someone else's name"
+}
+
+test "an invitation only lasts while its sender is an enabled admin" {
+  rule = "an invitation only lasts while its sender is an enabled admin"
+  from_di = SentInvitation { sender_id: "di" }
+  expect broken_by("di", :admin, db => db.invitations.put("new", from_di)) is none
+  expect broken_by("di", :curator, db => db.invitations.put("new", from_di)) == rule
+  expect broken_by("ann", :admin, db => db.invitations.put("new", from_di)) == rule
+
+  var before = starting_state(), tx = saved_state.fake_tx("ann", Moment.epoch(), Role.admin.rank())
+  sender = members.add_account(edit tx, "bo@example.com", members.no_password(), database)
+  invitee = members.add_account(edit tx, "wes@example.com", members.no_password(), database)
+  before.helpers.insert(sender.id, Helper {})
+  before.invitations.insert(invitee.id, SentInvitation { sender_id: sender.id })
+  var after = copy before
+  match each("disable", "demote", "forget") {
+    "disable" => set_disabled(edit after, sender.id, true)
+    "demote" => members.set_role(edit tx, sender.id, 1, members.allowed_by_app(), database)
+    else => after.invitations.remove(invitee.id)
+  }
+
+  expect not invitations_have_senders(before, after, tx)
+  members.remove_account(edit tx, invitee.id, members.allowed_by_app(), database)
+  after.invitations.remove(invitee.id)
+  expect invitations_have_senders(before, after, tx)
 }
 
 test "only curators change topics, and none is removed" {

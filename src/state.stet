@@ -9,6 +9,7 @@ import ./roles { Role }
 import ./rows/answer { Answer, Comment, CommentIndexes }
 import ./rows/handoff { Handoff, HandoffIndexes, PassNote }
 import ./rows/helper { Helper }
+import ./rows/invitation { InvitationIndexes, SentInvitation }
 import ./rows/question { Question, QuestionIndexes }
 import ./rows/topic { Topic, TopicIndexes }
 import ./rules
@@ -22,6 +23,8 @@ pub type State {
   // By user id. Show these to others, and not email addresses.
   pub names: store.Table<Text, UserName> = store.Table(),
   pub helpers: store.Table<Text, Helper> = store.Table(),  // by user id
+  pub invitations: store.Table<Text, SentInvitation, store.InMemory, InvitationIndexes> =
+    store.Table(),
   pub topics: store.Table<Text, Topic, store.InMemory, TopicIndexes> = store.Table(),
   pub questions: store.Table<Text, Question, store.InMemory, QuestionIndexes> = store.Table(),
 
@@ -84,6 +87,7 @@ pub State is saved_state.Stored {
     State {
       names: _,
       helpers: _,
+      invitations: _,
       topics: _,
       questions: _,
       handoffs: _,
@@ -95,6 +99,11 @@ pub State is saved_state.Stored {
     tx.guard_rule(
       "only an admin can set someone else's name",
       rules.names_are_own(before, after, tx),
+    )
+
+    tx.guard_rule(
+      "an invitation only lasts while its sender is an enabled admin",
+      rules.invitations_have_senders(before, after, tx),
     )
 
     kept_choices = tx.keeps_rule(
