@@ -46,6 +46,7 @@ export mutation join(
 
   if not anyone_may_join { fail calls.forbidden("You need an invitation to join.") }
   check_works_here(email)
+  check_has_no_plus(email)
   account_mail.check_can_send()
   backend.sign_up_with_code(edit session, email, password, code, database, (draft, user) => {
     draft.state.names.insert(user.id, name)
@@ -58,6 +59,16 @@ fn check_works_here(email: Str) {
   domain = (Env.get("COMPANY_DOMAIN") else "").trim().lower_ascii()
   if not domain.is_empty() and not email.trim().lower_ascii().ends_with("@{domain}") {
     fail calls.invalid("Join with your address at {domain}.", field: "email")
+  }
+}
+
+// Mail for ann+2@ usually goes to ann@, so Ann could accept her own answers from a second account.
+fn check_has_no_plus(email: Str) {
+  if email.cut('@').0.has('+') {
+    fail calls.invalid(
+      "An address with a + can only join by invitation, since it could be a second account.",
+      field: "email",
+    )
   }
 }
 

@@ -1,7 +1,8 @@
 // Scenes get their users from `joined`, `signed_in` and `join_by_form`, and from people.tests.
 import test_tabs { BrowserTab, open_tab }
 import server/scenarios {
-  Checkpoint, Reply, TestClient, anonymous, as_user, becomes_true, checkpoint, last_as_reply,
+  Checkpoint, Reply, TestClient, anonymous, as_user, becomes_true, checkpoint, consistently,
+  last_as_reply,
 }
 import ./main { play }
 import ./people { invited }
@@ -98,5 +99,26 @@ test "only an address at the company's domain can join" with scenarios {
       expect anonymous().send(Server.account.join("Eve", email, "a-password", none)) fails e
         and e.message == "Join with your address at example.com."
     }
+  })
+}
+
+test "an address with a + can't join uninvited, but can be invited" with scenarios, test_tabs {
+  play(() => {
+    reason = "An address with a + can only join by invitation, since it could be a second account."
+    (tab, since) = (open_tab("/"), checkpoint())
+    tab.click("Create an account")
+    tab.type("Email", "ann+2@example.com")
+    tab.type("Name", "Ann")
+    tab.type("Password", "a-password")
+    tab.click("Join")
+    expect tab.is_visible(reason)
+
+    // An earlier release may have mailed them a code.
+    for name in ["ann+2", "+ann", "ann+"] {
+      expect post_join(name, "abcd-efgh-jkmn").contains(reason)
+    }
+
+    expect consistently(20s, () => since.outgoing_calls("MAIL").is_empty())
+    expect invited("ann+2").0.send(Server.account.me()).name == "ann+2"
   })
 }
