@@ -65,7 +65,7 @@ No mutation or job can break these rules, even one that's added later. They're i
 - That someone whose account is disabled is marked so, and that someone who is only invited is handed nothing.
 - That no mutation's reply tells others whom a question went to or who passed, and that no mail tells who passed. That no route shows them whether it was sent on, a withdrawn question or an email address (src/access.tests).
 - Races, which `--thorough` runs some 200 times each in varying orders.
-- That the board keeps working after one member has posted 7,000 of the longest questions, or all the comments that they can (test/floods.mjs).
+- That the board keeps working behind 7,200 of the longest questions, or after a member has left all the comments that they can (test/floods.mjs). That someone with 7,000 of their own can still list them (src/spread.tests).
 - Accounts, emails, search, and everything on the screens.
 
 ## Finding your way

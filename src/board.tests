@@ -54,8 +54,11 @@ test "a search needs every word, in a question or its answers, in any case"
 test "the second page starts where the first ends, and a search starts over"
     with scenarios, test_tabs {
   play(() => {
-    firm = Company("ann")
-    for number in 1..=27 { _ = firm.ask("ann", "Q{number}") }
+    firm = Company("ann bo")
+    for number in 1..=27 {
+      _ = firm.ask(if number % 2 == 0 { "ann" } else { "bo" }, "Q{number}")
+    }
+
     tab = firm.of("ann").open_tab("/questions")
     expect titles(tab).size == 25 and titles(tab)[24] == "Q3"
     tab.click("Older questions")

@@ -295,10 +295,14 @@ test "every place that a widely held question frees is filled, oldest first, eve
     for name in helpers { firm.set_limit(name, 1) }
     wide = firm.ask("ann")
     for circles in 1..42 {
+      move_clock(2h)  // This keeps her under 20 a day.
       firm.of("ann").send(Server.spread.widen(wide, Seen.of(circles)))
     }
 
-    waiting = List.filled_by(43, _ => firm.ask("ann"))
+    waiting = List.filled_by(43, _ => {
+      move_clock(2h)
+      firm.ask("ann")
+    })
 
     firm.of("ann").send(Server.questions.withdraw(seen_question(wide)))
     if each(false, true) {

@@ -1,8 +1,12 @@
+import tasks
 import test_tabs { css, wait }
+import server/backend { fake_user }
 import server/scenarios
 import ./account { signed_in }
 import ./company { Company }
 import ./main { play }
+import ./rows/question { Question, Wording }
+import ./rows/topic { Label, Topic }
 
 test "the asker follows their question from circle to circle" with scenarios, test_tabs {
   play(() => {
@@ -86,4 +90,18 @@ test "a solved question can't be sent any further" with scenarios {
     widening = Server.spread.widen(firm.solved_by("bo", asker: "ann"), Seen.of(1))
     expect firm.of("ann").send(widening) fails e and e.message.contains("already been solved")
   })
+}
+
+// At 20 a day, that's a year's worth. They take 280 MB, and a request may use 256 MiB.
+test "someone with 7,000 of the longest questions open can still list them" {
+  set_time_limit(2m)
+  var db = State {}
+  db.topics.insert("travel", Topic { label: Label { name: "Travel", about: "" } })
+  wording = Wording { title: "😀".repeat(160), details: "😀".repeat(10_000) }
+  question = Question { asker_id: "eve", topic_id: "travel", wording, asked_at: Moment.epoch() }
+  for number in 0..7_000 { db.questions.insert("{number}", question) }
+
+  saved = Frozen.of(db)
+  limits = tasks.Limits { memory: 256 << 20 }
+  expect tasks.isolated(limits: limits, () => of_mine(fake_user("eve"), saved.value).size) == 7_000
 }

@@ -1,5 +1,5 @@
 #!/usr/bin/env node
-// One member posts the largest input that's accepted, thousands of times, and the board has to keep
+// Members post the largest input that's accepted, thousands of times, and the board has to keep
 // working. This runs the built server, since a scene has no limit on a request's memory.
 import assert from "node:assert/strict";
 import { spawn } from "node:child_process";
@@ -17,10 +17,10 @@ let log = "";
 for (const output of [server.stdout, server.stderr]) output.on("data", (text) => (log += text));
 
 async function logged(pattern, from = 0) {
-  for (let tries = 0; tries < 600; tries++) {
+  for (let tries = 0; tries < 6_000; tries++) {
     const found = log.slice(from).match(pattern);
     if (found) return found;
-    await sleep(100);
+    await sleep(10);
   }
   assert.fail(`the server never logged ${pattern}:\n${log.slice(-2000)}`);
 }
@@ -54,18 +54,30 @@ async function flood(count, post) {
   for (let sent = 0; sent < count; sent += 20) await Promise.all(Array.from({ length: 20 }, post));
 }
 
+// Returns people who have joined, and who are handed nothing.
+async function crowd(size) {
+  const people = [];
+  for (let number = 0; number < size; number++) {
+    const client = await joined(`p${number}`);
+    await client("preferences/set_limit", { limit: 0 });
+    people.push(client);
+  }
+  return people;
+}
+
 const widest = (length) => "😀".repeat(length);
 
-// These questions take 280 MB, and a request may use 256 MiB.
+// These questions take 290 MB, and a request may use 256 MiB. Each person asks their 20 for the day.
 async function floodWithQuestions({ admin, ann, bo, eve, topic_id }) {
   const ask = (client, wording) => client("questions/ask", { topic_id, wording });
   const heldBy = async (client) => (await client("inbox/mine")).questions.map((held) => held.summary.id);
+  const askers = await crowd(360);
   const trains = await ask(ann, { title: "Trains?", details: "" });
   const planes = await ask(ann, { title: "Planes?", details: "" });
   const wording = { title: widest(160), details: widest(10_000) };
   const oldest = [];
   for (let i = 0; i < 4; i++) oldest.push(await ask(eve, wording));
-  await flood(7_000, () => ask(eve, wording));
+  for (const asker of askers) await flood(20, () => ask(asker, wording));
 
   // Bo took the first of Eve's at once, and Ann the first three. Each free place gets the next.
   await bo("inbox/pass", { id: planes, note: "" });
@@ -83,7 +95,7 @@ async function floodWithQuestions({ admin, ann, bo, eve, topic_id }) {
   assert.equal((await heldBy(bo)).length, 5);
 
   assert.equal((await heldBy(await joined("cy"))).length, 3);
-  assert.equal((await eve("spread/of_mine")).length, 7_003);
+  assert.equal((await askers[0]("spread/of_mine")).length, 20);
   const filter = { shelf: "every_question", topic_id: "", search: "pat" };
   assert.equal((await bo("board/list", { filter, before: null })).questions.length, 1);
 }
