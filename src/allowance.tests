@@ -1,0 +1,103 @@
+import calls { Seen }
+import sim
+import tasks
+import test_tabs { css }
+import server/scenarios { checkpoint, kill, move_clock, start }
+import ./account { signed_in }
+import ./answers
+import ./company { Company, asks, seen_question }
+import ./main { play }
+import ./questions
+import ./rows/question { Wording }
+import ./spread
+
+const everyone = "ann bo cy di ed flo gus"
+
+fn Company.ask_and_withdraw(self, name: Str, count: Int) {
+  for _ in 0..count {
+    @of(name).send(Server.questions.withdraw(seen_question(@ask(name))))
+  }
+}
+
+fn refusal(wait: Str) -> Text {
+  "You've asked or sent on 20 times in the last 24 hours. You can go on {wait}"
+}
+
+test "the 21st question or sending on is refused until an earlier one is 24 hours old"
+    with scenarios, test_tabs {
+  play(() => {
+    firm = Company(everyone)
+    first = firm.ask("ann")
+    firm.send_on("ann", first)
+    move_clock(1h)
+    firm.ask_and_withdraw("ann", 18)
+
+    tab = firm.of("ann").open_tab("/questions/{first}")
+    tab.click("Send to the next few")
+    expect tab.is_visible(refusal("in 23 hours, at 09:00."))
+    expect tab.has_text(css(".pace"), "it will go further by itself")
+    tab.visit("/ask?topic={firm.travel}")
+    tab.type("Your question", "Planes?")
+    tab.type("Details", "For Friday.")
+    tab.click("Send it out")
+    expect tab.has_text(css("form"), refusal("in 23 hours, at 09:00."))
+    expect (tab.value("Your question"), tab.value("Details")) == ("Planes?", "For Friday.")
+    expect firm.of("ann").send(Server.spread.of_mine()).size == 1
+    _ = firm.ask("bo")
+
+    kill()
+    start([])
+    expect firm.ask("ann") fails e and e.message.starts_with(refusal("in 23 hours"))
+    move_clock(22h + 59m)
+    expect firm.ask("ann") fails e and e.message.starts_with(refusal("in 1 minute"))
+    move_clock(1m)
+    _ = [firm.ask("ann"), firm.ask("ann")]
+    tab.click("Send it out")
+    expect tab.has_text(css("form"), refusal("in 1 hour, at 10:00."))
+    move_clock(1h)
+    tab.click("Send it out")
+    expect tab.texts(css("h1")) == ["Planes?"]
+  })
+}
+
+test "an admin has the same limit, and questions that only wait count too" with scenarios {
+  play(() => {
+    (travel, admin) = (company.new_topic("Travel"), signed_in("admin"))
+    for _ in 0..20 { _ = asks(admin, travel) }
+    expect asks(admin, travel) fails e and e.message.starts_with(refusal("in 24 hours"))
+  })
+}
+
+test "just one of two tabs gets the last use" (_: sim.Seed) with scenarios {
+  set_time_limit(5m)
+  play(() => {
+    firm = Company(everyone)
+    (ann, id) = (firm.of("ann"), firm.ask("ann"))
+    for _ in 0..18 { _ = firm.ask("ann") }
+    requests = [
+      ann.new_call(Server.questions.ask(firm.travel, Wording { title: "Why?", details: "" })),
+      ann.new_call(Server.spread.widen(id, Seen.of(1))),
+    ]
+
+    replies = simulate(only: [], () => tasks.map_index(requests.size, i => requests[i].send()))
+    expect replies.count(reply => reply.status() == 200) == 1
+    expect replies.count(reply => reply.contains("You can go on in 24 hours")) == 1
+  })
+}
+
+test "someone at the limit can do everything else, and their question still goes on by itself"
+    with scenarios {
+  play(() => {
+    firm = Company(everyone)
+    id = firm.ask("ann")
+    firm.ask_and_withdraw("ann", 19)
+    firm.pass("bo cy di", id)
+    expect firm.holders(id) == "ed flo gus"
+
+    firm.answer("ed", id)
+    ed_id = firm.seen_answer(id, "ed").value.author_id
+    firm.of("ann").send(Server.answers.comment(id, ed_id, "Thanks."))
+    firm.accept("ann", id, "ed")
+    firm.answer("ann", firm.ask("bo"))
+  })
+}
