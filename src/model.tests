@@ -27,6 +27,7 @@ type Step =
   | answer(question: u8, person: u8)
   | solve(question: u8, person: u8)
   | widen(question: u8)
+  | widen_until_refused(question: u8)
   | withdraw(question: u8)
   | join(is_invited: Bool)
   | disable(person: u8)
@@ -34,7 +35,12 @@ type Step =
   | let_hours_pass(is_over_a_day: Bool)
   | restart
 
-data Colleague { limit: Int = 3, is_muted: [Bool; 2] = [false; 2], is_disabled: Bool = false }
+data Colleague {
+  limit: Int = 3,
+  is_muted: [Bool; 2] = [false; 2],
+  is_disabled: Bool = false,
+  uses: List<Duration> = [],  // every time that they've asked or sent on
+}
 
 data Asked {
   id: Text,
@@ -72,6 +78,10 @@ fn Model.open_questions(self) -> List<Int> {
 
 fn Model.was_ever_asked(self, person: Int) -> Bool {
   @asked.any(question => question.circles.any(circle => circle.has(person)))
+}
+
+fn Model.has_uses_left(self, person: Int) -> Bool {
+  @people[person].uses.count(time => @now - time < 24h) < 20
 }
 
 fn Model.send(edit self, at: Int) {
@@ -164,13 +174,37 @@ fn Model.answer(edit self, firm: Company, at: Int, person: Int) {
   @send_waiting()
 }
 
+const over_the_limit = "You've asked or sent on 20 times"
+
+// Returns whether it was accepted.
+fn Model.widen(edit self, firm: Company, at: Int) -> Bool {
+  Asked { id, asker, circles, .. } = @asked[at]
+  widening = Server.spread.widen(id, Seen.of(Int(circles.size)))
+  if not @has_uses_left(asker) {
+    expect firm.of(names[asker]).send(widening) fails e and e.message.starts_with(over_the_limit)
+    return false
+  }
+
+  firm.of(names[asker]).send(widening)
+  @people[asker].uses.push(@now)
+  @send(at)
+  true
+}
+
 // A step that makes no sense just now is skipped.
 fn Model.step(edit self, edit firm: Company, topic_ids: [Text], step: Step) {
   @pause()
   match step {
     :ask(who, topic) => {
       asker = pick(@enabled(), who) else return
+      if not @has_uses_left(asker) {
+        expect asks(firm.of(names[asker]), topic_ids[topic]) fails e
+          and e.message.starts_with(over_the_limit)
+        return
+      }
+
       @asked.push(Asked { id: asks(firm.of(names[asker]), topic_ids[topic]), asker, topic })
+      @people[asker].uses.push(@now)
       @send(@asked.size - 1)
     }
     :set_limit(who, limit) => {
@@ -204,11 +238,10 @@ fn Model.step(edit self, edit firm: Company, topic_ids: [Text], step: Step) {
       @asked[at].solver = person
       @close(at)
     }
-    :widen(which) => {
+    :widen(which) => _ = @widen(firm, pick(@attended(), which) else return)
+    :widen_until_refused(which) => {
       at = pick(@attended(), which) else return
-      Asked { id, asker, circles, .. } = @asked[at]
-      firm.of(names[asker]).send(Server.spread.widen(id, Seen.of(Int(circles.size))))
-      @send(at)
+      while @widen(firm, at) {}
     }
     :withdraw(which) => {
       at = pick(@open_questions(), which) else return

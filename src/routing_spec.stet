@@ -7,6 +7,7 @@ import ./state { State }
 // All that has happened is that open questions were handed to people who could take them.
 pub spec fn only_hands_out(before: State, after: State) -> Bool {
   identical(after.topics, before.topics)
+    and identical(after.uses, before.uses)
     and identical(after.answers, before.answers)
     and identical(after.comments, before.comments)
     and identical(after.pass_notes, before.pass_notes)

@@ -63,6 +63,20 @@ pub fn questions_are_own(before: State, after: State, tx: Tx) -> Bool {
   })
 }
 
+// A use can't be forgotten early, or put down to someone else.
+pub fn uses_are_counted(before: State, after: State, tx: Tx) -> Bool {
+  asked = after.questions.size() - before.questions.size()
+  (asked <= 0 or (asked == 1 and takes_a_use(before, after, tx.user_id, tx.now)))
+    and after.uses.all_changes(before.uses, (id, _, _) => {
+      id == tx.user_id and takes_a_use(before, after, id, tx.now)
+    })
+}
+
+pub fn takes_a_use(before: State, after: State, user_id: Str, now: Moment) -> Bool {
+  still_count = (before.uses.get(user_id)?.times else []).filter(at => now < at + 24h)
+  still_count.size < 20 and after.uses.get(user_id)?.times == still_count + [now]
+}
+
 pub fn closing_is_final(before: State, after: State) -> Bool {
   after.questions.all_old_rows(before.questions, question => question.status is :open)
 }

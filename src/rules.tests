@@ -3,6 +3,7 @@
 import server/members
 import server/private_rows { Private }
 import server/saved_state
+import ./rows/allowance { Uses }
 import ./rows/answer { Answer, Comment }
 import ./rows/handoff { Handoff }
 import ./rows/helper { Choices, Helper }
@@ -27,12 +28,19 @@ const passed = Handoff { ..held, outcome: :passed }
 const answered = Handoff { ..held, outcome: :answered }
 const released = Handoff { ..held, outcome: :released }
 
+const a_day_ago = Moment.epoch() - 24h
+
+// Di has one use left, and Ed has none.
 // Everyone's limit is 1. Bo holds q2, which Cy has passed on. Nobody has had q1.
 // Cy, Ed and Flo have answered q3. Cy was handed it first, and Flo still holds it.
 fn starting_state() -> State {
   var db = State {}
   for id in ["ann", "bo", "cy", "di", "ed", "flo"] {
     db.helpers.insert(id, Helper { choices: Choices { limit: 1 } })
+  }
+
+  for (id, count) in [("di", 19), ("ed", 20)] {
+    db.uses.insert(id, Uses { times: [a_day_ago] + List.filled(count, a_day_ago + 1ms) })
   }
 
   db.topics.insert("payroll", payroll)
@@ -150,6 +158,29 @@ test "a question is its asker's to word and to settle" {
   expect broken_by("ann", db => db.questions.remove("q1")) == rule
 }
 
+fn use_after(edit db: State, id: Str, earlier_count: Size) {
+  db.uses.put(id, Uses { times: List.filled(earlier_count, a_day_ago + 1ms) + [Moment.epoch()] })
+}
+
+test "each question takes one of its asker's 20 uses, which counts for 24 hours" {
+  rule = "each question takes one of its asker's 20 uses, which counts for 24 hours"
+  dis = Question { ..anns, asker_id: "di" }
+  expect broken_by("di", db => {
+    use_after(edit db, "di", 19)
+    db.questions.put("new", dis)
+  }) is none
+
+  expect broken_by("di", db => db.questions.put("new", dis)) == rule
+  expect broken_by("di", db => {
+    use_after(edit db, "di", 19)
+    for id in ["new", "newer"] { db.questions.put(id, dis) }
+  }) == rule
+
+  expect broken_by("ed", :admin, db => use_after(edit db, "ed", each(19, 20))) == rule
+  expect broken_by("ed", :admin, db => db.uses.remove("ed")) == rule
+  expect broken_by("ann", :admin, db => use_after(edit db, "di", 19)) == rule
+}
+
 test "a closed question stays as it is" {
   expect broken_by("ann", db => db.questions.put("closed", anns))
     == "a closed question stays as it is"
@@ -248,7 +279,10 @@ test "a question keeps its place in the queue, and only a new answer puts it to 
 
   expect broken_by(each("ann", "ed", ""), db => db.questions.put("q3", resting)) == rule
   moved = Question { ..anns, asked_at: anns.asked_at + 1h }
-  expect broken_by("ann", db => db.questions.put(each("q1", "new"), moved)) == rule
+  expect broken_by("ann", db => {
+    use_after(edit db, "ann", 0)
+    db.questions.put(each("q1", "new"), moved)
+  }) == rule
 }
 
 test "a closed question is in nobody's inbox" {

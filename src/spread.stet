@@ -7,6 +7,7 @@ import ./routing
 import ./routing_spec
 import ./rows/handoff { Outcome }
 import ./rows/question { Pace }
+import ./rules
 import ./state { State }
 import ./summaries { Summary }
 
@@ -61,6 +62,7 @@ export query of_mine(user: User, db: State) -> List<Progress> {
 // `circles` is how many the asker saw. If another has gone out since, they may not want one more.
 export mutation widen(user: User, edit db: State, edit tx: Tx, id: Text, circles: Seen<Int>) {
   claim if succeeds { routing_spec.reaches_the_next_few(old db, db, id) }
+  claim if succeeds { rules.takes_a_use(old db, db, user.id, tx.now) }
 
   question = access.question(db, user, id, :widen)
   circles.check_unchanged(question.circles, "This has just gone to more people. Have a look first.")

@@ -6,6 +6,7 @@ import server/saved_state
 import server/store
 import ./fairness
 import ./roles { Role }
+import ./rows/allowance { Uses }
 import ./rows/answer { Answer, Comment, CommentIndexes }
 import ./rows/handoff { Handoff, HandoffIndexes, PassNote }
 import ./rows/helper { Helper }
@@ -23,6 +24,7 @@ pub type State {
   // By user id. Show these to others, and not email addresses.
   pub names: store.Table<Text, UserName> = store.Table(),
   pub helpers: store.Table<Text, Helper> = store.Table(),  // by user id
+  pub uses: store.Table<Text, Uses> = store.Table(),  // by user id
   pub invitations: store.Table<Text, SentInvitation, store.InMemory, InvitationIndexes> =
     store.Table(),
   pub topics: store.Table<Text, Topic, store.InMemory, TopicIndexes> = store.Table(),
@@ -87,6 +89,7 @@ pub State is saved_state.Stored {
     State {
       names: _,
       helpers: _,
+      uses: _,
       invitations: _,
       topics: _,
       questions: _,
@@ -129,6 +132,12 @@ pub State is saved_state.Stored {
       rules.questions_are_own(before, after, tx),
     )
     proved require kept_questions
+
+    kept_allowance = tx.keeps_rule(
+      "each question takes one of its asker's 20 uses, which counts for 24 hours",
+      rules.uses_are_counted(before, after, tx),
+    )
+    proved require kept_allowance
 
     kept_closed =
       tx.keeps_rule("a closed question stays as it is", rules.closing_is_final(before, after))
