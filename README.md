@@ -34,6 +34,7 @@ No mutation or job can break these rules, even one that's added later. They're i
 - Only the asker rewords a question or accepts an answer, and the credit goes to someone who answered it. Nobody answers their own question.
 - Nobody asks, answers, comments or passes from another's account, or changes another's limit.
 - Nobody leaves more than 100 comments on a question.
+- Each new question takes one of its asker's uses. Nobody has more than 20 that count, and each counts for 24 hours by the server's clock.
 - Only curators and admins change the topics.
 
 **Who is chosen**
@@ -41,7 +42,7 @@ No mutation or job can break these rules, even one that's added later. They're i
 - That rule can't judge someone who filled up later in the same change. For src/routing.stet, it's also proved that each single pick is the best at that moment (src/choosing.stet).
 
 **That things do happen**
-- A question is accepted under any topic that isn't archived. When it's asked or sent on, it goes to three more people, or else to everyone who could take it.
+- A question is accepted under any topic that isn't archived, if its asker has a use left. Sending one on takes a use too. When it's asked or sent on, it goes to three more people, or else to everyone who could take it.
 - A holder's pass is accepted. Passing or answering takes the question out of their inbox.
 - Accepting credits the author whom the asker chose, for the answer as they read it.
 - The table of who may do what to a question allows just what NOTES.md does (src/access.stet), and so does the check that the routes call. That each route calls it is only tested.
@@ -60,6 +61,7 @@ No mutation or job can break these rules, even one that's added later. They're i
 
 ## What's only tested
 - When a question goes out by itself: after passes, a disabling or a day, or once someone has room. src/model.tests compares every inbox and open question's spread with a plain model, over days in which people also join, switch topics off and are disabled, and the server restarts.
+- That nothing but asking and sending on takes a use, which that model also checks, and what someone is told when they have none left.
 - That among people who have never been asked, the oldest account goes first.
 - That the asker is shown everyone whom their question has reached, each in the right circle.
 - That someone whose account is disabled is marked so, and that someone who is only invited is handed nothing.

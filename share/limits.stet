@@ -1,4 +1,4 @@
-// The numbers that both the server and the page go by.
+// The limits that both the server and the page go by.
 
 // How many people a question goes to at a time.
 pub const circle_size = 3
@@ -7,3 +7,6 @@ pub const highest_limit = 20
 
 // How many open questions someone will hold.
 pub type Limit = Int where 0 <= it <= highest_limit, "Choose a limit from 0 to 20."
+
+// The code of the refusal for someone who has asked or sent on as often as they may.
+pub const no_uses_left = "no-uses-left"

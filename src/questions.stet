@@ -5,6 +5,7 @@ import ./access { Action }
 import ./routing
 import ./routing_spec
 import ./rows/question { Question, Wording }
+import ./rules
 import ./state { State }
 import ./summaries { Summary }
 
@@ -37,7 +38,9 @@ export mutation ask(
   topic_id: Text,
   wording: Wording,
 ) -> Text {
-  claim succeeds == ((old db).topics.row(topic_id)?.is_archived == false)
+  claim succeeds
+    == ((old db).topics.row(topic_id)?.is_archived == false
+      and rules.has_a_use_left(old db, user.id, tx.now))
   claim if succeeds { routing_spec.reaches_the_next_few(old db, db, result) }
 
   if access.topic(db, topic_id).is_archived {
@@ -46,7 +49,7 @@ export mutation ask(
 
   id = tx.new_id()
   db.questions.insert(id, Question { asker_id: user.id, topic_id, wording, asked_at: tx.now })
-  routing.send_to_next_circle(edit db, edit tx, id)
+  routing.send_on_request(edit db, edit tx, id)
   id
 }
 

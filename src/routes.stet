@@ -1,7 +1,6 @@
 // The server's routes.
 import server/backend
 import server/http
-import server/jobs
 import ./account
 import ./account_mail
 import ./answers
@@ -43,13 +42,7 @@ pub fn add(edit router: backend.Router) {
   router.background(() => account_mail.send_links(database))
   router.background(() => notices.send_all())
   router.background(() => routing.fill_leftover_places())
-  router.background(
-    () => jobs.when_due(
-      database,
-      db => db.questions.times(it => it.widens),
-      routing.send_to_next_circle,
-    )
-  )
+  router.background(() => routing.send_on_when_due())
 }
 
 // Says who sent each request.

@@ -4,6 +4,7 @@ import json { Json }
 import server/jobs
 import server/saved_state { Tx }
 import ../share/limits { circle_size, highest_limit }
+import ./allowance
 import ./choosing
 import ./fairness { hands_out_fairly }
 import ./notices
@@ -21,8 +22,20 @@ const last_timed_circle = 3
 // How many waiting questions one change sends out, which is enough to fill any one inbox.
 const circles_at_once = highest_limit
 
-// Hands an open question to the best few who are available. If there's nobody, it waits.
-pub fn send_to_next_circle(edit db: State, edit tx: Tx, id: Str) {
+// Sends a question out because the caller said to, which takes one of their uses.
+pub fn send_on_request(edit db: State, edit tx: Tx, id: Str) {
+  allowance.take_use(edit db, tx.user_id, tx.now)
+  send_to_next_circle(edit db, edit tx, id)
+}
+
+// Sends each question on once its time has come, until the server stops.
+pub fn send_on_when_due() {
+  jobs.when_due(database, db => db.questions.times(it => it.widens), send_to_next_circle)
+}
+
+// Hands an open question to the best few who are available. If there's nobody, it waits. This is
+// private so that no route can send a question out without taking a use.
+fn send_to_next_circle(edit db: State, edit tx: Tx, id: Str) {
   claim only_hands_out(old db, db) and hands_out_fairly(old db, db)
   claim handed_out(old db, db) <= circle_size
   claim if (old db).questions.row(id)?.status == :open { reaches_the_next_few(old db, db, id) }

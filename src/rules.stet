@@ -73,8 +73,16 @@ pub fn uses_are_counted(before: State, after: State, tx: Tx) -> Bool {
 }
 
 pub fn takes_a_use(before: State, after: State, user_id: Str, now: Moment) -> Bool {
-  still_count = (before.uses.get(user_id)?.times else []).filter(at => now < at + 24h)
-  still_count.size < 20 and after.uses.get(user_id)?.times == still_count + [now]
+  has_a_use_left(before, user_id, now)
+    and after.uses.get(user_id)?.times == uses_that_count(before, user_id, now) + [now]
+}
+
+pub fn has_a_use_left(db: State, user_id: Str, now: Moment) -> Bool {
+  uses_that_count(db, user_id, now).size < 20
+}
+
+fn uses_that_count(db: State, user_id: Str, now: Moment) -> List<Moment> {
+  (db.uses.get(user_id)?.times else []).filter(at => now < at + 24h)
 }
 
 pub fn closing_is_final(before: State, after: State) -> Bool {

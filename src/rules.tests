@@ -3,7 +3,7 @@
 import server/members
 import server/private_rows { Private }
 import server/saved_state
-import ./rows/allowance { Uses }
+import ./rows/uses { Uses }
 import ./rows/answer { Answer, Comment }
 import ./rows/handoff { Handoff }
 import ./rows/helper { Choices, Helper }

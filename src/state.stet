@@ -6,7 +6,7 @@ import server/saved_state
 import server/store
 import ./fairness
 import ./roles { Role }
-import ./rows/allowance { Uses }
+import ./rows/uses { Uses }
 import ./rows/answer { Answer, Comment, CommentIndexes }
 import ./rows/handoff { Handoff, HandoffIndexes, PassNote }
 import ./rows/helper { Helper }
@@ -24,7 +24,7 @@ pub type State {
   // By user id. Show these to others, and not email addresses.
   pub names: store.Table<Text, UserName> = store.Table(),
   pub helpers: store.Table<Text, Helper> = store.Table(),  // by user id
-  pub uses: store.Table<Text, Uses> = store.Table(),  // by user id
+  pub uses: store.Table<Text, Uses> = store.Table(),       // by user id
   pub invitations: store.Table<Text, SentInvitation, store.InMemory, InvitationIndexes> =
     store.Table(),
   pub topics: store.Table<Text, Topic, store.InMemory, TopicIndexes> = store.Table(),

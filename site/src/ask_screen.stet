@@ -8,6 +8,7 @@ import ../../src/similar
 import ../../src/summaries { Summary }
 import ../../src/topics { TopicChoice }
 import ./layout { Shell }
+import ./over_the_limit { with_local_time }
 import ./prose { writing_hint }
 import ./question_parts { Byline, QuestionLink }
 
@@ -52,7 +53,7 @@ view AskForm(offered: List<TopicChoice>, topic_id: Str, on.title: Text) {
     class="card"
     on.submit={
       // allow(unchecked-edit): The topic is only a suggestion, and nothing saved is replaced.
-      id = await Server.questions.ask(form)
+      id = await Server.questions.ask(form) catch error { fail with_local_time(error) }
       router.push("/questions/{id}")
     }
   >

@@ -5,6 +5,7 @@ import widgets/relative_time { RelativeTime }
 import ../../src/rows/handoff { Outcome }
 import ../../src/rows/question { Pace }
 import ../../src/spread { Circle, Spread }
+import ./over_the_limit { with_local_time }
 import ./ripple { Ripple }
 
 pub view SpreadPanel(id: Str, reach: Spread, may_widen: Bool) {
@@ -20,7 +21,11 @@ pub view SpreadPanel(id: Str, reach: Spread, may_widen: Bool) {
     if may_widen {
       <p class="muted pace"><NextStep pace={reach.pace}/></p>
       if reach.pace is not :waiting {
-        <button on.click={await Server.spread.widen(id, @decision.seen)}>
+        <button
+          on.click={await Server.spread.widen(id, @decision.seen) catch error {
+            fail with_local_time(error)
+          }}
+        >
           <Icon name={icons.radar}/>"Send to the next few"
         </button>
       }

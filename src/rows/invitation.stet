@@ -1,5 +1,5 @@
-// Who last sent an invitation that hasn't been accepted. Its key is the id of the invitee's account.
-// An invitation that was saved before senders were recorded has no row.
+// Who last sent an invitation that hasn't been accepted. Its key is the id of the invitee's
+// account. An invitation that was saved before senders were recorded has no row.
 import server/store
 
 pub data SentInvitation { sender_id: Text }
