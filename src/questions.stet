@@ -49,7 +49,7 @@ export mutation ask(
 
   id = tx.new_id()
   db.questions.insert(id, Question { asker_id: user.id, topic_id, wording, asked_at: tx.now })
-  routing.send_on_request(edit db, edit tx, id)
+  routing.send_on_request(edit db, edit tx, id, user.id)
   id
 }
 

@@ -22,9 +22,9 @@ const last_timed_circle = 3
 // How many waiting questions one change sends out, which is enough to fill any one inbox.
 const circles_at_once = highest_limit
 
-// Sends a question out because the caller said to, which takes one of their uses.
-pub fn send_on_request(edit db: State, edit tx: Tx, id: Str) {
-  allowance.take_use(edit db, tx.user_id, tx.now)
+// Sends a question out because its asker said to, which takes one of their uses.
+pub fn send_on_request(edit db: State, edit tx: Tx, id: Str, asker_id: Str) {
+  allowance.take_use(edit db, asker_id, tx.now)
   send_to_next_circle(edit db, edit tx, id)
 }
 

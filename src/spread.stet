@@ -66,5 +66,5 @@ export mutation widen(user: User, edit db: State, edit tx: Tx, id: Text, circles
 
   question = access.question(db, user, id, :widen)
   circles.check_unchanged(question.circles, "This has just gone to more people. Have a look first.")
-  routing.send_on_request(edit db, edit tx, id)
+  routing.send_on_request(edit db, edit tx, id, user.id)
 }
