@@ -26,6 +26,7 @@ fieldset[name=code] { display: contents }
 aside hgroup p { font-size: .875rem }
 
 article > *, article p { margin-block: 0 }
+.taken-down { font-style: italic }
 textarea.roomy { min-height: 8rem }
 .person { display: flex; align-items: center; gap: .5rem; min-width: 0 }
 .person > :last-child { overflow: hidden; text-overflow: ellipsis; white-space: nowrap }

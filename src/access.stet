@@ -99,6 +99,15 @@ pub fn question(db: State, user: User, id: Str, action: Action) -> Question {
   saved
 }
 
+// This goes for any question, answer or comment, and whoever wrote it.
+pub fn may_take_down(user: User) -> Bool { is_curator(user) }
+
+pub fn check_may_take_down(user: User) {
+  claim succeeds == (user.role >= Role.curator.rank())
+
+  if not may_take_down(user) { fail calls.forbidden("Only a curator can take something down.") }
+}
+
 // Returns the ids of the user's open questions, from the newest.
 pub fn own_open_questions(db: State, user: User) -> List<Text> {
   claim every id in result { db.questions.row(id)?.asker_id == user.id }

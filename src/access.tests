@@ -69,7 +69,7 @@ fn set_up_users(name: Str) -> Customer {
     staff: [copy admin],
     staff_only: [
       "/_calls/people/*", "/_calls/topics/add", "/_calls/topics/relabel",
-      "/_calls/topics/set_archived",
+      "/_calls/topics/set_archived", "/_calls/take_down/*",
     ],
     refused: [(signed_out, "/_calls/account/me")],
     leavers: [(leaver, admin.new_call(Server.people.set_disabled(leaver_id, true)))],

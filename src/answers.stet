@@ -11,7 +11,7 @@ import ./state { State }
 // What the asker reads before accepting. If it has changed by then, they're asked to look again.
 pub data Offer { author_id: Text, text: AnswerText }
 
-pub data ShownComment { key id: Text, author: Text, text: Text, written_at: Moment }
+pub data ShownComment { key id: Text, author: Text, text: Text, written_at: Moment, is_taken_down: Bool }
 
 pub data ShownAnswer {
   offer: Offer,
@@ -19,6 +19,7 @@ pub data ShownAnswer {
   accepted_count: Int,  // the author's, on this topic
   written_at: Moment,
   is_edited: Bool,
+  is_taken_down: Bool,
   is_accepted: Bool,
   is_mine: Bool,
   comments: List<ShownComment>,
@@ -33,6 +34,7 @@ export query list(user: User, db: State, id: Text) -> List<ShownAnswer> {
     accepted_count: db.accepted_count(question.topic_id, author_id),
     written_at: saved.written_at,
     is_edited: saved.is_edited,
+    is_taken_down: saved.is_taken_down,
     is_accepted: question.status == :solved(author_id),
     is_mine: author_id == user.id,
     comments: comments_on(db, id, author_id),
@@ -47,6 +49,7 @@ fn comments_on(db: State, id: Str, author_id: Str) -> List<ShownComment> {
     author: account.name_of(db, saved.author_id),
     text: saved.text,
     written_at: saved.written_at,
+    is_taken_down: saved.is_taken_down,
   })
 }
 
@@ -57,7 +60,8 @@ export mutation add(user: User, edit db: State, edit tx: Tx, id: Text, text: Ans
   }
 
   question = access.question(db, user, id, :answer)
-  if db.answers.has((id, user.id)) {
+  if db.answers.get((id, user.id)) is some(earlier) {
+    check_is_up(earlier)
     fail calls.invalid("You've already answered this. You can edit that answer instead.")
   }
 
@@ -74,6 +78,7 @@ export mutation revise(
 ) -> AnswerText {
   _ = access.question(db, user, id, :answer)
   saved = find(db, id, user.id)
+  check_is_up(saved)
   text = change.over(saved.text)
   if text != saved.text {
     db.answers.put((id, user.id), Answer { ..saved, text, is_edited: true })
@@ -116,10 +121,16 @@ export mutation accept(user: User, edit db: State, edit tx: Tx, id: Text, seen: 
 
   question = access.question(db, user, id, :accept)
   author_id = seen.value.author_id
-  seen.check_unchanged(Offer { author_id, text: find(db, id, author_id).text })
+  saved = find(db, id, author_id)
+  check_is_up(saved)
+  seen.check_unchanged(Offer { author_id, text: saved.text })
   routing.close(edit db, edit tx, id, question, :solved(author_id))
 }
 
-fn find(db: State, id: Str, author_id: Str) -> Answer {
+pub fn find(db: State, id: Str, author_id: Str) -> Answer {
   db.answers.get((id, author_id)) else fail calls.not_found("There's no such answer.")
+}
+
+fn check_is_up(answer: Answer) {
+  if answer.is_taken_down { fail calls.forbidden("This answer has been taken down.") }
 }

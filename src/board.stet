@@ -46,7 +46,11 @@ fn is_on_shelf(user: User, question: Question, shelf: Shelf) -> Bool {
 fn has_words(db: State, id: Str, question: Question, words: [Str]) -> Bool {
   if words.is_empty() { return true }
   var thread = "{question.wording.title}\n{question.wording.details}"
-  for row in db.answers.all().under(id) { thread.add("\n{row.value().text}") }
+  for row in db.answers.all().under(id) {
+    answer = row.value()
+    if not answer.is_taken_down { thread.add("\n{answer.text}") }
+  }
+
   folded = text_search.fold(thread)
   words.all(word => folded.contains(word))
 }

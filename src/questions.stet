@@ -18,6 +18,7 @@ pub data ShownQuestion {
   summary: Summary,
   wording: Wording,
   allowed: List<Action>,
+  may_take_down: Bool,
   is_in_my_inbox: Bool,
 }
 
@@ -27,6 +28,7 @@ export query get(user: User, db: State, id: Text) -> ShownQuestion {
     summary: summaries.of(db, id, question),
     wording: question.wording,
     allowed: Action.all.filter(action => access.may(user, question, action)),
+    may_take_down: access.may_take_down(user),
     is_in_my_inbox: access.holds(db, user, id),
   }
 }

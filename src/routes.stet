@@ -15,6 +15,7 @@ import ./routing
 import ./similar
 import ./spread
 import ./state { database }
+import ./take_down
 import ./topics
 
 // To keep one user from filling the server, add `calls_per_tenant` (`stet doc OVERLOAD`).
@@ -36,6 +37,7 @@ pub fn add(edit router: backend.Router) {
   reset.add_routes(edit router)
   similar.add_routes(edit router)
   spread.add_routes(edit router)
+  take_down.add_routes(edit router)
   topics.add_routes(edit router)
   backend.add_sign_out(edit router, database)
   router.background(() => account_mail.send_codes(database))

@@ -4,7 +4,7 @@ import server/saved_state { Tx }
 import ../share/limits { circle_size, highest_limit }
 import ./roles { Role }
 import ./routing_spec
-import ./rows/answer { comments_per_person }
+import ./rows/answer { Answer, Comment, comments_per_person }
 import ./state { State }
 
 pub fn names_are_own(before: State, after: State, tx: Tx) -> Bool {
@@ -90,23 +90,26 @@ pub fn closing_is_final(before: State, after: State) -> Bool {
 }
 
 pub fn answers_are_own(before: State, after: State, tx: Tx) -> Bool {
-  after.answers.all_changes(before.answers, ((question_id, author_id), _, _) => {
+  after.answers.all_changes(before.answers, ((question_id, author_id), _, now) => {
+    if now?.is_taken_down == true { return true }  // `taking_down_is_final` judges this.
     question = before.questions.get(question_id) else return false
     author_id == tx.user_id and author_id != question.asker_id and question.status is :open
   })
 }
 
 pub fn comments_are_own(before: State, after: State, tx: Tx) -> Bool {
-  after.comments.all_changes(
-    before.comments,
-    (_, was, now) => was is none and now?.author_id == tx.user_id,
-  )
+  after.comments.all_changes(before.comments, (_, was, now) => {
+    if now?.is_taken_down == true { return true }  // `taking_down_is_final` judges this.
+    was is none and now?.author_id == tx.user_id
+  })
 }
 
-// With one answer each as well, nobody can make a question's page too large to open.
+// With one answer each as well, nobody can make a question's page too large to open. Only a new
+// comment is tested, since saved data may have someone with more, and those can be taken down.
 pub fn comments_are_few(before: State, after: State) -> Bool {
-  after.comments.all_changes(before.comments, ((question_id, _, _), _, new_row) => {
+  after.comments.all_changes(before.comments, ((question_id, _, _), was, new_row) => {
     now = new_row else return true
+    if was?.author_id == now.author_id { return true }
     after.comments.count_by(it => it.author, (question_id, now.author_id)) <= comments_per_person
   })
 }
@@ -114,8 +117,32 @@ pub fn comments_are_few(before: State, after: State) -> Bool {
 pub fn credit_is_earned(before: State, after: State) -> Bool {
   after.questions.all_changes(before.questions, (id, _, now) => {
     some(:solved(helper_id)) = now?.status else return true
-    after.answers.has((id, helper_id))
+    after.answers.get((id, helper_id))?.is_taken_down == false
   })
+}
+
+// ## Taking words down
+
+const notice = "Taken down by a curator"
+
+// A row that's taken down has the notice in place of its words, and never changes again.
+pub fn taking_down_is_final(before: State, after: State, tx: Tx) -> Bool {
+  is_curator = tx.role >= Role.curator.rank()
+  answers_stay_down = after.answers.all_changes(before.answers, (_, old_row, now) => {
+    was = old_row else return now?.is_taken_down != true
+    if was.is_taken_down { return now == was }
+    now?.is_taken_down != true
+      or (is_curator and now == Answer { ..was, text: notice, is_taken_down: true })
+  })
+
+  comments_stay_down = after.comments.all_changes(before.comments, (_, old_row, now) => {
+    was = old_row else return now?.is_taken_down != true
+    if was.is_taken_down { return now == was }
+    now?.is_taken_down != true
+      or (is_curator and now == Comment { ..was, text: notice, is_taken_down: true })
+  })
+
+  answers_stay_down and comments_stay_down
 }
 
 // ## Handing out questions

@@ -62,7 +62,10 @@ fn starting_state() -> State {
 
 // Returns the name of the first rule that `user_id` would break by making this edit.
 fn broken_by(user_id: Str, role: Role = :member, make_edit: fn(edit State)) -> Text? {
-  before = starting_state()
+  broken_from(starting_state(), user_id, role, make_edit)
+}
+
+fn broken_from(before: State, user_id: Str, role: Role, make_edit: fn(edit State)) -> Text? {
   var after = copy before, tx = saved_state.fake_tx(user_id, Moment.epoch(), role.rank())
   make_edit(edit after)
   saved_state.run_rules(before, after, edit tx)
@@ -381,4 +384,51 @@ test "nobody's turn is later than the latest handoff" {
     db.handoffs.put(("q1", "di"), held)
     set_turn(edit db, "di", 6)
   }) == "nobody's turn is later than the latest handoff"
+}
+
+// ## Taking words down
+
+const down_rule = "only a curator takes words down, and they never come back"
+const answer_down = Answer { ..friday, text: "Taken down by a curator", is_taken_down: true }
+const comment_down = Comment { ..thanks, text: "Taken down by a curator", is_taken_down: true }
+
+test "only a curator takes down an answer, and changes nothing else about it" {
+  key = ("q3", "ed")
+  expect broken_by("bo", :curator, db => db.answers.put(key, answer_down)) is none
+  expect broken_by(each("ann", "ed"), db => db.answers.put(key, answer_down)) == down_rule
+  expect broken_by("bo", :admin, db => db.answers.put(("q1", "ed"), answer_down)) == down_rule
+  forged =
+    each(Answer { ..answer_down, text: "Monday." }, Answer { ..answer_down, is_edited: true })
+  expect broken_by("bo", :admin, db => db.answers.put(key, forged)) == down_rule
+}
+
+test "only a curator takes down a comment, and changes nothing else about it" {
+  key = ("q2", "di", "1")
+  expect broken_by("bo", :curator, db => db.comments.put(key, comment_down)) is none
+  expect broken_by("ann", db => db.comments.put(key, comment_down)) == down_rule
+  expect broken_by("bo", :admin, db => db.comments.put(("q2", "di", "2"), comment_down))
+    == down_rule
+  forged =
+    each(Comment { ..comment_down, text: "No." }, Comment { ..comment_down, author_id: "bo" })
+  expect broken_by("bo", :admin, db => db.comments.put(key, forged)) == down_rule
+}
+
+test "an answer that's taken down doesn't come back, and isn't accepted" {
+  var before = starting_state()
+  key = ("q1", "ed")
+  before.answers.put(key, answer_down)
+  edited = each(friday, Answer { ..answer_down, text: "Friday." })
+  expect broken_from(before, "ed", :admin, db => db.answers.put(key, edited)) == down_rule
+  expect broken_from(before, "ed", :admin, db => db.answers.remove(key)) == down_rule
+
+  solved = Question { ..anns, status: :solved("ed") }
+  expect broken_from(before, "ann", :member, db => db.questions.put("q1", solved))
+    == "only someone who answered gets the credit"
+}
+
+test "a comment can be taken down even if its author has over 100 saved" {
+  var before = starting_state()
+  add_comments(edit before, "q3", 101)
+  expect broken_from(before, "bo", :curator, db => db.comments.put(("q3", "cy", "0"), comment_down))
+    is none
 }

@@ -167,6 +167,12 @@ pub State is saved_state.Stored {
     )
     proved require kept_credit
 
+    kept_down = tx.keeps_rule(
+      "only a curator takes words down, and they never come back",
+      rules.taking_down_is_final(before, after, tx),
+    )
+    proved require kept_down
+
     kept_limits =
       tx.keeps_rule("nobody is handed more than their limit", rules.limits_are_kept(before, after))
     proved require kept_limits

@@ -7,11 +7,14 @@ import widgets/dialog
 import widgets/relative_time { RelativeTime }
 import ../../src/answers { ShownAnswer }
 import ../../src/questions { ShownQuestion }
+import ../../src/take_down
 import ./comments { Comments }
 import ./prose { Prose, writing_hint }
 import ./question_parts { accepted_answers }
+import ./take_down_button { TakeDownButton }
 
 pub view AnswerCard(question: ShownQuestion, answer: ShownAnswer) {
+  live decision = calls.deciding_on(answer.offer)
   var is_editing = false
 
   <article class="card stack answer" class.accepted={answer.is_accepted}>
@@ -30,13 +33,25 @@ pub view AnswerCard(question: ShownQuestion, answer: ShownAnswer) {
       if answer.is_accepted {
         <span class="badge success"><Icon name={icons.check}/>"Accepted"</span>
       }
-      if question.allowed.has(:accept) { <AcceptButton question={question} answer={answer}/> }
-      if answer.is_mine and question.allowed.has(:answer) and not @is_editing {
-        <button class="small" on.click={@is_editing = true}>"Edit answer"</button>
+      if not answer.is_taken_down {
+        if question.allowed.has(:accept) { <AcceptButton question={question} answer={answer}/> }
+        if answer.is_mine and question.allowed.has(:answer) and not @is_editing {
+          <button class="small" on.click={@is_editing = true}>"Edit answer"</button>
+        }
+        if question.may_take_down {
+          <TakeDownButton
+            class="small ghost"
+            what="{answer.author}'s answer"
+            effect="Its comments stay."
+            on.confirm={await Server.take_down.answer(question.summary.id, @decision.seen)}
+          />
+        }
       }
     </div>
     if @is_editing {
       <AnswerEditor id={question.summary.id} answer={answer} on.close={@is_editing = false}/>
+    } else if answer.is_taken_down {
+      <p class="muted taken-down">{answer.offer.text}</p>
     } else {
       <Prose text={answer.offer.text}/>
     }
@@ -44,6 +59,7 @@ pub view AnswerCard(question: ShownQuestion, answer: ShownAnswer) {
       id={question.summary.id}
       answer={answer}
       may_comment={question.allowed.has(:comment)}
+      may_take_down={question.may_take_down}
     />
   </article>
 }
