@@ -49,15 +49,15 @@ Who may see and do what:
 - Someone who has answered a question isn't available for it, however it goes out, so the next best person takes that place. Someone who has only commented is still available.
 - Anyone whom saved data shows holding a question that they've answered keeps it until they pass or it closes.
 - Each person has one answer to a question, which they can edit while the question is open.
-- An answer isn't accepted if it has been edited since the asker read it, and a question isn't withdrawn if it has been reworded or answered since it was read.
+- An answer isn't accepted if it has been edited since the asker read it, and a question isn't withdrawn if it has been reworded or answered since it was read. Taking one down is refused in the same cases, and the curator can press again.
 - Comments go under an answer, can't be edited, and can still be added once the question is solved. Each person may leave 100 on a question, counting those that were taken down.
 - A curator confirms before taking something down, and can do so whether its question is open, solved or withdrawn. Its words, which for a question are the title and details, give way to "Taken down by a curator". No later reply, search, suggestion or email has them, for anyone.
 - An open question that's taken down is also withdrawn. A solved one stays solved, with its answers.
-- An answer that's taken down can't be edited or accepted. Its author still counts as having answered, and keeps the credit if it was already accepted. Its comments stay.
+- An answer that's taken down can't be edited or accepted. Its author still counts as having answered, and keeps the credit if it was already accepted. Its comments stay, and more can be added.
 - A question's topic can't be changed. A withdrawn question leaves the board.
 - An archived topic takes no new questions, and its open ones carry on. No two topics have the same name, whatever their capitals.
 - Disabling someone empties their inbox, and those questions move on as if they had passed. The questions that they asked stay open until a curator withdraws them, and they stay in the lists of experts.
 - Unless they've turned emails off, people are mailed when they're handed a question, when theirs is answered, and when someone else comments on their answer or under their question. An email that's out of date before it's sent is dropped.
-- A search finds the questions that have every word of it, in their own text or their answers. It uses only the first 200 bytes that were typed.
+- A search finds the questions that have every word of it, in their own text or their answers. It uses only the first 200 bytes that were typed. The notice on what's taken down matches no search or suggestion.
 - People choose their own names and can change them. Two may have the same name.
 - The server's log may have the ids of who changed what, including who passed on which question.

@@ -13,6 +13,15 @@ Open the address that it prints, sign in as that admin, and add a topic. Colleag
 
 Admins name curators on the People screen. Any admin can demote or disable another, which withdraws that admin's unaccepted invitations. **An invitation that was saved before senders were recorded stays,** since nobody knows whose it is. Withdraw it on the People screen, or send it again to make it yours.
 
+A curator or admin can take down a question, an answer or a comment from the question's page. That overwrites its words, but **a password that was pasted should still be changed.** The words may survive:
+- in backups, and a restore brings them back to the board;
+- in the server's own files for up to two days, and after that in disk blocks that are no longer used;
+- in emails that had been sent, or were just being handed to the relay. Those have only a question's title, and with SMTP=log they're in the log;
+- in a page that hasn't refreshed, or in unsent typing that a browser has kept;
+- wherever someone has quoted them, as in another post, which can be taken down too, or in a note left with a pass, which can't.
+
+These commands check it and build it:
+
     stet prove          # proves the claims
     stet test           # runs the tests; add --scripts to flood the built app, and open it in Chromium
     stet accept         # records the saved types, after they change
@@ -30,12 +39,13 @@ No mutation or job can break these rules, even one that's added later. They're i
 - A question keeps the time that it was asked, and only a new answer marks it as no longer spreading.
 - Someone who is recorded as having answered a question has an answer to it.
 - Only an admin marks someone as disabled or enabled, and disabling them empties their inbox.
-- A solved or withdrawn question is in nobody's inbox, and its wording and answers don't change.
+- A solved or withdrawn question is in nobody's inbox, and its wording and answers don't change unless they're taken down.
 - Only the asker rewords a question or accepts an answer, and the credit goes to someone who answered it. Nobody answers their own question.
 - Nobody asks, answers, comments or passes from another's account, or changes another's limit.
 - Nobody leaves more than 100 comments on a question.
 - Each new question takes one of its asker's uses. Nobody has more than 20 that count, and each counts for 24 hours by the server's clock.
 - Only curators and admins change the topics.
+- Only curators and admins take something down. That replaces its saved words with the notice, withdraws it if it's an open question, and changes nothing else about it. It never changes again, and an answer that's taken down can't then be accepted.
 
 **Who is chosen**
 - After any change, nobody who could still take a question had a better right to it than someone who was just handed it. A better right is more accepted answers on its topic or, between equals, having been asked less recently (src/fairness.stet). This one isn't checked on a save.
@@ -68,6 +78,7 @@ No mutation or job can break these rules, even one that's added later. They're i
 - That no mutation's reply tells others whom a question went to or who passed, and that no mail tells who passed. That no route shows them whether it was sent on, a withdrawn question or an email address (src/access.tests).
 - Races, which `--thorough` runs some 200 times each in varying orders.
 - That the board keeps working behind 7,200 of the longest questions, or after a member has left all the comments that they can (test/floods.mjs). That someone with 7,000 of their own can still list them (src/spread.tests).
+- That no other copy of what's taken down gets out: not in a search, a suggestion, a waiting email or the reply to a repeated edit (src/take_down.tests).
 - Accounts, emails, search, and everything on the screens.
 
 ## Finding your way

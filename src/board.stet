@@ -2,7 +2,7 @@
 import text_search
 import server/backend { User }
 import ./access
-import ./rows/question { Question }
+import ./rows/question { Question, Wording }
 import ./state { State }
 import ./summaries { Summary }
 
@@ -42,10 +42,11 @@ fn is_on_shelf(user: User, question: Question, shelf: Shelf) -> Bool {
   }
 }
 
-// Each word has to be somewhere in the question or its answers.
+// Each word has to be somewhere in the question or its answers, leaving out what's taken down.
 fn has_words(db: State, id: Str, question: Question, words: [Str]) -> Bool {
   if words.is_empty() { return true }
-  var thread = "{question.wording.title}\n{question.wording.details}"
+  Wording { title, details } = question.wording
+  var thread = if question.is_taken_down { "" } else { "{title}\n{details}" }
   for row in db.answers.all().under(id) {
     answer = row.value()
     if not answer.is_taken_down { thread.add("\n{answer.text}") }

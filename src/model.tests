@@ -3,6 +3,7 @@
 import calls { Seen }
 import server/scenarios { day, kill, move_clock, start, wait }
 import ./account { joined, signed_in }
+import ./answers
 import ./company { Company, asks, new_topic, seen_question }
 import ./main { play }
 import ./people { id_of, invited }
@@ -10,6 +11,7 @@ import ./preferences
 import ./questions
 import ./rows/handoff { Outcome }
 import ./spread { Spread }
+import ./take_down
 
 // The first five are there from the start, and the rest may join later.
 const names: [Str] = ["ann", "bo", "cy", "di", "ed", "fay", "gus", "hal"]
@@ -29,6 +31,8 @@ type Step =
   | widen(question: u8)
   | widen_until_refused(question: u8)
   | withdraw(question: u8)
+  | take_down(question: u8)
+  | take_down_answer(question: u8)
   | join(is_invited: Bool)
   | disable(person: u8)
   | enable(person: u8)
@@ -50,6 +54,7 @@ data Asked {
   holders: List<Int> = [],
   passers: List<Int> = [],
   authors: List<Int> = [],
+  taken_down: List<Int> = [],  // those of the authors whose answers were
   solver: Int? = none,
   is_open: Bool = true,
   is_waiting: Bool = false,
@@ -233,6 +238,12 @@ fn Model.step(edit self, edit firm: Company, topic_ids: [Text], step: Step) {
       at = pick(@attended(), which) else return
       person = pick(@enabled().filter(it => it != @asked[at].asker), who) else return
       @answer(firm, at, person)
+      if @asked[at].taken_down.has(person) {
+        expect firm.accept(names[@asked[at].asker], @asked[at].id, names[person]) fails e
+          and e.message == "This answer has been taken down."
+        return
+      }
+
       @pause()
       firm.accept(names[@asked[at].asker], @asked[at].id, names[person])
       @asked[at].solver = person
@@ -249,6 +260,20 @@ fn Model.step(edit self, edit firm: Company, topic_ids: [Text], step: Step) {
       withdrawer = if @people[asker].is_disabled { "admin" } else { names[asker] }
       firm.of(withdrawer).send(Server.questions.withdraw(seen_question(id)))
       @close(at)
+    }
+    :take_down(which) => {
+      at = pick(numbers_below(@asked.size), which) else return
+      firm.of("admin").send(Server.take_down.question(seen_question(@asked[at].id)))
+      @close(at)
+    }
+    :take_down_answer(which) => {
+      answered = numbers_below(@asked.size).filter(at => not @asked[at].authors.is_empty())
+      edit question = @asked[pick(answered, which) else return]
+      author = question.authors[0]
+      listed = firm.of("admin").send(Server.answers.list(question.id))
+      seen = Seen.of(listed.filter(it => it.author == names[author])[0].offer)
+      firm.of("admin").send(Server.take_down.answer(question.id, seen))
+      question.taken_down.push(author)
     }
     :join(is_invited) => {
       name = names.get(@people.size) else return

@@ -9,14 +9,19 @@ import ./rules
 import ./state { State }
 import ./summaries { Summary }
 
-// What someone has read when they withdraw a question. If it has been reworded or answered since,
-// they're asked to look again.
+// What someone has read when they withdraw a question or take it down. If it has been reworded or
+// answered since, they're asked to look again.
 pub data Gist { id: Text, wording: Wording, answer_count: Int }
+
+pub fn gist(db: State, id: Str, question: Question) -> Gist {
+  Gist { id, wording: question.wording, answer_count: db.answers.count_under(id) }
+}
 
 // `allowed` is what the user may do now, so that the page offers only that.
 pub data ShownQuestion {
   summary: Summary,
   wording: Wording,
+  is_taken_down: Bool,
   allowed: List<Action>,
   may_take_down: Bool,
   is_in_my_inbox: Bool,
@@ -27,6 +32,7 @@ export query get(user: User, db: State, id: Text) -> ShownQuestion {
   ShownQuestion {
     summary: summaries.of(db, id, question),
     wording: question.wording,
+    is_taken_down: question.is_taken_down,
     allowed: Action.all.filter(action => access.may(user, question, action)),
     may_take_down: access.may_take_down(user),
     is_in_my_inbox: access.holds(db, user, id),
@@ -65,7 +71,6 @@ export mutation reword(user: User, edit db: State, id: Text, change: Edit<Wordin
 export mutation withdraw(user: User, edit db: State, edit tx: Tx, seen: Seen<Gist>) {
   id = seen.value.id
   question = access.question(db, user, id, :withdraw)
-  answer_count = db.answers.count_under(id)
-  seen.check_unchanged(Gist { id, wording: question.wording, answer_count })
+  seen.check_unchanged(gist(db, id, question))
   routing.close(edit db, edit tx, id, question, :withdrawn)
 }

@@ -5,6 +5,7 @@ import ../share/limits { circle_size, highest_limit }
 import ./roles { Role }
 import ./routing_spec
 import ./rows/answer { Answer, Comment, comments_per_person }
+import ./rows/question { Question, Status, Wording }
 import ./state { State }
 
 pub fn names_are_own(before: State, after: State, tx: Tx) -> Bool {
@@ -53,6 +54,7 @@ pub fn topics_are_curated(before: State, after: State, tx: Tx) -> Bool {
 pub fn questions_are_own(before: State, after: State, tx: Tx) -> Bool {
   after.questions.all_changes(before.questions, (_, old_row, new_row) => {
     now = new_row else return false
+    if now.is_taken_down { return true }  // `taking_down_is_final` judges this.
     is_asker = now.asker_id == tx.user_id
     was = old_row else return is_asker
     is_moderated = now.status is :withdrawn and tx.role >= Role.curator.rank()
@@ -86,7 +88,10 @@ fn uses_that_count(db: State, user_id: Str, now: Moment) -> List<Moment> {
 }
 
 pub fn closing_is_final(before: State, after: State) -> Bool {
-  after.questions.all_old_rows(before.questions, question => question.status is :open)
+  after.questions.all_changes(before.questions, (_, was, now) => {
+    if now?.is_taken_down == true { return true }  // `taking_down_is_final` judges this.
+    was is none or was?.status == :open
+  })
 }
 
 pub fn answers_are_own(before: State, after: State, tx: Tx) -> Bool {
@@ -115,7 +120,8 @@ pub fn comments_are_few(before: State, after: State) -> Bool {
 }
 
 pub fn credit_is_earned(before: State, after: State) -> Bool {
-  after.questions.all_changes(before.questions, (id, _, now) => {
+  after.questions.all_changes(before.questions, (id, was, now) => {
+    if now?.status == was?.status { return true }  // The answer may be taken down later.
     some(:solved(helper_id)) = now?.status else return true
     after.answers.get((id, helper_id))?.is_taken_down == false
   })
@@ -128,6 +134,15 @@ const notice = "Taken down by a curator"
 // A row that's taken down has the notice in place of its words, and never changes again.
 pub fn taking_down_is_final(before: State, after: State, tx: Tx) -> Bool {
   is_curator = tx.role >= Role.curator.rank()
+  questions_stay_down = after.questions.all_changes(before.questions, (_, old_row, now) => {
+    was = old_row else return now?.is_taken_down != true
+    if was.is_taken_down { return now == was }
+    wording = Wording { title: notice, details: "" }
+    status: Status = if was.status is :solved(_) { was.status } else { :withdrawn }
+    now?.is_taken_down != true
+      or (is_curator and now == Question { ..was, wording, status, is_taken_down: true })
+  })
+
   answers_stay_down = after.answers.all_changes(before.answers, (_, old_row, now) => {
     was = old_row else return now?.is_taken_down != true
     if was.is_taken_down { return now == was }
@@ -142,7 +157,7 @@ pub fn taking_down_is_final(before: State, after: State, tx: Tx) -> Bool {
       or (is_curator and now == Comment { ..was, text: notice, is_taken_down: true })
   })
 
-  answers_stay_down and comments_stay_down
+  questions_stay_down and answers_stay_down and comments_stay_down
 }
 
 // ## Handing out questions

@@ -392,6 +392,43 @@ const down_rule = "only a curator takes words down, and they never come back"
 const answer_down = Answer { ..friday, text: "Taken down by a curator", is_taken_down: true }
 const comment_down = Comment { ..thanks, text: "Taken down by a curator", is_taken_down: true }
 
+const question_down = Question {
+  ..anns,
+  wording: Wording { title: "Taken down by a curator", details: "" },
+  status: :withdrawn,
+  is_taken_down: true,
+}
+
+test "only a curator takes down a question, and changes nothing else about it" {
+  id = each("q1", "closed")
+  expect broken_by("bo", :curator, db => db.questions.put(id, question_down)) is none
+  expect broken_by("ann", db => db.questions.put(id, question_down)) == down_rule
+  for forged in [
+    Question { ..question_down, wording: anns.wording },
+    Question { ..question_down, wording: Wording { ..question_down.wording, details: "Ha." } },
+    Question { ..question_down, asker_id: "bo" },
+    Question { ..question_down, topic_id: "travel" },
+  ] {
+    expect broken_by("bo", :admin, db => db.questions.put(id, forged)) == down_rule
+  }
+}
+
+test "a solved question that's taken down stays solved, and its words don't come back" {
+  var before = starting_state()
+  solved_down = Question { ..question_down, status: :solved("ed") }
+  before.answers.put(("q1", "ed"), each(friday, answer_down))
+  before.questions.put("q1", Question { ..anns, status: :solved("ed") })
+  expect broken_from(before, "bo", :curator, db => db.questions.put("q1", solved_down)) is none
+  expect broken_from(before, "bo", :admin, db => db.questions.put("q1", question_down)) == down_rule
+
+  before.questions.put("q1", solved_down)
+  reworded = Question { ..solved_down, wording: anns.wording }
+  expect broken_from(before, "ann", :admin, db => db.questions.put("q1", reworded)) == down_rule
+  restored = Question { ..reworded, is_taken_down: false }
+  expect broken_from(before, "ann", :admin, db => db.questions.put("q1", restored))
+    == "a closed question stays as it is"
+}
+
 test "only a curator takes down an answer, and changes nothing else about it" {
   key = ("q3", "ed")
   expect broken_by("bo", :curator, db => db.answers.put(key, answer_down)) is none

@@ -19,7 +19,9 @@ export query solved(_: User, db: State, title: Title) -> List<Summary> {
 
   var scored = List<(Int, Text)>()
   for row in db.questions.all_by(it => it.solver) {
-    shared = Set.of(words_in(row.value().wording.title).filter(word => wanted.has(word)))
+    question = row.value()
+    if question.is_taken_down { continue }
+    shared = Set.of(words_in(question.wording.title).filter(word => wanted.has(word)))
     if shared.size > 0 { scored.push((shared.size, row.key())) }
   }
 

@@ -4,10 +4,27 @@ import calls { Seen }
 import server/backend { Tx, User }
 import ./access
 import ./answers { Offer }
+import ./questions { Gist }
+import ./routing
 import ./rows/answer { Answer, Comment }
+import ./rows/question { Question, Status, Wording }
 import ./state { State }
 
 const stand_in = "Taken down by a curator"
+
+export mutation question(user: User, edit db: State, edit tx: Tx, seen: Seen<Gist>) {
+  claim if succeeds { db.questions.row(seen.value.id)?.is_taken_down == true }
+
+  access.check_may_take_down(user)
+  id = seen.value.id
+  saved = access.question(db, user, id, :read)
+  seen.check_unchanged(questions.gist(db, id, saved))
+  status: Status = if saved.status is :open { :withdrawn } else { saved.status }
+  wording = Wording { title: stand_in, details: "" }
+  taken_down = Question { ..saved, wording, status, is_taken_down: true }
+  routing.close(edit db, edit tx, id, taken_down, status)
+  withhold_saved_edits(edit tx, saved.asker_id)
+}
 
 export mutation answer(user: User, edit db: State, edit tx: Tx, id: Text, seen: Seen<Offer>) {
   claim if succeeds {

@@ -1,14 +1,16 @@
 import calls { Edit }
 import sim
 import tasks
-import test_tabs { css, wait }
-import server/scenarios { TestClient }
+import test_tabs { css }
+import server/scenarios { TestClient, checkpoint, count_files_containing, set_peer, wait }
 import ./account { signed_in }
 import ./board { Filter }
 import ./company { Company, seen_question }
 import ./main { play }
 import ./people { invited }
 import ./questions
+import ./rows/question { Title, Wording }
+import ./similar
 
 const everyone = "ann bo cy di ed flo gus"
 const notice = "Taken down by a curator"
@@ -185,5 +187,116 @@ test "an answer that's taken down as it's accepted is only credited if that came
     shown = firm.of("ann").send(Server.answers.list(id))
     expect replies[0].status() == 200 and shown[0].offer.text == notice
     expect replies[1].status() == if shown[0].is_accepted { 200 } else { 403 }
+  })
+}
+
+// ## Questions
+
+const pasted = Wording { title: "Is hunter2 still the password?", details: "I tried hunter2." }
+
+test "an open question that's taken down is withdrawn, and no screen or later email has its words"
+    with scenarios, test_tabs {
+  play(() => {
+    (firm, admin) = (Company(everyone), signed_in("admin"))
+    set_peer("smtp", :down)  // Its emails are still waiting when it's taken down.
+    id = firm.of("ann").send(Server.questions.ask(firm.travel, pasted))
+    expect firm.holders(id) == "bo cy di"
+    for name in ["ann", "bo"] {
+      expect firm.of(name).send(Server.take_down.question(seen_question(id))) fails e
+        and e.message == "Only a curator can take something down."
+    }
+
+    office = admin.open_tab("/questions/{id}")
+    office.click("Take down this question")
+    office.click("Take it down")
+    expect office.texts(css("h1")) == [notice] and office.is_visible("Withdrawn")
+    expect firm.holders(id) == "" and not office.is_visible("Take down this question")
+
+    since = checkpoint()
+    set_peer("smtp", :ok)
+    for tab in [firm.of("ann").open_tab("/"), admin.open_tab("/", browser: "phone")] {
+      for address in [
+        "/questions/{id}",
+        "/questions",
+        "/questions?shelf=mine",
+        "/topics/{firm.travel}",
+      ] {
+        tab.visit(address)
+      }
+
+      expect tab.received_text().contains(notice) and not tab.received_text().contains("hunter2")
+      tab.close()
+    }
+
+    office.close()
+    _ = firm.ask("ann", "Who books ferries?")
+    wait(15m)
+    expect since.outgoing_calls("MAIL").size == 3 and since.places_reached("hunter2").is_empty()
+  })
+}
+
+test "a solved question that's taken down stays solved, and isn't suggested or mailed"
+    with scenarios {
+  play(() => {
+    (firm, admin) = (Company("ann bo"), signed_in("admin"))
+    set_peer("smtp", :down)
+    id = firm.solved_by("bo", asker: "ann", title: pasted.title)
+    expect admin.send(Server.similar.solved("hunter2")).size == 1
+    admin.send(Server.take_down.question(seen_question(id)))
+
+    expect firm.of("bo").send(Server.questions.get(id)).summary.stage is :solved
+    expect admin.send(Server.answers.list(id)).map(it => (it.offer.text, it.accepted_count))
+      == [("Ask Pat.", 1)]
+    expect found_by(admin, "pat") == [id]
+    for word in ["hunter2", "down"] {
+      expect admin.send(Server.similar.solved(Title(word))).is_empty()
+        and found_by(admin, word).is_empty()
+    }
+
+    // Ann is still to be told of the answer.
+    since = checkpoint()
+    set_peer("smtp", :ok)
+    wait(15m)
+    expect since.places_reached(notice) == [:mail("ann@example.com")]
+    expect since.places_reached("hunter2").is_empty()
+  })
+}
+
+test "a curator takes down a withdrawn question, even their own, as they last read it"
+    with scenarios {
+  play(() => {
+    (travel, (cara, _)) = (company.new_topic("Travel"), invited("cara", :curator))
+    id = company.asks(cara, travel)
+    stale = seen_question(id)
+    same_call = cara.with_header("idempotency-key", "k1")
+    rewording = Server.questions.reword(id, Edit.of(stale.value.wording, pasted))
+    for _ in 0..2 { expect same_call.post_call(rewording).contains("hunter2") }
+    cara.send(Server.questions.withdraw(seen_question(id)))
+
+    expect cara.send(Server.take_down.question(stale)) fails e
+      and e.message.contains("changed since you saw it")
+    cara.send(Server.take_down.question(seen_question(id)))
+    shown = cara.send(Server.questions.get(id))
+    expect shown.wording == Wording { title: notice, details: "" }
+      and shown.summary.stage is :withdrawn
+    expect not same_call.post_call(rewording).contains("hunter2")
+  })
+}
+
+test "what's taken down leaves the server's files within two days, and never reaches its log"
+    with scenarios {
+  play(() => {
+    (firm, admin, since) = (Company("ann bo"), signed_in("admin"), checkpoint())
+    id = firm.ask("ann", "Why?")
+    _ = firm.of("ann")
+      .send(Server.questions.reword(id, Edit.of(seen_question(id).value.wording, pasted)))
+    firm.answer("bo", id, "It's hunter2.")
+    firm.comment("ann", id, "bo", "So hunter2 it is.")
+    admin.send(first_comment_under(firm, id, "bo"))
+    admin.send(Server.take_down.answer(id, firm.seen_answer(id, "bo")))
+    admin.send(Server.take_down.question(seen_question(id)))
+    expect count_files_containing("hunter2") > 0
+    wait(48h)
+    expect count_files_containing("hunter2") == 0 and not since.was_logged("hunter2")
   })
 }

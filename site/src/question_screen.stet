@@ -5,12 +5,14 @@ import widgets/dialog
 import ../../src/answers
 import ../../src/questions { Gist, ShownQuestion }
 import ../../src/spread
+import ../../src/take_down
 import ./answer_views { AnswerCard, AnswerForm }
 import ./handed_panel { HandedPanel }
 import ./layout { Shell }
 import ./prose { Prose }
 import ./question_parts { Byline, StageBadge }
 import ./spread_panel { SpreadPanel }
+import ./take_down_button { TakeDownButton }
 
 view QuestionScreen(id: Text) at "/questions/{id}" in Shell {
   live question = await Server.questions.get(id)
@@ -70,7 +72,7 @@ view QuestionText(question: ShownQuestion) {
     <QuestionEditor question={question} on.close={@is_editing = false}/>
   } else {
     <article class="stack question">
-      <h1>{question.wording.title}</h1>
+      <h1 class.taken-down={question.is_taken_down}>{question.wording.title}</h1>
       <div class="row">
         <StageBadge stage={question.summary.stage}/><Byline summary={question.summary}/>
       </div>
@@ -81,6 +83,14 @@ view QuestionText(question: ShownQuestion) {
         }
         if question.allowed.has(:withdraw) {
           <button class="small ghost" on.click={await withdraw()}>"Withdraw"</button>
+        }
+        if question.may_take_down and not question.is_taken_down {
+          <TakeDownButton
+            class="small ghost"
+            what="this question"
+            effect={if question.summary.stage is :open { "It's also withdrawn." } else { "Its answers stay." }}
+            on.confirm={await Server.take_down.question(@decision.seen)}
+          />
         }
       </div>
     </article>

@@ -25,7 +25,8 @@ pub data Question {
   status: Status = :open,
   circles: Int = 0,  // how many groups of helpers it has gone to
   pace: Pace = :waiting,
-}
+  is_taken_down: Bool = false,
+} where not is_taken_down or status is not :open
 
 pub data QuestionIndexes {
   solver: store.Index<(Text, Text)>,  // by topic id and helper id
