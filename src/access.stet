@@ -105,7 +105,9 @@ pub fn may_take_down(user: User) -> Bool { is_curator(user) }
 pub fn check_may_take_down(user: User) {
   claim succeeds == (user.role >= Role.curator.rank())
 
-  if not may_take_down(user) { fail calls.forbidden("Only a curator can take something down.") }
+  if not may_take_down(user) {
+    fail calls.forbidden("Only a curator can take something down.")
+  }
 }
 
 // Returns the ids of the user's open questions, from the newest.

@@ -11,7 +11,13 @@ import ./state { State }
 // What the asker reads before accepting. If it has changed by then, they're asked to look again.
 pub data Offer { author_id: Text, text: AnswerText }
 
-pub data ShownComment { key id: Text, author: Text, text: Text, written_at: Moment, is_taken_down: Bool }
+pub data ShownComment {
+  key id: Text,
+  author: Text,
+  text: Text,
+  written_at: Moment,
+  is_taken_down: Bool,
+}
 
 pub data ShownAnswer {
   offer: Offer,

@@ -18,6 +18,7 @@ export mutation question(user: User, edit db: State, edit tx: Tx, seen: Seen<Gis
   access.check_may_take_down(user)
   id = seen.value.id
   saved = access.question(db, user, id, :read)
+  if saved.is_taken_down { return }
   seen.check_unchanged(questions.gist(db, id, saved))
   status: Status = if saved.status is :open { :withdrawn } else { saved.status }
   wording = Wording { title: stand_in, details: "" }
@@ -34,6 +35,7 @@ export mutation answer(user: User, edit db: State, edit tx: Tx, id: Text, seen: 
   access.check_may_take_down(user)
   author_id = seen.value.author_id
   saved = answers.find(db, id, author_id)
+  if saved.is_taken_down { return }
   seen.check_unchanged(Offer { author_id, text: saved.text })
   db.answers.put((id, author_id), Answer { ..saved, text: stand_in, is_taken_down: true })
   withhold_saved_edits(edit tx, author_id)
@@ -48,6 +50,7 @@ export mutation comment(user: User, edit db: State, id: Text, answer_by: Text, c
   access.check_may_take_down(user)
   key = (id, answer_by, comment_id)
   saved = db.comments.get(key) else fail calls.not_found("There's no such comment.")
+  if saved.is_taken_down { return }
   db.comments.put(key, Comment { ..saved, text: stand_in, is_taken_down: true })
 }
 

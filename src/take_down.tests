@@ -127,7 +127,7 @@ test "a curator takes down answers and comments under a closed question too" wit
 
     for taking in takings {
       expect firm.of("ann").send(taking) fails e and e.kind is :forbidden
-      cara.send(taking)
+      for _ in 0..2 { cara.send(taking) }  // Another curator may press too.
     }
 
     shown = cara.send(Server.answers.list(id))

@@ -12,7 +12,9 @@ pub view Comments(id: Str, answer: ShownAnswer, may_comment: Bool, may_take_down
     for comment in answer.comments {
       <p class="comment">
         <strong>"{comment.author} "</strong>
-        <span class={if comment.is_taken_down { "muted taken-down" } else { "" }}><Linked text={comment.text}/></span>
+        <span class={if comment.is_taken_down { "muted taken-down" } else { "" }}>
+          <Linked text={comment.text}/>
+        </span>
         <small class="muted">" · " <RelativeTime at={comment.written_at} is_past={true}/></small>
         if may_take_down and not comment.is_taken_down {
           <small class="muted">" · "</small>

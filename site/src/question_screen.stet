@@ -88,7 +88,13 @@ view QuestionText(question: ShownQuestion) {
           <TakeDownButton
             class="small ghost"
             what="this question"
-            effect={if question.summary.stage is :open { "It's also withdrawn." } else { "Its answers stay." }}
+            effect={
+              if question.summary.stage is :open {
+                "It's also withdrawn."
+              } else {
+                "Its answers stay."
+              }
+            }
             on.confirm={await Server.take_down.question(@decision.seen)}
           />
         }

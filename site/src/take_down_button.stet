@@ -7,7 +7,12 @@ pub view TakeDownButton(what: Str, effect: Str = "", on.confirm, ...button) {
     aria-label="Take down {what}"
     on.click={
       detail = "Its words are erased for everyone, and this can't be undone. {effect}"
-      if await dialog.confirm("Take down {what}?", detail.trim(), accept: "Take it down", is_destructive: true) {
+      if await dialog.confirm(
+        "Take down {what}?",
+        detail.trim(),
+        accept: "Take it down",
+        is_destructive: true,
+      ) {
         await on.confirm()
       }
     }
