@@ -51,7 +51,7 @@ fn send_to_next_circle(edit db: State, edit tx: Tx, id: Str) {
     invariant identical(db.questions, old db.questions)
     invariant db.handoffs.count_in(:under(id)) == (old db).handoffs.count_in(:under(id)) + added
     invariant handed_out(old db, db) == added
-    invariant sent.status is :open and sent.topic_id == question.topic_id
+    invariant sent == Question { ..question, circles: sent.circles, pace: sent.pace }
     invariant sent.pace is not :resting
 
     helper_id = choosing.best_helper(db, id, question) else break

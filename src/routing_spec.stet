@@ -57,7 +57,7 @@ spec fn helpers_only_take_turns(before: State, after: State) -> Bool {
 }
 
 spec fn questions_only_spread(before: State, after: State) -> Bool {
-  every id: Text {
+  after.questions.count_in(:all) == before.questions.count_in(:all) and every id: Text {
     if before.questions.row(id) is some(was) and was.status is :open {
       after.questions.row(id) is some(now)
         and now == Question { ..was, circles: now.circles, pace: now.pace }

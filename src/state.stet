@@ -24,9 +24,6 @@ pub type State {
   // By user id. Show these to others, and not email addresses.
   pub names: store.Table<Text, UserName> = store.Table(),
   pub helpers: store.Table<Text, Helper> = store.Table(),  // by user id
-  pub uses: store.Table<Text, Uses> = store.Table(),       // by user id
-  pub invitations: store.Table<Text, SentInvitation, store.InMemory, InvitationIndexes> =
-    store.Table(),
   pub topics: store.Table<Text, Topic, store.InMemory, TopicIndexes> = store.Table(),
   pub questions: store.Table<Text, Question, store.InMemory, QuestionIndexes> = store.Table(),
 
@@ -35,6 +32,10 @@ pub type State {
   pub pass_notes: store.Table<(Text, Text), Private<PassNote>> = store.Table(),  // the asker's
   pub answers: store.Table<(Text, Text), Answer> = store.Table(),
   pub comments: store.Table<(Text, Text, Text), Comment, store.InMemory, CommentIndexes> =
+    store.Table(),
+
+  pub uses: store.Table<Text, Uses> = store.Table(),  // by user id
+  pub invitations: store.Table<Text, SentInvitation, store.InMemory, InvitationIndexes> =
     store.Table(),
 }
 
@@ -89,14 +90,14 @@ pub State is saved_state.Stored {
     State {
       names: _,
       helpers: _,
-      uses: _,
-      invitations: _,
       topics: _,
       questions: _,
       handoffs: _,
       pass_notes: _,
       answers: _,
       comments: _,
+      uses: _,
+      invitations: _,
     } = after
 
     tx.guard_rule(
@@ -261,11 +262,14 @@ pub State is saved_state.Stored {
     )
     proved require kept_answered
 
-    kept_turns = checks.keeps_rule(
-      "nobody's turn is later than the latest handoff",
-      rules.no_turn_is_in_the_future(before, after),
-    )
+    none_is_ahead = rules.no_turn_is_in_the_future(before, after)
+    kept_turns = checks.keeps_rule("nobody's turn is later than the latest handoff", none_is_ahead)
     proved require kept_turns
-    proved require if before.turns_are_past() and checks.have_passed() { after.turns_are_past() }
+
+    // Passing the checks implies `none_is_ahead`. Naming it saves the prover a search that it
+    // loses.
+    proved require if before.turns_are_past() and checks.have_passed() and none_is_ahead {
+      after.turns_are_past()
+    }
   }
 }
