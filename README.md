@@ -43,7 +43,7 @@ No mutation or job can break these rules, even one that's added later. They're i
 - Only the asker rewords a question or accepts an answer, and the credit goes to someone who answered it. Nobody answers their own question.
 - Nobody asks, answers, comments or passes from another's account, or changes another's limit.
 - Nobody leaves more than 100 comments on a question.
-- Each new question takes one of its asker's uses. Nobody has more than 20 that count, and each counts for 24 hours by the server's clock.
+- Each new question takes one of its asker's *uses*. Nobody has more than 20 that count, and each counts for 24 hours by the server's clock.
 - Only curators and admins change the topics.
 - Only curators and admins take something down. That replaces its saved words with the notice, withdraws it if it's an open question, and changes nothing else about it. It never changes again, and an answer that's taken down can't then be accepted.
 
@@ -96,7 +96,9 @@ The board is a list and not a data table, since it's a feed that has just one or
 ## Putting it online
 Stet's pages are experimental, and `stet doc KNOWN.pages` lists their known bugs.
 
-Each circle ranks the whole company while other saves wait. With 3,000 people, that measured about 15 ms, and the slowest change under a second. It grows in step with the company, and a change is refused after ten seconds, so measure it before you go past some 20,000 people.
+Each circle ranks the whole company while other saves wait. With 3,000 people, that measured about 15 ms, and the slowest change under a second. It grows in step with the company, and a change is refused after ten seconds, so measure it before you go past some 20,000 people. Disabling or demoting an admin withdraws their invitations in one change too, which took 4 s for 99,000.
+
+Earlier releases refuse to start on data that has anyone's uses, an invitation's sender or something taken down. So take a backup before you upgrade, and to go back, see `stet doc STORE-MIGRATIONS.back`.
 
 **Whoever reads the server's log can tell who passed on which question,** since it has the account's id and the question's for each change. It doesn't have their notes.
 
