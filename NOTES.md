@@ -10,11 +10,11 @@
 7. Only the asker can reword a question or accept an answer, and the answer has to be someone else's.
 8. Nobody can ask, answer, comment or pass from someone else's account.
 9. Only curators and admins can change the topics.
-10. The asker sees by name whom a question went to and who passed, with the notes that they left. The app shows nobody else.
+10. The asker sees by name whom a question went to and who passed, with the notes that they left. The app shows that to nobody else.
 11. A holder keeps a question until they answer or pass, it closes, or an admin disables them.
 12. Someone who is shown as having answered a question has an answer to it.
 13. Being handed a question counts as being asked, and nothing else does.
-14. An invitation stops working once its sender is no longer an enabled admin.
+14. An invitation stops working once its sender is no longer an enabled admin. One that was saved with no known sender stays.
 15. Nobody asks or sends on more than 20 times in any 24 hours, even from two tabs at once.
 16. Only a curator or admin takes words down, and they never come back. It lets nobody put words of their own in someone else's post.
 

@@ -52,7 +52,7 @@ No mutation or job can break these rules, even one that's added later. They're i
 - That rule can't judge someone who filled up later in the same change. For src/routing.stet, it's also proved that each single pick is the best at that moment (src/choosing.stet).
 
 **That things do happen**
-- A question is accepted under any topic that isn't archived, if its asker has a use left. Sending one on takes a use too. When it's asked or sent on, it goes to three more people, or else to everyone who could take it.
+- A question is accepted under any topic that isn't archived, if its asker has a use left. It's only sent on if they have one, and that takes it too. When it's asked or sent on, it goes to three more people, or else to everyone who could take it.
 - A holder's pass is accepted. Passing or answering takes the question out of their inbox.
 - Accepting credits the author whom the asker chose, for the answer as they read it.
 - The table of who may do what to a question allows just what NOTES.md does (src/access.stet), and so does the check that the routes call. That each route calls it is only tested.
@@ -66,7 +66,7 @@ No mutation or job can break these rules, even one that's added later. They're i
 
 ## What's checked as it runs
 - That only an admin sets someone else's name is checked on every save, and isn't proved.
-- So is this: no change demotes or disables an admin and leaves an invitation that's recorded as theirs. That inviting makes that record, and that a withdrawn link is refused, are only tested (src/people.tests).
+- So is this: no change demotes an admin, or marks them as disabled, and leaves an invitation that's recorded as theirs. That inviting makes that record, and that a withdrawn link is refused, are only tested (src/people.tests).
 - A new release checks all the saved rows, and doesn't start if an "answered" has no answer, or someone's turn is later than the latest handoff.
 
 ## What's only tested
@@ -76,9 +76,9 @@ No mutation or job can break these rules, even one that's added later. They're i
 - That the asker is shown everyone whom their question has reached, each in the right circle.
 - That someone whose account is disabled is marked so, and that someone who is only invited is handed nothing.
 - That no mutation's reply tells others whom a question went to or who passed, and that no mail tells who passed. That no route shows them whether it was sent on, a withdrawn question or an email address (src/access.tests).
-- Races, which `--thorough` runs some 200 times each in varying orders.
+- Races, which `--thorough` runs many times each in varying orders.
 - That the board keeps working behind 7,200 of the longest questions, or after a member has left all the comments that they can (test/floods.mjs). That someone with 7,000 of their own can still list them (src/spread.tests).
-- That no other copy of what's taken down gets out: not in a search, a suggestion, a waiting email or the reply to a repeated edit (src/take_down.tests).
+- That a curator's take-down is accepted, and that no other copy of the words gets out: not in a search, a suggestion, a waiting email or the reply to a repeated edit (src/take_down.tests).
 - Accounts, emails, search, and everything on the screens.
 
 ## Finding your way
