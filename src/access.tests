@@ -13,6 +13,7 @@ import ./preferences
 import ./questions
 import ./rows/question { Wording }
 import ./spread
+import ./take_down
 
 // This fails if a user can see or change what's another's, or use what's only for curators or
 // admins. It finds each export by itself. What the app is meant to share is listed here.
@@ -49,6 +50,16 @@ fn set_up_users(name: Str) -> Customer {
 
   colleague.send(Server.answers.add(ids[0], "Who?"))
   _ = colleague.send(Server.answers.revise(ids[0], Edit.of("Who?", "That's {name}.")))
+
+  // The search copies these, and so takes down each kind of post.
+  spare = asks(user, topic_id, "Is {name} the password?")
+  colleague.send(Server.answers.add(spare, "It was, {name}."))
+  offer = copy user.send(Server.answers.list(spare))[0].offer
+  user.send(Server.answers.comment(spare, offer.author_id, "Oh, {name}."))
+  comment_id = copy user.send(Server.answers.list(spare))[0].comments[0].id
+  admin.send(Server.take_down.comment(spare, offer.author_id, comment_id))
+  admin.send(Server.take_down.answer(spare, Seen.of(offer)))
+  admin.send(Server.take_down.question(seen_question(spare)))
 
   // The test copies this, and so reads a spread that has something in it.
   _ = user.send(Server.spread.of(ids[0]))
