@@ -51,10 +51,11 @@ fn set_up_users(name: Str) -> Customer {
   colleague.send(Server.answers.add(ids[0], "Who?"))
   _ = colleague.send(Server.answers.revise(ids[0], Edit.of("Who?", "That's {name}.")))
 
-  // The search copies these, and so takes down each kind of post.
+  // The search copies these, and so accepts an answer and takes down each kind of post.
   spare = asks(user, topic_id, "Is {name} the password?")
   colleague.send(Server.answers.add(spare, "It was, {name}."))
   offer = copy user.send(Server.answers.list(spare))[0].offer
+  user.send(Server.answers.accept(spare, Seen.of(offer)))
   user.send(Server.answers.comment(spare, offer.author_id, "Oh, {name}."))
   comment_id = copy user.send(Server.answers.list(spare))[0].comments[0].id
   admin.send(Server.take_down.comment(spare, offer.author_id, comment_id))
