@@ -1,5 +1,9 @@
 # Notes
 
+## Open questions
+1. **Should a second miss send its holder's other questions past their sixth circle?** They move on "as after a pass", but it's running out that sends them. For now they stop, so that a forgotten question can't tour the company that way. A pass, a disabling or choosing to be away still sends one on.
+2. **When two run out on someone together, is the room that the first makes filled?** For now it isn't: they're marked as away first, so a waiting question isn't spent on them. A third that ran out with those two shows "Away", since the earliest handed go first.
+
 ## Rules that always hold
 1. A question never goes to the person who asked it.
 2. A question never comes back to someone who passed on it, or to anyone else who has had it. Nor is it ever handed to someone who has already answered it.
@@ -10,20 +14,22 @@
 7. Only the asker can reword a question or accept an answer, and the answer has to be someone else's.
 8. Nobody can ask, answer, comment or pass from someone else's account.
 9. Only curators and admins can change the topics.
-10. The asker sees by name whom a question went to and who passed, with the notes that they left. The app shows that to nobody else.
-11. A holder keeps a question until they answer or pass, it closes, or an admin disables them.
+10. The asker sees by name whom a question went to, who didn't reply, who left it by being away, and who passed, with the notes that they left. The app shows that to nobody else, and nothing else shows others that someone is away.
+11. A holder keeps a question for its 96 hours and no longer, unless they answer, pass, become away or are disabled, or it closes.
 12. Someone who is shown as having answered a question has an answer to it.
 13. Being handed a question counts as being asked, and nothing else does.
 14. An invitation stops working once its sender is no longer an enabled admin. One that was saved with no known sender stays.
 15. Nobody asks or sends on more than 20 times in any 24 hours, even from two tabs at once.
 16. Only a curator or admin takes words down, and they never come back. It lets nobody put words of their own in someone else's post.
+17. Someone who is away holds no question and is handed none, even if it's asked just as they leave.
+18. No other person can set or end someone's time away, not even an admin.
 
 Who may see and do what:
 
 | Who | Sees | Does |
 |-|-|-|
 | A visitor | The sign-in form | Joins, signs in, resets a password |
-| A member | Topics and their experts, open and solved questions, answers, comments, and their own inbox | Asks, answers any open question but their own, comments, passes, sets their limit, switches topics off |
+| A member | Topics and their experts, open and solved questions, answers, comments, and their own inbox | Asks, answers any open question but their own, comments, passes, sets their limit, switches topics off, goes away and comes back |
 | The asker | Also how far their question has spread | Rewords it, sends it to the next few, accepts an answer, withdraws it |
 | A curator | Also withdrawn questions | Adds, edits and archives topics, withdraws anyone's open question, and takes down any question, answer or comment |
 | An admin | Also everyone's email address | What a curator does, and invites people, gives roles and disables accounts |
@@ -42,9 +48,18 @@ Who may see and do what:
 - Someone who lowers their limit below what they hold keeps those questions, and is handed no more until they're under it.
 - Answering a question or passing on it takes it out of the inbox, which makes room.
 - A question goes to the next circle by itself when the last person who holds it passes. It also does after 24 hours with no answer, but only as far as a third circle.
+- A question *runs out* 96 hours after it was handed to someone, and its asker sees "No reply" by their name. That works as a pass does. The inbox card and the question's page tell the holder when, and the card says how many answers it has.
+- A question that was held before the release that brought the 96 hours has them from that release's first start.
+- When many run out together, or did while the server was off, they all leave their inboxes first, and then move on from the earliest handed.
+- If running out would send a question to a seventh or later circle, it *stops* instead, whether or not anyone is available. Its page and its asker's list say that nobody has it, and they can send it on. One that's already waiting keeps waiting.
+- From their inbox, anyone can say that they're away until a day from tomorrow to 365 days ahead, and can change that day. Other days are refused, and so is a time zone that the server doesn't know. They're back at the start of that day, in the zone where they chose it, or when they press "I'm back".
+- Going away empties an inbox at once. Each question moves on as after a pass, oldest first, and its asker sees "Away" by their name.
+- Someone who is away keeps their limit, topics, accepted answers and place in line. They can ask, answer and comment, and that doesn't end it. Every screen tells them that they're away and until when, and offers "I'm back".
+- Waiting questions reach someone as soon as they're back. Those who are due back at the same moment all count as available then.
+- When a second question runs out on someone who hasn't answered, passed or come back since the first did, they're marked as away with no end day, before they can be handed another. Any new answer counts, even from the board. An edit, a comment or being enabled again doesn't.
 - An answer stops a question from spreading by itself, until the asker sends it on.
 - If nobody is available, a question waits, and goes out as soon as someone is. The oldest goes first. If room opens for more than 20 questions at once, the rest follow within seconds, and a new question may take one of those places first.
-- Someone who passed can still answer from the board.
+- Someone who passed, didn't reply or went away can still answer from the board, and is then shown as having answered.
 - Answering from the board doesn't count as being asked. It costs no turn, and puts nobody in a circle or in the number reached.
 - Someone who has answered a question isn't available for it, however it goes out, so the next best person takes that place. Someone who has only commented is still available.
 - Anyone whom saved data shows holding a question that they've answered keeps it until they pass or it closes.
@@ -57,7 +72,7 @@ Who may see and do what:
 - A question's topic can't be changed. A withdrawn question leaves the board.
 - An archived topic takes no new questions, and its open ones carry on. No two topics have the same name, whatever their capitals.
 - Disabling someone empties their inbox, and those questions move on as if they had passed. The questions that they asked stay open until a curator withdraws them, and they stay in the lists of experts.
-- Unless they've turned emails off, people are mailed when they're handed a question, when theirs is answered, and when someone else comments on their answer or under their question. An email that's out of date before it's sent is dropped.
+- Unless they've turned emails off, people are mailed when they're handed a question, once when it has 24 hours left, when they're marked as away after two misses, when theirs is answered or stops, and when someone else comments on their answer or under their question. An email that's out of date before it's sent is dropped.
 - A search finds the questions that have every word of it, in their own text or their answers. It uses only the first 200 bytes that were typed. The notice on what's taken down matches no search or suggestion.
 - People choose their own names and can change them. Two may have the same name.
-- The server's log may have the ids of who changed what, including who passed on which question.
+- The server's log may have the ids of who changed what, including who passed on which question, and who went away or came back.
