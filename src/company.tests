@@ -1,6 +1,6 @@
 // The steps that many scenes share.
 import calls { Seen }
-import server/scenarios { TestClient }
+import server/scenarios { TestClient, checkpoint, day, move_clock, wait }
 import ../share/limits { Limit }
 import ./account { joined, signed_in }
 import ./answers { Offer }
@@ -11,6 +11,35 @@ import ./rows/question { Wording }
 import ./rows/topic { Label }
 import ./spread { Spread }
 import ./topics
+
+// The company of the tickets' cases.
+pub const everyone: Str = "ann bo cy di ed flo gus"
+
+// When each day of a scene's first week begins, in UTC.
+pub const monday = Moment.epoch() + day * 20_878
+pub const tuesday = monday + day
+pub const wednesday = monday + day * 2
+pub const thursday = monday + day * 3
+pub const friday = monday + day * 4
+pub const saturday = monday + day * 5
+pub const sunday = monday + day * 6
+
+// Lets time pass until half a minute after `time`, since a scene's own steps take some seconds. It
+// stops at each 09:00 on the way, so that what's due then isn't late.
+pub fn go_to(time: Moment) {
+  var stop = monday + 9h
+  while stop < time {
+    if stop.ms() > checkpoint().at { run_through(stop) }
+    stop += day
+  }
+
+  run_through(time)
+}
+
+fn run_through(time: Moment) {
+  move_clock(Duration.from_ms(time.ms() - checkpoint().at))
+  wait(30s)
+}
 
 pub fn new_topic(name: Str) -> Text {
   signed_in("admin").send(Server.topics.add(Label { name, about: "" }))
@@ -46,6 +75,10 @@ pub fn Company.set_limit(self, name: Str, limit: Limit) {
   @of(name).send(Server.preferences.set_limit(limit))
 }
 
+pub fn Company.set_limits(self, names: Str, limit: Limit) {
+  for name in names.words() { @set_limit(name, limit) }
+}
+
 pub fn Company.pass(self, names: Str, id: Str) {
   for name in names.words() { @of(name).send(Server.inbox.pass(id, "")) }
 }
@@ -57,6 +90,12 @@ pub fn Company.spread_of(self, asker: Str, id: Str) -> Spread {
 // Returns the names in each of a question's circles.
 pub fn Company.circles(self, asker: Str, id: Str) -> List<Text> {
   @spread_of(asker, id).circles.map(circle => circle.people.map(it => it.name).join(" "))
+}
+
+// Returns what the asker sees by each name, as in "bo passed, cy holding".
+pub fn Company.outcomes(self, asker: Str, id: Str) -> Text {
+  people = @spread_of(asker, id).circles.flat_map(circle => circle.people)
+  people.map(it => "{it.name} {it.outcome.name}").join(", ")
 }
 
 pub fn Company.send_on(self, asker: Str, id: Str) {

@@ -1,7 +1,7 @@
 // Plays generated days at a small company, on the real server and on a plain model of the rules in
 // NOTES.md. After each step it compares everyone's inbox, and how far each question has spread.
 import calls { Seen }
-import server/scenarios { day, kill, move_clock, start, wait }
+import server/scenarios { checkpoint, day, kill, move_clock, start, wait }
 import ./account { joined, signed_in }
 import ./answers
 import ./company { Company, asks, new_topic, seen_question }
@@ -36,8 +36,18 @@ type Step =
   | join(is_invited: Bool)
   | disable(person: u8)
   | enable(person: u8)
-  | let_hours_pass(is_over_a_day: Bool)
+  | let_hours_pass(length: Length)
+  | be_off(length: Length)
   | restart
+
+table Length | time: Duration {
+  hours      | 10h
+  over_a_day | 30h
+  days       | 70h
+}
+
+// When something was handed out, and then how many changes had come before.
+type Stamp = (Duration, Int)
 
 data Colleague {
   limit: Int = 3,
@@ -52,14 +62,16 @@ data Asked {
   topic: Int,
   circles: List<List<Int>> = [],
   holders: List<Int> = [],
+  handed: Map<Int, Stamp> = Map(),
   passers: List<Int> = [],
+  silent: List<Int> = [],  // those on whom it ran out
   authors: List<Int> = [],
   taken_down: List<Int> = [],  // those of the authors whose answers were
   solver: Int? = none,
   is_open: Bool = true,
   is_waiting: Bool = false,
   has_new_answer: Bool = false,
-  widens_at: Duration? = none,
+  widens_at: Stamp? = none,
 }
 
 data Model {
@@ -67,6 +79,8 @@ data Model {
   line: List<Int> = numbers_below(founder_count),  // from the one who was asked longest ago
   asked: List<Asked> = [],
   now: Duration = 0s,
+  changes: Int = 0,
+  began_at: Int,  // by the server's clock, in milliseconds
 }
 
 fn numbers_below(count: Size) -> List<Int> { List.filled_by(count, at => Int(at)) }
@@ -89,26 +103,28 @@ fn Model.has_uses_left(self, person: Int) -> Bool {
   @people[person].uses.count(time => @now - time < 24h) < 20
 }
 
+fn Model.can_take(self, person: Int, question: Asked) -> Bool {
+  person != question.asker
+    and not question.circles.any(circle => circle.has(person))
+    and not question.authors.has(person)
+    and not @people[person].is_muted[question.topic]
+    and not @people[person].is_disabled
+    and @inbox(person).size < @people[person].limit
+}
+
 fn Model.send(edit self, at: Int) {
   var question = copy @asked[at]
-  var chosen = @line.filter(person => {
-    person != question.asker
-      and not question.circles.any(circle => circle.has(person))
-      and not question.authors.has(person)
-      and not @people[person].is_muted[question.topic]
-      and not @people[person].is_disabled
-      and @inbox(person).size < @people[person].limit
-  })
-
+  var chosen = @line.filter(person => @can_take(person, question))
   chosen.sort_by(person => -@asked.count(it => it.topic == question.topic and it.solver == person))
   chosen.truncate(3)
   @line = @line.filter(person => not chosen.has(person)) + chosen
   question.holders += chosen
+  for person in chosen { question.handed[person] = (@now, @changes) }
   (question.is_waiting, question.has_new_answer) = (chosen.is_empty(), false)
   question.widens_at = none
   if not chosen.is_empty() {
     question.circles.push(chosen.sorted())
-    if question.circles.size < 3 { question.widens_at = @now + 24h }
+    if question.circles.size < 3 { question.widens_at = (@now + 24h, @changes) }
   }
 
   @asked[at] = question
@@ -130,8 +146,59 @@ fn Model.close(edit self, at: Int) {
 }
 
 // Returns when the next question widens by itself, and which that is.
-fn Model.next_due(self) -> (Duration, Int)? {
+fn Model.next_widening(self) -> (Stamp, Int)? {
   @open_questions().filter_map(at => @asked[at].widens_at.map(time => (time, at))).min()
+}
+
+data Held { since: Stamp, at: Int, person: Int }
+
+fn Model.earliest_held(self) -> Held? {
+  held = @open_questions().flat_map(at => {
+    @asked[at].handed
+      .filter((person, _) => @asked[at].holders.has(person))
+      .map((person, since) => Held { since, at, person })
+  })
+
+  held.min_by(it => (it.since, it.at))
+}
+
+// When each kind of thing next happens by itself.
+fn Model.due_times(self) -> List<Duration> {
+  [@next_widening().map(it => it.0.0), @earliest_held().map(it => it.since.0 + 96h)].filter_map(
+    it => it
+  )
+}
+
+fn Model.do_what_is_due(edit self) {
+  var left = List<Held>()
+  while @earliest_held() is some(held) and held.since.0 + 96h <= @now {
+    @asked[held.at].holders.retain(holder => holder != held.person)
+    @asked[held.at].silent.push(held.person)
+    left.push(held)
+  }
+
+  left.sort_by(it => (it.since, it.at))
+  for place, held in left {
+    if left[place + 1..].any(later => later.at == held.at) { continue }
+    @move_on(held.at, left.filter(it => it.at == held.at).map(it => it.person))
+  }
+
+  while @next_widening() is some(((due, _), at)) and due <= @now {
+    @changes += 1
+    @send(at)
+  }
+}
+
+// The question has run out on these people, whose places then go to those that are waiting.
+fn Model.move_on(edit self, at: Int, freed: [Int]) {
+  @changes += 1
+  Asked { holders, is_waiting, has_new_answer, .. } = copy @asked[at]
+  if holders.is_empty() and not is_waiting and not has_new_answer { @send(at) }
+  for other in @open_questions() {
+    if @asked[other].is_waiting and freed.any(person => @can_take(person, @asked[other])) {
+      @send(other)
+    }
+  }
 }
 
 // ## Taking steps on both the server and the model
@@ -152,21 +219,30 @@ fn Model.attended(self) -> List<Int> {
 fn Model.set_clock(edit self, time: Duration) {
   move_clock(time - @now)
   @now = time
+  @changes += 1
+  expect Duration.from_ms(checkpoint().at - @began_at) < time + 15m
 }
 
-// The server's clock also runs while it works. Steps are minutes apart so that those few seconds
-// never decide which question is due first.
-fn Model.pause(edit self) { @let_time_pass(2m) }
+// The server's clock also runs while it works. Steps are half an hour apart so that those few
+// minutes in all never decide which question is due first.
+fn Model.pause(edit self) { @let_time_pass(30m) }
 
 fn Model.let_time_pass(edit self, time: Duration) {
   until = @now + time
-  while @next_due() is some((due, at)) and due <= until {
-    @set_clock(due)
-    wait(3s)  // for the server to notice
-    @send(at)
+  while @due_times().min() is some(due) and due <= until {
+    // Different kinds of things that are due at one moment only have a set order at a start.
+    @jump_to(due, is_off: @due_times().count(other => other == due) > 1)
   }
 
   @set_clock(until)
+}
+
+fn Model.jump_to(edit self, time: Duration, is_off: Bool = false) {
+  if is_off { kill() }
+  @set_clock(time)
+  if is_off { start([]) }
+  wait(3s)  // for the server to notice
+  @do_what_is_due()
 }
 
 fn Model.answer(edit self, firm: Company, at: Int, person: Int) {
@@ -198,6 +274,7 @@ fn Model.widen(edit self, firm: Company, at: Int) -> Bool {
 
 // A step that makes no sense just now is skipped.
 fn Model.step(edit self, edit firm: Company, topic_ids: [Text], step: Step) {
+  if @now > day * 20 { @sign_in_again(edit firm) }  // A session lasts for 30 days.
   @pause()
   match step {
     :ask(who, topic) => {
@@ -293,10 +370,8 @@ fn Model.step(edit self, edit firm: Company, topic_ids: [Text], step: Step) {
       @set_disabled(firm, person, false)
       firm.people[names[person]] = signed_in(names[person])
     }
-    :let_hours_pass(is_over_a_day) => {
-      @let_time_pass(if is_over_a_day { 30h } else { 10h })
-      if @now > day * 28 { @sign_in_again(edit firm) }  // A session lasts for 30 days.
-    }
+    :let_hours_pass(length) => @let_time_pass(length.time)
+    :be_off(length) => @jump_to(@now + length.time * 2, is_off: true)
     :restart => {
       kill()
       start([])
@@ -322,6 +397,7 @@ fn Model.sign_in_again(self, edit firm: Company) {
 fn Asked.outcome(self, person: Int) -> Outcome {
   if @holders.has(person) { return :holding }
   if @authors.has(person) { return :answered }
+  if @silent.has(person) { return :no_reply }
   if @passers.has(person) { :passed } else { :released }
 }
 
@@ -350,7 +426,8 @@ test "every inbox and spread is what a plain model says it should be" (
 ) with scenarios {
   set_time_limit(15m)
   play(() => {
-    var firm = Company(names[..founder_count].join(" ")), model = Model {}
+    var firm = Company(names[..founder_count].join(" "))
+    var model = Model { began_at: checkpoint().at }
     firm.people["admin"] = signed_in("admin")
     topic_ids = [copy firm.travel, new_topic("Payroll")]
     for person, limit in limits {

@@ -5,6 +5,7 @@ import ./account
 import ./account_mail
 import ./answers
 import ./board
+import ./deadlines
 import ./inbox
 import ./notices
 import ./people
@@ -44,7 +45,12 @@ pub fn add(edit router: backend.Router) {
   router.background(() => account_mail.send_links(database))
   router.background(() => notices.send_all())
   router.background(() => routing.fill_leftover_places())
-  router.background(() => routing.send_on_when_due())
+  router.background(() => deadlines.run_out_when_due())
+  router.background(() => deadlines.catch_up())
+  router.background(() => {
+    deadlines.wait_until_caught_up()
+    routing.send_on_when_due()
+  })
 }
 
 // Says who sent each request.

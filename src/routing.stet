@@ -9,6 +9,7 @@ import ./choosing
 import ./fairness { hands_out_fairly }
 import ./notices
 import ./routing_spec { handed_out, only_hands_out, only_releases, reaches_the_next_few }
+import ./rows/gap { Gap }
 import ./rows/handoff { Handoff, Outcome }
 import ./rows/helper { Helper }
 import ./rows/question { Question, Status }
@@ -18,6 +19,9 @@ import ./state { State, database }
 // forgotten question doesn't end up in everyone's inbox.
 const patience = 24h
 const last_timed_circle = 3
+
+// How long a holder keeps a question.
+const time_to_reply = 96h
 
 // How many waiting questions one change sends out, which is enough to fill any one inbox.
 const circles_at_once = highest_limit
@@ -43,7 +47,12 @@ fn send_to_next_circle(edit db: State, edit tx: Tx, id: Str) {
   question = db.questions.get(id) else return
   if question.status is not :open { return }
 
-  handoff = Handoff { circle: question.circles + 1, handed_at: tx.now }
+  handoff = Handoff {
+    circle: question.circles + 1,
+    handed_at: tx.now,
+    leaves_at: tx.now + time_to_reply,
+  }
+
   widens_at = if handoff.circle < last_timed_circle { some(tx.now + patience) } else { none }
   var sent = Question { ..question, pace: :waiting }
   for added in 0..circle_size {
@@ -142,12 +151,13 @@ fn send_on_if_unheld(edit db: State, edit tx: Tx, ids: [Text]) {
   }
 }
 
-fn release(edit db: State, keys: [(Text, Text)]) {
-  claim only_releases(old db, db, keys)
+fn release(edit db: State, keys: [(Text, Text)], outcome: Outcome) {
+  proved require outcome is not :holding
+  claim only_releases(old db, db, keys, outcome)
   claim every key in keys { db.handoffs.row(key)?.outcome != :holding }
 
   for key in keys {
-    _ = db.handoffs.update(key, handoff => { handoff.outcome = :released })
+    _ = db.handoffs.update(key, handoff => { handoff.outcome = outcome })
   }
 }
 
@@ -156,16 +166,16 @@ pub fn let_go(edit db: State, edit tx: Tx, id: Str, helper_id: Str, outcome: Out
   proved require outcome is not :holding
 
   _ = db.handoffs.update((id, helper_id), handoff => { handoff.outcome = outcome })
-  fill_the_gap(edit db, edit tx, id, helper_id)
+  fill_the_gap(edit db, edit tx, id, [helper_id])
 }
 
-// The question may now be with nobody, and the helper has room for another.
-fn fill_the_gap(edit db: State, edit tx: Tx, id: Str, helper_id: Str) {
+// The question may now be with nobody, and the helpers have room for another.
+fn fill_the_gap(edit db: State, edit tx: Tx, id: Str, helper_ids: [Text]) {
   claim only_hands_out(old db, db) and hands_out_fairly(old db, db)
   claim handed_out(old db, db) <= circle_size * (1 + circles_at_once)
 
   send_on_if_unheld(edit db, edit tx, [id])
-  send_waiting_questions(edit db, edit tx, [helper_id])
+  send_waiting_questions(edit db, edit tx, helper_ids)
 }
 
 pub fn note_answer(edit db: State, edit tx: Tx, id: Str, question: Question, author_id: Str) {
@@ -179,7 +189,7 @@ pub fn close(edit db: State, edit tx: Tx, id: Str, question: Question, status: S
   claim routing_spec.turns_follow_handoffs(old db, db)
 
   held = db.handoffs.all_with_key(it => it.held_question, id).keys()
-  release(edit db, held)
+  release(edit db, held, :released)
   proof routing_spec.has_no_holders(db, id)
   db.questions.put(id, Question { ..question, status })
   send_waiting_questions(edit db, edit tx, held.map(key => key.1))
@@ -196,7 +206,36 @@ pub fn set_disabled(edit db: State, edit tx: Tx, helper_id: Str, is_disabled: Bo
   if not is_disabled { return send_waiting_questions(edit db, edit tx, [helper_id]) }
   held = db.handoffs.all_with_key(it => it.holder, helper_id).keys()
   if held.size > highest_limit { panic("nobody is handed more than the highest limit") }
-  release(edit db, held)
+  release(edit db, held, :released)
   send_on_if_unheld(edit db, edit tx, held.map(key => key.0))
   proof if db.helpers.row(helper_id) is not none { routing_spec.holds_nothing(db, helper_id) }
+}
+
+// ## Running out
+
+// Takes from a helper each question whose time is up. A later change has to `move_on` each of them.
+pub fn take_overdue(edit db: State, helper_id: Str, now: Moment) {
+  held = db.handoffs.all_with_key(it => it.holder, helper_id).keys()
+  overdue = held.filter(key => db.handoffs.get(key)?.is_overdue(now) == true)
+  release(edit db, overdue, :no_reply)
+  for key in overdue { note_gap(edit db, key, handed_at(db, key)) }
+}
+
+fn handed_at(db: State, key: (Text, Text)) -> Moment {
+  db.handoffs.get(key)?.handed_at else panic("no handoff is ever removed")
+}
+
+fn note_gap(edit db: State, key: (Text, Text), handed_at: Moment) {
+  (id, helper_id) = key
+  var gap = db.gaps.get(id) else Gap { handed_at, helper_ids: [] }
+  gap.handed_at = max(gap.handed_at, handed_at)
+  gap.helper_ids.push(helper_id)
+  db.gaps.put(id, gap)
+}
+
+// Does for a question that has run out what a pass would have done.
+pub fn move_on(edit db: State, edit tx: Tx, id: Str) {
+  gap = db.gaps.get(id) else return
+  db.gaps.remove(id)
+  fill_the_gap(edit db, edit tx, id, gap.helper_ids)
 }

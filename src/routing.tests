@@ -146,7 +146,7 @@ test "an unanswered question widens once a day, as far as its third circle" with
     expect firm.holders(id) == "bo cy di"
     wait(2m)
     expect firm.holders(id) == "bo cy di ed fay gus"
-    wait(72h)
+    wait(71h)  // The first circle's time is nearly up.
     expect firm.holders(id) == "bo cy di ed fay gus hal ida jo"
   })
 }
@@ -291,7 +291,8 @@ test "every place that a widely held question frees is filled, oldest first, eve
   set_time_limit(5m)
   play(() => {
     helpers = List.filled_by(126, number => "p{number}")
-    firm = Company("ann {helpers.join(" ")}")
+    firm = Company("ann bo cy {helpers.join(" ")}")
+    firm.set_limits("ann bo cy", 0)
     for name in helpers { firm.set_limit(name, 1) }
     wide = firm.ask("ann")
     for circles in 1..42 {
@@ -299,9 +300,9 @@ test "every place that a widely held question frees is filled, oldest first, eve
       firm.of("ann").send(Server.spread.widen(wide, Seen.of(circles)))
     }
 
-    waiting = List.filled_by(43, _ => {
-      move_clock(2h)
-      firm.ask("ann")
+    waiting = List.filled_by(43, number => {
+      asker = if number < 3 { "ann" } else if number < 23 { "bo" } else { "cy" }
+      (Text(asker), firm.ask(asker))
     })
 
     firm.of("ann").send(Server.questions.withdraw(seen_question(wide)))
@@ -311,7 +312,7 @@ test "every place that a widely held question frees is filled, oldest first, eve
     }
 
     wait(5s)
-    expect waiting.map(id => firm.circles("ann", id).join(" / "))
+    expect waiting.map(((asker, id)) => firm.circles(asker, id).join(" / "))
       == helpers.chunks(3).map(circle => circle.join(" ")) + [""]
   })
 }

@@ -1,6 +1,7 @@
 // What routing may do to the saved data. Routing claims this, and the proofs of the rules rest on
 // it.
 import ./fairness
+import ./rows/handoff { Outcome }
 import ./rows/question { Question }
 import ./state { State }
 
@@ -18,13 +19,18 @@ pub spec fn only_hands_out(before: State, after: State) -> Bool {
 }
 
 // All that has happened is that some of these handoffs were taken out of inboxes.
-pub spec fn only_releases(before: State, after: State, keys: [(Text, Text)]) -> Bool {
+pub spec fn only_releases(
+  before: State,
+  after: State,
+  keys: [(Text, Text)],
+  outcome: Outcome,
+) -> Bool {
   if after.handoffs.count_in(:all) != before.handoffs.count_in(:all) { return false }
   identical(after, State { ..before, handoffs: after.handoffs }) and every key: (Text, Text) {
     after.handoffs.row(key) == before.handoffs.row(key)
       or (keys.has(key)
         and before.handoffs.row(key) is not none
-        and after.handoffs.row(key)?.outcome == :released)
+        and after.handoffs.row(key)?.outcome == outcome)
   }
 }
 

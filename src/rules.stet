@@ -212,15 +212,23 @@ pub fn holders_keep_questions(before: State, after: State, tx: Tx) -> Bool {
     if was?.outcome == now.outcome { return true }
     (question_id, helper_id) = key
     was_held = was?.outcome == :holding
+    is_time_up = was?.leaves_at is some(deadline) and deadline <= tx.now
     match now.outcome {
       :holding => was is none
       :answered => was is not none and after.answers.has(key) and not before.answers.has(key)
       :passed => was_held and helper_id == tx.user_id
+      :no_reply => was_held and is_time_up
       :released => {
         is_closed = after.questions.get(question_id)?.status != :open
         was_held and (is_closed or after.helpers.get(helper_id)?.is_disabled != false)
       }
     }
+  })
+}
+
+pub fn deadlines_are_fixed(before: State, after: State, tx: Tx) -> Bool {
+  after.handoffs.all_changes(before.handoffs, (_, was, now) => {
+    if was is none { now?.leaves_at == tx.now + 96h } else { now?.leaves_at == was?.leaves_at }
   })
 }
 

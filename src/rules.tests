@@ -5,7 +5,7 @@ import server/private_rows { Private }
 import server/saved_state
 import ./rows/uses { Uses }
 import ./rows/answer { Answer, Comment }
-import ./rows/handoff { Handoff }
+import ./rows/handoff { Handoff, Outcome }
 import ./rows/helper { Choices, Helper }
 import ./rows/invitation { SentInvitation }
 import ./rows/question { Question, Wording }
@@ -23,7 +23,7 @@ const anns = Question {
 
 const friday = Answer { text: "Friday.", written_at: Moment.epoch() }
 const thanks = Comment { author_id: "ann", text: "Thanks.", written_at: Moment.epoch() }
-const held = Handoff { circle: 1, handed_at: Moment.epoch() }
+const held = Handoff { circle: 1, handed_at: Moment.epoch(), leaves_at: Moment.epoch() + 96h }
 const passed = Handoff { ..held, outcome: :passed }
 const answered = Handoff { ..held, outcome: :answered }
 const released = Handoff { ..held, outcome: :released }
@@ -295,8 +295,7 @@ test "a closed question is in nobody's inbox" {
   expect broken_by("ann", db => db.handoffs.put(("closed", "di"), held)) == rule
 }
 
-const holders_rule: Str =
-  "a holder keeps a question until they answer or pass, it closes, or they're disabled"
+const holders_rule: Str = "a question only leaves an inbox for the reason that its asker is shown"
 
 test "a question is only taken from its holder if it closes, or they're disabled" {
   expect broken_by("ann", db => {
@@ -311,6 +310,29 @@ test "a question is only taken from its holder if it closes, or they're disabled
 
   expect broken_by(each("ann", "bo", ""), :admin, db => db.handoffs.put(("q2", "bo"), released))
     == holders_rule
+}
+
+// Returns the rule that's broken if q2 leaves Bo's inbox with this much of his time left.
+fn broken_by_leaving(time_left: Duration, user_id: Str, outcome: Outcome) -> Text? {
+  var before = starting_state()
+  handoff = Handoff { ..held, leaves_at: Moment.epoch() + time_left }
+  before.handoffs.put(("q2", "bo"), handoff)
+  broken_from(before, user_id, :member, db => db.handoffs.put(("q2", "bo"), Handoff {
+    ..handoff,
+    outcome,
+  }))
+}
+
+test "a question doesn't run out early" {
+  expect broken_by_leaving(0s, "", :no_reply) is none
+  expect broken_by_leaving(1ms, each("", "bo", "ann"), :no_reply) == holders_rule
+}
+
+test "a holder is given 96 hours, and that never changes" {
+  (key, leaves_at) =
+    (each(("q1", "di"), ("q2", "bo")), each(none, some(a_day_ago), some(a_day_ago + 121h)))
+  expect broken_by("bo", db => db.handoffs.put(key, Handoff { ..held, leaves_at }))
+    == "a holder is given 96 hours, and that never changes"
 }
 
 test "a handoff is only marked as answered along with its helper's answer" {

@@ -8,6 +8,7 @@ import ./fairness
 import ./roles { Role }
 import ./rows/uses { Uses }
 import ./rows/answer { Answer, Comment, CommentIndexes }
+import ./rows/gap { Gap, GapIndexes }
 import ./rows/handoff { Handoff, HandoffIndexes, PassNote }
 import ./rows/helper { Helper }
 import ./rows/invitation { InvitationIndexes, SentInvitation }
@@ -34,6 +35,7 @@ pub type State {
   pub comments: store.Table<(Text, Text, Text), Comment, store.InMemory, CommentIndexes> =
     store.Table(),
 
+  pub gaps: store.Table<Text, Gap, store.InMemory, GapIndexes> = store.Table(),
   pub uses: store.Table<Text, Uses> = store.Table(),  // by user id
   pub invitations: store.Table<Text, SentInvitation, store.InMemory, InvitationIndexes> =
     store.Table(),
@@ -96,6 +98,7 @@ pub State is saved_state.Stored {
       pass_notes: _,
       answers: _,
       comments: _,
+      gaps: _,
       uses: _,
       invitations: _,
     } = after
@@ -209,10 +212,16 @@ pub State is saved_state.Stored {
     proved require kept_passes
 
     kept_holders = tx.keeps_rule(
-      "a holder keeps a question until they answer or pass, it closes, or they're disabled",
+      "a question only leaves an inbox for the reason that its asker is shown",
       rules.holders_keep_questions(before, after, tx),
     )
     proved require kept_holders
+
+    kept_deadlines = tx.keeps_rule(
+      "a holder is given 96 hours, and that never changes",
+      rules.deadlines_are_fixed(before, after, tx),
+    )
+    proved require kept_deadlines
 
     kept_moving = tx.keeps_rule(
       "a question keeps its place in the queue, and only a new answer puts it to rest",

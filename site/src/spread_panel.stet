@@ -70,6 +70,7 @@ view OutcomeStatus(outcome: Outcome) {
     :holding => <span class="status primary">"Has it"</span>
     :answered => <span class="status success">"Answered"</span>
     :passed => <span class="status">"Passed"</span>
+    :no_reply => <span class="status">"No reply"</span>
     :released => <span class="status">"No longer has it"</span>
   }
 }

@@ -7,15 +7,29 @@ pub type Outcome =
   | answered
   | passed
   | released  // The question was closed, or their account disabled, before they did either.
+  | no_reply  // Their time ran out.
 
 // The first people that a question goes to are its circle 1.
-pub data Handoff { circle: Int, handed_at: Moment, outcome: Outcome = :holding }
+pub data Handoff {
+  circle: Int,
+  handed_at: Moment,
+  outcome: Outcome = :holding,
+  leaves_at: Moment? = none,  // Earlier releases saved none.
+}
+
+pub fn Handoff.is_overdue(self, now: Moment) -> Bool {
+  @outcome is :holding and @leaves_at is some(deadline) and deadline <= now
+}
 
 // What a helper may tell the asker when they pass.
 pub type PassNote = Text where it.char_count() <= 200, "Keep the note to 200 characters."
 
 // These have only the handoffs that are still in an inbox.
-pub data HandoffIndexes { held_question: store.Index<Text>, holder: store.Index<Text> }
+pub data HandoffIndexes {
+  held_question: store.Index<Text>,
+  holder: store.Index<Text>,
+  runs_out: store.Due,
+}
 
 pub HandoffIndexes is store.Indexes<(Text, Text), Handoff> {
   fn add_keys(edit self, key: (Text, Text), handoff: Handoff) {
@@ -32,5 +46,6 @@ pub HandoffIndexes is store.Indexes<(Text, Text), Handoff> {
     if handoff.outcome is not :holding { return }
     @held_question.add(key.0)
     @holder.add(key.1)
+    @runs_out.add(handoff.leaves_at)
   }
 }

@@ -1,0 +1,59 @@
+// What happens by the clock. Much may be due at once, as after an outage, and `jobs.when_due`
+// keeps no strict order. So its steps only take questions out of inboxes, and one job then moves
+// them on in order. Each change does a little, so that other writers get their turns.
+import tasks
+import server/jobs
+import server/saved_state { Tx }
+import ./routing
+import ./state { State, database }
+
+// Takes each question from its holder once their time is up, until the server stops.
+pub fn run_out_when_due() {
+  jobs.when_due(database, db => db.handoffs.times(it => it.runs_out), run_out)
+}
+
+fn run_out(edit db: State, edit tx: Tx, key: (Text, Text)) {
+  routing.take_overdue(edit db, key.1, tx.now)
+  if CatchUp {}.count_for(tx, "") == 0 { CatchUp {}.add(edit tx, "", "") }
+}
+
+// ## Catching up
+
+type Chore = take_overdue(helper_id: Text) | move_on(question_id: Text)
+
+// Nothing moves on until all that's overdue has left, so that it's known who is available.
+fn next_chore(db: State, now: Moment) -> Chore? {
+  if db.handoffs.all_by(it => it.runs_out.index).through(now).limit(1).keys() is [key] {
+    return :take_overdue(key.1)
+  }
+
+  [id] = db.gaps.all_by(it => it.handed_at).limit(1).keys() else return none
+  :move_on(id)
+}
+
+data CatchUp {}
+
+CatchUp is jobs.Queue { name = "catch-up" }
+
+// Runs that job until the server stops. It calls no service, so all its work is in saving.
+pub fn catch_up() {
+  CatchUp {}.run(database, :one_peer, _ => (), do_a_chore, options: jobs.Options {
+    give_up: :not_ever,
+  })
+}
+
+fn do_a_chore(edit db: State, edit tx: Tx, _job: Text, _: ()) {
+  chore = next_chore(db, tx.now) else return
+  CatchUp {}.add(edit tx, "", "")
+  match chore {
+    :take_overdue(helper_id) => routing.take_overdue(edit db, helper_id, tx.now)
+    :move_on(id) => routing.move_on(edit db, edit tx, id)
+  }
+}
+
+// After a start, what ran out while the server was off goes before anything else that's due.
+pub fn wait_until_caught_up() {
+  while next_chore(database.state(), Clock.now()) is not none {
+    if tasks.sleep(100ms) is not :woke { return }  // The server is stopping.
+  }
+}
