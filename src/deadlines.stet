@@ -3,9 +3,15 @@
 // them on in order. Each change does a little, so that other writers get their turns.
 import tasks
 import server/jobs
+import server/rules
 import server/saved_state { Tx }
 import ./routing
 import ./state { State, database }
+
+// Call this before serving.
+pub fn prepare() {
+  database.change(rules.no_caller(), (db, tx) => routing.start_clocks(edit db, tx.now))
+}
 
 // Takes each question from its holder once their time is up, until the server stops.
 pub fn run_out_when_due() {

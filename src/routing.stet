@@ -213,6 +213,13 @@ pub fn set_disabled(edit db: State, edit tx: Tx, helper_id: Str, is_disabled: Bo
 
 // ## Running out
 
+// Gives the full time to each question that's been held since an earlier release.
+pub fn start_clocks(edit db: State, now: Moment) {
+  for key in db.handoffs.all_by(it => it.untimed).keys() {
+    _ = db.handoffs.update(key, handoff => { handoff.leaves_at = now + time_to_reply })
+  }
+}
+
 // Takes from a helper each question whose time is up. A later change has to `move_on` each of them.
 pub fn take_overdue(edit db: State, helper_id: Str, now: Moment) {
   held = db.handoffs.all_with_key(it => it.holder, helper_id).keys()

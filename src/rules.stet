@@ -226,9 +226,11 @@ pub fn holders_keep_questions(before: State, after: State, tx: Tx) -> Bool {
   })
 }
 
+// A question that an earlier release handed out has no deadline until it's given one.
 pub fn deadlines_are_fixed(before: State, after: State, tx: Tx) -> Bool {
   after.handoffs.all_changes(before.handoffs, (_, was, now) => {
-    if was is none { now?.leaves_at == tx.now + 96h } else { now?.leaves_at == was?.leaves_at }
+    is_kept = was is not none and now?.leaves_at == was?.leaves_at
+    is_kept or (was?.leaves_at is none and now?.leaves_at == tx.now + 96h)
   })
 }
 

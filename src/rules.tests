@@ -335,6 +335,15 @@ test "a holder is given 96 hours, and that never changes" {
     == "a holder is given 96 hours, and that never changes"
 }
 
+test "a question that an earlier release handed out is given 96 hours, and no other time" {
+  var before = starting_state()
+  before.handoffs.put(("q2", "bo"), Handoff { ..held, leaves_at: none })
+  expect broken_from(before, "", :member, db => db.handoffs.put(("q2", "bo"), held)) is none
+  hurried = Handoff { ..held, leaves_at: Moment.epoch() + 95h }
+  expect broken_from(before, "", :member, db => db.handoffs.put(("q2", "bo"), hurried))
+    == "a holder is given 96 hours, and that never changes"
+}
+
 test "a handoff is only marked as answered along with its helper's answer" {
   helper_id = each("bo", "cy")
   expect broken_by(helper_id, db => {

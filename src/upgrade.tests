@@ -1,14 +1,21 @@
-// Accounts that earlier releases could save, and that no route of this one does.
+// Rows that earlier releases could save, and that no route of this one does.
+import settings
 import server/members
 import server/password_reset
+import server/rules
 import server/saved_state
-import server/scenarios { anonymous, checkpoint }
+import server/scenarios { anonymous, checkpoint, day, kill, start, wait }
+import server/store
 import ./account { mailed_code, signed_in }
+import ./company { Company, friday, go_to, saturday, wednesday }
 import ./main { settings_for_scenes }
 import ./people { id_of, invited, link_works }
 import ./reset
 import ./roles { Role }
+import ./rows/handoff { Outcome }
 import ./rows/helper { Helper }
+import ./rows/question { Question, Wording }
+import ./rows/topic { Label, Topic }
 import ./state { database, store_options }
 
 // Saves the first admin, who has invited Wes with no record of the sender, and the account ann+2.
@@ -65,5 +72,103 @@ test "an account with a + still signs in, and can reset its password" with scena
     anonymous().send(Server.reset.send_link("ann+2@example.com"))
     anonymous().send(Server.reset.set_password(mailed_code("ann+2", since), "another-password"))
     anonymous().send(Server.account.sign_in("ann+2@example.com", "another-password"))
+  })
+}
+
+// ## Questions that were held before there were deadlines
+
+// Today's rules would refuse such a handoff, so this has just the tables that it needs, and no
+// rules.
+type EarlierState {
+  names: store.Table<Text, state.UserName> = store.Table(),
+  helpers: store.Table<Text, Helper> = store.Table(),
+  topics: store.Table<Text, Topic> = store.Table(),
+  questions: store.Table<Text, Question> = store.Table(),
+  handoffs: store.Table<(Text, Text), EarlierHandoff> = store.Table(),
+}
+
+data EarlierHandoff { circle: Int, handed_at: Moment, outcome: Outcome = :holding }
+
+EarlierState is store.Tables
+
+EarlierState is saved_state.Stored {
+  keeps_members = true
+
+  fn rules(_before: EarlierState, _after: EarlierState, edit _tx: saved_state.Tx) {}
+}
+
+const earlier_database = saved_state.Database<EarlierState>.new()
+
+// Saves Ann's question "q", which Bo has held for a month.
+fn save_a_held_question() {
+  with saved_state.Store = earlier_database.open(store_options) {
+    password = members.hash_password("a-password", earlier_database)
+    earlier_database.change(rules.no_caller(), (db, tx) => {
+      var ids = List<Text>()
+      for name in ["ann", "bo"] {
+        member = members.add_account(edit tx, "{name}@example.com", password, earlier_database)
+        members.confirm_address(
+          edit tx,
+          member.id,
+          member.name,
+          members.allowed_by_app(),
+          earlier_database,
+        )
+        db.names.insert(member.id, name)
+        db.helpers.insert(member.id, Helper {})
+        ids.push(member.id)
+      }
+
+      asked_at = tx.now - day * 30
+      db.topics.insert("travel", Topic { label: Label { name: "Travel", about: "" } })
+      db.questions.insert("q", Question {
+        asker_id: ids[0],
+        topic_id: "travel",
+        wording: Wording { title: "Trains?", details: "" },
+        asked_at,
+        circles: 1,
+      })
+
+      db.handoffs.insert(("q", ids[1]), EarlierHandoff { circle: 1, handed_at: asked_at })
+    })
+  }
+}
+
+fn start_on_a_held_question() -> u8 {
+  if not settings.has("IS_A_RESTART") {
+    save_a_held_question() catch e { panic("{e}") }
+  }
+
+  main.main()
+}
+
+fn play_with_a_held_question(scene: fn(Company)) {
+  scenarios.run(start_on_a_held_question, settings: settings_for_scenes(), () => {
+    scene(Company {
+      people: Map.of(["ann", "bo"], name => (Text(name), signed_in(name))),
+      travel: "travel",
+    })
+  })
+}
+
+test "a question that's held at the upgrade has 96 hours from the first start" with scenarios {
+  play_with_a_held_question(firm => {
+    go_to(wednesday + 9h)
+    start(["IS_A_RESTART=1"])
+    go_to(friday + 8h + 59m)
+    expect firm.inbox("bo") == ["q"]
+    go_to(friday + 9h)
+    expect firm.inbox("bo").is_empty() and firm.outcomes("ann", "q") == "bo no_reply"
+  })
+}
+
+test "it leaves at the next start if the server is off when its time is up" with scenarios {
+  play_with_a_held_question(firm => {
+    go_to(wednesday + 9h)
+    kill()
+    go_to(saturday + 9h)
+    start(["IS_A_RESTART=1"])
+    wait(1s)
+    expect firm.inbox("bo").is_empty() and firm.outcomes("ann", "q") == "bo no_reply"
   })
 }

@@ -14,7 +14,7 @@ pub data Handoff {
   circle: Int,
   handed_at: Moment,
   outcome: Outcome = :holding,
-  leaves_at: Moment? = none,  // Earlier releases saved none.
+  leaves_at: Moment? = none,  // Earlier releases saved none, so a start gives one to each that's held.
 }
 
 pub fn Handoff.is_overdue(self, now: Moment) -> Bool {
@@ -29,6 +29,7 @@ pub data HandoffIndexes {
   held_question: store.Index<Text>,
   holder: store.Index<Text>,
   runs_out: store.Due,
+  untimed: store.Index<Moment>,  // by when it was handed
 }
 
 pub HandoffIndexes is store.Indexes<(Text, Text), Handoff> {
@@ -47,5 +48,6 @@ pub HandoffIndexes is store.Indexes<(Text, Text), Handoff> {
     @held_question.add(key.0)
     @holder.add(key.1)
     @runs_out.add(handoff.leaves_at)
+    if handoff.leaves_at is none { @untimed.add(handoff.handed_at) }
   }
 }
