@@ -138,24 +138,35 @@ pub fn pass_note(user: User, stored: Private<PassNote>) -> Text? {
 }
 
 // Returns the questions in the user's own inbox, with their ids.
-pub fn held_questions(db: State, user: User) -> List<(Text, Question)> {
-  claim every held in result { db.handoffs.row((held.0, user.id))?.outcome == :holding }
+pub fn held_questions(db: State, user: User, now: Moment) -> List<(Text, Question)> {
+  claim every held in result { is_in_inbox(db, held.0, user.id, now) }
   claim every id: Text {
-    if db.handoffs.row((id, user.id))?.outcome == :holding and db.questions.row(id) is not none {
+    if is_in_inbox(db, id, user.id, now) and db.questions.row(id) is not none {
       any held in result { held.0 == id }
     }
   }
 
   keys = db.handoffs.all_with_key(it => it.holder, user.id).keys()
-  db.questions.get_all(keys.map(key => key.0))
+  db.questions.get_all(keys.map(key => key.0)).filter(held => holds(db, user, held.0, now))
 }
 
-pub fn holds(db: State, user: User, id: Str) -> Bool {
-  db.handoffs.get((id, user.id))?.outcome == :holding
+pub spec fn is_in_inbox(db: State, id: Str, helper_id: Str, now: Moment) -> Bool {
+  handoff = db.handoffs.row((id, helper_id)) else return false
+  handoff.outcome is :holding and not (handoff.leaves_at is some(deadline) and now >= deadline)
 }
 
-pub fn held_question(db: State, user: User, id: Str) -> Question {
+// This goes by the clock, since the change that takes an overdue question out may be a moment late.
+pub fn holds(db: State, user: User, id: Str, now: Moment) -> Bool {
+  db.handoffs.get((id, user.id))?.is_held_at(now) == true
+}
+
+// Returns when the user's own time for a question is up.
+pub fn leaves_at(db: State, user: User, id: Str) -> Moment? {
+  db.handoffs.get((id, user.id))?.leaves_at
+}
+
+pub fn held_question(db: State, user: User, id: Str, now: Moment) -> Question {
   saved = question(db, user, id, :answer)
-  if not holds(db, user, id) { fail calls.forbidden("This question isn't in your inbox.") }
+  if not holds(db, user, id, now) { fail calls.forbidden("This question isn't in your inbox.") }
   saved
 }

@@ -1,8 +1,9 @@
 // The steps that many scenes share.
 import calls { Seen }
+import test_tabs { BrowserTab, open_blank_tab }
 import server/scenarios { TestClient, checkpoint, day, move_clock, wait }
 import ../share/limits { Limit }
-import ./account { joined, signed_in }
+import ./account { joined, sign_in_by_form, signed_in }
 import ./answers { Offer }
 import ./inbox
 import ./preferences
@@ -39,6 +40,15 @@ pub fn go_to(time: Moment) {
 fn run_through(time: Moment) {
   move_clock(Duration.from_ms(time.ms() - checkpoint().at))
   wait(30s)
+}
+
+// Opens someone's inbox in a browser that's in this time zone.
+pub fn tab_in_zone(name: Str, zone: Str) -> BrowserTab {
+  tab = open_blank_tab()
+  tab.set_time_zone(zone)
+  tab.visit("/")
+  sign_in_by_form(tab, name, "a-password")
+  tab
 }
 
 pub fn new_topic(name: Str) -> Text {

@@ -1,10 +1,15 @@
 // Time running out. Each scene starts on a Monday, a moment after 09:00 UTC.
 import test_tabs { css }
+import server/backend { fake_user }
 import server/scenarios { kill, start, wait }
+import ./access
+import ./choosing
 import ./company {
   Company, everyone, go_to, monday, tuesday, wednesday, thursday, friday, saturday, sunday,
+  tab_in_zone,
 }
 import ./main { play }
+import ./rows/handoff { Handoff }
 
 test "a question leaves each circle after 96 hours, and moves on from the last"
     with scenarios, test_tabs {
@@ -27,14 +32,50 @@ test "a question leaves each circle after 96 hours, and moves on from the last"
   })
 }
 
-test "a question that has been answered runs out, and goes to nobody" with scenarios {
+test "a holder is told when it leaves, and how many answers it has" with scenarios, test_tabs {
   play(() => {
     firm = Company(everyone)
     id = firm.ask("ann")
+    (zone, when) = each(("UTC", "Friday at 9:00 AM"), ("Pacific/Honolulu", "Thursday at 11:00 PM"))
+    tab = tab_in_zone("cy", zone)
+    expect tab.texts(css(".standing")) == ["0 answers · Leaves your inbox on {when}"]
     firm.answer("bo", id)
+    tab.reload()
+    expect tab.texts(css(".standing")) == ["1 answer · Leaves your inbox on {when}"]
+    tab.visit("/questions/{id}")
+    expect tab.texts(css(".deadline")) == ["It leaves on {when}."]
+  })
+}
+
+test "an answered question runs out and goes to nobody, and a page left open can only answer it"
+    with scenarios, test_tabs {
+  play(() => {
+    firm = Company(everyone)
+    id = firm.ask("ann", "Trains?")
+    firm.answer("bo", id)
+    (cys, dis) = (firm.of("cy").open_tab("/"), firm.of("di").open_tab("/questions/{id}"))
+    dis.type("Your answer", "Ask Sam.")
+    cys.set_network(:offline)
     go_to(friday + 9h)
     expect firm.outcomes("ann", id) == "bo answered, cy no_reply, di no_reply"
+
+    cys.click("Pass on Trains?")
+    cys.set_network(:ok)
+    wait(20s)
+    expect cys.has_text(css("body"), "This question isn't in your inbox.")
+    dis.click("Post answer")
+    expect firm.outcomes("ann", id) == "bo answered, cy no_reply, di answered"
   })
+}
+
+test "a question is gone for its holder as its time is up, even before it's taken out" {
+  var db = State {}
+  (bo, leaves_at) = (fake_user("bo"), Moment.epoch() + 96h)
+  db.questions.insert("q", choosing.anns)
+  db.handoffs.insert(("q", "bo"), Handoff { circle: 1, handed_at: Moment.epoch(), leaves_at })
+  expect access.held_questions(db, bo, leaves_at - 1ms).size == 1
+  expect access.held_questions(db, bo, leaves_at).is_empty()
+  expect access.held_question(db, bo, "q", leaves_at) fails e and e.kind is :forbidden
 }
 
 test "running out makes room, and the question never returns" with scenarios {

@@ -1,7 +1,7 @@
 // Proves that only the asker can tell who has had a question, and who passed. Each function runs a
 // query twice, the second time on any other handoffs, notes and turns at all, and compares the
 // replies or refusals. Nothing calls them. A new query isn't covered until it's added here.
-import server/backend { User }
+import server/backend { Now, User }
 import ./access
 import ./account
 import ./answers
@@ -46,21 +46,30 @@ pub fn a_question_shows_only_my_handoff(
   db: State,
   other: State,
   user: User,
+  now: Now,
   id: Text,
 ) -> ProofOnly<Bool> fails nothing {
   claim result
 
   if db.handoffs.get((id, user.id)) != other.handoffs.get((id, user.id)) { return proof_only(true) }
-  agrees(db, other, user, it => questions.get(user, it, id))
+  agrees(db, other, user, it => questions.get(user, it, now, id))
 }
 
 // `held_questions` claims to give only what the user holds.
-pub fn an_inbox_shows_only_what_i_hold(db: State, other: State, user: User) -> ProofOnly<Bool>
-    fails nothing {
+pub fn an_inbox_shows_only_what_i_hold(
+  db: State,
+  other: State,
+  user: User,
+  now: Now,
+) -> ProofOnly<Bool> fails nothing {
   claim result
 
-  mine = agrees(db, other, user, it => access.held_questions(it, user))
-  shown = agrees(db, other, user, it => inbox.mine(user, it))
+  mine = agrees(db, other, user, it => {
+    held = access.held_questions(it, user, now)
+    (held, held.map(((id, _)) => it.handoffs.get((id, user.id))?.leaves_at))
+  })
+
+  shown = agrees(db, other, user, it => inbox.mine(user, it, now))
   proof_only(if mine { shown })
 }
 

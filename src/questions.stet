@@ -1,6 +1,6 @@
 // Asking a question, and what its asker does with it afterward.
 import calls { Edit, Seen }
-import server/backend { Tx, User }
+import server/backend { Now, Tx, User }
 import ./access { Action }
 import ./routing
 import ./routing_spec
@@ -25,9 +25,10 @@ pub data ShownQuestion {
   allowed: List<Action>,
   may_take_down: Bool,
   is_in_my_inbox: Bool,
+  leaves_at: Moment?,
 }
 
-export query get(user: User, db: State, id: Text) -> ShownQuestion {
+export query get(user: User, db: State, now: Now, id: Text) -> ShownQuestion {
   question = access.question(db, user, id, :read)
   ShownQuestion {
     summary: summaries.of(db, id, question),
@@ -35,7 +36,8 @@ export query get(user: User, db: State, id: Text) -> ShownQuestion {
     is_taken_down: question.is_taken_down,
     allowed: Action.all.filter(action => access.may(user, question, action)),
     may_take_down: access.may_take_down(user),
-    is_in_my_inbox: access.holds(db, user, id),
+    is_in_my_inbox: access.holds(db, user, id, now),
+    leaves_at: access.leaves_at(db, user, id),
   }
 }
 

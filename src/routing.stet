@@ -223,7 +223,7 @@ pub fn start_clocks(edit db: State, now: Moment) {
 // Takes from a helper each question whose time is up. A later change has to `move_on` each of them.
 pub fn take_overdue(edit db: State, helper_id: Str, now: Moment) {
   held = db.handoffs.all_with_key(it => it.holder, helper_id).keys()
-  overdue = held.filter(key => db.handoffs.get(key)?.is_overdue(now) == true)
+  overdue = held.filter(key => db.handoffs.get(key)?.is_held_at(now) == false)
   release(edit db, overdue, :no_reply)
   for key in overdue { note_gap(edit db, key, handed_at(db, key)) }
 }

@@ -216,7 +216,7 @@ pub fn holders_keep_questions(before: State, after: State, tx: Tx) -> Bool {
     match now.outcome {
       :holding => was is none
       :answered => was is not none and after.answers.has(key) and not before.answers.has(key)
-      :passed => was_held and helper_id == tx.user_id
+      :passed => was_held and not is_time_up and helper_id == tx.user_id
       :no_reply => was_held and is_time_up
       :released => {
         is_closed = after.questions.get(question_id)?.status != :open

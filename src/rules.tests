@@ -328,6 +328,11 @@ test "a question doesn't run out early" {
   expect broken_by_leaving(1ms, each("", "bo", "ann"), :no_reply) == holders_rule
 }
 
+test "nobody passes once their time is up" {
+  expect broken_by_leaving(1ms, "bo", :passed) is none
+  expect broken_by_leaving(0s, "bo", :passed) == holders_rule
+}
+
 test "a holder is given 96 hours, and that never changes" {
   (key, leaves_at) =
     (each(("q1", "di"), ("q2", "bo")), each(none, some(a_day_ago), some(a_day_ago + 121h)))

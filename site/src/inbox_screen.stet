@@ -5,7 +5,7 @@ import ../../src/spread
 import ./asked_panel { AskedPanel }
 import ./layout { Shell }
 import ./limit_stepper { LimitStepper }
-import ./question_parts { Byline, QuestionLink, accepted_answers }
+import ./question_parts { Byline, QuestionLink, accepted_answers, day_and_time }
 
 view InboxScreen() at "/" in Shell {
   live mine = await Server.inbox.mine()
@@ -49,6 +49,10 @@ view HeldCard(held: HeldQuestion) {
       <Byline summary={@summary}/>
     </div>
     if not held.details.is_blank() { <p class="excerpt">{held.details}</p> }
+    <small class="muted standing">
+      {@summary.answer_count.with_noun("answer", "answers")}
+      if held.leaves_at is some(at) { " · Leaves your inbox on {day_and_time(at)}" }
+    </small>
     <div class="row">
       <a
         class="button small primary"

@@ -1,9 +1,15 @@
 // The pieces with which the screens describe a question.
+import locale
 import widgets/relative_time { RelativeTime }
 import ../../src/summaries { Stage, Summary }
 
 pub fn accepted_answers(count: Int) -> Text {
   count.with_noun("accepted answer", "accepted answers")
+}
+
+// It's at most four days off, so the day of the week is enough.
+pub fn day_and_time(at: Moment) -> Text {
+  "{locale.moment_date(at, :weekday)} at {locale.moment_time(at)}"
 }
 
 pub view StageBadge(stage: Stage) {

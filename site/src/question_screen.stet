@@ -40,7 +40,9 @@ view QuestionScreen(id: Text) at "/questions/{id}" in Shell {
         may_answer={@question.allowed.has(:answer) and not @given.any(it => it.is_mine)}
       />
     </div>
-    if @question.is_in_my_inbox { <HandedPanel summary={@question.summary}/> }
+    if @question.is_in_my_inbox {
+      <HandedPanel summary={@question.summary} leaves_at={@question.leaves_at}/>
+    }
     if @reach is some(reach) {
       <SpreadPanel id={id} reach={reach} may_widen={@question.allowed.has(:widen)}/>
     }

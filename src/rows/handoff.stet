@@ -14,11 +14,12 @@ pub data Handoff {
   circle: Int,
   handed_at: Moment,
   outcome: Outcome = :holding,
-  leaves_at: Moment? = none,  // Earlier releases saved none, so a start gives one to each that's held.
+  // Earlier releases saved none, so a start gives one to each that's held.
+  leaves_at: Moment? = none,
 }
 
-pub fn Handoff.is_overdue(self, now: Moment) -> Bool {
-  @outcome is :holding and @leaves_at is some(deadline) and deadline <= now
+pub fn Handoff.is_held_at(self, now: Moment) -> Bool {
+  @outcome is :holding and not (@leaves_at is some(deadline) and deadline <= now)
 }
 
 // What a helper may tell the asker when they pass.
