@@ -1,7 +1,7 @@
 // The steps that many scenes share.
 import calls { Seen }
 import test_tabs { BrowserTab, open_blank_tab }
-import server/scenarios { TestClient, checkpoint, day, move_clock, wait }
+import server/scenarios { Checkpoint, TestClient, checkpoint, day, move_clock, wait }
 import ../share/limits { Limit }
 import ./account { joined, sign_in_by_form, signed_in }
 import ./answers { Offer }
@@ -50,6 +50,14 @@ pub fn tab_in_zone(name: Str, zone: Str) -> BrowserTab {
   sign_in_by_form(tab, name, "a-password")
   tab
 }
+
+// Returns who has been sent a mail whose subject begins this way, with a name for each mail.
+pub fn mailed(since: Checkpoint, subject: Str) -> Text {
+  sent = since.outgoing_calls("MAIL").filter(mail => mail.header("subject").starts_with(subject))
+  sent.map(mail => Text(mail.text.words().list()[1].cut('@').0)).sorted().join(" ")
+}
+
+pub const reminder: Str = "Leaving your inbox within a day"
 
 pub fn new_topic(name: Str) -> Text {
   signed_in("admin").send(Server.topics.add(Label { name, about: "" }))

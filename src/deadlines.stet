@@ -5,12 +5,26 @@ import tasks
 import server/jobs
 import server/rules
 import server/saved_state { Tx }
+import ./notices
 import ./routing
+import ./rows/handoff { Handoff }
 import ./state { State, database }
 
 // Call this before serving.
 pub fn prepare() {
   database.change(rules.no_caller(), (db, tx) => routing.start_clocks(edit db, tx.now))
+}
+
+// Reminds each holder once, until the server stops.
+pub fn remind_when_due() {
+  jobs.when_due(database, db => db.handoffs.times(it => it.reminds), remind)
+}
+
+fn remind(edit db: State, edit tx: Tx, key: (Text, Text)) {
+  handoff = db.handoffs.get(key) else return
+  if handoff.outcome is not :holding { return }
+  db.handoffs.put(key, Handoff { ..handoff, is_reminded: true })
+  notices.add(edit tx, :reminder, key.0, key.1)
 }
 
 // Takes each question from its holder once their time is up, until the server stops.

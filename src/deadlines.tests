@@ -1,14 +1,15 @@
 // Time running out. Each scene starts on a Monday, a moment after 09:00 UTC.
 import test_tabs { css }
 import server/backend { fake_user }
-import server/scenarios { kill, start, wait }
+import server/scenarios { checkpoint, kill, start, wait }
 import ./access
 import ./choosing
 import ./company {
-  Company, everyone, go_to, monday, tuesday, wednesday, thursday, friday, saturday, sunday,
-  tab_in_zone,
+  Company, everyone, go_to, monday, tuesday, wednesday, thursday, friday, saturday, sunday, mailed,
+  reminder, tab_in_zone,
 }
 import ./main { play }
+import ./preferences
 import ./rows/handoff { Handoff }
 
 test "a question leaves each circle after 96 hours, and moves on from the last"
@@ -111,5 +112,34 @@ test "of those that ran out while the server was off, the earliest handed goes f
     start([])
     wait(5s)
     expect firm.holders(newer) == "ed" and firm.spread_of("ann", older).pace is :waiting
+  })
+}
+
+// ## Reminders
+
+test "each holder gets one reminder, with 24 hours left" with scenarios {
+  play(() => {
+    (firm, since) = (Company(everyone), checkpoint())
+    id = firm.ask("ann", "Trains?")
+    go_to(thursday + 8h + 59m)
+    expect mailed(since, reminder) == ""
+    go_to(thursday + 9h)
+    expect mailed(since, "{reminder}: Trains?") == "bo cy di"
+    expect since.outgoing_calls("MAIL bo@").last()?.contains("/questions/{id}") == true
+    start([])
+    go_to(friday + 8h + 59m)
+    expect mailed(since, reminder) == "bo cy di"
+    go_to(sunday)
+    expect mailed(since, reminder) == "bo cy di ed flo gus"
+  })
+}
+
+test "nobody is reminded who has answered, or has turned emails off" with scenarios {
+  play(() => {
+    (firm, since) = (Company(everyone), checkpoint())
+    firm.answer("bo", firm.ask("ann"))
+    firm.of("cy").send(Server.preferences.set_wants_mail(false))
+    go_to(saturday)
+    expect mailed(since, reminder) == "di"
   })
 }

@@ -9,7 +9,7 @@ import server/saved_state { Tx }
 import ./mail_settings
 import ./state { State, database }
 
-pub type News = handed | answered | commented
+pub type News = handed | answered | commented | reminder
 
 pub News is Json { is_saved = true }
 
@@ -17,6 +17,7 @@ table News.headline(self) -> Str {
   :handed    => "A question for you"
   :answered  => "A new answer"
   :commented => "A new comment"
+  :reminder  => "Leaving your inbox within a day"
 }
 
 data Notice { news: News, question_id: Text, reader_id: Text }
@@ -40,7 +41,7 @@ pub fn send_all() {
 }
 
 fn send(notice: Notice) {
-  title = title_if_wanted(database.state(), notice) else return
+  title = title_if_wanted(database.state(), notice, Clock.now()) else return
   reader = database.members().get(notice.reader_id) else return
   address = smtp.Address.parse_international(reader.name)
     else fail jobs.give_up(error.other("the reader's address isn't valid"))
@@ -57,11 +58,11 @@ fn send(notice: Notice) {
   jobs.require_sent(mail.try_send_smtp(mailer.relay, "", message))
 }
 
-fn title_if_wanted(db: State, notice: Notice) -> Text? {
+fn title_if_wanted(db: State, notice: Notice, now: Moment) -> Text? {
   reader = try db.helpers.get(notice.reader_id)
   question = try db.questions.get(notice.question_id)
-  is_held = db.handoffs.get((notice.question_id, notice.reader_id))?.outcome == :holding
-  is_stale = question.status is :withdrawn or (notice.news is :handed and not is_held)
+  is_held = db.handoffs.get((notice.question_id, notice.reader_id))?.is_held_at(now) == true
+  is_stale = question.status is :withdrawn or (notice.news is :handed | :reminder and not is_held)
   if is_stale or reader.is_disabled or not reader.choices.wants_mail { return none }
   Text(question.wording.title)
 }

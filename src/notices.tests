@@ -41,7 +41,7 @@ test "someone who turns emails off still gets the question" with scenarios, test
   })
 }
 
-test "a notice is dropped if its reader has passed or left, or the question was withdrawn" {
+test "a notice is dropped if its reader has passed, left or run out of time, or the question was withdrawn" {
   var db = State {}
   wording = Wording { title: "Trains?", details: "" }
   db.questions.insert("q", Question {
@@ -51,16 +51,22 @@ test "a notice is dropped if its reader has passed or left, or the question was 
     asked_at: Moment.epoch(),
   })
 
+  leaves_at = Moment.epoch() + 96h
+  var now = leaves_at - 1ms
   db.helpers.insert("bo", Helper {})
-  db.handoffs.insert(("q", "bo"), Handoff { circle: 1, handed_at: Moment.epoch() })
-  notice = Notice { news: :handed, question_id: "q", reader_id: "bo" }
-  expect title_if_wanted(db, notice) == "Trains?"
+  db.handoffs.insert(("q", "bo"), Handoff { circle: 1, handed_at: Moment.epoch(), leaves_at })
+  notice = Notice { news: each(:handed, :reminder), question_id: "q", reader_id: "bo" }
+  expect title_if_wanted(db, notice, now) == "Trains?"
 
-  _ = match each("passed", "left", "withdrawn") {
+  _ = match each("passed", "left", "ran out", "withdrawn") {
     "passed" => db.handoffs.update(("q", "bo"), it => { it.outcome = :passed })
     "left" => db.helpers.update("bo", it => { it.is_disabled = true })
+    "ran out" => {
+      now = leaves_at
+      true
+    }
     else => db.questions.update("q", it => { it.status = :withdrawn })
   }
 
-  expect title_if_wanted(db, notice) is none
+  expect title_if_wanted(db, notice, now) is none
 }

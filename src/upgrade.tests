@@ -7,7 +7,7 @@ import server/saved_state
 import server/scenarios { anonymous, checkpoint, day, kill, start, wait }
 import server/store
 import ./account { mailed_code, signed_in }
-import ./company { Company, friday, go_to, saturday, wednesday }
+import ./company { Company, friday, go_to, mailed, reminder, saturday, thursday, wednesday }
 import ./main { settings_for_scenes }
 import ./people { id_of, invited, link_works }
 import ./reset
@@ -153,22 +153,31 @@ fn play_with_a_held_question(scene: fn(Company)) {
 
 test "a question that's held at the upgrade has 96 hours from the first start" with scenarios {
   play_with_a_held_question(firm => {
+    since = checkpoint()
     go_to(wednesday + 9h)
     start(["IS_A_RESTART=1"])
+    go_to(thursday + 8h + 59m)
+    expect mailed(since, reminder) == ""
+    go_to(thursday + 9h)
+    expect mailed(since, reminder) == "bo"
     go_to(friday + 8h + 59m)
-    expect firm.inbox("bo") == ["q"]
+    expect firm.inbox("bo") == ["q"] and mailed(since, reminder) == "bo"
     go_to(friday + 9h)
     expect firm.inbox("bo").is_empty() and firm.outcomes("ann", "q") == "bo no_reply"
   })
 }
 
-test "it leaves at the next start if the server is off when its time is up" with scenarios {
+test "it leaves at the next start, with no reminder, if the server is off when its time is up"
+    with scenarios {
   play_with_a_held_question(firm => {
+    since = checkpoint()
     go_to(wednesday + 9h)
     kill()
     go_to(saturday + 9h)
     start(["IS_A_RESTART=1"])
     wait(1s)
     expect firm.inbox("bo").is_empty() and firm.outcomes("ann", "q") == "bo no_reply"
+    wait(1m)
+    expect since.outgoing_calls("MAIL").is_empty()
   })
 }

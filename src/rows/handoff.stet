@@ -16,6 +16,7 @@ pub data Handoff {
   outcome: Outcome = :holding,
   // Earlier releases saved none, so a start gives one to each that's held.
   leaves_at: Moment? = none,
+  is_reminded: Bool = false,
 }
 
 pub fn Handoff.is_held_at(self, now: Moment) -> Bool {
@@ -25,11 +26,17 @@ pub fn Handoff.is_held_at(self, now: Moment) -> Bool {
 // What a helper may tell the asker when they pass.
 pub type PassNote = Text where it.char_count() <= 200, "Keep the note to 200 characters."
 
+pub data Reminder {}
+
+// How much time a holder has left when they're reminded.
+const reminder_lead = 24h
+
 // These have only the handoffs that are still in an inbox.
 pub data HandoffIndexes {
   held_question: store.Index<Text>,
   holder: store.Index<Text>,
   runs_out: store.Due,
+  reminds: store.Due<Reminder>,
   untimed: store.Index<Moment>,  // by when it was handed
 }
 
@@ -49,6 +56,7 @@ pub HandoffIndexes is store.Indexes<(Text, Text), Handoff> {
     @held_question.add(key.0)
     @holder.add(key.1)
     @runs_out.add(handoff.leaves_at)
+    if not handoff.is_reminded { @reminds.add(handoff.leaves_at.map(at => at - reminder_lead)) }
     if handoff.leaves_at is none { @untimed.add(handoff.handed_at) }
   }
 }
