@@ -3,6 +3,9 @@
 // How many people a question goes to at a time.
 pub const circle_size = 3
 
+// Running out sends a question no further than this, so that it doesn't tour the company.
+pub const last_unattended_circle = 6
+
 pub const highest_limit = 20
 
 // How many open questions someone will hold.

@@ -1,8 +1,9 @@
 // Time running out. Each scene starts on a Monday, a moment after 09:00 UTC.
 import test_tabs { css }
 import server/backend { fake_user }
-import server/scenarios { checkpoint, kill, start, wait }
+import server/scenarios { checkpoint, day, kill, start, wait }
 import ./access
+import ./account { joined }
 import ./choosing
 import ./company {
   Company, everyone, go_to, monday, tuesday, wednesday, thursday, friday, saturday, sunday, mailed,
@@ -11,6 +12,7 @@ import ./company {
 import ./main { play }
 import ./preferences
 import ./rows/handoff { Handoff }
+import ./rows/question { Pace }
 
 test "a question leaves each circle after 96 hours, and moves on from the last"
     with scenarios, test_tabs {
@@ -141,5 +143,88 @@ test "nobody is reminded who has answered, or has turned emails off" with scenar
     firm.of("cy").send(Server.preferences.set_wants_mail(false))
     go_to(saturday)
     expect mailed(since, reminder) == "di"
+  })
+}
+
+// ## Stopping
+
+const stopped: Str = "Nobody has your question"
+
+// The seven, and then this many more.
+fn larger_company(more: Size) -> Company {
+  Company("{everyone} {List.filled_by(more, number => "p{number + 1}").join(" ")}")
+}
+
+test "a forgotten question stops after six circles, until its asker sends it on"
+    with scenarios, test_tabs {
+  play(() => {
+    (firm, since) = (larger_company(15), checkpoint())
+    id = firm.ask("ann")
+    go_to(monday + day * 18 + 8h + 59m)
+    expect firm.spread_of("ann", id).circles.map(it => (it.sent_at - monday).ms() / day.ms())
+      == [0, 1, 2, 6, 10, 14]
+    expect firm.holders(id) == "p10 p11 p12" and mailed(since, stopped) == ""
+
+    go_to(monday + day * 18 + 9h)
+    _ = joined("zed")
+    expect firm.holders(id) == "" and firm.circles("ann", id).size == 6
+    expect mailed(since, stopped) == "ann"
+    tab = firm.of("ann").open_tab("/")
+    expect tab.texts(css(".asked small")) == ["Nobody has it. Open it to send it on."]
+    tab.visit("/questions/{id}")
+    expect tab.has_text(css(".pace"), "Nobody has it.")
+
+    tab.click("Send to the next few")
+    expect firm.holders(id) == "p13 p14 p15"
+    tab.close()
+    go_to(monday + day * 22 + 9h + 1m)
+    expect firm.spread_of("ann", id).pace is :stopped and firm.circles("ann", id).size == 7
+    expect mailed(since, stopped) == "ann ann"
+  })
+}
+
+// Returns a question of Ann's that P10, P11 and P12 hold, as its sixth circle.
+fn at_its_sixth_circle(firm: Company) -> Text {
+  id = firm.ask("ann")
+  for _ in 0..5 { firm.pass(firm.holders(id), id) }
+  id
+}
+
+test "a pass still sends a question to a seventh circle" with scenarios {
+  play(() => {
+    firm = larger_company(13)
+    id = at_its_sixth_circle(firm)
+    firm.pass("p10 p11 p12", id)
+    expect firm.holders(id) == "p13"
+  })
+}
+
+test "at its sixth circle, a question stops even with nobody available, unless it's waiting or answered"
+    with scenarios {
+  play(() => {
+    (firm, since) = (larger_company(12), checkpoint())
+    id = at_its_sixth_circle(firm)
+    pace: Pace = each(:stopped, :waiting, :resting)
+    if pace is :waiting { firm.send_on("ann", id) }
+    if pace is :resting { firm.answer("bo", id) }
+    go_to(friday + 9h)
+    expect firm.holders(id) == "" and firm.spread_of("ann", id).pace == pace
+    expect mailed(since, stopped) == if pace is :stopped { "ann" } else { "" }
+
+    _ = joined("zed")
+    expect firm.circles("ann", id).size == if pace is :waiting { 7 } else { 6 }
+  })
+}
+
+test "a question that moves on by running out takes none of its asker's uses" with scenarios {
+  play(() => {
+    firm = larger_company(4)
+    id = firm.ask("ann")
+    go_to(sunday + 8h)
+    other = firm.ask("ann")
+    for _ in 0..18 { firm.send_on("ann", other) }
+    go_to(sunday + 9h)
+    expect firm.circles("ann", id).last() == "p4"
+    _ = firm.ask("ann")
   })
 }

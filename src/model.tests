@@ -70,6 +70,7 @@ data Asked {
   solver: Int? = none,
   is_open: Bool = true,
   is_waiting: Bool = false,
+  has_stopped: Bool = false,
   has_new_answer: Bool = false,
   widens_at: Stamp? = none,
 }
@@ -121,7 +122,7 @@ fn Model.send(edit self, at: Int) {
   question.holders += chosen
   for person in chosen { question.handed[person] = (@now, @changes) }
   (question.is_waiting, question.has_new_answer) = (chosen.is_empty(), false)
-  question.widens_at = none
+  (question.widens_at, question.has_stopped) = (none, false)
   if not chosen.is_empty() {
     question.circles.push(chosen.sorted())
     if question.circles.size < 3 { question.widens_at = (@now + 24h, @changes) }
@@ -192,8 +193,11 @@ fn Model.do_what_is_due(edit self) {
 // The question has run out on these people, whose places then go to those that are waiting.
 fn Model.move_on(edit self, at: Int, freed: [Int]) {
   @changes += 1
-  Asked { holders, is_waiting, has_new_answer, .. } = copy @asked[at]
-  if holders.is_empty() and not is_waiting and not has_new_answer { @send(at) }
+  Asked { holders, circles, is_waiting, has_new_answer, .. } = copy @asked[at]
+  if holders.is_empty() and not is_waiting and not has_new_answer {
+    if circles.size + 1 >= 7 { @asked[at].has_stopped = true } else { @send(at) }
+  }
+
   for other in @open_questions() {
     if @asked[other].is_waiting and freed.any(person => @can_take(person, @asked[other])) {
       @send(other)
@@ -252,6 +256,7 @@ fn Model.answer(edit self, firm: Company, at: Int, person: Int) {
   question.authors.push(person)
   question.holders.retain(holder => holder != person)
   (question.is_waiting, question.has_new_answer, question.widens_at) = (false, true, none)
+  question.has_stopped = false
   @send_waiting()
 }
 
@@ -405,6 +410,7 @@ fn Asked.compare(self, shown: Spread) {
   expect shown.circles.map(circle => circle.people.map(it => (it.name, it.outcome)))
     == @circles.map(circle => circle.map(person => (Text(names[person]), @outcome(person))))
   expect (shown.pace is :waiting) == @is_waiting
+  expect (shown.pace is :stopped) == @has_stopped
   expect (shown.pace is :resting) == @has_new_answer
   expect (shown.pace is :spreading(some(_))) == (@widens_at is not none)
 }

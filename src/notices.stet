@@ -9,7 +9,7 @@ import server/saved_state { Tx }
 import ./mail_settings
 import ./state { State, database }
 
-pub type News = handed | answered | commented | reminder
+pub type News = handed | answered | commented | reminder | stopped
 
 pub News is Json { is_saved = true }
 
@@ -18,6 +18,7 @@ table News.headline(self) -> Str {
   :answered  => "A new answer"
   :commented => "A new comment"
   :reminder  => "Leaving your inbox within a day"
+  :stopped   => "Nobody has your question"
 }
 
 data Notice { news: News, question_id: Text, reader_id: Text }
@@ -61,8 +62,14 @@ fn send(notice: Notice) {
 fn title_if_wanted(db: State, notice: Notice, now: Moment) -> Text? {
   reader = try db.helpers.get(notice.reader_id)
   question = try db.questions.get(notice.question_id)
-  is_held = db.handoffs.get((notice.question_id, notice.reader_id))?.is_held_at(now) == true
-  is_stale = question.status is :withdrawn or (notice.news is :handed | :reminder and not is_held)
+  is_still_so = match notice.news {
+    :handed | :reminder =>
+      db.handoffs.get((notice.question_id, notice.reader_id))?.is_held_at(now) == true
+    :stopped => question.status is :open and question.pace is :stopped
+    :answered | :commented => true
+  }
+
+  is_stale = question.status is :withdrawn or not is_still_so
   if is_stale or reader.is_disabled or not reader.choices.wants_mail { return none }
   Text(question.wording.title)
 }

@@ -1,6 +1,7 @@
 import test_tabs
 import server/scenarios { Checkpoint, checkpoint, last_as_reply, wait }
 import ./answers
+import ./choosing
 import ./company { Company }
 import ./main { play }
 import ./rows/handoff { Handoff }
@@ -69,4 +70,22 @@ test "a notice is dropped if its reader has passed, left or run out of time, or 
   }
 
   expect title_if_wanted(db, notice, now) is none
+}
+
+test "the notice that a question has stopped is dropped once it's sent on, answered or closed" {
+  var db = choosing.company()
+  stopped = Question { ..choosing.anns, pace: :stopped }
+  notice = Notice { news: :stopped, question_id: "q", reader_id: "ann" }
+  db.questions.put("q", stopped)
+  expect title_if_wanted(db, notice, Moment.epoch()) == "Who books trains?"
+
+  db.questions.put(
+    "q",
+    each(
+      Question { ..stopped, pace: :spreading(none) },
+      Question { ..stopped, pace: :resting },
+      Question { ..stopped, status: :withdrawn },
+    ),
+  )
+  expect title_if_wanted(db, notice, Moment.epoch()) is none
 }

@@ -3,7 +3,7 @@
 import json { Json }
 import server/jobs
 import server/saved_state { Tx }
-import ../share/limits { circle_size, highest_limit }
+import ../share/limits { circle_size, highest_limit, last_unattended_circle }
 import ./allowance
 import ./choosing
 import ./fairness { hands_out_fairly }
@@ -61,7 +61,7 @@ fn send_to_next_circle(edit db: State, edit tx: Tx, id: Str) {
     invariant db.handoffs.count_in(:under(id)) == (old db).handoffs.count_in(:under(id)) + added
     invariant handed_out(old db, db) == added
     invariant sent == Question { ..question, circles: sent.circles, pace: sent.pace }
-    invariant sent.pace is not :resting
+    invariant sent.pace is :waiting | :spreading(_)
 
     helper_id = choosing.best_helper(db, id, question) else break
     hand_over(edit db, id, question, helper_id, handoff)
@@ -145,10 +145,13 @@ fn send_on_if_unheld(edit db: State, edit tx: Tx, ids: [Text]) {
     invariant only_hands_out(old db, db) and hands_out_fairly(old db, db)
     invariant handed_out(old db, db) <= circle_size * done
 
-    if db.holder_count(id) == 0 and db.questions.get(id)?.pace is some(:spreading(_)) {
-      send_to_next_circle(edit db, edit tx, id)
-    }
+    if is_stranded(db, id) { send_to_next_circle(edit db, edit tx, id) }
   }
+}
+
+// Nobody holds it, and it isn't already waiting for a helper or for its asker.
+fn is_stranded(db: State, id: Str) -> Bool {
+  db.holder_count(id) == 0 and db.questions.get(id)?.pace is some(:spreading(_))
 }
 
 fn release(edit db: State, keys: [(Text, Text)], outcome: Outcome) {
@@ -240,9 +243,17 @@ fn note_gap(edit db: State, key: (Text, Text), handed_at: Moment) {
   db.gaps.put(id, gap)
 }
 
-// Does for a question that has run out what a pass would have done.
+// Does for a question that has run out what a pass would have done, unless it has gone far enough.
 pub fn move_on(edit db: State, edit tx: Tx, id: Str) {
   gap = db.gaps.get(id) else return
   db.gaps.remove(id)
+  if db.questions.get(id) is some(question)
+      and question.status is :open
+      and question.circles >= last_unattended_circle
+      and is_stranded(db, id) {
+    db.questions.put(id, Question { ..question, pace: :stopped })
+    notices.add(edit tx, :stopped, id, question.asker_id)
+  }
+
   fill_the_gap(edit db, edit tx, id, gap.helper_ids)
 }

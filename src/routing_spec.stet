@@ -67,7 +67,7 @@ spec fn questions_only_spread(before: State, after: State) -> Bool {
     if before.questions.row(id) is some(was) and was.status is :open {
       after.questions.row(id) is some(now)
         and now == Question { ..was, circles: now.circles, pace: now.pace }
-        and (now.pace is not :resting or was.pace is :resting)
+        and (now.pace is :waiting | :spreading(_) or now.pace == was.pace)
     } else {
       after.questions.row(id) == before.questions.row(id)
         and holders_of(after, id) == holders_of(before, id)

@@ -245,6 +245,16 @@ pub fn questions_keep_moving(before: State, after: State, tx: Tx) -> Bool {
   })
 }
 
+pub fn stopping_is_a_last_resort(before: State, after: State) -> Bool {
+  after.questions.all_changes(before.questions, (id, old_row, now) => {
+    if now?.pace != :stopped or old_row?.pace == :stopped { return true }
+    was = old_row else return false
+    was.pace is :spreading(_)
+      and was.circles >= 6
+      and before.handoffs.count_by(it => it.held_question, id) == 0
+  })
+}
+
 pub fn passes_are_own(before: State, after: State, tx: Tx) -> Bool {
   notes_are_own = after.pass_notes.all_changes(
     before.pass_notes,

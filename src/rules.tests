@@ -288,6 +288,29 @@ test "a question keeps its place in the queue, and only a new answer puts it to 
   }) == rule
 }
 
+test "a question only stops once nobody has it, after six circles" {
+  far = Question { ..anns, circles: 6, pace: :spreading(none) }
+  for (id, was, is_allowed) in [
+    ("q1", far, true),
+    ("q2", far, false),
+    ("q1", Question { ..far, circles: 5 }, false),
+    ("q1", Question { ..far, pace: each(:waiting, :resting) }, false),
+  ] {
+    var before = starting_state()
+    before.questions.put(id, was)
+    broken = broken_from(before, "", :member, db => db.questions.put(id, Question {
+      ..was,
+      pace: :stopped,
+    }))
+
+    expect if is_allowed {
+      broken is none
+    } else {
+      broken == "a question only stops once nobody has it, after six circles"
+    }
+  }
+}
+
 test "a closed question is in nobody's inbox" {
   rule = "a closed question is in nobody's inbox"
   expect broken_by("ann", db => db.questions.put("q2", Question { ..anns, status: :withdrawn }))

@@ -48,14 +48,18 @@ fn note_from(db: State, user: User, id: Str, helper_id: Str) -> Text? {
   access.pass_note(user, try db.pass_notes.get((id, helper_id)))
 }
 
-pub data Progress { summary: Summary, reached: Int, holders: Int }
+pub data Progress { summary: Summary, reached: Int, holders: Int, has_stopped: Bool }
 
 // Gives the user's own open questions, from the newest.
 export query of_mine(user: User, db: State) -> List<Progress> {
-  access.own_open_questions(db, user).map(id => Progress {
-    summary: summaries.of(db, id, access.question(db, user, id, :read)),
-    reached: db.handoffs.count_under(id),
-    holders: db.holder_count(id),
+  access.own_open_questions(db, user).map(id => {
+    question = access.question(db, user, id, :read)
+    Progress {
+      summary: summaries.of(db, id, question),
+      reached: db.handoffs.count_under(id),
+      holders: db.holder_count(id),
+      has_stopped: question.pace is :stopped,
+    }
   })
 }
 

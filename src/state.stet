@@ -229,6 +229,12 @@ pub State is saved_state.Stored {
     )
     proved require kept_moving
 
+    kept_stopping = tx.keeps_rule(
+      "a question only stops once nobody has it, after six circles",
+      rules.stopping_is_a_last_resort(before, after),
+    )
+    proved require kept_stopping
+
     kept_inboxes_clear = tx.keeps_rule(
       "a closed question is in nobody's inbox",
       rules.closing_clears_inboxes(before, after),

@@ -28,5 +28,6 @@ pub view AskedPanel(asked: List<Progress>) {
 
 fn describe_reach(progress: Progress) -> Text {
   if progress.reached == 0 { return "Waiting for someone to have room" }
+  if progress.has_stopped { return "Nobody has it. Open it to send it on." }
   "Reached {progress.reached.with_noun("colleague", "colleagues")} · in {progress.holders.with_noun("inbox", "inboxes")}"
 }

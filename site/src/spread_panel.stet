@@ -2,6 +2,7 @@
 import calls
 import icons { Icon }
 import widgets/relative_time { RelativeTime }
+import ../../share/limits { last_unattended_circle }
 import ../../src/rows/handoff { Outcome }
 import ../../src/rows/question { Pace }
 import ../../src/spread { Circle, Spread }
@@ -19,7 +20,7 @@ pub view SpreadPanel(id: Str, reach: Spread, may_widen: Bool) {
     </hgroup>
     <Ripple circles={reach.circles} may_widen={may_widen}/>
     if may_widen {
-      <p class="muted pace"><NextStep pace={reach.pace}/></p>
+      <p class="muted pace"><NextStep pace={reach.pace} circles={reach.circles.size}/></p>
       if reach.pace is not :waiting {
         <button
           on.click={await Server.spread.widen(id, @decision.seen) catch error {
@@ -34,16 +35,20 @@ pub view SpreadPanel(id: Str, reach: Spread, may_widen: Bool) {
   </aside>
 }
 
-view NextStep(pace: Pace) {
+view NextStep(pace: Pace, circles: Int) {
   match pace {
     :spreading(some(widens_at)) => {
       "Unless an answer comes, it will go further by itself "
       <RelativeTime at={widens_at}/>
       ", or sooner if everyone passes."
     }
+    :spreading(none)
+      if circles
+        < last_unattended_circle => "It will go further by itself if everyone passes or runs out of time."
     :spreading(none) => "It will go further by itself if everyone passes."
     :waiting => "Nobody else is available now. It will go out as soon as someone is."
     :resting => "It has an answer, so it will only go further if you send it."
+    :stopped => "Nobody has it. It has gone as far as it will by itself, but you can send it on."
   }
 }
 

@@ -56,7 +56,10 @@ pub HandoffIndexes is store.Indexes<(Text, Text), Handoff> {
     @held_question.add(key.0)
     @holder.add(key.1)
     @runs_out.add(handoff.leaves_at)
-    if not handoff.is_reminded { @reminds.add(handoff.leaves_at.map(at => at - reminder_lead)) }
+    if not handoff.is_reminded {
+      @reminds.add(handoff.leaves_at.map(at => at - reminder_lead))
+    }
+
     if handoff.leaves_at is none { @untimed.add(handoff.handed_at) }
   }
 }

@@ -14,8 +14,9 @@ pub type Status = open | solved(helper_id: Text) | withdrawn
 // What sends an open question to its next circle, besides its asker.
 pub type Pace =
   | spreading(widens_at: Moment?)  // It goes on once nobody holds it, or else at that time.
-  | waiting                        // Nobody was available, so it goes on as soon as somebody is.
-  | resting                        // It has had an answer since it last went out.
+  | waiting  // Nobody was available, so it goes on as soon as somebody is.
+  | resting  // It has had an answer since it last went out.
+  | stopped  // It ran out with nobody left holding it, and had gone as far as that takes it.
 
 pub data Question {
   asker_id: Text,
