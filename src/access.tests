@@ -1,11 +1,13 @@
-import calls { Edit, Seen }
+import calls { Edit, ExportCall, Seen }
+import time
 import server/access_test { Customer }
 import server/request_search
 import server/scenarios { anonymous, checkpoint, wait }
 import server/two_worlds
 import ./account { joined, signed_in }
 import ./answers
-import ./company { Company, asks, new_topic, seen_question }
+import ./away
+import ./company { Company, asks, friday, go_to, new_topic, seen_question }
 import ./inbox
 import ./main { play }
 import ./people { id_of, invited }
@@ -14,6 +16,8 @@ import ./questions
 import ./rows/question { Wording }
 import ./spread
 import ./take_down
+
+fn going_away() -> ExportCall<()> { Server.away.until("UTC", time.date(friday)) }
 
 // This fails if a user can see or change what's another's, or use what's only for curators or
 // admins. It finds each export by itself. What the app is meant to share is listed here.
@@ -65,6 +69,9 @@ fn set_up_users(name: Str) -> Customer {
   // The test copies this, and so reads a spread that has something in it.
   _ = user.send(Server.spread.of(ids[0]))
 
+  user.send(going_away())
+  user.send(Server.away.come_back())
+
   // This leaves a question in the user's own inbox.
   user.send(Server.preferences.set_limit(1))
   _ = asks(colleague, topic_id, "Where is {name}?")
@@ -115,6 +122,38 @@ test "only the asker can tell who passed, or what they wrote" with scenarios {
       outsiders: [firm.of("di"), curator, signed_in("admin"), anonymous()],
       () => firm.of("bo").post_call(Server.inbox.pass(id, "Try Pat.")),
       () => firm.of("cy").post_call(Server.inbox.pass(id, "Too busy.")),
+    )
+  })
+}
+
+test "only the asker can tell who didn't reply, or left it by being away" with scenarios {
+  set_time_limit(5m)
+  two_worlds.run(play, worlds => {
+    (firm, (curator, _)) = (Company("ann bo cy di"), invited("ed", :curator))
+    curator.send(Server.preferences.set_limit(0))
+    _ = firm.ask("ann")
+    _ = worlds.secretly_either(
+      owner: firm.of("ann"),
+      outsiders: [firm.of("di"), curator, signed_in("admin"), anonymous()],
+      () => firm.of("bo").post_call(going_away()),
+      () => firm.of("cy").post_call(going_away()),
+    )
+
+    go_to(friday + 9h)
+  })
+}
+
+// An asker can always see that their question didn't reach someone, but not why.
+test "nobody else can tell someone who is away from someone whose limit is 0" with scenarios {
+  set_time_limit(5m)
+  two_worlds.run(play, worlds => {
+    firm = Company("ann bo")
+    _ = firm.solved_by("bo", asker: "ann")
+    _ = worlds.secretly_either(
+      owner: firm.of("bo"),
+      outsiders: [firm.of("ann"), signed_in("admin"), anonymous()],
+      () => firm.of("bo").post_call(going_away()),
+      () => firm.of("bo").post_call(Server.preferences.set_limit(0)),
     )
   })
 }

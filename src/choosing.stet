@@ -18,6 +18,7 @@ pub fn is_available(db: State, question_id: Str, question: Question, id: Str) ->
   person = db.helpers.get(id) else return false
   id != question.asker_id
     and not person.is_disabled
+    and person.away is none
     and not person.choices.muted_topics.has(question.topic_id)
     and not db.handoffs.has((question_id, id))
     and not db.answers.has((question_id, id))
@@ -30,7 +31,9 @@ pub fn has_room(db: State, id: Str) -> Bool {
     every question: Question { result or not could_take(db, question_id, question, id) }
   }
 
-  db.helpers.get(id) is some(person) and db.held_count(id) < person.choices.limit
+  db.helpers.get(id) is some(person)
+    and person.away is none
+    and db.held_count(id) < person.choices.limit
 }
 
 fn last_turn(db: State, id: Str) -> Int { db.helpers.get(id)?.last_turn else 0 }
@@ -52,7 +55,8 @@ pub spec fn could_take(db: State, question_id: Str, question: Question, id: Str)
   has_had_it = db.handoffs.row((question_id, id)) is not none
   has_answered = db.answers.row((question_id, id)) is not none
   is_unwilling = person.is_disabled or person.choices.muted_topics.has(question.topic_id)
-  not (id == question.asker_id or is_full or has_had_it or has_answered or is_unwilling)
+  is_away = person.away is not none
+  not (id == question.asker_id or is_full or has_had_it or has_answered or is_unwilling or is_away)
 }
 
 spec fn comes_before(db: State, topic_id: Str, one: Str, other: Str) -> Bool {

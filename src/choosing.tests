@@ -1,5 +1,6 @@
+import time
 import ./rows/handoff { Handoff }
-import ./rows/helper { Choices, Helper }
+import ./rows/helper { Away, Choices, Helper }
 import ./rows/question { Wording }
 
 pub const anns = Question {
@@ -8,6 +9,8 @@ pub const anns = Question {
   wording: Wording { title: "Who books trains?", details: "" },
   asked_at: Moment.epoch(),
 }
+
+pub const until_tomorrow: Away = :until(time.date(Moment.epoch() + 24h), Moment.epoch() + 24h)
 
 // On travel, Ann has three accepted answers, Di two, and Bo and Cy one each. Cy was asked longer
 // ago than Bo. Ed has never been asked, and knows only about payroll.
@@ -46,7 +49,7 @@ test "helpers come by accepted answers on the topic, and then by who was asked l
   expect order == ["di", "cy", "bo", "ed"]
 }
 
-test "the best helper is skipped if they're disabled, full or not interested" {
+test "the best helper is skipped if they're disabled, away, full or not interested" {
   var db = company()
   db.handoffs.insert(("other", "di"), Handoff { circle: 1, handed_at: Moment.epoch() })
   expect best_helper(db, "q", anns) == "di"
@@ -55,6 +58,7 @@ test "the best helper is skipped if they're disabled, full or not interested" {
     "di",
     each(
       Helper { is_disabled: true },
+      Helper { away: until_tomorrow },
       Helper { choices: Choices { limit: 0 } },
       Helper { choices: Choices { limit: 1 } },
       Helper { choices: Choices { muted_topics: ["payroll", "travel"] } },

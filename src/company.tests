@@ -1,10 +1,12 @@
 // The steps that many scenes share.
 import calls { Seen }
 import test_tabs { BrowserTab, open_blank_tab }
+import time
 import server/scenarios { Checkpoint, TestClient, checkpoint, day, move_clock, wait }
 import ../share/limits { Limit }
 import ./account { joined, sign_in_by_form, signed_in }
 import ./answers { Offer }
+import ./away
 import ./inbox
 import ./preferences
 import ./questions { Gist }
@@ -25,20 +27,20 @@ pub const friday = monday + day * 4
 pub const saturday = monday + day * 5
 pub const sunday = monday + day * 6
 
-// Lets time pass until half a minute after `time`, since a scene's own steps take some seconds. It
-// stops at each 09:00 on the way, so that what's due then isn't late.
-pub fn go_to(time: Moment) {
+// Lets time pass until half a minute after `moment`, since a scene's own steps take some seconds.
+// It stops at each 09:00 on the way, so that what's due then isn't late.
+pub fn go_to(moment: Moment) {
   var stop = monday + 9h
-  while stop < time {
+  while stop < moment {
     if stop.ms() > checkpoint().at { run_through(stop) }
     stop += day
   }
 
-  run_through(time)
+  run_through(moment)
 }
 
-fn run_through(time: Moment) {
-  move_clock(Duration.from_ms(time.ms() - checkpoint().at))
+fn run_through(moment: Moment) {
+  move_clock(Duration.from_ms(moment.ms() - checkpoint().at))
   wait(30s)
 }
 
@@ -99,6 +101,17 @@ pub fn Company.set_limits(self, names: Str, limit: Limit) {
 
 pub fn Company.pass(self, names: Str, id: Str) {
   for name in names.words() { @of(name).send(Server.inbox.pass(id, "")) }
+}
+
+// They're away until the day that `moment` is in, by UTC.
+pub fn Company.go_away(self, name: Str, moment: Moment) {
+  @of(name).send(Server.away.until("UTC", time.date(moment)))
+}
+
+pub fn Company.come_back(self, name: Str) { @of(name).send(Server.away.come_back()) }
+
+pub fn Company.is_away(self, name: Str) -> Bool {
+  @of(name).send(Server.inbox.mine()).away is not none
 }
 
 pub fn Company.spread_of(self, asker: Str, id: Str) -> Spread {

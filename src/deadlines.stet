@@ -12,7 +12,10 @@ import ./state { State, database }
 
 // Call this before serving.
 pub fn prepare() {
-  database.change(rules.no_caller(), (db, tx) => routing.start_clocks(edit db, tx.now))
+  database.change(rules.no_caller(), (db, tx) => {
+    routing.start_clocks(edit db, tx.now)
+    if next_chore(db, tx.now) is not none { start_catching_up(edit tx) }
+  })
 }
 
 // Reminds each holder once, until the server stops.
@@ -34,19 +37,38 @@ pub fn run_out_when_due() {
 
 fn run_out(edit db: State, edit tx: Tx, key: (Text, Text)) {
   routing.take_overdue(edit db, key.1, tx.now)
-  if CatchUp {}.count_for(tx, "") == 0 { CatchUp {}.add(edit tx, "", "") }
+  start_catching_up(edit tx)
+}
+
+// Ends each person's time away when their day comes, until the server stops.
+pub fn bring_back_when_due() {
+  jobs.when_due(database, db => db.helpers.times(it => it.returns), bring_back)
+}
+
+fn bring_back(edit db: State, edit tx: Tx, _helper_id: Str) {
+  routing.bring_back(edit db, edit tx, due_back(db, tx.now))
+}
+
+fn due_back(db: State, now: Moment) -> List<Text> {
+  db.helpers.all_by(it => it.returns.index).through(now).keys()
 }
 
 // ## Catching up
 
-type Chore = take_overdue(helper_id: Text) | move_on(question_id: Text)
+type Chore =
+  | take_overdue(helper_id: Text)
+  | bring_back(helper_ids: List<Text>)
+  | move_on(question_id: Text)
 
-// Nothing moves on until all that's overdue has left, so that it's known who is available.
+// Nothing moves on until all that's overdue has left and everyone who's due is back, so that it's
+// known who is available.
 fn next_chore(db: State, now: Moment) -> Chore? {
   if db.handoffs.all_by(it => it.runs_out.index).through(now).limit(1).keys() is [key] {
     return :take_overdue(key.1)
   }
 
+  helper_ids = due_back(db, now)
+  if not helper_ids.is_empty() { return :bring_back(helper_ids) }
   [id] = db.gaps.all_by(it => it.handed_at).limit(1).keys() else return none
   :move_on(id)
 }
@@ -54,6 +76,10 @@ fn next_chore(db: State, now: Moment) -> Chore? {
 data CatchUp {}
 
 CatchUp is jobs.Queue { name = "catch-up" }
+
+fn start_catching_up(edit tx: Tx) {
+  if CatchUp {}.count_for(tx, "") == 0 { CatchUp {}.add(edit tx, "", "") }
+}
 
 // Runs that job until the server stops. It calls no service, so all its work is in saving.
 pub fn catch_up() {
@@ -67,6 +93,7 @@ fn do_a_chore(edit db: State, edit tx: Tx, _job: Text, _: ()) {
   CatchUp {}.add(edit tx, "", "")
   match chore {
     :take_overdue(helper_id) => routing.take_overdue(edit db, helper_id, tx.now)
+    :bring_back(helper_ids) => routing.bring_back(edit db, edit tx, helper_ids)
     :move_on(id) => routing.move_on(edit db, edit tx, id)
   }
 }

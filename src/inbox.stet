@@ -5,13 +5,14 @@ import ../share/limits { Limit }
 import ./access
 import ./routing
 import ./rows/handoff { PassNote }
+import ./rows/helper { Away }
 import ./state { State }
 import ./summaries { Summary }
 
 // `accepted_count` is the helper's own on this topic, which tells them why they were asked.
 pub data HeldQuestion { summary: Summary, details: Text, accepted_count: Int, leaves_at: Moment? }
 
-pub data Inbox { limit: Limit, questions: List<HeldQuestion> }
+pub data Inbox { limit: Limit, away: Away?, questions: List<HeldQuestion> }
 
 // Gives the oldest question first.
 export query mine(user: User, db: State, now: Now) -> Inbox {
@@ -22,7 +23,8 @@ export query mine(user: User, db: State, now: Now) -> Inbox {
     leaves_at: access.leaves_at(db, user, id),
   })
 
-  Inbox { limit: access.own_helper(db, user).choices.limit, questions }
+  me = access.own_helper(db, user)
+  Inbox { limit: me.choices.limit, away: me.away, questions }
 }
 
 export mutation pass(user: User, edit db: State, edit tx: Tx, id: Text, note: PassNote) {

@@ -4,7 +4,7 @@ import calls { Seen }
 import server/scenarios { checkpoint, day, kill, move_clock, start, wait }
 import ./account { joined, signed_in }
 import ./answers
-import ./company { Company, asks, new_topic, seen_question }
+import ./company { Company, asks, monday, new_topic, seen_question }
 import ./main { play }
 import ./people { id_of, invited }
 import ./preferences
@@ -18,6 +18,7 @@ const names: [Str] = ["ann", "bo", "cy", "di", "ed", "fay", "gus", "hal"]
 const founder_count = 5
 
 type TopicNumber = Int where 0 <= it < 2
+type DayCount = Int where 1 <= it <= 3
 type SmallLimit = Int where 0 <= it <= 3
 
 // Each u8 picks one of the people or the open questions that there are by then.
@@ -36,6 +37,8 @@ type Step =
   | join(is_invited: Bool)
   | disable(person: u8)
   | enable(person: u8)
+  | go_away(person: u8, days: DayCount)
+  | come_back(person: u8)
   | let_hours_pass(length: Length)
   | be_off(length: Length)
   | restart
@@ -53,6 +56,8 @@ data Colleague {
   limit: Int = 3,
   is_muted: [Bool; 2] = [false; 2],
   is_disabled: Bool = false,
+  is_away: Bool = false,
+  back_at: Duration? = none,
   uses: List<Duration> = [],  // every time that they've asked or sent on
 }
 
@@ -64,7 +69,8 @@ data Asked {
   holders: List<Int> = [],
   handed: Map<Int, Stamp> = Map(),
   passers: List<Int> = [],
-  silent: List<Int> = [],  // those on whom it ran out
+  silent: List<Int> = [],   // those on whom it ran out
+  leavers: List<Int> = [],  // those who held it when they became away
   authors: List<Int> = [],
   taken_down: List<Int> = [],  // those of the authors whose answers were
   solver: Int? = none,
@@ -110,6 +116,7 @@ fn Model.can_take(self, person: Int, question: Asked) -> Bool {
     and not question.authors.has(person)
     and not @people[person].is_muted[question.topic]
     and not @people[person].is_disabled
+    and not @people[person].is_away
     and @inbox(person).size < @people[person].limit
 }
 
@@ -142,6 +149,10 @@ fn Model.take_from(edit self, person: Int, at: Int) {
   if @asked[at].holders.is_empty() and not @asked[at].has_new_answer { @send(at) }
 }
 
+fn Model.come_back(edit self, person: Int) {
+  @people[person] = Colleague { ..@people[person], is_away: false, back_at: none }
+}
+
 fn Model.close(edit self, at: Int) {
   @asked[at] = Asked { ..@asked[at], holders: [], is_open: false }
 }
@@ -165,9 +176,10 @@ fn Model.earliest_held(self) -> Held? {
 
 // When each kind of thing next happens by itself.
 fn Model.due_times(self) -> List<Duration> {
-  [@next_widening().map(it => it.0.0), @earliest_held().map(it => it.since.0 + 96h)].filter_map(
-    it => it
-  )
+  widening = @next_widening().map(it => it.0.0)
+  running_out = @earliest_held().map(it => it.since.0 + 96h)
+  coming_back = @people.filter_map(it => it.back_at).min()
+  [widening, running_out, coming_back].filter_map(it => it)
 }
 
 fn Model.do_what_is_due(edit self) {
@@ -177,6 +189,11 @@ fn Model.do_what_is_due(edit self) {
     @asked[held.at].silent.push(held.person)
     left.push(held)
   }
+
+  returning =
+    numbers_below(@people.size).filter(it => @people[it].back_at is some(due) and due <= @now)
+  for person in returning { @come_back(person) }
+  @fill_places_of(returning)
 
   left.sort_by(it => (it.since, it.at))
   for place, held in left {
@@ -198,6 +215,10 @@ fn Model.move_on(edit self, at: Int, freed: [Int]) {
     if circles.size + 1 >= 7 { @asked[at].has_stopped = true } else { @send(at) }
   }
 
+  @fill_places_of(freed)
+}
+
+fn Model.fill_places_of(edit self, freed: [Int]) {
   for other in @open_questions() {
     if @asked[other].is_waiting and freed.any(person => @can_take(person, @asked[other])) {
       @send(other)
@@ -375,6 +396,22 @@ fn Model.step(edit self, edit firm: Company, topic_ids: [Text], step: Step) {
       @set_disabled(firm, person, false)
       firm.people[names[person]] = signed_in(names[person])
     }
+    :go_away(who, days) => {
+      person = pick(@enabled(), who) else return
+      midnight = day * ((@now + 9h).ms() / day.ms() + days)  // The scene began at 09:00.
+      firm.go_away(names[person], monday + midnight)
+      @people[person] = Colleague { ..@people[person], is_away: true, back_at: midnight - 9h }
+      for at in @open_questions() {
+        if not @asked[at].holders.has(person) { continue }
+        @asked[at].leavers.push(person)
+        @take_from(person, at)
+      }
+    }
+    :come_back(who) => {
+      person = pick(@enabled().filter(it => @people[it].is_away), who) else return
+      firm.come_back(names[person])
+      @come_back(person)
+    }
     :let_hours_pass(length) => @let_time_pass(length.time)
     :be_off(length) => @jump_to(@now + length.time * 2, is_off: true)
     :restart => {
@@ -402,6 +439,7 @@ fn Model.sign_in_again(self, edit firm: Company) {
 fn Asked.outcome(self, person: Int) -> Outcome {
   if @holders.has(person) { return :holding }
   if @authors.has(person) { return :answered }
+  if @leavers.has(person) { return :away }
   if @silent.has(person) { return :no_reply }
   if @passers.has(person) { :passed } else { :released }
 }
@@ -416,7 +454,11 @@ fn Asked.compare(self, shown: Spread) {
 }
 
 fn Model.compare(self, firm: Company) {
-  for person in @enabled() { expect firm.inbox(names[person]) == @inbox(person) }
+  for person in @enabled() {
+    expect firm.inbox(names[person]) == @inbox(person)
+    expect firm.is_away(names[person]) == @people[person].is_away
+  }
+
   for at in @attended() {
     question = @asked[at]
     question.compare(firm.spread_of(names[question.asker], question.id))

@@ -1,6 +1,6 @@
-// Proves that only the asker can tell who has had a question, and who passed. Each function runs a
-// query twice, the second time on any other handoffs, notes and turns at all, and compares the
-// replies or refusals. Nothing calls them. A new query isn't covered until it's added here.
+// Proves that only the asker can tell who has had a question, and what came of it. Each function
+// runs a query twice, the second time on any other handoffs, notes and helpers at all, and compares
+// the replies or refusals. Nothing calls them. A new query isn't covered until it's added here.
 import server/backend { Now, User }
 import ./access
 import ./account
@@ -107,20 +107,21 @@ fn agrees<T, E>(
   user: User,
   query: fn(State) -> T fails E,
 ) -> ProofOnly<Bool> {
-  // The helpers come with them, and a user may see their own choices.
-  if db.helpers.get(user.id)?.choices != other.helpers.get(user.id)?.choices {
-    return proof_only(true)
-  }
+  // The helpers come with them, and a user may see their own choices, and whether they're away.
+  (me, other_me) = (db.helpers.get(user.id), other.helpers.get(user.id))
+  if me?.choices != other_me?.choices or me?.away != other_me?.away { return proof_only(true) }
 
   (first, second) = (ending(db, query), ending(with_handoffs_of(other, db), query))
   proof_only(identical(first, second))
 }
 
-// A note shows that its writer passed, and a turn shows that its helper was just asked.
+// A note shows that its writer passed, and a gap that its helpers didn't reply. A helper's row
+// shows that they were just asked, or are away.
 fn with_handoffs_of(other: State, db: State) -> State {
   var changed = copy db
   changed.handoffs = copy other.handoffs
   changed.pass_notes = copy other.pass_notes
+  changed.gaps = copy other.gaps
   changed.helpers = copy other.helpers
   changed
 }

@@ -4,6 +4,7 @@ import server/http
 import ./account
 import ./account_mail
 import ./answers
+import ./away
 import ./board
 import ./deadlines
 import ./inbox
@@ -30,6 +31,7 @@ pub fn config() -> http.Config {
 pub fn add(edit router: backend.Router) {
   account.add_routes(edit router)
   answers.add_routes(edit router)
+  away.add_routes(edit router)
   board.add_routes(edit router)
   inbox.add_routes(edit router)
   people.add_routes(edit router)
@@ -48,6 +50,11 @@ pub fn add(edit router: backend.Router) {
   router.background(() => deadlines.remind_when_due())
   router.background(() => deadlines.run_out_when_due())
   router.background(() => deadlines.catch_up())
+  router.background(() => {
+    deadlines.wait_until_caught_up()
+    deadlines.bring_back_when_due()
+  })
+
   router.background(() => {
     deadlines.wait_until_caught_up()
     routing.send_on_when_due()

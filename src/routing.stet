@@ -11,7 +11,7 @@ import ./notices
 import ./routing_spec { handed_out, only_hands_out, only_releases, reaches_the_next_few }
 import ./rows/gap { Gap }
 import ./rows/handoff { Handoff, Outcome }
-import ./rows/helper { Helper }
+import ./rows/helper { Away, Helper }
 import ./rows/question { Question, Status }
 import ./state { State, database }
 
@@ -207,9 +207,33 @@ pub fn add_helper(edit db: State, edit tx: Tx, helper_id: Str) {
 pub fn set_disabled(edit db: State, edit tx: Tx, helper_id: Str, is_disabled: Bool) {
   _ = db.helpers.update(helper_id, person => { person.is_disabled = is_disabled })
   if not is_disabled { return send_waiting_questions(edit db, edit tx, [helper_id]) }
+  empty_inbox(edit db, edit tx, helper_id, :released)
+}
+
+pub fn send_away(edit db: State, edit tx: Tx, helper_id: Str, away: Away) {
+  if not db.helpers.update(helper_id, person => { person.away = away }) {
+    panic("everyone who can sign in is a helper")
+  }
+
+  empty_inbox(edit db, edit tx, helper_id, :away)
+}
+
+// All of them are back before any question goes out, so that it goes to the best of them.
+pub fn bring_back(edit db: State, edit tx: Tx, helper_ids: [Text]) {
+  for helper_id in helper_ids {
+    _ = db.helpers.update(helper_id, person => { person.away = none })
+  }
+
+  send_waiting_questions(edit db, edit tx, helper_ids)
+}
+
+// Each question moves on as after a pass, oldest first.
+fn empty_inbox(edit db: State, edit tx: Tx, helper_id: Str, outcome: Outcome) {
+  proved require outcome is not :holding
+
   held = db.handoffs.all_with_key(it => it.holder, helper_id).keys()
   if held.size > highest_limit { panic("nobody is handed more than the highest limit") }
-  release(edit db, held, :released)
+  release(edit db, held, outcome)
   send_on_if_unheld(edit db, edit tx, held.map(key => key.0))
   proof if db.helpers.row(helper_id) is not none { routing_spec.holds_nothing(db, helper_id) }
 }

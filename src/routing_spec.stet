@@ -58,6 +58,7 @@ spec fn helpers_only_take_turns(before: State, after: State) -> Bool {
   every id: Text {
     after.helpers.row(id)?.choices == before.helpers.row(id)?.choices
       and after.helpers.row(id)?.is_disabled == before.helpers.row(id)?.is_disabled
+      and after.helpers.row(id)?.away == before.helpers.row(id)?.away
       and (held_by(after, id) == held_by(before, id) or is_within_limit(after, id))
   }
 }
@@ -115,6 +116,7 @@ spec fn is_suitable(db: State, question_id: Str, helper_id: Str) -> Bool {
     and helper_id != question.asker_id
     and db.answers.row((question_id, helper_id)) is none
     and not person.is_disabled
+    and person.away is none
     and not person.choices.muted_topics.has(question.topic_id)
 }
 

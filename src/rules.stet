@@ -45,6 +45,16 @@ pub fn only_admins_disable(before: State, after: State, tx: Tx) -> Bool {
   })
 }
 
+pub fn time_away_is_own(before: State, after: State, tx: Tx) -> Bool {
+  after.helpers.all_changes(before.helpers, (id, was, now) => {
+    if now?.away == was?.away { return true }
+    match now?.away {
+      some(:until(_, _)) => id == tx.user_id
+      none => id == tx.user_id or (was?.away is some(:until(_, back_at)) and back_at <= tx.now)
+    }
+  })
+}
+
 pub fn topics_are_curated(before: State, after: State, tx: Tx) -> Bool {
   after.topics.all_changes(before.topics, (_, _, topic) => {
     topic is not none and tx.role >= Role.curator.rank()
@@ -184,6 +194,7 @@ pub fn helpers_are_suitable(before: State, after: State) -> Bool {
     person = after.helpers.get(helper_id) else return false
     helper_id != question.asker_id
       and not person.is_disabled
+      and person.away is none
       and not person.choices.muted_topics.has(question.topic_id)
   })
 }
@@ -218,6 +229,7 @@ pub fn holders_keep_questions(before: State, after: State, tx: Tx) -> Bool {
       :answered => was is not none and after.answers.has(key) and not before.answers.has(key)
       :passed => was_held and not is_time_up and helper_id == tx.user_id
       :no_reply => was_held and is_time_up
+      :away => was_held and after.helpers.get(helper_id)?.away is not none
       :released => {
         is_closed = after.questions.get(question_id)?.status != :open
         was_held and (is_closed or after.helpers.get(helper_id)?.is_disabled != false)
@@ -282,6 +294,13 @@ pub fn disabling_clears_the_inbox(before: State, after: State) -> Bool {
   after.helpers.all_changes(before.helpers, (id, was, now) => {
     is_newly_disabled = now?.is_disabled == true and was?.is_disabled != true
     not is_newly_disabled or after.handoffs.count_by(it => it.holder, id) == 0
+  })
+}
+
+pub fn being_away_clears_the_inbox(before: State, after: State) -> Bool {
+  after.helpers.all_changes(before.helpers, (id, was, now) => {
+    is_newly_away = now?.away is not none and was?.away is none
+    not is_newly_away or after.handoffs.count_by(it => it.holder, id) == 0
   })
 }
 

@@ -1,12 +1,14 @@
 // These tests break each rule on purpose. The mutations never do, so nothing else would notice if a
 // rule were weakened or removed.
+import time
 import server/members
 import server/private_rows { Private }
 import server/saved_state
+import ./choosing { until_tomorrow }
 import ./rows/uses { Uses }
 import ./rows/answer { Answer, Comment }
 import ./rows/handoff { Handoff, Outcome }
-import ./rows/helper { Choices, Helper }
+import ./rows/helper { Away, Choices, Helper }
 import ./rows/invitation { SentInvitation }
 import ./rows/question { Question, Wording }
 import ./rows/topic { Label, Topic }
@@ -56,6 +58,7 @@ fn starting_state() -> State {
   db.handoffs.insert(("q3", "flo"), held)
   set_turn(edit db, "bo", 4)  // His was the latest of the four handoffs.
   db.helpers.insert("gone", Helper { is_disabled: true })
+  db.helpers.insert("away", Helper { away: until_tomorrow })
   db.helpers.insert("muted", Helper { choices: Choices { muted_topics: ["payroll"] } })
   db
 }
@@ -233,7 +236,7 @@ test "no change hands out so much that it holds everyone up" {
 }
 
 test "a question only goes to a willing helper, and never to its asker" {
-  expect broken_by("ann", db => db.handoffs.put(("q1", each("ann", "gone", "muted")), held))
+  expect broken_by("ann", db => db.handoffs.put(("q1", each("ann", "gone", "away", "muted")), held))
     == "a question only goes to a willing helper, and never to its asker"
 }
 
@@ -416,6 +419,39 @@ test "only an admin disables or enables a helper, and none is removed" {
 test "disabling someone empties their inbox" {
   expect broken_by("ann", :admin, db => set_disabled(edit db, "bo", true))
     == "disabling someone empties their inbox"
+}
+
+// ## Being away
+
+fn set_away(edit db: State, id: Str, away: Away?) {
+  _ = db.helpers.update(id, person => { person.away = away })
+}
+
+const away_rule = "no other person sets or ends someone's time away"
+
+test "no other person sets, changes or ends someone's time away" {
+  another_day: Away = :until(time.date(Moment.epoch() + 48h), Moment.epoch() + 48h)
+  (id, away) = each(("di", some(another_day)), ("away", some(another_day)), ("away", none))
+  expect broken_by(id, db => set_away(edit db, id, away)) is none
+  expect broken_by(each("ann", ""), :admin, db => set_away(edit db, id, away)) == away_rule
+}
+
+test "time away ends by itself once its day has come" {
+  var before = starting_state()
+  set_away(edit before, "away", :until(time.date(Moment.epoch()), Moment.epoch()))
+  expect broken_from(before, "", :member, db => set_away(edit db, "away", none)) is none
+}
+
+test "becoming away empties an inbox, and nothing else shows a holder as away" {
+  left = Handoff { ..held, outcome: :away }
+  expect broken_by("bo", db => {
+    set_away(edit db, "bo", until_tomorrow)
+    db.handoffs.put(("q2", "bo"), left)
+  }) is none
+
+  expect broken_by("bo", db => set_away(edit db, "bo", until_tomorrow))
+    == "becoming away empties an inbox"
+  expect broken_by("bo", db => db.handoffs.put(("q2", "bo"), left)) == holders_rule
 }
 
 // ## Taking turns

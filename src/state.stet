@@ -10,7 +10,7 @@ import ./rows/uses { Uses }
 import ./rows/answer { Answer, Comment, CommentIndexes }
 import ./rows/gap { Gap, GapIndexes }
 import ./rows/handoff { Handoff, HandoffIndexes, PassNote }
-import ./rows/helper { Helper }
+import ./rows/helper { Helper, HelperIndexes }
 import ./rows/invitation { InvitationIndexes, SentInvitation }
 import ./rows/question { Question, QuestionIndexes }
 import ./rows/topic { Topic, TopicIndexes }
@@ -22,9 +22,9 @@ pub type UserName = Text
 
 // Each row's type is in rows/, and access.stet says who may see it.
 pub type State {
-  // By user id. Show these to others, and not email addresses.
+  // These two are by user id. Show others a name, and not an email address.
   pub names: store.Table<Text, UserName> = store.Table(),
-  pub helpers: store.Table<Text, Helper> = store.Table(),  // by user id
+  pub helpers: store.Table<Text, Helper, store.InMemory, HelperIndexes> = store.Table(),
   pub topics: store.Table<Text, Topic, store.InMemory, TopicIndexes> = store.Table(),
   pub questions: store.Table<Text, Question, store.InMemory, QuestionIndexes> = store.Table(),
 
@@ -124,6 +124,12 @@ pub State is saved_state.Stored {
       rules.only_admins_disable(before, after, tx),
     )
     proved require kept_disabling
+
+    kept_absences = tx.keeps_rule(
+      "no other person sets or ends someone's time away",
+      rules.time_away_is_own(before, after, tx),
+    )
+    proved require kept_absences
 
     kept_topics = tx.keeps_rule(
       "only curators change topics, and none is removed",
@@ -246,6 +252,12 @@ pub State is saved_state.Stored {
       rules.disabling_clears_the_inbox(before, after),
     )
     proved require kept_leavers_clear
+
+    kept_absentees_clear = tx.keeps_rule(
+      "becoming away empties an inbox",
+      rules.being_away_clears_the_inbox(before, after),
+    )
+    proved require kept_absentees_clear
 
     kept_turn_taken = tx.keeps_rule(
       "whoever is handed a question goes to the back of the line",

@@ -6,9 +6,9 @@ text { text-anchor: middle; dominant-baseline: central; font-weight: 600; fill: 
 .dot circle { fill: var(--primary-text); stroke: var(--card); stroke-width: 1.5 }
 .dot text { text-transform: uppercase }
 .answered circle { fill: var(--success) }
-.passed circle, .released circle, .no_reply circle { fill: var(--card); stroke: var(--muted-foreground); stroke-width: .8 }
-.released circle, .no_reply circle { stroke-dasharray: 2 2 }
-.passed text, .released text, .no_reply text { fill: var(--muted-foreground) }
+.passed circle, .released circle, .no_reply circle, .away circle { fill: var(--card); stroke: var(--muted-foreground); stroke-width: .8 }
+.released circle, .no_reply circle, .away circle { stroke-dasharray: 2 2 }
+.passed text, .released text, .no_reply text, .away text { fill: var(--muted-foreground) }
 
 @media (prefers-reduced-motion: no-preference) {
   .ring, .dot { animation: widen .6s ease-out }

@@ -76,6 +76,7 @@ view OutcomeStatus(outcome: Outcome) {
     :answered => <span class="status success">"Answered"</span>
     :passed => <span class="status">"Passed"</span>
     :no_reply => <span class="status">"No reply"</span>
+    :away => <span class="status">"Away"</span>
     :released => <span class="status">"No longer has it"</span>
   }
 }

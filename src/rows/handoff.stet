@@ -8,6 +8,7 @@ pub type Outcome =
   | passed
   | released  // The question was closed, or their account disabled, before they did either.
   | no_reply  // Their time ran out.
+  | away      // It left when they became away.
 
 // The first people that a question goes to are its circle 1.
 pub data Handoff {

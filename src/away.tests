@@ -1,0 +1,131 @@
+// Being away. Each scene starts on Monday 2027-03-01, a moment after 09:00 UTC.
+import sim
+import tasks
+import server/scenarios { day, kill, start, wait }
+import ./account { signed_in }
+import ./answers
+import ./company { Company, everyone, friday, go_to, monday, thursday, tuesday, wednesday }
+import ./inbox
+import ./main { play }
+import ./preferences
+
+fn date(text: Str) -> time.Date { time.Date.parse(text) else panic("not a date") }
+
+test "a question moves on from someone who goes away, and one that waits reaches them on their day"
+    with scenarios {
+  play(() => {
+    firm = Company(everyone)
+    first = firm.ask("ann")
+    firm.pass("bo cy", first)
+    firm.go_away("di", thursday)
+    expect firm.outcomes("ann", first)
+      == "bo passed, cy passed, di away, ed holding, flo holding, gus holding"
+
+    second = firm.ask("ann")
+    go_to(thursday - 1m)
+    expect firm.circles("ann", second) == ["bo cy ed", "flo gus"]
+    expect firm.spread_of("ann", second).pace is :waiting and firm.inbox("di").is_empty()
+    go_to(thursday)
+    expect firm.inbox("di") == [second]
+  })
+}
+
+test "someone in Kolkata is away until their own day starts, whatever they do meanwhile"
+    with scenarios {
+  play(() => {
+    firm = Company(everyone)
+    for refused in ["2027-03-01", "2027-02-28", "2028-03-01"] {
+      expect firm.of("bo").send(Server.away.until("Asia/Kolkata", date(refused))) fails e
+        and e.message == "Choose a day from tomorrow to 365 days ahead."
+    }
+
+    firm.of("bo").send(Server.away.until("Asia/Kolkata", date("2027-03-03")))
+    id = firm.ask("ann")
+    expect firm.holders(id) == "cy di ed"
+    firm.answer("bo", id)
+    firm.of("bo")
+      .send(Server.answers.comment(id, firm.seen_answer(id, "bo").value.author_id, "Or Sam."))
+    _ = firm.ask("bo")
+    for other in [firm.of("ann"), signed_in("admin")] { other.send(Server.away.come_back()) }
+
+    kill()
+    start([])
+    go_to(tuesday + 18h + 29m)
+    expect firm.is_away("bo")
+    go_to(tuesday + 18h + 30m)
+    expect not firm.is_away("bo") and firm.of("bo").send(Server.inbox.mine()).limit == 3
+  })
+}
+
+test "the days that can be chosen, and when each starts, go by the person's own zone" {
+  now = monday + 20h  // It's already Tuesday in Kolkata.
+  expect back_at(date("2027-03-02"), "Asia/Kolkata", now) fails _
+  expect back_at(date("2027-03-02"), "America/New_York", now) == tuesday + 5h
+  expect back_at(date("2028-03-01"), "Asia/Kolkata", now) == monday + day * 365 + 18h + 30m
+  expect back_at(date("2028-03-01"), "UTC", now) fails _
+  expect back_at(date(each("0001-01-01", "9999-12-31")), "UTC", now) fails _
+  expect back_at(date("2027-03-03"), each("", "Mars/Olympus"), now) fails e and e.kind is :invalid
+
+  // By then New York's clocks have gone forward, and Santiago's skip that day's midnight.
+  expect back_at(date("2027-03-15"), "America/New_York", now) == monday + day * 14 + 4h
+  expect back_at(date("2027-09-05"), "America/Santiago", now) == monday + day * 188 + 4h
+}
+
+test "the oldest of their questions moves on first, even if it was handed to them last"
+    with scenarios {
+  play(() => {
+    firm = Company("ann bo cy")
+    firm.set_limits("bo cy", 0)
+    firm.set_limit("cy", 1)
+    older = firm.ask("ann")
+    firm.set_limit("bo", 2)
+    newer = firm.ask("ann")
+    firm.set_limit("cy", 0)
+    firm.pass("cy", older)
+    admin = signed_in("admin")
+    admin.send(Server.preferences.set_limit(1))
+    firm.go_away("bo", friday)
+    expect firm.circles("ann", older) == ["cy", "bo", "Admin"]
+      and firm.circles("ann", newer) == ["bo"]
+  })
+}
+
+test "someone who comes back has kept their place in line and their accepted answers"
+    with scenarios {
+  play(() => {
+    firm = Company(everyone)
+    _ = firm.solved_by("di", asker: "ann")
+    for name in ["di", "ed"] { firm.go_away(name, friday) }
+    expect firm.holders(firm.ask("ann")) == "bo flo gus"
+    for name in ["di", "ed"] { firm.come_back(name) }
+    expect firm.holders(firm.ask("ann")) == "cy di ed"
+  })
+}
+
+test "those who are due back together share a waiting question, even if the server was off"
+    with scenarios {
+  play(() => {
+    firm = Company("ann bo cy di ed")
+    _ = firm.solved_by("ed", asker: "ann")
+    for name in ["bo", "cy", "di", "ed"] { firm.go_away(name, wednesday) }
+    id = firm.ask("ann")
+    is_off = each(false, true)
+    if is_off { kill() }
+    go_to(wednesday)
+    if is_off { start([]) }
+    wait(1s)
+    expect firm.circles("ann", id) == ["bo cy ed"]
+  })
+}
+
+test "someone who goes away just as a question is asked isn't left holding it" (_: sim.Seed)
+    with scenarios {
+  play(() => {
+    firm = Company(everyone)
+    (id, _) =
+      simulate(only: [], () => tasks.all(() => firm.ask("ann"), () => firm.go_away("bo", friday)))
+    expect firm.inbox("bo").is_empty()
+    expect firm.outcomes("ann", id) is "cy holding, di holding, ed holding"
+      | "bo away, cy holding, di holding"
+  })
+}
