@@ -1,10 +1,13 @@
 // Being away. Each scene starts on Monday 2027-03-01, a moment after 09:00 UTC.
 import sim
 import tasks
+import test_tabs { css }
 import server/scenarios { day, kill, start, wait }
 import ./account { signed_in }
 import ./answers
-import ./company { Company, everyone, friday, go_to, monday, thursday, tuesday, wednesday }
+import ./company {
+  Company, everyone, friday, go_to, monday, tab_in_zone, thursday, tuesday, wednesday,
+}
 import ./inbox
 import ./main { play }
 import ./preferences
@@ -127,5 +130,67 @@ test "someone who goes away just as a question is asked isn't left holding it" (
     expect firm.inbox("bo").is_empty()
     expect firm.outcomes("ann", id) is "cy holding, di holding, ed holding"
       | "bo away, cy holding, di holding"
+  })
+}
+
+// ## The page
+
+test "someone goes away from their inbox, changes the day, and is back when it starts in their zone"
+    with scenarios, test_tabs {
+  play(() => {
+    firm = Company("ann bo")
+    _ = firm.ask("ann")
+    tab = tab_in_zone("bo", "Asia/Kolkata")
+    tab.click("I'm away")
+    tab.type("Back on", "2027-03-01")
+    tab.click("Mark me as away")
+    expect tab.is_visible("Choose a day from tomorrow to 365 days ahead.")
+    expect tab.count(css(".away-banner")) == 0 and tab.count(css(".held")) == 1
+
+    tab.type("Back on", "2027-03-05")
+    tab.click("Mark me as away")
+    expect tab.is_visible("You're away until Friday, March 5, 2027.")
+      and tab.count(css(".held")) == 0
+    expect tab.texts(css(".load")) == ["No questions will come to you while you're away."]
+
+    tab.click("Choose the day I'm back")
+    tab.type("Back on", "2027-03-03")
+    tab.click("Save")
+    go_to(tuesday + 18h + 29m)
+    expect tab.is_visible("You're away until Wednesday, March 3, 2027.")
+    go_to(tuesday + 18h + 30m)
+    expect tab.count(css(".away-banner")) == 0
+  })
+}
+
+test "every screen says that they're away, and \"I'm back\" brings what's waiting"
+    with scenarios, test_tabs {
+  play(() => {
+    firm = Company("ann bo")
+    left = firm.ask("ann")
+    firm.go_away("bo", friday)
+    waiting = firm.ask("ann")
+    expect firm.of("ann").open_tab("/questions/{left}").texts(css(".circle li, .away-banner"))
+      == ["bo Away"]
+
+    tab = firm.of("bo").open_tab("/")
+    for path in [
+      "/",
+      "/ask",
+      "/questions",
+      "/questions/{left}",
+      "/topics",
+      "/topics/{firm.travel}",
+      "/account",
+      "/questions/gone",
+      "/nowhere",
+    ] {
+      tab.visit(path)
+      expect tab.is_visible("You're away until Friday, March 5, 2027.")
+        and tab.is_visible("I'm back")
+    }
+
+    tab.click("I'm back")
+    expect tab.count(css(".away-banner")) == 0 and firm.inbox("bo") == [waiting]
   })
 }

@@ -2,6 +2,8 @@
 // import that file here.
 import calls { CallError }
 import site
+import ../../src/inbox
+import ./away_views { AwayBanner }
 import ./layout { Layout }
 import ./account_screen
 import ./ask_screen
@@ -25,8 +27,16 @@ view ErrorPage(error: CallError) at else in Layout {
     if error.kind is :signed_out and not Server.session_ended {
       <SignInForm/>
     } else {
+      if error.kind is not :signed_out { <OwnAwayBanner/> }
       <h1>{error.message}</h1>
       <a href="/">"Back to Ripple"</a>
     }
   </main>
+}
+
+// The error page is outside the shell, which has the banner for the other screens.
+view OwnAwayBanner() {
+  live mine = Server.inbox.mine()
+
+  <AwayBanner absence={@mine?.away}/>
 }

@@ -3,6 +3,7 @@ import icons { Icon }
 import ../../src/inbox { HeldQuestion, Inbox }
 import ../../src/spread
 import ./asked_panel { AskedPanel }
+import ./away_views { AwayForm }
 import ./layout { Shell }
 import ./limit_stepper { LimitStepper }
 import ./question_parts { Byline, QuestionLink, accepted_answers, day_and_time }
@@ -10,12 +11,17 @@ import ./question_parts { Byline, QuestionLink, accepted_answers, day_and_time }
 view InboxScreen() at "/" in Shell {
   live mine = await Server.inbox.mine()
   live asked = await Server.spread.of_mine()
+  var is_choosing_a_day = false
 
   <title>"Inbox"</title>
   <header>
     <hgroup><h1>"Inbox"</h1><p class="load">{describe_load(@mine)}</p></hgroup>
     <LimitStepper limit={@mine.limit}/>
+    <button class="small" aria-expanded={@is_choosing_a_day} on.click={@is_choosing_a_day = not @is_choosing_a_day}>
+      if @mine.away is none { "I'm away" } else { "Choose the day I'm back" }
+    </button>
   </header>
+  if @is_choosing_a_day { <AwayForm is_away={@mine.away is not none} on.close={@is_choosing_a_day = false}/> }
   <div class="with-aside">
     <div class="stack">
       if @mine.questions.is_empty() {
@@ -29,6 +35,7 @@ view InboxScreen() at "/" in Shell {
 
 fn describe_load(mine: Inbox) -> Text {
   room = mine.limit - mine.questions.size
+  if mine.away is not none { return "No questions will come to you while you're away." }
   if mine.limit == 0 {
     return "Your limit is 0, so no new questions will come to you."
   }
