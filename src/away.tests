@@ -2,11 +2,12 @@
 import sim
 import tasks
 import test_tabs { css }
-import server/scenarios { day, kill, start, wait }
+import server/scenarios { checkpoint, day, kill, last_as_reply, start, wait }
 import ./account { signed_in }
 import ./answers
 import ./company {
-  Company, everyone, friday, go_to, monday, tab_in_zone, thursday, tuesday, wednesday,
+  Company, everyone, friday, go_to, mailed, monday, saturday, tab_in_zone, thursday, tuesday,
+  wednesday,
 }
 import ./inbox
 import ./main { play }
@@ -130,6 +131,97 @@ test "someone who goes away just as a question is asked isn't left holding it" (
     expect firm.inbox("bo").is_empty()
     expect firm.outcomes("ann", id) is "cy holding, di holding, ed holding"
       | "bo away, cy holding, di holding"
+  })
+}
+
+// ## Two misses
+
+const marked_away: Str = "You've been marked as away"
+
+// Only Bo takes questions. Ann asks at 09:00, 10:00, 11:00 and 12:00, and the fourth waits.
+fn four_for_bo() -> (Company, List<Text>) {
+  firm = Company(everyone)
+  firm.set_limits("ann cy di ed flo gus", 0)
+  ids = List.filled_by(4, number => {
+    go_to(monday + 9h + 1h * Int(number))
+    firm.ask("ann")
+  })
+
+  (firm, ids)
+}
+
+test "a second miss marks someone as away, until they say that they're back"
+    with scenarios, test_tabs {
+  play(() => {
+    (firm, ids) = four_for_bo()
+    since = checkpoint()
+    go_to(friday + 9h + 1m)
+    expect firm.inbox("bo") == ids[1..] and not firm.is_away("bo")
+    fifth = firm.ask("ann")
+    go_to(friday + 10h + 1m)
+    expect ids.map(id => firm.outcomes("ann", id))
+      == ["bo no_reply", "bo no_reply", "bo away", "bo away"]
+    expect mailed(since, marked_away) == "bo"
+    mail = last_as_reply(since.outgoing_calls("MAIL bo@"))
+    expect mail.body.starts_with("https://app.example") and mail.contains("Two questions ran out")
+
+    go_to(friday + day * 20)
+    expect firm.outcomes("ann", fifth) == "" and mailed(since, marked_away) == "bo"
+    tab = firm.of("bo").open_tab("/")
+    expect tab.has_text(css(".away-banner"), "You're away until you say that you're back")
+    tab.click("I'm back")
+    expect firm.inbox("bo") == [fifth]
+  })
+}
+
+test "a pass or a new answer between two misses keeps someone from being marked" with scenarios {
+  play(() => {
+    (firm, ids) = four_for_bo()
+    go_to(friday + 9h + 30m)
+    if each(true, false) { firm.pass("bo", ids[2]) } else { firm.answer("bo", ids[each(0, 2)]) }
+    go_to(friday + 10h + 1m)
+    expect not firm.is_away("bo") and firm.inbox("bo").has(ids[3])
+  })
+}
+
+test "coming back clears a miss, but only for someone who was away" with scenarios {
+  play(() => {
+    (firm, _) = four_for_bo()
+    go_to(friday + 9h + 30m)
+    was_away = each(true, false)
+    if was_away { firm.go_away("bo", saturday) }
+    firm.come_back("bo")
+    id = firm.ask("ann")
+    go_to(friday + day * 4 + 10h)
+    expect firm.is_away("bo") != was_away
+    expect firm.outcomes("ann", id) == if was_away { "bo no_reply" } else { "" }
+  })
+}
+
+test "someone who was marked as away can choose a day, and is back when it comes" with scenarios {
+  play(() => {
+    (firm, _) = four_for_bo()
+    go_to(friday + 9h + 30m)
+    go_to(friday + 10h + 1m)
+    fifth = firm.ask("ann")
+    firm.go_away("bo", saturday)
+    expect firm.is_away("bo")
+    go_to(saturday)
+    expect firm.inbox("bo") == [fifth]
+  })
+}
+
+test "someone whose second miss came while the server was off is handed nothing at the start"
+    with scenarios {
+  play(() => {
+    (firm, ids) = four_for_bo()
+    kill()
+    go_to(saturday)
+    start([])
+    wait(5s)
+    expect ids.map(id => firm.outcomes("ann", id)) == ["bo no_reply", "bo no_reply", "bo away", ""]
+    firm.come_back("bo")
+    expect firm.inbox("bo") == [ids[3]]
   })
 }
 

@@ -36,7 +36,7 @@ pub fn run_out_when_due() {
 }
 
 fn run_out(edit db: State, edit tx: Tx, key: (Text, Text)) {
-  routing.take_overdue(edit db, key.1, tx.now)
+  routing.take_overdue(edit db, edit tx, key.1)
   start_catching_up(edit tx)
 }
 
@@ -92,7 +92,7 @@ fn do_a_chore(edit db: State, edit tx: Tx, _job: Text, _: ()) {
   chore = next_chore(db, tx.now) else return
   CatchUp {}.add(edit tx, "", "")
   match chore {
-    :take_overdue(helper_id) => routing.take_overdue(edit db, helper_id, tx.now)
+    :take_overdue(helper_id) => routing.take_overdue(edit db, edit tx, helper_id)
     :bring_back(helper_ids) => routing.bring_back(edit db, edit tx, helper_ids)
     :move_on(id) => routing.move_on(edit db, edit tx, id)
   }

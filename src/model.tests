@@ -56,6 +56,7 @@ data Colleague {
   limit: Int = 3,
   is_muted: [Bool; 2] = [false; 2],
   is_disabled: Bool = false,
+  misses: Int = 0,
   is_away: Bool = false,
   back_at: Duration? = none,
   uses: List<Duration> = [],  // every time that they've asked or sent on
@@ -150,7 +151,7 @@ fn Model.take_from(edit self, person: Int, at: Int) {
 }
 
 fn Model.come_back(edit self, person: Int) {
-  @people[person] = Colleague { ..@people[person], is_away: false, back_at: none }
+  @people[person] = Colleague { ..@people[person], misses: 0, is_away: false, back_at: none }
 }
 
 fn Model.close(edit self, at: Int) {
@@ -188,6 +189,15 @@ fn Model.do_what_is_due(edit self) {
     @asked[held.at].holders.retain(holder => holder != held.person)
     @asked[held.at].silent.push(held.person)
     left.push(held)
+    @people[held.person].misses += 1
+    if @people[held.person].misses < 2 { continue }
+    @people[held.person].is_away = true
+    for at in @open_questions() {
+      if not @asked[at].holders.has(held.person) { continue }
+      @asked[at].holders.retain(holder => holder != held.person)
+      @asked[at].leavers.push(held.person)
+      left.push(Held { ..held, at })
+    }
   }
 
   returning =
@@ -275,6 +285,7 @@ fn Model.answer(edit self, firm: Company, at: Int, person: Int) {
   if person == question.asker or question.authors.has(person) { return }
   firm.answer(names[person], question.id)
   question.authors.push(person)
+  @people[person].misses = 0
   question.holders.retain(holder => holder != person)
   (question.is_waiting, question.has_new_answer, question.widens_at) = (false, true, none)
   question.has_stopped = false
@@ -331,6 +342,7 @@ fn Model.step(edit self, edit firm: Company, topic_ids: [Text], step: Step) {
       person = @asked[at].holders.last() else return
       firm.pass(names[person], @asked[at].id)
       @asked[at].passers.push(person)
+      @people[person].misses = 0
       @take_from(person, at)
     }
     :answer(which, who) => {

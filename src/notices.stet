@@ -9,16 +9,17 @@ import server/saved_state { Tx }
 import ./mail_settings
 import ./state { State, database }
 
-pub type News = handed | answered | commented | reminder | stopped
+pub type News = handed | answered | commented | reminder | stopped | marked_away
 
 pub News is Json { is_saved = true }
 
 table News.headline(self) -> Str {
-  :handed    => "A question for you"
-  :answered  => "A new answer"
-  :commented => "A new comment"
-  :reminder  => "Leaving your inbox within a day"
-  :stopped   => "Nobody has your question"
+  :handed      => "A question for you"
+  :answered    => "A new answer"
+  :commented   => "A new comment"
+  :reminder    => "Leaving your inbox within a day"
+  :stopped     => "Nobody has your question"
+  :marked_away => "You've been marked as away"
 }
 
 data Notice { news: News, question_id: Text, reader_id: Text }
@@ -48,28 +49,41 @@ fn send(notice: Notice) {
     else fail jobs.give_up(error.other("the reader's address isn't valid"))
 
   mailer = mail_settings.mailer()
-  link: Href = "{mail_settings.site_url()}/questions/{notice.question_id}"
+  (subject, text) = write(notice, title, mail_settings.site_url())
   message = smtp.Mail {
     sender: smtp.Mailbox { name: "Ripple", address: mailer.sender },
     to: [smtp.Mailbox { name: "", address }],
-    subject: "{notice.news.headline()}: {title.words().list().join(" ")}",
-    text: "{link}\n\n{title}\n\nYou can turn these emails off on your account's page.\n",
+    subject,
+    text: "{text}\n\nYou can turn these emails off on your account's page.\n",
   }
 
   jobs.require_sent(mail.try_send_smtp(mailer.relay, "", message))
 }
 
+// Returns a mail's subject and its text.
+fn write(notice: Notice, title: Str, site_url: Href) -> (Text, Text) {
+  headline = notice.news.headline()
+  if notice.news is :marked_away { return (Text(headline), "{site_url}\n\n{why_away}") }
+  link: Href = "{site_url}/questions/{notice.question_id}"
+  ("{headline}: {title.words().list().join(" ")}", "{link}\n\n{title}")
+}
+
+const why_away: Str = """
+  Two questions ran out in your inbox with no reply, so you won't be handed any more for now.
+  To get them again, open Ripple and press "I'm back", or choose the day that you will be.
+  """
+
 fn title_if_wanted(db: State, notice: Notice, now: Moment) -> Text? {
   reader = try db.helpers.get(notice.reader_id)
   question = try db.questions.get(notice.question_id)
+  is_held = db.handoffs.get((notice.question_id, notice.reader_id))?.is_held_at(now) == true
   is_still_so = match notice.news {
-    :handed | :reminder =>
-      db.handoffs.get((notice.question_id, notice.reader_id))?.is_held_at(now) == true
+    :handed | :reminder => is_held and question.status is not :withdrawn
+    :answered | :commented => question.status is not :withdrawn
     :stopped => question.status is :open and question.pace is :stopped
-    :answered | :commented => true
+    :marked_away => reader.away == :after_two_misses
   }
 
-  is_stale = question.status is :withdrawn or not is_still_so
-  if is_stale or reader.is_disabled or not reader.choices.wants_mail { return none }
+  if not is_still_so or reader.is_disabled or not reader.choices.wants_mail { return none }
   Text(question.wording.title)
 }

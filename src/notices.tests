@@ -5,7 +5,7 @@ import ./choosing
 import ./company { Company }
 import ./main { play }
 import ./rows/handoff { Handoff }
-import ./rows/helper { Helper }
+import ./rows/helper { Choices, Helper }
 import ./rows/question { Question, Wording }
 
 // Returns how many emails Ann, Bo and Cy have each been sent.
@@ -85,6 +85,24 @@ test "the notice that a question has stopped is dropped once it's sent on, answe
       Question { ..stopped, pace: :spreading(none) },
       Question { ..stopped, pace: :resting },
       Question { ..stopped, status: :withdrawn },
+    ),
+  )
+  expect title_if_wanted(db, notice, Moment.epoch()) is none
+}
+
+test "the notice that someone was marked as away is dropped once they're back or have chosen a day" {
+  var db = choosing.company()
+  notice = Notice { news: :marked_away, question_id: "q", reader_id: "bo" }
+  db.questions.put("q", Question { ..choosing.anns, status: each(:open, :withdrawn) })
+  db.helpers.put("bo", Helper { away: :after_two_misses })
+  expect title_if_wanted(db, notice, Moment.epoch()) is not none
+
+  db.helpers.put(
+    "bo",
+    each(
+      Helper {},
+      Helper { away: choosing.until_tomorrow },
+      Helper { away: :after_two_misses, choices: Choices { wants_mail: false } },
     ),
   )
   expect title_if_wanted(db, notice, Moment.epoch()) is none

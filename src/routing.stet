@@ -164,11 +164,13 @@ fn release(edit db: State, keys: [(Text, Text)], outcome: Outcome) {
   }
 }
 
-// Takes a question out of one inbox, and sends it on if that leaves it with nobody.
+// Takes a question that they've answered or passed on out of their inbox, and sends it on if that
+// leaves it with nobody.
 pub fn let_go(edit db: State, edit tx: Tx, id: Str, helper_id: Str, outcome: Outcome) {
   proved require outcome is not :holding
 
   _ = db.handoffs.update((id, helper_id), handoff => { handoff.outcome = outcome })
+  _ = db.helpers.update(helper_id, person => { person.has_missed_one = false })
   fill_the_gap(edit db, edit tx, id, [helper_id])
 }
 
@@ -221,7 +223,9 @@ pub fn send_away(edit db: State, edit tx: Tx, helper_id: Str, away: Away) {
 // All of them are back before any question goes out, so that it goes to the best of them.
 pub fn bring_back(edit db: State, edit tx: Tx, helper_ids: [Text]) {
   for helper_id in helper_ids {
-    _ = db.helpers.update(helper_id, person => { person.away = none })
+    _ = db.helpers.update(helper_id, person => {
+      (person.away, person.has_missed_one) = (none, false)
+    })
   }
 
   send_waiting_questions(edit db, edit tx, helper_ids)
@@ -231,7 +235,7 @@ pub fn bring_back(edit db: State, edit tx: Tx, helper_ids: [Text]) {
 fn empty_inbox(edit db: State, edit tx: Tx, helper_id: Str, outcome: Outcome) {
   proved require outcome is not :holding
 
-  held = db.handoffs.all_with_key(it => it.holder, helper_id).keys()
+  held = held_by(db, helper_id)
   if held.size > highest_limit { panic("nobody is handed more than the highest limit") }
   release(edit db, held, outcome)
   send_on_if_unheld(edit db, edit tx, held.map(key => key.0))
@@ -247,12 +251,33 @@ pub fn start_clocks(edit db: State, now: Moment) {
   }
 }
 
-// Takes from a helper each question whose time is up. A later change has to `move_on` each of them.
-pub fn take_overdue(edit db: State, helper_id: Str, now: Moment) {
-  held = db.handoffs.all_with_key(it => it.holder, helper_id).keys()
-  overdue = held.filter(key => db.handoffs.get(key)?.is_held_at(now) == false)
-  release(edit db, overdue, :no_reply)
-  for key in overdue { note_gap(edit db, key, handed_at(db, key)) }
+// Takes from a helper what has run out, from the earliest handed. At their second miss they're
+// away, and the rest goes too. A later change has to `move_on` each of those questions.
+pub fn take_overdue(edit db: State, edit tx: Tx, helper_id: Str) {
+  person = db.helpers.get(helper_id) else return
+  misses_left = if person.has_missed_one { 1 } else { 2 }
+  var missed =
+    held_by(db, helper_id).filter(key => db.handoffs.get(key)?.is_held_at(tx.now) == false)
+  missed.sort_by(key => handed_at(db, key))
+  missed.truncate(misses_left)
+  latest = missed.last() else return
+  release(edit db, missed, :no_reply)
+  for key in missed { note_gap(edit db, key, handed_at(db, key)) }
+  if missed.size < misses_left {
+    return db.helpers.put(helper_id, Helper { ..person, has_missed_one: true })
+  }
+
+  db.helpers.put(helper_id, Helper { ..person, away: :after_two_misses })
+  notices.add(edit tx, :marked_away, latest.0, helper_id)
+  rest = held_by(db, helper_id)
+  release(edit db, rest, :away)
+
+  // They all have the second miss's place in the order, and so move on oldest first.
+  for key in rest { note_gap(edit db, key, handed_at(db, latest)) }
+}
+
+fn held_by(db: State, helper_id: Str) -> List<(Text, Text)> {
+  db.handoffs.all_with_key(it => it.holder, helper_id).keys()
 }
 
 fn handed_at(db: State, key: (Text, Text)) -> Moment {

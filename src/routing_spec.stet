@@ -59,6 +59,7 @@ spec fn helpers_only_take_turns(before: State, after: State) -> Bool {
     after.helpers.row(id)?.choices == before.helpers.row(id)?.choices
       and after.helpers.row(id)?.is_disabled == before.helpers.row(id)?.is_disabled
       and after.helpers.row(id)?.away == before.helpers.row(id)?.away
+      and after.helpers.row(id)?.has_missed_one == before.helpers.row(id)?.has_missed_one
       and (held_by(after, id) == held_by(before, id) or is_within_limit(after, id))
   }
 }

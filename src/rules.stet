@@ -50,9 +50,38 @@ pub fn time_away_is_own(before: State, after: State, tx: Tx) -> Bool {
     if now?.away == was?.away { return true }
     match now?.away {
       some(:until(_, _)) => id == tx.user_id
+      some(:after_two_misses) => misses_of(before, after, id) > 0
       none => id == tx.user_id or (was?.away is some(:until(_, back_at)) and back_at <= tx.now)
     }
   })
+}
+
+// How many questions have run out on them in this change.
+fn misses_of(before: State, after: State, helper_id: Str) -> Int {
+  held = before.handoffs.all_with_key(it => it.holder, helper_id).keys()
+  held.count(key => after.handoffs.get(key)?.outcome == :no_reply)
+}
+
+// This can be broken from either side, by a miss that isn't counted or a count with no miss.
+pub fn the_second_miss_marks_away(before: State, after: State) -> Bool {
+  after.helpers.all_changes(before.helpers, (id, was, now) => {
+    is_marked = now?.away == :after_two_misses and was?.away != :after_two_misses
+    is_counted = now?.has_missed_one == true and was?.has_missed_one != true
+    not (is_marked or is_counted) or follows_misses(before, after, id)
+  })
+    and after.handoffs.all_changes(before.handoffs, ((_, id), _, now) => {
+      now?.outcome != :no_reply or follows_misses(before, after, id)
+    })
+}
+
+fn follows_misses(before: State, after: State, id: Str) -> Bool {
+  person = after.helpers.get(id) else return false
+  earlier = if before.helpers.get(id)?.has_missed_one == true { 1 } else { 0 }
+  match earlier + misses_of(before, after, id) {
+    0 => false
+    1 => person.has_missed_one and person.away is none
+    else => person.away == :after_two_misses
+  }
 }
 
 pub fn topics_are_curated(before: State, after: State, tx: Tx) -> Bool {

@@ -343,10 +343,14 @@ fn broken_by_leaving(time_left: Duration, user_id: Str, outcome: Outcome) -> Tex
   var before = starting_state()
   handoff = Handoff { ..held, leaves_at: Moment.epoch() + time_left }
   before.handoffs.put(("q2", "bo"), handoff)
-  broken_from(before, user_id, :member, db => db.handoffs.put(("q2", "bo"), Handoff {
-    ..handoff,
-    outcome,
-  }))
+  broken_from(before, user_id, :member, db => {
+    db.handoffs.put(("q2", "bo"), Handoff { ..handoff, outcome })
+    if outcome is :no_reply { count_a_miss(edit db, "bo") }
+  })
+}
+
+fn count_a_miss(edit db: State, id: Str) {
+  _ = db.helpers.update(id, person => { person.has_missed_one = true })
 }
 
 test "a question doesn't run out early" {
@@ -440,6 +444,26 @@ test "time away ends by itself once its day has come" {
   var before = starting_state()
   set_away(edit before, "away", :until(time.date(Moment.epoch()), Moment.epoch()))
   expect broken_from(before, "", :member, db => set_away(edit db, "away", none)) is none
+}
+
+test "a second miss marks someone as away, and a first doesn't" {
+  rule = "a second miss marks someone as away, and a first doesn't"
+  (is_second, is_marked) = (each(false, true), each(false, true))
+  var before = starting_state()
+  overdue = Handoff { ..held, leaves_at: Moment.epoch() }
+  missed = Handoff { ..overdue, outcome: :no_reply }
+  before.handoffs.put(("q2", "bo"), overdue)
+  if is_second { count_a_miss(edit before, "bo") }
+  broken = broken_from(before, "", :member, db => {
+    db.handoffs.put(("q2", "bo"), missed)
+    count_a_miss(edit db, "bo")
+    if is_marked { set_away(edit db, "bo", :after_two_misses) }
+  })
+
+  expect if is_marked == is_second { broken is none } else { broken == rule }
+  expect broken_from(before, "", :member, db => db.handoffs.put(("q2", "bo"), missed)) == rule
+  expect broken_by("ann", :admin, db => count_a_miss(edit db, "di")) == rule
+  expect broken_by("ann", :admin, db => set_away(edit db, "di", :after_two_misses)) == away_rule
 }
 
 test "becoming away empties an inbox, and nothing else shows a holder as away" {

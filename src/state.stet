@@ -271,6 +271,11 @@ pub State is saved_state.Stored {
     )
     proved require kept_line
 
+    tx.guard_rule(
+      "a second miss marks someone as away, and a first doesn't",
+      rules.the_second_miss_marks_away(before, after),
+    )
+
     // `invariants` shows that the turns are always past, and only a test may skip a proof.
     if not tx.skips_proof {
       // This has a name because, inside the `require`, its indexes would have to be proved to

@@ -17,11 +17,17 @@ view InboxScreen() at "/" in Shell {
   <header>
     <hgroup><h1>"Inbox"</h1><p class="load">{describe_load(@mine)}</p></hgroup>
     <LimitStepper limit={@mine.limit}/>
-    <button class="small" aria-expanded={@is_choosing_a_day} on.click={@is_choosing_a_day = not @is_choosing_a_day}>
+    <button
+      class="small"
+      aria-expanded={@is_choosing_a_day}
+      on.click={@is_choosing_a_day = not @is_choosing_a_day}
+    >
       if @mine.away is none { "I'm away" } else { "Choose the day I'm back" }
     </button>
   </header>
-  if @is_choosing_a_day { <AwayForm is_away={@mine.away is not none} on.close={@is_choosing_a_day = false}/> }
+  if @is_choosing_a_day {
+    <AwayForm is_away={@mine.away is not none} on.close={@is_choosing_a_day = false}/>
+  }
   <div class="with-aside">
     <div class="stack">
       if @mine.questions.is_empty() {

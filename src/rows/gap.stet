@@ -1,8 +1,8 @@
-// A question that has run out on these helpers, and is yet to move on. Nor have the places that it
-// left been filled. Its key is the question's id.
+// A question that has run out on these helpers, or left them at their second miss. It is yet to
+// move on. Nor have the places that it left been filled. Its key is the question's id.
 import server/store
 
-// `handed_at` is the latest of their handoffs'.
+// `handed_at` is that of the latest handoff whose running out made the gap.
 pub data Gap { handed_at: Moment, helper_ids: List<Text> }
 
 pub data GapIndexes { handed_at: store.Index<Moment> }

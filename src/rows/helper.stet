@@ -7,12 +7,13 @@ import ../../share/limits { Limit }
 pub data Choices { limit: Limit = 3, muted_topics: List<Text> = [], wants_mail: Bool = true }
 
 // `back_at` is when that day starts, in the time zone where they chose it.
-pub type Away = until(day: time.Date, back_at: Moment)
+pub type Away = until(day: time.Date, back_at: Moment) | after_two_misses
 
 pub data Helper {
   choices: Choices = Choices {},
   is_disabled: Bool = false,
   away: Away? = none,
+  has_missed_one: Bool = false,  // since they last answered, passed or came back
 
   // Handoffs are numbered from 1, and this is the number of their latest. Unlike a time, it has no
   // ties, and doesn't depend on the clock.
