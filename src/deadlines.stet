@@ -12,8 +12,11 @@ import ./state { State, database }
 
 // Call this before serving.
 pub fn prepare() {
+  while database.state().handoffs.all_by(it => it.untimed).limit(1).count() > 0 {
+    database.change(rules.no_caller(), (db, tx) => routing.start_clocks(edit db, tx.now))
+  }
+
   database.change(rules.no_caller(), (db, tx) => {
-    routing.start_clocks(edit db, tx.now)
     if next_chore(db, tx.now) is not none { start_catching_up(edit tx) }
   })
 }

@@ -244,9 +244,12 @@ fn empty_inbox(edit db: State, edit tx: Tx, helper_id: Str, outcome: Outcome) {
 
 // ## Running out
 
-// Gives the full time to each question that's been held since an earlier release.
+// A change may write 64 MiB, and this many rows take about a fifth of that.
+const clocks_at_once = 100_000
+
+// Gives the full time to the next batch of questions that have been held since an earlier release.
 pub fn start_clocks(edit db: State, now: Moment) {
-  for key in db.handoffs.all_by(it => it.untimed).keys() {
+  for key in db.handoffs.all_by(it => it.untimed).limit(clocks_at_once).keys() {
     _ = db.handoffs.update(key, handoff => { handoff.leaves_at = now + time_to_reply })
   }
 }
