@@ -53,6 +53,10 @@ fn bring_back(edit db: State, edit tx: Tx, _helper_id: Str) {
 }
 
 fn due_back(db: State, now: Moment) -> List<Text> {
+  claim every id in result {
+    db.helpers.row(id)?.away is some(:until(_, back_at)) and back_at <= now
+  }
+
   db.helpers.all_by(it => it.returns.index).through(now).keys()
 }
 

@@ -40,7 +40,7 @@ pub fn send_on_when_due() {
 // Hands an open question to the best few who are available. If there's nobody, it waits. This is
 // private so that no route can send a question out without taking a use.
 fn send_to_next_circle(edit db: State, edit tx: Tx, id: Str) {
-  claim only_hands_out(old db, db) and hands_out_fairly(old db, db)
+  claim only_hands_out(old db, db, tx.now) and hands_out_fairly(old db, db)
   claim handed_out(old db, db) <= circle_size
   claim if (old db).questions.row(id)?.status == :open { reaches_the_next_few(old db, db, id) }
 
@@ -56,7 +56,7 @@ fn send_to_next_circle(edit db: State, edit tx: Tx, id: Str) {
   widens_at = if handoff.circle < last_timed_circle { some(tx.now + patience) } else { none }
   var sent = Question { ..question, pace: :waiting }
   for added in 0..circle_size {
-    invariant only_hands_out(old db, db) and hands_out_fairly(old db, db)
+    invariant only_hands_out(old db, db, tx.now) and hands_out_fairly(old db, db)
     invariant identical(db.questions, old db.questions)
     invariant db.handoffs.count_in(:under(id)) == (old db).handoffs.count_in(:under(id)) + added
     invariant handed_out(old db, db) == added
@@ -78,7 +78,8 @@ fn hand_over(edit db: State, id: Str, question: Question, helper_id: Str, handof
   proved require choosing.is_a_fair_choice(db, id, question, helper_id)
   proved require db.questions.row(id) == question and question.status is :open
   proved require handoff.outcome is :holding
-  claim only_hands_out(old db, db) and hands_out_fairly(old db, db)
+  proved require handoff.leaves_at == handoff.handed_at + time_to_reply
+  claim only_hands_out(old db, db, handoff.handed_at) and hands_out_fairly(old db, db)
   claim identical(db.questions, old db.questions) and handed_out(old db, db) == 1
 
   // They go behind everyone, even those who were handed a question earlier in this change.
@@ -92,13 +93,13 @@ fn hand_over(edit db: State, id: Str, question: Question, helper_id: Str, handof
 // Call this whenever these helpers may have become available. Nobody else can take a question that
 // has been waiting, so the rest of the company is only ranked if one of them can.
 pub fn send_waiting_questions(edit db: State, edit tx: Tx, helper_ids: [Text]) {
-  claim only_hands_out(old db, db) and hands_out_fairly(old db, db)
+  claim only_hands_out(old db, db, tx.now) and hands_out_fairly(old db, db)
   claim handed_out(old db, db) <= circle_size * circles_at_once
 
   // There may be any number waiting, so this reads one at a time, and only while there's room.
   var with_room = helper_ids.filter(helper_id => choosing.has_room(db, helper_id)), sent = 0
   for id in db.questions.all_by(it => it.waiting_since).keys() {
-    invariant only_hands_out(old db, db) and hands_out_fairly(old db, db)
+    invariant only_hands_out(old db, db, tx.now) and hands_out_fairly(old db, db)
     invariant sent <= circles_at_once and handed_out(old db, db) <= circle_size * sent
 
     if with_room.is_empty() { break }
@@ -138,11 +139,11 @@ fn fill_places(edit db: State, edit tx: Tx, leftover: Leftover, _: ()) {
 }
 
 fn send_on_if_unheld(edit db: State, edit tx: Tx, ids: [Text]) {
-  claim only_hands_out(old db, db) and hands_out_fairly(old db, db)
+  claim only_hands_out(old db, db, tx.now) and hands_out_fairly(old db, db)
   claim handed_out(old db, db) <= circle_size * ids.size
 
   for done, id in ids {
-    invariant only_hands_out(old db, db) and hands_out_fairly(old db, db)
+    invariant only_hands_out(old db, db, tx.now) and hands_out_fairly(old db, db)
     invariant handed_out(old db, db) <= circle_size * done
 
     if is_stranded(db, id) { send_to_next_circle(edit db, edit tx, id) }
@@ -176,7 +177,7 @@ pub fn let_go(edit db: State, edit tx: Tx, id: Str, helper_id: Str, outcome: Out
 
 // The question may now be with nobody, and the helpers have room for another.
 fn fill_the_gap(edit db: State, edit tx: Tx, id: Str, helper_ids: [Text]) {
-  claim only_hands_out(old db, db) and hands_out_fairly(old db, db)
+  claim only_hands_out(old db, db, tx.now) and hands_out_fairly(old db, db)
   claim handed_out(old db, db) <= circle_size * (1 + circles_at_once)
 
   send_on_if_unheld(edit db, edit tx, [id])
@@ -222,18 +223,26 @@ pub fn send_away(edit db: State, edit tx: Tx, helper_id: Str, away: Away) {
 
 // All of them are back before any question goes out, so that it goes to the best of them.
 pub fn bring_back(edit db: State, edit tx: Tx, helper_ids: [Text]) {
+  mark_as_back(edit db, helper_ids)
+  send_waiting_questions(edit db, edit tx, helper_ids)
+}
+
+fn mark_as_back(edit db: State, helper_ids: [Text]) {
+  claim routing_spec.only_brings_back(old db, db, helper_ids)
+
   for helper_id in helper_ids {
     _ = db.helpers.update(helper_id, person => {
       (person.away, person.has_missed_one) = (none, false)
     })
   }
-
-  send_waiting_questions(edit db, edit tx, helper_ids)
 }
 
 // Each question moves on as after a pass, oldest first.
 fn empty_inbox(edit db: State, edit tx: Tx, helper_id: Str, outcome: Outcome) {
   proved require outcome is not :holding
+  proved require if db.helpers.row(helper_id) is some(person) {
+    person.is_disabled or person.away is not none
+  }
 
   held = held_by(db, helper_id)
   if held.size > highest_limit { panic("nobody is handed more than the highest limit") }
@@ -249,6 +258,8 @@ const clocks_at_once = 100_000
 
 // Gives the full time to the next batch of questions that have been held since an earlier release.
 pub fn start_clocks(edit db: State, now: Moment) {
+  claim routing_spec.only_starts_clocks(old db, db, now)
+
   for key in db.handoffs.all_by(it => it.untimed).limit(clocks_at_once).keys() {
     _ = db.handoffs.update(key, handoff => { handoff.leaves_at = now + time_to_reply })
   }
@@ -259,13 +270,10 @@ pub fn start_clocks(edit db: State, now: Moment) {
 pub fn take_overdue(edit db: State, edit tx: Tx, helper_id: Str) {
   person = db.helpers.get(helper_id) else return
   misses_left = if person.has_missed_one { 1 } else { 2 }
-  var missed =
-    held_by(db, helper_id).filter(key => db.handoffs.get(key)?.is_held_at(tx.now) == false)
-  missed.sort_by(key => handed_at(db, key))
-  missed.truncate(misses_left)
+  missed = earliest_overdue(db, helper_id, tx.now, misses_left)
   latest = missed.last() else return
   release(edit db, missed, :no_reply)
-  for key in missed { note_gap(edit db, key, handed_at(db, key)) }
+  note_gaps(edit db, missed.map(key => (key.0, handed_at(db, key))), helper_id)
   if missed.size < misses_left {
     return db.helpers.put(helper_id, Helper { ..person, has_missed_one: true })
   }
@@ -276,10 +284,24 @@ pub fn take_overdue(edit db: State, edit tx: Tx, helper_id: Str) {
   release(edit db, rest, :away)
 
   // They all have the second miss's place in the order, and so move on oldest first.
-  for key in rest { note_gap(edit db, key, handed_at(db, latest)) }
+  note_gaps(edit db, rest.map(key => (key.0, handed_at(db, latest))), helper_id)
+  proof routing_spec.holds_nothing(db, helper_id)
+}
+
+fn earliest_overdue(db: State, helper_id: Str, now: Moment, most: Size) -> List<(Text, Text)> {
+  claim every key in result { key.1 == helper_id and routing_spec.is_overdue(db, key, now) }
+
+  var keys = held_by(db, helper_id).filter(key => db.handoffs.get(key)?.is_held_at(now) == false)
+  keys.sort_by(key => handed_at(db, key))
+  keys.truncate(most)
+  keys
 }
 
 fn held_by(db: State, helper_id: Str) -> List<(Text, Text)> {
+  claim every key: (Text, Text) {
+    result.has(key) == (key.1 == helper_id and db.handoffs.row(key)?.outcome == :holding)
+  }
+
   db.handoffs.all_with_key(it => it.holder, helper_id).keys()
 }
 
@@ -287,12 +309,16 @@ fn handed_at(db: State, key: (Text, Text)) -> Moment {
   db.handoffs.get(key)?.handed_at else panic("no handoff is ever removed")
 }
 
-fn note_gap(edit db: State, key: (Text, Text), handed_at: Moment) {
-  (id, helper_id) = key
-  var gap = db.gaps.get(id) else Gap { handed_at, helper_ids: [] }
-  gap.handed_at = max(gap.handed_at, handed_at)
-  gap.helper_ids.push(helper_id)
-  db.gaps.put(id, gap)
+// `left` has each question's id, and the time that sets its place in the order.
+fn note_gaps(edit db: State, left: [(Text, Moment)], helper_id: Str) {
+  claim identical(db, State { ..old db, gaps: db.gaps })
+
+  for (id, handed_at) in left {
+    var gap = db.gaps.get(id) else Gap { handed_at, helper_ids: [] }
+    gap.handed_at = max(gap.handed_at, handed_at)
+    gap.helper_ids.push(helper_id)
+    db.gaps.put(id, gap)
+  }
 }
 
 // Does for a question that has run out what a pass would have done, unless it has gone far enough.

@@ -1,12 +1,13 @@
 // What routing may do to the saved data. Routing claims this, and the proofs of the rules rest on
 // it.
 import ./fairness
-import ./rows/handoff { Outcome }
+import ./rows/handoff { Handoff, Outcome }
+import ./rows/helper { Helper }
 import ./rows/question { Question }
 import ./state { State }
 
 // All that has happened is that open questions were handed to people who could take them.
-pub spec fn only_hands_out(before: State, after: State) -> Bool {
+pub spec fn only_hands_out(before: State, after: State, now: Moment) -> Bool {
   identical(after.topics, before.topics)
     and identical(after.uses, before.uses)
     and identical(after.answers, before.answers)
@@ -14,7 +15,7 @@ pub spec fn only_hands_out(before: State, after: State) -> Bool {
     and identical(after.pass_notes, before.pass_notes)
     and helpers_only_take_turns(before, after)
     and questions_only_spread(before, after)
-    and handoffs_are_only_added(before, after)
+    and handoffs_are_only_added(before, after, now)
     and turns_follow_handoffs(before, after)
 }
 
@@ -29,8 +30,30 @@ pub spec fn only_releases(
   identical(after, State { ..before, handoffs: after.handoffs }) and every key: (Text, Text) {
     after.handoffs.row(key) == before.handoffs.row(key)
       or (keys.has(key)
-        and before.handoffs.row(key) is not none
-        and after.handoffs.row(key)?.outcome == outcome)
+        and before.handoffs.row(key) is some(was)
+        and after.handoffs.row(key) == Handoff { ..was, outcome })
+  }
+}
+
+// All that has happened is that held questions which had no deadline were given one.
+pub spec fn only_starts_clocks(before: State, after: State, now: Moment) -> Bool {
+  if after.handoffs.count_in(:all) != before.handoffs.count_in(:all) { return false }
+  identical(after, State { ..before, handoffs: after.handoffs }) and every key: (Text, Text) {
+    after.handoffs.row(key) == before.handoffs.row(key)
+      or (before.handoffs.row(key) is some(was)
+        and was.outcome is :holding
+        and was.leaves_at is none
+        and after.handoffs.row(key) == Handoff { ..was, leaves_at: now + 96h })
+  }
+}
+
+// All that has happened is that some of these helpers have come back.
+pub spec fn only_brings_back(before: State, after: State, helper_ids: [Text]) -> Bool {
+  identical(after, State { ..before, helpers: after.helpers }) and every id: Text {
+    after.helpers.row(id) == before.helpers.row(id)
+      or (helper_ids.has(id)
+        and before.helpers.row(id) is some(was)
+        and after.helpers.row(id) == Helper { ..was, away: none, has_missed_one: false })
   }
 }
 
@@ -40,6 +63,11 @@ pub spec fn reaches_the_next_few(before: State, after: State, id: Str) -> Bool {
   added = after.handoffs.count_in(:under(id)) - before.handoffs.count_in(:under(id))
   added == 3
     or (added < 3 and every helper_id: Text { not fairness.could_take(after, id, helper_id) })
+}
+
+pub spec fn is_overdue(db: State, key: (Text, Text), now: Moment) -> Bool {
+  handoff = db.handoffs.row(key) else return false
+  handoff.outcome is :holding and handoff.leaves_at is some(deadline) and deadline <= now
 }
 
 // How many handoffs were added.
@@ -77,11 +105,12 @@ spec fn questions_only_spread(before: State, after: State) -> Bool {
   }
 }
 
-spec fn handoffs_are_only_added(before: State, after: State) -> Bool {
+spec fn handoffs_are_only_added(before: State, after: State, now: Moment) -> Bool {
   every key: (Text, Text) {
     after.handoffs.row(key) == before.handoffs.row(key)
       or (before.handoffs.row(key) is none
         and after.handoffs.row(key)?.outcome == :holding
+        and after.handoffs.row(key)?.leaves_at == now + 96h
         and is_suitable(before, key.0, key.1)
         and is_within_limit(after, key.1))
   }
@@ -100,6 +129,13 @@ pub spec fn turns_follow_handoffs(before: State, after: State) -> Bool {
 
 pub spec fn was_handed_something(before: State, after: State, helper_id: Str) -> Bool {
   any question_id: Text { is_new(before, after, (question_id, helper_id)) }
+}
+
+pub spec fn missed_something(before: State, after: State, helper_id: Str) -> Bool {
+  any id: Text {
+    before.handoffs.row((id, helper_id))?.outcome == :holding
+      and after.handoffs.row((id, helper_id))?.outcome == :no_reply
+  }
 }
 
 spec fn is_new(before: State, after: State, key: (Text, Text)) -> Bool {

@@ -58,6 +58,8 @@ pub fn time_away_is_own(before: State, after: State, tx: Tx) -> Bool {
 
 // How many questions have run out on them in this change.
 fn misses_of(before: State, after: State, helper_id: Str) -> Int {
+  claim if routing_spec.missed_something(before, after, helper_id) { result > 0 }
+
   held = before.handoffs.all_with_key(it => it.holder, helper_id).keys()
   held.count(key => after.handoffs.get(key)?.outcome == :no_reply)
 }
