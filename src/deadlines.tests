@@ -1,7 +1,8 @@
 // Time running out. Each scene starts on a Monday, a moment after 09:00 UTC.
+import sim
 import test_tabs { css }
 import server/backend { fake_user }
-import server/scenarios { checkpoint, day, kill, start, wait }
+import server/scenarios { checkpoint, day, kill, move_clock, start, wait }
 import ./access
 import ./account { joined }
 import ./choosing
@@ -9,6 +10,7 @@ import ./company {
   Company, everyone, go_to, monday, tuesday, wednesday, thursday, friday, saturday, sunday, mailed,
   reminder, tab_in_zone,
 }
+import ./inbox
 import ./main { play }
 import ./preferences
 import ./rows/handoff { Handoff }
@@ -114,6 +116,56 @@ test "of those that ran out while the server was off, the earliest handed goes f
     start([])
     wait(5s)
     expect firm.holders(newer) == "ed" and firm.spread_of("ann", older).pace is :waiting
+  })
+}
+
+test "a pass that comes just as time is up either counts or is refused" (seed: sim.Seed)
+    with scenarios {
+  play(() => {
+    firm = Company("ann bo cy")
+    firm.set_limit("cy", 0)
+    id = firm.ask("ann")
+    leaves_at =
+      firm.of("bo").send(Server.inbox.mine()).questions[0].leaves_at else panic("it's new")
+    move_clock(96h - 10s)
+    wait(Duration.from_ms(leaves_at.ms() - checkpoint().at - 20))
+    reply = simulate(only: [], () => {
+      wait(1ms * Int(seed % 40))
+      firm.of("bo").post_call(Server.inbox.pass(id, ""))
+    })
+
+    wait(5s)
+    firm.set_limit("cy", 1)
+    expect reply.status() == 200 or reply.contains("This question isn't in your inbox.")
+    expect firm.outcomes("ann", id)
+      == if reply.status() == 200 { "bo passed, cy holding" } else { "bo no_reply, cy holding" }
+  })
+}
+
+test "when many run out together they all move on in order, even through a crash" (seed: sim.Seed)
+    with scenarios {
+  set_time_limit(5m)
+  play(() => {
+    (holders, next) = (List.filled_by(12, n => "p{n}"), List.filled_by(9, n => "q{n}"))
+    firm = Company("ann {holders.join(" ")} {next.join(" ")}")
+    firm.set_limits("ann {holders.join(" ")} {next.join(" ")}", 0)
+    ids = List.filled_by(4, number => {
+      circle = holders[number * 3..number * 3 + 3].join(" ")
+      firm.set_limits(circle, 1)
+      id = firm.ask("ann")
+      firm.set_limits(circle, 0)
+      id
+    })
+
+    firm.set_limits(next.join(" "), 1)
+    kill()
+    move_clock(100h)
+    start([])
+    wait(1ms * Int(seed % 20))
+    kill()
+    start([])
+    wait(1m)
+    expect ids.map(id => firm.holders(id)) == ["q0 q1 q2", "q3 q4 q5", "q6 q7 q8", ""]
   })
 }
 

@@ -268,7 +268,7 @@ pub fn start_clocks(edit db: State, now: Moment) {
 // Takes from a helper what has run out, from the earliest handed. At their second miss they're
 // away, and the rest goes too. A later change has to `move_on` each of those questions.
 pub fn take_overdue(edit db: State, edit tx: Tx, helper_id: Str) {
-  person = db.helpers.get(helper_id) else return
+  person = db.helpers.get(helper_id) else panic("no helper is ever removed")
   misses_left = if person.has_missed_one { 1 } else { 2 }
   missed = earliest_overdue(db, helper_id, tx.now, misses_left)
   latest = missed.last() else return

@@ -94,6 +94,15 @@ async function floodWithQuestions({ admin, ann, bo, eve, topic_id }) {
   await bo("preferences/set_limit", { limit: 20 });
   assert.equal((await heldBy(bo)).length, 5);
 
+  // Going away and coming back each cope with the same backlog.
+  const day = new Date(Date.now() + 3 * 86_400_000).toISOString().slice(0, 10);
+  await bo("preferences/set_muted", { topic_id, is_muted: false });
+  assert.equal((await heldBy(bo)).length, 20);
+  await bo("away/until", { zone: "Asia/Kolkata", day });
+  assert.equal((await heldBy(bo)).length, 0);
+  await bo("away/come_back");
+  assert.equal((await heldBy(bo)).length, 20);
+
   assert.equal((await heldBy(await joined("cy"))).length, 3);
   assert.equal((await askers[0]("spread/of_mine")).length, 20);
   const filter = { shelf: "every_question", topic_id: "", search: "pat" };
