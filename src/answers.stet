@@ -5,6 +5,7 @@ import ./access
 import ./account
 import ./notices
 import ./routing
+import ./routing_spec
 import ./rows/answer { Answer, AnswerText, Comment, CommentText, comments_per_person }
 import ./state { State }
 
@@ -64,6 +65,8 @@ export mutation add(user: User, edit db: State, edit tx: Tx, id: Text, text: Ans
     db.answers.row((id, user.id))?.text == text
       and db.handoffs.row((id, user.id))?.outcome != :holding
   }
+
+  claim if succeeds { routing_spec.hands_out_by_the_rules(old db, db) }
 
   question = access.question(db, user, id, :answer)
   if db.answers.get((id, user.id)) is some(earlier) {

@@ -127,6 +127,18 @@ pub spec fn turns_follow_handoffs(before: State, after: State) -> Bool {
   }
 }
 
+// What the rules need to know of the new handoffs, in a change that edits several other tables too.
+pub spec fn hands_out_by_the_rules(before: State, after: State) -> Bool {
+  if not turns_follow_handoffs(before, after) { return false }
+  is_fair = not before.turns_are_past()
+    or (after.turns_are_past() and fairness.nobody_is_passed_over(before, after))
+  is_fair and every key: (Text, Text) {
+    if before.handoffs.row(key) is none and after.handoffs.row(key) is not none {
+      is_new(before, after, key) and is_suitable(after, key.0, key.1)
+    }
+  }
+}
+
 pub spec fn was_handed_something(before: State, after: State, helper_id: Str) -> Bool {
   any question_id: Text { is_new(before, after, (question_id, helper_id)) }
 }
