@@ -62,7 +62,7 @@ Who may see and do what:
 - Someone who passed, didn't reply or went away can still answer from the board, and is then shown as having answered.
 - Answering from the board doesn't count as being asked. It costs no turn, and puts nobody in a circle or in the number reached.
 - Someone who has answered a question isn't available for it, however it goes out, so the next best person takes that place. Someone who has only commented is still available.
-- Anyone whom saved data shows holding a question that they've answered keeps it until they pass or it closes.
+- Anyone whom saved data shows holding a question that they've answered keeps it like any other, so it can run out on them.
 - Each person has one answer to a question, which they can edit while the question is open.
 - An answer isn't accepted if it has been edited since the asker read it, and a question isn't withdrawn if it has been reworded or answered since it was read. Taking one down is refused in the same cases, and the curator can press again.
 - Comments go under an answer, can't be edited, and can still be added once the question is solved. Each person may leave 100 on a question, counting those that were taken down.

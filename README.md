@@ -1,6 +1,6 @@
 # Ripple
 
-A company question board that learns who knows what. You ask under a topic, and your question lands in the inboxes of the three available colleagues who have the most accepted answers there. They answer or pass, and each sets how many open questions they'll hold. You watch it spread in widening circles, and either accept an answer or send it to the next few.
+A company question board that learns who knows what. You ask under a topic, and your question lands in the inboxes of the three available colleagues who have the most accepted answers there. They answer or pass, and each sets how many open questions they'll hold. You watch it spread in widening circles, and either accept an answer or send it to the next few. A question moves on from someone who doesn't reply in 96 hours, or who is away.
 
 SPEC.md is the brief, and NOTES.md has the rules.
 
@@ -29,13 +29,15 @@ These commands check it and build it:
 
 ## What's proved
 No mutation or job can break these rules, even one that's added later. They're in src/rules.stet, and are also checked on every save.
-- A question never goes to its asker, to someone who has switched its topic off, or to someone who is marked as disabled.
+- A question never goes to its asker, to someone who has switched its topic off, or to someone who is away or marked as disabled.
 - A question is never handed to someone who has already answered it.
 - A question never returns to someone who passed on it, or to any other inbox that it has left.
 - Whoever is handed a question is then within their limit.
 - No single change puts questions in more than 63 inbox places. That what's left over goes out afterward is only tested.
 - Whoever is handed a question goes to the back of the line, and nothing else moves anyone in it.
-- A holder keeps a question until they answer or pass, it closes, or they're disabled.
+- A holder keeps a question until they answer or pass, their time is up, they become away or are disabled, or it closes. Their time is 96 hours from being handed it, and never changes. One from an earlier release can only be given 96 hours from that moment.
+- Becoming away empties an inbox. Nobody else sets, changes or ends someone's time away, except that it may end once its saved time has come, and may begin with no end day when a question runs out on them.
+- A question only stops once nobody holds it, after at least six circles, and not if it's waiting or has been answered since it last went out.
 - A question keeps the time that it was asked, and only a new answer marks it as no longer spreading.
 - Someone who is recorded as having answered a question has an answer to it.
 - Only an admin marks someone as disabled or enabled, and disabling them empties their inbox.
@@ -53,12 +55,12 @@ No mutation or job can break these rules, even one that's added later. They're i
 
 **That things do happen**
 - A question is accepted under any topic that isn't archived, if its asker has a use left. It's only sent on if they have one, and that takes it too. When it's asked or sent on, it goes to three more people, or else to everyone who could take it.
-- A holder's pass is accepted. Passing or answering takes the question out of their inbox.
+- A holder's pass is accepted until their time is up, and refused from then on. At that same moment the question leaves the list of what they hold. Passing or answering takes it out of their inbox.
 - Accepting credits the author whom the asker chose, for the answer as they read it.
 - The table of who may do what to a question allows just what NOTES.md does (src/access.stet), and so does the check that the routes call. That each route calls it is only tested.
 
 **Who sees what**
-- No query's reply or refusal depends on who else has had a question or passed on it, unless the user asked that question (src/privacy.stet). That covers the notes and everyone's turn too. A query that's added later isn't covered until it's listed there. Nor is the admins' list of people, the order of someone's own inbox, or how many circles a question has reached and whether it's waiting.
+- No query's reply or refusal depends on who else has had a question, passed on it, not replied or left it by being away, unless the user asked that question (src/privacy.stet). That covers the notes, everyone's turn and who else is away now too. A query that's added later isn't covered until it's listed there. Nor is the admins' list of people, the order of someone's own inbox, or how many circles a question has reached and whether it's waiting or has stopped.
 - Of the spread of a user's own question, it's proved only that everyone in it was handed that question, and is shown with what they did.
 - A note that's left with a pass can only be opened for the asker.
 
@@ -67,22 +69,25 @@ No mutation or job can break these rules, even one that's added later. They're i
 ## What's checked as it runs
 - That only an admin sets someone else's name is checked on every save, and isn't proved.
 - So is this: no change demotes an admin, or marks them as disabled, and leaves an invitation that's recorded as theirs. That inviting makes that record, and that a withdrawn link is refused, are only tested (src/people.tests).
+- And this: a second miss marks someone as away in the same change, and a first doesn't. That answering, passing and coming back clear a miss, and that nothing else does, is only tested.
 - A new release checks all the saved rows, and doesn't start if an "answered" has no answer, or someone's turn is later than the latest handoff.
 
 ## What's only tested
-- When a question goes out by itself: after passes, a disabling or a day, or once someone has room. src/model.tests compares every inbox and open question's spread with a plain model, over days in which people also join, switch topics off and are disabled, and the server restarts.
+- When a question goes out by itself: after passes, running out, going away, a disabling or a day, or once someone has room or is back. src/model.tests compares every inbox and open question's spread with a plain model, over days in which people also join, switch topics off and are disabled, and the server restarts or is off.
+- That a question whose time is up is then taken out, which is when its asker sees "No reply" and its place is freed. That's usually at once, and within seconds behind a backlog. That the earliest handed moves on first, that it stops short of a seventh circle, and that those held at an upgrade get their 96 hours (src/deadlines.tests, src/upgrade.tests).
+- That going away and "I'm back" take effect, which days can be chosen, when such a day starts in the person's zone, and that they're back then (src/away.tests).
 - That nothing but asking and sending on takes a use, which that model also checks, and what someone is told when they have none left.
 - That among people who have never been asked, the oldest account goes first.
 - That the asker is shown everyone whom their question has reached, each in the right circle.
 - That someone whose account is disabled is marked so, and that someone who is only invited is handed nothing.
-- That no mutation's reply tells others whom a question went to or who passed, and that no mail tells who passed. That no route shows them whether it was sent on, a withdrawn question or an email address (src/access.tests). Two of those tests find no way to try taking down a question, whose reply is empty.
+- That no mutation's reply tells others whom a question went to or who passed, and that no mail tells who passed. That no route shows them who didn't reply or is away, whether it was sent on, a withdrawn question or an email address (src/access.tests). Two of those tests find no way to try taking down a question, whose reply is empty.
 - Races, which `--thorough` runs many times each in varying orders.
 - That the board keeps working behind 7,200 of the longest questions, or after a member has left all the comments that they can (test/floods.mjs). That someone with 7,000 of their own can still list them (src/spread.tests).
 - That a curator's take-down is accepted, and that no other copy of the words gets out: not in a search, a suggestion, a waiting email or the reply to a repeated edit (src/take_down.tests).
 - Accounts, emails, search, and everything on the screens.
 
 ## Finding your way
-- src/ is the server. state.stet and rows/ are what it saves, access.stet says who may see and do what, choosing.stet picks helpers, and routing.stet moves questions.
+- src/ is the server. state.stet and rows/ are what it saves, access.stet says who may see and do what, choosing.stet picks helpers, routing.stet moves questions, and deadlines.stet runs what's due by the clock.
 - site/ is the page, which starts in site/src/app.stet. share/ has what both sides use.
 
 The page uses Stet's look, icons, avatars, data table, code view, combobox, dialogs, menus, tabs, toasts and relative times. It leaves out these parts:
@@ -98,9 +103,13 @@ Stet's pages are experimental, and `stet doc KNOWN.pages` lists their known bugs
 
 Each circle ranks the whole company while other saves wait. With 3,000 people, that measured about 15 ms, and the slowest change under a second. It grows in step with the company, and a change is refused after ten seconds, so measure it before you go past some 20,000 people. Disabling or demoting an admin withdraws their invitations in one change too, which took 4 s for 99,000.
 
-Earlier releases refuse to start on data that has anyone's uses, an invitation's sender or something taken down. So take a backup before you upgrade, and to go back, see `stet doc STORE-MIGRATIONS.back`.
+**Every question that's held when you upgrade to the 96 hours runs out at the same moment,** four days later, and anyone who still holds two of them is marked as away. So tell people first. With 3,000 people holding 60,000, the first start took under a second. Moving them all on took 40 s, during which no other save waited over 15 ms.
 
-**Whoever reads the server's log can tell who passed on which question,** since it has the account's id and the question's for each change. It doesn't have their notes.
+Time zones come from a copy of the tz database that's built into the server. After a country changes its clocks, people there come back at the old midnight until it's built with a newer Stet.
+
+Earlier releases refuse to start on data that has a question's deadline, someone's time away, anyone's uses, an invitation's sender or something taken down. So take a backup before you upgrade, and to go back, see `stet doc STORE-MIGRATIONS.back`.
+
+**Whoever reads the server's log can tell who passed on which question, and who went away or came back,** since it has the account's id and the question's for each change. It doesn't have their notes.
 
 For a hosting service, run `stet release --verify --target x86_64-linux-gnu` and then `stet deploy docker`, which adds a Dockerfile and out/backup. Ship everything in out/, and give it these settings. `stet doc DEPLOY BACKUPS` has the rest.
 - HOST=0.0.0.0 serves other machines, and PORT is 8080 by default. HOSTS lists the names that people call it by, separated by commas, such as notes.example.com or a router's nas.lan or nas.fritz.box. The server refuses any other, apart from an address or a local name such as localhost.
