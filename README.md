@@ -80,7 +80,7 @@ No mutation or job can break these rules, even one that's added later. They're i
 - That among people who have never been asked, the oldest account goes first.
 - That the asker is shown everyone whom their question has reached, each in the right circle.
 - That someone whose account is disabled is marked so, and that someone who is only invited is handed nothing.
-- That no mutation's reply tells others whom a question went to or who passed, and that no mail tells who passed. That no route shows them who didn't reply or is away, whether it was sent on, a withdrawn question or an email address (src/access.tests). Two of those tests find no way to try taking down a question, whose reply is empty.
+- That no mutation's reply tells others whom a question went to or who passed, and that no mail tells who passed. That no route shows them who didn't reply or is away, whether it was sent on, a withdrawn question or an email address (src/access.tests). Some of those tests find no way to try taking down a question, and one to try setting a password by a link.
 - Races, which `--thorough` runs many times each in varying orders.
 - That the board keeps working behind 7,200 of the longest questions, or after a member has left all the comments that they can (test/floods.mjs). That someone with 7,000 of their own can still list them (src/spread.tests).
 - That a curator's take-down is accepted, and that no other copy of the words gets out: not in a search, a suggestion, a waiting email or the reply to a repeated edit (src/take_down.tests).

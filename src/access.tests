@@ -2,7 +2,7 @@ import calls { Edit, ExportCall, Seen }
 import time
 import server/access_test { Customer }
 import server/request_search
-import server/scenarios { anonymous, checkpoint, wait }
+import server/scenarios { TestClient, anonymous, checkpoint, wait }
 import server/two_worlds
 import ./account { joined, signed_in }
 import ./answers
@@ -99,10 +99,17 @@ fn set_up_users(name: Str) -> Customer {
 // Each of these plays a scene twice, changing only a secret, and fails if any route then sends an
 // outsider something different.
 
+// The outsiders copy this, since they couldn't guess a time zone.
+fn go_away_and_back(person: TestClient) {
+  person.send(going_away())
+  person.send(Server.away.come_back())
+}
+
 test "only an admin can tell what a member's email address is" with scenarios {
   set_time_limit(5m)
   two_worlds.run(play, worlds => {
     (admin, (bo, _)) = (signed_in("admin"), invited("bo"))
+    go_away_and_back(bo)
     _ = worlds.secretly_either(
       owner: admin,
       outsiders: [bo, anonymous()],
@@ -116,6 +123,7 @@ test "only the asker can tell who passed, or what they wrote" with scenarios {
   set_time_limit(5m)
   two_worlds.run(play, worlds => {
     (firm, (curator, _)) = (Company("ann bo cy di"), invited("ed", :curator))
+    go_away_and_back(curator)
     id = firm.ask("ann")
     _ = worlds.secretly_either(
       owner: firm.of("ann"),
@@ -162,6 +170,7 @@ test "only the asker can tell whom a question went to" with scenarios {
   set_time_limit(5m)
   two_worlds.run(play, worlds => {
     (firm, (curator, _)) = (Company("ann bo cy di"), invited("ed", :curator))
+    go_away_and_back(curator)
     asking = Server.questions.ask(firm.travel, Wording { title: "Trains?", details: "" })
     _ = worlds.secretly_either(
       owner: firm.of("ann"),
@@ -182,6 +191,7 @@ test "only the asker can tell whether a question was sent on" with scenarios {
   set_time_limit(5m)
   two_worlds.run(play, worlds => {
     (firm, (curator, _)) = (Company("ann bo cy di ed"), invited("fay", :curator))
+    go_away_and_back(curator)
     curator.send(Server.preferences.set_limit(0))
     (ann, id) = (firm.of("ann"), firm.ask("ann"))
     firm.answer("bo", id)
@@ -198,6 +208,7 @@ test "a colleague can't tell what a withdrawn question said" with scenarios {
   set_time_limit(5m)
   two_worlds.run(play, worlds => {
     (firm, (cy, _)) = (Company("ann bo"), invited("cy"))
+    go_away_and_back(cy)
     ann = firm.of("ann")
     _ = worlds.secretly_either(
       owner: ann,
