@@ -1,12 +1,11 @@
 # Notes
 
 ## Open questions
-1. **Should a second miss send its holder's other questions past their sixth circle?** They move on "as after a pass", but it's running out that sends them. For now they stop, so that a forgotten question can't tour the company that way. A pass, a disabling or choosing to be away still sends one on.
-2. **When two run out on someone together, is the room that the first makes filled?** For now it isn't: they're marked as away first, so a waiting question isn't spent on them. A third that ran out with those two shows "Away", since the earliest handed go first.
+1. **Should a moved question go back to an expert on its new topic who has already had it, or answered it?** A move goes to those "whom a new question of theirs on that topic would go to", and a new one could go to them. But rule 2 forbids that, and the ticket doesn't name it. So for now they're skipped, even if they passed only because the topic was wrong, and the next best take their places. They can still answer from the board.
 
 ## Rules that always hold
 1. A question never goes to the person who asked it.
-2. A question never comes back to someone who passed on it, or to anyone else who has had it. Nor is it ever handed to someone who has already answered it.
+2. A question never comes back to someone who passed on it, or to anyone else who has had it. Nor is it ever handed to someone who has already answered it. Moving it to another topic changes neither.
 3. Nobody is handed more open questions than their limit, even when two people ask at once.
 4. A question goes to the available people who have the most accepted answers on its topic. Between equals, it goes to the one who was asked less recently.
 5. Nobody is handed a question on a topic that they've switched off, or while their account is disabled.
@@ -19,10 +18,13 @@
 12. Someone who is shown as having answered a question has an answer to it.
 13. Being handed a question counts as being asked, and nothing else does.
 14. An invitation stops working once its sender is no longer an enabled admin. One that was saved with no known sender stays.
-15. Nobody asks or sends on more than 20 times in any 24 hours, even from two tabs at once.
+15. Nobody asks, sends on or moves a question more than 20 times in any 24 hours, even from two tabs at once.
 16. Only a curator or admin takes words down, and they never come back. It lets nobody put words of their own in someone else's post.
 17. Someone who is away holds no question and is handed none, even if it's asked just as they leave.
 18. No other person can set or end someone's time away, not even an admin.
+19. Only its asker moves a question to another topic, and only while it's open.
+20. A move never changes anyone's count of accepted answers.
+21. A refused move changes nothing, and takes no use.
 
 Who may see and do what:
 
@@ -30,7 +32,7 @@ Who may see and do what:
 |-|-|-|
 | A visitor | The sign-in form | Joins, signs in, resets a password |
 | A member | Topics and their experts, open and solved questions, answers, comments, and their own inbox | Asks, answers any open question but their own, comments, passes, sets their limit, switches topics off, goes away and comes back |
-| The asker | Also how far their question has spread | Rewords it, sends it to the next few, accepts an answer, withdraws it |
+| The asker | Also how far their question has spread | Rewords it, moves it to another topic, sends it to the next few, accepts an answer, withdraws it |
 | A curator | Also withdrawn questions | Adds, edits and archives topics, withdraws anyone's open question, and takes down any question, answer or comment |
 | An admin | Also everyone's email address | What a curator does, and invites people, gives roles and disables accounts |
 
@@ -40,7 +42,7 @@ Who may see and do what:
 - An invitation belongs to whoever sent it last. When an admin is disabled or demoted, each of theirs that hasn't been accepted is withdrawn, whatever its role. Enabling or promoting them brings none back.
 - "A few" is three. Each group that a question goes to is a *circle*, which is smaller if fewer people are available.
 - Earlier circles keep a question when it goes to the next.
-- Asking and sending on share the 20 uses of rule 15, whatever the person's role. Each counts until exactly 24 hours later, even if the question only waits or has since closed. A refused try doesn't count, nor a question that goes out by itself, nor anything from before the release that brought the limit.
+- Asking, sending on and moving share the 20 uses of rule 15, whatever the person's role. Each counts until exactly 24 hours later, even if the question only waits or has since closed. A refused try doesn't count, nor a question that goes out by itself, nor anything from before the release that brought the limit.
 - The 21st use is refused and changes nothing. The page says when they can go on, and keeps what they typed. They can still do everything else.
 - When a topic has no experts yet, everyone is equally qualified, so people are asked in turn. Only accepted answers make an expert, and nobody can declare themselves one.
 - "Asked less recently" counts questions on every topic. Among people who have never been asked, the oldest account goes first.
@@ -57,7 +59,9 @@ Who may see and do what:
 - Someone who is away keeps their limit, topics, accepted answers and place in line. They can ask, answer and comment, and that doesn't end it. Every screen tells them that they're away and until when, and offers "I'm back".
 - Waiting questions reach someone as soon as they're back. Those who are due back at the same moment all count as available then.
 - When a second question runs out on someone who hasn't answered, passed or come back since the first did, they're marked as away with no end day, before they can be handed another. Any new answer counts, even from the board. An edit, a comment or being enabled again doesn't.
-- An answer stops a question from spreading by itself, until the asker sends it on.
+- A second miss doesn't send that person's other questions past their sixth circle, so they stop. A pass, a disabling or choosing to be away does send one on.
+- When two run out on someone together, they're marked as away before the first one's place is filled. A third that ran out with those two shows "Away", since the earliest handed go first.
+- An answer stops a question from spreading by itself, until the asker sends it on or moves it.
 - If nobody is available, a question waits, and goes out as soon as someone is. The oldest goes first. If room opens for more than 20 questions at once, the rest follow within seconds, and a new question may take one of those places first.
 - Someone who passed, didn't reply or went away can still answer from the board, and is then shown as having answered.
 - Answering from the board doesn't count as being asked. It costs no turn, and puts nobody in a circle or in the number reached.
@@ -69,8 +73,12 @@ Who may see and do what:
 - A curator confirms before taking something down, and can do so whether its question is open, solved or withdrawn. Its words, which for a question are the title and details, give way to "Taken down by a curator". No later reply, search, suggestion or email has them, for anyone.
 - An open question that's taken down is also withdrawn. A solved one stays solved, with its answers.
 - An answer that's taken down can't be edited or accepted. Its author still counts as having answered, and keeps the credit if it was already accepted. Its comments stay, and more can be added.
-- A question's topic can't be changed. A withdrawn question leaves the board.
-- An archived topic takes no new questions, and its open ones carry on. No two topics have the same name, whatever their capitals.
+- From its page, an asker can *move* their open question to any other topic that isn't archived. Before they confirm, the page says that it will go to more people. An unknown topic, or the one that it has, is refused.
+- A move counts as sending it on, by the new topic's experts, even if it had been answered, was waiting or had stopped. Its circles don't start again from one.
+- Those who hold a moved question keep it, with their deadlines, even if they've switched its new topic off. Its wording, answers, comments, link and the time that it was asked stay.
+- Every screen, list and count has a moved question under its new topic alone. An answer that's then accepted counts there, even one that was written before the move.
+- A withdrawn question leaves the board.
+- An archived topic takes no new or moved questions. Its open ones carry on, and can be moved out. No two topics have the same name, whatever their capitals.
 - Disabling someone empties their inbox, and those questions move on as if they had passed. The questions that they asked stay open until a curator withdraws them, and they stay in the lists of experts.
 - Unless they've turned emails off, people are mailed when they're handed a question, once when it has 24 hours left, when they're marked as away after two misses, when theirs is answered or stops, and when someone else comments on their answer or under their question. An email that's out of date before it's sent is dropped.
 - A search finds the questions that have every word of it, in their own text or their answers. It uses only the first 200 bytes that were typed. The notice on what's taken down matches no search or suggestion.
