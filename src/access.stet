@@ -32,7 +32,7 @@ pub fn check_may_curate(user: User) {
 
 // ## Questions
 
-pub type Action = read | comment | answer | reword | widen | accept | withdraw
+pub type Action = read | comment | answer | reword | move | widen | accept | withdraw
 
 // How a user stands to one question. A curator who asked it is its asker.
 type Standing = asker | curator | colleague
@@ -84,7 +84,7 @@ spec fn is_entitled(user: User, question: Question, action: Action) -> Bool {
     :read => question.status is not :withdrawn or may_moderate
     :comment => question.status is not :withdrawn
     :answer => question.status is :open and not is_theirs
-    :reword | :widen | :accept => question.status is :open and is_theirs
+    :reword | :move | :widen | :accept => question.status is :open and is_theirs
     :withdraw => question.status is :open and may_moderate
   }
 }

@@ -1,4 +1,5 @@
 // How often one person may ask a question or send one on, so that nobody can fill every inbox.
+// Moving one to another topic sends it on.
 import calls { CallError }
 import ../share/limits { no_uses_left }
 import ./rows/uses { Uses }

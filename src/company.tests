@@ -133,6 +133,10 @@ pub fn Company.send_on(self, asker: Str, id: Str) {
   @of(asker).send(Server.spread.widen(id, Seen.of(Int(@circles(asker, id).size))))
 }
 
+pub fn Company.move(self, asker: Str, id: Str, topic_id: Str) {
+  @of(asker).send(Server.questions.move(id, topic_id))
+}
+
 pub fn Company.answer(self, name: Str, id: Str, text: Str = "Ask Pat.") {
   @of(name).send(Server.answers.add(id, text))
 }

@@ -53,14 +53,29 @@ export mutation ask(
       and rules.has_a_use_left(old db, user.id, tx.now))
   claim if succeeds { routing_spec.reaches_the_next_few(old db, db, result) }
 
-  if access.topic(db, topic_id).is_archived {
-    fail calls.invalid("That topic has been archived. Choose another.", field: "topic_id")
-  }
-
+  check_takes_questions(db, topic_id)
   id = tx.new_id()
   db.questions.insert(id, Question { asker_id: user.id, topic_id, wording, asked_at: tx.now })
   routing.send_on_request(edit db, edit tx, id, user.id)
   id
+}
+
+fn check_takes_questions(db: State, topic_id: Str) {
+  if access.topic(db, topic_id).is_archived {
+    fail calls.invalid("That topic has been archived. Choose another.", field: "topic_id")
+  }
+}
+
+// Puts a question under another topic, and sends it on to that topic's experts.
+export mutation move(user: User, edit db: State, edit tx: Tx, id: Text, topic_id: Text) {
+  question = access.question(db, user, id, :move)
+  if topic_id == question.topic_id {
+    fail calls.invalid("It's already under that topic.", field: "topic_id")
+  }
+
+  check_takes_questions(db, topic_id)
+  db.questions.put(id, Question { ..question, topic_id })
+  routing.send_on_request(edit db, edit tx, id, user.id)
 }
 
 export mutation reword(user: User, edit db: State, id: Text, change: Edit<Wording>) -> Wording {

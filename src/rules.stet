@@ -100,9 +100,21 @@ pub fn questions_are_own(before: State, after: State, tx: Tx) -> Bool {
     was = old_row else return is_asker
     is_moderated = now.status is :withdrawn and tx.role >= Role.curator.rank()
     now.asker_id == was.asker_id
-      and now.topic_id == was.topic_id
       and (now.wording == was.wording or is_asker)
       and (now.status == was.status or is_asker or is_moderated)
+  })
+}
+
+// Only a solved question counts toward what someone knows, so no move can shift any credit.
+pub fn moves_are_own(before: State, after: State, tx: Tx) -> Bool {
+  after.questions.all_changes(before.questions, (_, old_row, new_row) => {
+    (some(was), some(now)) = (old_row, new_row) else return true
+    if now.topic_id == was.topic_id { return true }
+    was.asker_id == tx.user_id
+      and was.status is :open
+      and now.status is :open
+      and after.topics.get(now.topic_id)?.is_archived == false
+      and takes_a_use(before, after, tx.user_id, tx.now)
   })
 }
 

@@ -187,6 +187,37 @@ test "each question takes one of its asker's 20 uses, which counts for 24 hours"
   expect broken_by("ann", :admin, db => use_after(edit db, "di", 19)) == rule
 }
 
+test "only its asker moves an open question, to a topic that isn't archived, and that takes a use" {
+  rule =
+    "only its asker moves an open question, to a topic that isn't archived, and that takes a use"
+  var before = starting_state()
+  before.topics.insert("travel", Topic { label: Label { name: "Travel", about: "" } })
+  before.topics.insert("fax", Topic { label: Label { name: "Fax", about: "" }, is_archived: true })
+  before.answers.put(("q1", "ed"), friday)
+  moved = Question { ..anns, topic_id: "travel" }
+  expect broken_from(before, "ann", :member, db => db.questions.put("q1", moved)) == rule
+  for (user_id, question, is_allowed) in [
+    ("ann", copy moved, true),
+    ("bo", copy moved, false),
+    ("ann", Question { ..moved, topic_id: each("fax", "unknown") }, false),
+    ("ann", Question { ..moved, status: each(:solved("ed"), :withdrawn) }, false),
+  ] {
+    broken = broken_from(before, user_id, :admin, db => {
+      use_after(edit db, user_id, 0)
+      db.questions.put("q1", question)
+    })
+
+    expect if is_allowed { broken is none } else { broken == rule }
+  }
+
+  // This would shift Ed's credit.
+  before.questions.put("q1", Question { ..anns, status: :solved("ed") })
+  var after = copy before
+  use_after(edit after, "ann", 0)
+  after.questions.put("q1", Question { ..moved, status: :solved("ed") })
+  expect not moves_are_own(before, after, saved_state.fake_tx("ann", Moment.epoch(), 0))
+}
+
 test "a closed question stays as it is" {
   expect broken_by("ann", db => db.questions.put("closed", anns))
     == "a closed question stays as it is"

@@ -183,6 +183,12 @@ pub State is saved_state.Stored {
     )
     proved require kept_down
 
+    kept_moves = tx.keeps_rule(
+      "only its asker moves an open question, to a topic that isn't archived, and that takes a use",
+      rules.moves_are_own(before, after, tx),
+    )
+    proved require kept_moves
+
     kept_limits =
       tx.keeps_rule("nobody is handed more than their limit", rules.limits_are_kept(before, after))
     proved require kept_limits
