@@ -2,7 +2,7 @@
 import calls { Edit }
 import sim
 import tasks
-import test_tabs { css }
+import test_tabs { BrowserTab, css }
 import server/scenarios { checkpoint, day, kill, move_clock, start, wait }
 import ./account { signed_in }
 import ./answers
@@ -273,5 +273,120 @@ test "a move that races an acceptance leaves the credit under the question's top
     } else {
       expect replies[0].contains("already been solved") and outcome == ["Travel", "bo 1", ""]
     }
+  })
+}
+
+// ## The page
+
+const move_button: Str = "Move to another topic"
+
+fn choose_topic(tab: BrowserTab, name: Str) {
+  tab.click(move_button)
+  tab.type("Topic", name)
+  tab.click(css("[role=option]", text: name))
+}
+
+test "the asker is told that it will go to more people, and chooses among the other live topics"
+    with scenarios, test_tabs {
+  play(() => {
+    (firm, _) = with_payroll_experts()
+    _ = new_topic("Legal")
+    set_archived(firm, new_topic("Fax"), true)
+    id = firm.ask("ann")
+    tab = firm.of("ann").open_tab("/questions/{id}")
+    tab.click(move_button)
+    expect tab.has_text(css("dialog"), "it will go to more people")
+    tab.click("Topic")
+    expect tab.texts(css("[role=option]")) == ["Legal", "Payroll"]
+    tab.click(css("[role=option]", text: "Legal"))
+    tab.click("Cancel")
+    expect topic_of(firm, id) == "Travel" and not tab.is_visible("Move it")
+
+    choose_topic(tab, "Payroll")
+    tab.set_network(:lost_reply(1))
+    tab.click("Move it")
+    wait(1m)
+    expect tab.texts(css(".byline a")) == ["Payroll"] and not tab.is_visible("Move it")
+    expect tab.texts(css(".circle h3")) == ["Circle 1", "Circle 2"]
+
+    tab.click("Send to the next few")
+    expect firm.circles("ann", id) == ["bo cy di", "hal ivy jo", "ed flo gus"]
+  })
+}
+
+test "only its asker is offered a move, even out of an archived topic" with scenarios, test_tabs {
+  play(() => {
+    (firm, payroll) = with_payroll_experts()
+    id = firm.ask("ann")
+    set_archived(firm, payroll, true)
+    tab = firm.of("ann").open_tab("/questions/{id}")
+    tab.click(move_button)
+    expect tab.is_visible("There's no other topic to move it to.") and tab.is_disabled("Move it")
+    tab.click("Cancel")
+
+    set_archived(firm, payroll, false)
+    set_archived(firm, firm.travel, true)
+    for name in ["bo", "admin"] {
+      theirs = firm.of(name).open_tab("/questions/{id}")
+      expect theirs.is_visible("Who books trains?") and not theirs.is_visible(move_button)
+    }
+
+    choose_topic(tab, "Payroll")
+    tab.click("Move it")
+    expect tab.texts(css(".byline a")) == ["Payroll"]
+  })
+}
+
+test "a page that was left open can't move a question that's since been solved"
+    with scenarios, test_tabs {
+  play(() => {
+    (firm, payroll) = with_payroll_experts()
+    id = firm.ask("ann")
+    firm.answer("bo", id)
+    firm.move("ann", id, payroll)
+    tab = firm.of("ann").open_tab("/questions/{id}")
+    choose_topic(tab, "Travel")
+    firm.accept("ann", id, "bo")
+    wait(10s)
+    tab.click("Move it")
+    expect tab.has_text(css("dialog"), "This question has already been solved.")
+    tab.click("Cancel")
+    expect tab.texts(css(".byline a")) == ["Payroll"] and not tab.is_visible(move_button)
+  })
+}
+
+test "a second tab that makes the same move is told why it's refused" with scenarios, test_tabs {
+  play(() => {
+    (firm, _) = with_payroll_experts()
+    id = firm.ask("ann")
+    (first, second) =
+      (firm.of("ann").open_tab("/questions/{id}"), firm.of("ann").open_tab("/questions/{id}"))
+    for tab in [copy first, copy second] { choose_topic(tab, "Payroll") }
+    second.set_network(:late_request(5s))
+    second.click("Move it")
+    first.click("Move it")
+    second.set_network(:ok)
+    wait(30s)
+    expect second.has_text(css("dialog"), "It's already under that topic.")
+    expect firm.circles("ann", id).size == 2
+  })
+}
+
+test "a move takes a use, and the page says when there will be another" with scenarios, test_tabs {
+  play(() => {
+    (firm, payroll) = with_payroll_experts()
+    firm.set_limits(the_ten, 0)
+    ids = List.filled_by(19, _ => firm.ask("ann"))
+    firm.move("ann", ids[0], payroll)
+    tab = tab_in_zone("ann", "Asia/Kolkata")
+    tab.visit("/questions/{ids[1]}")
+    choose_topic(tab, "Payroll")
+    tab.click("Move it")
+    expect tab.has_text(css("dialog"), "You can go on in 24 hours, at 14:30.")
+    expect topic_of(firm, ids[1]) == "Travel"
+
+    move_clock(day)
+    tab.click("Move it")
+    expect tab.texts(css(".byline a")) == ["Payroll"]
   })
 }

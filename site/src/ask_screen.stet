@@ -1,7 +1,5 @@
 // The form for a new question.
 import router
-import text_search
-import widgets/combobox
 import ../../src/questions
 import ../../src/rows/question { Title }
 import ../../src/similar
@@ -11,6 +9,7 @@ import ./layout { Shell }
 import ./over_the_limit { with_local_time }
 import ./prose { writing_hint }
 import ./question_parts { Byline, QuestionLink }
+import ./topic_field { TopicField }
 
 view AskScreen(topic: Text = "") at "/ask" in Shell {
   live listed = await Server.topics.choices()
@@ -46,9 +45,6 @@ view AskScreen(topic: Text = "") at "/ask" in Shell {
 }
 
 view AskForm(offered: List<TopicChoice>, topic_id: Str, on.title: Text) {
-  var typed_topic = ""
-  live options = offered.map(it => combobox.Option { value: it.id, label: it.name })
-
   <form
     class="card"
     on.submit={
@@ -57,21 +53,7 @@ view AskForm(offered: List<TopicChoice>, topic_id: Str, on.title: Text) {
       router.push("/questions/{id}")
     }
   >
-    <div>
-      <label>
-        "Topic"
-        <combobox.SearchableSelect
-          name="topic_id"
-          required
-          placeholder="Choose a topic, or type to search"
-          style.width="100%"
-          options={@options.filter(it => text_search.contains(it.label, @typed_topic))}
-          initial={@options.first_where(it => it.value == topic_id)}
-          not_an_option="Choose one of the topics."
-          on.search={@typed_topic = value}
-        />
-      </label>
-    </div>
+    <TopicField offered={offered} initial_id={topic_id}/>
     <div>
       <label>
         "Your question" <input name="title" required autocomplete="off" on.input={on.title(value)}/>

@@ -9,6 +9,7 @@ import ../../src/take_down
 import ./answer_views { AnswerCard, AnswerForm }
 import ./handed_panel { HandedPanel }
 import ./layout { Shell }
+import ./move_dialog { MoveDialog }
 import ./prose { Prose }
 import ./question_parts { Byline, StageBadge }
 import ./spread_panel { SpreadPanel }
@@ -57,6 +58,7 @@ view QuestionText(question: ShownQuestion) {
   })
 
   var is_editing = false
+  var is_moving = false
 
   fn withdraw() {
     detail = "It leaves the board and everyone's inbox. This can't be undone."
@@ -83,6 +85,9 @@ view QuestionText(question: ShownQuestion) {
         if question.allowed.has(:reword) {
           <button class="small" on.click={@is_editing = true}>"Edit question"</button>
         }
+        if question.allowed.has(:move) {
+          <button class="small" on.click={@is_moving = true}>"Move to another topic"</button>
+        }
         if question.allowed.has(:withdraw) {
           <button class="small ghost" on.click={await withdraw()}>"Withdraw"</button>
         }
@@ -103,6 +108,7 @@ view QuestionText(question: ShownQuestion) {
       </div>
     </article>
   }
+  if @is_moving { <MoveDialog summary={question.summary} on.close={@is_moving = false}/> }
 }
 
 view QuestionEditor(question: ShownQuestion, on.close) {
