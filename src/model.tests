@@ -1,9 +1,10 @@
 // Plays generated days at a small company, on the real server and on a plain model of the rules in
-// NOTES.md. After each step it compares everyone's inbox, and how far each question has spread.
+// NOTES.md. After each step it compares everyone's inbox, and each question's topic and spread.
 import calls { Seen }
 import server/scenarios { checkpoint, day, kill, move_clock, start, wait }
 import ./account { joined, signed_in }
 import ./answers
+import ./board { Filter }
 import ./company { Company, asks, monday, new_topic, seen_question }
 import ./main { play }
 import ./people { id_of, invited }
@@ -31,6 +32,7 @@ type Step =
   | solve(question: u8, person: u8)
   | widen(question: u8)
   | widen_until_refused(question: u8)
+  | move(question: u8, topic: TopicNumber)
   | withdraw(question: u8)
   | take_down(question: u8)
   | take_down_answer(question: u8)
@@ -59,7 +61,7 @@ data Colleague {
   misses: Int = 0,
   is_away: Bool = false,
   back_at: Duration? = none,
-  uses: List<Duration> = [],  // every time that they've asked or sent on
+  uses: List<Duration> = [],  // every time that they've asked, sent on or moved
 }
 
 data Asked {
@@ -309,6 +311,21 @@ fn Model.widen(edit self, firm: Company, at: Int) -> Bool {
   true
 }
 
+fn Model.move(edit self, firm: Company, at: Int, topic: Int, topic_id: Str) {
+  Asked { id, asker, .. } = @asked[at]
+  is_there = topic == @asked[at].topic
+  if is_there or not @has_uses_left(asker) {
+    expect firm.move(names[asker], id, topic_id) fails e
+      and e.message.starts_with(if is_there { "It's already under" } else { over_the_limit })
+    return
+  }
+
+  firm.move(names[asker], id, topic_id)
+  @people[asker].uses.push(@now)
+  @asked[at].topic = topic
+  @send(at)
+}
+
 // A step that makes no sense just now is skipped.
 fn Model.step(edit self, edit firm: Company, topic_ids: [Text], step: Step) {
   if @now > day * 20 { @sign_in_again(edit firm) }  // A session lasts for 30 days.
@@ -369,6 +386,8 @@ fn Model.step(edit self, edit firm: Company, topic_ids: [Text], step: Step) {
       at = pick(@attended(), which) else return
       while @widen(firm, at) {}
     }
+    :move(which, topic) =>
+      @move(firm, pick(@attended(), which) else return, topic, topic_ids[topic])
     :withdraw(which) => {
       at = pick(@open_questions(), which) else return
       Asked { id, asker, .. } = @asked[at]
@@ -465,7 +484,7 @@ fn Asked.compare(self, shown: Spread) {
   expect (shown.pace is :spreading(some(_))) == (@widens_at is not none)
 }
 
-fn Model.compare(self, firm: Company) {
+fn Model.compare(self, firm: Company, topic_ids: [Text]) {
   for person in @enabled() {
     expect firm.inbox(names[person]) == @inbox(person)
     expect firm.is_away(names[person]) == @people[person].is_away
@@ -474,6 +493,13 @@ fn Model.compare(self, firm: Company) {
   for at in @attended() {
     question = @asked[at]
     question.compare(firm.spread_of(names[question.asker], question.id))
+  }
+
+  for topic, topic_id in topic_ids {
+    filter = Filter { shelf: :open, topic_id }
+    listed = firm.of("admin").send(Server.board.list(filter, none)).questions.map(it => it.id)
+    expect listed.reversed()
+      == @asked.filter(it => it.is_open and it.topic == topic).map(it => it.id)
   }
 }
 
@@ -496,7 +522,7 @@ test "every inbox and spread is what a plain model says it should be" (
 
     for step in rounds.flat_map(round => [Step.ask(round.asker, round.topic)] + round.steps[..]) {
       model.step(edit firm, topic_ids, step)
-      model.compare(firm)
+      model.compare(firm, topic_ids)
     }
   })
 }
