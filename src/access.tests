@@ -30,6 +30,7 @@ test "each route keeps users apart" with scenarios {
     :shared("/_calls/board/list /_calls/similar/solved /_calls/questions/get"),
     :shared("/_calls/answers/list /_calls/answers/add /_calls/answers/comment"),
     :shared_input("/_calls/questions/ask /_calls/preferences/set_muted", "topic_id"),
+    :shared_input("/_calls/questions/move", "topic_id"),
   ])
 }
 
@@ -65,6 +66,12 @@ fn set_up_users(name: Str) -> Customer {
   admin.send(Server.take_down.comment(spare, offer.author_id, comment_id))
   admin.send(Server.take_down.answer(spare, Seen.of(offer)))
   admin.send(Server.take_down.question(seen_question(spare)))
+
+  // The test copies this move. Left open, the question would wait, and rightly go to the other
+  // user.
+  misfiled = asks(user, topic_id, "Does {name} belong here?")
+  user.send(Server.questions.move(misfiled, new_topic("More about {name}")))
+  user.send(Server.questions.withdraw(seen_question(misfiled)))
 
   // The test copies this, and so reads a spread that has something in it.
   _ = user.send(Server.spread.of(ids[0]))
@@ -200,6 +207,27 @@ test "only the asker can tell whether a question was sent on" with scenarios {
       outsiders: [firm.of("di"), curator, signed_in("admin"), anonymous()],
       () => ann.post_call(Server.spread.widen(id, Seen.of(1))),
       () => ann.post_call(Server.preferences.set_limit(3)),
+    )
+  })
+}
+
+test "only the asker can tell whom a move sent a question to" with scenarios {
+  set_time_limit(5m)
+  two_worlds.run(play, worlds => {
+    (firm, (curator, _)) = (Company("ann bo cy di ed flo"), invited("gus", :curator))
+    go_away_and_back(curator)
+    moving = Server.questions.move(firm.ask("ann"), new_topic("Payroll"))
+    _ = worlds.secretly_either(
+      owner: firm.of("ann"),
+      outsiders: [firm.of("di"), curator, signed_in("admin"), anonymous()],
+      () => {
+        firm.set_limit("ed", 0)
+        firm.of("ann").post_call(moving)
+      },
+      () => {
+        firm.set_limit("flo", 0)
+        firm.of("ann").post_call(moving)
+      },
     )
   })
 }
