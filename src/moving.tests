@@ -10,7 +10,6 @@ import ./board { Filter }
 import ./company {
   Company, asks, go_to, monday, tuesday, friday, mailed, new_topic, seen_question, tab_in_zone,
 }
-import ./inbox
 import ./main { play }
 import ./people { invited }
 import ./preferences

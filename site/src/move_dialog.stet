@@ -11,9 +11,11 @@ pub view MoveDialog(summary: Summary, on.close) {
 
   choices = @listed else return
   offered = choices.filter(it => not it.is_archived and it.id != summary.topic_id)
+
   <dialog.Dialog aria-label="Move this question" on.close={on.close()}>
     <form
       on.submit={
+        // allow(unchecked-edit): The field starts blank, and only the asker can change the topic.
         await Server.questions.move(summary.id, form) catch error { fail with_local_time(error) }
         await on.close()
       }

@@ -108,7 +108,9 @@ view QuestionText(question: ShownQuestion) {
       </div>
     </article>
   }
-  if @is_moving { <MoveDialog summary={question.summary} on.close={@is_moving = false}/> }
+  if @is_moving {
+    <MoveDialog summary={question.summary} on.close={@is_moving = false}/>
+  }
 }
 
 view QuestionEditor(question: ShownQuestion, on.close) {
