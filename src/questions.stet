@@ -2,6 +2,7 @@
 import calls { Edit, Seen }
 import server/backend { Now, Tx, User }
 import ./access { Action }
+import ./choosing
 import ./routing
 import ./routing_spec
 import ./rows/question { Question, Wording }
@@ -68,6 +69,15 @@ fn check_takes_questions(db: State, topic_id: Str) {
 
 // Puts a question under another topic, and sends it on to that topic's experts.
 export mutation move(user: User, edit db: State, edit tx: Tx, id: Text, topic_id: Text) {
+  claim succeeds == is_theirs_to_move(old db, id, topic_id, user.id, tx.now)
+  claim if succeeds { routing_spec.only_moves(old db, db, id, topic_id) }
+  claim if succeeds { routing_spec.reaches_the_next_few(old db, db, id) }
+
+  // Nobody gains or loses an accepted answer, on any topic.
+  claim every key: (Text, Text) {
+    choosing.accepted_answers(db, key.0, key.1) == choosing.accepted_answers(old db, key.0, key.1)
+  }
+
   question = access.question(db, user, id, :move)
   if topic_id == question.topic_id {
     fail calls.invalid("It's already under that topic.", field: "topic_id")
@@ -76,6 +86,15 @@ export mutation move(user: User, edit db: State, edit tx: Tx, id: Text, topic_id
   check_takes_questions(db, topic_id)
   db.questions.put(id, Question { ..question, topic_id })
   routing.send_on_request(edit db, edit tx, id, user.id)
+}
+
+spec fn is_theirs_to_move(db: State, id: Str, topic_id: Str, user_id: Str, now: Moment) -> Bool {
+  question = db.questions.row(id) else return false
+  question.asker_id == user_id
+    and question.status is :open
+    and question.topic_id != topic_id
+    and db.topics.row(topic_id)?.is_archived == false
+    and rules.has_a_use_left(db, user_id, now)
 }
 
 export mutation reword(user: User, edit db: State, id: Text, change: Edit<Wording>) -> Wording {

@@ -57,6 +57,19 @@ pub spec fn only_brings_back(before: State, after: State, helper_ids: [Text]) ->
   }
 }
 
+// The question is under this topic, and is otherwise as it was but for how far it has spread. So
+// are the answers, the comments and every earlier handoff.
+pub spec fn only_moves(before: State, after: State, id: Str, topic_id: Str) -> Bool {
+  was = before.questions.row(id) else return false
+  now = after.questions.row(id) else return false
+  now == Question { ..was, topic_id, circles: now.circles, pace: now.pace }
+    and identical(after.answers, before.answers)
+    and identical(after.comments, before.comments)
+    and every key: (Text, Text) {
+      before.handoffs.row(key) is none or after.handoffs.row(key) == before.handoffs.row(key)
+    }
+}
+
 // The question has gone to three more people, or else to everyone who could take it. A server that
 // handed out nothing would keep all the other rules.
 pub spec fn reaches_the_next_few(before: State, after: State, id: Str) -> Bool {
