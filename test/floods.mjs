@@ -104,6 +104,15 @@ async function floodWithQuestions({ admin, ann, bo, eve, topic_id }) {
   assert.equal((await heldBy(bo)).length, 20);
 
   assert.equal((await heldBy(await joined("cy"))).length, 3);
+
+  // The newest is moved from behind that backlog, and goes to someone who only takes its new topic.
+  const payroll = await admin("topics/add", { label: { name: "Payroll", about: "" } });
+  const misfiled = await ask(eve, wording);
+  await askers[0]("preferences/set_muted", { topic_id, is_muted: true });
+  await askers[0]("preferences/set_limit", { limit: 1 });
+  await eve("questions/move", { id: misfiled, topic_id: payroll });
+  assert.deepEqual(await heldBy(askers[0]), [misfiled]);
+
   assert.equal((await askers[0]("spread/of_mine")).length, 20);
   const filter = { shelf: "every_question", topic_id: "", search: "pat" };
   assert.equal((await bo("board/list", { filter, before: null })).questions.length, 1);
