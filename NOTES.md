@@ -76,7 +76,7 @@ Who may see and do what:
 - From its page, an asker can *move* their open question to any other topic that isn't archived. Before they confirm, the page says that it will go to more people. An unknown topic, or the one that it has, is refused.
 - A move counts as sending it on, by the new topic's experts, even if it had been answered, was waiting or had stopped. Its circles don't start again from one.
 - Those who hold a moved question keep it, with their deadlines, even if they've switched its new topic off. Its wording, answers, comments, link and the time that it was asked stay.
-- Every screen, list and count has a moved question under its new topic alone. An answer that's then accepted counts there, even one that was written before the move.
+- Every screen, list and count has a moved question under its new topic alone, even the line on an earlier holder's card that says why they were asked. An answer that's then accepted counts there, even one that was written before the move.
 - A withdrawn question leaves the board.
 - An archived topic takes no new or moved questions. Its open ones carry on, and can be moved out. No two topics have the same name, whatever their capitals.
 - Disabling someone empties their inbox, and those questions move on as if they had passed. The questions that they asked stay open until a curator withdraws them, and they stay in the lists of experts.

@@ -1,6 +1,6 @@
 # Ripple
 
-A company question board that learns who knows what. You ask under a topic, and your question lands in the inboxes of the three available colleagues who have the most accepted answers there. They answer or pass, and each sets how many open questions they'll hold. You watch it spread in widening circles, and either accept an answer or send it to the next few. A question moves on from someone who doesn't reply in 96 hours, or who is away.
+A company question board that learns who knows what. You ask under a topic, and your question lands in the inboxes of the three available colleagues who have the most accepted answers there. They answer or pass, and each sets how many open questions they'll hold. You watch it spread in widening circles, and either accept an answer or send it to the next few. If it's under the wrong topic, you move it, and it goes to the right one's experts. A question moves on from someone who doesn't reply in 96 hours, or who is away.
 
 SPEC.md is the brief, and NOTES.md has the rules.
 
@@ -43,9 +43,10 @@ No mutation or job can break these rules, even one that's added later. They're i
 - Only an admin marks someone as disabled or enabled, and disabling them empties their inbox.
 - A solved or withdrawn question is in nobody's inbox, and its wording and answers don't change unless they're taken down.
 - Only the asker rewords a question or accepts an answer, and the credit goes to someone who answered it. Nobody answers their own question.
+- Only its asker moves a question to another topic, only while it's open, and only to one that exists and isn't archived.
 - Nobody asks, answers, comments or passes from another's account, or changes another's limit.
 - Nobody leaves more than 100 comments on a question.
-- Each new question takes one of its asker's *uses*. Nobody has more than 20 that count, and each counts for 24 hours by the server's clock.
+- Each new question, and each move, takes one of its asker's *uses*. Nobody has more than 20 that count, and each counts for 24 hours by the server's clock.
 - Only curators and admins change the topics.
 - Only curators and admins take something down. That replaces its saved words with the notice, withdraws it if it's an open question, and changes nothing else about it. It never changes again, and an answer that's taken down can't then be accepted.
 
@@ -55,6 +56,7 @@ No mutation or job can break these rules, even one that's added later. They're i
 
 **That things do happen**
 - A question is accepted under any topic that isn't archived, if its asker has a use left. It's only sent on if they have one, and that takes it too. When it's asked or sent on, it goes to three more people, or else to everyone who could take it.
+- An asker's move of their open question is accepted to any other topic that isn't archived, if they have a use left. It's then under that topic, and goes to three more people, or else to everyone who could take it. Its holders and their deadlines stay, as do its wording, answers, comments and the time that it was asked. Nobody's count of accepted answers changes, on any topic.
 - A holder's pass is accepted until their time is up, and refused from then on. At that same moment the question leaves the list of what they hold. Passing or answering takes it out of their inbox.
 - Accepting credits the author whom the asker chose, for the answer as they read it.
 - The table of who may do what to a question allows just what NOTES.md does (src/access.stet), and so does the check that the routes call. That each route calls it is only tested.
@@ -76,7 +78,8 @@ No mutation or job can break these rules, even one that's added later. They're i
 - When a question goes out by itself: after passes, running out, going away, a disabling or a day, or once someone has room or is back. src/model.tests compares every inbox and open question's spread with a plain model, over days in which people also join, switch topics off and are disabled, and the server restarts or is off.
 - That a question whose time is up is then taken out, which is when its asker sees "No reply" and its place is freed. That's usually at once, and within seconds behind a backlog. That the earliest handed moves on first, that it stops short of a seventh circle, and that those held at an upgrade get their 96 hours (src/deadlines.tests, src/upgrade.tests).
 - That going away and "I'm back" take effect, which days can be chosen, when such a day starts in the person's zone, and that they're back then (src/away.tests).
-- That nothing but asking and sending on takes a use, which that model also checks, and what someone is told when they have none left.
+- That nothing but asking, sending on and moving takes a use, which that model also checks, and what someone is told when they have none left.
+- That a moved question's circles carry on from where they were, that lists show it under its new topic alone, and that a refused move changes nothing and takes no use (src/moving.tests, and that model).
 - That among people who have never been asked, the oldest account goes first.
 - That the asker is shown everyone whom their question has reached, each in the right circle.
 - That someone whose account is disabled is marked so, and that someone who is only invited is handed nothing.
