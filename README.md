@@ -28,45 +28,64 @@ These commands check it and build it:
     stet release        # writes a release of the server, with the page in it, to out/
 
 ## What's proved
-No mutation or job can break these rules, even one that's added later. They're in src/rules.stet, and are also checked on every save.
-- A question never goes to its asker, to someone who has switched its topic off, or to someone who is away or marked as disabled.
-- A question is never handed to someone who has already answered it.
-- A question never returns to someone who passed on it, or to any other inbox that it has left.
-- Whoever is handed a question is then within their limit.
-- No single change puts questions in more than 63 inbox places. That what's left over goes out afterward is only tested.
+A question's *holders* are the people who have it in their inbox, and a *circle* is one group that it went to. A *change* is one save, whether a person or the clock caused it.
+
+### Rules that no change can break
+These hold for features that are added later too. They're in src/rules.stet, and are also checked on every save.
+
+**Handing out questions**
+- A question never goes to its asker, or to someone who has already answered it, has switched its topic off, is away or is marked as disabled.
+- A question never returns to someone who passed on it, or to anyone else who has had it.
+- Nobody is handed more than their limit.
 - Whoever is handed a question goes to the back of the line, and nothing else moves anyone in it.
-- A holder keeps a question until they answer or pass, their time is up, they become away or are disabled, or it closes. Their time is 96 hours from being handed it, and never changes. One from an earlier release can only be given 96 hours from that moment.
-- Becoming away empties an inbox. Nobody else sets, changes or ends someone's time away, except that it may end once its saved time has come, and may begin with no end day when a question runs out on them.
-- A question only stops once nobody holds it, after at least six circles, and not if it's waiting or has been answered since it last went out.
-- A question keeps the time that it was asked, and only a new answer marks it as no longer spreading.
+- One change fills at most 63 places in inboxes.
+
+**Holding a question**
+- A holder keeps a question until they answer or pass, their time is up, they become away or are disabled, or it closes.
+- Their time is 96 hours from being handed it, and never changes. For a question that an earlier release handed out, it's 96 hours from when its clock is started.
+- Becoming away or being disabled empties an inbox. Only an admin marks someone as disabled or enabled.
+- No other person sets, changes or ends someone's time away. The app may end it once its saved time has come, and may only begin it when a question runs out on them.
 - Someone who is recorded as having answered a question has an answer to it.
-- Only an admin marks someone as disabled or enabled, and disabling them empties their inbox.
-- A solved or withdrawn question is in nobody's inbox, and its wording and answers don't change unless they're taken down.
-- Only the asker rewords a question or accepts an answer, and the credit goes to someone who answered it. Nobody answers their own question.
-- Only its asker moves a question to another topic, only while it's open, and only to one that exists and isn't archived.
+
+**A question's life**
+- A question keeps the time that it was asked, and only a new answer marks it as answered.
+- The app only gives up on a question that nobody holds, that has six or more circles on record, and that isn't marked as waiting or answered.
+- A solved or withdrawn question is in nobody's inbox. Its wording and answers don't change, unless they're taken down.
+
+**Who may do what**
 - Nobody asks, answers, comments or passes from another's account, or changes another's limit.
+- Only the asker rewords a question or accepts an answer. The credit goes to someone who answered it, and nobody answers their own question.
+- Only the asker moves a question, only while it's open, and only to a topic that exists and isn't archived.
+- Asking or moving a question takes one of the asker's 20 *uses*. Each comes back 24 hours later, by the server's clock.
 - Nobody leaves more than 100 comments on a question.
-- Each new question, and each move, takes one of its asker's *uses*. Nobody has more than 20 that count, and each counts for 24 hours by the server's clock.
-- Only curators and admins change the topics.
-- Only curators and admins take something down. That replaces its saved words with the notice, withdraws it if it's an open question, and changes nothing else about it. It never changes again, and an answer that's taken down can't then be accepted.
+- Only curators and admins change the topics, or take a post down.
+- Taking a post down replaces its saved words with a notice for good. An open question is also withdrawn, and nothing else about the post changes. An answer that's taken down can't then be accepted.
 
-**Who is chosen**
-- After any change, nobody who could still take a question had a better right to it than someone who was just handed it. A better right is more accepted answers on its topic or, between equals, having been asked less recently (src/fairness.stet). This one isn't checked on a save.
-- That rule can't judge someone who filled up later in the same change. For src/routing.stet, it's also proved that each single pick is the best at that moment (src/choosing.stet).
+### Who is chosen
+- Each person who is picked is the best available at that moment. The best has the most accepted answers on the topic and, between equals, was asked less recently (src/choosing.stet).
+- A feature that's added later is held to a little less. After any change, nobody who could still take a question had a better right to it than someone who was just handed it (src/fairness.stet).
 
-**That things do happen**
-- A question is accepted under any topic that isn't archived, if its asker has a use left. It's only sent on if they have one, and that takes it too. When it's asked or sent on, it goes to three more people, or else to everyone who could take it.
-- An asker's move of their open question is accepted to any other topic that isn't archived, if they have a use left. It's then under that topic, and goes to three more people, or else to everyone who could take it. Its holders and their deadlines stay, as do its wording, answers, comments and the time that it was asked. Nobody's count of accepted answers changes, on any topic.
-- A holder's pass is accepted until their time is up, and refused from then on. At that same moment the question leaves the list of what they hold. Passing or answering takes it out of their inbox.
-- Accepting credits the author whom the asker chose, for the answer as they read it.
-- The table of who may do what to a question allows just what NOTES.md does (src/access.stet), and so does the check that the routes call. That each route calls it is only tested.
+### What each action does
+- **Asking** succeeds under any topic that isn't archived, if the asker has a use left.
+- **Moving** their open question to another such topic succeeds too, if they have a use left. It's then under that topic. It keeps its holders and their deadlines, its wording, answers and comments, and the time that it was asked. Nobody's count of accepted answers changes.
+- **Sending on** needs a use, and takes it.
+- After any of those three, the question goes to three more people, or else to everyone who could take it.
+- **Passing** succeeds until the holder's time is up. From that moment it's refused, and the question is no longer listed in their inbox.
+- **Passing or answering** takes the question out of that person's inbox.
+- **Accepting** credits the author whom the asker chose, for the answer as they read it.
 
-**Who sees what**
-- No query's reply or refusal depends on who else has had a question, passed on it, not replied or left it by being away, unless the user asked that question (src/privacy.stet). That covers the notes, everyone's turn and who else is away now too. A query that's added later isn't covered until it's listed there. Nor is the admins' list of people, the order of someone's own inbox, or how many circles a question has reached and whether it's waiting or has stopped.
-- Of the spread of a user's own question, it's proved only that everyone in it was handed that question, and is shown with what they did.
+### Who sees what
+- Only its asker can tell who else has had a question, and who passed, didn't reply or left it by being away. Nor can anyone look up whose turn is next, or who else is away. This is proved for what the page can look up today (src/privacy.stet), and a new lookup has to be added there. It leaves out the admins' list of people, the order of one's own inbox, how many circles a question has reached, and whether it's waiting or has stopped.
 - A note that's left with a pass can only be opened for the asker.
+- Everyone who is shown in a question's spread was handed that question, and is shown with what they did.
+- The check on who may do what to a question gives the right answer (src/access.stet). For one, it lets only the asker, curators and admins read a withdrawn question. That each request goes through this check is only tested.
 
-**Where all the proofs stop.** They take Stet's store on trust, including that it makes one change at a time. That's what carries them over to two people who ask at once. They trust its sign-in to say who is calling, and src/roles.stet for each role's rank. They say nothing of a call that panics, which saves nothing, or of the page. The rules are about changes, so they don't vouch for rows that an earlier release saved.
+### Where the proofs stop
+- **They go by what's on record.** That the record is right is only tested for a question's count of circles, its mark as waiting or answered, and a person's mark as disabled. So it's only tested that an answer stops a question from spreading, and that the app doesn't give up on one too soon.
+- **Only asking, moving and passing are proved to succeed when they should.** That any other action isn't wrongly refused is only tested, as is that a new question is saved with the topic and words that were given.
+- **They say nothing of the page,** or of the counts in a topic's list of experts, which are added up apart from those that choose helpers.
+- They trust Stet's store, including that it makes one change at a time. That's why they hold when two people ask at once. They also trust Stet's sign-in to say who is calling, and src/roles.stet to rank the roles.
+- They don't cover a request that crashes, which saves nothing, or data that an earlier release saved.
 
 ## What's checked as it runs
 - That only an admin sets someone else's name is checked on every save, and isn't proved.
@@ -75,7 +94,7 @@ No mutation or job can break these rules, even one that's added later. They're i
 - A new release checks all the saved rows, and doesn't start if an "answered" has no answer, or someone's turn is later than the latest handoff.
 
 ## What's only tested
-- When a question goes out by itself: after passes, running out, going away, a disabling or a day, or once someone has room or is back. src/model.tests compares every inbox and open question's spread with a plain model, over days in which people also join, switch topics off and are disabled, and the server restarts or is off.
+- When a question goes out by itself: after passes, running out, going away, a disabling or a day, or once someone has room or is back, including what one change leaves over. src/model.tests compares every inbox and open question's spread with a plain model, over days in which people also join, switch topics off and are disabled, and the server restarts or is off.
 - That a question whose time is up is then taken out, which is when its asker sees "No reply" and its place is freed. That's usually at once, and within seconds behind a backlog. That the earliest handed moves on first, that it stops short of a seventh circle, and that those held at an upgrade get their 96 hours (src/deadlines.tests, src/upgrade.tests).
 - That going away and "I'm back" take effect, which days can be chosen, when such a day starts in the person's zone, and that they're back then (src/away.tests).
 - That nothing but asking, sending on and moving takes a use, which that model also checks, and what someone is told when they have none left.
