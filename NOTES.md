@@ -1,7 +1,7 @@
 # Notes
 
 ## Open questions
-1. **Should a moved question go back to an expert on its new topic who has already had it, or answered it?** A move goes to those "whom a new question of theirs on that topic would go to", and a new one could go to them. But rule 2 forbids that, and the ticket doesn't name it. So for now they're skipped, even if they passed only because the topic was wrong, and the next best take their places. They can still answer from the board.
+None.
 
 ## Rules that always hold
 1. A question never goes to the person who asked it.
@@ -25,6 +25,7 @@
 19. Only its asker moves a question to another topic, and only while it's open.
 20. A move never changes anyone's count of accepted answers.
 21. A refused move changes nothing, and takes no use.
+22. A moved question never goes back to anyone who has had or answered it, even its new topic's best expert. The next best take their places.
 
 Who may see and do what:
 
