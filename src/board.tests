@@ -3,6 +3,7 @@ import server/scenarios
 import ./company { Company, asks, new_topic, seen_question }
 import ./main { play }
 import ./questions
+import ./rows/question { Wording }
 
 fn titles(tab: BrowserTab) -> List<Text> { tab.texts(css(".question-link")) }
 
@@ -48,6 +49,61 @@ test "a search needs every word, in a question or its answers, in any case"
       tab.type("Search", typed)
       expect titles(tab).size == count
     }
+  })
+}
+
+fn search_for(tab: BrowserTab, typed: Str) -> List<Text> {
+  tab.type("Search", typed)
+  titles(tab)
+}
+
+test "a search finds a question though its words have punctuation next to them"
+    with scenarios, test_tabs {
+  play(() => {
+    firm = Company("ann bo")
+    wording = Wording {
+      title: "How do I reset my VPN token?",
+      details: "It shows error 809 on login",
+    }
+
+    _ = firm.of("ann").send(Server.questions.ask(firm.travel, wording))
+    tab = firm.of("bo").open_tab("/questions")
+    for typed in [
+      "How do I reset my VPN?",
+      "error 809, login",
+      "error 809.",
+      "\"error 809\"",
+      "“error 809”",
+      "(VPN)",
+      "VPN？",
+      "VPN - token",
+    ] {
+      expect search_for(tab, typed) == [wording.title]
+    }
+
+    for typed in ["error 810.", "VPN, printer"] { expect search_for(tab, typed).is_empty() }
+  })
+}
+
+test "other marks count in a search, and one with only punctuation lists everything"
+    with scenarios, test_tabs {
+  play(() => {
+    firm = Company("ann")
+    asked: List<Text> = [
+      "Who knows C++?",
+      "Who knows C#?",
+      "Is the internet down at 10.0.0.1?",
+      "Who wrote the .NET tool?",
+      "Is 10.0.1.0 free?",
+    ]
+
+    for title in asked { _ = firm.ask("ann", title) }
+    tab = firm.of("ann").open_tab("/questions")
+    for i, typed in ["C++,", "\"C#\"", "10.0.0.1.", "(.NET)"] {
+      expect search_for(tab, typed) == [asked[i]]
+    }
+
+    expect search_for(tab, "???") == asked.reversed()
   })
 }
 
