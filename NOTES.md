@@ -26,6 +26,7 @@ None.
 20. A move never changes anyone's count of accepted answers.
 21. A refused move changes nothing, and takes no use.
 22. A moved question never goes back to anyone who has had or answered it, even its new topic's best expert. The next best take their places.
+23. A sentence's punctuation round the words of a search never hides a question that those words would find.
 
 Who may see and do what:
 
@@ -83,5 +84,7 @@ Who may see and do what:
 - Disabling someone empties their inbox, and those questions move on as if they had passed. The questions that they asked stay open until a curator withdraws them, and they stay in the lists of experts.
 - Unless they've turned emails off, people are mailed when they're handed a question, once when it has 24 hours left, when they're marked as away after two misses, when theirs is answered or stops, and when someone else comments on their answer or under their question. An email that's out of date before it's sent is dropped.
 - A search finds the questions that have every word of it, in their own text or their answers. It uses only the first 200 bytes that were typed. The notice on what's taken down matches no search or suggestion.
+- A search ignores quotes and brackets at either end of a word, and . , ; : ! ? at its end, in any script. Those include backticks, < >, … and a leading ¿ or ¡. A word that's only such marks, or dashes, is ignored, and a search with nothing else is like a blank one. Other marks count, as in `C++`, `.NET` and `10.0.0.1`.
+- The wide marks of Chinese and Japanese, such as ，、 and 「」, separate a search's words as a space does. Suggestions ignore all of these marks too.
 - People choose their own names and can change them. Two may have the same name.
 - The server's log may have the ids of who changed what, including who passed on which question, and who went away or came back.

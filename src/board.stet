@@ -1,6 +1,8 @@
 // Browsing and searching everyone's questions.
 import text_search
+import unicode
 import server/backend { User }
+import ../share/marks
 import ./access
 import ./rows/question { Question, Wording }
 import ./state { State }
@@ -19,8 +21,7 @@ const max_search_bytes = 200
 
 // Gives the newest questions first.
 export query list(user: User, db: State, filter: Filter, before: Text?) -> BoardPage {
-  folded = text_search.fold(filter.search.first_bytes(max_search_bytes))
-  words = folded.words().list()
+  words = search_words(filter.search.first_bytes(max_search_bytes))
   page = db.questions.all().reversed().page(before else "", page_size, (id, question) => {
     is_wanted = is_on_shelf(user, question, filter.shelf)
       and (filter.topic_id.is_empty() or question.topic_id == filter.topic_id)
@@ -29,6 +30,25 @@ export query list(user: User, db: State, filter: Filter, before: Text?) -> Board
   })
 
   BoardPage { questions: page.items, next: page.next }
+}
+
+// Gives the words that were typed, folded, and without the punctuation of a sentence round them.
+fn search_words(typed: Str) -> List<Text> {
+  var found = List<Text>()
+  for word in unicode.split_where(typed, separates_words) {
+    folded = text_search.fold(word)
+    (_, rest) = unicode.split_prefix_where(folded, marks.may_come_before_a_word)
+    (bare, _) = unicode.split_suffix_where(rest, marks.may_come_after_a_word)
+    if not bare.chars.all(marks.is_dash) { found.push(bare) }
+  }
+
+  found
+}
+
+// Chinese and Japanese put no space beside their wide marks. A wide point may be part of a number.
+fn separates_words(letter: Char) -> Bool {
+  is_wide = unicode.char_width(letter) == 2
+  letter.is_space() or (is_wide and letter != '．' and marks.may_come_after_a_word(letter))
 }
 
 fn is_on_shelf(user: User, question: Question, shelf: Shelf) -> Bool {
@@ -43,7 +63,7 @@ fn is_on_shelf(user: User, question: Question, shelf: Shelf) -> Bool {
 }
 
 // Each word has to be somewhere in the question or its answers, leaving out what's taken down.
-fn has_words(db: State, id: Str, question: Question, words: [Str]) -> Bool {
+fn has_words(db: State, id: Str, question: Question, words: [Text]) -> Bool {
   if words.is_empty() { return true }
   Wording { title, details } = question.wording
   var thread = if question.is_taken_down { "" } else { "{title}\n{details}" }

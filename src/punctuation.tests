@@ -55,6 +55,7 @@ table Ending | text: Str {
   wide       | "？"
   japanese   | "。"
   arabic     | "\u{61f}"
+  hebrew     | "?\u{200f}"
   urdu       | "\u{6d4}"
   hindi      | "\u{964}"
   greek      | "\u{37e}"

@@ -1,6 +1,7 @@
 // Finds solved questions like the one that's being typed, so that an expert needn't be asked again.
 import text_search
 import server/backend { User }
+import ../share/marks
 import ./rows/question { Title }
 import ./state { State }
 import ./summaries { Summary }
@@ -33,7 +34,11 @@ export query solved(_: User, db: State, title: Title) -> List<Summary> {
 fn words_in(title: Str) -> List<Text> {
   var spaced = ""
   for letter in text_search.fold(title).chars {
-    is_punctuation = letter is ' '..='~' and letter is not 'a'..='z' | '0'..='9'
+    is_punctuation = match letter {
+      ' '..='~' => letter is not 'a'..='z' | '0'..='9'
+      else => marks.may_come_after_a_word(letter) or marks.is_dash(letter)
+    }
+
     spaced.push_char(if is_punctuation { ' ' } else { letter })
   }
 

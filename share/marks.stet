@@ -1,0 +1,36 @@
+// The marks that a sentence puts round its words, in any script.
+import unicode
+
+// These are . , ; : ! ? and their like. Unicode's list lacks ellipses and three Armenian marks.
+const stops = Set.of(having("Terminal_Punctuation") + ['…', '‥', '\u{55c}', '\u{55d}', '\u{55e}'])
+
+// People also quote with backticks, and in Hebrew with these two.
+const quotes = Set.of(having("Quotation_Mark") + ['`', '\u{5f3}', '\u{5f4}'])
+
+const brackets =
+  Set.of(having("Open_Punctuation") + having("Close_Punctuation") + ['<', '>', '＜', '＞'])
+
+const dashes = Set.of(having("Dash"))
+
+pub fn is_stop(letter: Char) -> Bool { stops.has(letter) }
+
+pub fn is_dash(letter: Char) -> Bool { dashes.has(letter) }
+
+// Any quote or bracket may, since languages differ on which way they face.
+pub fn may_come_before_a_word(letter: Char) -> Bool {
+  quotes.has(letter) or brackets.has(letter) or letter is '¿' | '¡'
+}
+
+pub fn may_come_after_a_word(letter: Char) -> Bool {
+  may_come_before_a_word(letter) or is_stop(letter)
+}
+
+fn having(property: Str) -> List<Char> {
+  var found = List<Char>()
+  ranges = unicode.property_ranges(property) else panic("Unicode has no such property")
+  for range in ranges.chunks(2) {
+    for code in range[0]..=range[1] { found.push(Char.of(u32(code)) else panic("a surrogate")) }
+  }
+
+  found
+}
