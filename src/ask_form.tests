@@ -1,0 +1,76 @@
+// What the Ask form keeps of someone's typing, and for whom.
+import test_tabs { BrowserTab, css, role, wait }
+import server/scenarios
+import ./account { sign_in_by_form }
+import ./board { Filter }
+import ./company { Company, new_topic }
+import ./main { play }
+import ./questions
+
+// A question's topic, title and details.
+type Fields = (Text, Text, Text)
+
+const blank: Fields = ("", "", "")
+
+fn fields(tab: BrowserTab) -> Fields {
+  (tab.value("Topic"), tab.value("Your question"), tab.value("Details"))
+}
+
+fn pick_topic(tab: BrowserTab, name: Str) {
+  tab.type("Topic", name.first_bytes(3))
+  tab.click(css("[role=option]", text: name))
+}
+
+// Gives the newest first.
+fn Company.asked_by(self, name: Str) -> List<Fields> {
+  @of(name).send(Server.board.list(Filter { shelf: :mine }, none)).questions.map(summary => {
+    details = copy @of(name).send(Server.questions.get(summary.id)).wording.details
+    (summary.topic, Text(summary.title), Text(details))
+  })
+}
+
+test "the form is as it was left after reading a suggestion or a reload, and blank once it's sent"
+    with scenarios, test_tabs {
+  play(() => {
+    firm = Company("ann bo cy")
+    _ = firm.solved_by("cy", asker: "ann", title: "Night trains to Rome?")
+    typed: Fields = ("Travel", "Trains to Rome", "I tried the portal.")
+    tab = firm.of("bo").open_tab("/")
+    tab.click("Ask")
+    pick_topic(tab, "Travel")
+    tab.type("Your question", typed.1)
+    tab.type("Details", typed.2)
+    wait(1s)
+    tab.click("Night trains to Rome?")
+    for come_back in ["Back", "reload"] {
+      if come_back == "Back" { tab.back() } else { tab.reload() }
+      wait(1s)
+      expect fields(tab) == typed and tab.texts(role(:alert)).join("") == ""
+      expect tab.is_visible("Night trains to Rome?")
+    }
+
+    tab.click("Send it out")
+    expect firm.asked_by("bo") == [typed]
+    tab.click("Ask")
+    expect fields(tab) == blank
+  })
+}
+
+test "a topic that was changed from Ask about this outlasts a reload, but not a sign-out"
+    with scenarios, test_tabs {
+  play(() => {
+    firm = Company("bo cy")
+    tab = firm.of("bo").open_tab("/topics/{new_topic("Payroll")}")
+    tab.click("Ask about this")
+    expect fields(tab) == ("Payroll", "", "")
+    pick_topic(tab, "Travel")
+    tab.type("Your question", "Trains to Rome")
+    tab.reload()
+    expect fields(tab) == ("Travel", "Trains to Rome", "")
+
+    tab.click("Sign out")
+    sign_in_by_form(tab, "cy", "a-password")
+    tab.click("Ask")
+    expect fields(tab) == blank and not tab.screen().contains("Rome")
+  })
+}
