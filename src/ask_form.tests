@@ -1,5 +1,5 @@
 // What the Ask form keeps of someone's typing, and for whom.
-import test_tabs { BrowserTab, css, role, wait }
+import test_tabs { BrowserTab, TabStorageArea, css, role, wait }
 import server/scenarios
 import ./account { sign_in_by_form }
 import ./board { Filter }
@@ -72,5 +72,99 @@ test "a topic that was changed from Ask about this outlasts a reload, but not a 
     sign_in_by_form(tab, "cy", "a-password")
     tab.click("Ask")
     expect fields(tab) == blank and not tab.screen().contains("Rome")
+  })
+}
+
+table TopicName | text: Str {
+  travel        | "Travel"
+  payroll       | "Payroll"
+}
+
+table Writing | text: Str {
+  nothing     | ""
+  suggesting  | "Trains to Rome"
+  unusual     | " «Zürich» & \"Rome\" 😀"
+}
+
+type Step =
+  | pick(TopicName)
+  | type_topic(TopicName)
+  | type_title(Writing)
+  | type_details(Writing)
+  | leave_and_go_back
+  | reload
+  | send
+  | let_someone_else_in
+
+// `about` is the topic whose "Ask about this" they press, if they don't just press Ask.
+fn open_form(tab: BrowserTab, about: TopicName?) -> Fields {
+  topic = about else {
+    tab.click("Ask")
+    return blank
+  }
+
+  tab.click("Topics")
+  tab.click(css("a", text: topic.text))
+  tab.click("Ask about this")
+  (topic.text, "", "")
+}
+
+test "the form has just what its user has entered since they last sent it" (
+  about: TopicName?,
+  steps: [Step; 12],
+) with scenarios, test_tabs {
+  set_time_limit(5m)
+  play(() => {
+    (firm, _) = (Company("ann bo cy"), new_topic("Payroll"))
+    _ = firm.solved_by("cy", asker: "ann", title: "Night trains to Rome?")
+    var name = "bo"
+    tab = firm.of(name).open_tab("/")
+    var entered = open_form(tab, about)
+    for step in steps {
+      match step {
+        :pick(topic) => {
+          pick_topic(tab, topic.text)
+          entered.0 = topic.text
+        }
+        :type_topic(topic) => {
+          tab.type("Topic", topic.text)
+          entered.0 = topic.text
+        }
+        :type_title(writing) => {
+          tab.type("Your question", writing.text)
+          entered.1 = writing.text
+        }
+        :type_details(writing) => {
+          tab.type("Details", writing.text)
+          entered.2 = writing.text
+        }
+        :leave_and_go_back => {
+          wait(1s)
+          tab.click(if entered.1.contains("Rome") { "Night trains to Rome?" } else { "Questions" })
+          tab.back()
+        }
+        :reload => tab.reload()
+        :send => {
+          if entered.0.is_empty() or entered.1.is_empty() { continue }
+          before = firm.asked_by(name)
+          tab.click("Send it out")
+          expect firm.asked_by(name) == [entered] + before
+          entered = open_form(tab, about)
+        }
+        :let_someone_else_in => {
+          name = if name == "bo" { "cy" } else { "bo" }
+          tab.click("Sign out")
+          sign_in_by_form(tab, name, "a-password")
+          entered = open_form(tab, about)
+          for area in [TabStorageArea.local, :session, :device, :tab, :unsent] {
+            for key in tab.stored_keys(area) {
+              expect tab.stored(area, key) is some(text) and not text.contains("Rome")
+            }
+          }
+        }
+      }
+
+      expect fields(tab) == entered and tab.texts(role(:alert)).join("") == ""
+    }
   })
 }
