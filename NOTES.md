@@ -83,6 +83,8 @@ Who may see and do what:
 - An archived topic takes no new or moved questions. Its open ones carry on, and can be moved out. No two topics have the same name, whatever their capitals.
 - Disabling someone empties their inbox, and those questions move on as if they had passed. The questions that they asked stay open until a curator withdraws them, and they stay in the lists of experts.
 - Unless they've turned emails off, people are mailed when they're handed a question, once when it has 24 hours left, when they're marked as away after two misses, when theirs is answered or stops, and when someone else comments on their answer or under their question. An email that's out of date before it's sent is dropped.
+- The Ask form keeps its topic, question and details through Back and a reload, until the question is sent or they're discarded. If it's opened by another way than it was begun, such as Ask after "Ask about this", it offers them under "Continue here".
+- Unsent typing is kept in the browser for that account alone. It's erased at a sign-out, when someone else signs in, or when the app is opened after the session has ended.
 - A search finds the questions that have every word of it, in their own text or their answers. It uses only the first 200 bytes that were typed. The notice on what's taken down matches no search or suggestion.
 - A search ignores quotes and brackets at either end of a word, and . , ; : ! ? at its end, in any script. Those include backticks, < >, … and a leading ¿ or ¡. A word that's only such marks, or dashes, is ignored, and a search with nothing else is like a blank one. Other marks count, as in `C++`, `.NET` and `10.0.0.1`.
 - The wide marks of Chinese and Japanese, such as ，、 and 「」, separate a search's words as a space does. Suggestions ignore all of these marks too.

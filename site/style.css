@@ -28,5 +28,6 @@ aside hgroup p { font-size: .875rem }
 article > *, article p { margin-block: 0 }
 .taken-down { font-style: italic }
 textarea.roomy { min-height: 8rem }
+.draft > button + button { margin-inline-start: .5rem }
 .person { display: flex; align-items: center; gap: .5rem; min-width: 0 }
 .person > :last-child { overflow: hidden; text-overflow: ellipsis; white-space: nowrap }

@@ -1,11 +1,14 @@
 // What the Ask form keeps of someone's typing, and for whom.
+import calls { Edit }
 import test_tabs { BrowserTab, TabStorageArea, css, role, wait }
 import server/scenarios
-import ./account { sign_in_by_form }
+import ./account { sign_in_by_form, signed_in }
 import ./board { Filter }
 import ./company { Company, new_topic }
 import ./main { play }
 import ./questions
+import ./rows/topic { Label }
+import ./topics
 
 // A question's topic, title and details.
 type Fields = (Text, Text, Text)
@@ -14,6 +17,12 @@ const blank: Fields = ("", "", "")
 
 fn fields(tab: BrowserTab) -> Fields {
   (tab.value("Topic"), tab.value("Your question"), tab.value("Details"))
+}
+
+// This leaves out the form's own line about what it has put back, which offers to discard it.
+fn warnings(tab: BrowserTab) -> List<Text> {
+  tab.texts(role(:alert))
+    .filter(text => text is not "" | "You typed this earlier, and it hasn't been saved.")
 }
 
 fn pick_topic(tab: BrowserTab, name: Str) {
@@ -45,7 +54,7 @@ test "the form is as it was left after reading a suggestion or a reload, and bla
     for come_back in ["Back", "reload"] {
       if come_back == "Back" { tab.back() } else { tab.reload() }
       wait(1s)
-      expect fields(tab) == typed and tab.texts(role(:alert)).join("") == ""
+      expect fields(tab) == typed and warnings(tab).is_empty()
       expect tab.is_visible("Night trains to Rome?")
     }
 
@@ -66,12 +75,66 @@ test "a topic that was changed from Ask about this outlasts a reload, but not a 
     pick_topic(tab, "Travel")
     tab.type("Your question", "Trains to Rome")
     tab.reload()
-    expect fields(tab) == ("Travel", "Trains to Rome", "")
+    expect fields(tab) == ("Travel", "Trains to Rome", "") and on_device(tab).contains("Rome")
 
     tab.click("Sign out")
     sign_in_by_form(tab, "cy", "a-password")
     tab.click("Ask")
-    expect fields(tab) == blank and not tab.screen().contains("Rome")
+    expect fields(tab) == blank and not (tab.screen() + on_device(tab)).contains("Rome")
+  })
+}
+
+test "a question that was begun from Ask about this can be continued from Ask"
+    with scenarios, test_tabs {
+  play(() => {
+    firm = Company("bo")
+    tab = firm.of("bo").open_tab("/ask?topic={firm.travel}")
+    tab.type("Your question", "Trains to Rome")
+    tab.click("Inbox")
+    tab.click("Ask")
+    tab.click("Continue here")
+    expect fields(tab) == ("Travel", "Trains to Rome", "")
+    tab.click("Discard")
+    tab.click("Discard them all")
+    tab.reload()
+    expect fields(tab) == blank
+  })
+}
+
+test "the words outlast their topic being renamed or archived" with scenarios, test_tabs {
+  play(() => {
+    (firm, payroll, admin) = (Company("bo"), new_topic("Payroll"), signed_in("admin"))
+    tab = firm.of("bo").open_tab("/ask?topic={payroll}")
+    tab.type("Your question", "Payday?")
+    renaming = Edit.of(Label { name: "Payroll", about: "" }, Label { name: "Wages", about: "" })
+    _ = admin.send(Server.topics.relabel(payroll, renaming))
+    tab.reload()
+    expect fields(tab) == ("Wages", "Payday?", "")
+
+    admin.send(Server.topics.set_archived(payroll, true))
+    wait(3s)
+    tab.click("Send it out")
+    expect tab.texts(css(".field-error")) == ["That topic has been archived. Choose another."]
+    expect fields(tab) == ("Wages", "Payday?", "")
+
+    // With no topic left the form goes, and the words can still be copied.
+    admin.send(Server.topics.set_archived(firm.travel, true))
+    wait(3s)
+    expect tab.count(css("form")) == 0 and tab.is_visible("Payday?")
+  })
+}
+
+test "a question whose reply was lost isn't put back, to be asked twice" with scenarios, test_tabs {
+  play(() => {
+    firm = Company("bo")
+    tab = firm.of("bo").open_tab("/ask?topic={firm.travel}")
+    tab.type("Your question", "Trains to Rome")
+    tab.set_network(:lost_reply(1))
+    tab.click("Send it out")
+    tab.reload()
+    wait(1m)
+    expect fields(tab) == ("Travel", "", "")
+    expect firm.asked_by("bo") == [("Travel", "Trains to Rome", "")]
   })
 }
 
@@ -109,6 +172,15 @@ fn open_form(tab: BrowserTab, about: TopicName?) -> Fields {
   (topic.text, "", "")
 }
 
+fn on_device(tab: BrowserTab) -> Text {
+  var found = ""
+  for area in [TabStorageArea.local, :session, :device, :tab, :unsent] {
+    for key in tab.stored_keys(area) { found.add(tab.stored(area, key) else "") }
+  }
+
+  found
+}
+
 test "the form has just what its user has entered since they last sent it" (
   about: TopicName?,
   steps: [Step; 12],
@@ -117,10 +189,12 @@ test "the form has just what its user has entered since they last sent it" (
   play(() => {
     (firm, _) = (Company("ann bo cy"), new_topic("Payroll"))
     _ = firm.solved_by("cy", asker: "ann", title: "Night trains to Rome?")
-    var name = "bo"
+    var name = "bo", has_left_unsent = Set<Text>()
     tab = firm.of(name).open_tab("/")
     var entered = open_form(tab, about)
     for step in steps {
+      // A click that closes the list of topics would move this test to Chromium, which is slow.
+      if step is not :reload { tab.focus("Details") }
       match step {
         :pick(topic) => {
           pick_topic(tab, topic.text)
@@ -152,19 +226,21 @@ test "the form has just what its user has entered since they last sent it" (
           entered = open_form(tab, about)
         }
         :let_someone_else_in => {
+          if entered != (about?.text else "", "", "") { _ = has_left_unsent.add(name) }
           name = if name == "bo" { "cy" } else { "bo" }
           tab.click("Sign out")
           sign_in_by_form(tab, name, "a-password")
-          entered = open_form(tab, about)
-          for area in [TabStorageArea.local, :session, :device, :tab, :unsent] {
-            for key in tab.stored_keys(area) {
-              expect tab.stored(area, key) is some(text) and not text.contains("Rome")
-            }
+          if has_left_unsent.swap_remove(name) {
+            expect tab.has_text(role(:alert), "Your last change may not have been saved")
+            tab.click("Dismiss")
           }
+
+          entered = open_form(tab, about)
+          expect not on_device(tab).contains("Rome")
         }
       }
 
-      expect fields(tab) == entered and tab.texts(role(:alert)).join("") == ""
+      expect fields(tab) == entered and warnings(tab).is_empty()
     }
   })
 }

@@ -16,8 +16,8 @@ import ./sign_in { SignInForm }
 import ./topic_screen
 import ./topics_screen
 
-// The page's settings, which an ordinary app leaves as they are.
-const config = site.Config {}
+// Colleagues may share a browser, so an unsent question doesn't stay on it after a sign-out.
+const config = site.Config { erase_unsent_at_sign_out: true }
 
 // This takes a screen's place if there's no such address, or if a query that the screen awaits is
 // refused.

@@ -1,7 +1,9 @@
 // The form for a new question.
+import drafts
+import editing { Draft }
 import router
 import ../../src/questions
-import ../../src/rows/question { Title }
+import ../../src/rows/question { Title, Wording }
 import ../../src/similar
 import ../../src/summaries { Summary }
 import ../../src/topics { TopicChoice }
@@ -9,11 +11,10 @@ import ./layout { Shell }
 import ./over_the_limit { with_local_time }
 import ./prose { writing_hint }
 import ./question_parts { Byline, QuestionLink }
-import ./topic_field { TopicField }
+import ./topic_field { TopicField, chosen_topic }
 
 view AskScreen(topic: Text = "") at "/ask" in Shell {
   live listed = await Server.topics.choices()
-  live offered = @listed.filter(it => not it.is_archived)
   var suggested: List<Summary> = []
 
   action suggest(typed: Text) {
@@ -34,39 +35,65 @@ view AskScreen(topic: Text = "") at "/ask" in Shell {
       <p>"It goes to the few colleagues who have the most accepted answers on its topic."</p>
     </hgroup>
   </header>
-  if @offered.is_empty() {
+  if @listed.all(it => it.is_archived) {
     <p class="empty">"A curator has to add a topic before anyone can ask."</p>
   } else {
     <div class="with-aside">
-      <AskForm offered={@offered} topic_id={topic} on.title={suggest(value)}/>
+      <AskForm listed={@listed} topic_id={topic} on.title={suggest(value)}/>
       if @suggested.is_empty() { <WhatHappens/> } else { <AlreadySolved suggested={@suggested}/> }
     </div>
   }
 }
 
-view AskForm(offered: List<TopicChoice>, topic_id: Str, on.title: Text) {
+data NewQuestion { topic_id: Text?, wording: Wording }
+
+view AskForm(listed: List<TopicChoice>, topic_id: Str, on.title: Text) {
+  var draft = Draft<NewQuestion>.blank().preset((edit new) => {
+    if listed.any(it => it.id == topic_id and not it.is_archived) { new.topic_id.set(topic_id) }
+  })
+
+  // A draft that's put back runs no handler, so on.input would miss it.
+  task report_title {
+    restart on @draft.wording.title
+
+    on.title(@draft.wording.title.text())
+  }
+
+  fn ask(question: NewQuestion) -> Text {
+    await Server.questions.ask(chosen_topic(question.topic_id), question.wording) catch error {
+      fail with_local_time(error)
+    }
+  }
+
   <form
     class="card"
+    edits={edit @draft}
+    key={1}
     on.submit={
-      // allow(unchecked-edit): The topic is only a suggestion, and nothing saved is replaced.
-      id = await Server.questions.ask(form) catch error { fail with_local_time(error) }
+      id = await ask(form)
+      form.reset()
       router.push("/questions/{id}")
     }
   >
-    <TopicField offered={offered} initial_id={topic_id}/>
+    <TopicField listed={listed} topic_id={edit @draft.topic_id}/>
     <div>
       <label>
-        "Your question" <input name="title" required autocomplete="off" on.input={on.title(value)}/>
+        "Your question" <input value={edit @draft.wording.title} required autocomplete="off"/>
       </label>
     </div>
     <div>
       <label>
         "Details"
-        <textarea name="details" class="roomy" placeholder="What have you tried so far?"></textarea>
+        <textarea
+          value={edit @draft.wording.details}
+          class="roomy"
+          placeholder="What have you tried so far?"
+        ></textarea>
       </label>
       <small class="muted">{writing_hint}</small>
     </div>
     <footer><button class="primary">"Send it out"</button></footer>
+    <drafts.Autosave name="question"/>
   </form>
 }
 

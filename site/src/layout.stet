@@ -1,5 +1,6 @@
 // What the screens share.
 import avatar { Avatar }
+import drafts
 import icons { Icon }
 import router
 import widgets/dialog
@@ -56,6 +57,7 @@ pub view Shell(children: view()) in Layout {
     <main class="flow">
       <AwayBanner absence={@mine.away}/>
       children()
+      <drafts.UnsavedDrafts/>
     </main>
     <dialog.ConfirmDialog/>
     <toasts.ToastList/>

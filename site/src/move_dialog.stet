@@ -1,22 +1,32 @@
 // Where an asker moves their question to another topic.
+import editing { Draft }
 import widgets/dialog
 import ../../src/questions
 import ../../src/summaries { Summary }
 import ../../src/topics
 import ./over_the_limit { with_local_time }
-import ./topic_field { TopicField }
+import ./topic_field { TopicField, chosen_topic }
+
+data Destination { topic_id: Text? }
 
 pub view MoveDialog(summary: Summary, on.close) {
   live listed = Server.topics.choices()
+  var draft = Draft<Destination>.blank()
+
+  fn move(destination: Destination) {
+    topic_id = chosen_topic(destination.topic_id)
+    await Server.questions.move(summary.id, topic_id) catch error { fail with_local_time(error) }
+  }
 
   choices = @listed else return
   offered = choices.filter(it => not it.is_archived and it.id != summary.topic_id)
 
   <dialog.Dialog aria-label="Move this question" on.close={on.close()}>
     <form
+      edits={edit @draft}
+      key={summary.id}
       on.submit={
-        // allow(unchecked-edit): The field starts blank, and only the asker can change the topic.
-        await Server.questions.move(summary.id, form) catch error { fail with_local_time(error) }
+        await move(form)
         await on.close()
       }
     >
@@ -28,7 +38,7 @@ pub view MoveDialog(summary: Summary, on.close) {
       if offered.is_empty() {
         <p class="empty">"There's no other topic to move it to."</p>
       } else {
-        <TopicField offered={offered}/>
+        <TopicField listed={offered} topic_id={edit @draft.topic_id}/>
       }
       <footer>
         <button type="button" on.click={on.close()}>"Cancel"</button>
