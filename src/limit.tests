@@ -1,0 +1,93 @@
+// The − and + buttons that set a person's limit.
+import test_tabs { BrowserTab, css, open_blank_tab, role, wait }
+import server/scenarios
+import ./account { sign_in_by_form }
+import ./company { Company, everyone }
+import ./main { play }
+import ./preferences
+
+const lower: Str = "Lower my limit"
+const raise: Str = "Raise my limit"
+
+fn shown_limit(tab: BrowserTab) -> Text { tab.texts(css(".limit output")).join("") }
+
+fn Company.limit_of(self, name: Str) -> Int { @of(name).send(Server.preferences.mine()).limit }
+
+fn open_on_phone(name: Str) -> BrowserTab {
+  tab = open_blank_tab(browser: "phone")
+  tab.add_touch_screen()
+  tab.visit("/")
+  sign_in_by_form(tab, name, "a-password")
+  tab
+}
+
+test "three quick clicks take a limit of 3 to 0" with scenarios, test_tabs {
+  play(() => {
+    firm = Company(everyone)
+    tab = firm.of("di").open_tab("/")
+    tab.double_click(lower)
+    wait(200ms)
+    tab.click(lower)
+    expect shown_limit(tab) == "0"
+    tab.reload()
+    expect shown_limit(tab) == "0" and firm.holders(firm.ask("ann")) == "bo cy ed"
+  })
+}
+
+test "seven quick presses of Enter all count while replies are slow" with scenarios, test_tabs {
+  play(() => {
+    firm = Company("flo")
+    tab = firm.of("flo").open_tab("/")
+    tab.focus(raise)
+    for _ in 0..7 {
+      tab.set_network(:late_reply(1s), optional: true)
+      tab.press("enter")
+      wait(100ms)
+    }
+
+    wait(10s)
+    expect shown_limit(tab) == "10" and firm.limit_of("flo") == 10
+  })
+}
+
+test "quick taps stop at 20, and go on from there" with scenarios, test_tabs {
+  play(() => {
+    firm = Company("gus")
+    firm.set_limit("gus", 19)
+    tab = open_on_phone("gus")
+    tab.set_network(:late_reply(1s))
+    for button in [raise, raise, lower] {
+      if tab.is_enabled(button) { tab.tap(button) }
+    }
+
+    wait(10s)
+    expect shown_limit(tab) == "19" and firm.limit_of("gus") == 19
+  })
+}
+
+test "a press whose reply is lost counts once" with scenarios, test_tabs {
+  play(() => {
+    firm = Company("ed")
+    tab = firm.of("ed").open_tab("/")
+    tab.set_network(:lost_reply(1))
+    tab.click(raise)
+    wait(1m)
+    expect shown_limit(tab) == "4" and firm.limit_of("ed") == 4
+  })
+}
+
+test "a press that can't be saved is reported, and can be made again" with scenarios, test_tabs {
+  play(() => {
+    firm = Company("ed")
+    tab = firm.of("ed").open_tab("/")
+    tab.set_network(:offline)
+    tab.click(raise)
+    wait(1m)
+    tab.set_network(:ok)
+    wait(1m)
+    expect tab.has_text(role(:alert), "The server can't be reached.")
+    expect shown_limit(tab) == "3" and firm.limit_of("ed") == 3
+    tab.click(raise)
+    expect shown_limit(tab) == "4" and firm.limit_of("ed") == 4
+  })
+}
