@@ -1,6 +1,8 @@
 // The − and + buttons that set a person's limit.
-import test_tabs { BrowserTab, css, open_blank_tab, role, wait }
+import test_server { NetworkMode }
+import test_tabs { BrowserTab, css, open_blank_tab, open_tab, role, wait }
 import server/scenarios
+import ../share/limits { Limit }
 import ./account { sign_in_by_form }
 import ./company { Company, everyone }
 import ./main { play }
@@ -89,5 +91,78 @@ test "a press that can't be saved is reported, and can be made again" with scena
     expect shown_limit(tab) == "3" and firm.limit_of("ed") == 3
     tab.click(raise)
     expect shown_limit(tab) == "4" and firm.limit_of("ed") == 4
+  })
+}
+
+type Way = click | double_click | enter | space
+
+table Pause | time: Duration {
+  no_time   | 0ms
+  instant   | 50ms
+  quick     | 200ms
+  slow      | 700ms
+  long      | 3s
+}
+
+// A page gets over each of these by itself.
+table Fault    | mode: NetworkMode {
+  no_fault     | :ok
+  lost_request | :lost_request(1)
+  lost_reply   | :lost_reply(1)
+  late_request | :late_request(5s)
+  late_reply   | :late_reply(1500ms)
+  repeat       | :repeat(1s)
+}
+
+data Press { is_up: Bool, way: Way, fault: Fault, pause: Pause }
+
+// Returns the limit that the press should leave. A button may only be disabled at its end.
+fn Press.make(self, tab: BrowserTab, limit: Int) -> Int {
+  (button, change, end) = if @is_up { (raise, 1, 20) } else { (lower, -1, 0) }
+  expect tab.is_enabled(button) or limit == end
+  if tab.is_disabled(button) { return limit }
+  tab.set_network(@fault.mode, optional: true)
+  match @way {
+    :click => tab.click(button)
+    :double_click => tab.double_click(button)
+    :enter => tab.press_in(button, "enter")
+    :space => tab.press_in(button, "space")
+  }
+
+  wait(@pause.time)
+  (limit + change * (if @way is :double_click { 2 } else { 1 })).clamp(0, 20)
+}
+
+test "each press is one step, in order, however it comes" (start: Limit, presses: [Press; 10])
+    with scenarios, test_tabs {
+  set_time_limit(5m)
+  play(() => {
+    firm = Company("di")
+    firm.set_limit("di", start)
+    tab = firm.of("di").open_tab("/")
+    var limit: Int = start
+    for press in presses { limit = press.make(tab, limit) }
+    wait(1m)
+    expect firm.limit_of("di") == limit and shown_limit(tab) == "{limit}"
+  })
+}
+
+// These can't reach 0 or 20, where it would matter whose press the server got first.
+test "presses on two devices at once all count" (presses: [(Bool, Press); 5])
+    with scenarios, test_tabs {
+  set_time_limit(5m)
+  play(() => {
+    firm = Company("di")
+    firm.set_limit("di", 10)
+    (desk, laptop) = (firm.of("di").open_tab("/"), open_tab("/", browser: "laptop"))
+    sign_in_by_form(laptop, "di", "a-password")
+    var limit = 10
+    for (is_at_desk, press) in presses {
+      limit = press.make(if is_at_desk { desk } else { laptop }, limit)
+    }
+
+    wait(1m)
+    expect firm.limit_of("di") == limit
+    expect [shown_limit(desk), shown_limit(laptop)] == ["{limit}", "{limit}"]
   })
 }
