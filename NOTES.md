@@ -27,6 +27,7 @@ None.
 21. A refused move changes nothing, and takes no use.
 22. A moved question never goes back to anyone who has had or answered it, even its new topic's best expert. The next best take their places.
 23. A sentence's punctuation round the words of a search never hides a question that those words would find.
+24. Each press of a limit's − or + counts exactly once, or the page says that it failed.
 
 Who may see and do what:
 
@@ -49,6 +50,7 @@ Who may see and do what:
 - When a topic has no experts yet, everyone is equally qualified, so people are asked in turn. Only accepted answers make an expert, and nobody can declare themselves one.
 - "Asked less recently" counts questions on every topic. Among people who have never been asked, the oldest account goes first.
 - A limit is from 0 to 20, and starts at 3. At 0 a person is handed nothing. The admin who comes from the settings starts at 0.
+- Each press of − or + is one step from the saved limit, in order, and a step past 0 or 20 does nothing. The page shows a step at once, and takes it back if it can't be saved.
 - Someone who lowers their limit below what they hold keeps those questions, and is handed no more until they're under it.
 - Answering a question or passing on it takes it out of the inbox, which makes room.
 - A question goes to the next circle by itself when the last person who holds it passes. It also does after 24 hours with no answer, but only as far as a third circle.

@@ -94,6 +94,32 @@ test "a press that can't be saved is reported, and can be made again" with scena
   })
 }
 
+test "a step that failed is still reported once a later one is saved" with scenarios, test_tabs {
+  play(() => {
+    firm = Company("ed")
+    tab = firm.of("ed").open_tab("/")
+    tab.set_network(:offline)
+    tab.click(raise)
+    wait(25s)
+    tab.click(raise)
+    wait(7s)
+    tab.set_network(:ok)
+    wait(1m)
+    expect tab.has_text(role(:alert), "The server can't be reached.")
+    expect shown_limit(tab) == "4" and firm.limit_of("ed") == 4
+  })
+}
+
+test "a step up takes a question that was waiting" with scenarios, test_tabs {
+  play(() => {
+    firm = Company("ann bo")
+    firm.set_limit("bo", 0)
+    id = firm.ask("ann")
+    firm.of("bo").open_tab("/").click(raise)
+    expect firm.holders(id) == "bo"
+  })
+}
+
 type Way = click | double_click | enter | space
 
 table Pause | time: Duration {
@@ -141,7 +167,11 @@ test "each press is one step, in order, however it comes" (start: Limit, presses
     firm.set_limit("di", start)
     tab = firm.of("di").open_tab("/")
     var limit: Int = start
-    for press in presses { limit = press.make(tab, limit) }
+    for press in presses {
+      limit = press.make(tab, limit)
+      expect shown_limit(tab) == "{limit}"
+    }
+
     wait(1m)
     expect firm.limit_of("di") == limit and shown_limit(tab) == "{limit}"
   })

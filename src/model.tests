@@ -26,6 +26,7 @@ type SmallLimit = Int where 0 <= it <= 3
 type Step =
   | ask(person: u8, topic: TopicNumber)
   | set_limit(person: u8, limit: SmallLimit)
+  | step_limit(person: u8, is_up: Bool)
   | switch_topic(person: u8, topic: TopicNumber)
   | pass(question: u8)
   | answer(question: u8, person: u8)
@@ -347,6 +348,11 @@ fn Model.step(edit self, edit firm: Company, topic_ids: [Text], step: Step) {
       person = pick(@enabled(), who) else return
       firm.set_limit(names[person], limit)
       @people[person].limit = limit
+    }
+    :step_limit(who, is_up) => {
+      person = pick(@enabled(), who) else return
+      firm.of(names[person]).send(Server.preferences.step_limit(if is_up { :up } else { :down }))
+      @people[person].limit = (@people[person].limit + (if is_up { 1 } else { -1 })).clamp(0, 20)
     }
     :switch_topic(who, topic) => {
       person = pick(@enabled(), who) else return

@@ -1,6 +1,6 @@
 // What each person chooses about the questions that come to them.
 import server/backend { Tx, User }
-import ../share/limits { Limit }
+import ../share/limits { Limit, LimitStep, after_step }
 import ./access
 import ./routing
 import ./rows/helper { Choices }
@@ -9,6 +9,15 @@ import ./state { State }
 export query mine(user: User, db: State) -> Choices { access.own_helper(db, user).choices }
 
 export mutation set_limit(user: User, edit db: State, edit tx: Tx, limit: Limit) {
+  save_limit(user, edit db, edit tx, limit)
+}
+
+// The page sends a step and not the new limit, which could undo a press on another device.
+export mutation step_limit(user: User, edit db: State, edit tx: Tx, step: LimitStep) {
+  save_limit(user, edit db, edit tx, after_step(access.own_helper(db, user).choices.limit, step))
+}
+
+fn save_limit(user: User, edit db: State, edit tx: Tx, limit: Limit) {
   var me = access.own_helper(db, user)
   me.choices.limit = limit
   db.helpers.put(user.id, me)

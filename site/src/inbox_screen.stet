@@ -16,7 +16,7 @@ view InboxScreen() at "/" in Shell {
   <title>"Inbox"</title>
   <header>
     <hgroup><h1>"Inbox"</h1><p class="load">{describe_load(@mine)}</p></hgroup>
-    <LimitStepper limit={@mine.limit}/>
+    <LimitStepper saved={@mine.limit}/>
     <button
       class="small"
       aria-expanded={@is_choosing_a_day}
