@@ -120,6 +120,27 @@ test "a step up takes a question that was waiting" with scenarios, test_tabs {
   })
 }
 
+// The line about a person's room changes with their limit, and mustn't push the buttons about.
+test "a press never moves the buttons from under the next one" with scenarios, test_tabs {
+  set_time_limit(2m)
+  play(() => {
+    firm = Company("ann bo")
+    _ = firm.ask("ann")
+    firm.set_limit("bo", 0)
+    tab = firm.of("bo").open_tab("/")
+    for width in [320, 360, 390, 480, 600, 800, 1280] {
+      tab.resize(width, 800)
+      places = tab.bounding_boxes(css(".limit button"))
+      for button in [raise, lower] {
+        for _ in 0..11 {
+          tab.click(button)
+          expect tab.bounding_boxes(css(".limit button")) == places
+        }
+      }
+    }
+  })
+}
+
 type Way = click | double_click | enter | space
 
 table Pause | time: Duration {
