@@ -8,6 +8,7 @@ import ./layout { Field, Shell }
 view AccountScreen() at "/account" in Shell {
   live me = await Server.account.me()
   live choices = await Server.preferences.mine()
+  live wants_mail = Server.preferences.set_wants_mail.pending.last()?.args.wants_mail else @choices.wants_mail
 
   <title>"Your account"</title>
   <h1>"Your account"</h1>
@@ -18,8 +19,8 @@ view AccountScreen() at "/account" in Shell {
         <input
           type="checkbox"
           role="switch"
-          checked={@choices.wants_mail}
-          on.change={await Server.preferences.set_wants_mail(checked)}
+          checked={@wants_mail}
+          on.change={Server.preferences.set_wants_mail(checked)}
         />
         "Email me about questions, answers and comments"
       </label>

@@ -15,7 +15,7 @@ view InboxScreen() at "/" in Shell {
 
   <title>"Inbox"</title>
   <header>
-    <hgroup><h1>"Inbox"</h1><p class="load">{describe_load(@mine)}</p></hgroup>
+    <h1>"Inbox"</h1>
     <LimitStepper saved={@mine.limit}/>
     <button
       class="small"
@@ -24,6 +24,7 @@ view InboxScreen() at "/" in Shell {
     >
       if @mine.away is none { "I'm away" } else { "Choose the day I'm back" }
     </button>
+    <p class="load muted">{describe_load(@mine)}</p>
   </header>
   if @is_choosing_a_day {
     <AwayForm is_away={@mine.away is not none} on.close={@is_choosing_a_day = false}/>

@@ -1,2 +1,4 @@
 .limit { --gap: .5rem; flex-wrap: nowrap; white-space: nowrap }
-output { min-width: 2ch; text-align: center; font-weight: 600 }
+/* Otherwise a phone may take two quick taps for a zoom. */
+button { touch-action: manipulation }
+output { min-width: 2.25ch; text-align: center; font-weight: 600 }

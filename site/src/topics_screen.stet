@@ -67,13 +67,15 @@ view TopExperts(listed: List<Expert>) {
 }
 
 view MuteSwitch(topic: ListedTopic) {
+  live is_muted = Server.preferences.set_muted.pending_for(topic.id)?.is_muted else topic.is_muted
+
   <label class="mute">
     <input
       type="checkbox"
       role="switch"
       aria-label="Ask me about {topic.label.name}"
-      checked={not topic.is_muted}
-      on.change={await Server.preferences.set_muted(topic.id, not checked)}
+      checked={not @is_muted}
+      on.change={Server.preferences.set_muted(topic.id, not checked)}
     />
     "Ask me"
   </label>
