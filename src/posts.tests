@@ -1,0 +1,32 @@
+// How a question's page shows what people wrote.
+import test_tabs { css }
+import server/scenarios
+import ./company { Company }
+import ./main { play }
+import ./questions
+import ./rows/question { Wording }
+
+test "a word right after three backticks is shown, as code or as its label"
+    with scenarios, test_tabs {
+  play(() => {
+    firm = Company("ann bo cy di")
+    details = "Connect to this:\n```vpn.example.com\n```"
+    id = firm.of("ann").send(Server.questions.ask(firm.travel, Wording { title: "VPN?", details }))
+    firm.answer("bo", id, details)
+    firm.answer("cy", id, "Run this:\n```ipconfig")
+    firm.answer("di", id, "```sh\nmake\n```")
+    tab = firm.of("ann").open_tab("/questions/{id}")
+    expect tab.texts(css("code")) == ["vpn.example.com", "vpn.example.com", "ipconfig", "make"]
+    expect tab.texts(css(".viewer-title")).filter(label => not label.is_empty()) == ["sh"]
+  })
+}
+
+test "a long label isn't cut off" with scenarios, test_tabs {
+  play(() => {
+    firm = Company("ann bo")
+    id = firm.ask("ann")
+    firm.answer("bo", id, [500, 1_000].map(size => "```{"x".repeat(size)}\nmake\n```").join("\n"))
+    labels = firm.of("ann").open_tab("/questions/{id}").bounding_boxes(css(".viewer-title"))
+    expect labels[1].height > labels[0].height * 1.5
+  })
+}
