@@ -8,6 +8,42 @@ expect blocks("```make``` works") == [:words("```make``` works")]
 expect blocks("```\nmake\n``` and wait") == [:code("", "make"), :words("and wait")]
 expect blocks("```make it so\nnow\n```") == [:code("", "make it so\nnow")]
 
+// The lines of a post, in which each W stands for a word that's nowhere else in it.
+table Line       | text: Str {
+  empty          | ""
+  spaces         | " \t"
+  words          | "W W"
+  bare_fence     | "```"
+  word_after     | "```W"
+  spaced_word    | "  ``` W "
+  words_after    | "```W W"
+  tab_between    | "```W\tW"
+  word_before    | "W```"
+  inline_code    | "```W``` W"
+  four_backticks | "````W"
+}
+
+fn written(lines: [Line], line_break: Str) -> Text {
+  var text = ""
+  for letter in lines.map(it => it.text).join(line_break).chars {
+    text.add(if letter == 'W' { "w{text.size}" } else { "{letter}" })
+  }
+
+  text
+}
+
+fn words_in(text: Str) -> List<Text> { text.replace("`", " ").words().list().map(it => Text(it)) }
+
+test "every word of a post is shown once, in order" (lines: List<Line>) {
+  text = written(lines, each("\n", "\r\n"))
+  shown = blocks(text).map(block => match block {
+    :words(words) => words
+    :code(language, source) => "{language} {source}"
+  })
+
+  expect words_in(shown.join(" ")) == words_in(text)
+}
+
 fn links(text: Str) -> List<Text> {
   pieces(text).filter_map(piece => if piece is :link(address) { some("{address}") } else { none })
 }
