@@ -28,6 +28,7 @@ None.
 22. A moved question never goes back to anyone who has had or answered it, even its new topic's best expert. The next best take their places.
 23. A sentence's punctuation round the words of a search never hides a question that those words would find.
 24. Each press of a limit's − or + counts exactly once, or the page says that it failed.
+25. Every word of a post is shown to its readers, unless it's been taken down.
 
 Who may see and do what:
 
@@ -85,6 +86,7 @@ Who may see and do what:
 - An archived topic takes no new or moved questions. Its open ones carry on, and can be moved out. No two topics have the same name, whatever their capitals.
 - Disabling someone empties their inbox, and those questions move on as if they had passed. The questions that they asked stay open until a curator withdraws them, and they stay in the lists of experts.
 - Unless they've turned emails off, people are mailed when they're handed a question, once when it has 24 hours left, when they're marked as away after two misses, when theirs is answered or stops, and when someone else comments on their answer or under their question. An email that's out of date before it's sent is dropped.
+- In a question's details or an answer, one word right after three opening backticks labels the code under it. If there's none, the word is shown as the code.
 - The Ask form keeps its topic, question and details through Back and a reload, until the question is sent or they're discarded. If it's opened by another way than it was begun, such as Ask after "Ask about this", it offers them under "Continue here".
 - Unsent typing is kept in the browser for that account alone. It's erased at a sign-out, when someone else signs in, or when the app is opened after the session has ended.
 - A search finds the questions that have every word of it, in their own text or their answers. It uses only the first 200 bytes that were typed. The notice on what's taken down matches no search or suggestion.

@@ -26,6 +26,8 @@ fieldset[name=code] { display: contents }
 aside hgroup p { font-size: .875rem }
 
 article > *, article p { margin-block: 0 }
+/* A code block's label is a word of the post, so all of it is shown. */
+article .viewer-title { max-height: none }
 .taken-down { font-style: italic }
 textarea.roomy { min-height: 8rem }
 .draft > button + button { margin-inline-start: .5rem }

@@ -42,6 +42,8 @@ fn blocks(text: Str) -> List<Block> {
       joined = lines.join("\n")
       if not joined.is_blank() {
         found.push(if language is some(name) { :code(name, joined) } else { :words(joined.trim()) })
+      } else if language is some(word) and not word.is_blank() {
+        found.push(:code("", word))  // With nothing under it to label, the word is the code.
       }
 
       // One word after an opening fence names the language. Anything else there is kept as text.
