@@ -1,6 +1,7 @@
 // How a question's page shows what people wrote.
-import test_tabs { css }
+import test_tabs { BrowserTab, css }
 import server/scenarios
+import ./answers
 import ./company { Company }
 import ./main { play }
 import ./questions
@@ -28,5 +29,40 @@ test "a long label isn't cut off" with scenarios, test_tabs {
     firm.answer("bo", id, [500, 1_000].map(size => "```{"x".repeat(size)}\nmake\n```").join("\n"))
     labels = firm.of("ann").open_tab("/questions/{id}").bounding_boxes(css(".viewer-title"))
     expect labels[1].height > labels[0].height * 1.5
+  })
+}
+
+// Returns where the links inside an element lead.
+fn links_in(tab: BrowserTab, selector: Str) -> List<Text> {
+  List.filled_by(tab.count(css("{selector} a")), i => {
+    tab.attribute(css("{selector} a:nth-of-type({i + 1})"), "href") else panic("it has no address")
+  })
+}
+
+test "a link leaves out the marks round its address, which still show" with scenarios, test_tabs {
+  play(() => {
+    firm = Company("ann bo")
+    lines: List<(Text, List<Text>)> = [
+      ("`https://wiki.example.com/vpn`", ["https://wiki.example.com/vpn"]),
+      ("**https://b.example/y**", ["https://b.example/y"]),
+      (
+        "[https://a.example/x](https://a.example/x)",
+        ["https://a.example/x", "https://a.example/x"],
+      ),
+      ("（https://f.example/x）を見て", ["https://f.example/x"]),
+    ]
+
+    id = firm.ask("ann")
+    firm.answer("bo", id, lines.map(it => it.0).join("\n"))
+    bo_id = firm.seen_answer(id, "bo").value.author_id
+    for (line, _) in lines { firm.of("ann").send(Server.answers.comment(id, bo_id, line)) }
+
+    tab = firm.of("ann").open_tab("/questions/{id}")
+    expect links_in(tab, ".prose") == lines.flat_map(it => it.1)
+    for i, (line, addresses) in lines {
+      comment = ".comment:nth-of-type({i + 1})"
+      expect links_in(tab, comment) == addresses
+      expect tab.has_text(css(".prose"), line) and tab.has_text(css(comment), line)
+    }
   })
 }

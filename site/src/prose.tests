@@ -60,6 +60,18 @@ expect links("Try [https://a.example/x], “https://b.example/y” or https://c.
 expect pieces("https://a.example/\r").last() == :plain("\r")
 expect links("httpd, javascript:alert(1) and https://").is_empty()
 
+test "an address keeps its own brackets and asterisks, but not a full stop" {
+  (typed, address) = each(
+    ("https://a.example/a_(b)", "https://a.example/a_(b)"),
+    ("https://a.example/s?q=a*b", "https://a.example/s?q=a*b"),
+    ("https://a.example/x?ids[]=1", "https://a.example/x?ids[]=1"),
+    ("https://a.example/Zürich.", "https://a.example/Zürich"),
+  )
+
+  mark = each("", "`", "**")
+  expect links("{mark}{typed}{mark}") == [address]
+}
+
 test "finding links loses no text" (parts: List<Text>) {
   text = parts.join(each("http", " https://a.example/", "https://a.example. "))
   shown = pieces(text).map(piece => match piece {
