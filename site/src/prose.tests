@@ -91,10 +91,18 @@ table Segment | text: Str {
   square      | "?ids[]"
   query       | "?q=1.5,2"
   apostrophe  | "/it’s"
+  starred     | "?q=a*b"
+  braces      | "/\{id}"
+  wide        | "/東京（駅）"
+  corner      | "/「心」"
+}
+
+fn address_with(segments: [Segment]) -> Text {
+  "https://a.example/x{segments.map(it => it.text).join("")}"
 }
 
 test "a link is just the address, whatever the sentence puts round it" (segments: List<Segment>) {
-  address = "https://a.example/x{segments.map(it => it.text).join("")}"
+  address = address_with(segments)
   (open, close) = each(
     ("", ""),
     ("(", ")"),
@@ -107,8 +115,33 @@ test "a link is just the address, whatever the sentence puts round it" (segments
     ("‘", "’"),
     ("«", "»"),
     ("(“", "”)"),
+    ("„", "“"),
+    ("*", "*"),
+    ("**", "**"),
+    ("(**", ".**)"),
+    ("", "？"),
+    ("", "\u{61f}"),
   )
 
   after = each("", ".", "?!", "…", "。", ", and", "\nand", "\u{a0}and", "\u{202f}!", "\u{3000}次")
   expect links("See {open}{address}{close}{after}") == [address]
 }
+
+// Each word is an opening mark and its closing one.
+const enclosures: Str =
+  "`` () [] \{} <> （） ［］ ＜＞ 「」 『』 【】 〔〕 《》 〈〉 ｢｣ ⟨⟩ \u{f3c}\u{f3d}"
+
+test "a link ends where the marks round it close, whatever follows" (
+  segments: List<Segment>,
+  following: List<Segment>,
+) {
+  address = address_with(segments)
+  after = each("を見て", "s", "(") + following.map(it => it.text).join("")
+  for enclosure in enclosures.words() {
+    pair = enclosure.chars.list()
+    expect links("{pair[0]}{address}{pair[1]}{after}") == [address]
+  }
+}
+
+// One kind of bracket doesn't close another.
+expect links("[https://a.example/x(]y") == ["https://a.example/x("]
