@@ -20,6 +20,10 @@ A curator or admin can take down a question, an answer or a comment from the que
 - in a page that hasn't refreshed, or in unsent typing that a browser has kept;
 - wherever someone has quoted them, as in another post, which can be taken down too, or in a note left with a pass, which can't.
 
+**A web address in a post becomes a link.** It starts with http:// or https://, and ends at a space, a backtick, or a closing bracket that it didn't open, in any script. Quotes, asterisks and . , ; : ! ? at its end are left out, and all of these marks still show as text. The text can't always tell where an address ends:
+- One that really ends in such a mark, or has a backtick or an unopened bracket, is cut short. Write that character with a percent code, such as %2A for an asterisk.
+- Words that follow with no space, backtick or closing bracket between are taken in, even after a comma, a quote or asterisks. Put a space after the address.
+
 These commands check it and build it:
 
     stet prove          # proves the claims

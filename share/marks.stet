@@ -7,18 +7,33 @@ const stops = Set.of(having("Terminal_Punctuation") + ['…', '‥', '\u{55c}', 
 // People also quote with backticks, and in Hebrew with these two.
 const quotes = Set.of(having("Quotation_Mark") + ['`', '\u{5f3}', '\u{5f4}'])
 
-const brackets =
-  Set.of(having("Open_Punctuation") + having("Close_Punctuation") + ['<', '>', '＜', '＞'])
+const opening_brackets = Set.of(having("Open_Punctuation") + ['<', '＜'])
+
+// Each closing bracket, with the one that opens it. Unicode lists them in pairs.
+const closing_brackets = Map.of(having("Close_Punctuation") + ['>', '＞'], closing => {
+  opening = opening_brackets.keys().filter(it => it < closing).max() else panic("nothing opens it")
+  (closing, opening)
+})
 
 const dashes = Set.of(having("Dash"))
 
 pub fn is_stop(letter: Char) -> Bool { stops.has(letter) }
 
+pub fn is_quote(letter: Char) -> Bool { quotes.has(letter) }
+
+pub fn is_opening_bracket(letter: Char) -> Bool { opening_brackets.has(letter) }
+
+// Returns none for anything but a closing bracket.
+pub fn bracket_closed_by(letter: Char) -> Char? { closing_brackets.get(letter) }
+
 pub fn is_dash(letter: Char) -> Bool { dashes.has(letter) }
 
 // Any quote or bracket may, since languages differ on which way they face.
 pub fn may_come_before_a_word(letter: Char) -> Bool {
-  quotes.has(letter) or brackets.has(letter) or letter is '¿' | '¡'
+  is_quote(letter)
+    or is_opening_bracket(letter)
+    or closing_brackets.has(letter)
+    or letter is '¿' | '¡'
 }
 
 pub fn may_come_after_a_word(letter: Char) -> Bool {

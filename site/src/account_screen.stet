@@ -8,7 +8,8 @@ import ./layout { Field, Shell }
 view AccountScreen() at "/account" in Shell {
   live me = await Server.account.me()
   live choices = await Server.preferences.mine()
-  live wants_mail = Server.preferences.set_wants_mail.pending.last()?.args.wants_mail else @choices.wants_mail
+  live wants_mail =
+    Server.preferences.set_wants_mail.pending.last()?.args.wants_mail else @choices.wants_mail
 
   <title>"Your account"</title>
   <h1>"Your account"</h1>

@@ -1,6 +1,7 @@
 // Draws what someone wrote. Line breaks are kept, web addresses become links, and whatever is
 // between two lines of three backticks is shown as code.
 import extra/code_view
+import ../../share/marks
 
 const fence = "```"
 
@@ -73,22 +74,23 @@ fn pieces(text: Str) -> List<Piece> {
   found + [:plain(rest)]
 }
 
-const closing_marks = ".,;:!?>\"'”’»…。"
-
-// An address runs up to a space, but leaves out the punctuation of the sentence around it. It keeps
-// a closing bracket only if it has the opening one too.
+// An address runs up to a space, a backtick or a closing bracket that it didn't open. It leaves out
+// the punctuation and asterisks at its end, which belong to the sentence around it.
 fn leading_address(text: Str) -> Str {
-  var at = 0, end = 0, open_brackets = 0
+  var at = 0, end = 0, unclosed = Map<Char, Int>()
   for letter in text.chars {
-    if letter <= ' ' or "{letter}".is_blank() { break }
+    if letter <= ' ' or letter == '`' or "{letter}".is_blank() { break }
     at += letter.utf8_size()
-    if letter is '(' | '[' { open_brackets += 1 }
-    if letter is ')' | ']' {
-      if open_brackets == 0 { continue }
-      open_brackets -= 1
+    if marks.is_opening_bracket(letter) { unclosed.get_or_insert(letter, 0) += 1 }
+    if marks.bracket_closed_by(letter) is some(opening) {
+      edit count = unclosed.get_or_insert(opening, 0)
+      if count == 0 { break }
+      count -= 1
+    } else if marks.is_stop(letter) or marks.is_quote(letter) or letter == '*' {
+      continue
     }
 
-    if not closing_marks.contains("{letter}") { end = at }
+    end = at
   }
 
   text.first_bytes(end)
