@@ -14,7 +14,18 @@ export mutation set_limit(user: User, edit db: State, edit tx: Tx, limit: Limit)
 
 // The page sends a step and not the new limit, which could undo a press on another device.
 export mutation step_limit(user: User, edit db: State, edit tx: Tx, step: LimitStep) {
+  claim succeeds
+  claim is_one_step_on(old db, db, user.id, step)
+
   save_limit(user, edit db, edit tx, after_step(access.own_helper(db, user).choices.limit, step))
+}
+
+spec fn is_one_step_on(before: State, after: State, id: Str, step: LimitStep) -> Bool {
+  was = before.helpers.row(id) else return false
+  after.helpers.row(id)?.choices.limit == match step {
+    :down => max(was.choices.limit - 1, 0)
+    :up => min(was.choices.limit + 1, 20)
+  }
 }
 
 fn save_limit(user: User, edit db: State, edit tx: Tx, limit: Limit) {
