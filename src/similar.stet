@@ -1,7 +1,7 @@
 // Finds solved questions like the one that's being typed, so that an expert needn't be asked again.
 import text_search
+import unicode
 import server/backend { User }
-import ../share/marks
 import ./rows/question { Title }
 import ./state { State }
 import ./summaries { Summary }
@@ -34,12 +34,7 @@ export query solved(_: User, db: State, title: Title) -> List<Summary> {
 fn words_in(title: Str) -> List<Text> {
   var spaced = ""
   for letter in text_search.fold(title).chars {
-    is_punctuation = match letter {
-      ' '..='~' => letter is not 'a'..='z' | '0'..='9'
-      else => marks.may_come_after_a_word(letter) or marks.is_dash(letter)
-    }
-
-    spaced.push_char(if is_punctuation { ' ' } else { letter })
+    spaced.push_char(if unicode.is_punctuation_or_symbol(letter) { ' ' } else { letter })
   }
 
   spaced.words().list().map(word => Text(word))
