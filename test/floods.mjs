@@ -94,6 +94,13 @@ async function floodWithQuestions({ admin, ann, bo, eve, topic_id }) {
   await bo("preferences/set_limit", { limit: 20 });
   assert.equal((await heldBy(bo)).length, 5);
 
+  // So it is at each step of his limit, and steps that come at once all count.
+  const steps = (step, count) => Promise.all(Array.from({ length: count }, () => bo("preferences/step_limit", { step })));
+  await steps("down", 8);
+  assert.equal((await bo("preferences/mine")).limit, 12);
+  await steps("up", 9);
+  assert.equal((await bo("preferences/mine")).limit, 20);
+
   // Going away and coming back each cope with the same backlog.
   const day = new Date(Date.now() + 3 * 86_400_000).toISOString().slice(0, 10);
   await bo("preferences/set_muted", { topic_id, is_muted: false });
@@ -114,8 +121,10 @@ async function floodWithQuestions({ admin, ann, bo, eve, topic_id }) {
   assert.deepEqual(await heldBy(askers[0]), [misfiled]);
 
   assert.equal((await askers[0]("spread/of_mine")).length, 20);
-  const filter = { shelf: "every_question", topic_id: "", search: "pat" };
-  assert.equal((await bo("board/list", { filter, before: null })).questions.length, 1);
+  for (const search of ["pat", "(“Pat”)?! - ".repeat(1_000)]) {
+    const filter = { shelf: "every_question", topic_id: "", search };
+    assert.equal((await bo("board/list", { filter, before: null })).questions.length, 1);
+  }
 }
 
 // A comment is never removed, and a solved question can't be withdrawn, so this couldn't be undone.
