@@ -77,6 +77,7 @@ These hold for features that are added later too. They're in src/rules.stet, and
 - **Passing** succeeds until the holder's time is up. From that moment it's refused, and the question is no longer listed in their inbox.
 - **Passing or answering** takes the question out of that person's inbox.
 - **Accepting** credits the author whom the asker chose, for the answer as they read it.
+- **A step of one's limit** is never refused, and moves the saved limit up or down by one, stopping at 0 and 20. That each press sends just one step is only tested.
 
 ### Who sees what
 - Only its asker can tell who else has had a question, and who passed, didn't reply or left it by being away. Nor can anyone look up whose turn is next, or who else is away. This is proved for what the page can look up today (src/privacy.stet), and a new lookup has to be added there. It leaves out the admins' list of people, the order of one's own inbox, how many circles a question has reached, and whether it's waiting or has stopped.
@@ -86,7 +87,7 @@ These hold for features that are added later too. They're in src/rules.stet, and
 
 ### Where the proofs stop
 - **They go by what's on record.** That the record is right is only tested for a question's count of circles, its mark as waiting or answered, and a person's mark as disabled. So it's only tested that an answer stops a question from spreading, and that the app doesn't give up on one too soon.
-- **Only asking, moving and passing are proved to succeed when they should.** That any other action isn't wrongly refused is only tested, as is that a new question is saved with the topic and words that were given.
+- **Only asking, moving, passing and stepping a limit are proved to succeed when they should.** That any other action isn't wrongly refused is only tested, as is that a new question is saved with the topic and words that were given.
 - **They say nothing of the page,** or of the counts in a topic's list of experts, which are added up apart from those that choose helpers.
 - They trust Stet's store, including that it makes one change at a time. That's why they hold when two people ask at once. They also trust Stet's sign-in to say who is calling, and src/roles.stet to rank the roles.
 - They don't cover a request that crashes, which saves nothing, or data that an earlier release saved.
@@ -110,13 +111,17 @@ These hold for features that are added later too. They're in src/rules.stet, and
 - Races, which `--thorough` runs many times each in varying orders.
 - That the board keeps working behind 7,200 of the longest questions, or after a member has left all the comments that they can (test/floods.mjs). That someone with 7,000 of their own can still list them (src/spread.tests).
 - That a curator's take-down is accepted, and that no other copy of the words gets out: not in a search, a suggestion, a waiting email or the reply to a repeated edit (src/take_down.tests).
-- Accounts, emails, search, and everything on the screens.
+- That a sentence's punctuation changes nothing that a search or a suggestion finds (src/punctuation.tests).
+- That the Ask form keeps what was entered through Back and a reload, and that a sign-out erases it (src/ask_form.tests).
+- That each press of − or + counts once, at any pace, over a bad network and on two devices, or else is reported (src/limit.tests).
+- That every word of a post is shown, and where its links end (site/src/prose.tests, src/posts.tests).
+- Accounts, emails, the rest of search, and everything else on the screens.
 
 ## Finding your way
 - src/ is the server. state.stet and rows/ are what it saves, access.stet says who may see and do what, choosing.stet picks helpers, routing.stet moves questions, and deadlines.stet runs what's due by the clock.
 - site/ is the page, which starts in site/src/app.stet. share/ has what both sides use.
 
-The page uses Stet's look, icons, avatars, data table, code view, combobox, dialogs, menus, tabs, toasts and relative times. It leaves out these parts:
+The page uses Stet's look, icons, avatars, data table, code view, combobox, drafts, dialogs, menus, tabs, toasts and relative times. It leaves out these parts:
 - uploads, since questions and answers are text, with links.
 - zoomable and tooltips, since the list under the drawing of a spread names everyone in it.
 - diff_view, since an edited answer keeps no earlier version.
