@@ -4,19 +4,14 @@ import tasks
 import test_tabs { css, open_blank_tab }
 import server/scenarios { kill, move_clock, start }
 import ./account { sign_in_by_form, signed_in }
-import ./answers
-import ./company { Company, asks, seen_question }
+import ./company { Company, asks, everyone }
 import ./main { play }
 import ./questions
 import ./rows/question { Wording }
 import ./spread
 
-const everyone = "ann bo cy di ed flo gus"
-
 fn Company.ask_and_withdraw(self, name: Str, count: Int) {
-  for _ in 0..count {
-    @of(name).send(Server.questions.withdraw(seen_question(@ask(name))))
-  }
+  for _ in 0..count { @withdraw(name, @ask(name)) }
 }
 
 fn told(wait: Str) -> Text {
@@ -134,8 +129,7 @@ test "someone at the limit can do everything else, and their question still goes
     expect firm.holders(id) == "ed flo gus"
 
     firm.answer("ed", id)
-    ed_id = firm.seen_answer(id, "ed").value.author_id
-    firm.of("ann").send(Server.answers.comment(id, ed_id, "Thanks."))
+    firm.comment("ann", id, "ed", "Thanks.")
     firm.accept("ann", id, "ed")
     firm.answer("ann", firm.ask("bo"))
   })

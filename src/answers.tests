@@ -3,9 +3,8 @@ import tasks
 import test_tabs { css, wait }
 import server/scenarios
 import ./account { signed_in }
-import ./company { Company, asks, new_topic, seen_question }
+import ./company { Company, asks, new_topic }
 import ./main { play }
-import ./questions
 
 test "a helper answers from their inbox, and the asker accepts" with scenarios, test_tabs {
   play(() => {
@@ -178,7 +177,7 @@ test "a comment needs an answer, and a question that hasn't been withdrawn" with
 
     firm.answer("bo", id)
     commenting = Server.answers.comment(id, firm.seen_answer(id, "bo").value.author_id, "Hello?")
-    ann.send(Server.questions.withdraw(seen_question(id)))
+    firm.withdraw("ann", id)
     expect ann.send(commenting) fails e and e.message == "This question has been withdrawn."
   })
 }
@@ -188,16 +187,12 @@ test "a person may leave 100 comments on a question, which holds nobody else bac
     firm = Company("ann bo cy")
     (ann, id, other) = (firm.of("ann"), firm.ask("ann"), firm.solved_by("bo", asker: "ann"))
     for name in ["bo", "cy"] { firm.answer(name, id) }
-    authors = ["bo", "cy"].map(name => firm.seen_answer(id, name).value.author_id)
-    for number in 0..100 {
-      ann.send(Server.answers.comment(id, authors[number % 2], "And?"))
-    }
-
-    expect ann.send(Server.answers.comment(id, authors[0], "And?")) fails e
+    for number in 0..100 { firm.comment("ann", id, ["bo", "cy"][number % 2], "And?") }
+    expect firm.comment("ann", id, "bo", "And?") fails e
       and e.message == "You've left as many comments as one person can on this question."
 
-    firm.of("bo").send(Server.answers.comment(id, authors[0], "That's all."))
-    ann.send(Server.answers.comment(other, authors[0], "Thanks."))
+    firm.comment("bo", id, "bo", "That's all.")
+    firm.comment("ann", other, "bo", "Thanks.")
     expect ann.send(Server.answers.list(id)).map(it => Int(it.comments.size)) == [51, 50]
   })
 }

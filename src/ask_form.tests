@@ -4,7 +4,7 @@ import test_tabs { BrowserTab, TabStorageArea, css, role, wait }
 import server/scenarios
 import ./account { sign_in_by_form, signed_in }
 import ./board { Filter }
-import ./company { Company, new_topic }
+import ./company { Company, new_topic, pick_topic, set_archived }
 import ./main { play }
 import ./questions
 import ./rows/topic { Label }
@@ -23,11 +23,6 @@ fn fields(tab: BrowserTab) -> Fields {
 fn warnings(tab: BrowserTab) -> List<Text> {
   tab.texts(role(:alert))
     .filter(text => text is not "" | "You typed this earlier, and it hasn't been saved.")
-}
-
-fn pick_topic(tab: BrowserTab, name: Str) {
-  tab.type("Topic", name.first_bytes(3))
-  tab.click(css("[role=option]", text: name))
 }
 
 // Gives the newest first.
@@ -111,14 +106,14 @@ test "the words outlast their topic being renamed or archived" with scenarios, t
     tab.reload()
     expect fields(tab) == ("Wages", "Payday?", "")
 
-    admin.send(Server.topics.set_archived(payroll, true))
+    set_archived(payroll, true)
     wait(3s)
     tab.click("Send it out")
     expect tab.texts(css(".field-error")) == ["That topic has been archived. Choose another."]
     expect fields(tab) == ("Wages", "Payday?", "")
 
     // With no topic left the form goes, and the words can still be copied.
-    admin.send(Server.topics.set_archived(firm.travel, true))
+    set_archived(firm.travel, true)
     wait(3s)
     expect tab.count(css("form")) == 0 and tab.is_visible("Payday?")
   })

@@ -4,7 +4,6 @@ import tasks
 import test_tabs { css }
 import server/scenarios { checkpoint, day, kill, last_as_reply, start, wait }
 import ./account { signed_in }
-import ./answers
 import ./company {
   Company, everyone, friday, go_to, mailed, monday, saturday, tab_in_zone, thursday, tuesday,
   wednesday,
@@ -47,8 +46,7 @@ test "someone in Kolkata is away until their own day starts, whatever they do me
     id = firm.ask("ann")
     expect firm.holders(id) == "cy di ed"
     firm.answer("bo", id)
-    firm.of("bo")
-      .send(Server.answers.comment(id, firm.seen_answer(id, "bo").value.author_id, "Or Sam."))
+    firm.comment("bo", id, "bo", "Or Sam.")
     _ = firm.ask("bo")
     for other in [firm.of("ann"), signed_in("admin")] { other.send(Server.away.come_back()) }
 

@@ -1,6 +1,6 @@
 import test_tabs { BrowserTab, css }
 import server/scenarios
-import ./company { Company, asks, new_topic, seen_question }
+import ./company { Company, asks, new_topic }
 import ./main { play }
 import ./questions
 import ./rows/question { Wording }
@@ -16,8 +16,7 @@ test "the board lists the newest first, by shelf and by topic" with scenarios, t
     payday = asks(firm.of("bo"), new_topic("Payroll"), "Payday?")
     for name in ["ann", "cy"] {
       firm.answer(name, payday)
-      firm.of(name)
-        .send(Server.questions.withdraw(seen_question(firm.ask(name, "Oops by {name}?"))))
+      firm.withdraw(name, firm.ask(name, "Oops by {name}?"))
     }
 
     tab = firm.of("ann").open_tab("/questions")

@@ -1,6 +1,6 @@
 // The steps that many scenes share.
 import calls { Seen }
-import test_tabs { BrowserTab, open_blank_tab }
+import test_tabs { BrowserTab, css, open_blank_tab }
 import time
 import server/scenarios { Checkpoint, TestClient, checkpoint, day, move_clock, wait }
 import ../share/limits { Limit }
@@ -15,7 +15,7 @@ import ./rows/topic { Label }
 import ./spread { Spread }
 import ./topics
 
-// The company of the tickets' cases.
+// A company that's large enough for an asker and two full circles.
 pub const everyone: Str = "ann bo cy di ed flo gus"
 
 // When each day of a scene's first week begins, in UTC.
@@ -53,6 +53,12 @@ pub fn tab_in_zone(name: Str, zone: Str) -> BrowserTab {
   tab
 }
 
+// Types the start of a topic's name in the Topic field, and clicks it in the list.
+pub fn pick_topic(tab: BrowserTab, name: Str) {
+  tab.type("Topic", name.first_bytes(3))
+  tab.click(css("[role=option]", text: name))
+}
+
 // Returns who has been sent a mail whose subject begins this way, with a name for each mail.
 pub fn mailed(since: Checkpoint, subject: Str) -> Text {
   sent = since.outgoing_calls("MAIL").filter(mail => mail.header("subject").starts_with(subject))
@@ -63,6 +69,10 @@ pub const reminder: Str = "Leaving your inbox within a day"
 
 pub fn new_topic(name: Str) -> Text {
   signed_in("admin").send(Server.topics.add(Label { name, about: "" }))
+}
+
+pub fn set_archived(topic_id: Str, is_archived: Bool) {
+  signed_in("admin").send(Server.topics.set_archived(topic_id, is_archived))
 }
 
 pub fn asks(asker: TestClient, topic_id: Str, title: Str = "Who books trains?") -> Text {
@@ -137,6 +147,10 @@ pub fn Company.move(self, asker: Str, id: Str, topic_id: Str) {
   @of(asker).send(Server.questions.move(id, topic_id))
 }
 
+pub fn Company.withdraw(self, name: Str, id: Str) {
+  @of(name).send(Server.questions.withdraw(seen_question(id)))
+}
+
 pub fn Company.answer(self, name: Str, id: Str, text: Str = "Ask Pat.") {
   @of(name).send(Server.answers.add(id, text))
 }
@@ -144,6 +158,11 @@ pub fn Company.answer(self, name: Str, id: Str, text: Str = "Ask Pat.") {
 pub fn Company.seen_answer(self, id: Str, author: Str) -> Seen<Offer> {
   listed = @of(author).send(Server.answers.list(id))
   Seen.of((listed.first_where(it => it.is_mine) else panic("they haven't answered")).offer)
+}
+
+// Leaves a comment under `author`'s answer.
+pub fn Company.comment(self, name: Str, id: Str, author: Str, text: Str) {
+  @of(name).send(Server.answers.comment(id, @seen_answer(id, author).value.author_id, text))
 }
 
 pub fn Company.accept(self, asker: Str, id: Str, author: Str) {

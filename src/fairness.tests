@@ -16,12 +16,12 @@ fn handed_to(names: Str) -> (State, State) {
   (before, after)
 }
 
-const everyone: [Str] = ["ann", "bo", "cy", "di", "ed"]
+const colleagues: [Str] = ["ann", "bo", "cy", "di", "ed"]
 
 test "a change that goes by expertise and then by turn passes nobody over" {
   (before, after) = handed_to(each("", "di", "di cy", "di cy bo", "di cy bo ed"))
-  claim every chosen in everyone {
-    every other in everyone { not is_passed_over(before, after, "q", chosen, other) }
+  claim every chosen in colleagues {
+    every other in colleagues { not is_passed_over(before, after, "q", chosen, other) }
   }
 }
 

@@ -7,9 +7,8 @@ import ./answers
 import ./board { Filter }
 import ./company { Company, asks, monday, new_topic, seen_question }
 import ./main { play }
-import ./people { id_of, invited }
+import ./people { disables, enables, invited }
 import ./preferences
-import ./questions
 import ./rows/handoff { Outcome }
 import ./spread { Spread }
 import ./take_down
@@ -398,7 +397,7 @@ fn Model.step(edit self, edit firm: Company, topic_ids: [Text], step: Step) {
       at = pick(@open_questions(), which) else return
       Asked { id, asker, .. } = @asked[at]
       withdrawer = if @people[asker].is_disabled { "admin" } else { names[asker] }
-      firm.of(withdrawer).send(Server.questions.withdraw(seen_question(id)))
+      firm.withdraw(withdrawer, id)
       @close(at)
     }
     :take_down(which) => {
@@ -423,14 +422,16 @@ fn Model.step(edit self, edit firm: Company, topic_ids: [Text], step: Step) {
     }
     :disable(who) => {
       person = pick(@enabled(), who) else return
-      @set_disabled(firm, person, true)
+      disables(firm.of("admin"), names[person])
+      @people[person].is_disabled = true
       for at in @open_questions() {
         if @asked[at].holders.has(person) { @take_from(person, at) }
       }
     }
     :enable(who) => {
       person = pick(@line.filter(it => @people[it].is_disabled), who) else return
-      @set_disabled(firm, person, false)
+      enables(firm.of("admin"), names[person])
+      @people[person].is_disabled = false
       firm.people[names[person]] = signed_in(names[person])
     }
     :go_away(who, days) => {
@@ -458,12 +459,6 @@ fn Model.step(edit self, edit firm: Company, topic_ids: [Text], step: Step) {
   }
 
   @send_waiting()
-}
-
-fn Model.set_disabled(edit self, firm: Company, person: Int, is_disabled: Bool) {
-  admin = firm.of("admin")
-  admin.send(Server.people.set_disabled(id_of(admin, names[person]), is_disabled))
-  @people[person].is_disabled = is_disabled
 }
 
 fn Model.sign_in_again(self, edit firm: Company) {

@@ -8,7 +8,8 @@ import ./account { signed_in }
 import ./answers
 import ./board { Filter }
 import ./company {
-  Company, asks, go_to, monday, tuesday, friday, mailed, new_topic, seen_question, tab_in_zone,
+  Company, asks, go_to, monday, tuesday, friday, mailed, new_topic, pick_topic, set_archived,
+  tab_in_zone,
 }
 import ./main { play }
 import ./people { invited }
@@ -63,10 +64,6 @@ fn uses_left(firm: Company, name: Str, topic_id: Str) -> Int {
   }
 }
 
-fn set_archived(firm: Company, topic_id: Str, is_archived: Bool) {
-  firm.of("admin").send(Server.topics.set_archived(topic_id, is_archived))
-}
-
 test "a moved question goes to the new topic's experts, stays with its holders, and spreads on"
     with scenarios, test_tabs {
   play(() => {
@@ -100,7 +97,7 @@ test "an answer from before a move counts on the new topic once it's accepted" w
     (firm, payroll) = with_payroll_experts()
     (ann, id) = (firm.of("ann"), firm.ask("ann"))
     firm.answer("bo", id)
-    ann.send(Server.answers.comment(id, firm.seen_answer(id, "bo").value.author_id, "Which Pat?"))
+    firm.comment("ann", id, "bo", "Which Pat?")
     (was, answered) = (ann.send(Server.questions.get(id)), ann.send(Server.answers.list(id)))
     wait(1m)
     firm.move("ann", id, payroll)
@@ -191,7 +188,7 @@ test "a refused move changes nothing and takes no use, and an archived topic can
     firm.people["cara"] = invited("cara", :curator).0
     id = firm.ask("ann")
     spread = firm.spread_of("ann", id)
-    set_archived(firm, payroll, true)
+    set_archived(payroll, true)
     for (topic_id, why) in [
       (copy payroll, "That topic has been archived. Choose another."),
       (copy firm.travel, "It's already under that topic."),
@@ -200,8 +197,8 @@ test "a refused move changes nothing and takes no use, and an archived topic can
       expect firm.move("ann", id, topic_id) fails e and e.message == why
     }
 
-    set_archived(firm, payroll, false)
-    set_archived(firm, firm.travel, true)
+    set_archived(payroll, false)
+    set_archived(firm.travel, true)
     for name in ["bo", "cara", "admin"] {
       expect firm.move(name, id, payroll) fails e
         and e.message == "Only the person who asked can do that."
@@ -227,7 +224,7 @@ test "rewording sends a question nowhere, and a withdrawn one can't be moved" wi
 
     expect topic_of(firm, id) == "Payroll" and firm.circles("ann", id).size == 2
 
-    ann.send(Server.questions.withdraw(seen_question(id)))
+    firm.withdraw("ann", id)
     expect firm.move("ann", id, firm.travel) fails e
       and e.message == "This question has been withdrawn."
   })
@@ -279,10 +276,9 @@ test "a move that races an acceptance leaves the credit under the question's top
 
 const move_button: Str = "Move to another topic"
 
-fn choose_topic(tab: BrowserTab, name: Str) {
+fn begin_move_to(tab: BrowserTab, name: Str) {
   tab.click(move_button)
-  tab.type("Topic", name)
-  tab.click(css("[role=option]", text: name))
+  pick_topic(tab, name)
 }
 
 test "the asker is told that it will go to more people, and chooses among the other live topics"
@@ -290,7 +286,7 @@ test "the asker is told that it will go to more people, and chooses among the ot
   play(() => {
     (firm, _) = with_payroll_experts()
     _ = new_topic("Legal")
-    set_archived(firm, new_topic("Fax"), true)
+    set_archived(new_topic("Fax"), true)
     id = firm.ask("ann")
     tab = firm.of("ann").open_tab("/questions/{id}")
     tab.click(move_button)
@@ -301,7 +297,7 @@ test "the asker is told that it will go to more people, and chooses among the ot
     tab.click("Cancel")
     expect topic_of(firm, id) == "Travel" and not tab.is_visible("Move it")
 
-    choose_topic(tab, "Payroll")
+    begin_move_to(tab, "Payroll")
     tab.set_network(:lost_reply(1))
     tab.click("Move it")
     wait(1m)
@@ -317,20 +313,20 @@ test "only its asker is offered a move, even out of an archived topic" with scen
   play(() => {
     (firm, payroll) = with_payroll_experts()
     id = firm.ask("ann")
-    set_archived(firm, payroll, true)
+    set_archived(payroll, true)
     tab = firm.of("ann").open_tab("/questions/{id}")
     tab.click(move_button)
     expect tab.is_visible("There's no other topic to move it to.") and tab.is_disabled("Move it")
     tab.click("Cancel")
 
-    set_archived(firm, payroll, false)
-    set_archived(firm, firm.travel, true)
+    set_archived(payroll, false)
+    set_archived(firm.travel, true)
     for name in ["bo", "admin"] {
       theirs = firm.of(name).open_tab("/questions/{id}")
       expect theirs.is_visible("Who books trains?") and not theirs.is_visible(move_button)
     }
 
-    choose_topic(tab, "Payroll")
+    begin_move_to(tab, "Payroll")
     tab.click("Move it")
     expect tab.texts(css(".byline a")) == ["Payroll"]
   })
@@ -344,7 +340,7 @@ test "a page that was left open can't move a question that's since been solved"
     firm.answer("bo", id)
     firm.move("ann", id, payroll)
     tab = firm.of("ann").open_tab("/questions/{id}")
-    choose_topic(tab, "Travel")
+    begin_move_to(tab, "Travel")
     firm.accept("ann", id, "bo")
     wait(10s)
     tab.click("Move it")
@@ -360,7 +356,7 @@ test "a second tab that makes the same move is told why it's refused" with scena
     id = firm.ask("ann")
     (first, second) =
       (firm.of("ann").open_tab("/questions/{id}"), firm.of("ann").open_tab("/questions/{id}"))
-    for tab in [copy first, copy second] { choose_topic(tab, "Payroll") }
+    for tab in [copy first, copy second] { begin_move_to(tab, "Payroll") }
     second.set_network(:late_request(5s))
     second.click("Move it")
     first.click("Move it")
@@ -379,7 +375,7 @@ test "a move takes a use, and the page says when there will be another" with sce
     firm.move("ann", ids[0], payroll)
     tab = tab_in_zone("ann", "Asia/Kolkata")
     tab.visit("/questions/{ids[1]}")
-    choose_topic(tab, "Payroll")
+    begin_move_to(tab, "Payroll")
     tab.click("Move it")
     expect tab.has_text(css("dialog"), "You can go on in 24 hours, at 14:30.")
     expect topic_of(firm, ids[1]) == "Travel"

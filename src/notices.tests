@@ -1,6 +1,5 @@
 import test_tabs
 import server/scenarios { Checkpoint, checkpoint, last_as_reply, wait }
-import ./answers
 import ./choosing
 import ./company { Company }
 import ./main { play }
@@ -25,10 +24,9 @@ test "helpers hear of a question, its asker of an answer, and both of a comment"
     firm.answer("bo", id)
     expect mail_counts(since) == [1, 1, 1]
 
-    commenting = Server.answers.comment(id, firm.seen_answer(id, "bo").value.author_id, "Who?")
-    firm.of("ann").send(commenting)
+    firm.comment("ann", id, "bo", "Who?")
     expect mail_counts(since) == [1, 2, 1]
-    firm.of("cy").send(commenting)
+    firm.comment("cy", id, "bo", "Who?")
     expect mail_counts(since) == [2, 3, 1]
   })
 }

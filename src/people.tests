@@ -21,6 +21,14 @@ pub fn id_of(staff: TestClient, name: Str) -> Text {
   copy (everyone.first_where(it => it.email == "{name}@example.com") else panic("not listed")).id
 }
 
+pub fn disables(admin: TestClient, name: Str) {
+  admin.send(Server.people.set_disabled(id_of(admin, name), true))
+}
+
+pub fn enables(admin: TestClient, name: Str) {
+  admin.send(Server.people.set_disabled(id_of(admin, name), false))
+}
+
 test "an admin invites someone as an admin, demotes them, and disables them"
     with scenarios, test_tabs {
   play(() => {
@@ -59,10 +67,10 @@ test "a curator can't invite anyone, give a role or disable an account" with sce
 
 test "an admin can disable another, even the first, but not themselves" with scenarios {
   play(() => {
-    ((ann, ann_id), first) = (invited("ann", :admin), signed_in("admin"))
-    ann.send(Server.people.set_disabled(id_of(ann, "admin"), true))
+    ((ann, _), first) = (invited("ann", :admin), signed_in("admin"))
+    disables(ann, "admin")
     expect first.send(Server.people.list()) fails e and e.kind is :signed_out
-    expect ann.send(Server.people.set_disabled(ann_id, true)) fails e and e.kind is :forbidden
+    expect disables(ann, "ann") fails e and e.kind is :forbidden
   })
 }
 
@@ -187,7 +195,7 @@ fn Roster.step(edit self, admin: TestClient, step: Step) {
     }
     :set_disabled(who, is_disabled) => {
       name = pick(names, who)
-      admin.send(Server.people.set_disabled(id_of(admin, name), is_disabled))
+      if is_disabled { disables(admin, name) } else { enables(admin, name) }
       @accounts[name].is_disabled = is_disabled
       if is_disabled { _ = @links.swap_remove(name) }  // That ends their own link.
     }

@@ -1,7 +1,6 @@
 // How a question's page shows what people wrote.
 import test_tabs { BrowserTab, css }
 import server/scenarios
-import ./answers
 import ./company { Company }
 import ./main { play }
 import ./questions
@@ -54,8 +53,7 @@ test "a link leaves out the marks round its address, which still show" with scen
 
     id = firm.ask("ann")
     firm.answer("bo", id, lines.map(it => it.0).join("\n"))
-    bo_id = firm.seen_answer(id, "bo").value.author_id
-    for (line, _) in lines { firm.of("ann").send(Server.answers.comment(id, bo_id, line)) }
+    for (line, _) in lines { firm.comment("ann", id, "bo", line) }
 
     tab = firm.of("ann").open_tab("/questions/{id}")
     expect links_in(tab, ".prose") == lines.flat_map(it => it.1)

@@ -1,10 +1,9 @@
 import test_tabs { css }
 import server/scenarios { anonymous, wait }
 import ./account { joined, signed_in }
-import ./company { Company, asks, new_topic, seen_question }
+import ./company { Company, asks, new_topic, seen_question, set_archived }
 import ./main { play }
 import ./people { invited }
-import ./topics
 
 test "a member asks a question, rewords it and withdraws it" with scenarios, test_tabs {
   play(() => {
@@ -39,7 +38,7 @@ test "a topic that's archived while the form is open takes no question" with sce
     tab.type("Your question", "Who books trains?")
     tab.set_network(:late_request(5s))
     tab.click("Send it out")
-    signed_in("admin").send(Server.topics.set_archived(travel, true))
+    set_archived(travel, true)
     tab.set_network(:ok)
     wait(30s)
     expect tab.is_visible("A curator has to add a topic before anyone can ask.")

@@ -13,7 +13,7 @@ import ./answers
 import ./company { Company, seen_question }
 import ./inbox
 import ./main { play }
-import ./people { id_of }
+import ./people { disables, enables, id_of }
 import ./preferences
 import ./questions
 import ./reset
@@ -55,7 +55,7 @@ test "a withdrawn question leaves every inbox" with scenarios {
   play(() => {
     firm = Company("ann bo cy")
     (id, other) = (firm.ask("ann"), firm.ask("ann"))
-    firm.of("ann").send(Server.questions.withdraw(seen_question(id)))
+    firm.withdraw("ann", id)
     expect firm.holders(id) == "" and firm.holders(other) == "bo cy"
   })
 }
@@ -156,7 +156,7 @@ test "a question that's answered or withdrawn doesn't widen with time" with scen
     firm = Company("ann bo cy di ed")
     (answered, withdrawn) = (firm.ask("ann"), firm.ask("ann"))
     firm.answer("bo", answered)
-    firm.of("ann").send(Server.questions.withdraw(seen_question(withdrawn)))
+    firm.withdraw("ann", withdrawn)
     wait(25h)
     expect firm.holders(answered) == "cy di" and firm.holders(withdrawn) == ""
   })
@@ -205,7 +205,7 @@ test "questions wait while everyone is full, and go out oldest first as room is 
     expect firm.inbox("bo") == [ids[0]]
     firm.pass("bo", ids[0])
     expect firm.inbox("bo") == [ids[1]]
-    firm.of("ann").send(Server.questions.withdraw(seen_question(ids[1])))
+    firm.withdraw("ann", ids[1])
     expect firm.inbox("bo") == [ids[2]]
     firm.set_limit("bo", 2)
     expect firm.inbox("bo") == [ids[2], ids[3]]
@@ -264,11 +264,11 @@ test "a disabled helper's questions move on, and they get more once they're enab
     firm.set_limit("cy", 0)
     first = firm.ask("ann")
     firm.set_limit("cy", 1)
-    admin.send(Server.people.set_disabled(id_of(admin, "bo"), true))
+    disables(admin, "bo")
     expect firm.inbox("cy") == [first]
 
     second = firm.ask("ann")
-    admin.send(Server.people.set_disabled(id_of(admin, "bo"), false))
+    enables(admin, "bo")
     expect signed_in("bo").send(Server.inbox.mine()).questions.map(it => it.summary.id) == [second]
   })
 }
@@ -305,7 +305,7 @@ test "every place that a widely held question frees is filled, oldest first, eve
       (Text(asker), firm.ask(asker))
     })
 
-    firm.of("ann").send(Server.questions.withdraw(seen_question(wide)))
+    firm.withdraw("ann", wide)
     if each(false, true) {
       kill()
       start([])
@@ -421,7 +421,7 @@ test "a question whose last holder is disabled skips someone who answered it" wi
     firm.send_on("ann", id)
     firm.set_limit("ed", 3)
     firm.pass("bo cy di flo gus", id)
-    admin.send(Server.people.set_disabled(id_of(admin, "hal"), true))
+    disables(admin, "hal")
     expect firm.circles("ann", id) == ["bo cy di", "flo gus hal", "ivy"]
   })
 }
@@ -453,8 +453,7 @@ test "someone who has only commented can still be handed the question" with scen
     firm = Company("ann bo cy di ed flo gus hal")
     id = firm.ask("ann")
     firm.answer("bo", id)
-    bo_id = firm.seen_answer(id, "bo").value.author_id
-    firm.of("ed").send(Server.answers.comment(id, bo_id, "Which Pat?"))
+    firm.comment("ed", id, "bo", "Which Pat?")
     firm.send_on("ann", id)
     expect firm.circles("ann", id) == ["bo cy di", "ed flo gus"]
   })

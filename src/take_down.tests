@@ -5,14 +5,13 @@ import test_tabs { css }
 import server/scenarios { TestClient, checkpoint, count_files_containing, set_peer, wait }
 import ./account { signed_in }
 import ./board { Filter }
-import ./company { Company, seen_question }
+import ./company { Company, everyone, seen_question }
 import ./main { play }
 import ./people { invited }
 import ./questions
 import ./rows/question { Title, Wording }
 import ./similar
 
-const everyone = "ann bo cy di ed flo gus"
 const notice = "Taken down by a curator"
 
 fn found_by(reader: TestClient, search: Str) -> List<Text> {
@@ -23,10 +22,6 @@ fn found_by(reader: TestClient, search: Str) -> List<Text> {
 fn first_comment_under(firm: Company, id: Str, author: Str) -> calls.ExportCall<()> {
   shown = firm.of(author).send(Server.answers.list(id)).filter(it => it.is_mine)
   Server.take_down.comment(id, shown[0].offer.author_id, shown[0].comments[0].id)
-}
-
-fn Company.comment(self, name: Str, id: Str, author: Str, text: Str) {
-  @of(name).send(Server.answers.comment(id, @seen_answer(id, author).value.author_id, text))
 }
 
 test "an accepted answer is taken down, and its author keeps the credit" with scenarios, test_tabs {
@@ -122,7 +117,7 @@ test "a curator takes down answers and comments under a closed question too" wit
     ]
     match each("solved", "withdrawn") {
       "solved" => firm.accept("ann", id, "bo")
-      else => firm.of("ann").send(Server.questions.withdraw(seen_question(id)))
+      else => firm.withdraw("ann", id)
     }
 
     for taking in takings {

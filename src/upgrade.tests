@@ -9,7 +9,7 @@ import server/store
 import ./account { mailed_code, signed_in }
 import ./company { Company, friday, go_to, mailed, reminder, saturday, thursday, wednesday }
 import ./main { settings_for_scenes }
-import ./people { id_of, invited, link_works }
+import ./people { disables, invited, link_works }
 import ./reset
 import ./roles { Role }
 import ./rows/handoff { Outcome }
@@ -60,7 +60,7 @@ test "an invitation whose sender isn't known stays when its sender is disabled" 
   play_upgraded(() => {
     code = mailed_code("wes", scenarios.Checkpoint {})
     (bo, _) = invited("bo", :admin)
-    bo.send(Server.people.set_disabled(id_of(bo, "admin"), true))
+    disables(bo, "admin")
     expect link_works(code)
   })
 }
