@@ -1,16 +1,6 @@
-import time
 import ./rows/handoff { Handoff }
-import ./rows/helper { Away, Choices, Helper }
-import ./rows/question { Wording }
-
-pub const anns = Question {
-  asker_id: "ann",
-  topic_id: "travel",
-  wording: Wording { title: "Who books trains?", details: "" },
-  asked_at: Moment.epoch(),
-}
-
-pub const until_tomorrow: Away = :until(time.date(Moment.epoch() + 24h), Moment.epoch() + 24h)
+import ./rows/helper { Choices, Helper }
+import ./samples { anns_question, until_tomorrow }
 
 // On travel, Ann has three accepted answers, Di two, and Bo and Cy one each. Cy was asked longer
 // ago than Bo. Ed has never been asked, and knows only about payroll.
@@ -23,7 +13,7 @@ pub fn company() -> State {
     db.helpers.insert(id, Helper { last_turn: turn })
     for n in 0..accepted {
       db.questions.insert("{id}{n}", Question {
-        ..anns,
+        ..anns_question,
         asker_id: "zoe",
         topic_id,
         status: :solved(id),
@@ -36,7 +26,7 @@ pub fn company() -> State {
 
 test "helpers come by accepted answers on the topic, and then by who was asked longest ago" {
   var db = company(), order = List<Text>()
-  while best_helper(db, "q", anns) is some(id) {
+  while best_helper(db, "q", anns_question) is some(id) {
     db.handoffs.insert(("q", id), Handoff {
       circle: 1,
       handed_at: Moment.epoch(),
@@ -52,7 +42,7 @@ test "helpers come by accepted answers on the topic, and then by who was asked l
 test "the best helper is skipped if they're disabled, away, full or not interested" {
   var db = company()
   db.handoffs.insert(("other", "di"), Handoff { circle: 1, handed_at: Moment.epoch() })
-  expect best_helper(db, "q", anns) == "di"
+  expect best_helper(db, "q", anns_question) == "di"
 
   db.helpers.put(
     "di",
@@ -64,7 +54,7 @@ test "the best helper is skipped if they're disabled, away, full or not interest
       Helper { choices: Choices { muted_topics: ["payroll", "travel"] } },
     ),
   )
-  expect best_helper(db, "q", anns) == "cy"
+  expect best_helper(db, "q", anns_question) == "cy"
 }
 
-expect best_helper(State {}, "q", anns) is none
+expect best_helper(State {}, "q", anns_question) is none

@@ -5,7 +5,6 @@ import server/backend { fake_user }
 import server/scenarios { checkpoint, day, kill, move_clock, start, wait }
 import ./access
 import ./account { joined }
-import ./choosing
 import ./company {
   Company, everyone, go_to, monday, tuesday, wednesday, thursday, friday, saturday, sunday, mailed,
   reminder, tab_in_zone,
@@ -15,6 +14,7 @@ import ./main { play }
 import ./preferences
 import ./rows/handoff { Handoff }
 import ./rows/question { Pace }
+import ./samples { anns_question }
 
 test "a question leaves each circle after 96 hours, and moves on from the last"
     with scenarios, test_tabs {
@@ -76,7 +76,7 @@ test "an answered question runs out and goes to nobody, and a page left open can
 test "a question is gone for its holder as its time is up, even before it's taken out" {
   var db = State {}
   (bo, leaves_at) = (fake_user("bo"), Moment.epoch() + 96h)
-  db.questions.insert("q", choosing.anns)
+  db.questions.insert("q", anns_question)
   db.handoffs.insert(("q", "bo"), Handoff { circle: 1, handed_at: Moment.epoch(), leaves_at })
   expect access.held_questions(db, bo, leaves_at - 1ms).size == 1
   expect access.held_questions(db, bo, leaves_at).is_empty()

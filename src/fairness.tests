@@ -1,12 +1,13 @@
 // A rule that allowed anything would be proved too, so this shows it some unfair changes.
 import ./rows/handoff { Handoff }
 import ./rows/helper { Helper }
+import ./samples { anns_question }
 
 // Returns the company of choosing.tests, before and after Ann's question is handed to these people.
 // Their right to it goes Di, Cy, Bo, Ed. Only their turns separate Cy and Bo.
 fn handed_to(names: Str) -> (State, State) {
   var before = choosing.company()
-  before.questions.insert("q", choosing.anns)
+  before.questions.insert("q", anns_question)
   var after = copy before
   for name in names.words() {
     after.handoffs.insert(("q", name), Handoff { circle: 1, handed_at: Moment.epoch() })

@@ -5,7 +5,8 @@ import ./company { Company }
 import ./main { play }
 import ./rows/handoff { Handoff }
 import ./rows/helper { Choices, Helper }
-import ./rows/question { Question, Wording }
+import ./rows/question { Question }
+import ./samples { anns_question, until_tomorrow }
 
 // Returns how many emails Ann, Bo and Cy have each been sent.
 fn mail_counts(since: Checkpoint) -> List<Int> {
@@ -42,20 +43,13 @@ test "someone who turns emails off still gets the question" with scenarios, test
 
 test "a notice is dropped if its reader has passed, left or run out of time, or the question was withdrawn" {
   var db = State {}
-  wording = Wording { title: "Trains?", details: "" }
-  db.questions.insert("q", Question {
-    asker_id: "ann",
-    topic_id: "t",
-    wording,
-    asked_at: Moment.epoch(),
-  })
-
+  db.questions.insert("q", anns_question)
   leaves_at = Moment.epoch() + 96h
   var now = leaves_at - 1ms
   db.helpers.insert("bo", Helper {})
   db.handoffs.insert(("q", "bo"), Handoff { circle: 1, handed_at: Moment.epoch(), leaves_at })
   notice = Notice { news: each(:handed, :reminder), question_id: "q", reader_id: "bo" }
-  expect title_if_wanted(db, notice, now) == "Trains?"
+  expect title_if_wanted(db, notice, now) == "Who books trains?"
 
   _ = match each("passed", "left", "ran out", "withdrawn") {
     "passed" => db.handoffs.update(("q", "bo"), it => { it.outcome = :passed })
@@ -72,7 +66,7 @@ test "a notice is dropped if its reader has passed, left or run out of time, or 
 
 test "the notice that a question has stopped is dropped once it's sent on, answered or closed" {
   var db = choosing.company()
-  stopped = Question { ..choosing.anns, pace: :stopped }
+  stopped = Question { ..anns_question, pace: :stopped }
   notice = Notice { news: :stopped, question_id: "q", reader_id: "ann" }
   db.questions.put("q", stopped)
   expect title_if_wanted(db, notice, Moment.epoch()) == "Who books trains?"
@@ -91,7 +85,7 @@ test "the notice that a question has stopped is dropped once it's sent on, answe
 test "the notice that someone was marked as away is dropped once they're back or have chosen a day" {
   var db = choosing.company()
   notice = Notice { news: :marked_away, question_id: "q", reader_id: "bo" }
-  db.questions.put("q", Question { ..choosing.anns, status: each(:open, :withdrawn) })
+  db.questions.put("q", Question { ..anns_question, status: each(:open, :withdrawn) })
   db.helpers.put("bo", Helper { away: :after_two_misses })
   expect title_if_wanted(db, notice, Moment.epoch()) is not none
 
@@ -99,7 +93,7 @@ test "the notice that someone was marked as away is dropped once they're back or
     "bo",
     each(
       Helper {},
-      Helper { away: choosing.until_tomorrow },
+      Helper { away: until_tomorrow },
       Helper { away: :after_two_misses, choices: Choices { wants_mail: false } },
     ),
   )

@@ -19,6 +19,7 @@ import ./questions
 import ./reset
 import ./rows/helper { Choices }
 import ./rows/question { Wording }
+import ./samples { anns_question }
 import ./spread
 
 test "with no experts yet, questions go to three people at a time, in turn" with scenarios {
@@ -327,13 +328,6 @@ fn crowded_company(size: Int) -> State {
   }
 
   db
-}
-
-const anns_question = Question {
-  asker_id: "ann",
-  topic_id: "travel",
-  wording: Wording { title: "Trains?", details: "" },
-  asked_at: Moment.epoch(),
 }
 
 // A request may compute for ten seconds, and every other writer waits for it.

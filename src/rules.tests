@@ -4,7 +4,6 @@ import time
 import server/members
 import server/private_rows { Private }
 import server/saved_state
-import ./choosing { until_tomorrow }
 import ./rows/uses { Uses }
 import ./rows/answer { Answer, Comment }
 import ./rows/handoff { Handoff, Outcome }
@@ -12,18 +11,12 @@ import ./rows/helper { Away, Choices, Helper }
 import ./rows/invitation { SentInvitation }
 import ./rows/question { Question, Wording }
 import ./rows/topic { Label, Topic }
+import ./samples { anns_question, until_tomorrow }
 import ./state { database }
 
-const payroll = Topic { label: Label { name: "Payroll", about: "" } }
+const travel = Topic { label: Label { name: "Travel", about: "" } }
 
-const anns = Question {
-  asker_id: "ann",
-  topic_id: "payroll",
-  wording: Wording { title: "When is payday?", details: "" },
-  asked_at: Moment.epoch(),
-}
-
-const friday = Answer { text: "Friday.", written_at: Moment.epoch() }
+const ask_pat = Answer { text: "Ask Pat.", written_at: Moment.epoch() }
 const thanks = Comment { author_id: "ann", text: "Thanks.", written_at: Moment.epoch() }
 const held = Handoff { circle: 1, handed_at: Moment.epoch(), leaves_at: Moment.epoch() + 96h }
 const passed = Handoff { ..held, outcome: :passed }
@@ -45,21 +38,21 @@ fn starting_state() -> State {
     db.uses.insert(id, Uses { times: [a_day_ago] + List.filled(count, a_day_ago + 1ms) })
   }
 
-  db.topics.insert("payroll", payroll)
-  db.questions.insert("q1", anns)
-  db.questions.insert("closed", Question { ..anns, status: :withdrawn })
-  db.questions.insert("q2", anns)
+  db.topics.insert("travel", travel)
+  db.questions.insert("q1", anns_question)
+  db.questions.insert("closed", Question { ..anns_question, status: :withdrawn })
+  db.questions.insert("q2", anns_question)
   db.handoffs.insert(("q2", "bo"), held)
   db.handoffs.insert(("q2", "cy"), passed)
   db.comments.insert(("q2", "di", "1"), thanks)
-  db.questions.insert("q3", anns)
-  for id in ["cy", "ed", "flo"] { db.answers.insert(("q3", id), friday) }
+  db.questions.insert("q3", anns_question)
+  for id in ["cy", "ed", "flo"] { db.answers.insert(("q3", id), ask_pat) }
   db.handoffs.insert(("q3", "cy"), answered)
   db.handoffs.insert(("q3", "flo"), held)
   set_turn(edit db, "bo", 4)  // His was the latest of the four handoffs.
   db.helpers.insert("gone", Helper { is_disabled: true })
   db.helpers.insert("away", Helper { away: until_tomorrow })
-  db.helpers.insert("muted", Helper { choices: Choices { muted_topics: ["payroll"] } })
+  db.helpers.insert("muted", Helper { choices: Choices { muted_topics: ["travel"] } })
   db
 }
 
@@ -133,10 +126,10 @@ test "an invitation only lasts while its sender is an enabled admin" {
 
 test "only curators change topics, and none is removed" {
   rule = "only curators change topics, and none is removed"
-  archived = Topic { ..payroll, is_archived: true }
-  expect broken_by("ann", :curator, db => db.topics.put("payroll", archived)) is none
-  expect broken_by("ann", db => db.topics.put("payroll", archived)) == rule
-  expect broken_by("ann", :admin, db => db.topics.remove("payroll")) == rule
+  archived = Topic { ..travel, is_archived: true }
+  expect broken_by("ann", :curator, db => db.topics.put("travel", archived)) is none
+  expect broken_by("ann", db => db.topics.put("travel", archived)) == rule
+  expect broken_by("ann", :admin, db => db.topics.remove("travel")) == rule
 }
 
 test "only a helper changes their own limit and topics" {
@@ -147,20 +140,21 @@ test "only a helper changes their own limit and topics" {
 
 test "a question is its asker's to word and to settle" {
   rule = "a question is its asker's to word and to settle"
-  reworded = Question { ..anns, wording: Wording { title: "Why?", details: "" } }
-  withdrawn = Question { ..anns, status: :withdrawn }
+  reworded = Question { ..anns_question, wording: Wording { title: "Why?", details: "" } }
+  withdrawn = Question { ..anns_question, status: :withdrawn }
   expect broken_by("ann", db => db.questions.put("q1", each(reworded, withdrawn))) is none
   expect broken_by("bo", :curator, db => db.questions.put("q1", withdrawn)) is none
 
-  expect broken_by("bo", db => db.questions.put("new", anns)) == rule
+  expect broken_by("bo", db => db.questions.put("new", anns_question)) == rule
   expect broken_by("bo", db => db.questions.put("q1", withdrawn)) == rule
   expect broken_by("bo", :admin, db => db.questions.put("q1", reworded)) == rule
   expect broken_by("bo", :admin, db => db.questions.put("q1", Question {
-    ..anns,
+    ..anns_question,
     status: :solved("cy"),
   })) == rule
 
-  expect broken_by("bo", db => db.questions.put("q1", Question { ..anns, asker_id: "bo" })) == rule
+  expect broken_by("bo", db => db.questions.put("q1", Question { ..anns_question, asker_id: "bo" }))
+    == rule
   expect broken_by("ann", db => db.questions.remove("q1")) == rule
 }
 
@@ -170,7 +164,7 @@ fn use_after(edit db: State, id: Str, earlier_count: Size) {
 
 test "each question takes one of its asker's 20 uses, which counts for 24 hours" {
   rule = "each question takes one of its asker's 20 uses, which counts for 24 hours"
-  dis = Question { ..anns, asker_id: "di" }
+  dis = Question { ..anns_question, asker_id: "di" }
   expect broken_by("di", db => {
     use_after(edit db, "di", 19)
     db.questions.put("new", dis)
@@ -191,10 +185,10 @@ test "only its asker moves an open question, to a topic that isn't archived, and
   rule =
     "only its asker moves an open question, to a topic that isn't archived, and that takes a use"
   var before = starting_state()
-  before.topics.insert("travel", Topic { label: Label { name: "Travel", about: "" } })
+  before.topics.insert("payroll", Topic { label: Label { name: "Payroll", about: "" } })
   before.topics.insert("fax", Topic { label: Label { name: "Fax", about: "" }, is_archived: true })
-  before.answers.put(("q1", "ed"), friday)
-  moved = Question { ..anns, topic_id: "travel" }
+  before.answers.put(("q1", "ed"), ask_pat)
+  moved = Question { ..anns_question, topic_id: "payroll" }
   expect broken_from(before, "ann", :member, db => db.questions.put("q1", moved)) == rule
   for (user_id, question, is_allowed) in [
     ("ann", copy moved, true),
@@ -211,7 +205,7 @@ test "only its asker moves an open question, to a topic that isn't archived, and
   }
 
   // This would shift Ed's credit.
-  before.questions.put("q1", Question { ..anns, status: :solved("ed") })
+  before.questions.put("q1", Question { ..anns_question, status: :solved("ed") })
   var after = copy before
   use_after(edit after, "ann", 0)
   after.questions.put("q1", Question { ..moved, status: :solved("ed") })
@@ -219,15 +213,15 @@ test "only its asker moves an open question, to a topic that isn't archived, and
 }
 
 test "a closed question stays as it is" {
-  expect broken_by("ann", db => db.questions.put("closed", anns))
+  expect broken_by("ann", db => db.questions.put("closed", anns_question))
     == "a closed question stays as it is"
 }
 
 test "an answer is its author's own, to someone else's open question" {
-  expect broken_by("bo", db => db.answers.put(("q1", "bo"), friday)) is none
+  expect broken_by("bo", db => db.answers.put(("q1", "bo"), ask_pat)) is none
 
   (user_id, id, author_id) = each(("cy", "q1", "bo"), ("ann", "q1", "ann"), ("bo", "closed", "bo"))
-  expect broken_by(user_id, db => db.answers.put((id, author_id), friday))
+  expect broken_by(user_id, db => db.answers.put((id, author_id), ask_pat))
     == "an answer is its author's own, to someone else's open question"
 }
 
@@ -250,8 +244,10 @@ test "nobody leaves more than their share of comments on a question" {
 }
 
 test "only someone who answered gets the credit" {
-  expect broken_by("ann", db => db.questions.put("q1", Question { ..anns, status: :solved("ann") }))
-    == "only someone who answered gets the credit"
+  expect broken_by("ann", db => db.questions.put("q1", Question {
+    ..anns_question,
+    status: :solved("ann"),
+  })) == "only someone who answered gets the credit"
 }
 
 test "nobody is handed more than their limit" {
@@ -276,17 +272,17 @@ test "a question is never handed to someone who has answered it" {
   expect broken_by("ann", db => hand(edit db, each(("q3", "di"), ("q1", "ed")))) is none
   expect broken_by("ann", db => db.handoffs.put(("q3", "ed"), held)) == rule
   expect broken_by("di", db => {
-    db.answers.put(("q3", "di"), friday)
+    db.answers.put(("q3", "di"), ask_pat)
     db.handoffs.put(("q3", "di"), held)
   }) == rule
 }
 
 test "someone who already holds a question that they answered can edit, pass or be released" {
-  edited = Answer { ..friday, text: "Monday.", is_edited: true }
+  edited = Answer { ..ask_pat, text: "Ask Sam.", is_edited: true }
   expect broken_by("flo", db => db.answers.put(("q3", "flo"), edited)) is none
   expect broken_by("flo", db => db.handoffs.put(("q3", "flo"), passed)) is none
   expect broken_by("ann", db => {
-    db.questions.put("q3", Question { ..anns, status: :withdrawn })
+    db.questions.put("q3", Question { ..anns_question, status: :withdrawn })
     db.handoffs.put(("q3", "flo"), released)
   }) is none
 }
@@ -308,14 +304,14 @@ test "a pass is the helper's own, and its note is for the asker" {
 
 test "a question keeps its place in the queue, and only a new answer puts it to rest" {
   rule = "a question keeps its place in the queue, and only a new answer puts it to rest"
-  resting = Question { ..anns, pace: :resting }
+  resting = Question { ..anns_question, pace: :resting }
   expect broken_by("di", db => {
-    db.answers.put(("q1", "di"), friday)
+    db.answers.put(("q1", "di"), ask_pat)
     db.questions.put("q1", resting)
   }) is none
 
   expect broken_by(each("ann", "ed", ""), db => db.questions.put("q3", resting)) == rule
-  moved = Question { ..anns, asked_at: anns.asked_at + 1h }
+  moved = Question { ..anns_question, asked_at: anns_question.asked_at + 1h }
   expect broken_by("ann", db => {
     use_after(edit db, "ann", 0)
     db.questions.put(each("q1", "new"), moved)
@@ -323,7 +319,7 @@ test "a question keeps its place in the queue, and only a new answer puts it to 
 }
 
 test "a question only stops once nobody has it, after six circles" {
-  far = Question { ..anns, circles: 6, pace: :spreading(none) }
+  far = Question { ..anns_question, circles: 6, pace: :spreading(none) }
   for (id, was, is_allowed) in [
     ("q1", far, true),
     ("q2", far, false),
@@ -347,8 +343,11 @@ test "a question only stops once nobody has it, after six circles" {
 
 test "a closed question is in nobody's inbox" {
   rule = "a closed question is in nobody's inbox"
-  expect broken_by("ann", db => db.questions.put("q2", Question { ..anns, status: :withdrawn }))
-    == rule
+  expect broken_by("ann", db => db.questions.put("q2", Question {
+    ..anns_question,
+    status: :withdrawn,
+  })) == rule
+
   expect broken_by("ann", db => db.handoffs.put(("closed", "di"), held)) == rule
 }
 
@@ -356,7 +355,7 @@ const holders_rule: Str = "a question only leaves an inbox for the reason that i
 
 test "a question is only taken from its holder if it closes, or they're disabled" {
   expect broken_by("ann", db => {
-    db.questions.put("q2", Question { ..anns, status: :withdrawn })
+    db.questions.put("q2", Question { ..anns_question, status: :withdrawn })
     db.handoffs.put(("q2", "bo"), released)
   }) is none
 
@@ -413,7 +412,7 @@ test "a question that an earlier release handed out is given 96 hours, and no ot
 test "a handoff is only marked as answered along with its helper's answer" {
   helper_id = each("bo", "cy")
   expect broken_by(helper_id, db => {
-    db.answers.put(("q2", helper_id), friday)
+    db.answers.put(("q2", helper_id), ask_pat)
     db.handoffs.put(("q2", helper_id), answered)
   }) is none
 
@@ -425,7 +424,7 @@ test "only someone who holds a question can pass on it or be released from it" {
   expect broken_by("di", db => db.handoffs.put(("q1", "di"), passed)) == holders_rule
   expect broken_by("cy", db => db.handoffs.put(("q3", "cy"), passed)) == holders_rule
   expect broken_by("ann", db => {
-    db.questions.put("q2", Question { ..anns, status: :withdrawn })
+    db.questions.put("q2", Question { ..anns_question, status: :withdrawn })
     for id in ["bo", "cy"] { db.handoffs.put(("q2", id), released) }
   }) == holders_rule
 }
@@ -439,7 +438,7 @@ test "someone who is shown as having answered has an answer" {
   var saved = copy empty
   saved.handoffs.insert(("q1", "bo"), answered)
   expect not answered_has_an_answer(empty, saved)
-  saved.answers.insert(("q1", "bo"), friday)
+  saved.answers.insert(("q1", "bo"), ask_pat)
   expect answered_has_an_answer(empty, saved)
 }
 
@@ -539,11 +538,11 @@ test "nobody's turn is later than the latest handoff" {
 // ## Taking words down
 
 const down_rule = "only a curator takes words down, and they never come back"
-const answer_down = Answer { ..friday, text: "Taken down by a curator", is_taken_down: true }
+const answer_down = Answer { ..ask_pat, text: "Taken down by a curator", is_taken_down: true }
 const comment_down = Comment { ..thanks, text: "Taken down by a curator", is_taken_down: true }
 
 const question_down = Question {
-  ..anns,
+  ..anns_question,
   wording: Wording { title: "Taken down by a curator", details: "" },
   status: :withdrawn,
   is_taken_down: true,
@@ -554,10 +553,10 @@ test "only a curator takes down a question, and changes nothing else about it" {
   expect broken_by("bo", :curator, db => db.questions.put(id, question_down)) is none
   expect broken_by("ann", db => db.questions.put(id, question_down)) == down_rule
   for forged in [
-    Question { ..question_down, wording: anns.wording },
+    Question { ..question_down, wording: anns_question.wording },
     Question { ..question_down, wording: Wording { ..question_down.wording, details: "Ha." } },
     Question { ..question_down, asker_id: "bo" },
-    Question { ..question_down, topic_id: "travel" },
+    Question { ..question_down, topic_id: "payroll" },
   ] {
     expect broken_by("bo", :admin, db => db.questions.put(id, forged)) == down_rule
   }
@@ -566,13 +565,13 @@ test "only a curator takes down a question, and changes nothing else about it" {
 test "a solved question that's taken down stays solved, and its words don't come back" {
   var before = starting_state()
   solved_down = Question { ..question_down, status: :solved("ed") }
-  before.answers.put(("q1", "ed"), each(friday, answer_down))
-  before.questions.put("q1", Question { ..anns, status: :solved("ed") })
+  before.answers.put(("q1", "ed"), each(ask_pat, answer_down))
+  before.questions.put("q1", Question { ..anns_question, status: :solved("ed") })
   expect broken_from(before, "bo", :curator, db => db.questions.put("q1", solved_down)) is none
   expect broken_from(before, "bo", :admin, db => db.questions.put("q1", question_down)) == down_rule
 
   before.questions.put("q1", solved_down)
-  reworded = Question { ..solved_down, wording: anns.wording }
+  reworded = Question { ..solved_down, wording: anns_question.wording }
   expect broken_from(before, "ann", :admin, db => db.questions.put("q1", reworded)) == down_rule
   restored = Question { ..reworded, is_taken_down: false }
   expect broken_from(before, "ann", :admin, db => db.questions.put("q1", restored))
@@ -585,7 +584,7 @@ test "only a curator takes down an answer, and changes nothing else about it" {
   expect broken_by(each("ann", "ed"), db => db.answers.put(key, answer_down)) == down_rule
   expect broken_by("bo", :admin, db => db.answers.put(("q1", "ed"), answer_down)) == down_rule
   forged =
-    each(Answer { ..answer_down, text: "Monday." }, Answer { ..answer_down, is_edited: true })
+    each(Answer { ..answer_down, text: "Ask Sam." }, Answer { ..answer_down, is_edited: true })
   expect broken_by("bo", :admin, db => db.answers.put(key, forged)) == down_rule
 }
 
@@ -604,11 +603,11 @@ test "an answer that's taken down doesn't come back, and isn't accepted" {
   var before = starting_state()
   key = ("q1", "ed")
   before.answers.put(key, answer_down)
-  edited = each(friday, Answer { ..answer_down, text: "Friday." })
+  edited = each(ask_pat, Answer { ..answer_down, text: "Ask Pat." })
   expect broken_from(before, "ed", :admin, db => db.answers.put(key, edited)) == down_rule
   expect broken_from(before, "ed", :admin, db => db.answers.remove(key)) == down_rule
 
-  solved = Question { ..anns, status: :solved("ed") }
+  solved = Question { ..anns_question, status: :solved("ed") }
   expect broken_from(before, "ann", :member, db => db.questions.put("q1", solved))
     == "only someone who answered gets the credit"
 }
