@@ -133,18 +133,6 @@ test "just one answer counts if two are accepted at once" (_: sim.Seed) with sce
   })
 }
 
-test "an answer's links and code are drawn as such, and its HTML isn't" with scenarios, test_tabs {
-  play(() => {
-    firm = Company("ann bo")
-    id = firm.ask("ann")
-    firm.answer("bo", id, "<b>See</b> https://wiki.example/rail.\n```sh\nbook train\n```")
-    tab = firm.of("ann").open_tab("/questions/{id}")
-    expect tab.texts(css(".prose")) == ["<b>See</b> https://wiki.example/rail."]
-    expect tab.attribute(css(".prose a"), "href") == "https://wiki.example/rail"
-    expect tab.has_text(css(".answer"), "book train")
-  })
-}
-
 // ## Comments
 
 test "comments stay under their own answer, in order, even once it's solved"

@@ -59,6 +59,9 @@ pub fn pick_topic(tab: BrowserTab, name: Str) {
   tab.click(css("[role=option]", text: name))
 }
 
+// Returns the titles in a page's list of questions.
+pub fn listed_titles(tab: BrowserTab) -> List<Text> { tab.texts(css(".question-link")) }
+
 // Returns who has been sent a mail whose subject begins this way, with a name for each mail.
 pub fn mailed(since: Checkpoint, subject: Str) -> Text {
   sent = since.outgoing_calls("MAIL").filter(mail => mail.header("subject").starts_with(subject))

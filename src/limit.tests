@@ -1,11 +1,12 @@
-// The − and + buttons that set a person's limit.
+// A person's limit, and the − and + buttons that set it.
 import test_server { NetworkMode }
 import test_tabs { BrowserTab, css, open_blank_tab, open_tab, role, wait }
 import server/scenarios
 import ../share/limits { Limit }
-import ./account { sign_in_by_form }
+import ./account { joined, sign_in_by_form, signed_in }
 import ./company { Company, everyone }
 import ./main { play }
+import ./people { invited }
 import ./preferences
 
 const lower: Str = "Lower my limit"
@@ -21,6 +22,32 @@ fn open_on_phone(name: Str) -> BrowserTab {
   tab.visit("/")
   sign_in_by_form(tab, name, "a-password")
   tab
+}
+
+test "a limit starts at 3 however someone joins, and at 0 for the first admin" with scenarios {
+  play(() => {
+    people = [joined("ann"), invited("bo").0, signed_in("admin")]
+    expect people.map(person => Int(person.send(Server.preferences.mine()).limit)) == [3, 3, 0]
+  })
+}
+
+test "a helper sets their limit, from 0 to 20" with scenarios, test_tabs {
+  play(() => {
+    ann = joined("ann")
+    tab = ann.open_tab("/")
+    for _ in 0..3 { tab.click(lower) }
+    expect shown_limit(tab) == "0" and tab.is_disabled(lower)
+
+    ann.send(Server.preferences.set_limit(19))
+    tab.reload()
+    tab.click(raise)
+    expect shown_limit(tab) == "20" and tab.is_disabled(raise)
+
+    for limit in [-1, 21] {
+      reply = ann.post("/_calls/preferences/set_limit", "\{\"limit\":{limit}}")
+      expect reply.contains("Choose a limit from 0 to 20.")
+    }
+  })
 }
 
 test "three quick clicks take a limit of 3 to 0" with scenarios, test_tabs {

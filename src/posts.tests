@@ -6,6 +6,18 @@ import ./main { play }
 import ./questions
 import ./rows/question { Wording }
 
+test "an answer's links and code are drawn as such, and its HTML isn't" with scenarios, test_tabs {
+  play(() => {
+    firm = Company("ann bo")
+    id = firm.ask("ann")
+    firm.answer("bo", id, "<b>See</b> https://wiki.example/rail.\n```sh\nbook train\n```")
+    tab = firm.of("ann").open_tab("/questions/{id}")
+    expect tab.texts(css(".prose")) == ["<b>See</b> https://wiki.example/rail."]
+    expect tab.attribute(css(".prose a"), "href") == "https://wiki.example/rail"
+    expect tab.has_text(css(".answer"), "book train")
+  })
+}
+
 test "a word right after three backticks is shown, as code or as its label"
     with scenarios, test_tabs {
   play(() => {

@@ -1,7 +1,8 @@
-import test_tabs { css, wait }
+import test_tabs { wait }
 import server/scenarios
-import ./company { Company }
+import ./company { Company, listed_titles }
 import ./main { play }
+import ./sentences { Sentence, Word }
 
 test "typing a question brings up solved ones like it, the closest first"
     with scenarios, test_tabs {
@@ -15,10 +16,27 @@ test "typing a question brings up solved ones like it, the closest first"
     tab = firm.of("bo").open_tab("/ask")
     tab.type("Your question", "How do I book TRAINS to rome")
     wait(1s)
-    expect tab.texts(css(".question-link")) == ["Night trains to Rome?", "Hotels in Rome?"]
+    expect listed_titles(tab) == ["Night trains to Rome?", "Hotels in Rome?"]
 
     tab.type("Your question", "")
     wait(1s)
-    expect tab.count(css(".question-link")) == 0
+    expect listed_titles(tab).is_empty()
+  })
+}
+
+fn Company.suggested(self, typed: Str) -> List<Text> {
+  title = Title.of(typed) else panic("it's too long for a title")
+  @of("ann").send(Server.similar.solved(title)).map(it => it.id)
+}
+
+test "a title gets the same suggestions however it's punctuated" (titles: [Sentence; 12])
+    with scenarios {
+  play(() => {
+    firm = Company("ann bo")
+    for word in Word.all { _ = firm.solved_by("bo", asker: "ann", title: word.text) }
+    for title in titles {
+      expect firm.suggested(title.text())
+        == firm.suggested("{title.first.word.text} {title.second.word.text}")
+    }
   })
 }
