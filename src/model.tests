@@ -248,6 +248,15 @@ fn Model.enabled(self) -> List<Int> {
   numbers_below(@people.size).filter(person => not @people[person].is_disabled)
 }
 
+fn Model.disabled(self) -> List<Int> { @line.filter(person => @people[person].is_disabled) }
+
+// Those who are away, and can still sign in.
+fn Model.absent(self) -> List<Int> { @enabled().filter(person => @people[person].is_away) }
+
+fn Model.answered(self) -> List<Int> {
+  numbers_below(@asked.size).filter(at => not @asked[at].authors.is_empty())
+}
+
 // The open questions whose askers can still sign in.
 fn Model.attended(self) -> List<Int> {
   @open_questions().filter(at => @enabled().has(@asked[at].asker))
@@ -282,6 +291,71 @@ fn Model.jump_to(edit self, time: Duration, is_off: Bool = false) {
   @do_what_is_due()
 }
 
+fn Model.sign_in_again(self, edit firm: Company) {
+  firm.people["admin"] = signed_in("admin")
+  for person in @enabled() { firm.people[names[person]] = signed_in(names[person]) }
+}
+
+// A step that makes no sense just now is skipped.
+fn Model.step(edit self, edit firm: Company, topic_ids: [Text], step: Step) {
+  if @now > day * 20 { @sign_in_again(edit firm) }  // A session lasts for 30 days.
+  @pause()
+  match step {
+    :ask(who, topic) => @ask(firm, pick(@enabled(), who) else return, topic, topic_ids[topic])
+    :set_limit(who, limit) => @set_limit(firm, pick(@enabled(), who) else return, limit)
+    :step_limit(who, is_up) => @step_limit(firm, pick(@enabled(), who) else return, is_up)
+    :switch_topic(who, topic) =>
+      @switch_topic(firm, pick(@enabled(), who) else return, topic, topic_ids[topic])
+    :pass(which) => @pass(firm, pick(@open_questions(), which) else return)
+    :answer(which, who) =>
+      @answer(firm, pick(@open_questions(), which) else return, pick(@enabled(), who) else return)
+    :solve(which, who) => @solve(firm, pick(@attended(), which) else return, who)
+    :widen(which) => _ = @widen(firm, pick(@attended(), which) else return)
+    :widen_until_refused(which) => @widen_until_refused(firm, pick(@attended(), which) else return)
+    :move(which, topic) =>
+      @move(firm, pick(@attended(), which) else return, topic, topic_ids[topic])
+    :withdraw(which) => @withdraw(firm, pick(@open_questions(), which) else return)
+    :take_down(which) => @take_down(firm, pick(numbers_below(@asked.size), which) else return)
+    :take_down_answer(which) => @take_down_answer(firm, pick(@answered(), which) else return)
+    :join(is_invited) => @join(edit firm, is_invited)
+    :disable(who) => @disable(firm, pick(@enabled(), who) else return)
+    :enable(who) => @enable(edit firm, pick(@disabled(), who) else return)
+    :go_away(who, days) => @go_away(firm, pick(@enabled(), who) else return, days)
+    :come_back(who) => @press_im_back(firm, pick(@absent(), who) else return)
+    :let_hours_pass(length) => @let_time_pass(length.time)
+    :be_off(length) => @jump_to(@now + length.time * 2, is_off: true)
+    :restart => {
+      kill()
+      start([])
+    }
+  }
+
+  @send_waiting()
+}
+
+// ## Steps that act on a question
+
+const over_the_limit = "You've asked or sent on 20 times"
+
+fn Model.ask(edit self, firm: Company, asker: Int, topic: Int, topic_id: Str) {
+  if not @has_uses_left(asker) {
+    expect asks(firm.of(names[asker]), topic_id) fails e and e.message.starts_with(over_the_limit)
+    return
+  }
+
+  @asked.push(Asked { id: asks(firm.of(names[asker]), topic_id), asker, topic })
+  @people[asker].uses.push(@now)
+  @send(@asked.size - 1)
+}
+
+fn Model.pass(edit self, firm: Company, at: Int) {
+  person = @asked[at].holders.last() else return
+  firm.pass(names[person], @asked[at].id)
+  @asked[at].passers.push(person)
+  @people[person].misses = 0
+  @take_from(person, at)
+}
+
 fn Model.answer(edit self, firm: Company, at: Int, person: Int) {
   edit question = @asked[at]
   if person == question.asker or question.authors.has(person) { return }
@@ -294,7 +368,21 @@ fn Model.answer(edit self, firm: Company, at: Int, person: Int) {
   @send_waiting()
 }
 
-const over_the_limit = "You've asked or sent on 20 times"
+// `who` picks the answer's author, from everyone but the asker.
+fn Model.solve(edit self, firm: Company, at: Int, who: u8) {
+  person = pick(@enabled().filter(it => it != @asked[at].asker), who) else return
+  @answer(firm, at, person)
+  if @asked[at].taken_down.has(person) {
+    expect firm.accept(names[@asked[at].asker], @asked[at].id, names[person]) fails e
+      and e.message == "This answer has been taken down."
+    return
+  }
+
+  @pause()
+  firm.accept(names[@asked[at].asker], @asked[at].id, names[person])
+  @asked[at].solver = person
+  @close(at)
+}
 
 // Returns whether it was accepted.
 fn Model.widen(edit self, firm: Company, at: Int) -> Bool {
@@ -309,6 +397,10 @@ fn Model.widen(edit self, firm: Company, at: Int) -> Bool {
   @people[asker].uses.push(@now)
   @send(at)
   true
+}
+
+fn Model.widen_until_refused(edit self, firm: Company, at: Int) {
+  while @widen(firm, at) {}
 }
 
 fn Model.move(edit self, firm: Company, at: Int, topic: Int, topic_id: Str) {
@@ -326,144 +418,79 @@ fn Model.move(edit self, firm: Company, at: Int, topic: Int, topic_id: Str) {
   @send(at)
 }
 
-// A step that makes no sense just now is skipped.
-fn Model.step(edit self, edit firm: Company, topic_ids: [Text], step: Step) {
-  if @now > day * 20 { @sign_in_again(edit firm) }  // A session lasts for 30 days.
-  @pause()
-  match step {
-    :ask(who, topic) => {
-      asker = pick(@enabled(), who) else return
-      if not @has_uses_left(asker) {
-        expect asks(firm.of(names[asker]), topic_ids[topic]) fails e
-          and e.message.starts_with(over_the_limit)
-        return
-      }
-
-      @asked.push(Asked { id: asks(firm.of(names[asker]), topic_ids[topic]), asker, topic })
-      @people[asker].uses.push(@now)
-      @send(@asked.size - 1)
-    }
-    :set_limit(who, limit) => {
-      person = pick(@enabled(), who) else return
-      firm.set_limit(names[person], limit)
-      @people[person].limit = limit
-    }
-    :step_limit(who, is_up) => {
-      person = pick(@enabled(), who) else return
-      firm.of(names[person]).send(Server.preferences.step_limit(if is_up { :up } else { :down }))
-      @people[person].limit = (@people[person].limit + (if is_up { 1 } else { -1 })).clamp(0, 20)
-    }
-    :switch_topic(who, topic) => {
-      person = pick(@enabled(), who) else return
-      is_muted = not @people[person].is_muted[topic]
-      firm.of(names[person]).send(Server.preferences.set_muted(topic_ids[topic], is_muted))
-      @people[person].is_muted[topic] = is_muted
-    }
-    :pass(which) => {
-      at = pick(@open_questions(), which) else return
-      person = @asked[at].holders.last() else return
-      firm.pass(names[person], @asked[at].id)
-      @asked[at].passers.push(person)
-      @people[person].misses = 0
-      @take_from(person, at)
-    }
-    :answer(which, who) => {
-      at = pick(@open_questions(), which) else return
-      @answer(firm, at, pick(@enabled(), who) else return)
-    }
-    :solve(which, who) => {
-      at = pick(@attended(), which) else return
-      person = pick(@enabled().filter(it => it != @asked[at].asker), who) else return
-      @answer(firm, at, person)
-      if @asked[at].taken_down.has(person) {
-        expect firm.accept(names[@asked[at].asker], @asked[at].id, names[person]) fails e
-          and e.message == "This answer has been taken down."
-        return
-      }
-
-      @pause()
-      firm.accept(names[@asked[at].asker], @asked[at].id, names[person])
-      @asked[at].solver = person
-      @close(at)
-    }
-    :widen(which) => _ = @widen(firm, pick(@attended(), which) else return)
-    :widen_until_refused(which) => {
-      at = pick(@attended(), which) else return
-      while @widen(firm, at) {}
-    }
-    :move(which, topic) =>
-      @move(firm, pick(@attended(), which) else return, topic, topic_ids[topic])
-    :withdraw(which) => {
-      at = pick(@open_questions(), which) else return
-      Asked { id, asker, .. } = @asked[at]
-      withdrawer = if @people[asker].is_disabled { "admin" } else { names[asker] }
-      firm.withdraw(withdrawer, id)
-      @close(at)
-    }
-    :take_down(which) => {
-      at = pick(numbers_below(@asked.size), which) else return
-      firm.of("admin").send(Server.take_down.question(seen_question(@asked[at].id)))
-      @close(at)
-    }
-    :take_down_answer(which) => {
-      answered = numbers_below(@asked.size).filter(at => not @asked[at].authors.is_empty())
-      edit question = @asked[pick(answered, which) else return]
-      author = question.authors[0]
-      listed = firm.of("admin").send(Server.answers.list(question.id))
-      seen = Seen.of(listed.filter(it => it.author == names[author])[0].offer)
-      firm.of("admin").send(Server.take_down.answer(question.id, seen))
-      question.taken_down.push(author)
-    }
-    :join(is_invited) => {
-      name = names.get(@people.size) else return
-      firm.people[name] = if is_invited { invited(name).0 } else { joined(name) }
-      @line.insert(@line.count(person => not @was_ever_asked(person)), @people.size)
-      @people.push(Colleague {})
-    }
-    :disable(who) => {
-      person = pick(@enabled(), who) else return
-      disables(firm.of("admin"), names[person])
-      @people[person].is_disabled = true
-      for at in @open_questions() {
-        if @asked[at].holders.has(person) { @take_from(person, at) }
-      }
-    }
-    :enable(who) => {
-      person = pick(@line.filter(it => @people[it].is_disabled), who) else return
-      enables(firm.of("admin"), names[person])
-      @people[person].is_disabled = false
-      firm.people[names[person]] = signed_in(names[person])
-    }
-    :go_away(who, days) => {
-      person = pick(@enabled(), who) else return
-      midnight = day * ((@now + 9h).ms() / day.ms() + days)  // The scene began at 09:00.
-      firm.go_away(names[person], monday + midnight)
-      @people[person] = Colleague { ..@people[person], is_away: true, back_at: midnight - 9h }
-      for at in @open_questions() {
-        if not @asked[at].holders.has(person) { continue }
-        @asked[at].leavers.push(person)
-        @take_from(person, at)
-      }
-    }
-    :come_back(who) => {
-      person = pick(@enabled().filter(it => @people[it].is_away), who) else return
-      firm.come_back(names[person])
-      @come_back(person)
-    }
-    :let_hours_pass(length) => @let_time_pass(length.time)
-    :be_off(length) => @jump_to(@now + length.time * 2, is_off: true)
-    :restart => {
-      kill()
-      start([])
-    }
-  }
-
-  @send_waiting()
+fn Model.withdraw(edit self, firm: Company, at: Int) {
+  Asked { id, asker, .. } = @asked[at]
+  firm.withdraw(if @people[asker].is_disabled { "admin" } else { names[asker] }, id)
+  @close(at)
 }
 
-fn Model.sign_in_again(self, edit firm: Company) {
-  firm.people["admin"] = signed_in("admin")
-  for person in @enabled() { firm.people[names[person]] = signed_in(names[person]) }
+fn Model.take_down(edit self, firm: Company, at: Int) {
+  firm.of("admin").send(Server.take_down.question(seen_question(@asked[at].id)))
+  @close(at)
+}
+
+fn Model.take_down_answer(edit self, firm: Company, at: Int) {
+  edit question = @asked[at]
+  author = question.authors[0]
+  listed = firm.of("admin").send(Server.answers.list(question.id))
+  seen = Seen.of(listed.filter(it => it.author == names[author])[0].offer)
+  firm.of("admin").send(Server.take_down.answer(question.id, seen))
+  question.taken_down.push(author)
+}
+
+// ## Steps that change who is available
+
+fn Model.set_limit(edit self, firm: Company, person: Int, limit: SmallLimit) {
+  firm.set_limit(names[person], limit)
+  @people[person].limit = limit
+}
+
+fn Model.step_limit(edit self, firm: Company, person: Int, is_up: Bool) {
+  firm.of(names[person]).send(Server.preferences.step_limit(if is_up { :up } else { :down }))
+  @people[person].limit = (@people[person].limit + (if is_up { 1 } else { -1 })).clamp(0, 20)
+}
+
+fn Model.switch_topic(edit self, firm: Company, person: Int, topic: Int, topic_id: Str) {
+  is_muted = not @people[person].is_muted[topic]
+  firm.of(names[person]).send(Server.preferences.set_muted(topic_id, is_muted))
+  @people[person].is_muted[topic] = is_muted
+}
+
+fn Model.join(edit self, edit firm: Company, is_invited: Bool) {
+  name = names.get(@people.size) else return
+  firm.people[name] = if is_invited { invited(name).0 } else { joined(name) }
+  @line.insert(@line.count(person => not @was_ever_asked(person)), @people.size)
+  @people.push(Colleague {})
+}
+
+fn Model.disable(edit self, firm: Company, person: Int) {
+  disables(firm.of("admin"), names[person])
+  @people[person].is_disabled = true
+  for at in @open_questions() {
+    if @asked[at].holders.has(person) { @take_from(person, at) }
+  }
+}
+
+fn Model.enable(edit self, edit firm: Company, person: Int) {
+  enables(firm.of("admin"), names[person])
+  @people[person].is_disabled = false
+  firm.people[names[person]] = signed_in(names[person])
+}
+
+fn Model.go_away(edit self, firm: Company, person: Int, days: DayCount) {
+  midnight = day * ((@now + 9h).ms() / day.ms() + days)  // The scene began at 09:00.
+  firm.go_away(names[person], monday + midnight)
+  @people[person] = Colleague { ..@people[person], is_away: true, back_at: midnight - 9h }
+  for at in @open_questions() {
+    if not @asked[at].holders.has(person) { continue }
+    @asked[at].leavers.push(person)
+    @take_from(person, at)
+  }
+}
+
+fn Model.press_im_back(edit self, firm: Company, person: Int) {
+  firm.come_back(names[person])
+  @come_back(person)
 }
 
 // ## Comparing them
