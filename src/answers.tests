@@ -3,7 +3,7 @@ import tasks
 import test_tabs { css, wait }
 import server/scenarios
 import ./account { signed_in }
-import ./company { Company, asks, new_topic }
+import ./company { Company, asks, everyone, new_topic }
 import ./main { play }
 
 test "a helper answers from their inbox, and the asker accepts" with scenarios, test_tabs {
@@ -60,6 +60,53 @@ test "anyone but the asker can answer once, even after passing" with scenarios {
     expect firm.holders(id) == "cy di"
     expect firm.answer("ed", id) fails e and e.message.starts_with("You've already answered")
     expect firm.answer("ann", id) fails e and e.message == "You can't answer your own question."
+  })
+}
+
+test "an edit leaves an answer in its place, and only new words mark it as edited"
+    with scenarios, test_tabs {
+  play(() => {
+    firm = Company(everyone)
+    id = firm.ask("ann")
+    for name in ["di", "bo", "cy"] { firm.answer(name, id) }
+    for name in ["di", "bo"] {
+      tab = firm.of(name).open_tab("/questions/{id}")
+      tab.click("Edit answer")
+      if name == "di" { tab.type("Your answer", "Ask Sam.") }
+      tab.click("Save")
+      expect tab.is_visible("Edit answer")
+    }
+
+    anns = firm.of("ann").open_tab("/questions/{id}")
+    expect anns.texts(css(".author strong")) == ["di", "bo", "cy"]
+    expect anns.texts(css(".author small")).map(it => it.contains("edited")) == [true, false, false]
+  })
+}
+
+test "an answer may have 10,000 characters and a comment 1,000, however many bytes they take"
+    with scenarios, test_tabs {
+  play(() => {
+    firm = Company(everyone)
+    id = firm.ask("ann")
+    dis = firm.of("di").open_tab("/questions/{id}")
+    dis.type("Your answer", "é".repeat(10_001))
+    dis.click("Post answer")
+    expect dis.is_visible("Write an answer of up to 10,000 characters.")
+    expect firm.of("ann").send(Server.answers.list(id)).is_empty()
+    dis.type("Your answer", "é".repeat(10_000))
+    dis.click("Post answer")
+
+    eds = firm.of("ed").open_tab("/questions/{id}")
+    eds.click("Comment on di's answer")
+    eds.type("Your comment", "é".repeat(1_001))
+    eds.click("Send")
+    expect eds.is_visible("Write a comment of up to 1,000 characters.")
+    eds.type("Your comment", "é".repeat(1_000))
+    eds.click("Send")
+
+    anns = firm.of("ann").open_tab("/questions/{id}")
+    expect anns.texts(css(".answer .prose")) == ["é".repeat(10_000)]
+    expect anns.texts(css(".comment > :not(small)")) == ["ed", "é".repeat(1_000)]
   })
 }
 

@@ -1,6 +1,6 @@
 import test_tabs { css }
 import server/scenarios
-import ./company { Company, asks, listed_titles, new_topic }
+import ./company { Company, asks, everyone, listed_titles, new_topic }
 import ./main { play }
 
 test "the board lists the newest first, by shelf and by topic" with scenarios, test_tabs {
@@ -47,5 +47,21 @@ test "the second page starts where the first ends, and a search starts over"
     expect listed_titles(tab) == ["Q2", "Q1"] and not tab.is_visible("Older questions")
     tab.type("Search", "q27")
     expect listed_titles(tab) == ["Q27"]
+  })
+}
+
+test "a topic's page lists its newest 25, and leads to its older ones alone"
+    with scenarios, test_tabs {
+  play(() => {
+    firm = Company(everyone)
+    _ = asks(firm.of("cy"), new_topic("Payroll"), "Payday?")
+    for number in 1..=26 {
+      _ = firm.ask(if number % 2 == 1 { "ann" } else { "bo" }, "Q{number}")
+    }
+
+    tab = firm.of("cy").open_tab("/topics/{firm.travel}")
+    expect listed_titles(tab) == List.filled_by(25, place => "Q{26 - place}")
+    tab.click("Older questions")
+    expect listed_titles(tab) == ["Q1"]
   })
 }

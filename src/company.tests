@@ -78,6 +78,12 @@ pub fn set_archived(topic_id: Str, is_archived: Bool) {
   signed_in("admin").send(Server.topics.set_archived(topic_id, is_archived))
 }
 
+// Returns each expert's count of accepted answers, as in "bo 1, cy 2".
+pub fn experts_on(topic_id: Str) -> Text {
+  experts = signed_in("admin").send(Server.topics.get(topic_id)).experts
+  experts.map(it => "{it.name} {it.accepted_count}").join(", ")
+}
+
 pub fn asks(asker: TestClient, topic_id: Str, title: Str = "Who books trains?") -> Text {
   asker.send(Server.questions.ask(topic_id, Wording { title, details: "" }))
 }

@@ -1,6 +1,6 @@
 import test_tabs { css, wait }
 import server/scenarios
-import ./company { Company }
+import ./company { Company, everyone }
 import ./main { play }
 
 test "an open inbox fills as colleagues ask, oldest first" with scenarios, test_tabs {
@@ -37,6 +37,29 @@ test "helpers pass from the inbox or with a note, which the asker reads" with sc
     anns = firm.of("ann").open_tab("/questions/{id}")
     expect anns.texts(css(".circle .status")) == ["Passed", "Passed"]
     expect anns.texts(css(".circle q")) == ["Try Pat."] and not anns.is_visible("Pass")
+  })
+}
+
+test "a pass's note may have 200 characters, and a blank one isn't shown"
+    with scenarios, test_tabs {
+  play(() => {
+    firm = Company(everyone)
+    id = firm.ask("ann")
+    (bos, cys) =
+      (firm.of("bo").open_tab("/questions/{id}"), firm.of("cy").open_tab("/questions/{id}"))
+    bos.type("A note for ann", "é".repeat(201))
+    bos.click("Pass")
+    expect bos.is_visible("Keep the note to 200 characters.") and firm.holders(id) == "bo cy di"
+
+    for (tab, note) in [(bos, "é".repeat(200)), (cys, " ".repeat(3))] {
+      tab.type("A note for ann", note)
+      tab.click("Pass")
+    }
+
+    anns = firm.of("ann").open_tab("/questions/{id}")
+    expect anns.texts(css(".circle .status")) == ["Passed", "Passed", "Has it"]
+    expect anns.texts(css(".circle li:first-child q")) == ["é".repeat(200)]
+    expect anns.count(css(".circle q")) == 1
   })
 }
 

@@ -8,8 +8,8 @@ import ./account { signed_in }
 import ./answers
 import ./board { Filter }
 import ./company {
-  Company, asks, go_to, monday, tuesday, friday, mailed, new_topic, pick_topic, set_archived,
-  tab_in_zone,
+  Company, asks, experts_on, go_to, monday, tuesday, friday, mailed, new_topic, pick_topic,
+  set_archived, tab_in_zone,
 }
 import ./main { play }
 import ./people { invited }
@@ -43,12 +43,6 @@ fn topic_of(firm: Company, id: Str) -> Text {
 
 fn is_listed_under(firm: Company, topic_id: Str, id: Str) -> Bool {
   firm.of("gus").send(Server.board.list(Filter { topic_id }, none)).questions.any(it => it.id == id)
-}
-
-// Returns each expert's count of accepted answers, as in "bo 1, cy 2".
-fn experts_on(firm: Company, topic_id: Str) -> Text {
-  experts = firm.of("gus").send(Server.topics.get(topic_id)).experts
-  experts.map(it => "{it.name} {it.accepted_count}").join(", ")
 }
 
 // Finds out by spending them all.
@@ -105,13 +99,13 @@ test "an answer from before a move counts on the new topic once it's accepted" w
     now = ann.send(Server.questions.get(id))
     expect (now.wording, now.summary.asked_at) == (was.wording, was.summary.asked_at)
     expect ann.send(Server.answers.list(id)) == answered
-    expect experts_on(firm, payroll) == "hal 1, ivy 1, jo 1" and experts_on(firm, firm.travel) == ""
+    expect experts_on(payroll) == "hal 1, ivy 1, jo 1" and experts_on(firm.travel) == ""
 
     firm.accept("ann", id, "bo")
     expect firm.move("ann", id, firm.travel) fails e
       and e.message == "This question has already been solved."
-    expect experts_on(firm, payroll) == "bo 1, hal 1, ivy 1, jo 1"
-    expect experts_on(firm, firm.travel) == ""
+    expect experts_on(payroll) == "bo 1, hal 1, ivy 1, jo 1"
+    expect experts_on(firm.travel) == ""
   })
 }
 
@@ -263,7 +257,7 @@ test "a move that races an acceptance leaves the credit under the question's top
 
     replies = simulate(only: [], () => tasks.map_index(requests.size, i => requests[i].send()))
     expect replies[1].status() == 200 and firm.holders(id) == ""
-    outcome = [topic_of(firm, id), experts_on(firm, firm.travel), experts_on(firm, payroll)]
+    outcome = [topic_of(firm, id), experts_on(firm.travel), experts_on(payroll)]
     if replies[0].status() == 200 {
       expect outcome == ["Payroll", "", "bo 1"]
     } else {

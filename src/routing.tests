@@ -10,7 +10,7 @@ import server/saved_state
 import server/scenarios { anonymous, checkpoint, kill, move_clock, start, wait }
 import ./account { joined, mailed_code, signed_in }
 import ./answers
-import ./company { Company, seen_question }
+import ./company { Company, everyone, experts_on, seen_question }
 import ./inbox
 import ./main { play }
 import ./people { disables, enables, id_of }
@@ -271,6 +271,21 @@ test "a disabled helper's questions move on, and they get more once they're enab
     second = firm.ask("ann")
     enables(admin, "bo")
     expect signed_in("bo").send(Server.inbox.mine()).questions.map(it => it.summary.id) == [second]
+  })
+}
+
+test "a disabled asker's question still moves on, and a disabled expert is still listed"
+    with scenarios {
+  play(() => {
+    (firm, admin) = (Company(everyone), signed_in("admin"))
+    _ = firm.solved_by("bo", asker: "ann")
+    id = firm.ask("ann")
+    expect firm.holders(id) == "bo ed flo"
+    for name in ["ann", "bo"] { disables(admin, name) }
+    firm.pass("ed flo", id)
+    expect ["cy", "di", "ed", "flo", "gus"].filter(name => firm.inbox(name).has(id))
+      == ["cy", "di", "gus"]
+    expect experts_on(firm.travel) == "bo 1"
   })
 }
 

@@ -1,7 +1,7 @@
 import test_tabs { BrowserTab }
 import server/scenarios
 import ./board { Filter }
-import ./company { Company, listed_titles }
+import ./company { Company, everyone, listed_titles }
 import ./main { play }
 import ./questions
 import ./rows/question { Wording }
@@ -22,6 +22,21 @@ test "a search needs every word, in a question or its answers, in any case"
     for (typed, count) in [("hotel", 2), ("ZURICH adler", 1), ("rome adler", 0), (" ", 2)] {
       expect search_for(tab, typed).size == count
     }
+  })
+}
+
+test "a search matches part of a word, keeps a slash, and uses only its first 200 bytes"
+    with scenarios, test_tabs {
+  play(() => {
+    firm = Company(everyone)
+    id = firm.ask("ann", "Does the VPN work?")
+    firm.answer("bo", id, "A")
+    firm.accept("ann", id, "bo")
+    tab = firm.of("cy").open_tab("/questions")
+    expect search_for(tab, "wor") == ["Does the VPN work?"]
+    expect search_for(tab, "VPN/proxy").is_empty()
+    expect search_for(tab, "VPN{" ".repeat(197)}zebra") == ["Does the VPN work?"]
+    expect search_for(tab, "VPN{" ".repeat(196)}zebra").is_empty()
   })
 }
 

@@ -1,6 +1,7 @@
 import test_tabs { css, open_tab }
 import server/scenarios
-import ./account { join_by_form, joined }
+import ./account { join_by_form, joined, signed_in }
+import ./company { Company, asks, everyone, new_topic }
 import ./main { play }
 import ./people { invited }
 
@@ -36,6 +37,23 @@ test "a curator adds topics, renames one and archives it" with scenarios, test_t
     tab.click("Change Expenses")
     tab.click("Archive")
     expect tab.texts(css(".topic h2")) == ["payroll", "Expenses"] and tab.is_visible("Archived")
+  })
+}
+
+test "an archived topic takes questions again once it's restored" with scenarios, test_tabs {
+  play(() => {
+    (firm, payroll) = (Company(everyone), new_topic("Payroll"))
+    tab = signed_in("admin").open_tab("/topics")
+    tab.click("Change Payroll")
+    tab.click("Archive")
+    expect tab.is_visible("Archived")
+    expect asks(firm.of("ann"), payroll) fails e
+      and e.message == "That topic has been archived. Choose another."
+
+    tab.click("Change Payroll")
+    tab.click("Restore")
+    expect not tab.is_visible("Archived")
+    expect firm.holders(asks(firm.of("ann"), payroll)) == "bo cy di"
   })
 }
 
