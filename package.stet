@@ -9,6 +9,10 @@ limits src/main.stet
   may edit ($DATA or data) including $MORE_DATA
   // A change that called this would be left out of the rules' proofs.
   nobody may use saved_state.Tx.skip_proof
+  // A route that called this would send a question out without taking one of its asker's uses.
+  only src/routing, src/deadlines may use src/routing.send_to_next_circle
+  // Whoever calls this also has to send those questions on, and fill their places.
+  only src/routing, src/deadlines may use src/routing.release
 
 // The sites that the page may load from or send to. It checks each address against this as it runs (stet doc NEEDS, Pages).
 limits site

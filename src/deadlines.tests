@@ -1,4 +1,5 @@
-// Time running out. Each scene starts on a Monday, a moment after 09:00 UTC.
+// What happens by the clock. Each scene starts on a Monday, a moment after 09:00 UTC.
+import calls { Seen }
 import sim
 import test_tabs { css }
 import server/backend { fake_user }
@@ -15,6 +16,7 @@ import ./preferences
 import ./rows/handoff { Handoff }
 import ./rows/question { Pace }
 import ./samples { anns_question }
+import ./spread
 
 test "a question leaves each circle after 96 hours, and moves on from the last"
     with scenarios, test_tabs {
@@ -166,6 +168,64 @@ test "when many run out together they all move on in order, even through a crash
     start([])
     wait(1m)
     expect ids.map(id => firm.holders(id)) == ["q0 q1 q2", "q3 q4 q5", "q6 q7 q8", ""]
+  })
+}
+
+// ## Widening after a day
+
+test "an unanswered question widens once a day, as far as its third circle" with scenarios {
+  play(() => {
+    firm = Company("ann bo cy di ed fay gus hal ida jo kit")
+    id = firm.ask("ann")
+    wait(23h + 59m)
+    expect firm.holders(id) == "bo cy di"
+    wait(2m)
+    expect firm.holders(id) == "bo cy di ed fay gus"
+    wait(71h)  // The first circle's time is nearly up.
+    expect firm.holders(id) == "bo cy di ed fay gus hal ida jo"
+  })
+}
+
+test "a question that's answered or withdrawn doesn't widen with time" with scenarios {
+  play(() => {
+    firm = Company("ann bo cy di ed")
+    (answered, withdrawn) = (firm.ask("ann"), firm.ask("ann"))
+    firm.answer("bo", answered)
+    firm.withdraw("ann", withdrawn)
+    wait(25h)
+    expect firm.holders(answered) == "cy di" and firm.holders(withdrawn) == ""
+  })
+}
+
+test "after the server has been down for days, a question widens by just one circle"
+    with scenarios {
+  play(() => {
+    firm = Company("ann bo cy di ed fay gus hal")
+    id = firm.ask("ann")
+    kill()
+    wait(80h)
+    start([])
+    wait(1m)
+    expect firm.holders(id) == "bo cy di ed fay gus"
+  })
+}
+
+test "a question widens once if it's sent on just as its day runs out" (seed: sim.Seed)
+    with scenarios {
+  play(() => {
+    firm = Company("ann bo cy di ed fay gus hal")
+    id = firm.ask("ann")
+    :spreading(some(due)) = firm.spread_of("ann", id).pace else panic("it has only just gone out")
+    move_clock(24h - 5s)
+    wait(Duration.from_ms(due.ms() - checkpoint().at - 20))
+    reply = simulate(only: [], () => {
+      wait(1ms * Int(seed % 40))
+      firm.of("ann").post_call(Server.spread.widen(id, Seen.of(1)))
+    })
+
+    wait(5s)
+    expect reply.status() == 200 or reply.contains("This has just gone to more people.")
+    expect firm.circles("ann", id) == ["bo cy di", "ed fay gus"]
   })
 }
 

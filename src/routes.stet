@@ -47,18 +47,7 @@ pub fn add(edit router: backend.Router) {
   router.background(() => account_mail.send_links(database))
   router.background(() => notices.send_all())
   router.background(() => routing.fill_leftover_places())
-  router.background(() => deadlines.remind_when_due())
-  router.background(() => deadlines.run_out_when_due())
-  router.background(() => deadlines.catch_up())
-  router.background(() => {
-    deadlines.wait_until_caught_up()
-    deadlines.bring_back_when_due()
-  })
-
-  router.background(() => {
-    deadlines.wait_until_caught_up()
-    routing.send_on_when_due()
-  })
+  deadlines.add_jobs(edit router)
 }
 
 // Says who sent each request.

@@ -3,13 +3,12 @@
 import json { Json }
 import server/jobs
 import server/saved_state { Tx }
-import ../share/limits { circle_size, highest_limit, last_unattended_circle }
+import ../share/limits { circle_size, highest_limit }
 import ./allowance
 import ./choosing
 import ./fairness { hands_out_fairly }
 import ./notices
 import ./routing_spec { handed_out, only_hands_out, only_releases, reaches_the_next_few }
-import ./rows/gap { Gap }
 import ./rows/handoff { Handoff, Outcome }
 import ./rows/helper { Away, Helper }
 import ./rows/question { Question, Status }
@@ -21,7 +20,7 @@ const patience = 24h
 const last_timed_circle = 3
 
 // How long a holder keeps a question.
-const time_to_reply = 96h
+pub const time_to_reply = 96h
 
 // How many waiting questions one change sends out, which is enough to fill any one inbox.
 const circles_at_once = highest_limit
@@ -32,14 +31,9 @@ pub fn send_on_request(edit db: State, edit tx: Tx, id: Str, asker_id: Str) {
   send_to_next_circle(edit db, edit tx, id)
 }
 
-// Sends each question on once its time has come, until the server stops.
-pub fn send_on_when_due() {
-  jobs.when_due(database, db => db.questions.times(it => it.widens), send_to_next_circle)
-}
-
-// Hands an open question to the best few who are available. If there's nobody, it waits. This is
-// private so that no route can send a question out without taking a use.
-fn send_to_next_circle(edit db: State, edit tx: Tx, id: Str) {
+// Hands an open question to the best few who are available. If there's nobody, it waits. No
+// route may call this, since it takes no use, and package.stet sees to that.
+pub fn send_to_next_circle(edit db: State, edit tx: Tx, id: Str) {
   claim only_hands_out(old db, db, tx.now) and hands_out_fairly(old db, db)
   claim handed_out(old db, db) <= circle_size
   claim if (old db).questions.row(id)?.status == :open { reaches_the_next_few(old db, db, id) }
@@ -151,11 +145,21 @@ fn send_on_if_unheld(edit db: State, edit tx: Tx, ids: [Text]) {
 }
 
 // Nobody holds it, and it isn't already waiting for a helper or for its asker.
-fn is_stranded(db: State, id: Str) -> Bool {
+pub fn is_stranded(db: State, id: Str) -> Bool {
   db.holder_count(id) == 0 and db.questions.get(id)?.pace is some(:spreading(_))
 }
 
-fn release(edit db: State, keys: [(Text, Text)], outcome: Outcome) {
+// Returns the keys of the handoffs that are in a helper's inbox.
+pub fn held_keys(db: State, helper_id: Str) -> List<(Text, Text)> {
+  claim every key: (Text, Text) {
+    result.has(key) == (key.1 == helper_id and db.handoffs.row(key)?.outcome == :holding)
+  }
+
+  db.handoffs.all_with_key(it => it.holder, helper_id).keys()
+}
+
+// Takes these out of inboxes, and leaves it to the caller to send them on and fill their places.
+pub fn release(edit db: State, keys: [(Text, Text)], outcome: Outcome) {
   proved require outcome is not :holding
   claim only_releases(old db, db, keys, outcome)
   claim every key in keys { db.handoffs.row(key)?.outcome != :holding }
@@ -172,11 +176,11 @@ pub fn let_go(edit db: State, edit tx: Tx, id: Str, helper_id: Str, outcome: Out
 
   _ = db.handoffs.update((id, helper_id), handoff => { handoff.outcome = outcome })
   _ = db.helpers.update(helper_id, person => { person.has_missed_one = false })
-  fill_the_gap(edit db, edit tx, id, [helper_id])
+  send_on_and_refill(edit db, edit tx, id, [helper_id])
 }
 
 // The question may now be with nobody, and the helpers have room for another.
-fn fill_the_gap(edit db: State, edit tx: Tx, id: Str, helper_ids: [Text]) {
+pub fn send_on_and_refill(edit db: State, edit tx: Tx, id: Str, helper_ids: [Text]) {
   claim only_hands_out(old db, db, tx.now) and hands_out_fairly(old db, db)
   claim handed_out(old db, db) <= circle_size * (1 + circles_at_once)
 
@@ -244,94 +248,9 @@ fn empty_inbox(edit db: State, edit tx: Tx, helper_id: Str, outcome: Outcome) {
     person.is_disabled or person.away is not none
   }
 
-  held = held_by(db, helper_id)
+  held = held_keys(db, helper_id)
   if held.size > highest_limit { panic("nobody is handed more than the highest limit") }
   release(edit db, held, outcome)
   send_on_if_unheld(edit db, edit tx, held.map(key => key.0))
   proof if db.helpers.row(helper_id) is not none { routing_spec.holds_nothing(db, helper_id) }
-}
-
-// ## Running out
-
-// A change may write 64 MiB, and this many rows take about a fifth of that.
-const clocks_at_once = 100_000
-
-// Gives the full time to the next batch of questions that have been held since an earlier release.
-pub fn start_clocks(edit db: State, now: Moment) {
-  claim routing_spec.only_starts_clocks(old db, db, now)
-
-  for key in db.handoffs.all_by(it => it.untimed).limit(clocks_at_once).keys() {
-    _ = db.handoffs.update(key, handoff => { handoff.leaves_at = now + time_to_reply })
-  }
-}
-
-// Takes from a helper what has run out, from the earliest handed. At their second miss they're
-// away, and the rest goes too. A later change has to `move_on` each of those questions.
-pub fn take_overdue(edit db: State, edit tx: Tx, helper_id: Str) {
-  person = db.helpers.get(helper_id) else panic("no helper is ever removed")
-  misses_left = if person.has_missed_one { 1 } else { 2 }
-  missed = earliest_overdue(db, helper_id, tx.now, misses_left)
-  latest = missed.last() else return
-  release(edit db, missed, :no_reply)
-  note_gaps(edit db, missed.map(key => (key.0, handed_at(db, key))), helper_id)
-  if missed.size < misses_left {
-    return db.helpers.put(helper_id, Helper { ..person, has_missed_one: true })
-  }
-
-  db.helpers.put(helper_id, Helper { ..person, away: :after_two_misses })
-  notices.add(edit tx, :marked_away, latest.0, helper_id)
-  rest = held_by(db, helper_id)
-  release(edit db, rest, :away)
-
-  // They all have the second miss's place in the order, and so move on oldest first.
-  note_gaps(edit db, rest.map(key => (key.0, handed_at(db, latest))), helper_id)
-  proof routing_spec.holds_nothing(db, helper_id)
-}
-
-fn earliest_overdue(db: State, helper_id: Str, now: Moment, most: Size) -> List<(Text, Text)> {
-  claim every key in result { key.1 == helper_id and routing_spec.is_overdue(db, key, now) }
-
-  var keys = held_by(db, helper_id).filter(key => db.handoffs.get(key)?.is_held_at(now) == false)
-  keys.sort_by(key => handed_at(db, key))
-  keys.truncate(most)
-  keys
-}
-
-fn held_by(db: State, helper_id: Str) -> List<(Text, Text)> {
-  claim every key: (Text, Text) {
-    result.has(key) == (key.1 == helper_id and db.handoffs.row(key)?.outcome == :holding)
-  }
-
-  db.handoffs.all_with_key(it => it.holder, helper_id).keys()
-}
-
-fn handed_at(db: State, key: (Text, Text)) -> Moment {
-  db.handoffs.get(key)?.handed_at else panic("no handoff is ever removed")
-}
-
-// `left` has each question's id, and the time that sets its place in the order.
-fn note_gaps(edit db: State, left: [(Text, Moment)], helper_id: Str) {
-  claim identical(db, State { ..old db, gaps: db.gaps })
-
-  for (id, handed_at) in left {
-    var gap = db.gaps.get(id) else Gap { handed_at, helper_ids: [] }
-    gap.handed_at = max(gap.handed_at, handed_at)
-    gap.helper_ids.push(helper_id)
-    db.gaps.put(id, gap)
-  }
-}
-
-// Does for a question that has run out what a pass would have done, unless it has gone far enough.
-pub fn move_on(edit db: State, edit tx: Tx, id: Str) {
-  gap = db.gaps.get(id) else return
-  db.gaps.remove(id)
-  if db.questions.get(id) is some(question)
-      and question.status is :open
-      and question.circles >= last_unattended_circle
-      and is_stranded(db, id) {
-    db.questions.put(id, Question { ..question, pace: :stopped })
-    notices.add(edit tx, :stopped, id, question.asker_id)
-  }
-
-  fill_the_gap(edit db, edit tx, id, gap.helper_ids)
 }

@@ -137,64 +137,6 @@ test "a question moves on just once when its whole circle passes at the same tim
   })
 }
 
-// ## Time
-
-test "an unanswered question widens once a day, as far as its third circle" with scenarios {
-  play(() => {
-    firm = Company("ann bo cy di ed fay gus hal ida jo kit")
-    id = firm.ask("ann")
-    wait(23h + 59m)
-    expect firm.holders(id) == "bo cy di"
-    wait(2m)
-    expect firm.holders(id) == "bo cy di ed fay gus"
-    wait(71h)  // The first circle's time is nearly up.
-    expect firm.holders(id) == "bo cy di ed fay gus hal ida jo"
-  })
-}
-
-test "a question that's answered or withdrawn doesn't widen with time" with scenarios {
-  play(() => {
-    firm = Company("ann bo cy di ed")
-    (answered, withdrawn) = (firm.ask("ann"), firm.ask("ann"))
-    firm.answer("bo", answered)
-    firm.withdraw("ann", withdrawn)
-    wait(25h)
-    expect firm.holders(answered) == "cy di" and firm.holders(withdrawn) == ""
-  })
-}
-
-test "after the server has been down for days, a question widens by just one circle"
-    with scenarios {
-  play(() => {
-    firm = Company("ann bo cy di ed fay gus hal")
-    id = firm.ask("ann")
-    kill()
-    wait(80h)
-    start([])
-    wait(1m)
-    expect firm.holders(id) == "bo cy di ed fay gus"
-  })
-}
-
-test "a question widens once if it's sent on just as its day runs out" (seed: sim.Seed)
-    with scenarios {
-  play(() => {
-    firm = Company("ann bo cy di ed fay gus hal")
-    id = firm.ask("ann")
-    :spreading(some(due)) = firm.spread_of("ann", id).pace else panic("it has only just gone out")
-    move_clock(24h - 5s)
-    wait(Duration.from_ms(due.ms() - checkpoint().at - 20))
-    reply = simulate(only: [], () => {
-      wait(1ms * Int(seed % 40))
-      firm.of("ann").post_call(Server.spread.widen(id, Seen.of(1)))
-    })
-
-    wait(5s)
-    expect reply.status() == 200 or reply.contains("This has just gone to more people.")
-    expect firm.circles("ann", id) == ["bo cy di", "ed fay gus"]
-  })
-}
-
 // ## Waiting
 
 test "questions wait while everyone is full, and go out oldest first as room is made"

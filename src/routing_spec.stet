@@ -101,7 +101,7 @@ spec fn helpers_only_take_turns(before: State, after: State) -> Bool {
       and after.helpers.row(id)?.is_disabled == before.helpers.row(id)?.is_disabled
       and after.helpers.row(id)?.away == before.helpers.row(id)?.away
       and after.helpers.row(id)?.has_missed_one == before.helpers.row(id)?.has_missed_one
-      and (held_by(after, id) == held_by(before, id) or is_within_limit(after, id))
+      and (held_count(after, id) == held_count(before, id) or is_within_limit(after, id))
   }
 }
 
@@ -113,7 +113,7 @@ spec fn questions_only_spread(before: State, after: State) -> Bool {
         and (now.pace is :waiting | :spreading(_) or now.pace == was.pace)
     } else {
       after.questions.row(id) == before.questions.row(id)
-        and holders_of(after, id) == holders_of(before, id)
+        and holder_count(after, id) == holder_count(before, id)
     }
   }
 }
@@ -168,7 +168,7 @@ spec fn is_new(before: State, after: State, key: (Text, Text)) -> Bool {
 }
 
 spec fn is_within_limit(db: State, helper_id: Str) -> Bool {
-  db.helpers.row(helper_id) is some(person) and held_by(db, helper_id) <= person.choices.limit
+  db.helpers.row(helper_id) is some(person) and held_count(db, helper_id) <= person.choices.limit
 }
 
 spec fn is_suitable(db: State, question_id: Str, helper_id: Str) -> Bool {
@@ -182,11 +182,11 @@ spec fn is_suitable(db: State, question_id: Str, helper_id: Str) -> Bool {
     and not person.choices.muted_topics.has(question.topic_id)
 }
 
-spec fn held_by(db: State, helper_id: Str) -> Int {
+spec fn held_count(db: State, helper_id: Str) -> Int {
   db.handoffs.rows_with(it => it.holder, helper_id).size()
 }
 
-spec fn holders_of(db: State, question_id: Str) -> Int {
+spec fn holder_count(db: State, question_id: Str) -> Int {
   db.handoffs.rows_with(it => it.held_question, question_id).size()
 }
 
@@ -195,7 +195,7 @@ pub proof fn has_no_holders(db: State, question_id: Str) {
     db.handoffs.row((question_id, helper_id))?.outcome != :holding
   }
 
-  claim holders_of(db, question_id) == 0
+  claim holder_count(db, question_id) == 0
 
   rows = db.handoffs.rows_with(it => it.held_question, question_id)
   if rows.size() > 0 {
@@ -209,7 +209,7 @@ pub proof fn holds_nothing(db: State, helper_id: Str) {
     db.handoffs.row((question_id, helper_id))?.outcome != :holding
   }
 
-  claim held_by(db, helper_id) == 0
+  claim held_count(db, helper_id) == 0
 
   rows = db.handoffs.rows_with(it => it.holder, helper_id)
   if rows.size() > 0 {
