@@ -12,7 +12,7 @@ limits src/main.stet
   // A route that called this would send a question out without taking one of its asker's uses.
   only src/routing, src/deadlines may use src/routing.send_to_next_circle
   // Whoever calls this also has to send those questions on, and fill their places.
-  only src/routing, src/deadlines may use src/routing.release
+  only src/routing, src/availability, src/deadlines may use src/routing.release
 
 // The sites that the page may load from or send to. It checks each address against this as it runs (stet doc NEEDS, Pages).
 limits site

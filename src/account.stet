@@ -4,7 +4,7 @@ import server/backend { Password, Session, User }
 import ../share/joining { anyone_may_join }
 import ./access
 import ./account_mail
-import ./routing
+import ./availability
 import ./state { database, State }
 
 pub type UserName = state.UserName
@@ -50,7 +50,7 @@ export mutation join(
   account_mail.check_can_send()
   backend.sign_up_with_code(edit session, email, password, code, database, (draft, user) => {
     draft.state.names.insert(user.id, name)
-    routing.add_helper(edit draft.state, edit draft.tx, user.id)
+    availability.add_helper(edit draft.state, edit draft.tx, user.id)
   })
 }
 

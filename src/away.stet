@@ -4,14 +4,14 @@ import time
 import tzdata
 import server/backend { Tx, User }
 import ./access
-import ./routing
+import ./availability
 import ./state { State }
 
 const most_days_ahead = 365
 
 // This also changes the day for someone who is already away. `zone` is a name such as Asia/Kolkata.
 export mutation until(user: User, edit db: State, edit tx: Tx, zone: Text, day: time.Date) {
-  routing.send_away(edit db, edit tx, user.id, :until(day, back_at(day, zone, tx.now)))
+  availability.send_away(edit db, edit tx, user.id, :until(day, back_at(day, zone, tx.now)))
 }
 
 fn back_at(day: time.Date, zone_name: Str, now: Moment) -> Moment {
@@ -27,5 +27,5 @@ fn back_at(day: time.Date, zone_name: Str, now: Moment) -> Moment {
 
 export mutation come_back(user: User, edit db: State, edit tx: Tx) {
   if access.own_helper(db, user).away is none { return }
-  routing.bring_back(edit db, edit tx, [user.id])
+  availability.bring_back(edit db, edit tx, [user.id])
 }

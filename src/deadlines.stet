@@ -9,6 +9,7 @@ import server/jobs
 import server/rules
 import server/saved_state { Tx }
 import ../share/limits { last_unattended_circle }
+import ./availability
 import ./notices
 import ./routing
 import ./routing_spec
@@ -73,7 +74,7 @@ fn remind(edit db: State, edit tx: Tx, key: (Text, Text)) {
 
 // Ends the time away of everyone whose day has come, and not just this helper's.
 fn bring_back(edit db: State, edit tx: Tx, _helper_id: Str) {
-  routing.bring_back(edit db, edit tx, due_back(db, tx.now))
+  availability.bring_back(edit db, edit tx, due_back(db, tx.now))
 }
 
 fn due_back(db: State, now: Moment) -> List<Text> {
@@ -195,7 +196,7 @@ fn do_a_chore(edit db: State, edit tx: Tx, _job: Text, _: ()) {
   CatchUp {}.add(edit tx, "", "")
   match chore {
     :take_overdue(helper_id) => take_overdue(edit db, edit tx, helper_id)
-    :bring_back(helper_ids) => routing.bring_back(edit db, edit tx, helper_ids)
+    :bring_back(helper_ids) => availability.bring_back(edit db, edit tx, helper_ids)
     :move_on(id) => move_on(edit db, edit tx, id)
   }
 }

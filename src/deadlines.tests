@@ -7,8 +7,8 @@ import server/scenarios { checkpoint, day, kill, move_clock, start, wait }
 import ./access
 import ./account { joined }
 import ./company {
-  Company, everyone, go_to, monday, tuesday, wednesday, thursday, friday, saturday, sunday, mailed,
-  reminder, tab_in_zone,
+  Company, everyone, go_to, monday, thursday, friday, saturday, sunday, mailed, reminder,
+  tab_in_zone,
 }
 import ./inbox
 import ./main { play }

@@ -16,7 +16,6 @@ import ./people { invited }
 import ./preferences
 import ./questions
 import ./rows/question { Wording }
-import ./topics
 
 const the_ten: Str = "ann bo cy di ed flo gus hal ivy jo"
 

@@ -10,9 +10,9 @@ import server/password_reset
 import ./account
 import ./account { UserName }
 import ./account_mail
+import ./availability
 import ./roles
 import ./roles { Role }
-import ./routing
 import ./rows/helper { Choices, Helper }
 import ./rows/invitation { SentInvitation }
 import ./state { database, State }
@@ -115,5 +115,5 @@ export mutation set_disabled(
     members.enable(edit tx, id, members.as_staff(staff), database)
   }
 
-  routing.set_disabled(edit db, edit tx, id, is_disabled)
+  availability.set_disabled(edit db, edit tx, id, is_disabled)
 }

@@ -2,7 +2,7 @@
 import server/backend { Password, Session }
 import server/backend_password_reset
 import ./account_mail
-import ./routing
+import ./availability
 import ./state { database }
 
 // This succeeds whether or not the address has an account, so it can't be used to look for members.
@@ -18,6 +18,6 @@ export mutation set_password(edit session: Session, code: Text, password: Passwo
 
     // Someone who was invited becomes a helper only now, so that no question waits on a person who
     // may never come.
-    routing.add_helper(edit draft.state, edit draft.tx, member.id)
+    availability.add_helper(edit draft.state, edit draft.tx, member.id)
   })
 }

@@ -8,12 +8,12 @@ import ./away
 import ./board
 import ./deadlines
 import ./inbox
+import ./leftovers
 import ./notices
 import ./people
 import ./preferences
 import ./questions
 import ./reset
-import ./routing
 import ./similar
 import ./spread
 import ./state { database }
@@ -46,7 +46,7 @@ pub fn add(edit router: backend.Router) {
   router.background(() => account_mail.send_codes(database))
   router.background(() => account_mail.send_links(database))
   router.background(() => notices.send_all())
-  router.background(() => routing.fill_leftover_places())
+  router.background(() => leftovers.fill_all())
   deadlines.add_jobs(edit router)
 }
 

@@ -1,18 +1,16 @@
 // How questions get into inboxes and out of them. Each of these runs inside one change to the
 // store, and changes happen one at a time, so two askers can't both take a helper's last place.
-import json { Json }
-import server/jobs
 import server/saved_state { Tx }
 import ../share/limits { circle_size, highest_limit }
 import ./allowance
 import ./choosing
 import ./fairness { hands_out_fairly }
+import ./leftovers
 import ./notices
 import ./routing_spec { handed_out, only_hands_out, only_releases, reaches_the_next_few }
 import ./rows/handoff { Handoff, Outcome }
-import ./rows/helper { Away, Helper }
 import ./rows/question { Question, Status }
-import ./state { State, database }
+import ./state { State }
 
 // A question with no answer goes further after this long. That stops at the third circle, so that a
 // forgotten question doesn't end up in everyone's inbox.
@@ -24,6 +22,8 @@ pub const time_to_reply = 96h
 
 // How many waiting questions one change sends out, which is enough to fill any one inbox.
 const circles_at_once = highest_limit
+
+// ## Handing out
 
 // Sends a question out because its asker said to, which takes one of their uses.
 pub fn send_on_request(edit db: State, edit tx: Tx, id: Str, asker_id: Str) {
@@ -102,37 +102,14 @@ pub fn send_waiting_questions(edit db: State, edit tx: Tx, helper_ids: [Text]) {
     })
 
     if has_taker != true { continue }
-    if sent == circles_at_once { return Leftovers {}.add(edit tx, "", Leftover { with_room }) }
+    if sent == circles_at_once { return leftovers.add(edit tx, with_room) }
     send_to_next_circle(edit db, edit tx, id)
     sent += 1
     with_room.retain(helper_id => choosing.has_room(db, helper_id))
   }
 }
 
-// The helpers whom one change didn't get round to. A job carries on with them a moment later.
-data Leftover { with_room: List<Text> }
-
-Leftover is Json { is_saved = true }
-
-data Leftovers {}
-
-Leftovers is jobs.Queue {
-  name = "leftovers"
-  Value = Leftover
-}
-
-// Runs those jobs until the server stops. They call no service, so all their work is in saving.
-pub fn fill_leftover_places() {
-  Leftovers {}.run(database, :one_peer, _ => (), fill_places, options: jobs.Options {
-    give_up: :not_ever,
-  })
-}
-
-fn fill_places(edit db: State, edit tx: Tx, leftover: Leftover, _: ()) {
-  send_waiting_questions(edit db, edit tx, leftover.with_room)
-}
-
-fn send_on_if_unheld(edit db: State, edit tx: Tx, ids: [Text]) {
+pub fn send_on_if_unheld(edit db: State, edit tx: Tx, ids: [Text]) {
   claim only_hands_out(old db, db, tx.now) and hands_out_fairly(old db, db)
   claim handed_out(old db, db) <= circle_size * ids.size
 
@@ -148,6 +125,8 @@ fn send_on_if_unheld(edit db: State, edit tx: Tx, ids: [Text]) {
 pub fn is_stranded(db: State, id: Str) -> Bool {
   db.holder_count(id) == 0 and db.questions.get(id)?.pace is some(:spreading(_))
 }
+
+// ## Taking out
 
 // Returns the keys of the handoffs that are in a helper's inbox.
 pub fn held_keys(db: State, helper_id: Str) -> List<(Text, Text)> {
@@ -203,54 +182,4 @@ pub fn close(edit db: State, edit tx: Tx, id: Str, question: Question, status: S
   proof routing_spec.has_no_holders(db, id)
   db.questions.put(id, Question { ..question, status })
   send_waiting_questions(edit db, edit tx, held.map(key => key.1))
-}
-
-pub fn add_helper(edit db: State, edit tx: Tx, helper_id: Str) {
-  if db.helpers.has(helper_id) { return }
-  db.helpers.insert(helper_id, Helper {})
-  send_waiting_questions(edit db, edit tx, [helper_id])
-}
-
-pub fn set_disabled(edit db: State, edit tx: Tx, helper_id: Str, is_disabled: Bool) {
-  _ = db.helpers.update(helper_id, person => { person.is_disabled = is_disabled })
-  if not is_disabled { return send_waiting_questions(edit db, edit tx, [helper_id]) }
-  empty_inbox(edit db, edit tx, helper_id, :released)
-}
-
-pub fn send_away(edit db: State, edit tx: Tx, helper_id: Str, away: Away) {
-  if not db.helpers.update(helper_id, person => { person.away = away }) {
-    panic("everyone who can sign in is a helper")
-  }
-
-  empty_inbox(edit db, edit tx, helper_id, :away)
-}
-
-// All of them are back before any question goes out, so that it goes to the best of them.
-pub fn bring_back(edit db: State, edit tx: Tx, helper_ids: [Text]) {
-  mark_as_back(edit db, helper_ids)
-  send_waiting_questions(edit db, edit tx, helper_ids)
-}
-
-fn mark_as_back(edit db: State, helper_ids: [Text]) {
-  claim routing_spec.only_brings_back(old db, db, helper_ids)
-
-  for helper_id in helper_ids {
-    _ = db.helpers.update(helper_id, person => {
-      (person.away, person.has_missed_one) = (none, false)
-    })
-  }
-}
-
-// Each question moves on as after a pass, oldest first.
-fn empty_inbox(edit db: State, edit tx: Tx, helper_id: Str, outcome: Outcome) {
-  proved require outcome is not :holding
-  proved require if db.helpers.row(helper_id) is some(person) {
-    person.is_disabled or person.away is not none
-  }
-
-  held = held_keys(db, helper_id)
-  if held.size > highest_limit { panic("nobody is handed more than the highest limit") }
-  release(edit db, held, outcome)
-  send_on_if_unheld(edit db, edit tx, held.map(key => key.0))
-  proof if db.helpers.row(helper_id) is not none { routing_spec.holds_nothing(db, helper_id) }
 }

@@ -6,20 +6,16 @@ import calls { Seen }
 import sim
 import tasks
 import test_tabs { css }
-import server/saved_state
-import server/scenarios { anonymous, checkpoint, kill, move_clock, start, wait }
-import ./account { joined, mailed_code, signed_in }
+import server/scenarios { checkpoint, kill, start, wait }
+import ./account { joined, signed_in }
 import ./answers
-import ./company { Company, everyone, experts_on, seen_question }
+import ./company { Company, seen_question }
 import ./inbox
 import ./main { play }
-import ./people { disables, enables, id_of }
+import ./people { disables }
 import ./preferences
 import ./questions
-import ./reset
-import ./rows/helper { Choices }
 import ./rows/question { Wording }
-import ./samples { anns_question }
 import ./spread
 
 test "with no experts yet, questions go to three people at a time, in turn" with scenarios {
@@ -173,129 +169,6 @@ test "a place that's freed twice at once goes to the oldest question alone" (_: 
     expect replies[1..].all(reply => reply.status() == 200)
     expect firm.inbox("bo") == [waiting]
   })
-}
-
-test "a waiting question goes to someone who joins, or switches its topic on" with scenarios {
-  play(() => {
-    firm = Company("ann bo")
-    firm.of("bo").send(Server.preferences.set_muted(firm.travel, true))
-    id = firm.ask("ann")
-    firm.of("bo").send(Server.preferences.set_muted(firm.travel, false))
-    expect firm.holders(id) == "bo"
-    firm.pass("bo", id)
-    expect joined("cy").send(Server.inbox.mine()).questions.size == 1
-  })
-}
-
-test "someone who has been invited is handed nothing until they accept" with scenarios {
-  play(() => {
-    (firm, since) = (Company("ann bo"), checkpoint())
-    signed_in("admin").send(Server.people.invite("cy", "cy@example.com", :member))
-    firm.set_limit("bo", 1)
-    _ = [firm.ask("ann", "With Bo?"), firm.ask("ann", "Waiting?")]
-
-    anonymous().send(Server.reset.set_password(mailed_code("cy", since), "a-password"))
-    held = signed_in("cy").send(Server.inbox.mine()).questions
-    expect held.map(it => it.summary.title) == ["Waiting?"]
-  })
-}
-
-test "a disabled helper's questions move on, and they get more once they're enabled"
-    with scenarios {
-  play(() => {
-    (firm, admin) = (Company("ann bo cy"), signed_in("admin"))
-    firm.set_limit("cy", 0)
-    first = firm.ask("ann")
-    firm.set_limit("cy", 1)
-    disables(admin, "bo")
-    expect firm.inbox("cy") == [first]
-
-    second = firm.ask("ann")
-    enables(admin, "bo")
-    expect signed_in("bo").send(Server.inbox.mine()).questions.map(it => it.summary.id) == [second]
-  })
-}
-
-test "a disabled asker's question still moves on, and a disabled expert is still listed"
-    with scenarios {
-  play(() => {
-    (firm, admin) = (Company(everyone), signed_in("admin"))
-    _ = firm.solved_by("bo", asker: "ann")
-    id = firm.ask("ann")
-    expect firm.holders(id) == "bo ed flo"
-    for name in ["ann", "bo"] { disables(admin, name) }
-    firm.pass("ed flo", id)
-    expect ["cy", "di", "ed", "flo", "gus"].filter(name => firm.inbox(name).has(id))
-      == ["cy", "di", "gus"]
-    expect experts_on(firm.travel) == "bo 1"
-  })
-}
-
-test "a question isn't left with someone who is disabled just as it's asked" (_: sim.Seed)
-    with scenarios {
-  play(() => {
-    (firm, admin) = (Company("ann bo"), signed_in("admin"))
-    disabling = Server.people.set_disabled(id_of(admin, "bo"), true)
-    (id, _) =
-      simulate(only: [], () => tasks.all(() => firm.ask("ann"), () => admin.send(disabling)))
-    shown = firm.spread_of("ann", id)
-    expect shown.pace is :waiting
-    expect shown.circles.all(circle => circle.people.all(it => it.outcome is :released))
-  })
-}
-
-test "every place that a widely held question frees is filled, oldest first, even after a crash"
-    with scenarios {
-  set_time_limit(5m)
-  play(() => {
-    helpers = List.filled_by(126, number => "p{number}")
-    firm = Company("ann bo cy {helpers.join(" ")}")
-    firm.set_limits("ann bo cy", 0)
-    for name in helpers { firm.set_limit(name, 1) }
-    wide = firm.ask("ann")
-    for circles in 1..42 {
-      move_clock(2h)  // This keeps her under 20 a day.
-      firm.of("ann").send(Server.spread.widen(wide, Seen.of(circles)))
-    }
-
-    waiting = List.filled_by(43, number => {
-      asker = if number < 3 { "ann" } else if number < 23 { "bo" } else { "cy" }
-      (Text(asker), firm.ask(asker))
-    })
-
-    firm.withdraw("ann", wide)
-    if each(false, true) {
-      kill()
-      start([])
-    }
-
-    wait(5s)
-    expect waiting.map(((asker, id)) => firm.circles(asker, id).join(" / "))
-      == helpers.chunks(3).map(circle => circle.join(" ")) + [""]
-  })
-}
-
-// Everyone is full with the question "wide", and as many questions as people are waiting.
-fn crowded_company(size: Int) -> State {
-  var db = State {}
-  for number in 0..size {
-    db.helpers.insert("{number}", Helper { choices: Choices { limit: 1 } })
-    db.handoffs.insert(("wide", "{number}"), Handoff { circle: 1, handed_at: Moment.epoch() })
-    db.questions.insert("{number}", anns_question)
-  }
-
-  db
-}
-
-// A request may compute for ten seconds, and every other writer waits for it.
-test "a question that 1,000 people hold closes within a second, however many are waiting" {
-  holders = tasks.isolated(limits: tasks.Limits { cpu: :total(1s) }, () => {
-    var db = crowded_company(1_000), tx = saved_state.fake_tx("ann", Moment.epoch())
-    close(edit db, edit tx, "wide", anns_question, :withdrawn)
-    db.holder_count("wide")
-  })
-
-  expect holders == 0
 }
 
 // ## People who have already answered
