@@ -1,5 +1,6 @@
 // What every change to the saved data has to satisfy, whichever mutation or job makes it. Each of
 // these is given the State as it was before and after, and `State.rules` names and enforces them.
+// That, rules.tests and README.md have them in the same groups, and in the same order.
 import server/saved_state { Tx }
 import ../share/limits { circle_size, highest_limit }
 import ./roles { Role }
@@ -8,28 +9,7 @@ import ./rows/answer { Answer, Comment, comments_per_person }
 import ./rows/question { Question, Status, Wording }
 import ./state { State }
 
-pub fn names_are_own(before: State, after: State, tx: Tx) -> Bool {
-  tx.role >= Role.admin.rank()
-    or after.names.all_changes(before.names, (id, _, _) => id == tx.user_id)
-}
-
-// This can be broken by saving or forgetting an invitation, or by demoting or disabling its sender.
-pub fn invitations_have_senders(before: State, after: State, tx: Tx) -> Bool {
-  are_recorded = after.invitations.all_changes(before.invitations, (id, _, new_row) => {
-    now = new_row else return tx.members.get(id)?.invited != true
-    now.sender_id == tx.user_id and tx.role >= Role.admin.rank()
-  })
-
-  are_recorded
-    and tx.members.new_roles().all(it => it.role >= Role.admin.rank() or has_none_out(after, it.id))
-    and after.helpers.all_changes(before.helpers, (id, _, now) => {
-      now?.is_disabled != true or has_none_out(after, id)
-    })
-}
-
-fn has_none_out(db: State, sender_id: Str) -> Bool {
-  db.invitations.count_by(it => it.sender, sender_id) == 0
-}
+// ## People and topics
 
 pub fn choices_are_own(before: State, after: State, tx: Tx) -> Bool {
   after.helpers.all_changes(before.helpers, (id, was, now) => {
@@ -64,33 +44,13 @@ fn misses_of(before: State, after: State, helper_id: Str) -> Int {
   held.count(key => after.handoffs.get(key)?.outcome == :no_reply)
 }
 
-// This can be broken from either side, by a miss that isn't counted or a count with no miss.
-pub fn the_second_miss_marks_away(before: State, after: State) -> Bool {
-  after.helpers.all_changes(before.helpers, (id, was, now) => {
-    is_marked = now?.away == :after_two_misses and was?.away != :after_two_misses
-    is_counted = now?.has_missed_one == true and was?.has_missed_one != true
-    not (is_marked or is_counted) or follows_misses(before, after, id)
-  })
-    and after.handoffs.all_changes(before.handoffs, ((_, id), _, now) => {
-      now?.outcome != :no_reply or follows_misses(before, after, id)
-    })
-}
-
-fn follows_misses(before: State, after: State, id: Str) -> Bool {
-  person = after.helpers.get(id) else return false
-  earlier = if before.helpers.get(id)?.has_missed_one == true { 1 } else { 0 }
-  match earlier + misses_of(before, after, id) {
-    0 => false
-    1 => person.has_missed_one and person.away is none
-    else => person.away == :after_two_misses
-  }
-}
-
 pub fn topics_are_curated(before: State, after: State, tx: Tx) -> Bool {
   after.topics.all_changes(before.topics, (_, _, topic) => {
     topic is not none and tx.role >= Role.curator.rank()
   })
 }
+
+// ## Posts
 
 pub fn questions_are_own(before: State, after: State, tx: Tx) -> Bool {
   after.questions.all_changes(before.questions, (_, old_row, new_row) => {
@@ -103,41 +63,6 @@ pub fn questions_are_own(before: State, after: State, tx: Tx) -> Bool {
       and (now.wording == was.wording or is_asker)
       and (now.status == was.status or is_asker or is_moderated)
   })
-}
-
-// Only a solved question counts toward what someone knows, so no move can shift any credit.
-pub fn moves_are_own(before: State, after: State, tx: Tx) -> Bool {
-  after.questions.all_changes(before.questions, (_, old_row, new_row) => {
-    (some(was), some(now)) = (old_row, new_row) else return true
-    if now.topic_id == was.topic_id { return true }
-    was.asker_id == tx.user_id
-      and was.status is :open
-      and now.status is :open
-      and after.topics.get(now.topic_id)?.is_archived == false
-      and takes_a_use(before, after, tx.user_id, tx.now)
-  })
-}
-
-// A use can't be forgotten early, or put down to someone else.
-pub fn uses_are_counted(before: State, after: State, tx: Tx) -> Bool {
-  asked = after.questions.size() - before.questions.size()
-  (asked <= 0 or (asked == 1 and takes_a_use(before, after, tx.user_id, tx.now)))
-    and after.uses.all_changes(before.uses, (id, _, _) => {
-      id == tx.user_id and takes_a_use(before, after, id, tx.now)
-    })
-}
-
-pub fn takes_a_use(before: State, after: State, user_id: Str, now: Moment) -> Bool {
-  has_a_use_left(before, user_id, now)
-    and after.uses.get(user_id)?.times == uses_that_count(before, user_id, now) + [now]
-}
-
-pub fn has_a_use_left(db: State, user_id: Str, now: Moment) -> Bool {
-  uses_that_count(db, user_id, now).size < 20
-}
-
-fn uses_that_count(db: State, user_id: Str, now: Moment) -> List<Moment> {
-  (db.uses.get(user_id)?.times else []).filter(at => now < at + 24h)
 }
 
 pub fn closing_is_final(before: State, after: State) -> Bool {
@@ -180,8 +105,6 @@ pub fn credit_is_earned(before: State, after: State) -> Bool {
   })
 }
 
-// ## Taking words down
-
 const notice = "Taken down by a curator"
 
 // A row that's taken down has the notice in place of its words, and never changes again.
@@ -213,22 +136,65 @@ pub fn taking_down_is_final(before: State, after: State, tx: Tx) -> Bool {
   questions_stay_down and answers_stay_down and comments_stay_down
 }
 
-// ## Handing out questions
+// ## A question's course
 
-// Only a new handoff is tested, since someone may lower their limit below what they already hold.
-pub fn limits_are_kept(before: State, after: State) -> Bool {
-  after.handoffs.all_changes(before.handoffs, ((_, helper_id), was, _) => {
-    if was is not none { return true }
-    person = after.helpers.get(helper_id) else return false
-    after.handoffs.count_by(it => it.holder, helper_id) <= person.choices.limit
+// A use can't be forgotten early, or put down to someone else.
+pub fn uses_are_counted(before: State, after: State, tx: Tx) -> Bool {
+  asked = after.questions.size() - before.questions.size()
+  (asked <= 0 or (asked == 1 and takes_a_use(before, after, tx.user_id, tx.now)))
+    and after.uses.all_changes(before.uses, (id, _, _) => {
+      id == tx.user_id and takes_a_use(before, after, id, tx.now)
+    })
+}
+
+pub fn takes_a_use(before: State, after: State, user_id: Str, now: Moment) -> Bool {
+  has_a_use_left(before, user_id, now)
+    and after.uses.get(user_id)?.times == uses_that_count(before, user_id, now) + [now]
+}
+
+pub fn has_a_use_left(db: State, user_id: Str, now: Moment) -> Bool {
+  uses_that_count(db, user_id, now).size < 20
+}
+
+fn uses_that_count(db: State, user_id: Str, now: Moment) -> List<Moment> {
+  (db.uses.get(user_id)?.times else []).filter(at => now < at + 24h)
+}
+
+// Only a solved question counts toward what someone knows, so no move can shift any credit.
+pub fn moves_are_own(before: State, after: State, tx: Tx) -> Bool {
+  after.questions.all_changes(before.questions, (_, old_row, new_row) => {
+    (some(was), some(now)) = (old_row, new_row) else return true
+    if now.topic_id == was.topic_id { return true }
+    was.asker_id == tx.user_id
+      and was.status is :open
+      and now.status is :open
+      and after.topics.get(now.topic_id)?.is_archived == false
+      and takes_a_use(before, after, tx.user_id, tx.now)
   })
 }
 
-// Each handoff ranks the whole company, while every other writer waits. This is enough to send one
-// question on, and to fill or empty the largest inbox.
-pub fn little_is_handed_out(before: State, after: State) -> Bool {
-  after.handoffs.size() - before.handoffs.size() <= circle_size * (1 + highest_limit)
+// Nothing sends a resting question on but its asker, and those that wait go by when they were
+// asked.
+pub fn questions_keep_moving(before: State, after: State, tx: Tx) -> Bool {
+  after.questions.all_changes(before.questions, (id, was, new_row) => {
+    now = new_row else return true
+    has_stopped = now.pace is :resting and was?.pace != :resting
+    is_answered = after.answers.has((id, tx.user_id)) and not before.answers.has((id, tx.user_id))
+    now.asked_at == (was?.asked_at else tx.now) and (is_answered or not has_stopped)
+  })
 }
+
+pub fn stopping_is_a_last_resort(before: State, after: State) -> Bool {
+  after.questions.all_changes(before.questions, (id, old_row, now) => {
+    if now?.pace != :stopped or old_row?.pace == :stopped { return true }
+    was = old_row else return false
+    was.pace is :spreading(_)
+      and was.circles >= 6
+      and before.handoffs.count_by(it => it.held_question, id) == 0
+  })
+}
+
+// ## Handing out questions
 
 pub fn helpers_are_suitable(before: State, after: State) -> Bool {
   after.handoffs.all_changes(before.handoffs, ((question_id, helper_id), was, _) => {
@@ -259,6 +225,36 @@ pub fn nothing_returns(before: State, after: State) -> Bool {
   })
 }
 
+// Only a new handoff is tested, since someone may lower their limit below what they already hold.
+pub fn limits_are_kept(before: State, after: State) -> Bool {
+  after.handoffs.all_changes(before.handoffs, ((_, helper_id), was, _) => {
+    if was is not none { return true }
+    person = after.helpers.get(helper_id) else return false
+    after.handoffs.count_by(it => it.holder, helper_id) <= person.choices.limit
+  })
+}
+
+// Each handoff ranks the whole company, while every other writer waits. This is enough to send one
+// question on, and to fill or empty the largest inbox.
+pub fn little_is_handed_out(before: State, after: State) -> Bool {
+  after.handoffs.size() - before.handoffs.size() <= circle_size * (1 + highest_limit)
+}
+
+// ## Holding a question
+
+pub fn passes_are_own(before: State, after: State, tx: Tx) -> Bool {
+  notes_are_own = after.pass_notes.all_changes(
+    before.pass_notes,
+    ((question_id, helper_id), _, note) => {
+      helper_id == tx.user_id and note?.owner == before.questions.get(question_id)?.asker_id
+    },
+  )
+
+  notes_are_own and after.handoffs.all_changes(before.handoffs, ((_, helper_id), _, now) => {
+    helper_id == tx.user_id or now?.outcome != :passed
+  })
+}
+
 // A handoff begins as held, and each other outcome needs its cause.
 pub fn holders_keep_questions(before: State, after: State, tx: Tx) -> Bool {
   after.handoffs.all_changes(before.handoffs, (key, was, new_row) => {
@@ -286,40 +282,6 @@ pub fn deadlines_are_fixed(before: State, after: State, tx: Tx) -> Bool {
   after.handoffs.all_changes(before.handoffs, (_, was, now) => {
     is_kept = was is not none and now?.leaves_at == was?.leaves_at
     is_kept or (was?.leaves_at is none and now?.leaves_at == tx.now + 96h)
-  })
-}
-
-// Nothing sends a resting question on but its asker, and those that wait go by when they were
-// asked.
-pub fn questions_keep_moving(before: State, after: State, tx: Tx) -> Bool {
-  after.questions.all_changes(before.questions, (id, was, new_row) => {
-    now = new_row else return true
-    has_stopped = now.pace is :resting and was?.pace != :resting
-    is_answered = after.answers.has((id, tx.user_id)) and not before.answers.has((id, tx.user_id))
-    now.asked_at == (was?.asked_at else tx.now) and (is_answered or not has_stopped)
-  })
-}
-
-pub fn stopping_is_a_last_resort(before: State, after: State) -> Bool {
-  after.questions.all_changes(before.questions, (id, old_row, now) => {
-    if now?.pace != :stopped or old_row?.pace == :stopped { return true }
-    was = old_row else return false
-    was.pace is :spreading(_)
-      and was.circles >= 6
-      and before.handoffs.count_by(it => it.held_question, id) == 0
-  })
-}
-
-pub fn passes_are_own(before: State, after: State, tx: Tx) -> Bool {
-  notes_are_own = after.pass_notes.all_changes(
-    before.pass_notes,
-    ((question_id, helper_id), _, note) => {
-      helper_id == tx.user_id and note?.owner == before.questions.get(question_id)?.asker_id
-    },
-  )
-
-  notes_are_own and after.handoffs.all_changes(before.handoffs, ((_, helper_id), _, now) => {
-    helper_id == tx.user_id or now?.outcome != :passed
   })
 }
 
@@ -368,6 +330,53 @@ fn holds_something_new(before: State, after: State, helper_id: Str) -> Bool {
 
   held = after.handoffs.all_with_key(it => it.holder, helper_id).keys()
   held.any(key => not before.handoffs.has(key))
+}
+
+// ## Checked, but not proved
+
+pub fn names_are_own(before: State, after: State, tx: Tx) -> Bool {
+  tx.role >= Role.admin.rank()
+    or after.names.all_changes(before.names, (id, _, _) => id == tx.user_id)
+}
+
+// This can be broken by saving or forgetting an invitation, or by demoting or disabling its sender.
+pub fn invitations_have_senders(before: State, after: State, tx: Tx) -> Bool {
+  are_recorded = after.invitations.all_changes(before.invitations, (id, _, new_row) => {
+    now = new_row else return tx.members.get(id)?.invited != true
+    now.sender_id == tx.user_id and tx.role >= Role.admin.rank()
+  })
+
+  are_recorded
+    and tx.members.new_roles().all(it => it.role >= Role.admin.rank() or has_none_out(after, it.id))
+    and after.helpers.all_changes(before.helpers, (id, _, now) => {
+      now?.is_disabled != true or has_none_out(after, id)
+    })
+}
+
+fn has_none_out(db: State, sender_id: Str) -> Bool {
+  db.invitations.count_by(it => it.sender, sender_id) == 0
+}
+
+// This can be broken from either side, by a miss that isn't counted or a count with no miss.
+pub fn the_second_miss_marks_away(before: State, after: State) -> Bool {
+  after.helpers.all_changes(before.helpers, (id, was, now) => {
+    is_marked = now?.away == :after_two_misses and was?.away != :after_two_misses
+    is_counted = now?.has_missed_one == true and was?.has_missed_one != true
+    not (is_marked or is_counted) or follows_misses(before, after, id)
+  })
+    and after.handoffs.all_changes(before.handoffs, ((_, id), _, now) => {
+      now?.outcome != :no_reply or follows_misses(before, after, id)
+    })
+}
+
+fn follows_misses(before: State, after: State, id: Str) -> Bool {
+  person = after.helpers.get(id) else return false
+  earlier = if before.helpers.get(id)?.has_missed_one == true { 1 } else { 0 }
+  match earlier + misses_of(before, after, id) {
+    0 => false
+    1 => person.has_missed_one and person.away is none
+    else => person.away == :after_two_misses
+  }
 }
 
 // ## What's true of all the rows, whichever release saved them

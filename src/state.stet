@@ -103,184 +103,13 @@ pub State is saved_state.Stored {
       invitations: _,
     } = after
 
-    tx.guard_rule(
-      "only an admin can set someone else's name",
-      rules.names_are_own(before, after, tx),
-    )
-
-    tx.guard_rule(
-      "an invitation only lasts while its sender is an enabled admin",
-      rules.invitations_have_senders(before, after, tx),
-    )
-
-    kept_choices = tx.keeps_rule(
-      "only a helper changes their own limit and topics",
-      rules.choices_are_own(before, after, tx),
-    )
-    proved require kept_choices
-
-    kept_disabling = tx.keeps_rule(
-      "only an admin disables or enables a helper, and none is removed",
-      rules.only_admins_disable(before, after, tx),
-    )
-    proved require kept_disabling
-
-    kept_absences = tx.keeps_rule(
-      "no other person sets or ends someone's time away",
-      rules.time_away_is_own(before, after, tx),
-    )
-    proved require kept_absences
-
-    kept_topics = tx.keeps_rule(
-      "only curators change topics, and none is removed",
-      rules.topics_are_curated(before, after, tx),
-    )
-    proved require kept_topics
-
-    kept_questions = tx.keeps_rule(
-      "a question is its asker's to word and to settle",
-      rules.questions_are_own(before, after, tx),
-    )
-    proved require kept_questions
-
-    kept_allowance = tx.keeps_rule(
-      "each question takes one of its asker's 20 uses, which counts for 24 hours",
-      rules.uses_are_counted(before, after, tx),
-    )
-    proved require kept_allowance
-
-    kept_closed =
-      tx.keeps_rule("a closed question stays as it is", rules.closing_is_final(before, after))
-    proved require kept_closed
-
-    kept_answers = tx.keeps_rule(
-      "an answer is its author's own, to someone else's open question",
-      rules.answers_are_own(before, after, tx),
-    )
-    proved require kept_answers
-
-    kept_comments = tx.keeps_rule(
-      "a comment is its author's own, and never changes",
-      rules.comments_are_own(before, after, tx),
-    )
-    proved require kept_comments
-
-    kept_few_comments = tx.keeps_rule(
-      "nobody leaves more than their share of comments on a question",
-      rules.comments_are_few(before, after),
-    )
-    proved require kept_few_comments
-
-    kept_credit = tx.keeps_rule(
-      "only someone who answered gets the credit",
-      rules.credit_is_earned(before, after),
-    )
-    proved require kept_credit
-
-    kept_down = tx.keeps_rule(
-      "only a curator takes words down, and they never come back",
-      rules.taking_down_is_final(before, after, tx),
-    )
-    proved require kept_down
-
-    kept_moves = tx.keeps_rule(
-      "only its asker moves an open question, to a topic that isn't archived, and that takes a use",
-      rules.moves_are_own(before, after, tx),
-    )
-    proved require kept_moves
-
-    kept_limits =
-      tx.keeps_rule("nobody is handed more than their limit", rules.limits_are_kept(before, after))
-    proved require kept_limits
-
-    kept_short = tx.keeps_rule(
-      "no change hands out so much that it holds everyone up",
-      rules.little_is_handed_out(before, after),
-    )
-    proved require kept_short
-
-    kept_suitable = tx.keeps_rule(
-      "a question only goes to a willing helper, and never to its asker",
-      rules.helpers_are_suitable(before, after),
-    )
-    proved require kept_suitable
-
-    kept_answerers_skipped = tx.keeps_rule(
-      "a question is never handed to someone who has answered it",
-      rules.answerers_are_skipped(before, after),
-    )
-    proved require kept_answerers_skipped
-
-    kept_no_returns = tx.keeps_rule(
-      "a question never returns to an inbox that it has left",
-      rules.nothing_returns(before, after),
-    )
-    proved require kept_no_returns
-
-    kept_passes = tx.keeps_rule(
-      "a pass is the helper's own, and its note is for the asker",
-      rules.passes_are_own(before, after, tx),
-    )
-    proved require kept_passes
-
-    kept_holders = tx.keeps_rule(
-      "a question only leaves an inbox for the reason that its asker is shown",
-      rules.holders_keep_questions(before, after, tx),
-    )
-    proved require kept_holders
-
-    kept_deadlines = tx.keeps_rule(
-      "a holder is given 96 hours, and that never changes",
-      rules.deadlines_are_fixed(before, after, tx),
-    )
-    proved require kept_deadlines
-
-    kept_moving = tx.keeps_rule(
-      "a question keeps its place in the queue, and only a new answer puts it to rest",
-      rules.questions_keep_moving(before, after, tx),
-    )
-    proved require kept_moving
-
-    kept_stopping = tx.keeps_rule(
-      "a question only stops once nobody has it, after six circles",
-      rules.stopping_is_a_last_resort(before, after),
-    )
-    proved require kept_stopping
-
-    kept_inboxes_clear = tx.keeps_rule(
-      "a closed question is in nobody's inbox",
-      rules.closing_clears_inboxes(before, after),
-    )
-    proved require kept_inboxes_clear
-
-    kept_leavers_clear = tx.keeps_rule(
-      "disabling someone empties their inbox",
-      rules.disabling_clears_the_inbox(before, after),
-    )
-    proved require kept_leavers_clear
-
-    kept_absentees_clear = tx.keeps_rule(
-      "becoming away empties an inbox",
-      rules.being_away_clears_the_inbox(before, after),
-    )
-    proved require kept_absentees_clear
-
-    kept_turn_taken = tx.keeps_rule(
-      "whoever is handed a question goes to the back of the line",
-      rules.being_asked_takes_a_turn(before, after),
-    )
-    proved require kept_turn_taken
-
-    kept_line = tx.keeps_rule(
-      "only being handed a question moves someone in the line",
-      rules.nothing_else_moves_a_turn(before, after),
-    )
-    proved require kept_line
-
-    tx.guard_rule(
-      "a second miss marks someone as away, and a first doesn't",
-      rules.the_second_miss_marks_away(before, after),
-    )
+    check_people_and_topics(before, after, edit tx)
+    check_posts(before, after, edit tx)
+    check_a_questions_course(before, after, edit tx)
+    check_handing_out(before, after, edit tx)
+    check_holding(before, after, edit tx)
+    check_taking_turns(before, after, edit tx)
+    check_the_unproved(before, after, edit tx)
 
     // `invariants` shows that the turns are always past, and only a test may skip a proof.
     if not tx.skips_proof {
@@ -310,4 +139,199 @@ pub State is saved_state.Stored {
       after.turns_are_past()
     }
   }
+}
+
+// ## The rules, in the groups of rules.stet
+
+fn check_people_and_topics(before: State, after: State, edit tx: saved_state.Tx) {
+  kept_choices = tx.keeps_rule(
+    "only a helper changes their own limit and topics",
+    rules.choices_are_own(before, after, tx),
+  )
+  proved require kept_choices
+
+  kept_disabling = tx.keeps_rule(
+    "only an admin disables or enables a helper, and none is removed",
+    rules.only_admins_disable(before, after, tx),
+  )
+  proved require kept_disabling
+
+  kept_absences = tx.keeps_rule(
+    "no other person sets or ends someone's time away",
+    rules.time_away_is_own(before, after, tx),
+  )
+  proved require kept_absences
+
+  kept_topics = tx.keeps_rule(
+    "only curators change topics, and none is removed",
+    rules.topics_are_curated(before, after, tx),
+  )
+  proved require kept_topics
+}
+
+fn check_posts(before: State, after: State, edit tx: saved_state.Tx) {
+  kept_questions = tx.keeps_rule(
+    "a question is its asker's to word and to settle",
+    rules.questions_are_own(before, after, tx),
+  )
+  proved require kept_questions
+
+  kept_closed =
+    tx.keeps_rule("a closed question stays as it is", rules.closing_is_final(before, after))
+  proved require kept_closed
+
+  kept_answers = tx.keeps_rule(
+    "an answer is its author's own, to someone else's open question",
+    rules.answers_are_own(before, after, tx),
+  )
+  proved require kept_answers
+
+  kept_comments = tx.keeps_rule(
+    "a comment is its author's own, and never changes",
+    rules.comments_are_own(before, after, tx),
+  )
+  proved require kept_comments
+
+  kept_few_comments = tx.keeps_rule(
+    "nobody leaves more than their share of comments on a question",
+    rules.comments_are_few(before, after),
+  )
+  proved require kept_few_comments
+
+  kept_credit = tx.keeps_rule(
+    "only someone who answered gets the credit",
+    rules.credit_is_earned(before, after),
+  )
+  proved require kept_credit
+
+  kept_down = tx.keeps_rule(
+    "only a curator takes words down, and they never come back",
+    rules.taking_down_is_final(before, after, tx),
+  )
+  proved require kept_down
+}
+
+fn check_a_questions_course(before: State, after: State, edit tx: saved_state.Tx) {
+  kept_allowance = tx.keeps_rule(
+    "each question takes one of its asker's 20 uses, which counts for 24 hours",
+    rules.uses_are_counted(before, after, tx),
+  )
+  proved require kept_allowance
+
+  kept_moves = tx.keeps_rule(
+    "only its asker moves an open question, to a topic that isn't archived, and that takes a use",
+    rules.moves_are_own(before, after, tx),
+  )
+  proved require kept_moves
+
+  kept_moving = tx.keeps_rule(
+    "a question keeps its place in the queue, and only a new answer puts it to rest",
+    rules.questions_keep_moving(before, after, tx),
+  )
+  proved require kept_moving
+
+  kept_stopping = tx.keeps_rule(
+    "a question only stops once nobody has it, after six circles",
+    rules.stopping_is_a_last_resort(before, after),
+  )
+  proved require kept_stopping
+}
+
+fn check_handing_out(before: State, after: State, edit tx: saved_state.Tx) {
+  kept_suitable = tx.keeps_rule(
+    "a question only goes to a willing helper, and never to its asker",
+    rules.helpers_are_suitable(before, after),
+  )
+  proved require kept_suitable
+
+  kept_answerers_skipped = tx.keeps_rule(
+    "a question is never handed to someone who has answered it",
+    rules.answerers_are_skipped(before, after),
+  )
+  proved require kept_answerers_skipped
+
+  kept_no_returns = tx.keeps_rule(
+    "a question never returns to an inbox that it has left",
+    rules.nothing_returns(before, after),
+  )
+  proved require kept_no_returns
+
+  kept_limits =
+    tx.keeps_rule("nobody is handed more than their limit", rules.limits_are_kept(before, after))
+  proved require kept_limits
+
+  kept_short = tx.keeps_rule(
+    "no change hands out so much that it holds everyone up",
+    rules.little_is_handed_out(before, after),
+  )
+  proved require kept_short
+}
+
+fn check_holding(before: State, after: State, edit tx: saved_state.Tx) {
+  kept_passes = tx.keeps_rule(
+    "a pass is the helper's own, and its note is for the asker",
+    rules.passes_are_own(before, after, tx),
+  )
+  proved require kept_passes
+
+  kept_holders = tx.keeps_rule(
+    "a question only leaves an inbox for the reason that its asker is shown",
+    rules.holders_keep_questions(before, after, tx),
+  )
+  proved require kept_holders
+
+  kept_deadlines = tx.keeps_rule(
+    "a holder is given 96 hours, and that never changes",
+    rules.deadlines_are_fixed(before, after, tx),
+  )
+  proved require kept_deadlines
+
+  kept_inboxes_clear = tx.keeps_rule(
+    "a closed question is in nobody's inbox",
+    rules.closing_clears_inboxes(before, after),
+  )
+  proved require kept_inboxes_clear
+
+  kept_leavers_clear = tx.keeps_rule(
+    "disabling someone empties their inbox",
+    rules.disabling_clears_the_inbox(before, after),
+  )
+  proved require kept_leavers_clear
+
+  kept_absentees_clear = tx.keeps_rule(
+    "becoming away empties an inbox",
+    rules.being_away_clears_the_inbox(before, after),
+  )
+  proved require kept_absentees_clear
+}
+
+fn check_taking_turns(before: State, after: State, edit tx: saved_state.Tx) {
+  kept_turn_taken = tx.keeps_rule(
+    "whoever is handed a question goes to the back of the line",
+    rules.being_asked_takes_a_turn(before, after),
+  )
+  proved require kept_turn_taken
+
+  kept_line = tx.keeps_rule(
+    "only being handed a question moves someone in the line",
+    rules.nothing_else_moves_a_turn(before, after),
+  )
+  proved require kept_line
+}
+
+fn check_the_unproved(before: State, after: State, edit tx: saved_state.Tx) {
+  tx.guard_rule(
+    "only an admin can set someone else's name",
+    rules.names_are_own(before, after, tx),
+  )
+
+  tx.guard_rule(
+    "an invitation only lasts while its sender is an enabled admin",
+    rules.invitations_have_senders(before, after, tx),
+  )
+
+  tx.guard_rule(
+    "a second miss marks someone as away, and a first doesn't",
+    rules.the_second_miss_marks_away(before, after),
+  )
 }
