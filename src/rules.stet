@@ -2,6 +2,7 @@
 // these is given the State as it was before and after, and `State.rules` names and enforces them.
 // That, rules.tests and README.md have them in the same groups, and in the same order.
 import server/saved_state { Tx }
+import server/store
 import ../share/limits { circle_size, highest_limit }
 import ./roles { Role }
 import ./routing_spec
@@ -51,11 +52,12 @@ pub fn topics_are_curated(before: State, after: State, tx: Tx) -> Bool {
 }
 
 // ## Posts
+// A post is a question, an answer or a comment. Taking one down is the exception to the rules on
+// who may change it and when, so those only look at its ordinary changes.
 
 pub fn questions_are_own(before: State, after: State, tx: Tx) -> Bool {
-  after.questions.all_changes(before.questions, (_, old_row, new_row) => {
+  all_ordinary_changes(before.questions, after.questions, (_, old_row, new_row) => {
     now = new_row else return false
-    if now.is_taken_down { return true }  // `taking_down_is_final` judges this.
     is_asker = now.asker_id == tx.user_id
     was = old_row else return is_asker
     is_moderated = now.status is :withdrawn and tx.role >= Role.curator.rank()
@@ -66,23 +68,20 @@ pub fn questions_are_own(before: State, after: State, tx: Tx) -> Bool {
 }
 
 pub fn closing_is_final(before: State, after: State) -> Bool {
-  after.questions.all_changes(before.questions, (_, was, now) => {
-    if now?.is_taken_down == true { return true }  // `taking_down_is_final` judges this.
+  all_ordinary_changes(before.questions, after.questions, (_, was, _) => {
     was is none or was?.status == :open
   })
 }
 
 pub fn answers_are_own(before: State, after: State, tx: Tx) -> Bool {
-  after.answers.all_changes(before.answers, ((question_id, author_id), _, now) => {
-    if now?.is_taken_down == true { return true }  // `taking_down_is_final` judges this.
+  all_ordinary_changes(before.answers, after.answers, ((question_id, author_id), _, _) => {
     question = before.questions.get(question_id) else return false
     author_id == tx.user_id and author_id != question.asker_id and question.status is :open
   })
 }
 
 pub fn comments_are_own(before: State, after: State, tx: Tx) -> Bool {
-  after.comments.all_changes(before.comments, (_, was, now) => {
-    if now?.is_taken_down == true { return true }  // `taking_down_is_final` judges this.
+  all_ordinary_changes(before.comments, after.comments, (_, was, now) => {
     was is none and now?.author_id == tx.user_id
   })
 }
@@ -105,35 +104,58 @@ pub fn credit_is_earned(before: State, after: State) -> Bool {
   })
 }
 
-const notice = "Taken down by a curator"
-
-// A row that's taken down has the notice in place of its words, and never changes again.
+// A post that's taken down has the notice in place of its words, and never changes again.
 pub fn taking_down_is_final(before: State, after: State, tx: Tx) -> Bool {
   is_curator = tx.role >= Role.curator.rank()
-  questions_stay_down = after.questions.all_changes(before.questions, (_, old_row, now) => {
-    was = old_row else return now?.is_taken_down != true
-    if was.is_taken_down { return now == was }
+  after.questions.all_changes(before.questions, (_, was, now) => stays_down(was, now, is_curator))
+    and after.answers.all_changes(before.answers, (_, was, now) => stays_down(was, now, is_curator))
+    and after.comments.all_changes(
+      before.comments,
+      (_, was, now) => stays_down(was, now, is_curator),
+    )
+}
+
+fn stays_down<P: Post + Equal>(old_row: P?, now: P?, is_curator: Bool) -> Bool {
+  was = old_row else return now?.is_down() != true
+  if was.is_down() { return now == was }
+  now?.is_down() != true or (is_curator and now == was.taken_down())
+}
+
+// This is `all_changes` without the posts that end up taken down, which `stays_down` judges.
+fn all_ordinary_changes<K: store.SavedKey, P: Post + Equal + Copy + Owned, By: store.Indexes<K, P>>(
+  before: store.Table<K, P, store.InMemory, By>,
+  after: store.Table<K, P, store.InMemory, By>,
+  rule: fn(K, P?, P?) -> Bool,
+) -> Bool {
+  after.all_changes(before, (key, was, now) => now?.is_down() == true or rule(key, was, now))
+}
+
+// `taken_down` gives the only thing that a post may become by being taken down.
+trait Post {
+  is_down(self) -> Bool
+  taken_down(self) -> Self
+}
+
+const notice = "Taken down by a curator"
+
+Question is Post {
+  fn is_down(self) -> Bool { @is_taken_down }
+
+  fn taken_down(self) -> Question {
     wording = Wording { title: notice, details: "" }
-    status: Status = if was.status is :solved(_) { was.status } else { :withdrawn }
-    now?.is_taken_down != true
-      or (is_curator and now == Question { ..was, wording, status, is_taken_down: true })
-  })
+    status: Status = if @status is :solved(_) { @status } else { :withdrawn }
+    Question { ..self, wording, status, is_taken_down: true }
+  }
+}
 
-  answers_stay_down = after.answers.all_changes(before.answers, (_, old_row, now) => {
-    was = old_row else return now?.is_taken_down != true
-    if was.is_taken_down { return now == was }
-    now?.is_taken_down != true
-      or (is_curator and now == Answer { ..was, text: notice, is_taken_down: true })
-  })
+Answer is Post {
+  fn is_down(self) -> Bool { @is_taken_down }
+  fn taken_down(self) -> Answer { Answer { ..self, text: notice, is_taken_down: true } }
+}
 
-  comments_stay_down = after.comments.all_changes(before.comments, (_, old_row, now) => {
-    was = old_row else return now?.is_taken_down != true
-    if was.is_taken_down { return now == was }
-    now?.is_taken_down != true
-      or (is_curator and now == Comment { ..was, text: notice, is_taken_down: true })
-  })
-
-  questions_stay_down and answers_stay_down and comments_stay_down
+Comment is Post {
+  fn is_down(self) -> Bool { @is_taken_down }
+  fn taken_down(self) -> Comment { Comment { ..self, text: notice, is_taken_down: true } }
 }
 
 // ## A question's course
@@ -173,14 +195,14 @@ pub fn moves_are_own(before: State, after: State, tx: Tx) -> Bool {
   })
 }
 
-// Nothing sends a resting question on but its asker, and those that wait go by when they were
-// asked.
-pub fn questions_keep_moving(before: State, after: State, tx: Tx) -> Bool {
+// Either of these would stall a question. Those that wait go out by when they were asked, and only
+// its asker sends on one that's resting.
+pub fn questions_are_not_stalled(before: State, after: State, tx: Tx) -> Bool {
   after.questions.all_changes(before.questions, (id, was, new_row) => {
     now = new_row else return true
-    has_stopped = now.pace is :resting and was?.pace != :resting
+    is_newly_resting = now.pace is :resting and was?.pace != :resting
     is_answered = after.answers.has((id, tx.user_id)) and not before.answers.has((id, tx.user_id))
-    now.asked_at == (was?.asked_at else tx.now) and (is_answered or not has_stopped)
+    now.asked_at == (was?.asked_at else tx.now) and (is_answered or not is_newly_resting)
   })
 }
 

@@ -224,11 +224,11 @@ fn check_a_questions_course(before: State, after: State, edit tx: saved_state.Tx
   )
   proved require kept_moves
 
-  kept_moving = tx.keeps_rule(
+  kept_unstalled = tx.keeps_rule(
     "a question keeps its place in the queue, and only a new answer puts it to rest",
-    rules.questions_keep_moving(before, after, tx),
+    rules.questions_are_not_stalled(before, after, tx),
   )
-  proved require kept_moving
+  proved require kept_unstalled
 
   kept_stopping = tx.keeps_rule(
     "a question only stops once nobody has it, after six circles",
