@@ -5,7 +5,7 @@ import ../../share/marks
 
 const fence = "```"
 
-type Block = words(Text) | code(language: Text, source: Text)
+type Block = words(Text) | code(label: Text, source: Text)
 type Piece = plain(Text) | link(Href)
 
 pub const writing_hint = "To show code, put {fence} on a line before and after it."
@@ -14,11 +14,7 @@ pub view Prose(text: Str) {
   for i, block in blocks(text) key i {
     match block {
       :words(words) => <p class="prose"><Linked text={words}/></p>
-      :code(language, source) => <code_view.Code
-        text={source}
-        language={language}
-        line_numbers={false}
-      />
+      :code(label, source) => <code_view.Code text={source} language={label} line_numbers={false}/>
     }
   }
 }
@@ -32,31 +28,40 @@ pub view Linked(text: Str) {
   }
 }
 
+// Fences take turns to open and close code, and code that's never closed runs to the end.
 fn blocks(text: Str) -> List<Block> {
-  var found = List<Block>(), lines = List<Text>()
-  var language: Text? = none  // This is none outside of code.
+  var found = List<Block>()
+  for i, section in split_at_fences(text) {
+    if section.is_blank() { continue }
+    found.push(if i % 2 == 0 { :words(section.trim()) } else { code_block(section) })
+  }
 
-  // The extra fence ends the last block, whichever kind that is.
-  for line in text.lines() + [fence] {
-    after_fence = line.trim().strip_prefix(fence)
-    if after_fence is some(rest) and not rest.contains(fence) {
-      joined = lines.join("\n")
-      if not joined.is_blank() {
-        found.push(if language is some(name) { :code(name, joined) } else { :words(joined.trim()) })
-      } else if language is some(word) and not word.is_blank() {
-        found.push(:code("", word))  // With nothing under it to label, the word is the code.
-      }
+  found
+}
 
-      // One word after an opening fence names the language. Anything else there is kept as text.
-      names_language = language is none and not rest.trim().has(' ')
-      lines = if names_language { [] } else { [rest] }
-      language = if names_language { rest.trim() } else if language is none { "" } else { none }
+// Each section but the first begins with the rest of its fence's line. A line that has a second
+// fence, as in ```make```, is only text.
+fn split_at_fences(text: Str) -> List<Text> {
+  var sections = List<Text>(), lines = List<Text>()
+  for line in text.lines() {
+    if line.trim().strip_prefix(fence) is some(rest) and not rest.contains(fence) {
+      sections.push(lines.join("\n"))
+      lines = [rest]
     } else {
       lines.push(line)
     }
   }
 
-  found
+  sections + [lines.join("\n")]
+}
+
+// One word on the fence's line labels the code under it. Several words, or one that has nothing to
+// label, are code themselves.
+fn code_block(section: Str) -> Block {
+  (first_line, below) = section.cut('\n')
+  (heading, source) = (first_line.trim(), below else "")
+  if heading.has(' ') { return :code("", section) }
+  if source.is_blank() { :code("", heading) } else { :code(heading, source) }
 }
 
 fn pieces(text: Str) -> List<Piece> {

@@ -38,7 +38,7 @@ test "every word of a post is shown once, in order" (lines: List<Line>) {
   text = written(lines, each("\n", "\r\n"))
   shown = blocks(text).map(block => match block {
     :words(words) => words
-    :code(language, source) => "{language} {source}"
+    :code(label, source) => "{label} {source}"
   })
 
   expect words_in(shown.join(" ")) == words_in(text)
