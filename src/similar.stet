@@ -31,6 +31,8 @@ export query solved(_: User, db: State, title: Title) -> List<Summary> {
   db.questions.get_all(best.map(it => it.1)).map(((id, question)) => summaries.of(db, id, question))
 }
 
+// This differs from search.stet on purpose. A suggestion only needs some whole word in common, so
+// every mark ends one, and "VPN/proxy" brings up a question about the VPN.
 fn words_in(title: Str) -> List<Text> {
   var spaced = ""
   for letter in text_search.fold(title).chars {
