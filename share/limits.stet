@@ -19,5 +19,5 @@ pub fn after_step(limit: Limit, step: LimitStep) -> Limit {
   Limit.of(if step is :up { limit + 1 } else { limit - 1 }) else limit
 }
 
-// The code of the refusal for someone who has asked or sent on as often as they may.
+// The code of the refusal for someone who has asked, sent on or moved as often as they may.
 pub const no_uses_left = "no-uses-left"

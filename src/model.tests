@@ -335,11 +335,11 @@ fn Model.step(edit self, edit firm: Company, topic_ids: [Text], step: Step) {
 
 // ## Steps that act on a question
 
-const over_the_limit = "You've asked or sent on 20 times"
+const out_of_uses = "You've asked or sent on 20 times"
 
 fn Model.ask(edit self, firm: Company, asker: Int, topic: Int, topic_id: Str) {
   if not @has_uses_left(asker) {
-    expect asks(firm.of(names[asker]), topic_id) fails e and e.message.starts_with(over_the_limit)
+    expect asks(firm.of(names[asker]), topic_id) fails e and e.message.starts_with(out_of_uses)
     return
   }
 
@@ -389,7 +389,7 @@ fn Model.widen(edit self, firm: Company, at: Int) -> Bool {
   Asked { id, asker, circles, .. } = @asked[at]
   widening = Server.spread.widen(id, Seen.of(Int(circles.size)))
   if not @has_uses_left(asker) {
-    expect firm.of(names[asker]).send(widening) fails e and e.message.starts_with(over_the_limit)
+    expect firm.of(names[asker]).send(widening) fails e and e.message.starts_with(out_of_uses)
     return false
   }
 
@@ -408,7 +408,7 @@ fn Model.move(edit self, firm: Company, at: Int, topic: Int, topic_id: Str) {
   is_there = topic == @asked[at].topic
   if is_there or not @has_uses_left(asker) {
     expect firm.move(names[asker], id, topic_id) fails e
-      and e.message.starts_with(if is_there { "It's already under" } else { over_the_limit })
+      and e.message.starts_with(if is_there { "It's already under" } else { out_of_uses })
     return
   }
 

@@ -2,8 +2,8 @@
 // store, and changes happen one at a time, so two askers can't both take a helper's last place.
 import server/saved_state { Tx }
 import ../share/limits { circle_size, highest_limit }
-import ./allowance
 import ./choosing
+import ./daily_uses
 import ./fairness { hands_out_fairly }
 import ./leftovers
 import ./notices
@@ -27,7 +27,7 @@ const circles_at_once = highest_limit
 
 // Sends a question out because its asker said to, which takes one of their uses.
 pub fn send_on_request(edit db: State, edit tx: Tx, id: Str, asker_id: Str) {
-  allowance.take_use(edit db, asker_id, tx.now)
+  daily_uses.take_use(edit db, asker_id, tx.now)
   send_to_next_circle(edit db, edit tx, id)
 }
 

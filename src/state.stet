@@ -212,11 +212,11 @@ fn check_posts(before: State, after: State, edit tx: saved_state.Tx) {
 }
 
 fn check_a_questions_course(before: State, after: State, edit tx: saved_state.Tx) {
-  kept_allowance = tx.keeps_rule(
+  kept_uses = tx.keeps_rule(
     "each question takes one of its asker's 20 uses, which counts for 24 hours",
     rules.uses_are_counted(before, after, tx),
   )
-  proved require kept_allowance
+  proved require kept_uses
 
   kept_moves = tx.keeps_rule(
     "only its asker moves an open question, to a topic that isn't archived, and that takes a use",
@@ -320,10 +320,7 @@ fn check_taking_turns(before: State, after: State, edit tx: saved_state.Tx) {
 }
 
 fn check_the_unproved(before: State, after: State, edit tx: saved_state.Tx) {
-  tx.guard_rule(
-    "only an admin can set someone else's name",
-    rules.names_are_own(before, after, tx),
-  )
+  tx.guard_rule("only an admin can set someone else's name", rules.names_are_own(before, after, tx))
 
   tx.guard_rule(
     "an invitation only lasts while its sender is an enabled admin",

@@ -8,7 +8,7 @@ import ../../src/similar
 import ../../src/summaries { Summary }
 import ../../src/topics { TopicChoice }
 import ./layout { Shell }
-import ./over_the_limit { with_local_time }
+import ./out_of_uses { taking_a_use }
 import ./prose { writing_hint }
 import ./question_parts { Byline, QuestionLink }
 import ./topic_field { TopicField, chosen_topic }
@@ -60,9 +60,8 @@ view AskForm(listed: List<TopicChoice>, topic_id: Str, on.title: Text) {
   }
 
   fn ask(question: NewQuestion) -> Text {
-    await Server.questions.ask(chosen_topic(question.topic_id), question.wording) catch error {
-      fail with_local_time(error)
-    }
+    topic = chosen_topic(question.topic_id)
+    await taking_a_use(() => await Server.questions.ask(topic, question.wording))
   }
 
   <form

@@ -4,7 +4,7 @@ import widgets/dialog
 import ../../src/questions
 import ../../src/summaries { Summary }
 import ../../src/topics
-import ./over_the_limit { with_local_time }
+import ./out_of_uses { taking_a_use }
 import ./topic_field { TopicField, chosen_topic }
 
 data Destination { topic_id: Text? }
@@ -15,7 +15,7 @@ pub view MoveDialog(summary: Summary, on.close) {
 
   fn move(destination: Destination) {
     topic_id = chosen_topic(destination.topic_id)
-    await Server.questions.move(summary.id, topic_id) catch error { fail with_local_time(error) }
+    await taking_a_use(() => await Server.questions.move(summary.id, topic_id))
   }
 
   choices = @listed else return

@@ -6,7 +6,7 @@ import ../../share/limits { last_unattended_circle }
 import ../../src/rows/handoff { Outcome }
 import ../../src/rows/question { Pace }
 import ../../src/spread { Circle, Spread }
-import ./over_the_limit { with_local_time }
+import ./out_of_uses { taking_a_use }
 import ./ripple { Ripple }
 
 pub view SpreadPanel(id: Str, reach: Spread, may_widen: Bool) {
@@ -22,11 +22,7 @@ pub view SpreadPanel(id: Str, reach: Spread, may_widen: Bool) {
     if may_widen {
       <p class="muted pace"><NextStep pace={reach.pace} circles={reach.circles.size}/></p>
       if reach.pace is not :waiting {
-        <button
-          on.click={await Server.spread.widen(id, @decision.seen) catch error {
-            fail with_local_time(error)
-          }}
-        >
+        <button on.click={await taking_a_use(() => await Server.spread.widen(id, @decision.seen))}>
           <Icon name={icons.radar}/>"Send to the next few"
         </button>
       }

@@ -55,7 +55,7 @@ test "the 21st question or sending on is refused until an earlier one is 24 hour
   })
 }
 
-test "an admin has the same limit, and questions that only wait count too" with scenarios {
+test "an admin has no more uses, and questions that only wait count too" with scenarios {
   play(() => {
     (travel, admin) = (company.new_topic("Travel"), signed_in("admin"))
     for _ in 0..20 { _ = asks(admin, travel) }
@@ -119,7 +119,7 @@ test "just one of two tabs gets the last use" (_: sim.Seed) with scenarios {
   })
 }
 
-test "someone at the limit can do everything else, and their question still goes on by itself"
+test "someone with no uses left can do everything else, and their question still goes on by itself"
     with scenarios {
   play(() => {
     firm = Company(everyone)

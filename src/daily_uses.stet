@@ -1,5 +1,5 @@
-// How often one person may ask a question or send one on, so that nobody can fill every inbox.
-// Moving one to another topic sends it on.
+// Asking a question, sending one on or moving one takes a *use*. Each person has only so many a
+// day, so that nobody can fill every inbox.
 import calls { CallError }
 import ../share/limits { no_uses_left }
 import ./rows/uses { Uses }
@@ -21,7 +21,8 @@ pub fn take_use(edit db: State, user_id: Str, now: Moment) {
   db.uses.put(user_id, Uses { times: times + [now] })
 }
 
-// Only the page knows the person's time zone, so it rewrites the time that this ends with.
+// Only the page knows the person's time zone, so site/src/out_of_uses.stet rewrites the time. It
+// relies on that being the message's last word, before the full stop.
 fn refusal(until: Moment, now: Moment) -> CallError {
   why = "You've asked or sent on {uses_per_day} times in the last 24 hours."
   calls.forbidden("{why} You can go on in {roughly(until - now)}, at {until}.")
