@@ -17,7 +17,7 @@ import ./access
 import ./answers
 import ./deadlines
 import ./people
-import ./privacy
+import ./privacy  // Nothing calls it, but a release only proves what main imports.
 import ./routes
 import ./state { database }
 import ./topics

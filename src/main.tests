@@ -5,7 +5,6 @@ import ./account { joined }  // so that stet eval has it
 // Starts the server and runs a scene.
 pub fn play(scene: fn()) { scenarios.run(main, settings: settings_for_scenes(), scene) }
 
-// Put any settings that the server needs here, as in "LIMIT=5".
 pub fn settings_for_scenes() -> List<Text> {
   [
     "ADMIN_EMAIL=admin@example.com",

@@ -8,6 +8,8 @@ import ./state { State }
 
 export query mine(user: User, db: State) -> Choices { access.own_helper(db, user).choices }
 
+// The page now calls `step_limit` instead. This stays for the tests, and for pages that were opened
+// before that release.
 export mutation set_limit(user: User, edit db: State, edit tx: Tx, limit: Limit) {
   save_limit(user, edit db, edit tx, limit)
 }

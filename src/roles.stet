@@ -3,7 +3,7 @@
 
 pub type Role = member | curator | admin
 
-// The gap is for roles that you add later, since a saved rank can't change its meaning.
+// Ranks are saved, so none of these numbers can change its meaning.
 pub table Role.rank(self) -> Int {
   :member  => 0
   :curator => 1

@@ -1,4 +1,4 @@
-// The server's routes.
+// The server's routes, and the jobs that run beside them.
 import server/backend
 import server/http
 import ./account
@@ -20,7 +20,6 @@ import ./state { database }
 import ./take_down
 import ./topics
 
-// To keep one user from filling the server, add `calls_per_tenant` (`stet doc OVERLOAD`).
 pub fn config() -> http.Config {
   http.Config {
     logged_params: ["id"],  // The log shows each mutation's id, so it mustn't be a secret.

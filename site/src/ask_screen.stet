@@ -64,6 +64,8 @@ view AskForm(listed: List<TopicChoice>, topic_id: Str, on.title: Text) {
     await taking_a_use(() => await Server.questions.ask(topic, question.wording))
   }
 
+  // A form that edits needs a key to say which record it has. This only ever has one, so any
+  // constant will do.
   <form
     class="card"
     edits={edit @draft}
