@@ -37,21 +37,18 @@ Who may see and do what:
 ## Other rules
 
 ### Handing out questions
-- "A few" is three. Each group that a question goes to is a *circle*, which is smaller if fewer people are available. Earlier circles keep a question when it goes to the next.
-- When a topic has no experts yet, people are asked in turn. Only accepted answers make an expert.
-- A limit is from 0 to 20, and starts at 3. The admin who comes from the settings starts at 0.
+- A limit starts at 3, but the admin who comes from the settings starts at 0.
 - The page shows a press of − or + at once, and takes it back if it can't be saved.
 - Someone who lowers their limit below what they hold keeps those questions, and is handed no more until they're under it.
-- A question goes to the next circle by itself when the last person who holds it passes. It also does after 24 hours with no answer, but only as far as a third circle.
-- An answer stops a question from spreading by itself, until the asker sends it on or moves it.
-- If nobody is available, a question waits, and goes out as soon as someone is. The oldest goes first. If room opens for more than 20 questions at once, the rest follow within seconds, and a new question may take one of those places first.
-- Disabling someone moves their inbox's questions on as if they had passed. The questions that they asked stay open until a curator withdraws them, and they stay in the lists of experts.
+- An answer keeps a question from spreading by itself, until the asker sends it on or moves it.
+- Questions that wait go out as soon as someone is available, from the oldest. If room opens for more than 20 questions at once, the rest follow within seconds, and a new question may take one of those places first.
+- A disabled person's own questions stay open and go on spreading until a curator withdraws them, and they stay in the lists of experts.
 
 ### Running out
-- Running out works as a pass does, but the asker sees "No reply". The inbox card and the question's page tell the holder when it will happen, and the card says how many answers the question has.
+- The inbox card and the question's page tell a holder when it will run out, and the card says how many answers the question has.
 - When many run out together, or did while the server was off, they all leave their inboxes first, and then move on from the earliest handed.
-- If running out would send a question to a seventh or later circle, it *stops* instead, whether or not anyone is available. Its page and its asker's list say that nobody has it, and they can send it on. One that's already waiting keeps waiting.
-- When a second question runs out on someone who hasn't answered, passed or come back since the first did, they're marked as away with no end day, before they can be handed another. Any new answer counts, even from the board. An edit, a comment or being enabled again doesn't.
+- A question that stops does so whether or not anyone is available. Its page and its asker's list say that nobody has it, and they can send it on. One that's already waiting keeps waiting.
+- A second miss marks someone as away with no end day, before they can be handed another. Any new answer clears the first, even from the board. An edit, a comment or being enabled again doesn't.
 - When two run out on someone together, they're marked as away before the first one's place is filled. A third that ran out with those two shows "Away", since the earliest handed go first.
 - A second miss doesn't send that person's other questions past their sixth circle, so they stop. A pass, a disabling or choosing to be away does send one on.
 
@@ -73,11 +70,11 @@ Who may see and do what:
 - An answer that's taken down can't be edited. Its author still counts as having answered, and keeps the credit if it was already accepted. Its comments stay, and more can be added.
 
 ### Topics and moves
-- An archived topic takes no new or moved questions. Its open ones carry on, and can be moved out. No two topics have the same name, whatever their capitals.
+- An archived topic's open questions carry on, and can be moved out. A curator can restore it. No two topics have the same name, whatever their capitals.
 - Before an asker confirms a move, the page says that the question will go to more people. A move to the topic that it already has is refused.
-- A move counts as sending it on, by the new topic's experts, even if it had been answered, was waiting or had stopped. Its circles don't start again from one.
+- A move sends a question on even if it had been answered, was waiting or had stopped.
 - Those who hold a moved question keep it even if they've switched its new topic off, and its link stays the same.
-- Every screen, list and count has a moved question under its new topic alone, even the line on an earlier holder's card that says why they were asked. An answer that's then accepted counts there, even one that was written before the move.
+- After a move, even the line on an earlier holder's card that says why they were asked goes by the new topic. An answer that's then accepted counts there, even one that was written before the move.
 
 ### Searches and suggestions
 - A withdrawn question leaves the board, though its asker still finds it under "Mine".
@@ -88,6 +85,6 @@ Who may see and do what:
 
 ### Mail, typing and names
 - Unless they've turned emails off, people are mailed when they're handed a question, once when it has 24 hours left, when they're marked as away after two misses, when theirs is answered or stops, and when someone else comments on their answer or under their question. An email that's out of date before it's sent is dropped.
-- The Ask form keeps its topic, question and details through Back and a reload, until the question is sent or they're discarded. If it's opened by another way than it was begun, such as Ask after "Ask about this", it offers them under "Continue here".
+- The Ask form keeps its topic, question and details until the question is sent or they're discarded. If it's opened by another way than it was begun, such as Ask after "Ask about this", it offers them under "Continue here".
 - Unsent typing is kept in the browser for that account alone. It's erased at a sign-out, when someone else signs in, or when the app is opened after the session has ended.
 - People choose their own names and can change them. Two may have the same name.

@@ -1,5 +1,6 @@
 // Plays generated days at a small company, on the real server and on a plain model of the rules in
-// NOTES.md. After each step it compares everyone's inbox, and each question's topic and spread.
+// README.md and NOTES.md. After each step it compares everyone's inbox, and each question's topic
+// and spread.
 import calls { Seen }
 import server/scenarios { checkpoint, day, kill, move_clock, start, wait }
 import ./account { joined, signed_in }
