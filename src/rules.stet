@@ -354,7 +354,28 @@ fn holds_something_new(before: State, after: State, helper_id: Str) -> Bool {
   held.any(key => not before.handoffs.has(key))
 }
 
+// ## All the saved data
+// `State.invariants` has these, so they hold whichever release saved the rows.
+
+// This can be broken from either side, by marking a handoff or by removing an answer.
+pub fn answered_has_an_answer(before: State, after: State) -> Bool {
+  is_backed = after.handoffs.all_changes(before.handoffs, (key, was, now) => {
+    now?.outcome != :answered or was?.outcome == :answered or after.answers.has(key)
+  })
+
+  is_backed and after.answers.all_changes(before.answers, (key, _, now) => {
+    now is not none or after.handoffs.get(key)?.outcome != :answered
+  })
+}
+
+pub fn no_turn_is_in_the_future(before: State, after: State) -> Bool {
+  latest = after.handoffs.size()
+  latest >= before.handoffs.size()
+    and after.helpers.all_new_values(before.helpers, it => it.last_turn, turn => turn <= latest)
+}
+
 // ## Checked, but not proved
+// `check_the_unproved`, in state.stet, says why for each.
 
 pub fn names_are_own(before: State, after: State, tx: Tx) -> Bool {
   tx.role >= Role.admin.rank()
@@ -399,23 +420,4 @@ fn follows_misses(before: State, after: State, id: Str) -> Bool {
     1 => person.has_missed_one and person.away is none
     else => person.away == :after_two_misses
   }
-}
-
-// ## What's true of all the rows, whichever release saved them
-
-// This can be broken from either side, by marking a handoff or by removing an answer.
-pub fn answered_has_an_answer(before: State, after: State) -> Bool {
-  is_backed = after.handoffs.all_changes(before.handoffs, (key, was, now) => {
-    now?.outcome != :answered or was?.outcome == :answered or after.answers.has(key)
-  })
-
-  is_backed and after.answers.all_changes(before.answers, (key, _, now) => {
-    now is not none or after.handoffs.get(key)?.outcome != :answered
-  })
-}
-
-pub fn no_turn_is_in_the_future(before: State, after: State) -> Bool {
-  latest = after.handoffs.size()
-  latest >= before.handoffs.size()
-    and after.helpers.all_new_values(before.helpers, it => it.last_turn, turn => turn <= latest)
 }

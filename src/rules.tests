@@ -553,6 +553,28 @@ test "only being handed a question moves someone in the line" {
   }) == rule
 }
 
+// ## All the saved data
+
+test "someone who is shown as having answered has an answer" {
+  expect broken_by("cy", db => db.answers.remove(("q3", "cy")))
+    == "someone who is shown as having answered has an answer"
+
+  // A start tests the saved rows against an empty State.
+  empty = State {}
+  var saved = copy empty
+  saved.handoffs.insert(("q1", "bo"), answered)
+  expect not answered_has_an_answer(empty, saved)
+  saved.answers.insert(("q1", "bo"), ask_pat)
+  expect answered_has_an_answer(empty, saved)
+}
+
+test "nobody's turn is later than the latest handoff" {
+  expect broken_by("ann", db => {
+    db.handoffs.put(("q1", "di"), held)
+    set_turn(edit db, "di", 6)
+  }) == "nobody's turn is later than the latest handoff"
+}
+
 // ## Checked, but not proved
 
 test "only an admin can set someone else's name" {
@@ -605,26 +627,4 @@ test "a second miss marks someone as away, and a first doesn't" {
   expect broken_from(before, "", :member, db => db.handoffs.put(("q2", "bo"), missed)) == rule
   expect broken_by("ann", :admin, db => count_a_miss(edit db, "di")) == rule
   expect broken_by("ann", :admin, db => set_away(edit db, "di", :after_two_misses)) == away_rule
-}
-
-// ## What's true of all the rows, whichever release saved them
-
-test "someone who is shown as having answered has an answer" {
-  expect broken_by("cy", db => db.answers.remove(("q3", "cy")))
-    == "someone who is shown as having answered has an answer"
-
-  // A start tests the saved rows against an empty State.
-  empty = State {}
-  var saved = copy empty
-  saved.handoffs.insert(("q1", "bo"), answered)
-  expect not answered_has_an_answer(empty, saved)
-  saved.answers.insert(("q1", "bo"), ask_pat)
-  expect answered_has_an_answer(empty, saved)
-}
-
-test "nobody's turn is later than the latest handoff" {
-  expect broken_by("ann", db => {
-    db.handoffs.put(("q1", "di"), held)
-    set_turn(edit db, "di", 6)
-  }) == "nobody's turn is later than the latest handoff"
 }

@@ -111,6 +111,8 @@ pub State is saved_state.Stored {
     check_taking_turns(before, after, edit tx)
     check_the_unproved(before, after, edit tx)
 
+    // This belongs with taking turns. But a function only passes its helpers' proofs on to each
+    // change if it has a `proved require` of its own, so it has to stay here.
     // `invariants` shows that the turns are always past, and only a test may skip a proof.
     if not tx.skips_proof {
       // This has a name because, inside the `require`, its indexes would have to be proved to
@@ -319,14 +321,18 @@ fn check_taking_turns(before: State, after: State, edit tx: saved_state.Tx) {
   proved require kept_line
 }
 
+// A change that broke one of these would be refused like any other, but no proof rules that out.
 fn check_the_unproved(before: State, after: State, edit tx: saved_state.Tx) {
+  // This one can be proved, but the prover then loses four other rules' proofs for `inbox.pass`.
   tx.guard_rule("only an admin can set someone else's name", rules.names_are_own(before, after, tx))
 
+  // This reads the accounts, in `tx.members`, and a proof can't tell what a change did to those.
   tx.guard_rule(
     "an invitation only lasts while its sender is an enabled admin",
     rules.invitations_have_senders(before, after, tx),
   )
 
+  // This counts each person's misses in the change, and the search for its proof doesn't finish.
   tx.guard_rule(
     "a second miss marks someone as away, and a first doesn't",
     rules.the_second_miss_marks_away(before, after),
