@@ -45,7 +45,7 @@ Who may see and do what:
 - A disabled person's own questions stay open and go on spreading until a curator withdraws them, and they stay in the lists of experts.
 
 ### Running out
-- The inbox card and the question's page tell a holder when it will run out, and the card says how many answers the question has.
+- The inbox card and the question's page tell a holder when their time is up, and the card says how many answers the question has.
 - When many run out together, or did while the server was off, they all leave their inboxes first, and then move on from the earliest handed.
 - A question that stops does so whether or not anyone is available. Its page and its asker's list say that nobody has it, and they can send it on. One that's already waiting keeps waiting.
 - A second miss marks someone as away with no end day, before they can be handed another. Any new answer clears the first, even from the board. An edit, a comment or being enabled again doesn't.

@@ -84,7 +84,7 @@ These hold for features that are added later too, and the server also checks the
 
 **Taking turns**
 - Whoever is handed a question goes to the back of the line, and nothing else moves anyone in it.
-- After any change, nobody who is still available for a question had a better right to it than someone who was just handed it (src/fairness.stet). This is a little less than the brief's fourth promise. It's only proved, since checking it on every change would be slow.
+- After any change, nobody who is still available for a question had a better right to it than someone who was just handed it (src/fairness.stet). This is a little less than the last of the four promises above. It's only proved, since checking it on every change would be slow.
 
 **All the saved data**
 - Someone who is recorded as having answered a question has an answer to it.
