@@ -89,19 +89,19 @@ test "an answer may have 10,000 characters and a comment 1,000, however many byt
     firm = Company(everyone)
     id = firm.ask("ann")
     dis = firm.of("di").open_tab("/questions/{id}")
-    dis.type("Your answer", "é".repeat(10_001))
+    dis.paste("Your answer", "é".repeat(10_001))
     dis.click("Post answer")
     expect dis.is_visible("Write an answer of up to 10,000 characters.")
     expect firm.of("ann").send(Server.answers.list(id)).is_empty()
-    dis.type("Your answer", "é".repeat(10_000))
+    dis.press_in("Your answer", "backspace")
     dis.click("Post answer")
 
     eds = firm.of("ed").open_tab("/questions/{id}")
     eds.click("Comment on di's answer")
-    eds.type("Your comment", "é".repeat(1_001))
+    eds.paste("Your comment", "é".repeat(1_001))
     eds.click("Send")
     expect eds.is_visible("Write a comment of up to 1,000 characters.")
-    eds.type("Your comment", "é".repeat(1_000))
+    eds.press_in("Your comment", "backspace")
     eds.click("Send")
 
     anns = firm.of("ann").open_tab("/questions/{id}")
